@@ -1,16 +1,16 @@
 import cli
 import io
-import ./forecast { Edition }
+import ./manifest
 
-// Lists the forecasts in an outgoing folder.
-data Options { outgoing: cli.File }
+// Lists the bundles in a source folder, with the most important first.
+data Options { source: cli.File }
 
-Options is cli.Cli { outgoing as "OUTGOING" }
+Options is cli.Cli { source as "SOURCE" }
 
 fn main() -> u8 {
   options = cli.read<Options>("copy-before") catch e { return cli.report(e) }
-  for name in io.list_names(options.outgoing.path()) {
-    if Edition.from_folder_name(name) is some(edition) { Console.print("{edition.subject}") }
+  for bundle in manifest.parse(io.read("{options.source.path()}/bundles.json")) {
+    Console.print("{bundle.subject()}")
   }
 
   0

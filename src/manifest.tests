@@ -1,0 +1,60 @@
+import ./samples { at_hour }
+
+fn entry(place: Str, hour: Int, rest: Str = `"full": ["a"]`) -> Text {
+  "\{\"place\": \"{place}\", \"day\": \"2027-03-02\", \"issued\": \"{at_hour(hour)}\", {rest}}"
+}
+
+fn parse_entries(entries: [Text]) -> List<Bundle> {
+  parse("\{\"bundles\": [{entries.join(", ")}]}")
+}
+
+test "essential bundles come first, then higher priorities, and ties keep their order" {
+  bundles = parse_entries([
+    entry("e", 6, `"full": ["a"], "priority": -1`),
+    entry("c", 6, `"full": ["a"], "priority": 99`),
+    entry("b", 6, `"full": ["a"], "essential": true`),
+    entry("d", 6, `"full": ["a"], "priority": 99`),
+    entry("a", 6, `"full": ["a"], "essential": true, "priority": 1`),
+  ])
+  expect bundles.map(bundle => bundle.place).join("") == "abcde"
+}
+
+test "the newest forecast of a subject takes the place of the others" {
+  var entries: List<Text> = [
+    entry("k2", 5, `"full": ["old"], "essential": true, "priority": 7`),
+    entry("k2", 6, `"full": ["new"]`),
+  ]
+  if each(false, true) { entries.reverse() }
+
+  [bundle] = parse_entries(entries) else panic("expected one bundle")
+  expect bundle.issued == at_hour(6) and bundle.full.join("") == "new"
+  expect bundle.essential and bundle.priority == 7
+}
+
+test "topics are kept apart" {
+  expect parse_entries([entry("k2", 5), entry("k2", 6, `"full": ["a"], "topic": "wind"`)]).size == 2
+}
+
+expect parse_entries([]).is_empty()
+expect parse_entries([entry("k2", 5), entry("k2", 6), entry("k2", 5)]) fails ListedTwice { .. }
+expect parse_entries([entry("K2", 5)]) fails json.Error { path: "bundles[0].place", .. }
+
+test "mistakes are refused" {
+  expect parse_entries([
+    entry(
+      "k2",
+      6,
+      each(
+        `"full": []`,
+        `"full": ["a"], "reduced": []`,
+        `"full": ["a", "a"]`,
+        `"full": ["../a"]`,
+        `"full": ["/a"]`,
+        `"full": ["a/"]`,
+        `"full": ["a\u0000"]`,
+        `"reduced": ["a"]`,
+        `"full": ["a"], "esential": true`,
+      ),
+    ),
+  ]) fails json.Error { .. }
+}
