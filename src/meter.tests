@@ -1,0 +1,73 @@
+data Device { speed: Int, overhead: Duration }
+
+fn Device.time_for(self, bytes: Int) -> Duration { @overhead + 1s * bytes / @speed }
+
+// Copies a long file for that long, and returns how many bytes got across.
+fn Meter.copy_for(edit self, device: Device, time: Duration) -> Int {
+  var spent = 0s, bytes = 0
+  while spent < time {
+    size = @next_piece_size()
+    expect size % block_size == 0
+    @record(size, device.time_for(size))
+    spent += device.time_for(size)
+    bytes += size
+  }
+
+  bytes
+}
+
+test "the next minute is predicted to within a fifth, whatever the storage was like before" {
+  before = Device { speed: each(20_000, 5_000_000), overhead: each(1ms, 1s) }
+  after = Device { speed: each(20_000, 300_000, 5_000_000), overhead: each(1ms, 100ms, 1s) }
+  var meter = Meter.new()
+  _ = meter.copy_for(before, 30s)
+
+  // After a collapse, the first piece alone may take minutes, and nothing is learned until it ends.
+  _ = meter.copy_for(after, 1us)
+  _ = meter.copy_for(after, 1m)
+
+  pace = meter.pace
+  bytes = meter.copy_for(after, 1m)
+  expect 48s <= pace.time_for(Work { bytes, syncs: 0 }) <= 72s
+
+  // Measuring doesn't cost much of the speed.
+  expect bytes >= after.speed * 40
+}
+
+test "a fall or a rise in speed shows within seconds" {
+  (fast, slow) =
+    (Device { speed: 1_000_000, overhead: 5ms }, Device { speed: 100_000, overhead: 5ms })
+  megabyte = Work { bytes: 1_000_000, syncs: 1 }
+  var meter = Meter.new()
+  _ = meter.copy_for(fast, 1m)
+  _ = meter.copy_for(slow, 8s)
+  expect meter.pace.time_for(megabyte) > 5s
+  expect meter.best_case_for(megabyte) < 600ms
+
+  _ = meter.copy_for(fast, 4s)
+  expect meter.pace.time_for(megabyte) < 2s
+}
+
+test "small files aren't taken for a fall in speed" {
+  device = Device { speed: 1_000_000, overhead: 100ms }
+  var meter = Meter.new()
+  _ = meter.copy_for(device, 10s)
+  for _ in 0..100 { meter.record(50, device.time_for(50)) }
+  expect meter.pace.time_for(Work { bytes: 10_000_000, syncs: 1 }) < 13s
+  expect meter.pace.time_for(Work { bytes: 5000, syncs: 100 }) >= 10s
+}
+
+test "no size is out of reach on the evidence of the first small pieces" {
+  var meter = Meter.new()
+  _ = meter.copy_for(Device { speed: 50_000_000, overhead: 1s }, 4s)
+  gigabyte = Work { bytes: 1 << 30, syncs: 0 }
+  expect meter.pace.time_for(gigabyte) > 10m
+  expect meter.best_case_for(gigabyte) < 1m
+}
+
+test "any measurements leave a usable piece size" (pieces: List<(u16, u32)>) {
+  var meter = Meter.new()
+  for (bytes, micros) in pieces { meter.record(bytes, 1us * micros) }
+  expect block_size <= meter.next_piece_size() <= max_piece_size
+  expect meter.pace.time_for(Work { bytes: 1 << 60, syncs: 1 }) > 0s or meter.pace.speed is none
+}
