@@ -1,0 +1,107 @@
+// Decides what to copy next. It's asked again after every piece, so finishing, downgrading and
+// abandoning a bundle are all just a matter of whether it gives the same answer.
+import ./forecast { Version }
+
+// A full version has to leave time for the essential bundles to be this many times slower.
+const essential_margin = 2
+
+// A version that's still possible, and that's better than what the folder has. The times are for
+// the part that hasn't been copied yet.
+pub data Offer { version: Version, time: Duration, best_case: Duration }
+
+pub data Candidate {
+  is_essential: Bool,
+  is_there: Bool,  // The folder has a version of this forecast, or of a newer one.
+  full: Offer?,
+  reduced: Offer?,
+}
+
+pub type Choice = advance(index: Size, version: Version) | stop
+
+// The order in which time is spent.
+type Stage = essential | essential_upgrade | optional | optional_upgrade
+
+table stage_of(is_essential: Bool, is_there: Bool) -> Stage {
+  true  | false => :essential
+  true  | true  => :essential_upgrade
+  false | false => :optional
+  false | true  => :optional_upgrade
+}
+
+fn Candidate.stage(self) -> Stage { stage_of(@is_essential, @is_there) }
+
+fn Candidate.quickest(self) -> Offer? {
+  full = @full else return @reduced
+  reduced = @reduced else return full
+  if full.time <= reduced.time { full } else { reduced }
+}
+
+fn Candidate.fits(self, time_left: Duration) -> Bool {
+  @quickest() is some(offer) and offer.time <= time_left
+}
+
+// A dip in speed doesn't end an essential bundle's wait. Only a hopeless best case does.
+fn Candidate.is_waiting(self, time_left: Duration) -> Bool {
+  @stage() is :essential and (is_in_reach(@full, time_left) or is_in_reach(@reduced, time_left))
+}
+
+fn is_in_reach(offer: Offer?, time_left: Duration) -> Bool {
+  offer is some(it) and min(it.time, it.best_case) <= time_left
+}
+
+// `candidates` are in order of importance.
+pub fn choose(candidates: [Candidate], time_left: Duration) -> Choice {
+  if candidates.any(candidate => candidate.is_waiting(time_left)) {
+    index = find_fitting(candidates, :essential, time_left)
+      else candidates.find_where(candidate => candidate.is_waiting(time_left))
+      else panic("one is waiting")
+    return :advance(index, choose_version(candidates, index, time_left))
+  }
+
+  // If nothing fits, the closest is copied anyway, since only copying can show a rise in speed.
+  index = find_fitting(candidates, :essential_upgrade, time_left)
+    else find_fitting(candidates, :optional, time_left)
+    else find_fitting(candidates, :optional_upgrade, time_left)
+    else find_closest(candidates)
+    else return :stop
+  :advance(index, choose_version(candidates, index, time_left))
+}
+
+fn find_fitting(candidates: [Candidate], stage: Stage, time_left: Duration) -> Size? {
+  candidates.find_where(candidate => candidate.stage() == stage and candidate.fits(time_left))
+}
+
+fn find_closest(candidates: [Candidate]) -> Size? {
+  var closest: Size? = none, least = forever
+  for index, candidate in candidates {
+    if candidate.quickest() is some(offer) and (closest is none or offer.time < least) {
+      (closest, least) = (index, offer.time)
+    }
+  }
+
+  closest
+}
+
+fn choose_version(candidates: [Candidate], index: Size, time_left: Duration) -> Version {
+  quickest = candidates[index].quickest() else panic("a chosen bundle has an offer")
+  full = candidates[index].full else return quickest.version
+  spare_time = time_left - time_to_keep(candidates, index, time_left)
+  if full.time <= spare_time { :full } else { quickest.version }
+}
+
+// Returns the time that the chosen bundle's full version has to leave for the rest of its stage.
+// An essential bundle also keeps time for its own reduced version, to fall back on.
+fn time_to_keep(candidates: [Candidate], chosen: Size, time_left: Duration) -> Duration {
+  stage = candidates[chosen].stage()
+  var total = 0s
+  for index, other in candidates {
+    offer = other.quickest() else continue
+    if other.is_waiting(time_left) {
+      total += offer.time * essential_margin
+    } else if index != chosen and other.stage() == stage and other.fits(time_left) {
+      total += offer.time
+    }
+  }
+
+  total
+}

@@ -1,0 +1,59 @@
+fn offer(version: Version, time: Duration) -> Offer { Offer { version, time, best_case: time / 2 } }
+
+fn optional(full: Duration, reduced: Duration? = none) -> Candidate {
+  Candidate {
+    is_essential: false,
+    is_there: false,
+    full: offer(:full, full),
+    reduced: reduced.map(time => offer(:reduced, time)),
+  }
+}
+
+fn essential(full: Duration, reduced: Duration? = none) -> Candidate {
+  Candidate { ..optional(full, reduced), is_essential: true }
+}
+
+fn upgrade(candidate: Candidate) -> Candidate { Candidate { ..candidate, is_there: true } }
+
+test "a full version is chosen only if the essential bundles could then take twice as long" {
+  candidates = [essential(50s, 5s), essential(90s, 10s)]
+  expect choose(candidates, 80s) == :advance(0, :full)
+  expect choose(candidates, 79s) == :advance(0, :reduced)
+}
+
+test "a full version that's nearly done is finished" {
+  expect choose([essential(4s, 5s), essential(90s, 10s)], 6s) == :advance(0, :full)
+}
+
+test "an essential bundle that fits goes before one that only might" {
+  expect choose([essential(30s), essential(9s, 5s)], 20s) == :advance(1, :reduced)
+}
+
+test "optional material waits until an essential bundle is hopeless" {
+  candidates = [essential(100s), optional(1s)]
+  expect choose(candidates, 50s) == :advance(0, :full)
+  expect choose(candidates, 49s) == :advance(1, :full)
+}
+
+test "an optional full version leaves time for the other optional bundles that fit" {
+  candidates = [optional(50s, 5s), optional(90s, 10s), optional(1h)]
+  expect choose(candidates, 60s) == :advance(0, :full)
+  expect choose(candidates, 59s) == :advance(0, :reduced)
+}
+
+test "essential upgrades go before optional bundles, and optional upgrades after them" {
+  candidates = [upgrade(essential(30s)), upgrade(optional(5s)), optional(10s)]
+  expect choose(candidates, 30s) == :advance(0, :full)
+  expect choose(candidates, 29s) == :advance(2, :full)
+  expect choose(candidates, 9s) == :advance(1, :full)
+}
+
+test "if nothing fits, the closest is tried" {
+  expect choose([essential(1h), optional(2h, 10m), optional(forever)], 5s) == :advance(1, :reduced)
+  expect choose([optional(forever)], 5s) == :advance(0, :full)
+}
+
+test "it stops when nothing is on offer" {
+  expect choose([], 1m) == :stop
+  expect choose([Candidate { ..essential(1s), full: none }], 1m) == :stop
+}
