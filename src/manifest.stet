@@ -1,6 +1,7 @@
 // The adviser's list of bundles.
 import json { Json }
 import time
+import unicode
 import ./forecast { Edition, Name, Subject, Version }
 
 // A file's path below the source folder, which is also its path in the bundle's folder.
@@ -13,8 +14,9 @@ fn is_file_name(text: Str) -> Bool {
 pub type Files = List<FileName>
   where is_file_list(it), "must list at least one file, and none twice"
 
+// Names that differ only in case would be one file on a FAT disk.
 fn is_file_list(names: [FileName]) -> Bool {
-  not names.is_empty() and Set.of(names).size == names.size
+  not names.is_empty() and Set.of(names.map(name => unicode.lower(name))).size == names.size
 }
 
 pub data Bundle is Json {

@@ -48,6 +48,7 @@ test "mistakes are refused" {
         `"full": []`,
         `"full": ["a"], "reduced": []`,
         `"full": ["a", "a"]`,
+        `"full": ["a", "A"]`,
         `"full": ["../a"]`,
         `"full": ["/a"]`,
         `"full": ["a/"]`,

@@ -1,0 +1,157 @@
+// The source and outgoing folders on real disks.
+//
+// Drafts are kept in a hidden work folder inside the outgoing one, so that one rename makes a
+// bundle appear or disappear. Each call opens what it needs by name, and so carries on if the
+// storage is unplugged and comes back.
+import cores
+import file_details
+import io
+import ./forecast { Edition }
+import ./manifest { FileName }
+import ./storage { SourceFile, Storage, Trouble, subfolders_of }
+
+const work_prefix = ".unfinished-"
+
+pub type Folders { source: Path, outgoing: Path, work_name: Text, lock: io.Lock? = none }
+
+// Each run has a work folder of its own, since a lock doesn't keep out a run on another machine.
+pub fn Folders.new(source: Path, outgoing: Path) -> Folders {
+  Folders { source, outgoing, work_name: "{work_prefix}{Random.below(1 << 32).hex(8)}" }
+}
+
+pub Folders is Storage {
+  fn inspect(self, names: [FileName]) -> List<SourceFile> {
+    interruptibly(() => {
+      names.map(name => SourceFile { name, stat: @open_source(name).stat() }) catch e {
+        fail Trouble.source(e)
+      }
+    })
+  }
+
+  fn open(edit self) {
+    if @lock is none { @lock = interruptibly(() => lock_if_possible(@outgoing)) }
+    interruptibly(() => {
+      outgoing = io.Folder.open_to_edit(@outgoing)
+      outgoing.make_folders(@work_name)
+      for name in outgoing.list_names() {
+        if name.starts_with(work_prefix) and name != @work_name { @remove(outgoing, name) }
+      }
+    })
+  }
+
+  fn list(self) -> List<Edition> {
+    interruptibly(() => {
+      outgoing = @open_outgoing()
+      outgoing.sync()
+      folders = outgoing.list().filter(entry => entry.stat.kind is :folder)
+      folders.filter_map(entry => Edition.from_folder_name(entry.name))
+    })
+  }
+
+  fn copy_piece(edit self, draft: Edition, file: SourceFile, at: Size, size: Size) {
+    interruptibly(() => {
+      piece = @read_piece(file, at, size) catch e { fail Trouble.source(e) }
+      write_piece(@open_outgoing(), "{@draft_path(draft)}/{file.name}", at, piece)
+    })
+  }
+
+  fn publish(edit self, draft: Edition, files: [SourceFile]) {
+    interruptibly(() => {
+      outgoing = @open_outgoing()
+      (from, to) = (@draft_path(draft), draft.folder_name())
+
+      // An earlier try may have made the move, and then failed to sync it.
+      if not outgoing.exists(from) and has_every_file(outgoing, to, files) {
+        return outgoing.sync()
+      }
+
+      if not has_every_file(outgoing, from, files) { fail Trouble.draft_lost }
+      for folder in subfolders_of(files) { outgoing.sync("{from}/{folder}") }
+      outgoing.sync(from)
+      outgoing.rename_new(from, to)
+    })
+  }
+
+  fn discard(edit self, draft: Edition) {
+    interruptibly(() => @open_outgoing().remove_tree(@draft_path(draft), durable: false))
+  }
+
+  fn retire(edit self, edition: Edition) {
+    interruptibly(() => @remove(@open_outgoing(), edition.folder_name()))
+  }
+
+  fn close(edit self) {
+    interruptibly(() => io.Folder.open_to_edit(@outgoing).remove_tree(@work_name))
+  }
+}
+
+// Other threads make the system calls, so storage that hangs can't hold the run past its deadline.
+fn interruptibly<R: Owned>(work: concurrent fn() -> R fails io.Error | Trouble) -> R fails Trouble {
+  cores.without_blocking(work) catch failure {
+    fail match failure {
+      Trouble(trouble) => trouble
+      io.Error(e) => Trouble.destination(e)
+      cores.Interrupted(_) => Trouble.interrupted
+    }
+  }
+}
+
+fn lock_if_possible(folder: Path) -> io.Lock? {
+  io.Folder.open_to_edit(folder).lock(0s) catch io.Error { reason: :unsupported, .. } { none }
+}
+
+// If the storage is unmounted, its path leads to a bare folder on another disk. That has no work
+// folder, so nothing is written there and then reported as delivered.
+fn Folders.open_outgoing(self) -> io.Folder {
+  outgoing = io.Folder.open_to_edit(@outgoing)
+  if not outgoing.exists(@work_name) { fail outgoing.error(@work_name, :missing) }
+  outgoing
+}
+
+fn Folders.draft_path(self, draft: Edition) -> Text { "{@work_name}/{draft.folder_name()}" }
+
+// The folder is moved out of sight first, or a crash could leave part of it on show.
+fn Folders.remove(self, outgoing: io.Folder, name: Str) {
+  hidden = "{@work_name}/old-{name.trim_prefix(".")}"
+  outgoing.rename(name, hidden) catch io.Error { reason: :missing, .. } {
+    outgoing.sync()  // An earlier try may have made the move, and then failed to sync it.
+  }
+
+  outgoing.remove_tree(hidden, durable: false)
+}
+
+fn Folders.open_source(self, name: FileName) -> io.File {
+  file_details.open_regular_file(@source.inside(name) else fail io.error(@source, :invalid))
+}
+
+fn Folders.read_piece(self, file: SourceFile, at: Size, size: Size) -> List<u8> {
+  opened = @open_source(file.name)
+  piece = opened.read_exact(at, size) else fail opened.error(:changed)
+  if opened.stat() != file.stat { fail opened.error(:changed) }
+  piece
+}
+
+fn write_piece(outgoing: io.Folder, path: Str, at: Size, piece: [u8]) {
+  outgoing.make_folders(path.cut_last('/').0, durable: false)
+  file = outgoing.open_to_write(path, durable: false)
+  size = file.size()
+  if size < at { fail Trouble.draft_lost }
+
+  // Bytes whose sync has failed still read back, but writing over them may not save them.
+  if size > at {
+    file.resize(at)
+    file.sync()
+  }
+
+  file.write_at(at, piece)
+  file.sync()
+  file.close()
+}
+
+fn has_every_file(outgoing: io.Folder, folder: Str, files: [SourceFile]) -> Bool {
+  files.all(file => {
+    outgoing.stat("{folder}/{file.name}") is some(stat)
+      and stat.kind is :file
+      and stat.size == file.stat.size
+  })
+}

@@ -1,0 +1,91 @@
+import system { FakeDisk }
+import ./samples { edition }
+
+fn disk_with_sources() -> FakeDisk {
+  var disk = FakeDisk.new()
+  disk.files["in/a"] = List.filled(6000, u8('a'))
+  disk.files["in/maps/b"] = []
+  disk.files["out/theirs.txt"] = []
+  disk
+}
+
+with Fs, Disk, FileInfo, FileControl = disk_with_sources()
+
+fn draft() -> Edition { edition("k2", 6, :full) }
+
+fn opened() -> (Folders, List<SourceFile>) {
+  var folders = Folders.new("in", "out")
+  folders.open()
+  files = folders.inspect(["a", "maps/b"])
+  (folders, files)
+}
+
+test "a draft appears only once it's whole, and can be retired" {
+  var (folders, files) = opened()
+  folders.copy_piece(draft(), files[0], 0, 4096)
+  folders.copy_piece(draft(), files[1], 0, 0)
+  expect folders.publish(draft(), files) fails :draft_lost
+  folders.copy_piece(draft(), files[0], 4096, 1904)
+  expect folders.list().is_empty()
+
+  for _ in 0..2 { folders.publish(draft(), files) }
+  expect folders.list() == [draft()]
+  expect io.read("out/{draft().folder_name()}/a") == io.read("in/a")
+
+  folders.retire(draft())
+  folders.close()
+  expect io.list_names("out").join(" ") == "theirs.txt"
+}
+
+test "a piece whose sync failed is saved by the next try" {
+  var (folders, files) = opened()
+  folders.copy_piece(draft(), files[1], 0, 0)
+  folders.copy_piece(draft(), files[0], 0, 4096)
+  Disk.failing_syncs = 1
+  expect folders.copy_piece(draft(), files[0], 4096, 1904) fails :destination(_)
+  folders.copy_piece(draft(), files[0], 4096, 1904)
+  folders.publish(draft(), files)
+
+  Disk.restart(each(0..10))
+  expect io.read("out/{draft().folder_name()}/a") == io.read("in/a")
+  expect io.exists("out/{draft().folder_name()}/maps/b")
+}
+
+test "a piece is never added after a gap" {
+  var (folders, files) = opened()
+  folders.copy_piece(draft(), files[0], 0, 4096)
+  folders.discard(draft())
+  expect folders.copy_piece(draft(), files[0], 4096, 1904) fails :draft_lost
+}
+
+test "a source that's replaced isn't mixed with the old one" {
+  var (folders, files) = opened()
+  folders.copy_piece(draft(), files[0], 0, 4096)
+  io.save("in/a", List.filled(6000, u8('b')))
+  expect folders.copy_piece(draft(), files[0], 4096, 1904) fails :source(e) and e.reason is :changed
+}
+
+test "nothing is written under storage that has been unmounted" {
+  var (folders, files) = opened()
+  io.rename("out", "unplugged")
+  io.make_folders("out")
+  expect folders.copy_piece(draft(), files[0], 0, 4096) fails :destination(_)
+  expect io.list_names("out").is_empty()
+}
+
+test "a second run is kept out, and later clears what the first one left" {
+  var second = Folders.new("in", "out")
+  var (first, files) = opened()
+  first.copy_piece(draft(), files[0], 0, 4096)
+  expect second.open() fails :destination(e) and e.reason is :busy
+
+  first.lock = none  // The first run is killed.
+  second.open()
+  second.close()
+  expect io.list_names("out").join(" ") == "theirs.txt"
+}
+
+test "storage that has no locks can still be used" {
+  Disk.has_flock = false
+  expect opened().0.list().is_empty()
+}

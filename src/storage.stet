@@ -1,0 +1,50 @@
+// What a run needs of the source and outgoing folders. src/folders does it on real disks.
+import io
+import ./forecast { Edition }
+import ./manifest { FileName }
+
+// `stat` is how the file was when the run began. The copy is of that file or of nothing.
+pub data SourceFile { name: FileName, stat: io.Stat }
+
+pub type Trouble =
+  | source(io.Error)
+  | destination(io.Error)
+  | draft_lost   // Some of what was copied earlier has disappeared.
+  | interrupted  // Time ran out, or a signal came. The call may still take effect.
+
+// A draft is an edition that's being put together out of sight.
+pub trait Storage {
+  inspect(self, names: [FileName]) -> List<SourceFile> fails Trouble
+
+  // Takes the outgoing folder for this run, and clears what earlier runs left unfinished.
+  open(edit self) fails Trouble
+
+  // Returns the editions in the outgoing folder, once they're safe from a power cut.
+  list(self) -> List<Edition> fails Trouble
+
+  // Adds the next piece of a file to a draft, durably. It can be repeated after a failure.
+  copy_piece(edit self, draft: Edition, file: SourceFile, at: Size, size: Size) fails Trouble
+
+  // Makes a draft appear, whole and durably. It can be repeated after a failure.
+  publish(edit self, draft: Edition, files: [SourceFile]) fails Trouble
+
+  discard(edit self, draft: Edition) fails Trouble
+
+  // Takes an edition out of the outgoing folder, all at once.
+  retire(edit self, edition: Edition) fails Trouble
+
+  // Removes the drafts that are left.
+  close(edit self) fails Trouble
+}
+
+// Returns every folder on the way to the files, each of which takes a sync to publish.
+pub fn subfolders_of(files: [SourceFile]) -> Set<Text> {
+  var folders = Set<Text>()
+  for file in files {
+    for at, byte in file.name.bytes {
+      if byte == '/' { folders.add(file.name[..at]) }
+    }
+  }
+
+  folders
+}
