@@ -1,0 +1,47 @@
+// How far the copy of one edition has got.
+import ./forecast { Edition }
+import ./meter { Work }
+import ./storage { SourceFile, subfolders_of }
+
+const syncs_to_publish = 4  // These are for the draft's own folder and for its move.
+
+pub type Draft {
+  pub readonly edition: Edition,
+  pub readonly files: List<SourceFile>,
+  pub readonly size: Int,
+  pub readonly bytes_done: Int = 0,
+  pub readonly files_done: Size = 0,
+  at: Size = 0,  // how much of the next file is done
+  subfolder_count: Size,
+}
+
+pub data Piece { file: SourceFile, at: Size, size: Size }
+
+// Returns none if the sizes are too large to add up, as those of sparse files can be.
+pub fn Draft.of(edition: Edition, take files: List<SourceFile>) -> Draft? {
+  var size = 0
+  for file in files { size = try Size.of(try size.checked_add(file.stat.size)) }
+  subfolder_count = subfolders_of(files).size
+  Draft { edition, files, size, subfolder_count }
+}
+
+// Returns none when it's all been copied. An empty file has one piece, which creates it.
+pub fn Draft.next_piece(self, max_size: Int) -> Piece? {
+  file = try @files.get(@files_done)
+  Piece { file, at: @at, size: min(max_size, file.stat.size - @at) }
+}
+
+pub fn Draft.add(edit self, piece: Piece) {
+  @bytes_done += piece.size
+  @at += piece.size
+  if @at == piece.file.stat.size { (@files_done, @at) = (@files_done + 1, 0) }
+}
+
+pub fn Draft.start_over(edit self) { (@bytes_done, @files_done, @at) = (0, 0, 0) }
+
+pub fn Draft.work_left(self) -> Work {
+  Work {
+    bytes: @size - @bytes_done,
+    syncs: @files.size - @files_done + @subfolder_count + syncs_to_publish,
+  }
+}

@@ -1,0 +1,25 @@
+import ./samples { edition, source_file }
+
+type SmallSize = Int where 0 <= it <= 20
+type PieceSize = Int where 1 <= it <= 8
+
+test "the pieces cover every file once, in order" (sizes: List<SmallSize>, max_size: PieceSize) {
+  files = List.filled_by(sizes.size, i => source_file("f{i}", sizes[i]))
+  var draft = Draft.of(edition("k2", 6, :full), files) else panic("they're small")
+  var copied = Map<Text, Int>()
+  while draft.next_piece(max_size) is some(piece) {
+    expect piece.at == copied.get_or_insert(piece.file.name, 0) and piece.size <= max_size
+    copied[piece.file.name] += piece.size
+    draft.add(piece)
+    expect draft.work_left().bytes == sizes.sum() - copied.values().sum()
+  }
+
+  expect copied.values() == sizes
+}
+
+test "each file and each folder takes a sync" {
+  files = [source_file("a/b/c", 1), source_file("a/d", 2)]
+  expect Draft.of(edition("k2", 6, :full), files)?.work_left() == Work { bytes: 3, syncs: 8 }
+}
+
+expect Draft.of(edition("k2", 6, :full), List.filled(3, source_file("a", 1 << 62))) is none
