@@ -21,6 +21,10 @@ pub type Version = reduced | full
 // One version of one forecast, which is what a folder in the outgoing folder holds.
 pub data Edition { subject: Subject, issued: Moment, version: Version }
 
+Edition is Shown {
+  fn text(self) -> Text { "{@subject} ({@version.name})" }
+}
+
 pub fn Edition.supersedes(self, other: Edition) -> Bool {
   // An older forecast never replaces a newer one, and nothing replaces another subject's.
   claim if result { @issued >= other.issued and @subject == other.subject }
@@ -36,6 +40,11 @@ pub fn Edition.supersedes(self, other: Edition) -> Bool {
   if @subject != other.subject { return false }
   if @issued != other.issued { return @issued > other.issued }
   @version is :full and other.version is :reduced
+}
+
+// Returns the editions that can be removed.
+pub fn outdated(editions: [Edition]) -> List<Edition> {
+  editions.filter(edition => editions.any(other => other.supersedes(edition)))
 }
 
 // The name says all that's known about a folder, so there's no index that a crash could leave out

@@ -36,6 +36,10 @@ pub fn Bundle.edition(self, version: Version) -> Edition {
   Edition { subject: @subject(), issued: @issued, version }
 }
 
+pub fn Bundle.files(self, version: Version) -> Files? {
+  if version is :full { @full } else { @reduced }
+}
+
 data Manifest is Json { bundles: List<Bundle> }
 
 pub data ListedTwice { subject: Subject }

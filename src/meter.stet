@@ -16,7 +16,7 @@ const pieces_between_probes = 8
 pub data Work { bytes: Int, syncs: Int }
 
 // `speed` is in bytes a second, and is none until it has been measured.
-pub type Pace { overhead: Duration = 0s, speed: F64? = none }
+pub type Pace { overhead: Duration = 0s, pub readonly speed: F64? = none }
 
 // What hasn't been measured counts as free, so that it gets tried.
 pub fn Pace.time_for(self, work: Work) -> Duration {

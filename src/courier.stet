@@ -1,0 +1,129 @@
+// Copies bundles a piece at a time, and asks for a new plan after each piece.
+import printf
+import ./draft { Draft }
+import ./forecast { Edition, Version }
+import ./job { Attempt, Job, Reason }
+import ./manifest { Bundle }
+import ./meter { Meter }
+import ./plan
+import ./progress { say }
+import ./storage { Storage, Trouble }
+
+pub type Courier {
+  pub readonly jobs: List<Job>,
+  meter: Meter = Meter.new(),
+  in_hand: Edition? = none,
+}
+
+// `bundles` are in order of importance, and `present` is what the outgoing folder has.
+pub fn Courier.survey(storage: any Storage, bundles: [Bundle], present: [Edition]) -> Courier {
+  var jobs = List<Job>()
+  for bundle in bundles {
+    subject = bundle.subject()
+    var job = Job { bundle, present: present.filter(edition => edition.subject == subject) }
+    for version in Version.all {
+      if job.needs(version) { job.attempt(version) = prepare(storage, bundle, version) }
+    }
+
+    jobs.push(job)
+  }
+
+  Courier { jobs }
+}
+
+fn prepare(storage: any Storage, bundle: Bundle, version: Version) -> Attempt {
+  edition = bundle.edition(version)
+  names = bundle.files(version) else return :needless
+  files = storage.inspect(names) catch Trouble.source(e) {
+    say("abandoning {edition}: {e}")
+    return :ruled_out(:unreadable)
+  }
+
+  :open(Draft.of(edition, files) else return :ruled_out(:too_large))
+}
+
+// Returns when there's nothing left to copy, or at the cutoff. A bundle that drops out of the plan
+// keeps its draft, and goes on from there if the speed brings it back.
+pub fn Courier.copy_until(edit self, edit storage: any Storage, cutoff: MonotonicTime) {
+  loop {
+    time_left = cutoff - Clock.monotonic()
+    if time_left <= 0s { return }
+
+    candidates = @jobs.map(job => job.candidate(@meter))
+    match plan.choose(candidates, time_left) {
+      :advance(index, version) => {
+        @announce(@jobs[index].bundle.edition(version), time_left)
+        @advance(edit storage, index, version) catch Trouble.source(e) {
+          say("abandoning {@jobs[index].bundle.edition(version)}: {e}")
+          reason: Reason = if e.reason is :changed { :changed } else { :unreadable }
+          @end_attempt(edit storage, index, version, :ruled_out(reason))
+        }
+      }
+      :stop => return
+    }
+  }
+}
+
+fn Courier.announce(edit self, edition: Edition, time_left: Duration) {
+  if @in_hand == edition { return }
+  action = match @in_hand {
+    none => "copying"
+    some(last) if last.subject != edition.subject => "setting {last} aside for"
+    some(_) => if edition.version is :reduced { "downgrading to" } else { "going back to" }
+  }
+
+  var line = "{action} {edition}: {time_left.seconds()}s left"
+  if @meter.pace.speed is some(speed) {
+    line += " at {printf.format_size(speed.to_int_clamped(0, 1 << 50), :decimal)}/s"
+  }
+
+  say(line)
+  @in_hand = edition
+}
+
+fn Courier.advance(edit self, edit storage: any Storage, index: Size, version: Version) {
+  if edit @jobs[index].attempt(version) is :open(draft) {
+    if draft.next_piece(@meter.next_piece_size()) is some(piece) {
+      started = Clock.monotonic()
+      storage.copy_piece(draft.edition, piece.file, piece.at, piece.size)
+      @meter.record(piece.size, Clock.monotonic() - started)
+      draft.add(piece)
+    } else {
+      storage.publish(draft.edition, draft.files)
+      @finish(edit storage, index, version)
+    }
+  } else {
+    panic("the plan only chooses what's on offer")
+  }
+}
+
+fn Courier.finish(edit self, edit storage: any Storage, index: Size, version: Version) {
+  edition = @jobs[index].bundle.edition(version)
+  @jobs[index].present.push(edition)
+  @jobs[index].attempt(version) = :needless
+  @in_hand = none
+  say("delivered {edition}")
+
+  if version is :full { @end_attempt(edit storage, index, :reduced, :needless) }
+  retire_outdated(edit storage, edit @jobs[index].present)
+}
+
+fn Courier.end_attempt(
+  edit self,
+  edit storage: any Storage,
+  index: Size,
+  version: Version,
+  take ending: Attempt,
+) {
+  :open(draft) = replace(edit @jobs[index].attempt(version), ending) else return
+  if @in_hand == draft.edition { @in_hand = none }
+  storage.discard(draft.edition)
+}
+
+// This is the only place where a forecast is removed from the outgoing folder.
+pub fn retire_outdated(edit storage: any Storage, edit present: List<Edition>) {
+  for edition in forecast.outdated(present) {
+    storage.retire(edition)
+    present.retain(other => other != edition)
+  }
+}

@@ -1,0 +1,57 @@
+import system { FakeStdout }
+import tasks
+import ./link { Link, essential, link, optional, summary }
+import ./samples { edition }
+
+with Stdout = FakeStdout.new()
+
+fn run_for(time: Duration, bundles: [Bundle], take storage: Link) -> Link {
+  var courier = Courier.survey(storage, bundles, storage.present)
+  cutoff = Clock.monotonic() + time
+  tasks.limit_waits(time, () => courier.copy_until(edit storage, cutoff)) catch :interrupted {}
+  storage
+}
+
+test "with time to spare, only full versions are copied" {
+  after = run_for(1m, [essential("a", 1000, 100), optional("b", 1000, 100)], link([(0s, 100)]))
+  expect summary(after.present) == "a full, b full"
+  expect summary(after.worked_on) == "a full, b full"
+}
+
+test "a fall in speed downgrades the bundle in hand, to save the next one" {
+  bundles = [essential("a", 3000, 200), essential("b", 3000, 200), optional("c", 50)]
+  after = run_for(1m, bundles, link([(0s, 100), (10s, 20)]))
+  expect summary(after.worked_on).starts_with("a full, a reduced, b reduced, c full")
+  expect summary(after.present) == "a reduced, b reduced, c full"
+}
+
+test "a rise in speed replaces a reduced version with the full one" {
+  after = run_for(1m, [essential("a", 5000, 100)], link([(0s, 20), (20s, 200)]))
+  expect summary(after.worked_on) == "a full, a reduced, a full"
+  expect summary(after.present) == "a full"
+}
+
+test "a bundle that can't be finished is abandoned for one that can" {
+  after = run_for(1m, [optional("a", 4000), optional("b", 300)], link([(0s, 100), (10s, 20)]))
+  expect summary(after.present) == "b full"
+}
+
+test "a dip in speed doesn't let optional material past an essential bundle" {
+  speeds = [(0s, 100), (10s, 5), (25s, 100)]
+  after = run_for(1m, [essential("a", 3500), optional("b", 100)], link(speeds))
+  expect summary(after.worked_on) == "a full, b full"
+  expect summary(after.present) == "a full, b full"
+}
+
+test "a version that can't be read gives way to the other" {
+  broken = Bundle { ..essential("a", 1, 100), full: ["100", "missing"] }
+  expect summary(run_for(1m, [broken], link([(0s, 100)])).worked_on) == "a reduced"
+}
+
+test "only a better edition is copied, and it replaces the one that's there" {
+  there = edition("a", each(5, 6, 7), each(Version.all))
+  after = run_for(1m, [essential("a", 100, 10)], Link { ..link([(0s, 100)]), present: [there] })
+  is_good_enough = there.issued > edition("a", 6, :full).issued or there == edition("a", 6, :full)
+  expect after.present == [if is_good_enough { there } else { edition("a", 6, :full) }]
+  expect after.worked_on.is_empty() == is_good_enough
+}

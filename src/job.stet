@@ -1,0 +1,58 @@
+// One bundle's state during a run.
+import ./draft { Draft }
+import ./forecast { Edition, Version }
+import ./manifest { Bundle }
+import ./meter { Meter }
+import ./plan { Candidate, Offer }
+
+// Why a version wasn't delivered.
+pub table Reason | words: Str {
+  no_time        | "not enough time"
+  unreadable     | "its files couldn't be read"
+  changed        | "its files changed during the copy"
+  too_large      | "too large for the storage"
+}
+
+pub type Attempt =
+  | needless  // There's no such version, or the folder has one that's at least as good.
+  | open(Draft)
+  | ruled_out(Reason)
+
+// `present` has the outgoing folder's editions of the bundle's subject.
+pub data Job {
+  bundle: Bundle,
+  present: List<Edition>,
+  full: Attempt = :needless,
+  reduced: Attempt = :needless,
+}
+
+pub fn Job.attempt(self, version: Version) -> edit Attempt {
+  if version is :full { @full } else { @reduced }
+}
+
+pub fn Job.needs(self, version: Version) -> Bool {
+  wanted = @bundle.edition(version)
+  not @present.any(edition => edition == wanted or edition.supersedes(wanted))
+}
+
+// Whether the folder has either version of this forecast, or a newer one.
+pub fn Job.is_there(self) -> Bool { @present.any(edition => edition.issued >= @bundle.issued) }
+
+pub fn Job.candidate(self, meter: Meter) -> Candidate {
+  Candidate {
+    is_essential: @bundle.essential,
+    is_there: @is_there(),
+    full: @full.offer(meter),
+    reduced: @reduced.offer(meter),
+  }
+}
+
+fn Attempt.offer(self, meter: Meter) -> Offer? {
+  :open(draft) = self else return none
+  work = draft.work_left()
+  Offer {
+    version: draft.edition.version,
+    time: meter.pace.time_for(work),
+    best_case: meter.best_case_for(work),
+  }
+}
