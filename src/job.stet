@@ -11,6 +11,7 @@ pub table Reason | words: Str {
   unreadable     | "its files couldn't be read"
   changed        | "its files changed during the copy"
   too_large      | "too large for the storage"
+  removed        | "something else took it out of the folder"
 }
 
 pub type Attempt =

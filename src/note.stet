@@ -1,0 +1,67 @@
+// The note for the climbers.
+import zone
+import ./job { Attempt, Job, Reason }
+import ./manifest { Bundle }
+
+// This is saved before any copying, and is true however the run ends.
+pub fn provisional(now: Moment, bundles: [Bundle]) -> Text {
+  var note = heading(now)
+  note += "Copying did not finish. Any of these that has no folder here was omitted:\n"
+  for bundle in bundles {
+    note += "- {title(bundle)}, issued {minute_of(bundle.issued)}\n"
+  }
+
+  note
+}
+
+// `cut_off` is the reason to give for versions that were still possible when the copying ended.
+pub fn final(now: Moment, jobs: [Job], cut_off: Reason) -> Text {
+  missing = omitted(jobs)
+  reduced = jobs.filter(job => job.is_there() and job.needs(:full))
+  var note = heading(now)
+  note += "Bundles here: {jobs.size - missing.size} of {jobs.size}."
+  note += if missing.is_empty() { " Nothing was omitted.\n" } else { "\n" }
+  note += section("OMITTED", missing.map(job => omission(job, cut_off)))
+  note += section(
+    "REDUCED VERSION ONLY",
+    reduced.map(job => "{title(job.bundle)}: {reason_for(job.full, cut_off).words}."),
+  )
+  note
+}
+
+fn omitted(jobs: [Job]) -> List<Job> { jobs.filter(job => not job.is_there()) }
+
+fn omission(job: Job, cut_off: Reason) -> Text {
+  full = reason_for(job.full, cut_off)
+  reduced = if job.bundle.reduced is none { full } else { reason_for(job.reduced, cut_off) }
+  var line = "{title(job.bundle)}: "
+  line += if full == reduced { "{full.words}." } else { "{full.words} (reduced: {reduced.words})." }
+
+  // A stale forecast is more dangerous than none if it's taken for today's.
+  if job.present.map(edition => edition.issued).max() is some(issued) {
+    line += " The one here is OLDER, issued {minute_of(issued)}."
+  }
+
+  line
+}
+
+// Says why a version that isn't in the folder isn't there.
+fn reason_for(attempt: Attempt, cut_off: Reason) -> Reason {
+  match attempt {
+    :open(_) => cut_off
+    :ruled_out(reason) => reason
+    :needless => :removed
+  }
+}
+
+fn heading(now: Moment) -> Text { "FORECASTS as of {minute_of(now)}\n" }
+
+fn section(name: Str, lines: [Text]) -> Text {
+  if lines.is_empty() { "" } else { "\n{name}\n{lines.map(line => "- {line}\n").join("")}" }
+}
+
+fn title(bundle: Bundle) -> Text {
+  if bundle.essential { "ESSENTIAL {bundle.subject()}" } else { "{bundle.subject()}" }
+}
+
+fn minute_of(time: Moment) -> Text { zone.format("%Y-%m-%d %H:%M UTC", time) }
