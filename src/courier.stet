@@ -19,8 +19,8 @@ pub type Courier {
 pub fn Courier.survey(storage: any Storage, bundles: [Bundle], present: [Edition]) -> Courier {
   var jobs = List<Job>()
   for bundle in bundles {
-    subject = bundle.subject()
-    var job = Job { bundle, present: present.filter(edition => edition.subject == subject) }
+    var job = Job { bundle, present: [] }
+    job.look_at(present)
     for version in Version.all {
       if job.needs(version) { job.attempt(version) = prepare(storage, bundle, version) }
     }
@@ -29,6 +29,11 @@ pub fn Courier.survey(storage: any Storage, bundles: [Bundle], present: [Edition
   }
 
   Courier { jobs }
+}
+
+// Brings the jobs up to date with what the outgoing folder really has.
+pub fn Courier.look_at(edit self, present: [Edition]) {
+  for edit job in @jobs { job.look_at(present) }
 }
 
 fn prepare(storage: any Storage, bundle: Bundle, version: Version) -> Attempt {

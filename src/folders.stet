@@ -10,6 +10,7 @@ import ./forecast { Edition }
 import ./manifest { FileName }
 import ./storage { SourceFile, Storage, Trouble, subfolders_of }
 
+const note_name = "NOTE.txt"
 const work_prefix = ".unfinished-"
 
 pub type Folders { source: Path, outgoing: Path, work_name: Text, lock: io.Lock? = none }
@@ -79,6 +80,8 @@ pub Folders is Storage {
   fn retire(edit self, edition: Edition) {
     interruptibly(() => @remove(@open_outgoing(), edition.folder_name()))
   }
+
+  fn save_note(edit self, text: Str) { interruptibly(() => @open_outgoing().save(note_name, text)) }
 
   fn close(edit self) {
     interruptibly(() => io.Folder.open_to_edit(@outgoing).remove_tree(@work_name))

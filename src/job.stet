@@ -31,6 +31,11 @@ pub fn Job.attempt(self, version: Version) -> edit Attempt {
   if version is :full { @full } else { @reduced }
 }
 
+pub fn Job.look_at(edit self, editions: [Edition]) {
+  subject = @bundle.subject()
+  @present = editions.filter(edition => edition.subject == subject)
+}
+
 pub fn Job.needs(self, version: Version) -> Bool {
   wanted = @bundle.edition(version)
   not @present.any(edition => edition == wanted or edition.supersedes(wanted))

@@ -78,5 +78,6 @@ pub Link is Storage {
 
   fn discard(edit self, draft: Edition) { _ = @drafts.swap_remove(draft) }
   fn retire(edit self, edition: Edition) { @present.retain(other => other != edition) }
+  fn save_note(edit self, _text: Str) { @carry(0) }
   fn close(edit self) { @drafts.clear() }
 }

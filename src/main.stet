@@ -1,17 +1,50 @@
+// copy-before SOURCE OUTGOING (--within DURATION | --until TIME)
 import cli
 import io
-import ./manifest
+import system
+import time
+import ./folders { Folders }
+import ./manifest { Bundle }
+import ./session
 
-// Lists the bundles in a source folder, with the most important first.
-data Options { source: cli.File }
+// Copies the most useful complete bundles that SOURCE/bundles.json lists to OUTGOING, in time.
+data Options {
+  source: cli.File,
+  outgoing: cli.File,
+  within: Duration?,       // how long there is, such as 90s or 4m
+  until: time.Timestamp?,  // when to be done, such as 2027-05-13T09:05:00+05:45
+} where (within is none) != (until is none), "give either --within or --until"
 
-Options is cli.Cli { source as "SOURCE" }
+Options is cli.Cli {
+  source as "SOURCE"
+  outgoing as "OUTGOING"
+  within as "--within DURATION"
+  until as "--until TIME"
+}
+
+fn Options.window(self, now: Moment) -> Duration {
+  @within else @until.map(until => until.moment() - now) else panic("one of them is required")
+}
+
+fn report(exit_code: u8, message: Str) -> u8 {
+  io.report(exit_code, "copy-before: {system.unquoted_line(message)}")
+}
 
 fn main() -> u8 {
   options = cli.read<Options>("copy-before") catch e { return cli.report(e) }
-  for bundle in manifest.parse(io.read("{options.source.path()}/bundles.json")) {
-    Console.print("{bundle.subject()}")
-  }
+  window = options.window(Clock.now())
+  if window <= 0s { return report(2, "the deadline has already passed") }
 
-  0
+  // From here on only the steady clock counts, so setting the date can't move the deadline.
+  deadline = Clock.monotonic() + window
+  listing = io.read("{options.source.path()}/bundles.json") catch e { return report(2, "{e}") }
+  bundles = manifest.parse(listing) catch e { return report(2, "bundles.json: {e}") }
+
+  var folders = Folders.new(options.source.path(), options.outgoing.path())
+  match session.run(edit folders, bundles, deadline) {
+    :essentials_delivered => 0
+    :essentials_omitted => report(1, "an essential bundle was omitted")
+    :not_started(trouble) => report(2, "nothing was copied: {trouble}")
+    :no_final_note(trouble) => report(3, "the final note couldn't be saved: {trouble}")
+  }
 }

@@ -12,6 +12,16 @@ pub type Trouble =
   | draft_lost   // Some of what was copied earlier has disappeared.
   | interrupted  // Time ran out, or a signal came. The call may still take effect.
 
+Trouble is Shown {
+  fn text(self) -> Text {
+    match self {
+      :source(e) | :destination(e) => "{e}"
+      :draft_lost => "part of the copy has disappeared"
+      :interrupted => "the storage didn't answer in time"
+    }
+  }
+}
+
 // A draft is an edition that's being put together out of sight.
 pub trait Storage {
   inspect(self, names: [FileName]) -> List<SourceFile> fails Trouble
@@ -32,6 +42,8 @@ pub trait Storage {
 
   // Takes an edition out of the outgoing folder, all at once.
   retire(edit self, edition: Edition) fails Trouble
+
+  save_note(edit self, text: Str) fails Trouble
 
   // Removes the drafts that are left.
   close(edit self) fails Trouble

@@ -1,0 +1,120 @@
+// These tests run the real main on a simulated machine.
+import server/scenarios {
+  CommandResult, main_host, read_file, remove_file, run_command, set_disk_fault, write_file,
+}
+
+const listing = """
+  \{"bundles": [
+    \{"place": "lhotse", "day": "2027-03-02", "issued": "2027-03-01T06:00:00Z", "full": ["sat.png"]},
+    \{"place": "k2", "day": "2027-03-02", "issued": "2027-03-01T06:00:00Z", "essential": true,
+     "full": ["k2.txt", "wind/500.grib"], "reduced": ["k2.txt"]}
+  ]}
+  """
+
+const k2_full = "2027-03-02_k2_forecast_issued-2027-03-01T060000Z_full"
+const k2_reduced = "2027-03-02_k2_forecast_issued-2027-03-01T060000Z_reduced"
+const k2_older = "2027-03-02_k2_forecast_issued-2027-02-28T060000Z_full"
+const lhotse = "2027-03-02_lhotse_forecast_issued-2027-03-01T060000Z_full"
+
+const command = "in out --within 1m"
+
+fn grib() -> Text { List.filled_by(2000, i => "{i}").join(",") }  // This takes several pieces.
+
+// The outgoing folder starts with yesterday's forecast for k2.
+fn with_tool(scene: fn()) {
+  wind = grib()
+  files: [(Str, [u8])] = [
+    ("in/bundles.json", listing),
+    ("in/k2.txt", "calm"),
+    ("in/wind/500.grib", wind),
+    ("in/sat.png", "clouds"),
+    ("out/{k2_older}/a", "storm"),
+    ("out/{k2_older}/b", "snow"),
+  ]
+  scenarios.run(main, autostart: false, files: files, scene)
+}
+
+// Returns the path of every file below the outgoing folder.
+fn outgoing() -> List<Text> {
+  paths = main_host().edit_disk(disk => disk.files.keys())
+  paths.filter_map(path => path.strip_prefix("out/").map(name => copy name)).sorted()
+}
+
+fn note() -> Text { read_file("out/NOTE.txt") else "" }
+
+fn expect_all_delivered() {
+  expect outgoing()
+    == ["{k2_full}/k2.txt", "{k2_full}/wind/500.grib", "{lhotse}/sat.png", "NOTE.txt"]
+  expect read_file("out/{k2_full}/wind/500.grib") == grib()
+  expect note().ends_with("Bundles here: 2 of 2. Nothing was omitted.\n")
+}
+
+test "the bundles and the note are all that's left, and a second run copies nothing"
+    with scenarios {
+  with_tool(() => {
+    expect run_command(
+      each("in out --within 1m", "in out --until 2027-03-01T14:50:00+05:45")
+    ).exit_code == 0
+    expect_all_delivered()
+
+    again = run_command(command)
+    expect again.exit_code == 0 and not again.stdout.contains("copying")
+    expect_all_delivered()
+  })
+}
+
+test "an older forecast doesn't replace a newer one, even a reduced one" with scenarios {
+  with_tool(() => {
+    remove_file("in/wind/500.grib")
+    expect run_command(command).exit_code == 0
+    expect outgoing() == ["{k2_reduced}/k2.txt", "{lhotse}/sat.png", "NOTE.txt"]
+    expect note()
+      .ends_with("ONLY\n- ESSENTIAL k2 forecast for 2027-03-02: its files couldn't be read.\n")
+
+    write_file("in/wind/500.grib", "stale")
+    write_file("in/bundles.json", listing.replace("T06:", "T05:"))
+    expect run_command(command).exit_code == 0
+    expect outgoing() == ["{k2_reduced}/k2.txt", "{lhotse}/sat.png", "NOTE.txt"]
+  })
+}
+
+test "if an essential bundle is omitted, yesterday's stays and the note warns of it"
+    with scenarios {
+  with_tool(() => {
+    remove_file("in/k2.txt")
+    expect run_command(command).exit_code == 1
+    expect outgoing() == ["{k2_older}/a", "{k2_older}/b", "{lhotse}/sat.png", "NOTE.txt"]
+    expect note().contains("The one here is OLDER, issued 2027-02-28 06:00 UTC.")
+  })
+}
+
+test "storage that hangs doesn't hold the program past its deadline" with scenarios {
+  with_tool(() => {
+    set_disk_fault(:stalled("out"))
+    started = Clock.monotonic()
+    expect run_command(command) == CommandResult {
+      exit_code: 2,
+      stderr: "copy-before: nothing was copied: the storage didn't answer in time\n",
+    }
+
+    expect Clock.monotonic() - started < 61s
+    set_disk_fault(:ok)
+  })
+}
+
+table Mistake   | arguments: Str                        | message: Str {
+  no_deadline   | "in out"                              | "give either --within or --until"
+  two_deadlines | "in out --within 1m --until 2027-03-01T09:05:00Z" | "give either --within or --until"
+  too_late      | "in out --until 2027-03-01T08:00:00Z" | "the deadline has already passed"
+  no_listing    | "out out --within 1m"                 | "\"out/bundles.json\": no such file or folder"
+  no_outgoing   | "in elsewhere --within 1m"            | "\"elsewhere\": no such file or folder"
+}
+
+test "a mistake in the command changes nothing" with scenarios {
+  with_tool(() => {
+    mistake = each(Mistake.all)
+    result = run_command(mistake.arguments)
+    expect result.exit_code == 2 and result.stderr.contains(mistake.message)
+    expect outgoing() == ["{k2_older}/a", "{k2_older}/b"]
+  })
+}

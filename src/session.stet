@@ -1,0 +1,75 @@
+// One run from start to finish: the provisional note, the copying, the final note and tidying up.
+import tasks
+import ./courier { Courier, retire_outdated }
+import ./manifest { Bundle }
+import ./note
+import ./progress { say }
+import ./storage { Storage, Trouble }
+
+pub type Outcome =
+  | essentials_delivered
+  | essentials_omitted
+  | not_started(Trouble)
+  | no_final_note(Trouble)
+
+pub fn run(edit storage: any Storage, bundles: [Bundle], deadline: MonotonicTime) -> Outcome {
+  var (courier, cutoff) = until(
+    deadline,
+    () => begin(edit storage, bundles, deadline),
+  ) catch trouble {
+    return :not_started(trouble)
+  }
+
+  until(cutoff, () => courier.copy_until(edit storage, cutoff)) catch trouble {
+    if trouble is not :interrupted { say("stopping: {trouble}") }
+  }
+
+  until(deadline, () => leave_note(edit storage, edit courier)) catch trouble {
+    return :no_final_note(trouble)
+  }
+
+  until(deadline, () => tidy(edit storage)) catch trouble {
+    say("the next run will have to tidy up: {trouble}")
+  }
+
+  is_short = courier.jobs.any(job => job.bundle.essential and not job.is_there())
+  if is_short { :essentials_omitted } else { :essentials_delivered }
+}
+
+fn until<R, E>(end: MonotonicTime, work: fn() -> R fails E) -> R fails E {
+  tasks.limit_waits(max(end - Clock.monotonic(), 0s), work)
+}
+
+// Also returns when the copying has to stop.
+fn begin(
+  edit storage: any Storage,
+  bundles: [Bundle],
+  deadline: MonotonicTime,
+) -> (Courier, MonotonicTime) {
+  storage.open()
+
+  started = Clock.monotonic()
+  storage.save_note(note.provisional(Clock.now(), bundles))
+  cutoff = deadline - closing_time(deadline - started, Clock.monotonic() - started)
+
+  (Courier.survey(storage, bundles, storage.list()), cutoff)
+}
+
+// Closing has to wait for the last piece to drain, and then takes as many syncs as four notes.
+fn closing_time(window: Duration, note_time: Duration) -> Duration {
+  min(max(window / 30, 1s) + note_time * 4, window / 2)
+}
+
+// The note goes by a fresh listing, since a move that was cut off may have gone through.
+fn leave_note(edit storage: any Storage, edit courier: Courier) {
+  courier.look_at(storage.list())
+  text = note.final(Clock.now(), courier.jobs, :no_time)
+  storage.save_note(text)
+  for line in "\n{text}".lines() { say(line) }
+}
+
+fn tidy(edit storage: any Storage) {
+  var present = storage.list()
+  retire_outdated(edit storage, edit present)
+  storage.close()
+}
