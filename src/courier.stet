@@ -7,7 +7,7 @@ import ./manifest { Bundle }
 import ./meter { Meter }
 import ./plan
 import ./progress { say }
-import ./storage { Storage, Trouble }
+import ./storage { Storage, Trouble, pause }
 
 pub type Courier {
   pub readonly jobs: List<Job>,
@@ -51,19 +51,17 @@ fn prepare(storage: any Storage, bundle: Bundle, version: Version) -> Attempt {
 // keeps its draft, and goes on from there if the speed brings it back.
 pub fn Courier.copy_until(edit self, edit storage: any Storage, cutoff: MonotonicTime) {
   loop {
-    time_left = cutoff - Clock.monotonic()
-    if time_left <= 0s { return }
+    now = Clock.monotonic()
+    if now >= cutoff { return }
 
-    candidates = @jobs.map(job => job.candidate(@meter))
-    match plan.choose(candidates, time_left) {
+    match plan.choose(@jobs.map(job => job.candidate(@meter, now)), cutoff - now) {
       :advance(index, version) => {
-        @announce(@jobs[index].bundle.edition(version), time_left)
-        @advance(edit storage, index, version) catch Trouble.source(e) {
-          say("abandoning {@jobs[index].bundle.edition(version)}: {e}")
-          reason: Reason = if e.reason is :changed { :changed } else { :unreadable }
-          @end_attempt(edit storage, index, version, :ruled_out(reason))
+        @announce(@jobs[index].bundle.edition(version), cutoff - now)
+        @advance(edit storage, index, version) catch trouble {
+          @recover(edit storage, index, version, trouble)
         }
       }
+      :pause => pause()
       :stop => return
     }
   }
@@ -87,18 +85,46 @@ fn Courier.announce(edit self, edition: Edition, time_left: Duration) {
 }
 
 fn Courier.advance(edit self, edit storage: any Storage, index: Size, version: Version) {
-  if edit @jobs[index].attempt(version) is :open(draft) {
-    if draft.next_piece(@meter.next_piece_size()) is some(piece) {
-      started = Clock.monotonic()
-      storage.copy_piece(draft.edition, piece.file, piece.at, piece.size)
-      @meter.record(piece.size, Clock.monotonic() - started)
-      draft.add(piece)
-    } else {
-      storage.publish(draft.edition, draft.files)
-      @finish(edit storage, index, version)
-    }
+  edit draft = @jobs[index].draft(version)
+  if draft.next_piece(@meter.next_piece_size()) is some(piece) {
+    started = Clock.monotonic()
+    storage.copy_piece(draft.edition, piece.file, piece.at, piece.size)
+    @meter.record(piece.size, Clock.monotonic() - started)
+    draft.add(piece)
   } else {
-    panic("the plan only chooses what's on offer")
+    storage.publish(draft.edition, draft.files)
+    @finish(edit storage, index, version)
+  }
+}
+
+fn Courier.recover(
+  edit self,
+  edit storage: any Storage,
+  index: Size,
+  version: Version,
+  trouble: Trouble,
+) {
+  if trouble is :interrupted { fail trouble }
+
+  edit draft = @jobs[index].draft(version)
+  if reason_to_abandon(trouble) is some(reason) {
+    say("abandoning {draft.edition}: {trouble}")
+    return @end_attempt(edit storage, index, version, :ruled_out(reason))
+  }
+
+  if not draft.is_failing() { say("will try {draft.edition} again: {trouble}") }
+  if trouble is :draft_lost { draft.start_over() }
+  draft.record_failure(Clock.monotonic())
+  pause()
+}
+
+// Any other trouble may pass, as when the storage is unplugged and put back.
+fn reason_to_abandon(trouble: Trouble) -> Reason? {
+  match trouble {
+    :source(e) => if e.reason is :changed { :changed } else { :unreadable }
+    :destination(e) if e.reason is :too_large => :too_large
+    :destination(e) if e.reason is :invalid | :exists => :refused
+    :destination(_) | :draft_lost | :interrupted => none
   }
 }
 
@@ -122,13 +148,17 @@ fn Courier.end_attempt(
 ) {
   :open(draft) = replace(edit @jobs[index].attempt(version), ending) else return
   if @in_hand == draft.edition { @in_hand = none }
-  storage.discard(draft.edition)
+  storage.discard(draft.edition) catch _ {}  // Closing the storage removes it in any case.
 }
 
 // This is the only place where a forecast is removed from the outgoing folder.
 pub fn retire_outdated(edit storage: any Storage, edit present: List<Edition>) {
   for edition in forecast.outdated(present) {
-    storage.retire(edition)
+    storage.retire(edition) catch trouble {
+      say("couldn't remove the outdated {edition.folder_name()}: {trouble}")
+      continue
+    }
+
     present.retain(other => other != edition)
   }
 }

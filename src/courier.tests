@@ -55,3 +55,16 @@ test "only a better edition is copied, and it replaces the one that's there" {
   expect after.present == [if is_good_enough { there } else { edition("a", 6, :full) }]
   expect after.worked_on.is_empty() == is_good_enough
 }
+
+test "copying goes on from where it was after an outage, and optional material waits for it" {
+  storage = Link { ..link([(0s, 100)]), outage: (20s, 40s) }
+  after = run_for(1m, [essential("a", 3000), optional("b", 100)], storage)
+  expect summary(after.worked_on) == "a full, b full"
+  expect summary(after.present) == "a full, b full"
+}
+
+test "a version that keeps failing doesn't hold up its reduced version or other bundles" {
+  storage = Link { ..link([(0s, 100)]), failing: [edition("a", 6, :full)] }
+  after = run_for(1m, [essential("a", 100, 10), essential("b", 100), optional("c", 100)], storage)
+  expect summary(after.present) == "a reduced, b full, c full"
+}

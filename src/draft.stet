@@ -5,6 +5,10 @@ import ./storage { SourceFile, subfolders_of }
 
 const syncs_to_publish = 4  // These are for the draft's own folder and for its move.
 
+// A draft that keeps failing takes rests, so that it can't hold up the others.
+const failures_before_rest = 3
+const rest_time = 2s
+
 pub type Draft {
   pub readonly edition: Edition,
   pub readonly files: List<SourceFile>,
@@ -13,6 +17,8 @@ pub type Draft {
   pub readonly files_done: Size = 0,
   at: Size = 0,  // how much of the next file is done
   subfolder_count: Size,
+  failures_in_a_row: Int = 0,
+  last_failure: MonotonicTime = MonotonicTime.distant_past(),
 }
 
 pub data Piece { file: SourceFile, at: Size, size: Size }
@@ -32,6 +38,7 @@ pub fn Draft.next_piece(self, max_size: Int) -> Piece? {
 }
 
 pub fn Draft.add(edit self, piece: Piece) {
+  @failures_in_a_row = 0
   @bytes_done += piece.size
   @at += piece.size
   if @at == piece.file.stat.size { (@files_done, @at) = (@files_done + 1, 0) }
@@ -44,4 +51,15 @@ pub fn Draft.work_left(self) -> Work {
     bytes: @size - @bytes_done,
     syncs: @files.size - @files_done + @subfolder_count + syncs_to_publish,
   }
+}
+
+pub fn Draft.record_failure(edit self, now: MonotonicTime) {
+  @failures_in_a_row += 1
+  @last_failure = now
+}
+
+pub fn Draft.is_failing(self) -> Bool { @failures_in_a_row >= failures_before_rest }
+
+pub fn Draft.is_resting(self, now: MonotonicTime) -> Bool {
+  @is_failing() and now - @last_failure < rest_time
 }

@@ -35,7 +35,10 @@ pub Folders is Storage {
       outgoing = io.Folder.open_to_edit(@outgoing)
       outgoing.make_folders(@work_name)
       for name in outgoing.list_names() {
-        if name.starts_with(work_prefix) and name != @work_name { @remove(outgoing, name) }
+        if name.starts_with(work_prefix) and name != @work_name {
+          // Leftovers that won't go mustn't stop today's forecasts. The next run tries again.
+          @remove(outgoing, name) catch _ {}
+        }
       }
     })
   }

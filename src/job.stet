@@ -11,6 +11,8 @@ pub table Reason | words: Str {
   unreadable     | "its files couldn't be read"
   changed        | "its files changed during the copy"
   too_large      | "too large for the storage"
+  refused        | "the storage refused a name"
+  storage_failed | "the storage kept failing"
   removed        | "something else took it out of the folder"
 }
 
@@ -31,6 +33,11 @@ pub fn Job.attempt(self, version: Version) -> edit Attempt {
   if version is :full { @full } else { @reduced }
 }
 
+pub fn Job.draft(self, version: Version) -> edit Draft {
+  if edit @attempt(version) is :open(draft) { return draft }
+  panic("only an open attempt is worked on")
+}
+
 pub fn Job.look_at(edit self, editions: [Edition]) {
   subject = @bundle.subject()
   @present = editions.filter(edition => edition.subject == subject)
@@ -44,21 +51,22 @@ pub fn Job.needs(self, version: Version) -> Bool {
 // Whether the folder has either version of this forecast, or a newer one.
 pub fn Job.is_there(self) -> Bool { @present.any(edition => edition.issued >= @bundle.issued) }
 
-pub fn Job.candidate(self, meter: Meter) -> Candidate {
+pub fn Job.candidate(self, meter: Meter, now: MonotonicTime) -> Candidate {
   Candidate {
     is_essential: @bundle.essential,
     is_there: @is_there(),
-    full: @full.offer(meter),
-    reduced: @reduced.offer(meter),
+    full: @full.offer(meter, now),
+    reduced: @reduced.offer(meter, now),
   }
 }
 
-fn Attempt.offer(self, meter: Meter) -> Offer? {
+fn Attempt.offer(self, meter: Meter, now: MonotonicTime) -> Offer? {
   :open(draft) = self else return none
   work = draft.work_left()
   Offer {
     version: draft.edition.version,
     time: meter.pace.time_for(work),
     best_case: meter.best_case_for(work),
+    is_resting: draft.is_resting(now),
   }
 }

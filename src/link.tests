@@ -13,6 +13,8 @@ pub data Link {
   start: MonotonicTime,
   present: List<Edition> = [],
   drafts: Map<Edition, Int> = Map(),
+  outage: (Duration, Duration) = (0s, 0s),
+  failing: List<Edition> = [],
   worked_on: List<Edition> = [],
 }
 
@@ -40,6 +42,10 @@ pub fn summary(editions: [Edition]) -> Text {
 fn Link.carry(self, bytes: Int) {
   var left = bytes
   wait(10ms)
+  if @outage.0 <= Clock.monotonic() - @start < @outage.1 {
+    fail Trouble.destination(io.error("out", :other))
+  }
+
   while left > 0 {
     now = Clock.monotonic() - @start
     (_, speed) = @speeds.last_where(((from, _)) => from <= now) else panic("the first is at 0s")
@@ -66,6 +72,7 @@ pub Link is Storage {
   fn copy_piece(edit self, draft: Edition, _file: SourceFile, at: Size, size: Size) {
     if @worked_on.last() != draft { @worked_on.push(draft) }
     expect at == @drafts.get_or_insert(draft, 0)
+    if @failing.has(draft) { fail Trouble.destination(io.error("out", :other)) }
     @carry(size)
     @drafts[draft] = at + size
   }

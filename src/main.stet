@@ -44,6 +44,8 @@ fn main() -> u8 {
   match session.run(edit folders, bundles, deadline) {
     :essentials_delivered => 0
     :essentials_omitted => report(1, "an essential bundle was omitted")
+    :not_started(:destination(e)) if e.reason is :busy =>
+      report(2, "another run is using {options.outgoing}")
     :not_started(trouble) => report(2, "nothing was copied: {trouble}")
     :no_final_note(trouble) => report(3, "the final note couldn't be saved: {trouble}")
   }

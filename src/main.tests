@@ -1,6 +1,8 @@
 // These tests run the real main on a simulated machine.
+import tasks
 import server/scenarios {
-  CommandResult, main_host, read_file, remove_file, run_command, set_disk_fault, write_file,
+  CommandResult, main_host, power_loss, read_file, remove_file, run_command, set_disk_fault,
+  write_file,
 }
 
 const listing = """
@@ -116,5 +118,74 @@ test "a mistake in the command changes nothing" with scenarios {
     result = run_command(mistake.arguments)
     expect result.exit_code == 2 and result.stderr.contains(mistake.message)
     expect outgoing() == ["{k2_older}/a", "{k2_older}/b"]
+  })
+}
+
+// Whatever has happened, each folder on show is whole, k2 has a forecast, and the note is true.
+fn expect_rules_hold() {
+  wind = grib()
+  contents: [(Str, [(Str, Str)])] = [
+    (k2_older, [("a", "storm"), ("b", "snow")]),
+    (k2_full, [("k2.txt", "calm"), ("wind/500.grib", wind)]),
+    (k2_reduced, [("k2.txt", "calm")]),
+    (lhotse, [("sat.png", "clouds")]),
+  ]
+  for (folder, files) in contents {
+    if not has_folder(folder) { continue }
+    for (name, text) in files { expect read_file("out/{folder}/{name}") == text }
+  }
+
+  has_todays_k2 = has_folder(k2_full) or has_folder(k2_reduced)
+  expect has_todays_k2 or has_folder(k2_older)
+  if note().contains("Bundles here") {
+    if not has_todays_k2 { expect note().contains("- ESSENTIAL k2") }
+    if not has_folder(lhotse) { expect note().contains("- lhotse") }
+  }
+}
+
+fn has_folder(name: Str) -> Bool { main_host().edit_disk(disk => disk.is_folder("out/{name}")) }
+
+test "the rules hold through kills, power cuts and disk errors, and the next run finishes"
+    with scenarios {
+  set_time_limit(120s)
+  with_tool(() => {
+    result = simulate(() => run_command(command))
+    expect_rules_hold()
+    power_loss()
+    expect_rules_hold()
+    if result.exit_code == 0 { expect has_folder(k2_full) or has_folder(k2_reduced) }
+
+    expect run_command(command).exit_code == 0
+    power_loss()
+    expect_all_delivered()
+  })
+}
+
+test "one failed call on the storage, wherever it comes, costs nothing" with scenarios {
+  with_tool(() => {
+    changes = each(0..70)
+    main_host().edit_disk(disk => disk.failing_changes = [changes])
+    expect run_command(command).exit_code == 0
+
+    // The last one is past the end of the run, so no call was left out.
+    if changes == 69 {
+      expect main_host().edit_disk(disk => disk.failing_changes.size) == 1
+    }
+
+    main_host().edit_disk(disk => disk.failing_changes.clear())
+    power_loss()
+    expect_all_delivered()
+  })
+}
+
+test "of two runs at once, one may be turned away, and the other finishes" with scenarios {
+  with_tool(() => {
+    results = simulate(only: [], () => tasks.map_index(2, _ => run_command(command)))
+    expect results.any(result => result.exit_code == 0)
+    for result in results {
+      expect result.exit_code == 0 or result.stderr.contains("another run is using")
+    }
+
+    expect_all_delivered()
   })
 }

@@ -48,7 +48,7 @@ fn omission(job: Job, cut_off: Reason) -> Text {
 // Says why a version that isn't in the folder isn't there.
 fn reason_for(attempt: Attempt, cut_off: Reason) -> Reason {
   match attempt {
-    :open(_) => cut_off
+    :open(draft) => if draft.is_failing() { :storage_failed } else { cut_off }
     :ruled_out(reason) => reason
     :needless => :removed
   }

@@ -7,7 +7,12 @@ const essential_margin = 2
 
 // A version that's still possible, and that's better than what the folder has. The times are for
 // the part that hasn't been copied yet.
-pub data Offer { version: Version, time: Duration, best_case: Duration }
+pub data Offer {
+  version: Version,
+  time: Duration,
+  best_case: Duration,
+  is_resting: Bool = false,  // It has been failing, and isn't to be tried just now.
+}
 
 pub data Candidate {
   is_essential: Bool,
@@ -16,7 +21,7 @@ pub data Candidate {
   reduced: Offer?,
 }
 
-pub type Choice = advance(index: Size, version: Version) | stop
+pub type Choice = advance(index: Size, version: Version) | pause | stop
 
 // The order in which time is spent.
 type Stage = essential | essential_upgrade | optional | optional_upgrade
@@ -31,10 +36,16 @@ table stage_of(is_essential: Bool, is_there: Bool) -> Stage {
 fn Candidate.stage(self) -> Stage { stage_of(@is_essential, @is_there) }
 
 fn Candidate.quickest(self) -> Offer? {
-  full = @full else return @reduced
-  reduced = @reduced else return full
+  full = if_ready(@full) else return if_ready(@reduced)
+  reduced = if_ready(@reduced) else return full
   if full.time <= reduced.time { full } else { reduced }
 }
+
+fn if_ready(offer: Offer?) -> Offer? {
+  if (try offer).is_resting { none } else { offer }
+}
+
+fn Candidate.has_offer(self) -> Bool { @full is not none or @reduced is not none }
 
 fn Candidate.fits(self, time_left: Duration) -> Bool {
   @quickest() is some(offer) and offer.time <= time_left
@@ -53,8 +64,8 @@ fn is_in_reach(offer: Offer?, time_left: Duration) -> Bool {
 pub fn choose(candidates: [Candidate], time_left: Duration) -> Choice {
   if candidates.any(candidate => candidate.is_waiting(time_left)) {
     index = find_fitting(candidates, :essential, time_left)
-      else candidates.find_where(candidate => candidate.is_waiting(time_left))
-      else panic("one is waiting")
+      else find_long_shot(candidates, time_left)
+      else return :pause
     return :advance(index, choose_version(candidates, index, time_left))
   }
 
@@ -63,12 +74,18 @@ pub fn choose(candidates: [Candidate], time_left: Duration) -> Choice {
     else find_fitting(candidates, :optional, time_left)
     else find_fitting(candidates, :optional_upgrade, time_left)
     else find_closest(candidates)
-    else return :stop
+    else return if candidates.any(candidate => candidate.has_offer()) { :pause } else { :stop }
   :advance(index, choose_version(candidates, index, time_left))
 }
 
 fn find_fitting(candidates: [Candidate], stage: Stage, time_left: Duration) -> Size? {
   candidates.find_where(candidate => candidate.stage() == stage and candidate.fits(time_left))
+}
+
+fn find_long_shot(candidates: [Candidate], time_left: Duration) -> Size? {
+  candidates.find_where(candidate => {
+    candidate.stage() is :essential and is_in_reach(candidate.quickest(), time_left)
+  })
 }
 
 fn find_closest(candidates: [Candidate]) -> Size? {
@@ -84,7 +101,7 @@ fn find_closest(candidates: [Candidate]) -> Size? {
 
 fn choose_version(candidates: [Candidate], index: Size, time_left: Duration) -> Version {
   quickest = candidates[index].quickest() else panic("a chosen bundle has an offer")
-  full = candidates[index].full else return quickest.version
+  full = if_ready(candidates[index].full) else return quickest.version
   spare_time = time_left - time_to_keep(candidates, index, time_left)
   if full.time <= spare_time { :full } else { quickest.version }
 }

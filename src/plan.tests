@@ -57,3 +57,13 @@ test "it stops when nothing is on offer" {
   expect choose([], 1m) == :stop
   expect choose([Candidate { ..essential(1s), full: none }], 1m) == :stop
 }
+
+test "a resting essential bundle lets other essential ones past, but nothing else" {
+  resting = Candidate { ..essential(1s), full: Offer { ..offer(:full, 1s), is_resting: true } }
+  expect choose([resting, essential(1s)], 1m) == :advance(1, :full)
+  expect choose([resting, upgrade(essential(1s)), optional(1s)], 1m) == :pause
+  expect choose([Candidate { ..resting, reduced: offer(:reduced, 5s) }], 1m)
+    == :advance(0, :reduced)
+  expect choose([upgrade(resting), optional(1s)], 1m) == :advance(1, :full)
+  expect choose([upgrade(resting)], 1m) == :pause
+}

@@ -4,7 +4,7 @@ import ./courier { Courier, retire_outdated }
 import ./manifest { Bundle }
 import ./note
 import ./progress { say }
-import ./storage { Storage, Trouble }
+import ./storage { Storage, Trouble, pause }
 
 pub type Outcome =
   | essentials_delivered
@@ -15,20 +15,21 @@ pub type Outcome =
 pub fn run(edit storage: any Storage, bundles: [Bundle], deadline: MonotonicTime) -> Outcome {
   var (courier, cutoff) = until(
     deadline,
+    is_glitch,
     () => begin(edit storage, bundles, deadline),
   ) catch trouble {
     return :not_started(trouble)
   }
 
-  until(cutoff, () => courier.copy_until(edit storage, cutoff)) catch trouble {
-    if trouble is not :interrupted { say("stopping: {trouble}") }
+  until(cutoff, _ => false, () => courier.copy_until(edit storage, cutoff)) catch _ {
+    say("no more time for copying")  // The courier deals with all other trouble itself.
   }
 
-  until(deadline, () => leave_note(edit storage, edit courier)) catch trouble {
+  until(deadline, _ => true, () => leave_note(edit storage, edit courier)) catch trouble {
     return :no_final_note(trouble)
   }
 
-  until(deadline, () => tidy(edit storage)) catch trouble {
+  until(deadline, is_glitch, () => tidy(edit storage)) catch trouble {
     say("the next run will have to tidy up: {trouble}")
   }
 
@@ -36,9 +37,26 @@ pub fn run(edit storage: any Storage, bundles: [Bundle], deadline: MonotonicTime
   if is_short { :essentials_omitted } else { :essentials_delivered }
 }
 
-fn until<R, E>(end: MonotonicTime, work: fn() -> R fails E) -> R fails E {
-  tasks.limit_waits(max(end - Clock.monotonic(), 0s), work)
+// Does the work, and tries again after any trouble that's worth it, but gives up at `end`.
+fn until<R>(
+  end: MonotonicTime,
+  is_worth_retrying: fn(Trouble) -> Bool,
+  work: fn() -> R fails Trouble,
+) -> R fails Trouble {
+  tasks.limit_waits(
+    max(end - Clock.monotonic(), 0s),
+    () => loop {
+      return work() catch trouble {
+        if not is_worth_retrying(trouble) { fail trouble }
+        pause() catch _ { fail trouble }
+        continue
+      }
+    },
+  )
 }
+
+// A folder that's missing, locked or read-only is something for the adviser to hear of at once.
+fn is_glitch(trouble: Trouble) -> Bool { trouble is :destination(e) and e.reason is :other }
 
 // Also returns when the copying has to stop.
 fn begin(

@@ -1,5 +1,6 @@
 // What a run needs of the source and outgoing folders. src/folders does it on real disks.
 import io
+import tasks
 import ./forecast { Edition }
 import ./manifest { FileName }
 
@@ -20,6 +21,11 @@ Trouble is Shown {
       :interrupted => "the storage didn't answer in time"
     }
   }
+}
+
+// Gives storage that has failed a moment before the next try.
+pub fn pause() {
+  if tasks.sleep(200ms) is not :woke { fail Trouble.interrupted }
 }
 
 // A draft is an edition that's being put together out of sight.
