@@ -12,6 +12,7 @@ import ./storage { Storage, Trouble, pause }
 pub type Courier {
   pub readonly jobs: List<Job>,
   meter: Meter = Meter.new(),
+  room: Int?,  // the storage's free space, counting what the drafts take up as free
   in_hand: Edition? = none,
 }
 
@@ -28,7 +29,7 @@ pub fn Courier.survey(storage: any Storage, bundles: [Bundle], present: [Edition
     jobs.push(job)
   }
 
-  Courier { jobs }
+  Courier { jobs, room: storage.free_space() }
 }
 
 // Brings the jobs up to date with what the outgoing folder really has.
@@ -54,7 +55,7 @@ pub fn Courier.copy_until(edit self, edit storage: any Storage, cutoff: Monotoni
     now = Clock.monotonic()
     if now >= cutoff { return }
 
-    match plan.choose(@jobs.map(job => job.candidate(@meter, now)), cutoff - now) {
+    match plan.choose(@jobs.map(job => job.candidate(@meter, now)), cutoff - now, @room) {
       :advance(index, version) => {
         @announce(@jobs[index].bundle.edition(version), cutoff - now)
         @advance(edit storage, index, version) catch trouble {
@@ -106,6 +107,11 @@ fn Courier.recover(
 ) {
   if trouble is :interrupted { fail trouble }
 
+  is_full = trouble is :destination(e) and e.reason is :full
+  if is_full and @discard_other_drafts(edit storage, @jobs[index].bundle.edition(version)) {
+    return
+  }
+
   edit draft = @jobs[index].draft(version)
   if reason_to_abandon(trouble) is some(reason) {
     say("abandoning {draft.edition}: {trouble}")
@@ -118,10 +124,27 @@ fn Courier.recover(
   pause()
 }
 
+// Makes room for one draft, and returns whether there was any to make.
+fn Courier.discard_other_drafts(edit self, edit storage: any Storage, kept: Edition) -> Bool {
+  var made_room = false
+  for edit job in @jobs {
+    for version in Version.all {
+      if edit job.attempt(version) is :open(draft) and draft.edition != kept and draft.is_begun() {
+        draft.start_over()
+        storage.discard(draft.edition) catch _ { continue }
+        made_room = true
+      }
+    }
+  }
+
+  made_room
+}
+
 // Any other trouble may pass, as when the storage is unplugged and put back.
 fn reason_to_abandon(trouble: Trouble) -> Reason? {
   match trouble {
     :source(e) => if e.reason is :changed { :changed } else { :unreadable }
+    :destination(e) if e.reason is :full => :no_room
     :destination(e) if e.reason is :too_large => :too_large
     :destination(e) if e.reason is :invalid | :exists => :refused
     :destination(_) | :draft_lost | :interrupted => none
@@ -137,6 +160,9 @@ fn Courier.finish(edit self, edit storage: any Storage, index: Size, version: Ve
 
   if version is :full { @end_attempt(edit storage, index, :reduced, :needless) }
   retire_outdated(edit storage, edit @jobs[index].present)
+
+  free = storage.free_space() catch _ { none }
+  @room = free.map(bytes => bytes + @jobs.sum(job => job.bytes_in_drafts()))
 }
 
 fn Courier.end_attempt(

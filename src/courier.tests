@@ -68,3 +68,16 @@ test "a version that keeps failing doesn't hold up its reduced version or other 
   after = run_for(1m, [essential("a", 100, 10), essential("b", 100), optional("c", 100)], storage)
   expect summary(after.present) == "a reduced, b full, c full"
 }
+
+test "a full version doesn't take the room that another essential bundle needs" {
+  storage = Link { ..link([(0s, 1000)]), capacity: 1_000_000 }
+  after = run_for(1m, [essential("a", 950, 100), essential("b", 2000, 100)], storage)
+  expect summary(after.present) == "a reduced, b reduced"
+}
+
+test "a draft that was set aside gives up its room" {
+  storage = Link { ..link([(0s, 100), (10s, 20)]), capacity: 1_300_000 }
+  after = run_for(1m, [optional("a", 4000), optional("b", 500)], storage)
+  expect summary(after.worked_on).starts_with("a full, b full")
+  expect summary(after.present) == "b full"
+}

@@ -44,6 +44,8 @@ pub fn Draft.add(edit self, piece: Piece) {
   if @at == piece.file.stat.size { (@files_done, @at) = (@files_done + 1, 0) }
 }
 
+pub fn Draft.is_begun(self) -> Bool { @bytes_done > 0 or @files_done > 0 }
+
 pub fn Draft.start_over(edit self) { (@bytes_done, @files_done, @at) = (0, 0, 0) }
 
 pub fn Draft.work_left(self) -> Work {

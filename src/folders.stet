@@ -33,13 +33,8 @@ pub Folders is Storage {
     if @lock is none { @lock = interruptibly(() => lock_if_possible(@outgoing)) }
     interruptibly(() => {
       outgoing = io.Folder.open_to_edit(@outgoing)
+      @clear_leftovers(outgoing)  // This comes first, since they may have filled the storage.
       outgoing.make_folders(@work_name)
-      for name in outgoing.list_names() {
-        if name.starts_with(work_prefix) and name != @work_name {
-          // Leftovers that won't go mustn't stop today's forecasts. The next run tries again.
-          @remove(outgoing, name) catch _ {}
-        }
-      }
     })
   }
 
@@ -81,7 +76,33 @@ pub Folders is Storage {
   }
 
   fn retire(edit self, edition: Edition) {
-    interruptibly(() => @remove(@open_outgoing(), edition.folder_name()))
+    interruptibly(() => {
+      outgoing = @open_outgoing()
+
+      // It's moved out of sight first, or a crash could leave part of it on show.
+      hidden = "{@work_name}/old-{edition.folder_name()}"
+      outgoing.rename(edition.folder_name(), hidden) catch io.Error { reason: :missing, .. } {
+        outgoing.sync()  // An earlier try may have made the move, and then failed to sync it.
+      }
+
+      outgoing.remove_tree(hidden, durable: false)
+    })
+  }
+
+  fn free_space(self) -> Int? {
+    interruptibly(() => {
+      // Some network mounts always say 0.
+      if Disk.free_space(@open_outgoing().handle) is :ok(free) and free > 0 { free } else { none }
+    })
+  }
+
+  fn keep_room(edit self, size: Size) {
+    interruptibly(() => {
+      spacer = @open_outgoing().open_to_write("{@work_name}/spacer", durable: false)
+      spacer.resize(0)
+      spacer.write_at(0, List.filled(size, u8(0)))
+      spacer.close()
+    })
   }
 
   fn save_note(edit self, text: Str) { interruptibly(() => @open_outgoing().save(note_name, text)) }
@@ -116,14 +137,15 @@ fn Folders.open_outgoing(self) -> io.Folder {
 
 fn Folders.draft_path(self, draft: Edition) -> Text { "{@work_name}/{draft.folder_name()}" }
 
-// The folder is moved out of sight first, or a crash could leave part of it on show.
-fn Folders.remove(self, outgoing: io.Folder, name: Str) {
-  hidden = "{@work_name}/old-{name.trim_prefix(".")}"
-  outgoing.rename(name, hidden) catch io.Error { reason: :missing, .. } {
-    outgoing.sync()  // An earlier try may have made the move, and then failed to sync it.
+// Each is renamed first, so that a run on another machine can't publish from one that's half gone.
+// One that won't go mustn't stop today's forecasts, and the next run tries again.
+fn Folders.clear_leftovers(self, outgoing: io.Folder) {
+  for index, name in outgoing.list_names() {
+    if not name.starts_with(work_prefix) or name == @work_name { continue }
+    claimed = "{@work_name}-{index}"
+    outgoing.rename(name, claimed, durable: false) catch _ { continue }
+    outgoing.remove_tree(claimed, durable: false) catch _ { continue }
   }
-
-  outgoing.remove_tree(hidden, durable: false)
 }
 
 fn Folders.open_source(self, name: FileName) -> io.File {

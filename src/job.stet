@@ -8,6 +8,7 @@ import ./plan { Candidate, Offer }
 // Why a version wasn't delivered.
 pub table Reason | words: Str {
   no_time        | "not enough time"
+  no_room        | "not enough room"
   unreadable     | "its files couldn't be read"
   changed        | "its files changed during the copy"
   too_large      | "too large for the storage"
@@ -51,6 +52,12 @@ pub fn Job.needs(self, version: Version) -> Bool {
 // Whether the folder has either version of this forecast, or a newer one.
 pub fn Job.is_there(self) -> Bool { @present.any(edition => edition.issued >= @bundle.issued) }
 
+pub fn Job.bytes_in_drafts(self) -> Int { @full.bytes_done() + @reduced.bytes_done() }
+
+fn Attempt.bytes_done(self) -> Int {
+  if self is :open(draft) { draft.bytes_done } else { 0 }
+}
+
 pub fn Job.candidate(self, meter: Meter, now: MonotonicTime) -> Candidate {
   Candidate {
     is_essential: @bundle.essential,
@@ -67,6 +74,7 @@ fn Attempt.offer(self, meter: Meter, now: MonotonicTime) -> Offer? {
     version: draft.edition.version,
     time: meter.pace.time_for(work),
     best_case: meter.best_case_for(work),
+    size: draft.size,
     is_resting: draft.is_resting(now),
   }
 }

@@ -15,6 +15,8 @@ pub data Link {
   drafts: Map<Edition, Int> = Map(),
   outage: (Duration, Duration) = (0s, 0s),
   failing: List<Edition> = [],
+  capacity: Int = 1 << 50,
+  published_bytes: Int = 0,
   worked_on: List<Edition> = [],
 }
 
@@ -55,6 +57,8 @@ fn Link.carry(self, bytes: Int) {
   }
 }
 
+fn Link.free(self) -> Int { @capacity - @published_bytes - @drafts.values().sum() }
+
 fn wait(time: Duration) {
   if tasks.sleep(time) is not :woke { fail Trouble.interrupted }
 }
@@ -73,6 +77,7 @@ pub Link is Storage {
     if @worked_on.last() != draft { @worked_on.push(draft) }
     expect at == @drafts.get_or_insert(draft, 0)
     if @failing.has(draft) { fail Trouble.destination(io.error("out", :other)) }
+    if size > @free() { fail Trouble.destination(io.error("out", :full)) }
     @carry(size)
     @drafts[draft] = at + size
   }
@@ -80,11 +85,14 @@ pub Link is Storage {
   fn publish(edit self, draft: Edition, files: [SourceFile]) {
     @carry(0)
     expect @drafts.swap_remove(draft) == files.sum(file => file.stat.size)
+    @published_bytes += files.sum(file => file.stat.size)
     @present.push(draft)
   }
 
   fn discard(edit self, draft: Edition) { _ = @drafts.swap_remove(draft) }
   fn retire(edit self, edition: Edition) { @present.retain(other => other != edition) }
+  fn free_space(self) -> Int? { @free() }
+  fn keep_room(edit self, _size: Size) {}
   fn save_note(edit self, _text: Str) { @carry(0) }
   fn close(edit self) { @drafts.clear() }
 }

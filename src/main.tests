@@ -189,3 +189,19 @@ test "of two runs at once, one may be turned away, and the other finishes" with 
     expect_all_delivered()
   })
 }
+
+test "however little room there is, a run that starts leaves its final note" with scenarios {
+  with_tool(() => {
+    room = 100 * each(0..12) + each(0, 9000)
+    main_host().edit_disk(disk => disk.free_bytes = room)
+    result = run_command(command)
+    expect_rules_hold()
+    expect not outgoing().any(path => path.starts_with("."))
+    if result.exit_code == 2 {
+      expect room < 1000 and result.stderr.contains("nothing was copied")
+    } else {
+      expect note().contains("Bundles here")
+      expect has_folder(k2_full) or note().contains("k2 forecast for 2027-03-02: not enough room.")
+    }
+  })
+}

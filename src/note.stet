@@ -14,6 +14,9 @@ pub fn provisional(now: Moment, bundles: [Bundle]) -> Text {
   note
 }
 
+// Returns a size that the final note won't exceed.
+pub fn max_size(bundles: [Bundle]) -> Size { 200 + bundles.sum(bundle => title(bundle).size + 200) }
+
 // `cut_off` is the reason to give for versions that were still possible when the copying ended.
 pub fn final(now: Moment, jobs: [Job], cut_off: Reason) -> Text {
   missing = omitted(jobs)

@@ -50,3 +50,15 @@ test "the provisional note lists everything that's due" {
 
     """
 }
+
+test "the room that's kept for the note is enough" (full: Reason, reduced: Reason) {
+  bundle = essential("a", 9, 1)
+  job = Job {
+    bundle,
+    present: [edition("a", 2, :full)],
+    full: :ruled_out(full),
+    reduced: :ruled_out(reduced),
+  }
+
+  expect final(at_hour(9), [job, job], :no_time).size <= max_size([bundle, bundle])
+}

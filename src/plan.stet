@@ -11,6 +11,7 @@ pub data Offer {
   version: Version,
   time: Duration,
   best_case: Duration,
+  size: Size = 0,            // of the whole version
   is_resting: Bool = false,  // It has been failing, and isn't to be tried just now.
 }
 
@@ -60,13 +61,14 @@ fn is_in_reach(offer: Offer?, time_left: Duration) -> Bool {
   offer is some(it) and min(it.time, it.best_case) <= time_left
 }
 
-// `candidates` are in order of importance.
-pub fn choose(candidates: [Candidate], time_left: Duration) -> Choice {
+// `candidates` are in order of importance. `room` is the storage's free space with no drafts on it,
+// if that's known. It only steers the choice of version, since storage may misreport it.
+pub fn choose(candidates: [Candidate], time_left: Duration, room: Int? = none) -> Choice {
   if candidates.any(candidate => candidate.is_waiting(time_left)) {
     index = find_fitting(candidates, :essential, time_left)
       else find_long_shot(candidates, time_left)
       else return :pause
-    return :advance(index, choose_version(candidates, index, time_left))
+    return :advance(index, choose_version(candidates, index, time_left, room))
   }
 
   // If nothing fits, the closest is copied anyway, since only copying can show a rise in speed.
@@ -75,7 +77,7 @@ pub fn choose(candidates: [Candidate], time_left: Duration) -> Choice {
     else find_fitting(candidates, :optional_upgrade, time_left)
     else find_closest(candidates)
     else return if candidates.any(candidate => candidate.has_offer()) { :pause } else { :stop }
-  :advance(index, choose_version(candidates, index, time_left))
+  :advance(index, choose_version(candidates, index, time_left, room))
 }
 
 fn find_fitting(candidates: [Candidate], stage: Stage, time_left: Duration) -> Size? {
@@ -99,9 +101,22 @@ fn find_closest(candidates: [Candidate]) -> Size? {
   closest
 }
 
-fn choose_version(candidates: [Candidate], index: Size, time_left: Duration) -> Version {
+fn choose_version(
+  candidates: [Candidate],
+  index: Size,
+  time_left: Duration,
+  room: Int?,
+) -> Version {
   quickest = candidates[index].quickest() else panic("a chosen bundle has an offer")
   full = if_ready(candidates[index].full) else return quickest.version
+  if room is some(bytes)
+      and full.size + room_to_keep(candidates, index, time_left) > bytes
+      and if_ready(candidates[index].reduced) is some(reduced)
+      and reduced.size < full.size
+      and reduced.time <= time_left {
+    return :reduced
+  }
+
   spare_time = time_left - time_to_keep(candidates, index, time_left)
   if full.time <= spare_time { :full } else { quickest.version }
 }
@@ -118,6 +133,18 @@ fn time_to_keep(candidates: [Candidate], chosen: Size, time_left: Duration) -> D
     } else if index != chosen and other.stage() == stage and other.fits(time_left) {
       total += offer.time
     }
+  }
+
+  total
+}
+
+// Returns the room that the other waiting essential bundles need at the least.
+fn room_to_keep(candidates: [Candidate], chosen: Size, time_left: Duration) -> i128 {
+  var total: i128 = 0
+  for index, other in candidates {
+    if index == chosen or not other.is_waiting(time_left) { continue }
+    total += [other.full, other.reduced].filter_map(offer => offer?.size).min()
+      else panic("a waiting bundle has an offer")
   }
 
   total

@@ -18,6 +18,7 @@ pub fn run(edit storage: any Storage, bundles: [Bundle], deadline: MonotonicTime
     is_glitch,
     () => begin(edit storage, bundles, deadline),
   ) catch trouble {
+    until(deadline, _ => false, () => storage.close()) catch _ {}  // `trouble` is what matters.
     return :not_started(trouble)
   }
 
@@ -29,9 +30,7 @@ pub fn run(edit storage: any Storage, bundles: [Bundle], deadline: MonotonicTime
     return :no_final_note(trouble)
   }
 
-  until(deadline, is_glitch, () => tidy(edit storage)) catch trouble {
-    say("the next run will have to tidy up: {trouble}")
-  }
+  tidy(edit storage, deadline) catch trouble { say("the next run will have to tidy up: {trouble}") }
 
   is_short = courier.jobs.any(job => job.bundle.essential and not job.is_there())
   if is_short { :essentials_omitted } else { :essentials_delivered }
@@ -65,6 +64,7 @@ fn begin(
   deadline: MonotonicTime,
 ) -> (Courier, MonotonicTime) {
   storage.open()
+  storage.keep_room(note.max_size(bundles))
 
   started = Clock.monotonic()
   storage.save_note(note.provisional(Clock.now(), bundles))
@@ -82,12 +82,17 @@ fn closing_time(window: Duration, note_time: Duration) -> Duration {
 fn leave_note(edit storage: any Storage, edit courier: Courier) {
   courier.look_at(storage.list())
   text = note.final(Clock.now(), courier.jobs, :no_time)
+  storage.keep_room(0)
   storage.save_note(text)
   for line in "\n{text}".lines() { say(line) }
 }
 
-fn tidy(edit storage: any Storage) {
-  var present = storage.list()
-  retire_outdated(edit storage, edit present)
-  storage.close()
+// Outdated forecasts are still there if a removal failed, or if an earlier run was killed.
+fn tidy(edit storage: any Storage, deadline: MonotonicTime) {
+  until(deadline, is_glitch, () => {
+    var present = storage.list()
+    retire_outdated(edit storage, edit present)
+  })
+
+  until(deadline, is_glitch, () => storage.close())
 }

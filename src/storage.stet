@@ -49,6 +49,12 @@ pub trait Storage {
   // Takes an edition out of the outgoing folder, all at once.
   retire(edit self, edition: Edition) fails Trouble
 
+  // Returns none if the storage doesn't say.
+  free_space(self) -> Int? fails Trouble
+
+  // Keeps that much room from being filled, in place of what was kept before.
+  keep_room(edit self, size: Size) fails Trouble
+
   save_note(edit self, text: Str) fails Trouble
 
   // Removes the drafts that are left.
