@@ -8,6 +8,7 @@ import ./plan { Candidate, Offer }
 // Why a version wasn't delivered.
 pub table Reason | words: Str {
   no_time        | "not enough time"
+  stopped        | "the copying was stopped early"
   no_room        | "not enough room"
   unreadable     | "its files couldn't be read"
   changed        | "its files changed during the copy"

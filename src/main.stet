@@ -1,11 +1,14 @@
 // copy-before SOURCE OUTGOING (--within DURATION | --until TIME)
 import cli
 import io
+import sockets
 import system
 import time
 import ./folders { Folders }
 import ./manifest { Bundle }
 import ./session
+
+const time_to_stop = 30s  // After a signal, this is how long the note may take.
 
 // Copies the most useful complete bundles that SOURCE/bundles.json lists to OUTGOING, in time.
 data Options {
@@ -40,6 +43,16 @@ fn main() -> u8 {
   listing = io.read("{options.source.path()}/bundles.json") catch e { return report(2, "{e}") }
   bundles = manifest.parse(listing) catch e { return report(2, "bundles.json: {e}") }
 
+  (exit_code, received) = sockets.until_signal(
+    [:int, :term, :hup],
+    time_to_stop,
+    () => deliver(options, bundles, deadline),
+  )
+  if received is some(signal) { Signals.exit_with_signal(signal) }
+  exit_code
+}
+
+fn deliver(options: Options, bundles: [Bundle], deadline: MonotonicTime) -> u8 {
   var folders = Folders.new(options.source.path(), options.outgoing.path())
   match session.run(edit folders, bundles, deadline) {
     :essentials_delivered => 0

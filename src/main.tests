@@ -1,8 +1,8 @@
 // These tests run the real main on a simulated machine.
 import tasks
 import server/scenarios {
-  CommandResult, main_host, power_loss, read_file, remove_file, run_command, set_disk_fault,
-  write_file,
+  CommandResult, becomes_true, main_host, power_loss, read_file, remove_file, run_command,
+  set_disk_fault, start_command, write_file,
 }
 
 const listing = """
@@ -203,5 +203,56 @@ test "however little room there is, a run that starts leaves its final note" wit
       expect note().contains("Bundles here")
       expect has_folder(k2_full) or note().contains("k2 forecast for 2027-03-02: not enough room.")
     }
+  })
+}
+
+test "Ctrl-C ends the copying, and the note says what's missing" with scenarios {
+  with_tool(() => {
+    set_disk_fault(:slow(500ms))
+    process = start_command(command)
+    expect becomes_true(1m, () => process.stdout().contains("copying lhotse"))
+    process.signal(:int)
+    expect process.wait_for_exit(30s) == 130
+    expect outgoing() == ["{k2_full}/k2.txt", "{k2_full}/wind/500.grib", "NOTE.txt"]
+    expect note().contains("- lhotse forecast for 2027-03-02: the copying was stopped early.")
+  })
+}
+
+test "the copying goes on if nobody is reading the progress" with scenarios {
+  with_tool(() => {
+    process = start_command(command)
+    process.close_output()
+    expect process.wait_for_exit(1m) == 0
+    expect_all_delivered()
+  })
+}
+
+test "if the storage hangs midway, the run ends on time and the provisional note stays"
+    with scenarios {
+  with_tool(() => {
+    started = Clock.monotonic()
+    set_disk_fault(:slow(100ms))
+    process = start_command(command)
+    expect becomes_true(1m, () => process.stdout().contains("copying k2"))
+    set_disk_fault(:stalled("out"))
+    expect process.wait_for_exit(2m) == 3
+    expect Clock.monotonic() - started < 61s
+
+    set_disk_fault(:ok)
+    expect_rules_hold()
+    expect note().contains("Copying did not finish.")
+  })
+}
+
+test "with slow syncs, whatever the deadline, the run keeps it and the rules hold" with scenarios {
+  with_tool(() => {
+    set_disk_fault(:slow(500ms))
+    seconds = 2 * each(1..=12)
+    started = Clock.monotonic()
+    result = run_command("in out --within {seconds}s")
+    expect Clock.monotonic() - started < 1s * seconds + 600ms  // The fake can't abandon a sync.
+    expect_rules_hold()
+    if seconds >= 8 { expect note().contains("Bundles here") }
+    if seconds >= 16 { expect result.exit_code == 0 }
   })
 }

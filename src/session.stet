@@ -1,6 +1,7 @@
 // One run from start to finish: the provisional note, the copying, the final note and tidying up.
 import tasks
 import ./courier { Courier, retire_outdated }
+import ./job { Reason }
 import ./manifest { Bundle }
 import ./note
 import ./progress { say }
@@ -26,7 +27,18 @@ pub fn run(edit storage: any Storage, bundles: [Bundle], deadline: MonotonicTime
     say("no more time for copying")  // The courier deals with all other trouble itself.
   }
 
-  until(deadline, _ => true, () => leave_note(edit storage, edit courier)) catch trouble {
+  // A signal only ends the copying. The climbers still get their note.
+  cut_off: Reason = if tasks.is_canceled() { :stopped } else { :no_time }
+  tasks.uncanceled(forever, () => finish(edit storage, edit courier, cut_off, deadline))
+}
+
+fn finish(
+  edit storage: any Storage,
+  edit courier: Courier,
+  cut_off: Reason,
+  deadline: MonotonicTime,
+) -> Outcome {
+  until(deadline, _ => true, () => leave_note(edit storage, edit courier, cut_off)) catch trouble {
     return :no_final_note(trouble)
   }
 
@@ -79,9 +91,9 @@ fn closing_time(window: Duration, note_time: Duration) -> Duration {
 }
 
 // The note goes by a fresh listing, since a move that was cut off may have gone through.
-fn leave_note(edit storage: any Storage, edit courier: Courier) {
+fn leave_note(edit storage: any Storage, edit courier: Courier, cut_off: Reason) {
   courier.look_at(storage.list())
-  text = note.final(Clock.now(), courier.jobs, :no_time)
+  text = note.final(Clock.now(), courier.jobs, cut_off)
   storage.keep_room(0)
   storage.save_note(text)
   for line in "\n{text}".lines() { say(line) }
