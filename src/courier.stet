@@ -77,8 +77,8 @@ fn Courier.announce(edit self, edition: Edition, time_left: Duration) {
   }
 
   var line = "{action} {edition}: {time_left.seconds()}s left"
-  if @meter.pace.speed is some(speed) {
-    line += " at {printf.format_size(speed.to_int_clamped(0, 1 << 50), :decimal)}/s"
+  if @meter.pace.throughput() is some(speed) {
+    line += " at {printf.format_size(speed, :decimal)}/s"
   }
 
   say(line)

@@ -16,13 +16,19 @@ const pieces_between_probes = 8
 pub data Work { bytes: Int, syncs: Int }
 
 // `speed` is in bytes a second, and is none until it has been measured.
-pub type Pace { overhead: Duration = 0s, pub readonly speed: F64? = none }
+pub type Pace { overhead: Duration = 0s, speed: F64? = none }
 
 // What hasn't been measured counts as free, so that it gets tried.
 pub fn Pace.time_for(self, work: Work) -> Duration {
   waiting = @overhead * (work.syncs + work.bytes / @best_piece_size())
   speed = @speed else return waiting
   waiting + (Duration.from_float_seconds(F64(work.bytes) / speed) else forever)
+}
+
+// Returns the bytes a second that a long file gets, with its syncs.
+pub fn Pace.throughput(self) -> Int? {
+  piece = F64(@best_piece_size())
+  (piece / (@overhead.float_seconds() + piece / try @speed)).to_int()
 }
 
 // Where a sync is slow, pieces have to be longer, or most of the time would go on syncs.

@@ -71,3 +71,6 @@ test "any measurements leave a usable piece size" (pieces: List<(u16, u32)>) {
   expect block_size <= meter.next_piece_size() <= max_piece_size
   expect meter.pace.time_for(Work { bytes: 1 << 60, syncs: 1 }) > 0s or meter.pace.speed is none
 }
+
+expect Pace { overhead: 1s, speed: 1024.0 * 1024.0 }.throughput() == 838_860
+expect Pace {}.throughput() is none
