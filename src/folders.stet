@@ -55,20 +55,9 @@ pub Folders is Storage {
   }
 
   fn publish(edit self, draft: Edition, files: [SourceFile]) {
-    interruptibly(() => {
-      outgoing = @open_outgoing()
-      (from, to) = (@draft_path(draft), draft.folder_name())
-
-      // An earlier try may have made the move, and then failed to sync it.
-      if not outgoing.exists(from) and has_every_file(outgoing, to, files) {
-        return outgoing.sync()
-      }
-
-      if not has_every_file(outgoing, from, files) { fail Trouble.draft_lost }
-      for folder in subfolders_of(files) { outgoing.sync("{from}/{folder}") }
-      outgoing.sync(from)
-      outgoing.rename_new(from, to)
-    })
+    interruptibly(
+      () => move_into_view(@open_outgoing(), @draft_path(draft), draft.folder_name(), files)
+    )
   }
 
   fn discard(edit self, draft: Edition) {
@@ -174,6 +163,21 @@ fn write_piece(outgoing: io.Folder, path: Str, at: Size, piece: [u8]) {
   file.write_at(at, piece)
   file.sync()
   file.close()
+}
+
+fn move_into_view(outgoing: io.Folder, from: Str, to: Str, files: [SourceFile]) {
+  // A draft is only moved once every file has been found in it, at its full size.
+  claim before io.Folder.rename_new(_, moved, _, _, _) {
+    last has_every_file(_, checked, found) returned true and checked == moved and found == files
+  }
+
+  // An earlier try may have made the move, and then failed to sync it.
+  if not outgoing.exists(from) and has_every_file(outgoing, to, files) { return outgoing.sync() }
+
+  if not has_every_file(outgoing, from, files) { fail Trouble.draft_lost }
+  for folder in subfolders_of(files) { outgoing.sync("{from}/{folder}") }
+  outgoing.sync(from)
+  outgoing.rename_new(from, to)
 }
 
 fn has_every_file(outgoing: io.Folder, folder: Str, files: [SourceFile]) -> Bool {

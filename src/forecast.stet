@@ -44,7 +44,42 @@ pub fn Edition.supersedes(self, other: Edition) -> Bool {
 
 // Returns the editions that can be removed.
 pub fn outdated(editions: [Edition]) -> List<Edition> {
+  // For every forecast in the folder, one of the same subject that's at least as new stays.
+  claim every edition in editions {
+    any kept in editions {
+      not result.has(kept) and kept.subject == edition.subject and kept.issued >= edition.issued
+    }
+  }
+
+  // No older forecast stays beside a newer one.
+  claim every older in editions {
+    every newer in editions {
+      if older.subject == newer.subject and older.issued < newer.issued { result.has(older) }
+    }
+  }
+
+  prove every edition in editions {
+    any kept in editions { is_best_for(edition, kept, editions) }
+  } by {
+    prove is_best_for(edition, best_for(edition, editions), editions)
+  }
+
   editions.filter(edition => editions.any(other => other.supersedes(edition)))
+}
+
+spec fn is_best_for(edition: Edition, best: Edition, editions: [Edition]) -> Bool {
+  best.subject == edition.subject
+    and best.issued >= edition.issued
+    and every other in editions { not other.supersedes(best) }
+}
+
+spec fn best_for(edition: Edition, editions: [Edition]) -> Edition {
+  claim result == edition or editions.has(result)
+  claim is_best_for(edition, result, editions)
+
+  last = editions.last() else return edition
+  best = best_for(edition, editions[..editions.size - 1])
+  if last.supersedes(best) { last } else { best }
 }
 
 // The name says all that's known about a folder, so there's no index that a crash could leave out

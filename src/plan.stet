@@ -5,11 +5,13 @@ import ./forecast { Version }
 // A full version has to leave time for the essential bundles to be this many times slower.
 const essential_margin = 2
 
+type Span = Duration where it >= 0s
+
 // A version that's still possible, and that's better than what the folder has. The times are for
 // the part that hasn't been copied yet.
 pub data Offer {
   version: Version,
-  time: Duration,
+  time: Span,
   best_case: Duration,
   size: Size = 0,            // of the whole version
   is_resting: Bool = false,  // It has been failing, and isn't to be tried just now.
@@ -20,7 +22,7 @@ pub data Candidate {
   is_there: Bool,  // The folder has a version of this forecast, or of a newer one.
   full: Offer?,
   reduced: Offer?,
-}
+} where full?.version != :reduced and reduced?.version != :full
 
 pub type Choice = advance(index: Size, version: Version) | pause | stop
 
@@ -64,6 +66,32 @@ fn is_in_reach(offer: Offer?, time_left: Duration) -> Bool {
 // `candidates` are in order of importance. `room` is the storage's free space with no drafts on it,
 // if that's known. It only steers the choice of version, since storage may misreport it.
 pub fn choose(candidates: [Candidate], time_left: Duration, room: Int? = none) -> Choice {
+  // Optional material is never worked on while an essential bundle is waiting, and nor is the full
+  // version of a bundle that's already there.
+  claim if result is :advance(chosen, _)
+      and any other in candidates { could_be_saved(other, time_left) } {
+    is_owed(candidates[chosen])
+  }
+
+  // If an essential bundle could be finished in time, the work goes to it or to a more important
+  // one, and to a version that can be finished.
+  claim every index, other in candidates {
+    if is_owed(other)
+        and (can_finish(other.full, time_left) or can_finish(other.reduced, time_left)) {
+      result is :advance(chosen, version)
+        and chosen <= index
+        and can_finish(offer_of(candidates[chosen], version), time_left)
+    }
+  }
+
+  claim if result is :advance(chosen, version) {
+    chosen < candidates.size and offer_of(candidates[chosen], version) is not none
+  }
+
+  // It doesn't give up while anything could still be copied.
+  claim (result is :stop)
+    == every other in candidates { other.full is none and other.reduced is none }
+
   if candidates.any(candidate => candidate.is_waiting(time_left)) {
     index = find_fitting(candidates, :essential, time_left)
       else find_long_shot(candidates, time_left)
@@ -78,6 +106,25 @@ pub fn choose(candidates: [Candidate], time_left: Duration, room: Int? = none) -
     else find_closest(candidates)
     else return if candidates.any(candidate => candidate.has_offer()) { :pause } else { :stop }
   :advance(index, choose_version(candidates, index, time_left, room))
+}
+
+spec fn is_owed(candidate: Candidate) -> Bool { candidate.is_essential and not candidate.is_there }
+
+spec fn could_be_saved(candidate: Candidate, time_left: Duration) -> Bool {
+  is_owed(candidate)
+    and (might_finish(candidate.full, time_left) or might_finish(candidate.reduced, time_left))
+}
+
+spec fn might_finish(offer: Offer?, time_left: Duration) -> Bool {
+  offer is some(it) and (it.time <= time_left or it.best_case <= time_left)
+}
+
+spec fn can_finish(offer: Offer?, time_left: Duration) -> Bool {
+  offer is some(it) and not it.is_resting and it.time <= time_left
+}
+
+spec fn offer_of(candidate: Candidate, version: Version) -> Offer? {
+  if version is :full { candidate.full } else { candidate.reduced }
 }
 
 fn find_fitting(candidates: [Candidate], stage: Stage, time_left: Duration) -> Size? {
