@@ -81,3 +81,27 @@ test "a draft that was set aside gives up its room" {
   expect summary(after.worked_on).starts_with("a full, b full")
   expect summary(after.present) == "b full"
 }
+
+type Speed = Int where 60 <= it <= 100
+type FullSize = Int where 0 <= it <= 8000
+type ReducedSize = Int where 0 <= it <= 900
+data Sizes { full: FullSize, reduced: ReducedSize }
+
+// Even at the lowest speed, the three reduced versions take only three quarters of the time.
+test "however the speed wanders, essential bundles that fit arrive before any optional one starts" (
+  speeds: [Speed; 6],
+  sizes: [Sizes; 3],
+  extra: Sizes,
+) {
+  var bundles = List.filled_by(3, i => essential("e{i}", sizes[i].full, sizes[i].reduced))
+  bundles.push(optional("extra", extra.full, extra.reduced))
+  after = run_for(1m, bundles, link(List.filled_by(6, i => (10s * i, Int(speeds[i])))))
+
+  first_extra = after.worked_on.find_where(edition => edition.subject.place == "extra")
+  for bundle in bundles[..3] {
+    expect after.present.count(edition => edition.subject == bundle.subject()) == 1
+    if first_extra is some(at) {
+      expect after.present_at_start[at].any(edition => edition.subject == bundle.subject())
+    }
+  }
+}

@@ -18,6 +18,7 @@ pub data Link {
   capacity: Int = 1 << 50,
   published_bytes: Int = 0,
   worked_on: List<Edition> = [],
+  present_at_start: List<List<Edition>> = [],  // for each of `worked_on`
 }
 
 pub fn link(speeds: [(Duration, Int)]) -> Link {
@@ -74,7 +75,11 @@ pub Link is Storage {
   fn list(self) -> List<Edition> { @present }
 
   fn copy_piece(edit self, draft: Edition, _file: SourceFile, at: Size, size: Size) {
-    if @worked_on.last() != draft { @worked_on.push(draft) }
+    if @worked_on.last() != draft {
+      @worked_on.push(draft)
+      @present_at_start.push(@present)
+    }
+
     expect at == @drafts.get_or_insert(draft, 0)
     if @failing.has(draft) { fail Trouble.destination(io.error("out", :other)) }
     if size > @free() { fail Trouble.destination(io.error("out", :full)) }
