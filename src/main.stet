@@ -1,8 +1,10 @@
 // copy-before SOURCE OUTGOING (--within DURATION | --until TIME)
 import cli
+import cores
 import io
 import sockets
 import system
+import tasks
 import time
 import ./folders { Folders }
 import ./manifest { Bundle }
@@ -29,6 +31,16 @@ fn Options.window(self, now: Moment) -> Duration {
   @within else @until.map(until => until.moment() - now) else panic("one of them is required")
 }
 
+fn read_listing(source: Path, time_limit: Duration) -> List<u8> {
+  path: Path = "{source}/bundles.json"
+  tasks.limit_waits(
+    time_limit,
+    () => cores.without_blocking(() => io.read(path)),
+  ) catch cores.Interrupted(_) {
+    fail io.error(path, :busy)
+  }
+}
+
 fn report(exit_code: u8, message: Str) -> u8 {
   io.report(exit_code, "copy-before: {system.unquoted_line(message)}")
 }
@@ -40,7 +52,7 @@ fn main() -> u8 {
 
   // From here on only the steady clock counts, so setting the date can't move the deadline.
   deadline = Clock.monotonic() + window
-  listing = io.read("{options.source.path()}/bundles.json") catch e { return report(2, "{e}") }
+  listing = read_listing(options.source.path(), window) catch e { return report(2, "{e}") }
   bundles = manifest.parse(listing) catch e { return report(2, "bundles.json: {e}") }
 
   (exit_code, received) = sockets.until_signal(

@@ -256,3 +256,11 @@ test "with slow syncs, whatever the deadline, the run keeps it and the rules hol
     if seconds >= 16 { expect result.exit_code == 0 }
   })
 }
+
+test "a source folder that hangs doesn't hold the program past its deadline" with scenarios {
+  with_tool(() => {
+    set_disk_fault(:stalled("in"))
+    expect start_command(command).wait_for_exit(61s) == 2
+    set_disk_fault(:ok)
+  })
+}
