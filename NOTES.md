@@ -18,3 +18,29 @@
 4. The climbers never lose a forecast that was in the folder, unless a better one is there.
 5. The note never says that a bundle is there when it isn't, and names every one that was omitted.
 6. The program is finished by the deadline, even if the storage has stopped answering.
+
+## Other rules
+- A newer forecast replaces an older one even if it's reduced and the older one is full. The older
+  one goes only after the newer one is safely there, so for a moment there has to be room for both.
+- Only the issue time says which forecast is newer. Corrected files need a later one, and a mistaken
+  time in the future holds its place until someone removes that folder.
+- If bundles.json has several forecasts of one place, day and topic, only the newest is sent. It's
+  essential if any of them is, and has the highest of their priorities. A tie in time is refused.
+- The outgoing folder is the only memory. A folder with a bundle's name is taken to be that bundle,
+  and a bundle that has been taken out is sent again. Files and folders with other names are left
+  alone, apart from NOTE.txt and .unfinished-*. Forecasts for past days aren't cleared.
+- Whatever sends the outgoing folder on has to skip hidden names. Unfinished copies are kept in
+  .unfinished-*, which a crash leaves behind and the next run removes without resuming.
+- An essential bundle is copied in full only if that leaves twice the time that the waiting essential
+  bundles' quickest versions need, and room for the others. Otherwise the reduced version goes first.
+- If nothing is predicted to fit, the closest version is copied until time is up, in case the speed
+  rises.
+- Copying stops early to leave time for the note: a thirtieth of the time (at least a second) plus
+  four times what the first note took, but never more than half of the time.
+- A provisional note is saved first, and stays if the final one can't be. Until then, the last run's
+  note is there, with its own date.
+- A version is abandoned if one of its files can't be read, changes during the run, or is a link that
+  leads out of the source folder, or if the storage has no room for it or refuses its name or size.
+  Other storage failures are retried until time is up, from the last piece that was saved.
+- A second run on the same outgoing folder is turned away, if the storage has locks.
+- Time that the computer spends asleep doesn't count toward the deadline.
