@@ -44,3 +44,5 @@
   Other storage failures are retried until time is up, from the last piece that was saved.
 - A second run on the same outgoing folder is turned away, if the storage has locks.
 - Time that the computer spends asleep doesn't count toward the deadline.
+- The plan can't change while a piece (16 MiB at most) is being written, so after a collapse in speed
+  it reacts late. The deadline still cuts the piece off.

@@ -88,6 +88,13 @@ pub fn choose(candidates: [Candidate], time_left: Duration, room: Int? = none) -
     chosen < candidates.size and offer_of(candidates[chosen], version) is not none
   }
 
+  // It's never idle unless something is resting.
+  claim if result is :pause {
+    any other in candidates {
+      other.full?.is_resting == true or other.reduced?.is_resting == true
+    }
+  }
+
   // It doesn't give up while anything could still be copied.
   claim (result is :stop)
     == every other in candidates { other.full is none and other.reduced is none }
@@ -133,13 +140,19 @@ fn find_fitting(candidates: [Candidate], stage: Stage, time_left: Duration) -> S
 
 fn find_long_shot(candidates: [Candidate], time_left: Duration) -> Size? {
   candidates.find_where(candidate => {
-    candidate.stage() is :essential and is_in_reach(candidate.quickest(), time_left)
+    candidate.stage() is :essential
+      and (is_in_reach(if_ready(candidate.full), time_left)
+        or is_in_reach(if_ready(candidate.reduced), time_left))
   })
 }
 
 fn find_closest(candidates: [Candidate]) -> Size? {
+  claim (result is none) == every candidate in candidates { candidate.quickest() is none }
+
   var closest: Size? = none, least = forever
   for index, candidate in candidates {
+    invariant (closest is none) == every at in 0..index { candidates[at].quickest() is none }
+
     if candidate.quickest() is some(offer) and (closest is none or offer.time < least) {
       (closest, least) = (index, offer.time)
     }
@@ -154,6 +167,10 @@ fn choose_version(
   time_left: Duration,
   room: Int?,
 ) -> Version {
+  claim if candidates[index].fits(time_left) {
+    can_finish(offer_of(candidates[index], result), time_left)
+  }
+
   quickest = candidates[index].quickest() else panic("a chosen bundle has an offer")
   full = if_ready(candidates[index].full) else return quickest.version
   if room is some(bytes)
@@ -171,6 +188,8 @@ fn choose_version(
 // Returns the time that the chosen bundle's full version has to leave for the rest of its stage.
 // An essential bundle also keeps time for its own reduced version, to fall back on.
 fn time_to_keep(candidates: [Candidate], chosen: Size, time_left: Duration) -> Duration {
+  claim result >= 0s
+
   stage = candidates[chosen].stage()
   var total = 0s
   for index, other in candidates {

@@ -67,3 +67,8 @@ test "a resting essential bundle lets other essential ones past, but nothing els
   expect choose([upgrade(resting), optional(1s)], 1m) == :advance(1, :full)
   expect choose([upgrade(resting)], 1m) == :pause
 }
+
+test "a bundle that's waiting only on its slower version's best case is still worked on" {
+  full = Offer { version: :full, time: 200s, best_case: 10s }
+  expect choose([Candidate { ..essential(1s, 100s), full }], 20s) == :advance(0, :reduced)
+}
