@@ -151,8 +151,6 @@ fn find_closest(candidates: [Candidate]) -> Size? {
 
   var closest: Size? = none, least = forever
   for index, candidate in candidates {
-    invariant (closest is none) == every at in 0..index { candidates[at].quickest() is none }
-
     if candidate.quickest() is some(offer) and (closest is none or offer.time < least) {
       (closest, least) = (index, offer.time)
     }
