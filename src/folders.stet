@@ -38,7 +38,7 @@ pub Folders is Storage {
     })
   }
 
-  fn list(self) -> List<Edition> {
+  fn list(edit self) -> List<Edition> {
     interruptibly(() => {
       outgoing = @open_outgoing()
       outgoing.sync()

@@ -87,5 +87,6 @@ test "a second run is kept out, and later clears what the first one left" {
 
 test "storage that has no locks can still be used" {
   Disk.has_flock = false
-  expect opened().0.list().is_empty()
+  var (folders, _) = opened()
+  expect folders.list().is_empty()
 }

@@ -1,4 +1,5 @@
-// Storage that only keeps count, and takes as long as a slow link would.
+// Storage that only keeps count, and takes as long as a slow link would. It makes as many syncs as
+// src/folders does, one at a time, so a call that was abandoned still holds up the next.
 import io
 import sim
 import tasks
@@ -7,10 +8,13 @@ import ./manifest { Bundle, FileName }
 import ./samples { at_hour, source_file, subject }
 import ./storage { SourceFile, Storage, Trouble }
 
-// Each speed, in kB/s, lasts from its time until the next one's.
+// Each speed, in kB/s, lasts from its time until the next one's, and so does each length of a sync.
+// At a speed of 0 nothing answers.
 pub data Link {
   speeds: List<(Duration, Int)>,
+  syncs: List<(Duration, Duration)> = [(0s, 10ms)],
   start: MonotonicTime,
+  busy_until: Duration = 0s,
   present: List<Edition> = [],
   drafts: Map<Edition, Int> = Map(),
   outage: (Duration, Duration) = (0s, 0s),
@@ -19,6 +23,10 @@ pub data Link {
   published_bytes: Int = 0,
   worked_on: List<Edition> = [],
   present_at_start: List<List<Edition>> = [],  // for each of `worked_on`
+  published: List<Edition> = [],
+  copied_until: Duration = 0s,
+  note: Text = "",
+  is_open: Bool = false,  // There's a hidden work folder.
 }
 
 pub fn link(speeds: [(Duration, Int)]) -> Link {
@@ -42,20 +50,41 @@ pub fn summary(editions: [Edition]) -> Text {
   editions.map(edition => "{edition.subject.place} {edition.version.name}").join(", ")
 }
 
-fn Link.carry(self, bytes: Int) {
-  var left = bytes
-  wait(10ms)
-  if @outage.0 <= Clock.monotonic() - @start < @outage.1 {
-    fail Trouble.destination(io.error("out", :other))
+pub fn Link.now(self) -> Duration { Clock.monotonic() - @start }
+
+// Writes that many bytes, and syncs them.
+fn Link.carry(edit self, bytes: Int) {
+  @answer()
+  sent = @time_when_sent(@now(), bytes)
+  (_, sync) = @syncs.last_where(((from, _)) => from <= sent) else panic("the first is at 0s")
+  @busy_until = sent + sync
+  @answer()
+  if @outage.0 <= @now() < @outage.1 { fail Trouble.destination(io.error("out", :other)) }
+}
+
+fn Link.sync_folders(edit self, count: Int) {
+  for _ in 0..count { @carry(0) }
+}
+
+// Waits until the storage is free to answer.
+fn Link.answer(self) { wait(@time_when_sent(max(@now(), @busy_until), 0) - @now()) }
+
+fn Link.time_when_sent(self, begun: Duration, bytes: Int) -> Duration {
+  var time = begun, left = bytes
+  for index, (_, speed) in @speeds {
+    end = @speeds.get(index + 1).map(next => next.0) else 1000h
+    if speed == 0 or end <= time {
+      time = max(time, end)
+      continue
+    }
+
+    done = time + 1ms * left / speed
+    if done <= end { return done }
+    left -= (end - time).micros() * speed / 1000
+    time = end
   }
 
-  while left > 0 {
-    now = Clock.monotonic() - @start
-    (_, speed) = @speeds.last_where(((from, _)) => from <= now) else panic("the first is at 0s")
-    step = min(left, speed * 250)
-    wait(1ms * step / speed)
-    left -= step
-  }
+  time
 }
 
 fn Link.free(self) -> Int { @capacity - @published_bytes - @drafts.values().sum() }
@@ -71,8 +100,12 @@ pub Link is Storage {
     })
   }
 
-  fn open(edit self) {}
-  fn list(self) -> List<Edition> { @present }
+  fn open(edit self) { @is_open = true }
+
+  fn list(edit self) -> List<Edition> {
+    @sync_folders(1)
+    @present
+  }
 
   fn copy_piece(edit self, draft: Edition, _file: SourceFile, at: Size, size: Size) {
     if @worked_on.last() != draft {
@@ -85,19 +118,40 @@ pub Link is Storage {
     if size > @free() { fail Trouble.destination(io.error("out", :full)) }
     @carry(size)
     @drafts[draft] = at + size
+    @copied_until = @now()
   }
 
   fn publish(edit self, draft: Edition, files: [SourceFile]) {
-    @carry(0)
+    if @present.has(draft) { return @sync_folders(1) }
+    @sync_folders(2)
     expect @drafts.swap_remove(draft) == files.sum(file => file.stat.size)
     @published_bytes += files.sum(file => file.stat.size)
     @present.push(draft)
+    @published.push(draft)
+    @sync_folders(2)
   }
 
   fn discard(edit self, draft: Edition) { _ = @drafts.swap_remove(draft) }
-  fn retire(edit self, edition: Edition) { @present.retain(other => other != edition) }
+
+  fn retire(edit self, edition: Edition) {
+    @sync_folders(1)
+    @present.retain(other => other != edition)
+    @sync_folders(2)
+  }
+
   fn free_space(self) -> Int? { @free() }
   fn keep_room(edit self, _size: Size) {}
-  fn save_note(edit self, _text: Str) { @carry(0) }
-  fn close(edit self) { @drafts.clear() }
+
+  fn save_note(edit self, text: Str) {
+    @carry(text.size)
+    @note = text
+    @sync_folders(1)
+  }
+
+  fn close(edit self) {
+    @answer()
+    @drafts.clear()
+    @is_open = false
+    @sync_folders(1)
+  }
 }

@@ -82,7 +82,8 @@ fn begin(
   storage.save_note(note.provisional(Clock.now(), bundles))
   cutoff = deadline - closing_time(deadline - started, Clock.monotonic() - started)
 
-  (Courier.survey(storage, bundles, storage.list()), cutoff)
+  present = storage.list()
+  (Courier.survey(storage, bundles, present), cutoff)
 }
 
 // Closing has to wait for the last piece to drain, and then takes as many syncs as four notes.

@@ -36,7 +36,7 @@ pub trait Storage {
   open(edit self) fails Trouble
 
   // Returns the editions in the outgoing folder, once they're safe from a power cut.
-  list(self) -> List<Edition> fails Trouble
+  list(edit self) -> List<Edition> fails Trouble
 
   // Adds the next piece of a file to a draft, durably. It can be repeated after a failure.
   copy_piece(edit self, draft: Edition, file: SourceFile, at: Size, size: Size) fails Trouble

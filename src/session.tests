@@ -1,0 +1,29 @@
+// These tests make whole runs of a minute, on a simulated link.
+import system { FakeStdout }
+import ./link { Link, essential, link, optional, summary }
+
+with Stdout = FakeStdout.new()
+
+// Each sync takes 30 ms.
+fn storage_at(speeds: [(Duration, Int)]) -> Link { Link { ..link(speeds), syncs: [(0s, 30ms)] } }
+
+fn healthy() -> Link { storage_at([(0s, 100)]) }
+
+fn run_minute(bundles: [Bundle], take storage: Link) -> (Outcome, Link) {
+  outcome = run(edit storage, bundles, storage.start + 1m)
+  expect storage.now() <= 1m
+  (outcome, storage)
+}
+
+fn Link.has_final_note(self) -> Bool { @note.contains("Bundles here") }
+
+test "an optional bundle on healthy storage is only ever copied in full" {
+  (outcome, after) = run_minute([optional("a", 1000, 100)], healthy())
+  expect outcome is :essentials_delivered and after.has_final_note() and not after.is_open
+  expect summary(after.worked_on) == "a full" and summary(after.present) == "a full"
+}
+
+test "where there's room for the full version but not for both, the full one goes" {
+  (_, after) = run_minute([essential("a", 950, 100)], Link { ..healthy(), capacity: 1_000_000 })
+  expect summary(after.present) == "a full"
+}
