@@ -27,3 +27,26 @@ test "where there's room for the full version but not for both, the full one goe
   (_, after) = run_minute([essential("a", 950, 100)], Link { ..healthy(), capacity: 1_000_000 })
   expect summary(after.present) == "a full"
 }
+
+test "both essential bundles arrive before the speed collapses" {
+  bundles = [essential("a", 40_000, 20), essential("b", 20)]
+  (_, after) = run_minute(bundles, storage_at([(0s, 4000), (2s, 10)]))
+  expect summary(after.present) == "a reduced, b full"
+}
+
+fn three_essentials() -> List<Bundle> {
+  [essential("a", 1200, 4), essential("b", 500, 4), essential("c", 1800, 120)]
+}
+
+test "the reduced versions arrive before the storage dies" {
+  (outcome, after) = run_minute(three_essentials(), storage_at([(0s, 100), (8s, 0)]))
+  expect summary(after.present) == "a reduced, b reduced, c reduced"
+  expect outcome is :no_final_note(_) and after.note.contains("Copying did not finish.")
+}
+
+test "on healthy storage the reduced versions arrive first, and the full ones replace them" {
+  (outcome, after) = run_minute(three_essentials(), healthy())
+  expect summary(after.published) == "a reduced, b reduced, c reduced, a full, b full, c full"
+  expect summary(after.present) == "a full, b full, c full"
+  expect outcome is :essentials_delivered and after.has_final_note() and not after.is_open
+}
