@@ -84,6 +84,17 @@ pub fn choose(candidates: [Candidate], time_left: Duration, room: Int? = none) -
     }
   }
 
+  // No time goes on an essential bundle's full version while a smaller one could be finished and
+  // neither is there, unless the storage has room for the full version but not for both.
+  claim if result is :advance(chosen, :full)
+      and is_owed(candidates[chosen])
+      and candidates[chosen].full is some(full)
+      and candidates[chosen].reduced is some(reduced)
+      and reduced.size < full.size
+      and can_finish(reduced, time_left) {
+    room is some(bytes) and full.size <= bytes < full.size + reduced.size
+  }
+
   claim if result is :advance(chosen, version) {
     chosen < candidates.size and offer_of(candidates[chosen], version) is not none
   }

@@ -50,3 +50,24 @@ test "on healthy storage the reduced versions arrive first, and the full ones re
   expect summary(after.present) == "a full, b full, c full"
   expect outcome is :essentials_delivered and after.has_final_note() and not after.is_open
 }
+
+type Speed = Int where 10 <= it <= 5000
+type SpeedOrNone = Int where 0 <= it <= 100
+type FullSize = Int where 1 <= it <= 50_000
+type Percent = Int where 0 <= it <= 100
+
+// The sizes are in proportion to the first speed, at which the reduced versions need under 8 s.
+test "whatever the storage does after the reduced versions could have gone, the essentials arrive" (
+  before: Speed,
+  later: SpeedOrNone,
+  sizes: [(FullSize, Percent); 3],
+) {
+  bundles = List.filled_by(3, i => {
+    (full, percent) = sizes[i]
+    essential("e{i}", full, before * percent / 100)
+  })
+
+  (_, after) = run_minute(bundles, storage_at([(0s, Int(before)), (8s, Int(later))]))
+  expect after.published.first_items(3).map(edition => edition.subject)
+    == bundles.map(bundle => bundle.subject())
+}
