@@ -7,6 +7,8 @@
 4. The climbers never lose a forecast that was in the folder, unless a better one is there.
 5. The note never says that a bundle is there when it isn't, and names every one that was omitted.
 6. The program is finished by the deadline, even if the storage has stopped answering.
+7. Apart from the exception for room below, no time goes on an essential bundle's full version while
+   its smaller reduced version could still be finished and neither is there.
 
 ## Other rules
 - An essential bundle stops waiting when one of its versions is in the folder, or when it's
@@ -27,8 +29,11 @@
   alone, apart from NOTE.txt and .unfinished-*. Forecasts for past days aren't cleared.
 - Whatever sends the outgoing folder on has to skip hidden names. Unfinished copies are kept in
   .unfinished-*, which a crash leaves behind and the next run removes without resuming.
-- An essential bundle is copied in full only if that leaves twice the time that the waiting essential
-  bundles' quickest versions need, and room for the others. Otherwise the reduced version goes first.
+- Waiting essential bundles go in order of priority, each as its reduced version if that has fewer
+  bytes and is predicted to finish. Their full versions follow as upgrades, before optional bundles.
+- Where the storage reports room for an essential bundle's full version but not for both, the full
+  one goes first if that leaves twice the time that the waiting essential bundles' quickest versions
+  need, and room for the others.
 - If nothing is predicted to fit, the closest version is copied until time is up, in case the speed
   rises.
 - Copying stops early to leave time for the note: a thirtieth of the time (at least a second) plus

@@ -12,22 +12,29 @@ fn run_for(time: Duration, bundles: [Bundle], take storage: Link) -> Link {
   storage
 }
 
-test "with time to spare, only full versions are copied" {
+test "with time to spare, only an essential bundle goes reduced first" {
   after = run_for(1m, [essential("a", 1000, 100), optional("b", 1000, 100)], link([(0s, 100)]))
   expect summary(after.present) == "a full, b full"
-  expect summary(after.worked_on) == "a full, b full"
+  expect summary(after.worked_on) == "a reduced, a full, b full"
 }
 
 test "a fall in speed downgrades the bundle in hand, to save the next one" {
-  bundles = [essential("a", 3000, 200), essential("b", 3000, 200), optional("c", 50)]
+  bundles = [optional("a", 3000, 200), optional("b", 3000, 200), optional("c", 50)]
   after = run_for(1m, bundles, link([(0s, 100), (10s, 20)]))
   expect summary(after.worked_on).starts_with("a full, a reduced, b reduced, c full")
   expect summary(after.present) == "a reduced, b reduced, c full"
 }
 
+test "a fall in speed only costs the essential bundles their upgrades" {
+  bundles = [essential("a", 3000, 200), essential("b", 3000, 200), optional("c", 50)]
+  after = run_for(1m, bundles, link([(0s, 100), (10s, 20)]))
+  expect summary(after.worked_on).starts_with("a reduced, b reduced, a full, c full")
+  expect summary(after.present) == "a reduced, b reduced, c full"
+}
+
 test "a rise in speed replaces a reduced version with the full one" {
   after = run_for(1m, [essential("a", 5000, 100)], link([(0s, 20), (20s, 200)]))
-  expect summary(after.worked_on) == "a full, a reduced, a full"
+  expect summary(after.worked_on) == "a reduced, a full"
   expect summary(after.present) == "a full"
 }
 

@@ -2,7 +2,8 @@
 // abandoning a bundle are all just a matter of whether it gives the same answer.
 import ./forecast { Version }
 
-// A full version has to leave time for the essential bundles to be this many times slower.
+// A full version that goes first has to leave time for the essential bundles to be this many times
+// slower.
 const essential_margin = 2
 
 type Span = Duration where it >= 0s
@@ -182,16 +183,26 @@ fn choose_version(
 
   quickest = candidates[index].quickest() else panic("a chosen bundle has an offer")
   full = if_ready(candidates[index].full) else return quickest.version
-  if room is some(bytes)
-      and full.size + room_to_keep(candidates, index, time_left) > bytes
-      and if_ready(candidates[index].reduced) is some(reduced)
+  if if_ready(candidates[index].reduced) is some(reduced)
       and reduced.size < full.size
       and reduced.time <= time_left {
-    return :reduced
+    // No speed so far is a promise, so the climbers get something before they get everything.
+    if candidates[index].stage() is :essential and not blocks_upgrade(reduced, full, room) {
+      return :reduced
+    }
+
+    if room is some(bytes) and full.size + room_to_keep(candidates, index, time_left) > bytes {
+      return :reduced
+    }
   }
 
   spare_time = time_left - time_to_keep(candidates, index, time_left)
   if full.time <= spare_time { :full } else { quickest.version }
+}
+
+// An upgrade needs room for both versions, since the reduced one is only removed afterward.
+fn blocks_upgrade(reduced: Offer, full: Offer, room: Int?) -> Bool {
+  room is some(bytes) and full.size <= bytes < full.size + reduced.size
 }
 
 // Returns the time that the chosen bundle's full version has to leave for the rest of its stage.

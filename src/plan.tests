@@ -15,13 +15,34 @@ fn essential(full: Duration, reduced: Duration? = none) -> Candidate {
 
 fn upgrade(candidate: Candidate) -> Candidate { Candidate { ..candidate, is_there: true } }
 
-test "a full version is chosen only if the essential bundles could then take twice as long" {
-  candidates = [essential(50s, 5s), essential(90s, 10s)]
-  expect choose(candidates, 80s) == :advance(0, :full)
-  expect choose(candidates, 79s) == :advance(0, :reduced)
+fn sized(candidate: Candidate, full: Size, reduced: Size) -> Candidate {
+  Candidate {
+    ..candidate,
+    full: candidate.full.map(offer => Offer { ..offer, size: full }),
+    reduced: candidate.reduced.map(offer => Offer { ..offer, size: reduced }),
+  }
 }
 
-test "a full version that's nearly done is finished" {
+test "an essential bundle goes reduced first, if that has fewer bytes and can be finished" {
+  expect choose([sized(essential(2s, 5s), 100, 99)], 1h) == :advance(0, :reduced)
+  expect choose([sized(essential(2s, 5s), 100, 99)], 4s) == :advance(0, :full)
+  expect choose([sized(essential(2s, 5s), 100, each(100, 101))], 1h) == :advance(0, :full)
+  expect choose([sized(optional(5s, 2s), 100, 10)], 1h) == :advance(0, :full)
+}
+
+test "the full version goes first only where there's room for it but not for both" {
+  candidates = [sized(essential(5s, 1s), 950, 100)]
+  expect choose(candidates, 1h, each(950, 1049)) == :advance(0, :full)
+  expect choose(candidates, 1h, each(949, 1050)) == :advance(0, :reduced)
+}
+
+test "a full version goes first only if the essential bundles could then take twice as long" {
+  candidates = [sized(essential(50s, 5s), 950, 100), essential(90s, 10s)]
+  expect choose(candidates, 80s, 1000) == :advance(0, :full)
+  expect choose(candidates, 79s, 1000) == :advance(0, :reduced)
+}
+
+test "a full version that's nearly done is finished, if the reduced one is no smaller" {
   expect choose([essential(4s, 5s), essential(90s, 10s)], 6s) == :advance(0, :full)
 }
 
