@@ -14,6 +14,7 @@ pub type Courier {
   meter: Meter = Meter.new(),
   room: Int?,  // the storage's free space, counting what the drafts take up as free
   in_hand: Edition? = none,
+  last_success: MonotonicTime = MonotonicTime.distant_past(),
 }
 
 // `bundles` are in order of importance, and `present` is what the outgoing folder has.
@@ -92,6 +93,7 @@ fn Courier.advance(edit self, edit storage: any Storage, index: Size, version: V
     storage.copy_piece(draft.edition, piece.file, piece.at, piece.size)
     @meter.record(piece.size, Clock.monotonic() - started)
     draft.add(piece)
+    @last_success = Clock.monotonic()
   } else {
     storage.publish(draft.edition, draft.files)
     @finish(edit storage, index, version)
@@ -120,7 +122,7 @@ fn Courier.recover(
 
   if not draft.is_failing() { say("will try {draft.edition} again: {trouble}") }
   if trouble is :draft_lost { draft.start_over() }
-  draft.record_failure(Clock.monotonic())
+  draft.record_failure(Clock.monotonic(), @last_success)
   pause()
 }
 

@@ -76,6 +76,18 @@ test "a version that keeps failing doesn't hold up its reduced version or other 
   expect summary(after.present) == "a reduced, b full, c full"
 }
 
+test "a reduced version that keeps failing doesn't cost the full one its time" {
+  storage = Link { ..link([(0s, 100)]), failing: [edition("a", 6, :reduced)] }
+  after = run_for(1m, [essential("a", 5700, 10)], storage)
+  expect summary(after.present) == "a full"
+}
+
+test "a reduced version that only failed in an outage still goes first" {
+  storage = Link { ..link([(0s, 100)]), outage: (0s, 500ms * each(1..=16)) }
+  after = run_for(1m, [essential("a", 1000, 10)], storage)
+  expect summary(after.published) == "a reduced, a full"
+}
+
 test "a full version doesn't take the room that another essential bundle needs" {
   storage = Link { ..link([(0s, 1000)]), capacity: 1_000_000 }
   after = run_for(1m, [essential("a", 950, 100), essential("b", 2000, 100)], storage)

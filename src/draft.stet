@@ -15,7 +15,8 @@ pub type Draft {
   pub readonly size: Int,
   pub readonly bytes_done: Int = 0,
   pub readonly files_done: Size = 0,
-  at: Size = 0,  // how much of the next file is done
+  pub readonly is_at_fault: Bool = false,  // It has gone on failing while other copies worked.
+  at: Size = 0,                            // how much of the next file is done
   subfolder_count: Size,
   failures_in_a_row: Int = 0,
   last_failure: MonotonicTime = MonotonicTime.distant_past(),
@@ -38,7 +39,7 @@ pub fn Draft.next_piece(self, max_size: Int) -> Piece? {
 }
 
 pub fn Draft.add(edit self, piece: Piece) {
-  @failures_in_a_row = 0
+  (@failures_in_a_row, @is_at_fault) = (0, false)
   @bytes_done += piece.size
   @at += piece.size
   if @at == piece.file.stat.size { (@files_done, @at) = (@files_done + 1, 0) }
@@ -55,7 +56,9 @@ pub fn Draft.work_left(self) -> Work {
   }
 }
 
-pub fn Draft.record_failure(edit self, now: MonotonicTime) {
+// `last_success` is when a piece of any draft was last saved. In an outage every draft fails.
+pub fn Draft.record_failure(edit self, now: MonotonicTime, last_success: MonotonicTime) {
+  if @is_failing() and last_success > @last_failure { @is_at_fault = true }
   @failures_in_a_row += 1
   @last_failure = now
 }

@@ -77,5 +77,6 @@ fn Attempt.offer(self, meter: Meter, now: MonotonicTime) -> Offer? {
     best_case: meter.best_case_for(work),
     size: draft.size,
     is_resting: draft.is_resting(now),
+    is_at_fault: draft.is_at_fault,
   }
 }

@@ -14,8 +14,9 @@ pub data Offer {
   version: Version,
   time: Span,
   best_case: Duration,
-  size: Size = 0,            // of the whole version
-  is_resting: Bool = false,  // It has been failing, and isn't to be tried just now.
+  size: Size = 0,             // of the whole version
+  is_resting: Bool = false,   // It has been failing, and isn't to be tried just now.
+  is_at_fault: Bool = false,  // It has gone on failing while other copies worked.
 }
 
 pub data Candidate {
@@ -92,7 +93,8 @@ pub fn choose(candidates: [Candidate], time_left: Duration, room: Int? = none) -
       and candidates[chosen].full is some(full)
       and candidates[chosen].reduced is some(reduced)
       and reduced.size < full.size
-      and can_finish(reduced, time_left) {
+      and can_finish(reduced, time_left)
+      and not reduced.is_at_fault {
     room is some(bytes) and full.size <= bytes < full.size + reduced.size
   }
 
@@ -187,8 +189,9 @@ fn choose_version(
       and reduced.size < full.size
       and reduced.time <= time_left {
     // No speed so far is a promise, so the climbers get something before they get everything.
-    if candidates[index].stage() is :essential and not blocks_upgrade(reduced, full, room) {
-      return :reduced
+    if candidates[index].stage() is :essential {
+      if reduced.is_at_fault and full.time <= time_left { return :full }
+      if not blocks_upgrade(reduced, full, room) { return :reduced }
     }
 
     if room is some(bytes) and full.size + room_to_keep(candidates, index, time_left) > bytes {
