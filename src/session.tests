@@ -71,3 +71,21 @@ test "whatever the storage does after the reduced versions could have gone, the 
   expect after.published.first_items(3).map(edition => edition.subject)
     == bundles.map(bundle => bundle.subject())
 }
+
+fn stalled(from: Duration, until: Duration) -> Link {
+  storage_at([(0s, 100), (from, 0), (until, 100)])
+}
+
+test "an essential bundle arrives after a stall at the start" {
+  (outcome, after) = run_minute([essential("a", 3000)], stalled(0s, 8s))
+  expect outcome is :essentials_delivered and after.note.contains("Nothing was omitted.")
+  expect summary(after.present) == "a full"
+}
+
+test "a stall at the start doesn't end the copying early" {
+  bundles = [essential("a", 3000), optional("b", 1000), optional("c", 5000)]
+  (outcome, after) = run_minute(bundles, stalled(0s, 8s))
+  expect outcome is :essentials_delivered and summary(after.present) == "a full, b full"
+  expect after.note.contains("- c forecast for 2027-03-02: not enough time.")
+  expect after.copied_until >= 55s
+}
