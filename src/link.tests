@@ -116,9 +116,9 @@ pub Link is Storage {
     expect at == @drafts.get_or_insert(draft, 0)
     if @failing.has(draft) { fail Trouble.destination(io.error("out", :other)) }
     if size > @free() { fail Trouble.destination(io.error("out", :full)) }
+    @copied_until = @time_when_sent(@now(), size)
     @carry(size)
     @drafts[draft] = at + size
-    @copied_until = @now()
   }
 
   fn publish(edit self, draft: Edition, files: [SourceFile]) {

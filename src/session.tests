@@ -89,3 +89,54 @@ test "a stall at the start doesn't end the copying early" {
   expect after.note.contains("- c forecast for 2027-03-02: not enough time.")
   expect after.copied_until >= 55s
 }
+
+// Each is more than a minute's work. They spend their time on different kinds of call.
+type Load = one_file | small_bundles | upgrades
+
+fn Load.bundles(self) -> List<Bundle> {
+  match self {
+    :one_file => [essential("a", 100), optional("b", 1_000_000)]
+    :small_bundles => List.filled_by(60, i => optional("b{i}", 10)) + [optional("c", 1_000_000)]
+    :upgrades => List.filled_by(40, i => essential("a{i}", 150, 3)) + [optional("c", 1_000_000)]
+  }
+}
+
+// A time in the first 48 seconds, in hundredths.
+type Early = Int where 0 <= it <= 4800
+
+test "wherever a stall comes, the copying goes on as late as without it" (
+  load: Load,
+  one: Early,
+  other: Early,
+) {
+  (_, plain) = run_minute(load.bundles(), healthy())
+  (_, after) = run_minute(load.bundles(), stalled(10ms * min(one, other), 10ms * max(one, other)))
+  expect (after.copied_until - plain.copied_until).abs() <= 2s
+  expect after.has_final_note() and not after.is_open
+}
+
+// The first bundle takes all but three seconds of what's left, and the others would fit in its
+// place.
+test "wherever a stall comes, it costs only its own length" (one: Early, other: Early) {
+  (from, until) = (10ms * min(one, other), 10ms * max(one, other))
+  size = (54s - (until - from)).ms() * 92 / 1000
+  bundles = [essential("a", size), essential("b", size - 100), optional("c", 20)]
+  (_, after) = run_minute(bundles, stalled(from, until))
+  expect summary(after.published).starts_with("a full")
+  for index, edition in after.worked_on {
+    if edition.subject.place == "c" { expect not after.present_at_start[index].is_empty() }
+  }
+}
+
+type SlowSync = Int where 100 <= it <= 4000  // in ms
+type Recovery = Int where 0 <= it <= 40      // in seconds
+
+test "when slow syncs get better, the time kept for the note is given back" (
+  load: Load,
+  sync: SlowSync,
+  recovery: Recovery,
+) {
+  storage = Link { ..healthy(), syncs: [(0s, 1ms * sync), (1s * recovery, 30ms)] }
+  (_, after) = run_minute(load.bundles(), storage)
+  expect after.copied_until >= 56s and after.has_final_note() and not after.is_open
+}
