@@ -140,3 +140,11 @@ test "when slow syncs get better, the time kept for the note is given back" (
   (_, after) = run_minute(load.bundles(), storage)
   expect after.copied_until >= 56s and after.has_final_note() and not after.is_open
 }
+
+test "the final note is saved when syncs have become slow" {
+  storage = Link { ..healthy(), syncs: [(0s, 30ms), (20s, each(600ms, 1s))] }
+  (outcome, after) = run_minute([essential("a", 1000), optional("b", 20_000)], storage)
+  expect outcome is :essentials_delivered and not after.is_open
+  expect summary(after.present) == "a full"
+  expect after.note.contains("- b forecast for 2027-03-02: not enough time.")
+}
