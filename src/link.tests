@@ -8,13 +8,16 @@ import ./manifest { Bundle, FileName }
 import ./samples { at_hour, source_file, subject }
 import ./storage { SourceFile, Storage, Trouble }
 
+pub data Call { bytes: Int, start: Duration, end: Duration }
+
 // Each speed, in kB/s, lasts from its time until the next one's, and so does each length of a sync.
 // At a speed of 0 nothing answers.
 pub data Link {
   speeds: List<(Duration, Int)>,
   syncs: List<(Duration, Duration)> = [(0s, 10ms)],
+  syncs_folders: Bool = true,  // On many network mounts that takes no time.
   start: MonotonicTime,
-  busy_until: Duration = 0s,
+  calls: List<Call> = [],
   present: List<Edition> = [],
   drafts: Map<Edition, Int> = Map(),
   outage: (Duration, Duration) = (0s, 0s),
@@ -57,17 +60,21 @@ fn Link.carry(edit self, bytes: Int) {
   @answer()
   sent = @time_when_sent(@now(), bytes)
   (_, sync) = @syncs.last_where(((from, _)) => from <= sent) else panic("the first is at 0s")
-  @busy_until = sent + sync
+  @calls.push(Call { bytes, start: @now(), end: sent + sync })
   @answer()
   if @outage.0 <= @now() < @outage.1 { fail Trouble.destination(io.error("out", :other)) }
 }
 
 fn Link.sync_folders(edit self, count: Int) {
-  for _ in 0..count { @carry(0) }
+  for _ in 0..count {
+    if @syncs_folders { @carry(0) } else { @answer() }
+  }
 }
 
 // Waits until the storage is free to answer.
-fn Link.answer(self) { wait(@time_when_sent(max(@now(), @busy_until), 0) - @now()) }
+fn Link.answer(self) {
+  wait(@time_when_sent(max(@now(), @calls.last()?.end else 0s), 0) - @now())
+}
 
 fn Link.time_when_sent(self, begun: Duration, bytes: Int) -> Duration {
   var time = begun, left = bytes

@@ -148,3 +148,41 @@ test "the final note is saved when syncs have become slow" {
   expect summary(after.present) == "a full"
   expect after.note.contains("- b forecast for 2027-03-02: not enough time.")
 }
+
+type AnySpeed = Int where 1 <= it <= 5000
+type AnySync = Int where 1 <= it <= 7000  // in ms
+type Change = Int where 0 <= it <= 4500   // in hundredths of a second
+
+// Returns when a change has shown, which is in the first call at the new pace. A fall in speed only
+// shows in a write of some size, and quicker syncs can hide it in any of them.
+fn Link.change_shown(self, change: Duration, is_slower: Bool, has_quicker_syncs: Bool) -> Duration {
+  calls = @calls.filter(call => call.start >= change)
+  writes = calls.filter(call => is_slower and call.bytes > 4096)
+  write = if has_quicker_syncs { writes.last() } else { writes.first() }
+  (write else calls.first() else @calls.last())?.end else 0s
+}
+
+// The note takes two syncs, and a bundle that has just appeared needs one before it. Where syncs
+// were slow already, a publish may make its other three before it's seen to be late.
+test "after any change of pace, the final note is saved if there's time once the change has shown" (
+  load: Load,
+  before: (AnySpeed, SlowSync?),
+  later: (AnySpeed, AnySync),
+  change: Change,
+  syncs_folders: Bool,
+) {
+  storage = Link {
+    ..link([(0s, Int(before.0)), (10ms * change, Int(later.0))]),
+    syncs: [(0s, 1ms * (before.1 else 30)), (10ms * change, 1ms * later.1)],
+    syncs_folders,
+  }
+
+  (outcome, after) = run_minute(load.bundles(), storage)
+  syncs = if before.1 is none { 3 } else { 6 }
+  size = note.provisional(Clock.now(), load.bundles()).size
+  note_time = 1ms * later.1 * syncs + 1ms * size / later.0
+  shown = after.change_shown(10ms * change, later.0 < before.0, later.1 < (before.1 else 30))
+  if max(shown, 45s) + note_time <= 59.5s {
+    expect outcome is not :no_final_note(_) and after.has_final_note()
+  }
+}
