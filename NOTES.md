@@ -1,5 +1,11 @@
 # Notes
 
+## Open questions about the spec
+- **Which paces "allow a note to be saved" in the last fifteen seconds?** Taken to be those that
+  leave time for it once the change has shown, since a change at the very start of them can't be
+  known of until a call ends. README.md gives the figures. Covering every pace would mean keeping a
+  final note in the folder all through those seconds, and the provisional one is meant to stay there.
+
 ## Rules that must always hold
 1. A bundle appears only when all the files in one of its versions are there, whatever fails.
 2. Optional material never starts while an essential bundle is waiting.
@@ -9,6 +15,8 @@
 6. The program is finished by the deadline, even if the storage has stopped answering.
 7. Apart from the exception for room below, no time goes on an essential bundle's full version while
    its smaller reduced version could still be finished and neither is there.
+8. The time that's kept back for the note follows how the storage is behaving now, whether it has
+   got better or worse.
 
 ## Other rules
 - An essential bundle stops waiting when one of its versions is in the folder, or when it's
@@ -38,8 +46,14 @@
   need, and room for the others.
 - If nothing is predicted to fit, the closest version is copied until time is up, in case the speed
   rises.
-- Copying stops early to leave time for the note: a thirtieth of the time (at least a second) plus
-  four times what the first note took, but never more than half of the time.
+- Copying stops early to leave time for the note: a thirtieth of the time (at least a second), six
+  syncs and twice the note's bytes, at the latest pace. That's more than half of the time only if the
+  note can't do with less.
+- A stall that has passed costs only its own length. Once the storage has been healthy for ten
+  seconds, copying goes on as late as with no stall, to within two seconds.
+- A long delay may be a stall or a slower pace, so if the note would be at risk, the final one is
+  saved at once. If the storage then proves quick, the provisional note is put back and the copying
+  goes on. So a note is only the last one once the program has exited.
 - A provisional note is saved first, and stays if the final one can't be. Until then, the last run's
   note is there, with its own date.
 - A version is abandoned if one of its files can't be read, changes during the run, or is a link that

@@ -1,24 +1,36 @@
 // Copies bundles a piece at a time, and asks for a new plan after each piece.
 import printf
-import ./draft { Draft }
+import tasks
+import ./draft { Draft, Piece }
 import ./forecast { Edition, Version }
 import ./job { Attempt, Job, Reason }
 import ./manifest { Bundle }
-import ./meter { Meter }
+import ./meter { Meter, block_size }
 import ./plan
 import ./progress { say }
+import ./reserve { Reserve }
 import ./storage { Storage, Trouble, pause }
+
+const syncs_to_retire = 3
 
 pub type Courier {
   pub readonly jobs: List<Job>,
-  meter: Meter = Meter.new(),
+  pub reserve: Reserve,
+  meter: Meter,
   room: Int?,  // the storage's free space, counting what the drafts take up as free
   in_hand: Edition? = none,
+  cut_short: Edition? = none,  // the last one whose publishing was given up on
   last_success: MonotonicTime = MonotonicTime.distant_past(),
 }
 
 // `bundles` are in order of importance, and `present` is what the outgoing folder has.
-pub fn Courier.survey(storage: any Storage, bundles: [Bundle], present: [Edition]) -> Courier {
+pub fn Courier.survey(
+  storage: any Storage,
+  bundles: [Bundle],
+  present: [Edition],
+  reserve: Reserve,
+  meter: Meter,
+) -> Courier {
   var jobs = List<Job>()
   for bundle in bundles {
     var job = Job { bundle, present: [] }
@@ -30,7 +42,7 @@ pub fn Courier.survey(storage: any Storage, bundles: [Bundle], present: [Edition
     jobs.push(job)
   }
 
-  Courier { jobs, room: storage.free_space() }
+  Courier { jobs, reserve, meter, room: storage.free_space() }
 }
 
 // Brings the jobs up to date with what the outgoing folder really has.
@@ -49,24 +61,58 @@ fn prepare(storage: any Storage, bundle: Bundle, version: Version) -> Attempt {
   :open(Draft.of(edition, files) else return :ruled_out(:too_large))
 }
 
-// Returns when there's nothing left to copy, or at the cutoff. A bundle that drops out of the plan
-// keeps its draft, and goes on from there if the speed brings it back.
-pub fn Courier.copy_until(edit self, edit storage: any Storage, cutoff: MonotonicTime) {
+pub fn Courier.has_work(self) -> Bool {
+  @jobs.any(job => job.full is :open(_) or job.reduced is :open(_))
+}
+
+// Returns when there's nothing left to copy, or no time. A bundle that drops out of the plan keeps
+// its draft, and goes on from there if the speed brings it back.
+pub fn Courier.copy_bundles(edit self, edit storage: any Storage) {
   loop {
     now = Clock.monotonic()
-    if now >= cutoff { return }
+    if now >= @reserve.safe_cutoff() { return }
 
-    match plan.choose(@jobs.map(job => job.candidate(@meter, now)), cutoff - now, @room) {
+    time_left = @reserve.cutoff() - now
+    match plan.choose(@jobs.map(job => job.candidate(@meter, now)), time_left, @room) {
       :advance(index, version) => {
-        @announce(@jobs[index].bundle.edition(version), cutoff - now)
-        @advance(edit storage, index, version) catch trouble {
-          @recover(edit storage, index, version, trouble)
-        }
+        piece = @jobs[index].draft(version).next_piece(@next_piece_size(now))
+        if piece is some(next) and next.size > @reserve.largest_piece(now) { return }
+
+        @announce(@jobs[index].bundle.edition(version), time_left)
+        tasks.limit_waits(time_left, () => {
+          @advance(edit storage, index, version, piece) catch trouble {
+            @reserve.record_other(1, Clock.monotonic() - now)
+            @recover(edit storage, index, version, trouble)
+          }
+        })
       }
-      :pause => pause()
+      :pause => tasks.limit_waits(time_left, () => pause())
       :stop => return
     }
   }
+}
+
+fn Courier.next_piece_size(self, now: MonotonicTime) -> Int {
+  if @reserve.needs_probe(now) { return block_size }
+  min(@meter.next_piece_size(), max(@reserve.largest_piece(now) / block_size, 1) * block_size)
+}
+
+// If removals that were put off piled up, there wouldn't be time for them all at the end.
+pub fn Courier.catch_up(edit self, edit storage: any Storage) {
+  for index in 0..@jobs.size { @retire_replaced(edit storage, index) }
+}
+
+// Measures the storage without changing anything that the note tells of.
+pub fn Courier.probe(edit self, edit storage: any Storage) {
+  started = Clock.monotonic()
+  storage.probe(block_size)
+  @record_piece(block_size, Clock.monotonic() - started)
+  @meter.doubt_speed()  // The copying only goes on if the pace has changed.
+}
+
+fn Courier.record_piece(edit self, size: Size, elapsed: Duration) {
+  @meter.record(size, elapsed)
+  @reserve.record_piece(size, elapsed, @meter.raw_speed)
 }
 
 fn Courier.announce(edit self, edition: Edition, time_left: Duration) {
@@ -86,18 +132,43 @@ fn Courier.announce(edit self, edition: Edition, time_left: Duration) {
   @in_hand = edition
 }
 
-fn Courier.advance(edit self, edit storage: any Storage, index: Size, version: Version) {
-  edit draft = @jobs[index].draft(version)
-  if draft.next_piece(@meter.next_piece_size()) is some(piece) {
-    started = Clock.monotonic()
-    storage.copy_piece(draft.edition, piece.file, piece.at, piece.size)
-    @meter.record(piece.size, Clock.monotonic() - started)
-    draft.add(piece)
-    @last_success = Clock.monotonic()
-  } else {
-    storage.publish(draft.edition, draft.files)
-    @finish(edit storage, index, version)
+// With no piece left to copy, it publishes the draft.
+fn Courier.advance(
+  edit self,
+  edit storage: any Storage,
+  index: Size,
+  version: Version,
+  next: Piece?,
+) {
+  piece = next else {
+    @publish(edit storage, index, version)
+    return @finish(edit storage, index, version)
   }
+
+  edit draft = @jobs[index].draft(version)
+  started = Clock.monotonic()
+  storage.copy_piece(draft.edition, piece.file, piece.at, piece.size)
+  draft.add(piece)
+  @last_success = Clock.monotonic()
+  @record_piece(piece.size, @last_success - started)
+}
+
+// A second try gets all the time that there is, in case it wasn't the syncs that were slow.
+fn Courier.publish(edit self, edit storage: any Storage, index: Size, version: Version) {
+  draft = @jobs[index].draft(version)
+  (syncs, started) = (draft.work_left().syncs, Clock.monotonic())
+  limit = if @cut_short == draft.edition {
+    max(@reserve.safe_cutoff() - started, 0s)
+  } else {
+    @reserve.patience(syncs, started)
+  }
+
+  tasks.limit_waits(limit, () => storage.publish(draft.edition, draft.files)) catch :interrupted {
+    @cut_short = draft.edition
+    fail Trouble.interrupted
+  }
+
+  @reserve.record_other(syncs, Clock.monotonic() - started)
 }
 
 fn Courier.recover(
@@ -155,16 +226,29 @@ fn reason_to_abandon(trouble: Trouble) -> Reason? {
 
 fn Courier.finish(edit self, edit storage: any Storage, index: Size, version: Version) {
   edition = @jobs[index].bundle.edition(version)
-  @jobs[index].present.push(edition)
+  @jobs[index].present.push_unique(edition)
   @jobs[index].attempt(version) = :needless
   @in_hand = none
   say("delivered {edition}")
 
   if version is :full { @end_attempt(edit storage, index, :reduced, :needless) }
-  retire_outdated(edit storage, edit @jobs[index].present)
+  @retire_replaced(edit storage, index)
 
   free = storage.free_space() catch _ { none }
   @room = free.map(bytes => bytes + @jobs.sum(job => job.bytes_in_drafts()))
+}
+
+// What there's no time to remove now is removed after the note.
+fn Courier.retire_replaced(edit self, edit storage: any Storage, index: Size) {
+  syncs = syncs_to_retire * forecast.outdated(@jobs[index].present).size
+  if syncs == 0 { return }
+
+  started = Clock.monotonic()
+  tasks.limit_waits(
+    @reserve.patience(syncs, started),
+    () => retire_outdated(edit storage, edit @jobs[index].present),
+  )
+  @reserve.record_other(syncs, Clock.monotonic() - started)
 }
 
 fn Courier.end_attempt(

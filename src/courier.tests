@@ -1,14 +1,14 @@
 import system { FakeStdout }
-import tasks
 import ./link { Link, essential, link, optional, summary }
 import ./samples { edition }
 
 with Stdout = FakeStdout.new()
 
 fn run_for(time: Duration, bundles: [Bundle], take storage: Link) -> Link {
-  var courier = Courier.survey(storage, bundles, storage.present)
-  cutoff = Clock.monotonic() + time
-  tasks.limit_waits(time, () => courier.copy_until(edit storage, cutoff)) catch :interrupted {}
+  var reserve = Reserve.new(storage.start + time + 2s, time, 1)
+  reserve.record_note(1, 20ms)
+  var courier = Courier.survey(storage, bundles, storage.present, reserve, Meter.new())
+  courier.copy_bundles(edit storage) catch :interrupted {}
   storage
 }
 
@@ -114,7 +114,11 @@ test "however the speed wanders, essential bundles that fit arrive before any op
 ) {
   var bundles = List.filled_by(3, i => essential("e{i}", sizes[i].full, sizes[i].reduced))
   bundles.push(optional("extra", extra.full, extra.reduced))
-  after = run_for(1m, bundles, link(List.filled_by(6, i => (10s * i, Int(speeds[i])))))
+  var after = run_for(1m, bundles, link(List.filled_by(6, i => (10s * i, Int(speeds[i])))))
+
+  // An upgrade that comes at the very end leaves this for after the note.
+  var present = after.list()
+  retire_outdated(edit after, edit present)
 
   first_extra = after.worked_on.find_where(edition => edition.subject.place == "extra")
   for bundle in bundles[..3] {

@@ -13,7 +13,13 @@ import ./storage { SourceFile, Storage, Trouble, subfolders_of }
 const note_name = "NOTE.txt"
 const work_prefix = ".unfinished-"
 
-pub type Folders { source: Path, outgoing: Path, work_name: Text, lock: io.Lock? = none }
+pub type Folders {
+  source: Path,
+  outgoing: Path,
+  work_name: Text,
+  lock: io.Lock? = none,
+  synced: Set<Edition>? = none,  // what the outgoing folder is known to have after a power cut
+}
 
 // Each run has a work folder of its own, since a lock doesn't keep out a run on another machine.
 pub fn Folders.new(source: Path, outgoing: Path) -> Folders {
@@ -39,12 +45,16 @@ pub Folders is Storage {
   }
 
   fn list(edit self) -> List<Edition> {
-    interruptibly(() => {
+    editions = interruptibly(() => {
       outgoing = @open_outgoing()
-      outgoing.sync()
       folders = outgoing.list().filter(entry => entry.stat.kind is :folder)
-      folders.filter_map(entry => Edition.from_folder_name(entry.name))
+      found = folders.filter_map(entry => Edition.from_folder_name(entry.name))
+      if @synced != Set.of(found) { outgoing.sync() }
+      found
     })
+
+    @synced = Set.of(editions)
+    editions
   }
 
   fn copy_piece(edit self, draft: Edition, file: SourceFile, at: Size, size: Size) {
@@ -58,6 +68,7 @@ pub Folders is Storage {
     interruptibly(
       () => move_into_view(@open_outgoing(), @draft_path(draft), draft.folder_name(), files)
     )
+    if edit @synced is some(editions) { editions.add(draft) }
   }
 
   fn discard(edit self, draft: Edition) {
@@ -76,6 +87,8 @@ pub Folders is Storage {
 
       outgoing.remove_tree(hidden, durable: false)
     })
+
+    if edit @synced is some(editions) { editions.swap_remove(edition) }
   }
 
   fn free_space(self) -> Int? {
@@ -91,6 +104,14 @@ pub Folders is Storage {
       spacer.resize(0)
       spacer.write_at(0, List.filled(size, u8(0)))
       spacer.close()
+    })
+  }
+
+  fn probe(edit self, size: Size) {
+    interruptibly(() => {
+      outgoing = @open_outgoing()
+      write_piece(outgoing, "{@work_name}/probe", 0, List.filled(size, u8(0)))
+      outgoing.remove("{@work_name}/probe", durable: false)
     })
   }
 

@@ -51,6 +51,28 @@ test "a piece whose sync failed is saved by the next try" {
   expect io.exists("out/{draft().folder_name()}/maps/b")
 }
 
+test "a listing makes a move safe if it doesn't know it to be, and otherwise takes no sync" {
+  var (folders, files) = opened()
+  _ = folders.list()
+  for file in files { folders.copy_piece(draft(), file, 0, file.stat.size) }
+  if each(true, false) {
+    folders.publish(draft(), files)
+    Disk.failing_syncs = 1
+  } else {
+    io.Folder.open_to_edit("out").make_folders(draft().folder_name(), durable: false)
+  }
+
+  expect folders.list() == [draft()]
+  Disk.restart(each(0..10))
+  expect io.exists("out/{draft().folder_name()}")
+}
+
+test "a probe takes up no room afterward" {
+  var (folders, _) = opened()
+  folders.probe(4096)
+  expect io.list_names("out/{folders.work_name}").is_empty()
+}
+
 test "a piece is never added after a gap" {
   var (folders, files) = opened()
   folders.copy_piece(draft(), files[0], 0, 4096)

@@ -15,10 +15,12 @@ pub data Call { bytes: Int, start: Duration, end: Duration }
 pub data Link {
   speeds: List<(Duration, Int)>,
   syncs: List<(Duration, Duration)> = [(0s, 10ms)],
-  syncs_folders: Bool = true,  // On many network mounts that takes no time.
+  syncs_folders: Bool = true,    // On many network mounts that takes no time.
+  checking_time: Duration = 0s,  // for a draft's files, before it's published
   start: MonotonicTime,
   calls: List<Call> = [],
   present: List<Edition> = [],
+  synced: List<Edition>? = none,
   drafts: Map<Edition, Int> = Map(),
   outage: (Duration, Duration) = (0s, 0s),
   failing: List<Edition> = [],
@@ -110,7 +112,9 @@ pub Link is Storage {
   fn open(edit self) { @is_open = true }
 
   fn list(edit self) -> List<Edition> {
-    @sync_folders(1)
+    @answer()
+    if @synced != @present { @sync_folders(1) }
+    @synced = @present
     @present
   }
 
@@ -129,13 +133,20 @@ pub Link is Storage {
   }
 
   fn publish(edit self, draft: Edition, files: [SourceFile]) {
-    if @present.has(draft) { return @sync_folders(1) }
+    if @present.has(draft) {
+      @sync_folders(1)
+      @synced = @present
+      return
+    }
+
+    wait(@checking_time)
     @sync_folders(2)
     expect @drafts.swap_remove(draft) == files.sum(file => file.stat.size)
     @published_bytes += files.sum(file => file.stat.size)
     @present.push(draft)
     @published.push(draft)
     @sync_folders(2)
+    @synced = @present
   }
 
   fn discard(edit self, draft: Edition) { _ = @drafts.swap_remove(draft) }
@@ -144,10 +155,12 @@ pub Link is Storage {
     @sync_folders(1)
     @present.retain(other => other != edition)
     @sync_folders(2)
+    @synced = @present
   }
 
   fn free_space(self) -> Int? { @free() }
   fn keep_room(edit self, _size: Size) {}
+  fn probe(edit self, size: Size) { @carry(size) }
 
   fn save_note(edit self, text: Str) {
     @carry(text.size)

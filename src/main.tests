@@ -244,6 +244,27 @@ test "if the storage hangs midway, the run ends on time and the provisional note
   })
 }
 
+test "after a long stall the copying goes on, and the rules hold throughout" with scenarios {
+  with_tool(() => {
+    set_disk_fault(:slow(100ms))
+    process = start_command(command)
+    expect becomes_true(1m, () => process.stdout().contains("copying k2"))
+    _ = tasks.sleep(100ms * each(0..20))
+    set_disk_fault(:stalled("out"))
+    _ = tasks.sleep(30s)
+
+    set_disk_fault(:slow(100ms))
+    expect becomes_true(10s, () => {
+      expect_rules_hold()
+      process.stdout().contains("Bundles here")
+    })
+
+    expect process.wait_for_exit(10s) == 0
+    power_loss()
+    expect_all_delivered()
+  })
+}
+
 test "with slow syncs, whatever the deadline, the run keeps it and the rules hold" with scenarios {
   with_tool(() => {
     set_disk_fault(:slow(500ms))

@@ -40,15 +40,20 @@ fn Pace.best_piece_size(self) -> Int {
 
 pub type Meter {
   pub readonly pace: Pace = Pace {},
+  pub readonly raw_speed: F64? = none,  // without syncs, by the last piece that was no surprise
   best: Pace = Pace {},
   has_overhead: Bool = false,
+  probe_size: Int = 0,
+  last_elapsed: Duration,
+  is_in_doubt: Bool = false,  // The speed so far may have had a stall in it.
   recent_bytes: F64 = 0.0,
   recent_seconds: F64 = 0.0,
   piece_size: Int = min_piece_size,
   pieces_until_probe: Int = 0,
 }
 
-pub fn Meter.new() -> Meter { Meter {} }
+// `last_elapsed` is how long the write before the first piece took.
+pub fn Meter.new(last_elapsed: Duration = forever) -> Meter { Meter { last_elapsed } }
 
 // A probe is a piece of one block, which measures the overhead alone.
 pub fn Meter.next_piece_size(self) -> Int {
@@ -60,34 +65,76 @@ pub fn Meter.best_case_for(self, work: Work) -> Duration { @best.time_for(work) 
 
 // `elapsed` has to include the piece's sync, or this would measure the kernel's cache.
 pub fn Meter.record(edit self, bytes: Int, elapsed: Duration) {
-  if bytes <= block_size { @record_overhead(elapsed) } else { @record_transfer(bytes, elapsed) }
+  if bytes <= block_size {
+    @record_overhead(bytes, elapsed)
+  } else {
+    @record_transfer(bytes, elapsed)
+  }
+
   @best.overhead = min(@best.overhead, @pace.overhead)
+  @last_elapsed = elapsed
 }
 
-fn Meter.record_overhead(edit self, elapsed: Duration) {
+fn Meter.record_overhead(edit self, bytes: Int, elapsed: Duration) {
+  // This may be a stall, so it's only believed if another probe agrees.
+  if elapsed > max(@last_elapsed * 2, piece_time) {
+    @pieces_until_probe = 0
+    return @doubt_speed()
+  }
+
   if not @has_overhead { (@pace.overhead, @best.overhead) = (elapsed, elapsed) }
-  @has_overhead = true
-  @pace.overhead = min(elapsed, (@pace.overhead + elapsed) / 2)
-  @pieces_until_probe = pieces_between_probes
+  (@has_overhead, @probe_size) = (true, bytes)
+
+  // The speed was worked out from the overhead, so after a big change both are measured again.
+  has_changed = (elapsed - @pace.overhead).abs() > max(min(elapsed, @pace.overhead), piece_time / 2)
+  if has_changed { @doubt_speed() }
+
+  believed = if @is_in_doubt { @last_elapsed } else { (@pace.overhead + elapsed) / 2 }
+  @pace.overhead = min(elapsed, believed)
+  @pieces_until_probe = if has_changed { 0 } else { pieces_between_probes }
 }
+
+// The speed is measured afresh, starting with a small piece.
+pub fn Meter.doubt_speed(edit self) { (@is_in_doubt, @piece_size) = (true, min_piece_size) }
 
 fn Meter.record_transfer(edit self, bytes: Int, elapsed: Duration) {
+  is_first = @pace.speed is none  // There's nothing to tell a stall in this one by.
+
   // A piece that's far slower than expected doesn't show which of the two costs has gone up.
-  is_surprise = @pace.speed is not none and elapsed > @pace.time_for(Work { bytes, syncs: 1 }) * 2
+  is_surprise = elapsed > @expected_time(bytes) * 2
   @pieces_until_probe = if is_surprise { 0 } else { max(@pieces_until_probe - 1, 0) }
   @pace.overhead = min(@pace.overhead, elapsed)
 
   // The floor keeps jitter in the overhead from looking like an infinite speed.
   transfer_time = max(elapsed - @pace.overhead, max(elapsed / 10, 1us))
+
+  // This is how a stall that has passed leaves no trace.
+  if @is_in_doubt { (@recent_bytes, @recent_seconds) = (0.0, 0.0) }
   weight = memory.float_seconds() / (memory + elapsed).float_seconds()
   @recent_bytes = @recent_bytes * weight + F64(bytes)
   @recent_seconds = @recent_seconds * weight + transfer_time.float_seconds()
   speed = @recent_bytes / @recent_seconds
   @pace.speed = speed
+  if is_surprise { return @doubt_speed() }
 
   // Pieces grow by steps, so that one lucky measurement can't commit minutes to a single piece.
   // Those that are still far too small say little about what the storage can do.
   wanted = @pace.best_piece_size()
   @piece_size = min(wanted, max(@piece_size, bytes.round_up(block_size) * 4))
-  if wanted <= bytes * 4 { @best.speed = max(@best.speed else speed, speed) }
+  if wanted <= bytes * 4 and not is_first { @best.speed = max(@best.speed else speed, speed) }
+  @is_in_doubt = is_first
+
+  // The probe's bytes are counted in the overhead. Taking them all from a small piece would leave
+  // too little to go by.
+  transferred = max(bytes - @probe_size, bytes / 2)
+  @raw_speed = min(speed, F64(transferred) / transfer_time.float_seconds())
+}
+
+// Until the speed is known, all that can be said is that no block takes longer than a probe.
+fn Meter.expected_time(self, bytes: Int) -> Duration {
+  if @pace.speed is none {
+    return max(@pace.overhead * bytes.ceil_div(block_size), piece_time)
+  }
+
+  @pace.time_for(Work { bytes, syncs: 1 })
 }

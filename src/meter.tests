@@ -48,6 +48,19 @@ test "a fall or a rise in speed shows within seconds" {
   expect meter.pace.time_for(megabyte) < 2s
 }
 
+test "a stall is forgotten within a second, whichever piece it was in" {
+  device = Device { speed: each(100_000, 2_000_000), overhead: 30ms }
+  var meter = Meter.new(device.overhead * 2)
+  for _ in 0..each(0..12) { _ = meter.copy_for(device, 1us) }
+  size = meter.next_piece_size()
+  meter.record(size, device.time_for(size) + each(2s, 30s))
+
+  ten_seconds = Work { bytes: device.speed * 10, syncs: 20 }
+  expect meter.best_case_for(ten_seconds) < 10s
+  _ = meter.copy_for(device, 1s)
+  expect 8s < meter.pace.time_for(ten_seconds) < 14s
+}
+
 test "small files aren't taken for a fall in speed" {
   device = Device { speed: 1_000_000, overhead: 100ms }
   var meter = Meter.new()

@@ -3,8 +3,10 @@ import tasks
 import ./courier { Courier, retire_outdated }
 import ./job { Reason }
 import ./manifest { Bundle }
+import ./meter { Meter }
 import ./note
 import ./progress { say }
+import ./reserve { Reserve }
 import ./storage { Storage, Trouble, pause }
 
 pub type Outcome =
@@ -14,7 +16,7 @@ pub type Outcome =
   | no_final_note(Trouble)
 
 pub fn run(edit storage: any Storage, bundles: [Bundle], deadline: MonotonicTime) -> Outcome {
-  var (courier, cutoff) = until(
+  var courier = until(
     deadline,
     is_glitch,
     () => begin(edit storage, bundles, deadline),
@@ -23,25 +25,63 @@ pub fn run(edit storage: any Storage, bundles: [Bundle], deadline: MonotonicTime
     return :not_started(trouble)
   }
 
-  until(cutoff, _ => false, () => courier.copy_until(edit storage, cutoff)) catch _ {
-    say("no more time for copying")  // The courier deals with all other trouble itself.
+  loop {
+    courier.copy_bundles(edit storage) catch _ {}  // It deals with all other trouble itself.
+    if courier.has_work() { say("no more time for copying") }
+
+    // A signal only ends the copying. The climbers still get their note.
+    cut_off: Reason = if tasks.is_canceled() { :stopped } else { :no_time }
+    text = tasks.uncanceled(
+      forever,
+      () => until(deadline, _ => true, () => leave_note(edit storage, edit courier, cut_off)),
+    ) catch trouble {
+      return :no_final_note(trouble)
+    }
+
+    if not has_recovered(edit storage, edit courier) {
+      return tasks.uncanceled(forever, () => finish(edit storage, courier, text, deadline))
+    }
+
+    resume(edit storage, edit courier, bundles)
+  }
+}
+
+// The delay that ended the copying may not last. The final note stays in place until that's known.
+fn has_recovered(edit storage: any Storage, edit courier: Courier) -> Bool {
+  while courier.has_work() and courier.reserve.has_time_to_probe(Clock.monotonic()) {
+    until(courier.reserve.last_cutoff(), _ => true, () => courier.probe(edit storage)) catch _ {
+      return false
+    }
+
+    if courier.reserve.has_time_to_resume(Clock.monotonic()) { return true }
+    pause() catch _ { return false }
   }
 
-  // A signal only ends the copying. The climbers still get their note.
-  cut_off: Reason = if tasks.is_canceled() { :stopped } else { :no_time }
-  tasks.uncanceled(forever, () => finish(edit storage, edit courier, cut_off, deadline))
+  false
+}
+
+// The final note would go out of date, so the provisional one is put back.
+fn resume(edit storage: any Storage, edit courier: Courier, bundles: [Bundle]) {
+  say("the storage has recovered")
+  until(
+    courier.reserve.cutoff(),
+    _ => true,
+    () => {
+      save_note(edit storage, edit courier.reserve, note.provisional(Clock.now(), bundles))
+      storage.keep_room(note.max_size(bundles))
+    },
+  ) catch _ {}  // Time is up or a signal came, so the final note is next.
+
+  courier.catch_up(edit storage)
 }
 
 fn finish(
   edit storage: any Storage,
-  edit courier: Courier,
-  cut_off: Reason,
+  courier: Courier,
+  text: Str,
   deadline: MonotonicTime,
 ) -> Outcome {
-  until(deadline, _ => true, () => leave_note(edit storage, edit courier, cut_off)) catch trouble {
-    return :no_final_note(trouble)
-  }
-
+  for line in "\n{text}".lines() { say(line) }
   tidy(edit storage, deadline) catch trouble { say("the next run will have to tidy up: {trouble}") }
 
   is_short = courier.jobs.any(job => job.bundle.essential and not job.is_there())
@@ -69,35 +109,33 @@ fn until<R>(
 // A folder that's missing, locked or read-only is something for the adviser to hear of at once.
 fn is_glitch(trouble: Trouble) -> Bool { trouble is :destination(e) and e.reason is :other }
 
-// Also returns when the copying has to stop.
-fn begin(
-  edit storage: any Storage,
-  bundles: [Bundle],
-  deadline: MonotonicTime,
-) -> (Courier, MonotonicTime) {
+fn begin(edit storage: any Storage, bundles: [Bundle], deadline: MonotonicTime) -> Courier {
   storage.open()
   storage.keep_room(note.max_size(bundles))
 
   started = Clock.monotonic()
-  storage.save_note(note.provisional(Clock.now(), bundles))
-  cutoff = deadline - closing_time(deadline - started, Clock.monotonic() - started)
+  text = note.provisional(Clock.now(), bundles)
+  var reserve = Reserve.new(deadline, deadline - started, text.size)
+  save_note(edit storage, edit reserve, text)
+  meter = Meter.new(Clock.monotonic() - started)
 
   present = storage.list()
-  (Courier.survey(storage, bundles, present), cutoff)
+  Courier.survey(storage, bundles, present, reserve, meter)
 }
 
-// Closing has to wait for the last piece to drain, and then takes as many syncs as four notes.
-fn closing_time(window: Duration, note_time: Duration) -> Duration {
-  min(max(window / 30, 1s) + note_time * 4, window / 2)
+fn save_note(edit storage: any Storage, edit reserve: Reserve, text: Str) {
+  started = Clock.monotonic()
+  storage.save_note(text)
+  reserve.record_note(text.size, Clock.monotonic() - started)
 }
 
 // The note goes by a fresh listing, since a move that was cut off may have gone through.
-fn leave_note(edit storage: any Storage, edit courier: Courier, cut_off: Reason) {
+fn leave_note(edit storage: any Storage, edit courier: Courier, cut_off: Reason) -> Text {
   courier.look_at(storage.list())
   text = note.final(Clock.now(), courier.jobs, cut_off)
   storage.keep_room(0)
-  storage.save_note(text)
-  for line in "\n{text}".lines() { say(line) }
+  save_note(edit storage, edit courier.reserve, text)
+  text
 }
 
 // Outdated forecasts are still there if a removal failed, or if an earlier run was killed.

@@ -186,3 +186,64 @@ test "after any change of pace, the final note is saved if there's time once the
     expect outcome is not :no_final_note(_) and after.has_final_note()
   }
 }
+
+test "the final note is saved when syncs take a third of the last fifteen seconds" {
+  storage = Link { ..healthy(), syncs: [(0s, 30ms), (44s + 100ms * each(0..=10), 4.7s)] }
+  (outcome, after) = run_minute(Load.one_file.bundles(), storage)
+  expect outcome is :essentials_delivered and after.has_final_note()
+}
+
+test "if the storage dies after a stall has passed, the provisional note is the one that stays" {
+  storage = storage_at([(0s, 100), (30s, 0), (38s, 100), (50s, 0)])
+  (outcome, after) = run_minute(Load.one_file.bundles(), storage)
+  expect after.calls.any(call => call.bytes > 4096 and 49s < call.end < 50s)
+  expect outcome is :no_final_note(_) and after.note.contains("Copying did not finish.")
+}
+
+test "a bundle that's slow to publish, on storage that isn't slow, still arrives" {
+  (_, after) = run_minute([essential("a", 100)], Link { ..healthy(), checking_time: 15s })
+  expect summary(after.present) == "a full" and after.note.contains("Nothing was omitted.")
+}
+
+test "no piece is begun that would hold up the note" {
+  speed = each(1, 2, 5, 10)
+  (outcome, after) = run_minute([optional("a", 1000)], storage_at([(0s, speed)]))
+  expect outcome is :essentials_delivered and not after.is_open and after.copied_until >= 50s
+}
+
+type ModestSync = Int where 1 <= it <= 1000  // in ms
+
+test "with syncs of up to a second, there's time to tidy up too" (
+  load: Load,
+  sync: ModestSync,
+  change: Change,
+) {
+  expect_tidy(load, 1ms * sync, 10ms * change)
+}
+
+test "there's time to tidy up when the copying has gone on after slower syncs cut a removal short" {
+  expect_tidy(:upgrades, 788ms, 37.54s)
+  expect_tidy(:upgrades, 651ms, 43.43s)
+}
+
+fn expect_tidy(load: Load, sync: Duration, change: Duration) {
+  (_, after) = run_minute(load.bundles(), Link { ..healthy(), syncs: [(0s, 30ms), (change, sync)] })
+  expect after.has_final_note() and not after.is_open
+  expect Set.of(after.present.map(edition => edition.subject)).size == after.present.size
+}
+
+// The drawn test found these, where a change in one of the two costs looks like one in the other.
+test "the final note is saved when the speed and the syncs change together" {
+  (load, change, before, later, syncs_folders) = each(
+    (Load.one_file, 17.14s, (2047, 3421ms), (2, 1ms), true),
+    (Load.one_file, 11.95s, (16, 2405ms), (2, 1ms), false),
+    (Load.small_bundles, 6.56s, (16, 2023ms), (4, 3101ms), true),
+  )
+  storage = Link {
+    ..link([(0s, before.0), (change, later.0)]),
+    syncs: [(0s, before.1), (change, later.1)],
+    syncs_folders,
+  }
+
+  expect run_minute(load.bundles(), storage).0 is :essentials_delivered
+}

@@ -35,7 +35,8 @@ pub trait Storage {
   // Takes the outgoing folder for this run, and clears what earlier runs left unfinished.
   open(edit self) fails Trouble
 
-  // Returns the editions in the outgoing folder, once they're safe from a power cut.
+  // Returns the editions in the outgoing folder, once they're safe from a power cut. That only
+  // takes a sync if the run doesn't already know them to be.
   list(edit self) -> List<Edition> fails Trouble
 
   // Adds the next piece of a file to a draft, durably. It can be repeated after a failure.
@@ -54,6 +55,9 @@ pub trait Storage {
 
   // Keeps that much room from being filled, in place of what was kept before.
   keep_room(edit self, size: Size) fails Trouble
+
+  // Writes that many bytes out of sight and syncs them, just to be timed.
+  probe(edit self, size: Size) fails Trouble
 
   save_note(edit self, text: Str) fails Trouble
 

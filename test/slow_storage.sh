@@ -37,6 +37,11 @@ cmp in/small out/2027-05-14_k2_forecast_issued-2027-05-13T060000Z_reduced/small
 grep -q 'lhotse forecast for 2027-05-14: not enough time' out/NOTE.txt
 test "$(ls -A out | wc -l)" = 2
 
+echo "Syncs that become slow midway leave time for the note."
+copy_with_delay fsync,fdatasync delay_exit=700000:when=20+ 15
+grep -q 'lhotse forecast for 2027-05-14: not enough time' out/NOTE.txt
+test "$(ls -A out | wc -l)" = 2
+
 for calls in fsync,fdatasync pwrite64 renameat,renameat2; do
   echo "A call that hangs doesn't hold the program past its deadline: $calls."
   copy_with_delay "$calls" delay_enter=6000000 2

@@ -1,0 +1,123 @@
+// Works out how much time to keep back for the note, from how the storage is behaving now.
+//
+// One late step may be a stall that has passed, or the start of a slower pace. Taking it for the
+// wrong one would lose either a bundle or the note. So the plan only believes a delay that two
+// writes in a row have shown, but no step starts unless the note could follow at the latest pace.
+import ./meter { Work, block_size }
+
+const syncs_per_note = 2
+
+// These are for the step that's cut off, the listing and the note.
+const least_syncs_to_close = 2 + syncs_per_note
+
+// This leaves some for removing an outdated forecast and the drafts too.
+const syncs_to_close = 6
+
+const least_patience = 2s
+const least_worth_resuming = 2s
+
+pub type Reserve {
+  deadline: MonotonicTime,
+  window: Duration,
+  note_size: Size,  // of the provisional note, which the final one is seldom much larger than
+
+  // What a sync took in the last two writes, with any lateness put down to it.
+  sync: Duration = 0s,
+  sync_before: Duration = 0s,
+  suspected_sync: Duration = 0s,  // what the other calls since then suggest
+  unexplained: Duration = 0s,     // the last piece's time, unless it was a probe
+
+  // These are in bytes a second. Small writes can't measure the speed, but they set a floor.
+  speed: F64? = none,
+  least_speed: F64 = 0.0,
+}
+
+pub fn Reserve.new(deadline: MonotonicTime, window: Duration, note_size: Size) -> Reserve {
+  Reserve { deadline, window, note_size }
+}
+
+// `speed` leaves out the syncs, and is none if it hasn't been measured.
+pub fn Reserve.record_piece(edit self, size: Size, elapsed: Duration, speed: F64?) {
+  // A late piece has pulled that speed down, which would hide its lateness.
+  @speed = speed.map(latest => max(latest, @speed else latest))
+  @record_write(Work { bytes: size, syncs: 1 }, elapsed)
+  (@speed, @unexplained) = (speed, if size > block_size { elapsed } else { 0s })
+}
+
+pub fn Reserve.record_note(edit self, size: Size, elapsed: Duration) {
+  @record_write(Work { bytes: size, syncs: syncs_per_note }, elapsed)
+}
+
+fn Reserve.record_write(edit self, work: Work, elapsed: Duration) {
+  sync = max(elapsed - transfer_time(work.bytes, @speed), 0s) / work.syncs
+  (@sync_before, @sync, @suspected_sync) = (@sync, sync, sync)
+  @least_speed = max(@least_speed, F64(work.bytes) / max(elapsed, 1us).float_seconds())
+}
+
+// A call that fails or only syncs folders may be quick on slow storage, so it can only be bad news.
+pub fn Reserve.record_other(edit self, syncs: Int, elapsed: Duration) {
+  @suspected_sync = max(@suspected_sync, elapsed - @believed_sync() * (syncs - 1))
+}
+
+fn Reserve.believed_sync(self) -> Duration { min(@sync, @sync_before) }
+
+// When the copying is expected to end.
+pub fn Reserve.cutoff(self) -> MonotonicTime { @deadline - @closing_time(@believed_sync()) }
+
+// When it has to end if the last step's pace lasts.
+pub fn Reserve.safe_cutoff(self) -> MonotonicTime { @deadline - @closing_time(@suspected_sync) }
+
+// When it has to end however quick the storage is.
+pub fn Reserve.last_cutoff(self) -> MonotonicTime { @deadline - @margin() }
+
+fn Reserve.margin(self) -> Duration { max(@window / 30, 1s) }
+
+// Half of the time is left for copying, unless the note can't do without it.
+fn Reserve.closing_time(self, sync: Duration) -> Duration {
+  ample = @margin() + sync * syncs_to_close + @note_transfer_time() * 2
+  least = sync * least_syncs_to_close + @note_transfer_time()
+  max(min(ample, @window / 2), least)
+}
+
+fn Reserve.note_transfer_time(self) -> Duration {
+  transfer_time(@note_size, @speed else @least_speed)
+}
+
+// Returns how large the next piece may be, since one that's cut off still holds up the note.
+pub fn Reserve.largest_piece(self, now: MonotonicTime) -> Int {
+  speed = @speed else return Int.max_value()
+  (speed * (@safe_cutoff() - now).float_seconds()).to_int_clamped(0, Int.max_value())
+}
+
+// Only a probe shows how much of a piece's time was its sync. If it all was, another piece and a
+// probe would still have to leave time for the note.
+pub fn Reserve.needs_probe(self, now: MonotonicTime) -> Bool {
+  now + @unexplained * (2 + syncs_per_note) >= @last_cutoff()
+}
+
+// Returns how long to wait for a call that makes several syncs. If it's later than that, they may
+// have become so slow that the rest of them would take the note's time.
+pub fn Reserve.patience(self, syncs: Int, now: MonotonicTime) -> Duration {
+  left = max(@safe_cutoff() - now, 0s)
+  min(@sync * syncs + max(left / syncs_to_close, least_patience), left)
+}
+
+// Whether there's time for a probe and then tidying up, and for copying if the probe is quick.
+pub fn Reserve.has_time_to_probe(self, now: MonotonicTime) -> Bool {
+  now + @resuming_time(@believed_sync()) + transfer_time(2 * @note_size, @speed) < @last_cutoff()
+}
+
+pub fn Reserve.has_time_to_resume(self, now: MonotonicTime) -> Bool {
+  now + @resuming_time(@sync) < @safe_cutoff()
+}
+
+// The provisional note has to be put back, and then a block copied, with some time to spare.
+fn Reserve.resuming_time(self, sync: Duration) -> Duration {
+  sync * (syncs_per_note + 1)
+    + transfer_time(@note_size + block_size, @speed)
+    + least_worth_resuming
+}
+
+fn transfer_time(bytes: Int, speed: F64?) -> Duration {
+  Duration.from_float_seconds(F64(bytes) / (speed else return 0s)) else forever
+}
