@@ -51,10 +51,43 @@ ListedTwice is Shown {
 // Returns the newest bundle of each subject, with the most important first.
 pub fn parse(text: [u8]) -> List<Bundle> {
   // Strict, because a misspelled "essential" would otherwise make a bundle optional.
-  listed = json.decode_strict<Manifest>(text).bundles
+  to_send(json.decode_strict<Manifest>(text).bundles)
+}
+
+fn to_send(listed: [Bundle]) -> List<Bundle> {
+  // No files go out under another forecast's place, day, topic or issue time.
+  claim if succeeds {
+    every sent in result {
+      any bundle in listed { is_same_forecast(sent, bundle) }
+    }
+  }
+
+  // No forecast is dropped, unless it's for one that's newer and at least as important.
+  claim if succeeds {
+    every bundle in listed {
+      any sent in result { stands_in_for(sent, bundle) }
+    }
+  }
+
+  claim if succeeds { has_one_of_each(result) }
+
+  // Essential bundles come first, and then higher priorities.
+  claim if succeeds {
+    every later in 0..result.size {
+      every earlier in 0..later { not outranks(result[later], result[earlier]) }
+    }
+  }
 
   var seen = Set<(Subject, Moment)>(), newest = Map<Subject, Bundle>()
-  for bundle in listed {
+  for at, bundle in listed {
+    invariant every key, sent in newest {
+      key == sent.subject() and any source in listed { is_same_forecast(sent, source) }
+    }
+
+    invariant every done in listed[..at] {
+      newest.get(done.subject()) is some(sent) and stands_in_for(sent, done)
+    }
+
     subject = bundle.subject()
     if seen.has((subject, bundle.issued)) { fail ListedTwice { subject } }
     seen.add((subject, bundle.issued))
@@ -62,15 +95,45 @@ pub fn parse(text: [u8]) -> List<Bundle> {
   }
 
   var bundles = newest.values()
+  prove every i, bundle in bundles { bundle.subject() == newest.keys()[i] }
+  prove has_one_of_each(bundles)
   bundles.sort_with((a, b) => (a.essential, a.priority) > (b.essential, b.priority))
+  prove has_one_of_each(bundles)
   bundles
 }
 
 // Only the newer of two forecasts is sent, so it has to stand in for the older one's importance.
 fn merge(a: Bundle, b: Bundle) -> Bundle {
   claim result.issued >= a.issued and result.issued >= b.issued
+  claim is_same_forecast(result, a) or is_same_forecast(result, b)
   claim result.essential == (a.essential or b.essential)
+  claim result.priority == max(a.priority, b.priority)
 
   newer = if a.issued > b.issued { a } else { b }
   Bundle { ..newer, essential: a.essential or b.essential, priority: max(a.priority, b.priority) }
+}
+
+spec fn is_same_subject(a: Bundle, b: Bundle) -> Bool {
+  a.place == b.place and a.day == b.day and a.topic == b.topic
+}
+
+spec fn is_same_forecast(a: Bundle, b: Bundle) -> Bool {
+  is_same_subject(a, b) and a.issued == b.issued and a.full == b.full and a.reduced == b.reduced
+}
+
+spec fn stands_in_for(sent: Bundle, listed: Bundle) -> Bool {
+  is_same_subject(sent, listed)
+    and sent.issued >= listed.issued
+    and sent.priority >= listed.priority
+    and (sent.essential or not listed.essential)
+}
+
+spec fn has_one_of_each(bundles: [Bundle]) -> Bool {
+  every later in 0..bundles.size {
+    every earlier in 0..later { not is_same_subject(bundles[earlier], bundles[later]) }
+  }
+}
+
+spec fn outranks(a: Bundle, b: Bundle) -> Bool {
+  if a.essential == b.essential { a.priority > b.priority } else { a.essential }
 }

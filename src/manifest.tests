@@ -31,6 +31,20 @@ test "the newest forecast of a subject takes the place of the others" {
   expect bundle.essential and bundle.priority == 7
 }
 
+test "the newest forecast never borrows an older one's reduced version" {
+  (rest, reduced) =
+    each((`"full": ["new"], "reduced": ["brief"]`, "brief"), (`"full": ["new"]`, ""))
+  var entries: List<Text> = [
+    entry("k2", 4, `"full": ["oldest"]`),
+    entry("k2", 5, `"full": ["old"], "reduced": ["stale"]`),
+  ]
+  if each(false, true) { entries.reverse() }
+  entries.insert(each(0..=2), entry("k2", 6, rest))
+
+  [bundle] = parse_entries(entries) else panic("expected one bundle")
+  expect (bundle.reduced?.join("") else "") == reduced
+}
+
 test "topics are kept apart" {
   expect parse_entries([entry("k2", 5), entry("k2", 6, `"full": ["a"], "topic": "wind"`)]).size == 2
 }
