@@ -19,11 +19,15 @@ fn is_file_list(names: [FileName]) -> Bool {
   not names.is_empty() and Set.of(names.map(name => unicode.lower(name))).size == names.size
 }
 
+// With an offset, a time can be written that lies outside the years that a folder's name can hold.
+type IssueTime = Moment
+  where time.parse(time.format(it)) == it, "must be in the years 0 to 9999 UTC"
+
 pub data Bundle is Json {
   place: Name,
   day: time.Date,
   topic: Name = "forecast",
-  issued: Moment,
+  issued: IssueTime,
   essential: Bool = false,
   priority: Int = 0,
   full: Files,

@@ -73,3 +73,19 @@ test "mistakes are refused" {
     ),
   ]) fails json.Error { .. }
 }
+
+fn issued_at(time: Str) -> Text { entry("k2", 6).replace("{at_hour(6)}", time) }
+
+test "an issue time is refused unless a folder's name can hold it" {
+  outside = each("9999-12-31T23:59:59-05:00", "0000-01-01T00:00:00+05:45")
+  expect parse_entries([issued_at(outside)]) fails json.Error { path: "bundles[0].issued", .. }
+
+  inside = each(
+    "9999-12-31T23:59:59.999Z",
+    "9999-12-31T23:59:59.999999Z",
+    "0000-01-01T00:00:00Z",
+    "2016-12-31T23:59:60Z",
+  )
+  edition = parse_entries([issued_at(inside)])[0].edition(:full)
+  expect Edition.from_folder_name(edition.folder_name()) == edition
+}
