@@ -3,11 +3,11 @@ import cli
 import cores
 import io
 import sockets
-import system
 import tasks
 import time
 import ./folders { Folders }
 import ./manifest { Bundle }
+import ./progress { complain }
 import ./session
 
 const time_to_stop = 30s  // After a signal, this is how long the note may take.
@@ -42,7 +42,8 @@ fn read_listing(source: Path, time_limit: Duration) -> List<u8> {
 }
 
 fn report(exit_code: u8, message: Str) -> u8 {
-  io.report(exit_code, "copy-before: {system.unquoted_line(message)}")
+  complain("copy-before: {message}")
+  exit_code
 }
 
 fn main() -> u8 {

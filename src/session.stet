@@ -81,7 +81,12 @@ fn finish(
   text: Str,
   deadline: MonotonicTime,
 ) -> Outcome {
-  for line in "\n{text}".lines() { say(line) }
+  // If nobody is reading, a long note's lines would otherwise add up to more time than is left.
+  tasks.limit_waits(
+    max(deadline - Clock.monotonic(), 0s) / 2,
+    () => for line in "\n{text}".lines() { say(line) },
+  )
+
   tidy(edit storage, deadline) catch trouble { say("the next run will have to tidy up: {trouble}") }
 
   is_short = courier.jobs.any(job => job.bundle.essential and not job.is_there())

@@ -1,0 +1,31 @@
+#!/bin/sh
+# Runs the built program while nobody reads what it prints, as in a pager or after Ctrl-S.
+set -eu
+
+# None of these can be read, so there's a long note to print, and an error to report.
+mkdir in out
+for n in $(seq 300); do
+  echo "{\"place\": \"camp-$n\", \"day\": \"2027-05-14\", \"issued\": \"2027-05-13T06:00:00Z\","
+  echo " \"essential\": true, \"full\": [\"missing\"]}"
+  if [ "$n" -lt 300 ]; then echo ,; fi
+done > entries
+echo "{\"bundles\": [$(cat entries)]}" > in/bundles.json
+
+mkfifo unread
+exec 3<> unread
+timeout 1 cat /dev/zero >&3 || true
+
+started=$(date +%s%3N)
+code=0
+(timeout -s KILL 30 "$PROGRAM" in out --within 10s >&3 2>&3) || code=$?
+echo "It exited with $code after $(($(date +%s%3N) - started)) ms."
+test $(($(date +%s%3N) - started)) -lt 11000
+test "$code" = 1
+grep -q 'Bundles here: 0 of 300.' out/NOTE.txt
+test "$(ls -A out)" = NOTE.txt
+
+# What's printed to a file still comes out whole and in order.
+"$PROGRAM" in out --within 10s > log 2>&1 || true
+test "$(grep -c '^abandoning' log)" = 300
+test "$(grep -c '^- ESSENTIAL' log)" = 300
+test "$(tail -n 1 log)" = 'copy-before: an essential bundle was omitted'
