@@ -25,12 +25,16 @@ pub data Link {
   outage: (Duration, Duration) = (0s, 0s),
   failing: List<Edition> = [],
   capacity: Int = 1 << 50,
-  published_bytes: Int = 0,
+  sizes: Map<Edition, Int> = Map(),  // of those that are present
+  kept_room: Int = 0,
   worked_on: List<Edition> = [],
   present_at_start: List<List<Edition>> = [],  // for each of `worked_on`
   published: List<Edition> = [],
   copied_until: Duration = 0s,
   note: Text = "",
+  notes: List<Text> = [],  // all that were saved
+  // each note and kept room that any copying went on under
+  while_copying: Set<(Text, Int)> = Set(),
   is_open: Bool = false,  // There's a hidden work folder.
 }
 
@@ -96,7 +100,13 @@ fn Link.time_when_sent(self, begun: Duration, bytes: Int) -> Duration {
   time
 }
 
-fn Link.free(self) -> Int { @capacity - @published_bytes - @drafts.values().sum() }
+fn Link.free(self) -> Int {
+  @capacity - @sizes.values().sum() - @drafts.values().sum() - @note.size - @kept_room
+}
+
+fn Link.require_room(self, size: Int) {
+  if size > @free() { fail Trouble.destination(io.error("out", :full)) }
+}
 
 fn wait(time: Duration) {
   if tasks.sleep(time) is not :woke { fail Trouble.interrupted }
@@ -126,7 +136,8 @@ pub Link is Storage {
 
     expect at == @drafts.get_or_insert(draft, 0)
     if @failing.has(draft) { fail Trouble.destination(io.error("out", :other)) }
-    if size > @free() { fail Trouble.destination(io.error("out", :full)) }
+    @require_room(size)
+    @while_copying.add((@note, @kept_room))
     @copied_until = @time_when_sent(@now(), size)
     @carry(size)
     @drafts[draft] = at + size
@@ -142,35 +153,57 @@ pub Link is Storage {
     wait(@checking_time)
     @sync_folders(2)
     expect @drafts.swap_remove(draft) == files.sum(file => file.stat.size)
-    @published_bytes += files.sum(file => file.stat.size)
+    @while_copying.add((@note, @kept_room))
+    @sizes[draft] = files.sum(file => file.stat.size)
     @present.push(draft)
     @published.push(draft)
     @sync_folders(2)
     @synced = @present
   }
 
-  fn discard(edit self, draft: Edition) { _ = @drafts.swap_remove(draft) }
+  fn discard(edit self, draft: Edition) {
+    @answer()
+    _ = @drafts.swap_remove(draft)
+  }
 
   fn retire(edit self, edition: Edition) {
     @sync_folders(1)
     @present.retain(other => other != edition)
+    _ = @sizes.swap_remove(edition)
     @sync_folders(2)
     @synced = @present
   }
 
-  fn free_space(self) -> Int? { @free() }
-  fn keep_room(edit self, _size: Size) {}
-  fn probe(edit self, size: Size) { @carry(size) }
+  fn free_space(self) -> Int? {
+    @answer()
+    @free()
+  }
 
+  fn keep_room(edit self, size: Size) {
+    @answer()
+    @kept_room = 0
+    @require_room(size)
+    @kept_room = size
+  }
+
+  fn probe(edit self, size: Size) {
+    @require_room(size)
+    @carry(size)
+  }
+
+  // The old note's room is only freed once the new one is there.
   fn save_note(edit self, text: Str) {
+    @require_room(text.size)
     @carry(text.size)
     @note = text
+    @notes.push(text)
     @sync_folders(1)
   }
 
   fn close(edit self) {
     @answer()
     @drafts.clear()
+    @kept_room = 0
     @is_open = false
     @sync_folders(1)
   }

@@ -1,5 +1,6 @@
 // These tests make whole runs of a minute, on a simulated link.
 import system { FakeStdout }
+import ./forecast { Edition }
 import ./link { Link, essential, link, optional, summary }
 
 with Stdout = FakeStdout.new()
@@ -9,10 +10,59 @@ fn storage_at(speeds: [(Duration, Int)]) -> Link { Link { ..link(speeds), syncs:
 
 fn healthy() -> Link { storage_at([(0s, 100)]) }
 
+// Every run is held to the deadline and to a true note, whatever else its test looks at.
 fn run_minute(bundles: [Bundle], take storage: Link) -> (Outcome, Link) {
   outcome = run(edit storage, bundles, storage.start + 1m)
   expect storage.now() <= 1m
+  expect_true_notes(bundles, outcome, storage)
   (outcome, storage)
+}
+
+fn expect_true_notes(bundles: [Bundle], outcome: Outcome, storage: Link) {
+  // The storage could have died, or filled up, in any piece.
+  for (text, kept_room) in storage.while_copying {
+    expect_provisional(text, bundles)
+    expect kept_room >= note.max_size(bundles)
+  }
+
+  if outcome is :not_started(_) {
+    expect storage.worked_on.is_empty()
+    return
+  }
+
+  if not storage.has_final_note() {
+    expect outcome is :no_final_note(_)
+    return expect_provisional(storage.note, bundles)
+  }
+
+  missing = bundles.filter(bundle => storage.editions_for(bundle).is_empty())
+  reduced = bundles.filter(bundle => storage.editions_for(bundle) == [bundle.edition(:reduced)])
+  expect storage.note.contains("Bundles here: {bundles.size - missing.size} of {bundles.size}.")
+  expect places_under("OMITTED", storage.note) == missing.map(bundle => "{bundle.place}")
+  expect places_under("REDUCED VERSION ONLY", storage.note)
+    == reduced.map(bundle => "{bundle.place}")
+
+  if outcome is not :no_final_note(_) {
+    expect (outcome is :essentials_omitted) == missing.any(bundle => bundle.essential)
+  }
+}
+
+fn expect_provisional(text: Str, bundles: [Bundle]) {
+  expect places_under("Any of these that has no folder here was omitted:", text)
+    == bundles.map(bundle => "{bundle.place}")
+}
+
+// Returns the editions in the folder that are of that forecast or of a newer one.
+fn Link.editions_for(self, bundle: Bundle) -> List<Edition> {
+  @present.filter(
+    edition => edition.subject.place == bundle.place and edition.issued >= bundle.issued
+  )
+}
+
+// Returns the places that a note lists below that heading.
+fn places_under(heading: Str, text: Str) -> List<Text> {
+  section = (text.cut_text("{heading}\n").1 else return []).cut_text("\n\n").0
+  section.lines().map(line => copy line.trim_prefix("- ").trim_prefix("ESSENTIAL ").cut(' ').0)
 }
 
 fn Link.has_final_note(self) -> Bool { @note.contains("Bundles here") }
@@ -198,6 +248,37 @@ test "if the storage dies after a stall has passed, the provisional note is the 
   (outcome, after) = run_minute(Load.one_file.bundles(), storage)
   expect after.calls.any(call => call.bytes > 4096 and 49s < call.end < 50s)
   expect outcome is :no_final_note(_) and after.note.contains("Copying did not finish.")
+}
+
+// The stalled call ends the copying, so the run goes through a final note and then resumes.
+test "wherever the storage dies after a stall, the run ends on time with a true note" {
+  (_, survived) = run_minute(Load.one_file.bundles(), stalled(30s, 38s))
+  expect survived.notes.count(text => text.contains("Bundles here")) == 2
+
+  for call in survived.calls.filter(call => call.start >= 38s) {
+    for death in [call.start, call.end] {
+      _ = run_minute(
+        Load.one_file.bundles(),
+        storage_at([(0s, 100), (30s, 0), (38s, 100), (death, 0)]),
+      )
+    }
+  }
+}
+
+test "the final note has room when the storage fills up after a stall" {
+  storage = Link { ..stalled(20s, 30s), capacity: 250_000 }
+  (outcome, after) = run_minute(List.filled_by(260, i => optional("b{i}", 1)), storage)
+  expect after.notes.count(text => text.contains("Bundles here")) == 2
+  expect outcome is :essentials_delivered and after.note.contains("not enough room")
+}
+
+// The stall comes after the move, in the fifth sync of a folder, which makes the move safe.
+test "a bundle whose move was cut off, but went through, isn't reported as omitted" {
+  (_, plain) = run_minute([essential("a", 100)], healthy())
+  move = plain.calls.filter(call => call.bytes == 0)[4].start
+  (outcome, after) = run_minute([essential("a", 100)], stalled(move + 1ms, each(20s, 59s)))
+  expect outcome is :essentials_delivered and summary(after.present) == "a full"
+  expect after.notes.all(text => not text.contains("OMITTED"))
 }
 
 test "a bundle that's slow to publish, on storage that isn't slow, still arrives" {
