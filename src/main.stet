@@ -28,6 +28,10 @@ Options is cli.Cli {
 }
 
 fn Options.window(self, now: Moment) -> Duration {
+  // The deadline is the one that was asked for.
+  claim if @within is some(within) { result == within }
+  claim if @until is some(until) { now + result == until.moment() }
+
   @within else @until.map(until => until.moment() - now) else panic("one of them is required")
 }
 

@@ -1,8 +1,9 @@
 // These tests run the real main on a simulated machine.
 import tasks
+import unix
 import server/scenarios {
-  CommandResult, becomes_true, main_host, power_loss, read_file, remove_file, run_command,
-  set_disk_fault, start_command, write_file,
+  CommandResult, becomes_true, main_host, move_clock, power_loss, read_file, remove_file,
+  run_command, set_disk_fault, start_command, write_file,
 }
 
 const listing = """
@@ -100,6 +101,20 @@ test "storage that hangs doesn't hold the program past its deadline" with scenar
     }
 
     expect Clock.monotonic() - started < 61s
+    set_disk_fault(:ok)
+  })
+}
+
+test "the deadline is the one that was given, whichever way, even if the date is then set"
+    with scenarios {
+  with_tool(() => {
+    set_disk_fault(:stalled("out"))
+    deadline = each("--within 90s", "--until {Clock.now() + 90s}")
+    process = start_command("in out {deadline}")
+    expect process.wait_for_exit(10s) is none
+    move_clock(each(1h, -1h))
+    expect process.wait_for_exit(79.5s) is none
+    expect process.wait_for_exit(1s) == 2
     set_disk_fault(:ok)
   })
 }
@@ -215,6 +230,25 @@ test "Ctrl-C ends the copying, and the note says what's missing" with scenarios 
     expect process.wait_for_exit(30s) == 130
     expect outgoing() == ["{k2_full}/k2.txt", "{k2_full}/wind/500.grib", "NOTE.txt"]
     expect note().contains("- lhotse forecast for 2027-03-02: the copying was stopped early.")
+  })
+}
+
+test "after a signal, storage that hangs gets thirty seconds for the note" with scenarios {
+  with_tool(() => {
+    set_disk_fault(:slow(100ms))
+    process = start_command("in out --within 1h")
+    expect becomes_true(1m, () => process.stdout().contains("copying k2"))
+    set_disk_fault(:stalled("out"))
+    (signal, exit_code) = each((unix.SignalKind.int, 130), (:term, 143), (:hup, 129))
+    process.signal(signal)
+    expect process.wait_for_exit(29s) is none
+
+    recovers = each(true, false)
+    if recovers { set_disk_fault(:ok) }
+    expect process.wait_for_exit(2s) == exit_code
+    set_disk_fault(:ok)
+    expect_rules_hold()
+    expect note().contains(if recovers { "stopped early" } else { "Copying did not finish." })
   })
 }
 
