@@ -170,6 +170,15 @@ fn Folders.read_piece(self, file: SourceFile, at: Size, size: Size) -> List<u8> 
 }
 
 fn write_piece(outgoing: io.Folder, path: Str, at: Size, piece: [u8]) {
+  // A piece only counts as saved once it has been written at its place, and then synced.
+  claim if succeeds {
+    any io.File.write_at(_, place, bytes) returned _ { place == at and bytes == piece }
+  }
+
+  claim if succeeds {
+    after io.File.write_at(_, _, _) returned _ { io.File.sync returned _ }
+  }
+
   outgoing.make_folders(path.cut_last('/').0, durable: false)
   file = outgoing.open_to_write(path, durable: false)
   size = file.size()
@@ -202,6 +211,17 @@ fn move_into_view(outgoing: io.Folder, from: Str, to: Str, files: [SourceFile]) 
 }
 
 fn has_every_file(outgoing: io.Folder, folder: Str, files: [SourceFile]) -> Bool {
+  claim if succeeds and result {
+    every file in files {
+      any io.Folder.stat(_, path) returned found {
+        path == "{folder}/{file.name}"
+          and found is some(stat)
+          and stat.kind is :file
+          and stat.size == file.stat.size
+      }
+    }
+  }
+
   files.all(file => {
     outgoing.stat("{folder}/{file.name}") is some(stat)
       and stat.kind is :file

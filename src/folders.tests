@@ -1,3 +1,4 @@
+import file_details
 import system { FakeDisk }
 import ./samples { edition }
 
@@ -73,6 +74,57 @@ test "a probe takes up no room afterward" {
   expect io.list_names("out/{folders.work_name}").is_empty()
 }
 
+test "a probe really writes its bytes, and syncs them" {
+  var (folders, _) = opened()
+  Disk.free_bytes = 4095
+  expect folders.probe(4096) fails :destination(e) and e.reason is :full
+
+  Disk.free_bytes = 4096
+  folders.probe(4096)
+  Disk.failing_syncs = 1
+  expect folders.probe(4096) fails :destination(_)
+}
+
+test "only a folder is taken for a bundle, and what else has its name is left alone" {
+  path: Path = "out/{draft().folder_name()}"
+  io.make_folders("out/elsewhere")
+  if each(true, false) {
+    io.save(path, "theirs")
+  } else {
+    file_details.make_symlink("elsewhere", path)
+  }
+
+  before = io.stat_no_follow(path)
+
+  var (folders, files) = opened()
+  expect folders.list().is_empty()
+  for file in files { folders.copy_piece(draft(), file, 0, file.stat.size) }
+  expect folders.publish(draft(), files) fails :destination(e) and e.reason is :exists
+  expect io.stat_no_follow(path) == before
+}
+
+test "a source is refused if it's a folder, or a link that leads out of the source folder" {
+  file_details.make_symlink("a", "in/inside")
+  file_details.make_symlink("../out/theirs.txt", "in/outside")
+  var (folders, _) = opened()
+  expect folders.inspect(["inside"])[0].stat.size == 6000
+  expect folders.inspect([each("outside", "maps")]) fails :source(_)
+}
+
+// The move and the removal take three changes. The removal gets over the failure of one by itself.
+test "a leftover that won't go doesn't stop the run, and the next run clears it" {
+  Disk.files["out/.unfinished-0/a"] = []
+  Disk.failing_changes = [each(0..3)]
+  var (folders, _) = opened()
+  folders.close()
+  expect Disk.failing_changes.is_empty()
+
+  folders.lock = none
+  (folders, _) = opened()
+  folders.close()
+  expect io.list_names("out").join(" ") == "theirs.txt"
+}
+
 test "a piece is never added after a gap" {
   var (folders, files) = opened()
   folders.copy_piece(draft(), files[0], 0, 4096)
@@ -83,7 +135,7 @@ test "a piece is never added after a gap" {
 test "a source that's replaced isn't mixed with the old one" {
   var (folders, files) = opened()
   folders.copy_piece(draft(), files[0], 0, 4096)
-  io.save("in/a", List.filled(6000, u8('b')))
+  io.save("in/a", List.filled(each(6000, 5000, 7000), u8('b')))
   expect folders.copy_piece(draft(), files[0], 4096, 1904) fails :source(e) and e.reason is :changed
 }
 
