@@ -79,8 +79,9 @@ pub Folders is Storage {
     interruptibly(() => {
       outgoing = @open_outgoing()
 
-      // It's moved out of sight first, or a crash could leave part of it on show.
-      hidden = "{@work_name}/old-{edition.folder_name()}"
+      // It's moved out of sight first, or a crash could leave part of it on show. The name
+      // differs from a draft's, but is no longer, since it may be at the storage's limit already.
+      hidden = "{@work_name}/{edition.folder_name().replace("_issued-", "_old-")}"
       outgoing.rename(edition.folder_name(), hidden) catch io.Error { reason: :missing, .. } {
         outgoing.sync()  // An earlier try may have made the move, and then failed to sync it.
       }

@@ -38,6 +38,16 @@ test "a draft appears only once it's whole, and can be retired" {
   expect io.list_names("out").join(" ") == "theirs.txt"
 }
 
+test "a bundle with the longest name that a folder can have can be retired too" {
+  longest = edition("a".repeat(204), 6, :full)
+  expect longest.folder_name().size == 255
+  var (folders, files) = opened()
+  for file in files { folders.copy_piece(longest, file, 0, file.stat.size) }
+  folders.publish(longest, files)
+  folders.retire(longest)
+  expect folders.list().is_empty()
+}
+
 test "a piece whose sync failed is saved by the next try" {
   var (folders, files) = opened()
   folders.copy_piece(draft(), files[1], 0, 0)
