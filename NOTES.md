@@ -32,6 +32,7 @@
   time in the future holds its place until someone removes that folder.
 - If bundles.json has several forecasts of one place, day and topic, only the newest is sent. It's
   essential if any of them is, and has the highest of their priorities. A tie in time is refused.
+- An issue time outside the years 0 to 9999 UTC is refused, since no folder's name can hold it.
 - The outgoing folder is the only memory. A folder with a bundle's name is taken to be that bundle,
   and a bundle that has been taken out is sent again. Files and folders with other names are left
   alone, apart from NOTE.txt and .unfinished-*. Forecasts for past days aren't cleared.
@@ -59,7 +60,11 @@
 - A version is abandoned if one of its files can't be read, changes during the run, or is a link that
   leads out of the source folder, or if the storage has no room for it or refuses its name or size.
   Other storage failures are retried until time is up, from the last piece that was saved.
+- A version that had no room is taken up again when the storage, which had reported too little,
+  reports enough. That's looked at after each delivery and after a stall. Where the storage doesn't
+  report its room, or said that there was enough, the version stays abandoned for the run.
 - A second run on the same outgoing folder is turned away, if the storage has locks.
+- A line that nobody is reading is dropped, on standard error too, so as to keep the deadline.
 - Time that the computer spends asleep doesn't count toward the deadline.
 - The plan can't change while a piece (16 MiB at most) is being written, so after a collapse in speed
   it reacts late. The deadline still cuts the piece off.

@@ -100,6 +100,7 @@ fn Courier.next_piece_size(self, now: MonotonicTime) -> Int {
 // If removals that were put off piled up, there wouldn't be time for them all at the end.
 pub fn Courier.catch_up(edit self, edit storage: any Storage) {
   for index in 0..@jobs.size { @retire_replaced(edit storage, index) }
+  tasks.limit_waits(@reserve.patience(0, Clock.monotonic()), () => @measure_room(storage))
 }
 
 // Measures the storage without changing anything that the note tells of.
@@ -188,7 +189,12 @@ fn Courier.recover(
   edit draft = @jobs[index].draft(version)
   if reason_to_abandon(trouble) is some(reason) {
     say("abandoning {draft.edition}: {trouble}")
-    return @end_attempt(edit storage, index, version, :ruled_out(reason))
+    draft.start_over()
+
+    // If the storage said that there was room, its saying so again would mean nothing.
+    may_fit_later = reason is :no_room and @room is some(bytes) and bytes < draft.size
+    ending: Attempt = if may_fit_later { :out_of_room(draft) } else { :ruled_out(reason) }
+    return @end_attempt(edit storage, index, version, ending)
   }
 
   if not draft.is_failing() { say("will try {draft.edition} again: {trouble}") }
@@ -233,9 +239,15 @@ fn Courier.finish(edit self, edit storage: any Storage, index: Size, version: Ve
 
   if version is :full { @end_attempt(edit storage, index, :reduced, :needless) }
   @retire_replaced(edit storage, index)
+  @measure_room(storage)
+}
 
+// Removing an older forecast may have made room for a version that had none.
+fn Courier.measure_room(edit self, storage: any Storage) {
   free = storage.free_space() catch _ { none }
   @room = free.map(bytes => bytes + @jobs.sum(job => job.bytes_in_drafts()))
+  room = @room else return
+  for edit job in @jobs { job.reopen_what_fits(room) }
 }
 
 // What there's no time to remove now is removed after the note.

@@ -21,6 +21,7 @@ pub table Reason | words: Str {
 pub type Attempt =
   | needless  // There's no such version, or the folder has one that's at least as good.
   | open(Draft)
+  | out_of_room(Draft)  // It's abandoned until the storage reports enough.
   | ruled_out(Reason)
 
 // `present` has the outgoing folder's editions of the bundle's subject.
@@ -52,6 +53,14 @@ pub fn Job.needs(self, version: Version) -> Bool {
 
 // Whether the folder has either version of this forecast, or a newer one.
 pub fn Job.is_there(self) -> Bool { @present.any(edition => edition.issued >= @bundle.issued) }
+
+pub fn Job.reopen_what_fits(edit self, room: Int) {
+  for version in Version.all {
+    if @attempt(version) is :out_of_room(draft) and draft.size <= room {
+      @attempt(version) = :open(draft)
+    }
+  }
+}
 
 pub fn Job.bytes_in_drafts(self) -> Int { @full.bytes_done() + @reduced.bytes_done() }
 

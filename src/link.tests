@@ -27,6 +27,7 @@ pub data Link {
   capacity: Int = 1 << 50,
   sizes: Map<Edition, Int> = Map(),  // of those that are present
   kept_room: Int = 0,
+  unusable_room: Int = 0,  // It's reported as free, as under a quota.
   worked_on: List<Edition> = [],
   present_at_start: List<List<Edition>> = [],  // for each of `worked_on`
   published: List<Edition> = [],
@@ -176,7 +177,7 @@ pub Link is Storage {
 
   fn free_space(self) -> Int? {
     @answer()
-    @free()
+    @free() + @unusable_room
   }
 
   fn keep_room(edit self, size: Size) {

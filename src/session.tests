@@ -2,6 +2,7 @@
 import system { FakeStdout }
 import ./forecast { Edition }
 import ./link { Link, essential, link, optional, summary }
+import ./samples { edition }
 
 with Stdout = FakeStdout.new()
 
@@ -76,6 +77,41 @@ test "an optional bundle on healthy storage is only ever copied in full" {
 test "where there's room for the full version but not for both, the full one goes" {
   (_, after) = run_minute([essential("a", 950, 100)], Link { ..healthy(), capacity: 1_000_000 })
   expect summary(after.present) == "a full"
+}
+
+// An older forecast for b takes up all but 100 kB.
+fn nearly_full(take storage: Link) -> Link {
+  older = edition("b", 2, :full)
+  Link {
+    ..storage,
+    capacity: 1_100_000,
+    present: [older],
+    sizes: Map.of_pairs([(older, 1_000_000)]),
+  }
+}
+
+test "an essential bundle that had no room is waiting again once an older forecast has made some" {
+  bundles = [essential("a", 200), essential("b", 50), optional("c", 20)]
+  (outcome, after) = run_minute(bundles, nearly_full(healthy()))
+  expect outcome is :essentials_delivered
+  expect summary(after.worked_on) == "a full, b full, a full, c full"
+}
+
+test "wherever a stall comes, optional material doesn't take the room that a removal has made" {
+  bundles = [essential("a", 200), essential("b", 50), optional("c", 20)]
+  from = 100ms * each(0..30)
+  (_, after) = run_minute(bundles, nearly_full(stalled(from, from + each(20s, 35s))))
+  first_optional = after.worked_on.find(edition("c", 6, :full)) else panic("there's time for it")
+  present = after.present_at_start[first_optional]
+  expect present.has(edition("a", 6, :full)) or present.has(edition("b", 2, :full))
+}
+
+test "no more time goes on a version that still has no room, whatever the storage reports" {
+  bundles = [essential("a", 1200), essential("b", 50), optional("c", 20)]
+  (_, after) =
+    run_minute(bundles, Link { ..nearly_full(healthy()), unusable_room: each(0, 1 << 40) })
+  expect summary(after.worked_on) == "a full, b full, c full"
+  expect after.note.contains("- ESSENTIAL a forecast for 2027-03-02: not enough room.")
 }
 
 test "both essential bundles arrive before the speed collapses" {
