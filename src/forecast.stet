@@ -51,6 +51,11 @@ pub fn outdated(editions: [Edition]) -> List<Edition> {
     }
   }
 
+  // Nor does a full version give way to a reduced one of the same forecast.
+  claim every edition in result {
+    any kept in editions { not result.has(kept) and is_better(kept, edition) }
+  }
+
   // No older forecast stays beside a newer one.
   claim every older in editions {
     every newer in editions {
@@ -67,9 +72,14 @@ pub fn outdated(editions: [Edition]) -> List<Edition> {
   editions.filter(edition => editions.any(other => other.supersedes(edition)))
 }
 
+pub spec fn is_better(a: Edition, b: Edition) -> Bool {
+  a.subject == b.subject
+    and (a.issued > b.issued
+      or (a.issued == b.issued and a.version is :full and b.version is :reduced))
+}
+
 spec fn is_best_for(edition: Edition, best: Edition, editions: [Edition]) -> Bool {
-  best.subject == edition.subject
-    and best.issued >= edition.issued
+  (best == edition or is_better(best, edition))
     and every other in editions { not other.supersedes(best) }
 }
 

@@ -5,10 +5,17 @@ import io
 import sockets
 import tasks
 import time
+import ./courier
 import ./folders { Folders }
+import ./forecast
 import ./manifest { Bundle }
 import ./progress { complain }
 import ./session
+
+// A forecast is only ever removed if it has just been found to be outdated.
+claim before Folders.retire(_, edition) inside courier.retire_outdated {
+  last forecast.outdated(_) returned removable and removable.has(edition)
+}
 
 const time_to_stop = 30s  // After a signal, this is how long the note may take.
 
