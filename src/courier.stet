@@ -3,7 +3,7 @@ import printf
 import tasks
 import ./draft { Draft, Piece }
 import ./forecast { Edition, Version }
-import ./job { Attempt, Job, Reason }
+import ./job { Attempt, Job, Reason, describes, shows }
 import ./manifest { Bundle }
 import ./meter { Meter, block_size }
 import ./plan
@@ -47,6 +47,8 @@ pub fn Courier.survey(
 
 // Brings the jobs up to date with what the outgoing folder really has.
 pub fn Courier.look_at(edit self, present: [Edition]) {
+  claim every job in @jobs { job.is_there() == shows(present, job.bundle) }
+
   for edit job in @jobs { job.look_at(present) }
 }
 
@@ -68,6 +70,14 @@ pub fn Courier.has_work(self) -> Bool {
 // Returns when there's nothing left to copy, or no time. A bundle that drops out of the plan keeps
 // its draft, and goes on from there if the speed brings it back.
 pub fn Courier.copy_bundles(edit self, edit storage: any Storage) {
+  // Each step is the one that the plan has just chosen, from how the jobs stand at that moment.
+  claim before Courier.advance(courier, _, index, version, _) {
+    last plan.choose(candidates, _, _) returned choice
+      and choice == :advance(index, version)
+      and candidates.size == courier.jobs.size
+      and every at, job in courier.jobs { describes(candidates[at], job) }
+  }
+
   loop {
     now = Clock.monotonic()
     if now >= @reserve.safe_cutoff() { return }

@@ -42,8 +42,19 @@ pub fn Job.draft(self, version: Version) -> edit Draft {
 }
 
 pub fn Job.look_at(edit self, editions: [Edition]) {
+  claim @is_there() == shows(editions, @bundle)
+
   subject = @bundle.subject()
   @present = editions.filter(edition => edition.subject == subject)
+}
+
+pub spec fn shows(listing: [Edition], bundle: Bundle) -> Bool {
+  any edition in listing {
+    edition.subject.place == bundle.place
+      and edition.subject.day == bundle.day
+      and edition.subject.topic == bundle.topic
+      and edition.issued >= bundle.issued
+  }
 }
 
 pub fn Job.needs(self, version: Version) -> Bool {
@@ -69,12 +80,26 @@ fn Attempt.bytes_done(self) -> Int {
 }
 
 pub fn Job.candidate(self, meter: Meter, now: MonotonicTime) -> Candidate {
+  claim describes(result, self)
+
   Candidate {
     is_essential: @bundle.essential,
     is_there: @is_there(),
     full: @full.offer(meter, now),
     reduced: @reduced.offer(meter, now),
   }
+}
+
+// The plan is told the truth about a bundle, and is offered every version that's still open.
+pub spec fn describes(candidate: Candidate, job: Job) -> Bool {
+  candidate.is_essential == job.bundle.essential
+    and candidate.is_there == (any edition in job.present { edition.issued >= job.bundle.issued })
+    and is_offer_of(candidate.full, job.full)
+    and is_offer_of(candidate.reduced, job.reduced)
+}
+
+spec fn is_offer_of(offer: Offer?, attempt: Attempt) -> Bool {
+  if attempt is :open(draft) { offer?.size == draft.size } else { offer is none }
 }
 
 fn Attempt.offer(self, meter: Meter, now: MonotonicTime) -> Offer? {

@@ -9,12 +9,21 @@ import ./courier
 import ./folders { Folders }
 import ./forecast
 import ./manifest { Bundle }
+import ./job { shows }
+import ./note
 import ./progress { complain }
 import ./session
 
 // A forecast is only ever removed if it has just been found to be outdated.
 claim before Folders.retire(_, edition) inside courier.retire_outdated {
   last forecast.outdated(_) returned removable and removable.has(edition)
+}
+
+// The final note counts a bundle as there just when the listing that was made for it shows that
+// forecast, or a newer one.
+claim before note.final(_, jobs, _) inside session.leave_note {
+  last Folders.list(_) returned present
+    and every job in jobs { job.is_there() == shows(present, job.bundle) }
 }
 
 const time_to_stop = 30s  // After a signal, this is how long the note may take.
