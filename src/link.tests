@@ -24,6 +24,8 @@ pub data Link {
   drafts: Map<Edition, Int> = Map(),
   outage: (Duration, Duration) = (0s, 0s),
   failing: List<Edition> = [],
+  // Each comes once, in the first piece past that byte.
+  mishaps: Map<(Edition, Size), Trouble> = Map(),
   capacity: Int = 1 << 50,
   sizes: Map<Edition, Int> = Map(),  // of those that are present
   kept_room: Int = 0,
@@ -109,6 +111,13 @@ fn Link.require_room(self, size: Int) {
   if size > @free() { fail Trouble.destination(io.error("out", :full)) }
 }
 
+fn Link.meet_mishap(edit self, draft: Edition, end: Int) {
+  due = @mishaps.keys().first_where(((edition, at)) => edition == draft and at < end) else return
+  trouble = @mishaps.swap_remove(copy due) else panic("it was just found")
+  if trouble is :draft_lost { _ = @drafts.swap_remove(draft) }
+  fail trouble
+}
+
 fn wait(time: Duration) {
   if tasks.sleep(time) is not :woke { fail Trouble.interrupted }
 }
@@ -137,6 +146,7 @@ pub Link is Storage {
 
     expect at == @drafts.get_or_insert(draft, 0)
     if @failing.has(draft) { fail Trouble.destination(io.error("out", :other)) }
+    @meet_mishap(draft, at + size)
     @require_room(size)
     @while_copying.add((@note, @kept_room))
     @copied_until = @time_when_sent(@now(), size)
@@ -168,6 +178,11 @@ pub Link is Storage {
   }
 
   fn retire(edit self, edition: Edition) {
+    expect @present.any(other => {
+      other.subject == edition.subject
+        and (other.issued, other.version is :full) > (edition.issued, edition.version is :full)
+    })
+
     @sync_folders(1)
     @present.retain(other => other != edition)
     _ = @sizes.swap_remove(edition)

@@ -1,6 +1,7 @@
 // These tests make whole runs of a minute, on a simulated link.
-import system { FakeStdout }
-import ./forecast { Edition }
+import io
+import system { FakeStdout, FsError }
+import ./forecast { Edition, Version }
 import ./link { Link, essential, link, optional, summary }
 import ./samples { edition }
 
@@ -112,6 +113,49 @@ test "no more time goes on a version that still has no room, whatever the storag
     run_minute(bundles, Link { ..nearly_full(healthy()), unusable_room: each(0, 1 << 40) })
   expect summary(after.worked_on) == "a full, b full, c full"
   expect after.note.contains("- ESSENTIAL a forecast for 2027-03-02: not enough room.")
+}
+
+// The trouble comes halfway through a's full version.
+fn with_mishap(trouble: Trouble) -> Link {
+  Link { ..healthy(), mishaps: Map.of_pairs([((edition("a", 6, :full), 500_000), trouble)]) }
+}
+
+fn in_source(reason: FsError) -> Trouble { :source(io.error("in", reason)) }
+fn in_destination(reason: FsError) -> Trouble { :destination(io.error("out", reason)) }
+
+test "a version that can't be copied is abandoned, and the note says why" {
+  (trouble, words) = each(
+    (in_source(:changed), "its files changed during the copy"),
+    (in_source(:missing), "its files couldn't be read"),
+    (in_destination(:full), "not enough room"),
+    (in_destination(:too_large), "too large for the storage"),
+    (in_destination(:invalid), "the storage refused a name"),
+    (in_destination(:exists), "the storage refused a name"),
+  )
+  (outcome, after) = run_minute([essential("a", 1000), optional("b", 100)], with_mishap(trouble))
+  expect outcome is :essentials_omitted and summary(after.present) == "b full"
+  expect after.note.contains("- ESSENTIAL a forecast for 2027-03-02: {words}.\n")
+}
+
+test "other trouble costs a version only what was lost" {
+  trouble = each(Trouble.draft_lost, in_destination(each(:other, :missing, :denied, :read_only)))
+  (_, after) = run_minute([essential("a", 1000), optional("b", 100)], with_mishap(trouble))
+  expect summary(after.worked_on) == "a full, b full" and summary(after.present) == "a full, b full"
+  expect (after.copied_until < 14s) == (trouble is not :draft_lost)
+}
+
+test "the note blames the storage for a version that kept failing" {
+  storage = Link { ..healthy(), failing: [edition("a", 6, :full)] }
+  (_, after) = run_minute([essential("a", 1000)], storage)
+  expect after.note.contains("- ESSENTIAL a forecast for 2027-03-02: the storage kept failing.")
+}
+
+test "a version that's larger than any disk gives way to the other" {
+  huge = Bundle { ..essential("a", 1, 10), full: ["70000000000000", "70000000000001"] }
+  (_, after) = run_minute([huge], healthy())
+  expect after.note.ends_with(
+    "ONLY\n- ESSENTIAL a forecast for 2027-03-02: too large for the storage.\n"
+  )
 }
 
 test "both essential bundles arrive before the speed collapses" {
@@ -363,4 +407,54 @@ test "the final note is saved when the speed and the syncs change together" {
   }
 
   expect run_minute(load.bundles(), storage).0 is :essentials_delivered
+}
+
+type Hour = Int where 5 <= it <= 7  // The bundles are issued at 6.
+type Kilobytes = Int where 0 <= it <= 3000
+type Instant = Int where 0 <= it <= 6000  // in hundredths of a second
+
+// A bundle, and what the folder has for its subject beforehand.
+data Errand {
+  is_essential: Bool,
+  full: Kilobytes,
+  reduced: Kilobytes?,
+  failing: Version?,
+  there: [(Hour, Version)?; 2],
+}
+
+data Spell { from: Instant, speed: SpeedOrNone, sync: ModestSync }
+
+// `run_minute` and the link check the deadline, the notes and each removal.
+test "whatever the folder had and the storage does, no forecast is lost or replaced by an older one" (
+  errands: [Errand; 4],
+  spells: [Spell; 3],
+  outage: (Instant, Instant),
+  room: Kilobytes?,
+) {
+  var storage = Link { ..healthy(), outage: (10ms * outage.0, 10ms * outage.1) }
+  for spell in spells.sorted_by(spell => spell.from) {
+    storage.speeds.push((10ms * spell.from, Int(spell.speed)))
+    storage.syncs.push((10ms * spell.from, 1ms * spell.sync))
+  }
+
+  var bundles = List<Bundle>()
+  for i, errand in errands {
+    bundle = optional("p{i}", errand.full, errand.reduced)
+    bundles.push(Bundle { ..bundle, essential: errand.is_essential })
+    if errand.failing is some(version) { storage.failing.push(edition("p{i}", 6, version)) }
+    for (hour, version) in errand.there.filter_map(it => it) {
+      storage.present.push_unique(edition("p{i}", hour, version))
+      storage.sizes[edition("p{i}", hour, version)] = 500_000
+    }
+  }
+
+  if room is some(size) {
+    storage.capacity = storage.sizes.values().sum() + 1000 * size
+  }
+
+  (_, after) = run_minute(bundles, storage)
+  for had in storage.present {
+    expect after.present.any(kept => kept.subject == had.subject and kept.issued >= had.issued)
+    expect not after.published.any(sent => sent.subject == had.subject and sent.issued < had.issued)
+  }
 }
