@@ -202,6 +202,13 @@ fn move_into_view(outgoing: io.Folder, from: Str, to: Str, files: [SourceFile]) 
     last has_every_file(_, checked, found) returned true and checked == moved and found == files
   }
 
+  // The files' names are synced first, so that a power cut can't take one out of the bundle.
+  claim before io.Folder.rename_new(_, _, _, _, _) {
+    io.Folder.sync(path: from) returned _ and every folder in subfolders_of(files) {
+      any io.Folder.sync(_, path) returned _ { path == "{from}/{folder}" }
+    }
+  }
+
   // An earlier try may have made the move, and then failed to sync it.
   if not outgoing.exists(from) and has_every_file(outgoing, to, files) { return outgoing.sync() }
 

@@ -78,6 +78,25 @@ test "a listing makes a move safe if it doesn't know it to be, and otherwise tak
   expect io.exists("out/{draft().folder_name()}")
 }
 
+test "the room that's reported is the disk's, and retiring a bundle frees its share" {
+  var (folders, files) = opened()
+  Disk.free_bytes = 10_000
+  for file in files { folders.copy_piece(draft(), file, 0, file.stat.size) }
+  folders.publish(draft(), files)
+  expect folders.free_space() == 4000
+  folders.retire(draft())
+  expect folders.free_space() == 10_000
+
+  Disk.free_bytes = 0
+  expect folders.free_space() is none
+}
+
+test "a piece isn't saved if closing its file fails, which is where a network mount may tell" {
+  var (folders, files) = opened()
+  Disk.close.answer_next(:failed(:other))
+  expect folders.copy_piece(draft(), files[0], 0, 4096) fails :destination(_)
+}
+
 test "a probe takes up no room afterward" {
   var (folders, _) = opened()
   folders.probe(4096)
