@@ -12,6 +12,7 @@ import ./storage { SourceFile, Storage, Trouble, subfolders_of }
 
 const note_name = "NOTE.txt"
 const work_prefix = ".unfinished-"
+const retired_mark = "_old-"
 
 pub type Folders {
   source: Path,
@@ -81,9 +82,10 @@ pub Folders is Storage {
 
       // It's moved out of sight first, or a crash could leave part of it on show. The name
       // differs from a draft's, but is no longer, since it may be at the storage's limit already.
-      hidden = "{@work_name}/{edition.folder_name().replace("_issued-", "_old-")}"
+      hidden = "{@work_name}/{edition.folder_name().replace("_issued-", retired_mark)}"
       outgoing.rename(edition.folder_name(), hidden) catch io.Error { reason: :missing, .. } {
-        outgoing.sync()  // An earlier try may have made the move, and then failed to sync it.
+        // An earlier try may have made the move, and then failed to sync it.
+        sync_moves_into(outgoing, @work_name)
       }
 
       outgoing.remove_tree(hidden, durable: false)
@@ -119,7 +121,11 @@ pub Folders is Storage {
   fn save_note(edit self, text: Str) { interruptibly(() => @open_outgoing().save(note_name, text)) }
 
   fn close(edit self) {
-    interruptibly(() => io.Folder.open_to_edit(@outgoing).remove_tree(@work_name))
+    interruptibly(() => {
+      outgoing = io.Folder.open_to_edit(@outgoing)
+      settle_removals(outgoing, @work_name)
+      outgoing.remove_tree(@work_name)
+    })
   }
 }
 
@@ -153,10 +159,25 @@ fn Folders.draft_path(self, draft: Edition) -> Text { "{@work_name}/{draft.folde
 fn Folders.clear_leftovers(self, outgoing: io.Folder) {
   for index, name in outgoing.list_names() {
     if not name.starts_with(work_prefix) or name == @work_name { continue }
+    settle_removals(outgoing, name) catch _ { continue }
     claimed = "{@work_name}-{index}"
     outgoing.rename(name, claimed, durable: false) catch _ { continue }
     outgoing.remove_tree(claimed, durable: false) catch _ { continue }
   }
+}
+
+// A retired bundle that's still in a work folder may not have had its move synced. If its files
+// were deleted now, a power cut could undo the move and put what's left of it back on show.
+fn settle_removals(outgoing: io.Folder, work: Str) {
+  if outgoing.stat(work)?.kind != :folder { return }
+  if outgoing.list_names(work).any(name => name.contains(retired_mark)) {
+    sync_moves_into(outgoing, work)
+  }
+}
+
+fn sync_moves_into(outgoing: io.Folder, work: Str) {
+  outgoing.sync(work)
+  outgoing.sync()
 }
 
 fn Folders.open_source(self, name: FileName) -> io.File {

@@ -97,6 +97,34 @@ test "a piece isn't saved if closing its file fails, which is where a network mo
   expect folders.copy_piece(draft(), files[0], 0, 4096) fails :destination(_)
 }
 
+// These are the ways in which a retired bundle's files may come to be deleted.
+type Sequel = retry | close | next_run
+
+test "after a removal has failed, no power cut brings back part of the bundle" {
+  var (folders, files) = opened()
+  for file in files { folders.copy_piece(draft(), file, 0, file.stat.size) }
+  folders.publish(draft(), files)
+  Disk.failing_changes = [each(0..4)]
+  expect folders.retire(draft()) fails :destination(_)
+
+  Disk.power_loss_after = each(0..12)
+  match each(Sequel.all) {
+    :retry => folders.retire(draft()) catch _ {}
+    :close => folders.close() catch _ {}
+    :next_run => {
+      folders.lock = none
+      var next = Folders.new("in", "out")
+      next.open() catch _ {}
+    }
+  }
+
+  Disk.restart(each(0..10))
+  bundle: Path = "out/{draft().folder_name()}"
+  if io.exists(bundle) {
+    expect io.read("{bundle}/a") == io.read("in/a") and io.exists("{bundle}/maps/b")
+  }
+}
+
 test "a probe takes up no room afterward" {
   var (folders, _) = opened()
   folders.probe(4096)
