@@ -4,10 +4,14 @@ import ./samples { edition }
 
 with Stdout = FakeStdout.new()
 
-fn run_for(time: Duration, bundles: [Bundle], take storage: Link) -> Link {
+fn courier_for(time: Duration, bundles: [Bundle], storage: Link) -> Courier {
   var reserve = Reserve.new(storage.start + time + 2s, time, 1)
   reserve.record_note(1, 20ms)
-  var courier = Courier.survey(storage, bundles, storage.present, reserve, Meter.new())
+  Courier.survey(storage, bundles, storage.present, reserve, Meter.new())
+}
+
+fn run_for(time: Duration, bundles: [Bundle], take storage: Link) -> Link {
+  var courier = courier_for(time, bundles, storage)
   courier.copy_bundles(edit storage) catch :interrupted {}
   storage
 }
@@ -99,6 +103,28 @@ test "a draft that was set aside gives up its room" {
   after = run_for(1m, [optional("a", 4000), optional("b", 500)], storage)
   expect summary(after.worked_on).starts_with("a full, b full")
   expect summary(after.present) == "b full"
+}
+
+// The bundle's one piece takes a sync, its publish four more, and the removal three.
+test "a publish, a removal or a failure that's late leaves more time for the note" {
+  steady = link([(0s, 100)])
+  var storage = each(
+    Link { ..steady, checking_time: 3s },
+    Link { ..steady, present: [edition("a", 2, :full)], syncs: [(0s, 10ms), (75ms, 3s)] },
+    Link { ..steady, outage: (0s, 1h), syncs: [(0s, 3s)] },
+  )
+  var courier = courier_for(1m, [essential("a", 1)], storage)
+  courier.copy_bundles(edit storage) catch :interrupted {}
+  expect courier.reserve.cutoff() - courier.reserve.safe_cutoff() > 15s
+}
+
+test "near the end, a probe follows each piece, in case its time has gone on a slower sync" {
+  after = run_for(1m, [optional("a", 100_000)], link([(0s, 100)]))
+  last = after.calls.filter(call => call.start > 58.5s)
+  expect last.size >= 3
+  for index in 1..last.size {
+    expect min(last[index - 1].bytes, last[index].bytes) <= block_size
+  }
 }
 
 type Speed = Int where 60 <= it <= 100

@@ -98,6 +98,8 @@ pub fn Reserve.needs_probe(self, now: MonotonicTime) -> Bool {
 // Returns how long to wait for a call that makes several syncs. If it's later than that, they may
 // have become so slow that the rest of them would take the note's time.
 pub fn Reserve.patience(self, syncs: Int, now: MonotonicTime) -> Duration {
+  claim result <= max(@safe_cutoff() - now, 0s)
+
   left = max(@safe_cutoff() - now, 0s)
   min(@sync * syncs + max(left / syncs_to_close, least_patience), left)
 }

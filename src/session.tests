@@ -352,6 +352,13 @@ test "the final note has room when the storage fills up after a stall" {
   expect outcome is :essentials_delivered and after.note.contains("not enough room")
 }
 
+test "a failure just after a stall doesn't end the copying" {
+  failure = 38s + 30ms * each(0..20)
+  storage = Link { ..stalled(30s, 38s), outage: (failure, failure + 100ms) }
+  (_, after) = run_minute(Load.one_file.bundles(), storage)
+  expect after.copied_until >= 55s
+}
+
 // The stall comes after the move, in the fifth sync of a folder, which makes the move safe.
 test "a bundle whose move was cut off, but went through, isn't reported as omitted" {
   (_, plain) = run_minute([essential("a", 100)], healthy())
@@ -364,6 +371,9 @@ test "a bundle whose move was cut off, but went through, isn't reported as omitt
 test "a bundle that's slow to publish, on storage that isn't slow, still arrives" {
   (_, after) = run_minute([essential("a", 100)], Link { ..healthy(), checking_time: 15s })
   expect summary(after.present) == "a full" and after.note.contains("Nothing was omitted.")
+
+  // It couldn't know that the storage wasn't slow, so it cut the first try short for the note.
+  expect after.notes.count(text => text.contains("Bundles here")) == 2
 }
 
 test "no piece is begun that would hold up the note" {
