@@ -86,6 +86,18 @@ pub fn choose(candidates: [Candidate], time_left: Duration, room: Int? = none) -
     }
   }
 
+  // With no essential bundle waiting, work that can be finished goes first to the essential
+  // bundles' full versions, then to missing optional bundles, and then to theirs, each in order of
+  // importance.
+  claim every index, other in candidates {
+    if (can_finish(other.full, time_left) or can_finish(other.reduced, time_left))
+        and not (any waiting in candidates { could_be_saved(waiting, time_left) }) {
+      result is :advance(chosen, version)
+        and (turn_of(candidates[chosen]), Int(chosen)) <= (turn_of(other), Int(index))
+        and can_finish(offer_of(candidates[chosen], version), time_left)
+    }
+  }
+
   // No time goes on an essential bundle's full version while a smaller one could be finished and
   // neither is there, unless the storage has room for the full version but not for both.
   claim if result is :advance(chosen, :full)
@@ -130,6 +142,10 @@ pub fn choose(candidates: [Candidate], time_left: Duration, room: Int? = none) -
 }
 
 spec fn is_owed(candidate: Candidate) -> Bool { candidate.is_essential and not candidate.is_there }
+
+spec fn turn_of(candidate: Candidate) -> Int {
+  if candidate.is_essential { 0 } else if candidate.is_there { 2 } else { 1 }
+}
 
 spec fn could_be_saved(candidate: Candidate, time_left: Duration) -> Bool {
   is_owed(candidate)

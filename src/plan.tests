@@ -42,6 +42,12 @@ test "a full version goes first only if the essential bundles could then take tw
   expect choose(candidates, 79s, 1000) == :advance(0, :reduced)
 }
 
+test "a full version only has to leave room for the other essential bundles' smaller versions" {
+  candidates = [sized(essential(5s, 1s), 900, 200), sized(essential(5s, 1s), 5000, 100)]
+  expect choose(candidates, 1h, 1000) == :advance(0, :full)
+  expect choose(candidates, 1h, 999) == :advance(0, :reduced)
+}
+
 test "a full version that's nearly done is finished, if the reduced one is no smaller" {
   expect choose([essential(4s, 5s), essential(90s, 10s)], 6s) == :advance(0, :full)
 }
