@@ -98,6 +98,28 @@ test "a full version doesn't take the room that another essential bundle needs" 
   expect summary(after.present) == "a reduced, b reduced"
 }
 
+test "the room that drafts take up counts as free" {
+  var storage = Link { ..link([(0s, 100), (10s, 20), (20s, 1)]), capacity: 9_000_000 }
+  var courier = courier_for(1m, [optional("a", 4000, 900), optional("b", 10)], storage)
+  courier.copy_bundles(edit storage) catch :interrupted {}
+  courier.measure_room(storage)
+  expect summary(storage.present) == "b full" and storage.drafts.size == 2
+  expect courier.room == 9_000_000 - 10_000
+}
+
+test "the adviser is told of each change of plan, once" {
+  (bundles, story) = each(
+    ([optional("a", 4000, 200), optional("b", 300)], "downgrading to a (reduced)"),
+    ([optional("a", 4000), optional("b", 300)], "setting a (full) aside for b (full)"),
+  )
+  _ = run_for(1m, bundles, link([(0s, 100), (10s, 20)]))
+  text = Stdout.out.utf8_lossy().replace(" forecast for 2027-03-02", "")
+  expect text.lines()
+    .map(line => line.cut(':').0)
+    .join("; ")
+    .starts_with("copying a (full); {story}; delivered")
+}
+
 test "a draft that was set aside gives up its room" {
   storage = Link { ..link([(0s, 100), (10s, 20)]), capacity: 1_300_000 }
   after = run_for(1m, [optional("a", 4000), optional("b", 500)], storage)

@@ -19,7 +19,27 @@ test "the pieces cover every file once, in order" (sizes: List<SmallSize>, max_s
 
 test "each file and each folder takes a sync" {
   files = [source_file("a/b/c", 1), source_file("a/d", 2)]
-  expect Draft.of(edition("k2", 6, :full), files)?.work_left() == Work { bytes: 3, syncs: 8 }
+  var draft = Draft.of(edition("k2", 6, :full), files) else panic("they're small")
+  expect draft.work_left() == Work { bytes: 3, syncs: 8 }
+  draft.add(Piece { file: files[0], at: 0, size: 1 })
+  expect draft.work_left() == Work { bytes: 2, syncs: 7 }
+}
+
+test "three failures in a row earn a rest of two seconds, and a piece that's saved clears them" {
+  file = source_file("a", 2)
+  var draft = Draft.of(edition("k2", 6, :full), [file]) else panic("it's small")
+  (now, long_ago) = (Clock.monotonic(), MonotonicTime.distant_past())
+  for _ in 0..3 {
+    expect not draft.is_resting(now)
+    draft.record_failure(now, long_ago)
+  }
+
+  expect draft.is_resting(now + 1999ms) and not draft.is_resting(now + 2s)
+  draft.record_failure(now + 2s, now + 1s)
+  expect draft.is_at_fault
+
+  draft.add(Piece { file, at: 0, size: 1 })
+  expect not draft.is_failing() and not draft.is_at_fault
 }
 
 expect Draft.of(edition("k2", 6, :full), List.filled(3, source_file("a", 1 << 62))) is none

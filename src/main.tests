@@ -205,6 +205,25 @@ test "of two runs at once, one may be turned away, and the other finishes" with 
   })
 }
 
+// The later run takes the earlier one's work folder for a leftover, so the earlier may not finish.
+test "where the storage has no locks, two runs at once still keep the rules" with scenarios {
+  with_tool(() => {
+    main_host().edit_disk(disk => disk.has_flock = false)
+    set_disk_fault(:slow(100ms))
+    first = start_command(command)
+    _ = tasks.sleep(100ms * each(0..30))
+    second = start_command(command)
+    expect becomes_true(61s, () => {
+      expect_rules_hold()
+      first.exit_code() is not none and second.exit_code() is not none
+    })
+
+    expect first.exit_code() == 0 or second.exit_code() == 0
+    power_loss()
+    expect_all_delivered()
+  })
+}
+
 test "however little room there is, a run that starts leaves its final note" with scenarios {
   with_tool(() => {
     room = 100 * each(0..12) + each(0, 9000)

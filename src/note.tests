@@ -35,6 +35,15 @@ test "the note gives each omission and each downgrade, with its reason" {
     """
 }
 
+test "of two older forecasts, the note tells of the one that will stay" {
+  job = Job {
+    bundle: optional("a", 9),
+    present: [edition("a", 4, :reduced), edition("a", 2, :full)],
+  }
+
+  expect final(at_hour(9), [job], :no_time).ends_with("OLDER, issued 2027-03-01 04:00 UTC.\n")
+}
+
 test "the note says so when nothing was omitted" {
   jobs = [Job { bundle: optional("a", 9), present: [edition("a", 6, :full)] }]
   expect final(at_hour(9), jobs, :no_time)
