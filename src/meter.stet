@@ -86,12 +86,16 @@ fn Meter.record_overhead(edit self, bytes: Int, elapsed: Duration) {
   (@has_overhead, @probe_size) = (true, bytes)
 
   // The speed was worked out from the overhead, so after a big change both are measured again.
-  has_changed = (elapsed - @pace.overhead).abs() > max(min(elapsed, @pace.overhead), piece_time / 2)
+  has_changed = @is_far_from_overhead(elapsed)
   if has_changed { @doubt_speed() }
 
   believed = if @is_in_doubt { @last_elapsed } else { (@pace.overhead + elapsed) / 2 }
   @pace.overhead = min(elapsed, believed)
   @pieces_until_probe = if has_changed { 0 } else { pieces_between_probes }
+}
+
+fn Meter.is_far_from_overhead(self, elapsed: Duration) -> Bool {
+  (elapsed - @pace.overhead).abs() > max(min(elapsed, @pace.overhead), piece_time / 2)
 }
 
 // The speed is measured afresh, starting with a small piece.
@@ -101,7 +105,9 @@ fn Meter.record_transfer(edit self, bytes: Int, elapsed: Duration) {
   is_first = @pace.speed is none  // There's nothing to tell a stall in this one by.
 
   // A piece that's far slower than expected doesn't show which of the two costs has gone up.
+  // One that's far quicker than the overhead alone shows that the speed was worked out too high.
   is_surprise = elapsed > @expected_time(bytes) * 2
+    or (elapsed < @pace.overhead and @is_far_from_overhead(elapsed))
   @pieces_until_probe = if is_surprise { 0 } else { max(@pieces_until_probe - 1, 0) }
   @pace.overhead = min(@pace.overhead, elapsed)
 

@@ -409,6 +409,7 @@ test "the final note is saved when the speed and the syncs change together" {
     (Load.one_file, 17.14s, (2047, 3421ms), (2, 1ms), true),
     (Load.one_file, 11.95s, (16, 2405ms), (2, 1ms), false),
     (Load.small_bundles, 6.56s, (16, 2023ms), (4, 3101ms), true),
+    (Load.one_file, 16.29s, (1, 1917ms), (10, 832ms), true),
   )
   storage = Link {
     ..link([(0s, before.0), (change, later.0)]),
