@@ -104,7 +104,10 @@ pub fn Courier.copy_bundles(edit self, edit storage: any Storage) {
 
 fn Courier.next_piece_size(self, now: MonotonicTime) -> Int {
   if @reserve.needs_probe(now) { return block_size }
-  min(@meter.next_piece_size(), max(@reserve.largest_piece(now) / block_size, 1) * block_size)
+
+  // Only a piece that's larger than a probe can show that the last one's speed no longer holds.
+  limit = min(@reserve.largest_piece(now), max(@reserve.surest_piece(now), 2 * block_size))
+  min(@meter.next_piece_size(), max(limit / block_size, 1) * block_size)
 }
 
 // If removals that were put off piled up, there wouldn't be time for them all at the end.
@@ -113,12 +116,15 @@ pub fn Courier.catch_up(edit self, edit storage: any Storage) {
   tasks.limit_waits(@reserve.patience(0, Clock.monotonic()), () => @measure_room(storage))
 }
 
-// Measures the storage without changing anything that the note tells of.
-pub fn Courier.probe(edit self, edit storage: any Storage) {
+// Measures the storage without changing anything that the note tells of, and returns how long that
+// took.
+pub fn Courier.probe(edit self, edit storage: any Storage) -> Duration {
   started = Clock.monotonic()
   storage.probe(block_size)
-  @record_piece(block_size, Clock.monotonic() - started)
+  elapsed = Clock.monotonic() - started
+  @record_piece(block_size, elapsed)
   @meter.doubt_speed()  // The copying only goes on if the pace has changed.
+  elapsed
 }
 
 fn Courier.record_piece(edit self, size: Size, elapsed: Duration) {

@@ -30,6 +30,7 @@ pub type Reserve {
   // These are in bytes a second. Small writes can't measure the speed, but they set a floor.
   speed: F64? = none,
   least_speed: F64 = 0.0,
+  overall_speed: F64? = none,  // of the last piece that wasn't a probe, with its sync
 }
 
 pub fn Reserve.new(deadline: MonotonicTime, window: Duration, note_size: Size) -> Reserve {
@@ -42,6 +43,9 @@ pub fn Reserve.record_piece(edit self, size: Size, elapsed: Duration, speed: F64
   @speed = speed.map(latest => max(latest, @speed else latest))
   @record_write(Work { bytes: size, syncs: 1 }, elapsed)
   (@speed, @unexplained) = (speed, if size > block_size { elapsed } else { 0s })
+  if size > block_size {
+    @overall_speed = F64(size) / max(elapsed, 1us).float_seconds()
+  }
 }
 
 pub fn Reserve.record_note(edit self, size: Size, elapsed: Duration) {
@@ -75,8 +79,11 @@ fn Reserve.margin(self) -> Duration { max(@window / 30, 1s) }
 // Half of the time is left for copying, unless the note can't do without it.
 fn Reserve.closing_time(self, sync: Duration) -> Duration {
   ample = @margin() + sync * syncs_to_close + @note_transfer_time() * 2
-  least = sync * least_syncs_to_close + @note_transfer_time()
-  max(min(ample, @window / 2), least)
+  max(min(ample, @window / 2), @least_closing_time(sync))
+}
+
+fn Reserve.least_closing_time(self, sync: Duration) -> Duration {
+  sync * least_syncs_to_close + @note_transfer_time()
 }
 
 fn Reserve.note_transfer_time(self) -> Duration {
@@ -85,8 +92,13 @@ fn Reserve.note_transfer_time(self) -> Duration {
 
 // Returns how large the next piece may be, since one that's cut off still holds up the note.
 pub fn Reserve.largest_piece(self, now: MonotonicTime) -> Int {
-  speed = @speed else return Int.max_value()
-  (speed * (@safe_cutoff() - now).float_seconds()).to_int_clamped(0, Int.max_value())
+  bytes_in(@safe_cutoff() - now, @speed)
+}
+
+// The speed comes out too high if the syncs are quicker than was thought. A piece of this size
+// leaves time for the note even if they take no time at all.
+pub fn Reserve.surest_piece(self, now: MonotonicTime) -> Int {
+  bytes_in(@deadline - @least_closing_time(@suspected_sync) - now, @overall_speed)
 }
 
 // Only a probe shows how much of a piece's time was its sync. If it all was, another piece and a
@@ -109,8 +121,10 @@ pub fn Reserve.has_time_to_probe(self, now: MonotonicTime) -> Bool {
   now + @resuming_time(@believed_sync()) + transfer_time(2 * @note_size, @speed) < @last_cutoff()
 }
 
-pub fn Reserve.has_time_to_resume(self, now: MonotonicTime) -> Bool {
+// The probe's time may all have been its sync, and both notes would then still have to fit.
+pub fn Reserve.has_time_to_resume(self, now: MonotonicTime, probe_time: Duration) -> Bool {
   now + @resuming_time(@sync) < @safe_cutoff()
+    and now + probe_time * 2 * syncs_per_note < @last_cutoff()
 }
 
 // The provisional note has to be put back, and then a block copied, with some time to spare.
@@ -122,4 +136,8 @@ fn Reserve.resuming_time(self, sync: Duration) -> Duration {
 
 fn transfer_time(bytes: Int, speed: F64?) -> Duration {
   Duration.from_float_seconds(F64(bytes) / (speed else return 0s)) else forever
+}
+
+fn bytes_in(time: Duration, speed: F64?) -> Int {
+  ((speed else return Int.max_value()) * time.float_seconds()).to_int_clamped(0, Int.max_value())
 }

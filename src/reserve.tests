@@ -59,5 +59,12 @@ test "a call is waited for by its syncs and a sixth of what's left, but never pa
 test "the copying only resumes with time for the provisional note, a block and two seconds more" {
   reserve = measured(1m, 1s)
   latest = reserve.safe_cutoff() - 3s - 1ms * (500 + block_size) - 2s
-  expect reserve.has_time_to_resume(latest - 1ms) and not reserve.has_time_to_resume(latest + 1ms)
+  expect reserve.has_time_to_resume(latest - 1ms, 0s)
+  expect not reserve.has_time_to_resume(latest + 1ms, 0s)
+}
+
+test "nor does it resume unless both notes would fit if the probe's time was all its sync" {
+  reserve = measured(1m, 0s)
+  expect reserve.has_time_to_resume(deadline() - 15s, 3s)
+  expect not reserve.has_time_to_resume(deadline() - 14s, 3s)
 }

@@ -49,11 +49,15 @@ pub fn run(edit storage: any Storage, bundles: [Bundle], deadline: MonotonicTime
 // The delay that ended the copying may not last. The final note stays in place until that's known.
 fn has_recovered(edit storage: any Storage, edit courier: Courier) -> Bool {
   while courier.has_work() and courier.reserve.has_time_to_probe(Clock.monotonic()) {
-    until(courier.reserve.last_cutoff(), _ => true, () => courier.probe(edit storage)) catch _ {
+    probe_time = until(
+      courier.reserve.last_cutoff(),
+      _ => true,
+      () => courier.probe(edit storage),
+    ) catch _ {
       return false
     }
 
-    if courier.reserve.has_time_to_resume(Clock.monotonic()) { return true }
+    if courier.reserve.has_time_to_resume(Clock.monotonic(), probe_time) { return true }
     pause() catch _ { return false }
   }
 

@@ -410,6 +410,8 @@ test "the final note is saved when the speed and the syncs change together" {
     (Load.one_file, 11.95s, (16, 2405ms), (2, 1ms), false),
     (Load.small_bundles, 6.56s, (16, 2023ms), (4, 3101ms), true),
     (Load.one_file, 16.29s, (1, 1917ms), (10, 832ms), true),
+    (Load.one_file, 19.35s, (2, 2769ms), (10, 1076ms), true),
+    (Load.one_file, 20.97s, (4, 30ms), (1012, 2891ms), true),
   )
   storage = Link {
     ..link([(0s, before.0), (change, later.0)]),
@@ -418,6 +420,17 @@ test "the final note is saved when the speed and the syncs change together" {
   }
 
   expect run_minute(load.bundles(), storage).0 is :essentials_delivered
+}
+
+test "no piece holds up the note when the syncs turn out quicker than a slow probe made them look" {
+  storage = Link {
+    ..link([(0s, 1), (12.43s, 2)]),
+    syncs: [(0s, 1417ms), (12.43s, 1112ms)],
+    syncs_folders: false,
+  }
+
+  (outcome, after) = run_minute(Load.one_file.bundles(), storage)
+  expect outcome is :essentials_omitted and after.has_final_note()
 }
 
 type Hour = Int where 5 <= it <= 7  // The bundles are issued at 6.
