@@ -5,6 +5,9 @@
   leave time for it once the change has shown, since a change at the very start of them can't be
   known of until a call ends. README.md gives the figures. Covering every pace would mean keeping a
   final note in the folder all through those seconds, and the provisional one is meant to stay there.
+- **Should a bundle that's ready be held back for the note's sake?** At a few kB/s, a rise in speed
+  can hide slower syncs until a publish has begun, and that can cost the final note. The bundle goes
+  anyway. Assuming the worst of every piece would lose bundles on storage that's merely slow.
 
 ## Rules that must always hold
 1. A bundle appears only when all the files in one of its versions are there, whatever fails.
