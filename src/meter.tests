@@ -78,6 +78,24 @@ test "no size is out of reach on the evidence of the first small pieces" {
   expect meter.best_case_for(gigabyte) < 1m
 }
 
+// An essential bundle is abandoned by this, so too low a figure lets optional material past it.
+test "the best case is twice the best pace so far, whether that came early or late" {
+  (good, bad) =
+    (Device { speed: 1_000_000, overhead: 10ms }, Device { speed: 50_000, overhead: 1s })
+  var meter = Meter.new()
+  for device in each([good, bad, bad], [bad, good, bad]) { _ = meter.copy_for(device, 1m) }
+  expect 4s < meter.best_case_for(Work { bytes: 10_000_000, syncs: 0 }) < 6s
+  expect 4s < meter.best_case_for(Work { bytes: 0, syncs: 1000 }) < 8s
+}
+
+test "a piece that's far quicker than the overhead alone is followed by a probe" {
+  var meter = Meter.new()
+  _ = meter.copy_for(Device { speed: 1000, overhead: 2s }, 10s)
+  expect meter.next_piece_size() > block_size
+  meter.record(min_piece_size, 1s)
+  expect meter.next_piece_size() == block_size
+}
+
 test "any measurements leave a usable piece size" (pieces: List<(u16, u32)>) {
   var meter = Meter.new()
   for (bytes, micros) in pieces { meter.record(bytes, 1us * micros) }
