@@ -8,8 +8,8 @@ import time
 import ./courier
 import ./folders { Folders }
 import ./forecast
-import ./manifest { Bundle }
 import ./job { shows }
+import ./manifest { Bundle }
 import ./note
 import ./progress { complain }
 import ./session
