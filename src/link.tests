@@ -17,6 +17,7 @@ pub data Link {
   syncs: List<(Duration, Duration)> = [(0s, 10ms)],
   syncs_folders: Bool = true,    // On many network mounts that takes no time.
   checking_time: Duration = 0s,  // for a draft's files, before it's published
+  listing_time: Duration = 0s,   // It grows with the forecasts for past days.
   start: MonotonicTime,
   calls: List<Call> = [],
   present: List<Edition> = [],
@@ -133,6 +134,7 @@ pub Link is Storage {
 
   fn list(edit self) -> List<Edition> {
     @answer()
+    wait(@listing_time)
     if @synced != @present { @sync_folders(1) }
     @synced = @present
     @present

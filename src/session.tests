@@ -279,6 +279,11 @@ test "the final note is saved when syncs have become slow" {
   expect after.note.contains("- b forecast for 2027-03-02: not enough time.")
 }
 
+test "the final note is saved when the folder takes seconds to list" {
+  (outcome, after) = run_minute(Load.one_file.bundles(), Link { ..healthy(), listing_time: 4s })
+  expect outcome is :essentials_delivered and after.has_final_note()
+}
+
 type AnySpeed = Int where 1 <= it <= 5000
 type AnySync = Int where 1 <= it <= 7000  // in ms
 type Change = Int where 0 <= it <= 4500   // in hundredths of a second
