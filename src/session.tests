@@ -284,6 +284,21 @@ test "the final note is saved when the folder takes seconds to list" {
   expect outcome is :essentials_delivered and after.has_final_note()
 }
 
+type ListingTime = Int where 0 <= it <= 8000  // in ms
+type QuickSync = Int where 1 <= it <= 300     // in ms
+
+// No time should be kept beyond the two listings that follow the copying, and the usual reserve.
+test "on steady storage, however long a listing takes, there's time for the note and to tidy up" (
+  load: Load,
+  listing: ListingTime,
+  sync: QuickSync,
+) {
+  storage = Link { ..healthy(), syncs: [(0s, 1ms * sync)], listing_time: 1ms * listing }
+  (outcome, after) = run_minute(load.bundles(), storage)
+  expect outcome is not :no_final_note(_) and after.has_final_note() and not after.is_open
+  expect after.copied_until >= 56s - 2ms * listing - 15ms * sync
+}
+
 type AnySpeed = Int where 1 <= it <= 5000
 type AnySync = Int where 1 <= it <= 7000  // in ms
 type Change = Int where 0 <= it <= 4500   // in hundredths of a second
