@@ -13,6 +13,10 @@ const least_syncs_to_close = 2 + syncs_per_note
 // This leaves some for removing an outdated forecast and the drafts too.
 const syncs_to_close = 6
 
+// One is for the note, and one for removing outdated forecasts.
+const listings_to_close = 2
+
+const slow_listing = 500ms
 const least_patience = 2s
 const least_worth_resuming = 2s
 
@@ -26,6 +30,8 @@ pub type Reserve {
   sync_before: Duration = 0s,
   suspected_sync: Duration = 0s,  // what the other calls since then suggest
   unexplained: Duration = 0s,     // the last piece's time, unless it was a probe
+
+  listing: Duration? = none,  // the quickest of the outgoing folder so far, without its sync
 
   // These are in bytes a second. Small writes can't measure the speed, but they set a floor.
   speed: F64? = none,
@@ -58,6 +64,15 @@ fn Reserve.record_write(edit self, work: Work, elapsed: Duration) {
   @least_speed = max(@least_speed, F64(work.bytes) / max(elapsed, 1us).float_seconds())
 }
 
+// The listing for a note often waits out a stall, so only the quickest one is believed.
+pub fn Reserve.record_listing(edit self, elapsed: Duration) {
+  @listing = min(@listing else forever, max(elapsed - @sync, 0s))
+}
+
+pub fn Reserve.is_listing_slow(self) -> Bool { @listing_time() > slow_listing }
+
+fn Reserve.listing_time(self) -> Duration { @listing else 0s }
+
 // A call that fails or only syncs folders may be quick on slow storage, so it can only be bad news.
 pub fn Reserve.record_other(edit self, syncs: Int, elapsed: Duration) {
   @suspected_sync = max(@suspected_sync, elapsed - @believed_sync() * (syncs - 1))
@@ -78,12 +93,15 @@ fn Reserve.margin(self) -> Duration { max(@window / 30, 1s) }
 
 // Half of the time is left for copying, unless the note can't do without it.
 fn Reserve.closing_time(self, sync: Duration) -> Duration {
-  ample = @margin() + sync * syncs_to_close + @note_transfer_time() * 2
+  ample = @margin()
+    + sync * syncs_to_close
+    + @listing_time() * listings_to_close
+    + @note_transfer_time() * 2
   max(min(ample, @window / 2), @least_closing_time(sync))
 }
 
 fn Reserve.least_closing_time(self, sync: Duration) -> Duration {
-  sync * least_syncs_to_close + @note_transfer_time()
+  sync * least_syncs_to_close + @listing_time() + @note_transfer_time()
 }
 
 fn Reserve.note_transfer_time(self) -> Duration {
@@ -118,7 +136,8 @@ pub fn Reserve.patience(self, syncs: Int, now: MonotonicTime) -> Duration {
 
 // Whether there's time for a probe and then tidying up, and for copying if the probe is quick.
 pub fn Reserve.has_time_to_probe(self, now: MonotonicTime) -> Bool {
-  now + @resuming_time(@believed_sync()) + transfer_time(2 * @note_size, @speed) < @last_cutoff()
+  closing = @listing_time() * listings_to_close + transfer_time(2 * @note_size, @speed)
+  now + @resuming_time(@believed_sync()) + closing < @last_cutoff()
 }
 
 // The probe's time may all have been its sync, and both notes would then still have to fit.

@@ -16,6 +16,12 @@ test "a thirtieth of the time or a second is kept, with six syncs and twice the 
   expect measured(5m, 2s, 4000).kept() == 10s + 12s + 8s
 }
 
+test "so is the time of two listings, by the quickest one without its sync" {
+  var reserve = measured(5m, 100ms)
+  for elapsed in [9s, 3.1s, 20s] { reserve.record_listing(elapsed) }
+  expect reserve.kept() == measured(5m, 100ms).kept() + 6s
+}
+
 test "more than half of the time is only kept if the note can't do with less" {
   expect measured(1m, 6s).kept() == 30s
   expect measured(1m, 10s).kept() == 40s + 500ms

@@ -1,6 +1,7 @@
 // One run from start to finish: the provisional note, the copying, the final note and tidying up.
 import tasks
 import ./courier { Courier, retire_outdated }
+import ./forecast { Edition }
 import ./job { Reason }
 import ./manifest { Bundle }
 import ./meter { Meter }
@@ -128,8 +129,17 @@ fn begin(edit storage: any Storage, bundles: [Bundle], deadline: MonotonicTime) 
   save_note(edit storage, edit reserve, text)
   meter = Meter.new(Clock.monotonic() - started)
 
-  present = storage.list()
+  // Only a second listing can tell a stall from a folder that's always slow to list.
+  var present = list(edit storage, edit reserve)
+  if reserve.is_listing_slow() { present = list(edit storage, edit reserve) }
   Courier.survey(storage, bundles, present, reserve, meter)
+}
+
+fn list(edit storage: any Storage, edit reserve: Reserve) -> List<Edition> {
+  started = Clock.monotonic()
+  present = storage.list()
+  reserve.record_listing(Clock.monotonic() - started)
+  present
 }
 
 fn save_note(edit storage: any Storage, edit reserve: Reserve, text: Str) {
@@ -140,7 +150,8 @@ fn save_note(edit storage: any Storage, edit reserve: Reserve, text: Str) {
 
 // The note goes by a fresh listing, since a move that was cut off may have gone through.
 fn leave_note(edit storage: any Storage, edit courier: Courier, cut_off: Reason) -> Text {
-  courier.look_at(storage.list())
+  present = list(edit storage, edit courier.reserve)
+  courier.look_at(present)
   text = note.final(Clock.now(), courier.jobs, cut_off)
   storage.keep_room(0)
   save_note(edit storage, edit courier.reserve, text)

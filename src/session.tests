@@ -1,7 +1,7 @@
 // These tests make whole runs of a minute, on a simulated link.
 import io
 import system { FakeStdout, FsError }
-import ./forecast { Edition, Version }
+import ./forecast { Version }
 import ./link { Link, essential, link, optional, summary }
 import ./samples { edition }
 
