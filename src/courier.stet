@@ -293,12 +293,15 @@ fn Courier.end_attempt(
 
 // This is the only place where a forecast is removed from the outgoing folder.
 pub fn retire_outdated(edit storage: any Storage, edit present: List<Edition>) {
-  for edition in forecast.outdated(present) {
-    storage.retire(edition) catch trouble {
-      say("couldn't remove the outdated {edition.folder_name()}: {trouble}")
-      continue
-    }
+  // Past days pile up, so there are too many editions to compare each with all the others.
+  for _, rivals in present.group_by(edition => edition.subject) {
+    for edition in forecast.outdated(rivals) {
+      storage.retire(edition) catch trouble {
+        say("couldn't remove the outdated {edition.folder_name()}: {trouble}")
+        continue
+      }
 
-    present.retain(other => other != edition)
+      present.retain(other => other != edition)
+    }
   }
 }
