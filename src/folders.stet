@@ -48,8 +48,7 @@ pub Folders is Storage {
   fn list(edit self) -> List<Edition> {
     editions = interruptibly(() => {
       outgoing = @open_outgoing()
-      folders = outgoing.list().filter(entry => entry.stat.kind is :folder)
-      found = folders.filter_map(entry => Edition.from_folder_name(entry.name))
+      found = folder_names(outgoing).filter_map(name => Edition.from_folder_name(name))
       if @synced != Set.of(found) { outgoing.sync() }
       found
     })
@@ -150,6 +149,19 @@ fn Folders.open_outgoing(self) -> io.Folder {
   outgoing = io.Folder.open_to_edit(@outgoing)
   if not outgoing.exists(@work_name) { fail outgoing.error(@work_name, :missing) }
   outgoing
+}
+
+// `Folder.list` would look up every entry, and on a network mount each lookup is a round trip.
+fn folder_names(outgoing: io.Folder) -> List<Text> {
+  entries = match FileInfo.read_folder(outgoing.handle) {
+    :ok(found) => found
+    :failed(reason) => fail outgoing.error("", reason)
+  }
+
+  entries.filter_map(entry => {
+    kind = if entry.kind is :unknown { outgoing.stat(entry.text())?.kind } else { entry.kind }
+    if kind == :folder { entry.text() } else { none }
+  })
 }
 
 fn Folders.draft_path(self, draft: Edition) -> Text { "{@work_name}/{draft.folder_name()}" }

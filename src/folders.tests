@@ -1,5 +1,6 @@
 import file_details
 import system { FakeDisk }
+import unix
 import ./samples { edition }
 
 fn disk_with_sources() -> FakeDisk {
@@ -158,6 +159,25 @@ test "only a folder is taken for a bundle, and what else has its name is left al
   for file in files { folders.copy_piece(draft(), file, 0, file.stat.size) }
   expect folders.publish(draft(), files) fails :destination(e) and e.reason is :exists
   expect io.stat_no_follow(path) == before
+}
+
+test "where a listing doesn't say which entries are folders, they're looked up" {
+  names = List.filled_by(3, hour => edition("k2", hour, :full).folder_name())
+  io.make_folders("out/{names[0]}")
+  io.save("out/{names[1]}", "theirs")
+  var (folders, _) = opened()
+  FileInfo.read_folder.answer_next(:ok(names.map(name => unix.Entry {
+    name: copy name.bytes,
+    kind: :unknown,
+  })))
+
+  expect folders.list() == [edition("k2", 0, :full)]
+}
+
+test "a listing that fails isn't taken for an empty folder" {
+  var (folders, _) = opened()
+  FileInfo.read_folder.answer_next(:failed(:other))
+  expect folders.list() fails :destination(_)
 }
 
 test "a source is refused if it's a folder, or a link that leads out of the source folder" {

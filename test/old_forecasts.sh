@@ -17,3 +17,14 @@ echo "It took $(($(date +%s%3N) - started)) ms."
 test $(($(date +%s%3N) - started)) -lt 10000
 grep -q 'Bundles here: 1 of 1.' out/NOTE.txt
 test "$(ls -A out | wc -l)" = 60002
+
+echo "Slow lookups, as on a network mount, don't add up over them."
+if ! strace -o /dev/null -e inject=fsync:delay_exit=1 true 2> /dev/null; then
+  echo "strace can't delay system calls here" > "$SKIP_FILE"
+  exit 0
+fi
+
+rm -r out/NOTE.txt out/*_k2_*
+strace -f -o /dev/null -e trace=newfstatat,statx -e inject=newfstatat,statx:delay_enter=1000 \
+  "$PROGRAM" in out --within 30s
+grep -q 'Bundles here: 1 of 1.' out/NOTE.txt
