@@ -29,3 +29,10 @@ test "$(ls -A out)" = NOTE.txt
 test "$(grep -c '^abandoning' log)" = 300
 test "$(grep -c '^- ESSENTIAL' log)" = 300
 test "$(tail -n 1 log)" = 'copy-before: an essential bundle was omitted'
+
+echo "Lines that nobody reads don't use up the time for copying."
+sed -i 's/missing/summit.txt/; s/"essential": true, //' in/bundles.json
+sed -i '2s/"full"/"essential": true, "full"/; 3,$s/summit.txt/missing/' in/bundles.json
+echo 'Summit wind 20 kt' > in/summit.txt
+timeout -s KILL 30 "$PROGRAM" in out --within 5s >&3
+grep -q 'Bundles here: 1 of 300.' out/NOTE.txt
