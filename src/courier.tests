@@ -1,8 +1,9 @@
 import system { FakeStdout }
 import ./link { Link, essential, link, optional, summary }
+import ./progress { Audience, StandardOutput }
 import ./samples { edition }
 
-with Stdout = FakeStdout.new()
+with Stdout = FakeStdout.new(), Audience = StandardOutput.new(is_terminal: false)
 
 fn courier_for(time: Duration, bundles: [Bundle], storage: Link) -> Courier {
   var reserve = Reserve.new(storage.start + time + 2s, time, 1)

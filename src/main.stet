@@ -5,13 +5,14 @@ import io
 import sockets
 import tasks
 import time
+import unix
 import ./courier
 import ./folders { Folders }
 import ./forecast
 import ./job { shows }
 import ./manifest { Bundle }
 import ./note
-import ./progress { complain }
+import ./progress { Audience, StandardOutput, complain }
 import ./session
 
 // A forecast is only ever removed if it has just been found to be outdated.
@@ -87,7 +88,11 @@ fn main() -> u8 {
 
 fn deliver(options: Options, bundles: [Bundle], deadline: MonotonicTime) -> u8 {
   var folders = Folders.new(options.source.path(), options.outgoing.path())
-  match session.run(edit folders, bundles, deadline) {
+  outcome = with Audience = StandardOutput.new(Terminal.is_terminal(:output)) {
+    session.run(edit folders, bundles, deadline)
+  }
+
+  match outcome {
     :essentials_delivered => 0
     :essentials_omitted => report(1, "an essential bundle was omitted")
     :not_started(:destination(e)) if e.reason is :busy =>

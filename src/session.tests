@@ -3,9 +3,10 @@ import io
 import system { FakeStdout, FsError }
 import ./forecast { Version }
 import ./link { Link, essential, link, optional, summary }
+import ./progress { Audience, StandardOutput }
 import ./samples { edition }
 
-with Stdout = FakeStdout.new()
+with Stdout = FakeStdout.new(), Audience = StandardOutput.new(is_terminal: false)
 
 // Each sync takes 30 ms.
 fn storage_at(speeds: [(Duration, Int)]) -> Link { Link { ..link(speeds), syncs: [(0s, 30ms)] } }

@@ -26,3 +26,17 @@ print(f"It exited with {code} after {elapsed:.1f} s.")
 assert code == 0 and elapsed < 10
 assert "Bundles here: 1 of 1000." in open("out/NOTE.txt").read()
 assert os.read(screen, 100).startswith(b"abandoning camp-1 forecast")
+
+print("Nor does it matter if the terminal goes away while a bundle is being copied.")
+with open("in/huge", "w") as file:
+    file.truncate(100 << 30)
+with open("in/bundles.json", "w") as file:
+    json.dump({"bundles": [{**bundles[1], "full": ["huge"]}]}, file)
+
+screen, terminal = pty.openpty()
+run = subprocess.Popen([os.environ["PROGRAM"], "in", "out", "--within", "3s"], stdout=terminal)
+said = b""
+while not said.endswith(b"\n"):
+    said += os.read(screen, 100)
+os.close(screen)
+assert run.wait(timeout=60) == 0
