@@ -36,3 +36,20 @@ sed -i '2s/"full"/"essential": true, "full"/; 3,$s/summit.txt/missing/' in/bundl
 echo 'Summit wind 20 kt' > in/summit.txt
 timeout -s KILL 30 "$PROGRAM" in out --within 5s >&3
 grep -q 'Bundles here: 1 of 300.' out/NOTE.txt
+
+echo "Nor does one of the runtime's own warnings, here about the note's permissions, delay the exit."
+if ! strace -o /dev/null -e inject=fchmod:error=EPERM true 2> /dev/null; then
+  echo "strace can't fail system calls here" > "$SKIP_FILE"
+  exit 0
+fi
+
+with_warning() {
+  chmod 644 out/NOTE.txt
+  strace -f -o "$1" -ttt -e trace=fchmod,renameat,renameat2,exit_group -e inject=fchmod:error=EPERM \
+    "$PROGRAM" in out --within 10s > /dev/null
+}
+
+with_warning /dev/null 2> log
+grep -q 'fewer permissions' log
+with_warning calls 2>&3
+awk '/rename/ { noted = $2 } /exit_group/ { exit !($2 - noted < 1.5) }' calls
