@@ -69,7 +69,6 @@
 - A second run on the same outgoing folder is turned away, if the storage has locks.
 - A line that nobody is reading is dropped or cut short, on standard error too, so as to keep the
   deadline. So are the lines of the next second.
-  The runtime's own warnings there, such as one about a failed write, still wait for a reader.
 - Time that the computer spends asleep doesn't count toward the deadline.
 - The plan can't change while a piece (16 MiB at most) is being written, so after a collapse in speed
   it reacts late. The deadline still cuts the piece off.

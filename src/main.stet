@@ -12,7 +12,7 @@ import ./forecast
 import ./job { shows }
 import ./manifest { Bundle }
 import ./note
-import ./progress { Audience, StandardOutput, complain }
+import ./progress { Audience, StandardOutput, close_standard_error, complain }
 import ./session
 
 // A forecast is only ever removed if it has just been found to be outdated.
@@ -82,6 +82,7 @@ fn main() -> u8 {
     time_to_stop,
     () => deliver(options, bundles, deadline),
   )
+  close_standard_error()
   if received is some(signal) { Signals.exit_with_signal(signal) }
   exit_code
 }

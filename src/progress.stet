@@ -71,3 +71,8 @@ pub fn complain(line: Str) {
   :ok(stream) = Exec.standard_stream(:error) else return io.print_error(text)
   _ = tasks.limit_waits(patience, () => Net.write(stream, "{text}\n"))
 }
+
+// The runtime would wait at the exit for someone to read its own warnings.
+pub fn close_standard_error() {
+  if Exec.standard_stream(:error) is :ok(stream) { Net.close(stream.into_owner()) }
+}
