@@ -136,6 +136,18 @@ test "a mistake in the command changes nothing" with scenarios {
   })
 }
 
+test "a source that the run could overwrite or remove is refused" with scenarios {
+  with_tool(() => {
+    source = each("out", "out/{k2_older}")
+    write_file("{source}/bundles.json", listing.replace("k2.txt", "NOTE.txt"))
+    write_file("{source}/NOTE.txt", "calm")
+    before = outgoing()
+    result = run_command("{source} ./out/ --within 1m")
+    expect read_file("{source}/NOTE.txt") == "calm" and outgoing() == before
+    expect result.exit_code == 2 and result.stderr.contains("SOURCE can't be OUTGOING or inside it")
+  })
+}
+
 // Whatever has happened, each folder on show is whole, k2 has a forecast, and the note is true.
 fn expect_rules_hold() {
   wind = grib()
