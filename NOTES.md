@@ -66,6 +66,7 @@
 - A version that had no room is taken up again when the storage, which had reported too little,
   reports enough. That's looked at after each delivery and after a stall. Where the storage doesn't
   report its room, or said that there was enough, the version stays abandoned for the run.
+- A source folder that's the outgoing one, or inside it, is refused, since the run could destroy it.
 - A second run on the same outgoing folder is turned away, if the storage has locks.
 - A line that nobody is reading is dropped or cut short, on standard error too, so as to keep the
   deadline. So are the lines of the next second.

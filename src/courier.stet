@@ -242,7 +242,7 @@ fn reason_to_abandon(trouble: Trouble) -> Reason? {
     :destination(e) if e.reason is :full => :no_room
     :destination(e) if e.reason is :too_large => :too_large
     :destination(e) if e.reason is :invalid | :exists => :refused
-    :destination(_) | :draft_lost | :interrupted => none
+    :destination(_) | :overlap | :draft_lost | :interrupted => none
   }
 }
 

@@ -37,6 +37,7 @@ pub Folders is Storage {
   }
 
   fn open(edit self) {
+    if interruptibly(() => io.is_within(@source, @outgoing)) { fail Trouble.overlap }
     if @lock is none { @lock = interruptibly(() => lock_if_possible(@outgoing)) }
     interruptibly(() => {
       outgoing = io.Folder.open_to_edit(@outgoing)

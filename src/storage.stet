@@ -10,6 +10,7 @@ pub data SourceFile { name: FileName, stat: io.Stat }
 pub type Trouble =
   | source(io.Error)
   | destination(io.Error)
+  | overlap      // The source folder is the outgoing one, or is inside it.
   | draft_lost   // Some of what was copied earlier has disappeared.
   | interrupted  // Time ran out, or a signal came. The call may still take effect.
 
@@ -17,6 +18,7 @@ Trouble is Shown {
   fn text(self) -> Text {
     match self {
       :source(e) | :destination(e) => "{e}"
+      :overlap => "SOURCE can't be OUTGOING or inside it"
       :draft_lost => "part of the copy has disappeared"
       :interrupted => "the storage didn't answer in time"
     }
