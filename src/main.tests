@@ -264,6 +264,19 @@ test "Ctrl-C ends the copying, and the note says what's missing" with scenarios 
   })
 }
 
+test "Ctrl-C leaves the final note however early in the run it comes" with scenarios {
+  with_tool(() => {
+    write_file("out/NOTE.txt", "yesterday's")
+    set_disk_fault(:slow(500ms))
+    process = start_command(command)
+    _ = tasks.sleep(100ms + 250ms * each(0..24))
+    process.signal(:int)
+    expect process.wait_for_exit(30s) == 130
+    expect_rules_hold()
+    expect note().contains("Bundles here") and not outgoing().any(path => path.starts_with("."))
+  })
+}
+
 test "after a signal, storage that hangs gets thirty seconds for the note" with scenarios {
   with_tool(() => {
     set_disk_fault(:slow(100ms))
