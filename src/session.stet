@@ -17,12 +17,13 @@ pub type Outcome =
   | no_final_note(Trouble)
 
 pub fn run(edit storage: any Storage, bundles: [Bundle], deadline: MonotonicTime) -> Outcome {
-  var courier = until(
-    deadline,
-    is_glitch,
-    () => begin(edit storage, bundles, deadline),
+  // A signal only ends the copying. The climbers still get their note.
+  var courier = tasks.uncanceled(
+    forever,
+    () => until(deadline, is_glitch, () => begin(edit storage, bundles, deadline)),
   ) catch trouble {
-    until(deadline, _ => false, () => storage.close()) catch _ {}  // `trouble` is what matters.
+    // `trouble` is what matters.
+    tasks.uncanceled(forever, () => until(deadline, _ => false, () => storage.close())) catch _ {}
     return :not_started(trouble)
   }
 
@@ -30,7 +31,6 @@ pub fn run(edit storage: any Storage, bundles: [Bundle], deadline: MonotonicTime
     courier.copy_bundles(edit storage) catch _ {}  // It deals with all other trouble itself.
     if courier.has_work() { say("no more time for copying") }
 
-    // A signal only ends the copying. The climbers still get their note.
     cut_off: Reason = if tasks.is_canceled() { :stopped } else { :no_time }
     text = tasks.uncanceled(
       forever,
