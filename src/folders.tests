@@ -49,6 +49,22 @@ test "a bundle with the longest name that a folder can have can be retired too" 
   expect folders.list().is_empty()
 }
 
+test "a bundle doesn't appear if the storage has taken two of its names for one" {
+  Disk.ignores_case = true
+  var (folders, _) = opened()
+  composed = folders.inspect(["a"])[0]
+
+  // The source tells the two spellings of the accent apart, which this disk doesn't.
+  files = ["caf\u{e9}", "cafe\u{301}"].map(name => SourceFile { ..composed, name })
+  for index, file in files {
+    path = "{folders.draft_path(draft())}/{file.name}"
+    write_piece(folders.open_outgoing(), path, 0, List.filled(6000, u8(index)))
+  }
+
+  expect folders.publish(draft(), files[..]) fails :destination(e) and e.reason is :exists
+  expect folders.list().is_empty()
+}
+
 test "a piece whose sync failed is saved by the next try" {
   var (folders, files) = opened()
   folders.copy_piece(draft(), files[1], 0, 0)
