@@ -236,6 +236,13 @@ fn move_into_view(outgoing: io.Folder, from: Str, to: Str, files: [SourceFile]) 
     last has_every_file(_, checked, found) returned true and checked == moved and found == files
   }
 
+  // It holds as many files as the version has, whichever names the storage takes to be the same.
+  claim before io.Folder.rename_new(_, moved, _, _, _) {
+    any io.Folder.walk(_, walked, _, _) returned entries {
+      walked == moved and entries.count(entry => entry.stat.kind is :file) >= files.size
+    }
+  }
+
   // The files' names are synced first, so that a power cut can't take one out of the bundle.
   claim before io.Folder.rename_new(_, _, _, _, _) {
     io.Folder.sync(path: from) returned _ and every folder in subfolders_of(files) {
