@@ -61,7 +61,8 @@
 - A provisional note is saved first, and stays if the final one can't be. Until then, the last run's
   note is there, with its own date.
 - A version is abandoned if one of its files can't be read, changes during the run, or is a link that
-  leads out of the source folder, or if the storage has no room for it or refuses its name or size.
+  leads out of the source folder, or if the storage has no room for it, refuses its name or size, or
+  takes two of its files' names for one.
   Other storage failures are retried until time is up, from the last piece that was saved.
 - A version that had no room is taken up again when the storage, which had reported too little,
   reports enough. That's looked at after each delivery and after a stall. Where the storage doesn't

@@ -254,6 +254,11 @@ fn move_into_view(outgoing: io.Folder, from: Str, to: Str, files: [SourceFile]) 
   if not outgoing.exists(from) and has_every_file(outgoing, to, files) { return outgoing.sync() }
 
   if not has_every_file(outgoing, from, files) { fail Trouble.draft_lost }
+  entries = outgoing.walk(from, _ => true)
+  if entries.count(entry => entry.stat.kind is :file) < files.size {
+    fail outgoing.error(from, :exists)
+  }
+
   for folder in subfolders_of(files) { outgoing.sync("{from}/{folder}") }
   outgoing.sync(from)
   outgoing.rename_new(from, to)
