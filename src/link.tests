@@ -25,8 +25,9 @@ pub data Link {
   drafts: Map<Edition, Int> = Map(),
   outage: (Duration, Duration) = (0s, 0s),
   failing: List<Edition> = [],
-  // Each comes once, in the first piece past that byte.
+  // Each comes in the first piece past that byte, and only once unless they recur.
   mishaps: Map<(Edition, Size), Trouble> = Map(),
+  mishaps_recur: Bool = false,
   capacity: Int = 1 << 50,
   sizes: Map<Edition, Int> = Map(),  // of those that are present
   kept_room: Int = 0,
@@ -114,7 +115,8 @@ fn Link.require_room(self, size: Int) {
 
 fn Link.meet_mishap(edit self, draft: Edition, end: Int) {
   due = @mishaps.keys().first_where(((edition, at)) => edition == draft and at < end) else return
-  trouble = @mishaps.swap_remove(copy due) else panic("it was just found")
+  trouble = copy (@mishaps.get(due) else panic("it was just found"))
+  if not @mishaps_recur { _ = @mishaps.swap_remove(copy due) }
   if trouble is :draft_lost { _ = @drafts.swap_remove(draft) }
   fail trouble
 }

@@ -145,6 +145,13 @@ test "other trouble costs a version only what was lost" {
   expect (after.copied_until < 14s) == (trouble is not :draft_lost)
 }
 
+test "a copy that keeps disappearing doesn't hold up the next essential bundle" {
+  storage = Link { ..with_mishap(:draft_lost), mishaps_recur: true }
+  (_, after) = run_minute([essential("a", 1000), essential("b", 1000)], storage)
+  expect summary(after.present) == "b full"
+  expect after.note.contains("- ESSENTIAL a forecast for 2027-03-02: the storage kept failing.")
+}
+
 test "the note blames the storage for a version that kept failing" {
   storage = Link { ..healthy(), failing: [edition("a", 6, :full)] }
   (_, after) = run_minute([essential("a", 1000)], storage)
