@@ -152,6 +152,30 @@ test "a copy that keeps disappearing doesn't hold up the next essential bundle" 
   expect after.note.contains("- ESSENTIAL a forecast for 2027-03-02: the storage kept failing.")
 }
 
+type Offset = Int where 0 <= it < 1_000_000
+
+// The first bundle would take about 11 s, and the others need half of the minute between them.
+test "whatever keeps going wrong with one essential bundle, and wherever, the others arrive" (
+  at: Offset,
+  reason: FsError?,
+  is_in_source: Bool,
+) {
+  trouble = match reason {
+    some(it) => if is_in_source { in_source(it) } else { in_destination(it) }
+    none => Trouble.draft_lost
+  }
+
+  storage = Link {
+    ..healthy(),
+    mishaps: Map.of_pairs([((edition("a", 6, :full), Size(at)), trouble)]),
+    mishaps_recur: true,
+  }
+
+  bundles = [essential("a", 1000), essential("b", 1400), essential("c", 1400)]
+  (_, after) = run_minute(bundles, storage)
+  expect summary(after.present) == "b full, c full" and not after.note.contains("not enough time")
+}
+
 test "the note blames the storage for a version that kept failing" {
   storage = Link { ..healthy(), failing: [edition("a", 6, :full)] }
   (_, after) = run_minute([essential("a", 1000)], storage)
