@@ -45,6 +45,8 @@
   bytes and is predicted to finish. Their full versions follow as upgrades, before optional bundles.
 - A reduced version that fails three times running gives way to the full one. It's tried again every
   two seconds, in case the cause was an outage, until it has failed while other copies worked.
+- A version whose unfinished copy has disappeared twice is only begun again once nothing else has
+  been copied for two seconds.
 - Where the storage reports room for an essential bundle's full version but not for both, the full
   one goes first if that leaves twice the time that the waiting essential bundles' quickest versions
   need, and room for the others.

@@ -72,10 +72,10 @@ pub fn Courier.has_work(self) -> Bool {
 pub fn Courier.copy_bundles(edit self, edit storage: any Storage) {
   // Each step is the one that the plan has just chosen, from how the jobs stand at that moment.
   claim before Courier.advance(courier, _, index, version, _) {
-    last plan.choose(candidates, _, _) returned choice
+    last plan.choose(told, _, _) returned choice
       and choice == :advance(index, version)
-      and candidates.size == courier.jobs.size
-      and every at, job in courier.jobs { describes(candidates[at], job) }
+      and told.size == courier.jobs.size
+      and every at, job in courier.jobs { describes(told[at], job) }
   }
 
   loop {
@@ -83,7 +83,8 @@ pub fn Courier.copy_bundles(edit self, edit storage: any Storage) {
     if now >= @reserve.safe_cutoff() { return }
 
     time_left = @reserve.cutoff() - now
-    match plan.choose(@jobs.map(job => job.candidate(@meter, now)), time_left, @room) {
+    candidates = @jobs.map(job => job.candidate(@meter, now, @last_success))
+    match plan.choose(candidates, time_left, @room) {
       :advance(index, version) => {
         piece = @jobs[index].draft(version).next_piece(@next_piece_size(now))
         if piece is some(next) and next.size > @reserve.largest_piece(now) { return }
@@ -159,7 +160,9 @@ fn Courier.advance(
 ) {
   piece = next else {
     @publish(edit storage, index, version)
-    return @finish(edit storage, index, version)
+    @finish(edit storage, index, version)
+    @last_success = Clock.monotonic()
+    return
   }
 
   edit draft = @jobs[index].draft(version)
@@ -214,7 +217,7 @@ fn Courier.recover(
   }
 
   if not draft.is_failing() { say("will try {draft.edition} again: {trouble}") }
-  if trouble is :draft_lost { draft.start_over() }
+  if trouble is :draft_lost { draft.record_loss() }
   draft.record_failure(Clock.monotonic(), @last_success)
   pause()
 }

@@ -7,6 +7,7 @@ const syncs_to_publish = 4  // These are for the draft's own folder and for its 
 
 // A draft that keeps failing takes rests, so that it can't hold up the others.
 const failures_before_rest = 3
+const losses_before_giving_way = 2
 const rest_time = 2s
 
 pub type Draft {
@@ -19,6 +20,7 @@ pub type Draft {
   at: Size = 0,                            // how much of the next file is done
   subfolder_count: Size,
   failures_in_a_row: Int = 0,
+  losses: Int = 0,
   last_failure: MonotonicTime = MonotonicTime.distant_past(),
 }
 
@@ -56,15 +58,30 @@ pub fn Draft.work_left(self) -> Work {
   }
 }
 
-// `last_success` is when a piece of any draft was last saved. In an outage every draft fails.
+// `last_success` is when any draft last got a step further. In an outage every draft fails.
 pub fn Draft.record_failure(edit self, now: MonotonicTime, last_success: MonotonicTime) {
-  if @is_failing() and last_success > @last_failure { @is_at_fault = true }
+  if @failures_in_a_row >= failures_before_rest and last_success > @last_failure {
+    @is_at_fault = true
+  }
+
   @failures_in_a_row += 1
   @last_failure = now
 }
 
-pub fn Draft.is_failing(self) -> Bool { @failures_in_a_row >= failures_before_rest }
+// Some of what was copied has disappeared.
+pub fn Draft.record_loss(edit self) {
+  @start_over()
+  @losses += 1
+}
 
-pub fn Draft.is_resting(self, now: MonotonicTime) -> Bool {
-  @is_failing() and now - @last_failure < rest_time
+pub fn Draft.is_failing(self) -> Bool {
+  @failures_in_a_row >= failures_before_rest or @losses >= losses_before_giving_way
+}
+
+pub fn Draft.is_resting(self, now: MonotonicTime, last_success: MonotonicTime) -> Bool {
+  if @failures_in_a_row == 0 or not @is_failing() { return false }
+
+  // Another try may cost a whole copy, so it waits until nothing else is getting anywhere.
+  gives_way = @losses >= losses_before_giving_way
+  now - (if gives_way { max(@last_failure, last_success) } else { @last_failure }) < rest_time
 }

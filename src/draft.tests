@@ -30,16 +30,32 @@ test "three failures in a row earn a rest of two seconds, and a piece that's sav
   var draft = Draft.of(edition("k2", 6, :full), [file]) else panic("it's small")
   (now, long_ago) = (Clock.monotonic(), MonotonicTime.distant_past())
   for _ in 0..3 {
-    expect not draft.is_resting(now)
+    expect not draft.is_resting(now, long_ago)
     draft.record_failure(now, long_ago)
   }
 
-  expect draft.is_resting(now + 1999ms) and not draft.is_resting(now + 2s)
+  expect draft.is_resting(now + 1999ms, long_ago) and not draft.is_resting(now + 2s, now + 1s)
   draft.record_failure(now + 2s, now + 1s)
   expect draft.is_at_fault
 
   draft.add(Piece { file, at: 0, size: 1 })
   expect not draft.is_failing() and not draft.is_at_fault
+}
+
+test "a draft that has been lost twice rests while others get on, and is then tried again" {
+  file = source_file("a", 2)
+  var draft = Draft.of(edition("k2", 6, :full), [file]) else panic("it's small")
+  now = Clock.monotonic()
+  for _ in 0..2 {
+    expect not draft.is_resting(now, now)
+    draft.add(Piece { file, at: 0, size: 1 })
+    draft.record_loss()
+    draft.record_failure(now, now)
+  }
+
+  expect draft.is_resting(now + 1m, now + 59s) and not draft.is_resting(now + 1m, now + 58s)
+  draft.add(Piece { file, at: 0, size: 1 })
+  expect not draft.is_resting(now + 1m, now + 1m)
 }
 
 expect Draft.of(edition("k2", 6, :full), List.filled(3, source_file("a", 1 << 62))) is none

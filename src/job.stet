@@ -79,14 +79,19 @@ fn Attempt.bytes_done(self) -> Int {
   if self is :open(draft) { draft.bytes_done } else { 0 }
 }
 
-pub fn Job.candidate(self, meter: Meter, now: MonotonicTime) -> Candidate {
+pub fn Job.candidate(
+  self,
+  meter: Meter,
+  now: MonotonicTime,
+  last_success: MonotonicTime,
+) -> Candidate {
   claim describes(result, self)
 
   Candidate {
     is_essential: @bundle.essential,
     is_there: @is_there(),
-    full: @full.offer(meter, now),
-    reduced: @reduced.offer(meter, now),
+    full: @full.offer(meter, now, last_success),
+    reduced: @reduced.offer(meter, now, last_success),
   }
 }
 
@@ -102,7 +107,7 @@ spec fn is_offer_of(offer: Offer?, attempt: Attempt) -> Bool {
   if attempt is :open(draft) { offer?.size == draft.size } else { offer is none }
 }
 
-fn Attempt.offer(self, meter: Meter, now: MonotonicTime) -> Offer? {
+fn Attempt.offer(self, meter: Meter, now: MonotonicTime, last_success: MonotonicTime) -> Offer? {
   :open(draft) = self else return none
   work = draft.work_left()
   Offer {
@@ -110,7 +115,7 @@ fn Attempt.offer(self, meter: Meter, now: MonotonicTime) -> Offer? {
     time: meter.pace.time_for(work),
     best_case: meter.best_case_for(work),
     size: draft.size,
-    is_resting: draft.is_resting(now),
+    is_resting: draft.is_resting(now, last_success),
     is_at_fault: draft.is_at_fault,
   }
 }

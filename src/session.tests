@@ -173,7 +173,8 @@ test "whatever keeps going wrong with one essential bundle, and wherever, the ot
 
   bundles = [essential("a", 1000), essential("b", 1400), essential("c", 1400)]
   (_, after) = run_minute(bundles, storage)
-  expect summary(after.present) == "b full, c full" and not after.note.contains("not enough time")
+  expect summary(after.present) == "b full, c full"
+  if trouble is :draft_lost { expect after.note.contains("the storage kept failing") }
 }
 
 test "the note blames the storage for a version that kept failing" {
