@@ -25,6 +25,7 @@ pub data Link {
   drafts: Map<Edition, Int> = Map(),
   outage: (Duration, Duration) = (0s, 0s),
   failing: List<Edition> = [],
+  failing_removals: Int = 0,  // That many fail, from the first one on.
   // Each comes in the first piece past that byte, and only once unless they recur.
   mishaps: Map<(Edition, Size), Trouble> = Map(),
   mishaps_recur: Bool = false,
@@ -186,6 +187,11 @@ pub Link is Storage {
       other.subject == edition.subject
         and (other.issued, other.version is :full) > (edition.issued, edition.version is :full)
     })
+
+    if @failing_removals > 0 {
+      @failing_removals -= 1
+      fail Trouble.destination(io.error("out", :other))
+    }
 
     @sync_folders(1)
     @present.retain(other => other != edition)

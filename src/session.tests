@@ -108,6 +108,36 @@ test "wherever a stall comes, optional material doesn't take the room that a rem
   expect present.has(edition("a", 6, :full)) or present.has(edition("b", 2, :full))
 }
 
+// A run was killed before it could remove z's older forecast.
+fn after_a_kill(capacity: Int) -> Link {
+  older = edition("z", 2, :full)
+  Link {
+    ..healthy(),
+    capacity,
+    present: [older, edition("z", 6, :full)],
+    sizes: Map.of_pairs([(older, 1_000_000)]),
+  }
+}
+
+test "an essential bundle gets the room of an outdated forecast that a killed run left" {
+  storage = after_a_kill(each(1_100_000, 1_000_000))
+  (outcome, after) = run_minute([essential("a", 200), optional("c", 20)], storage)
+  expect outcome is :essentials_delivered and summary(after.worked_on) == "a full, c full"
+}
+
+test "an essential bundle gets the room of an outdated forecast whose removal failed at first" {
+  bundles = [essential("a", 200), optional("b", 50), optional("c", 20)]
+  (outcome, _) = run_minute(bundles, Link { ..nearly_full(healthy()), failing_removals: 1 })
+  expect outcome is :essentials_delivered
+}
+
+// Files take up whole blocks, so a version may not fit in room that's reported to be enough.
+test "an essential bundle gets the room that a removal makes, even if there seemed to be enough" {
+  bundles = [essential("a", 101), optional("b", 50), optional("c", 20)]
+  (outcome, _) = run_minute(bundles, Link { ..nearly_full(healthy()), unusable_room: 4096 })
+  expect outcome is :essentials_delivered
+}
+
 test "no more time goes on a version that still has no room, whatever the storage reports" {
   bundles = [essential("a", 1200), essential("b", 50), optional("c", 20)]
   (_, after) =
