@@ -138,6 +138,27 @@ test "an essential bundle gets the room that a removal makes, even if there seem
   expect outcome is :essentials_delivered
 }
 
+type Modest = Int where 1 <= it <= 300  // in kB
+type Slack = Int where 0 <= it <= 200   // in kB
+type Failures = Int where 0 <= it <= 2
+
+// Each outdated forecast holds more room than all the bundles need.
+test "no essential bundle is omitted for room that an outdated forecast holds" (
+  size: Modest,
+  free: Slack,
+  unusable: Slack,
+  failures: Failures,
+  is_left_over: Bool,
+) {
+  var storage = if is_left_over { after_a_kill(1_000_000) } else { nearly_full(healthy()) }
+  storage.capacity += 1000 * free
+  (storage.unusable_room, storage.failing_removals) = (1000 * unusable, Int(failures))
+
+  bundles = [essential("a", size), optional("b", 1), optional("c", 20)]
+  (outcome, _) = run_minute(bundles, storage)
+  expect outcome is :essentials_delivered
+}
+
 test "no more time goes on a version that still has no room, whatever the storage reports" {
   bundles = [essential("a", 1200), essential("b", 50), optional("c", 20)]
   (_, after) =
