@@ -66,9 +66,11 @@
   leads out of the source folder, or if the storage has no room for it, refuses its name or size, or
   takes two of its files' names for one.
   Other storage failures are retried until time is up, from the last piece that was saved.
-- A version that had no room is taken up again when the storage, which had reported too little,
-  reports enough. That's looked at after each delivery and after a stall. Where the storage doesn't
-  report its room, or said that there was enough, the version stays abandoned for the run.
+- Before a version is abandoned for lack of room, outdated forecasts and other unfinished copies are
+  removed. A removal that fails gets three tries, and more whenever room is wanted.
+- A version that had no room is taken up again when the storage reports enough. If it had already
+  said so, the figure has to rise by what was still to be copied. That's looked at after each
+  delivery and after a stall. Where the storage doesn't report its room, it stays abandoned.
 - A source folder that's the outgoing one, or inside it, is refused, since the run could destroy it.
 - A second run on the same outgoing folder is turned away, if the storage has locks.
 - A line that nobody is reading is dropped or cut short, on standard error too, so as to keep the

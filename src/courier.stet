@@ -12,12 +12,14 @@ import ./reserve { Reserve }
 import ./storage { Storage, Trouble, pause }
 
 const syncs_to_retire = 3
+const tries_to_retire = 3
 
 pub type Courier {
   pub readonly jobs: List<Job>,
   pub reserve: Reserve,
   meter: Meter,
-  room: Int?,  // the storage's free space, counting what the drafts take up as free
+  room: Int?,          // the storage's free space, counting what the drafts take up as free
+  has_outdated: Bool,  // The folder was last known to have a forecast that can be removed.
   in_hand: Edition? = none,
   cut_short: Edition? = none,  // the last one whose publishing was given up on
   last_success: MonotonicTime = MonotonicTime.distant_past(),
@@ -42,7 +44,8 @@ pub fn Courier.survey(
     jobs.push(job)
   }
 
-  Courier { jobs, reserve, meter, room: storage.free_space() }
+  has_outdated = count_outdated(present) > 0
+  Courier { jobs, reserve, meter, room: storage.free_space(), has_outdated }
 }
 
 // Brings the jobs up to date with what the outgoing folder really has.
@@ -50,6 +53,7 @@ pub fn Courier.look_at(edit self, present: [Edition]) {
   claim every job in @jobs { job.is_there() == shows(present, job.bundle) }
 
   for edit job in @jobs { job.look_at(present) }
+  @has_outdated = count_outdated(present) > 0
 }
 
 fn prepare(storage: any Storage, bundle: Bundle, version: Version) -> Attempt {
@@ -113,7 +117,7 @@ fn Courier.next_piece_size(self, now: MonotonicTime) -> Int {
 
 // If removals that were put off piled up, there wouldn't be time for them all at the end.
 pub fn Courier.catch_up(edit self, edit storage: any Storage) {
-  for index in 0..@jobs.size { @retire_replaced(edit storage, index) }
+  _ = @retire_all_replaced(edit storage)
   tasks.limit_waits(@reserve.patience(0, Clock.monotonic()), () => @measure_room(storage))
 }
 
@@ -200,19 +204,22 @@ fn Courier.recover(
 ) {
   if trouble is :interrupted { fail trouble }
 
-  is_full = trouble is :destination(e) and e.reason is :full
-  if is_full and @discard_other_drafts(edit storage, @jobs[index].bundle.edition(version)) {
-    return
+  if trouble.is_full() {
+    if @retire_all_replaced(edit storage) { return @measure_room(storage) }
+    if @discard_other_drafts(edit storage, @jobs[index].bundle.edition(version)) { return }
   }
 
   edit draft = @jobs[index].draft(version)
   if reason_to_abandon(trouble) is some(reason) {
     say("abandoning {draft.edition}: {trouble}")
+    needed = @room.map(room => room_needed(draft, room))
     draft.start_over()
+    ending: Attempt = if reason is :no_room and needed is some(bytes) {
+      :out_of_room(draft, bytes)
+    } else {
+      :ruled_out(reason)
+    }
 
-    // If the storage said that there was room, its saying so again would mean nothing.
-    may_fit_later = reason is :no_room and @room is some(bytes) and bytes < draft.size
-    ending: Attempt = if may_fit_later { :out_of_room(draft) } else { :ruled_out(reason) }
     return @end_attempt(edit storage, index, version, ending)
   }
 
@@ -220,6 +227,11 @@ fn Courier.recover(
   if trouble is :draft_lost { draft.record_loss() }
   draft.record_failure(Clock.monotonic(), @last_success)
   pause()
+}
+
+// If the storage said that there was room, it has to report more, by what was still to be copied.
+fn room_needed(draft: Draft, room: Int) -> i128 {
+  if room < draft.size { draft.size } else { i128(room) + max(draft.work_left().bytes, 1) }
 }
 
 // Makes room for one draft, and returns whether there was any to make.
@@ -257,8 +269,14 @@ fn Courier.finish(edit self, edit storage: any Storage, index: Size, version: Ve
   say("delivered {edition}")
 
   if version is :full { @end_attempt(edit storage, index, :reduced, :needless) }
-  @retire_replaced(edit storage, index)
+  retire_in_time(edit storage, edit @reserve, edit @jobs[index].present)
+  if count_outdated(@jobs[index].present) > 0 { @has_outdated = true }
   @measure_room(storage)
+
+  // A removal that a stall put off may hold the room that another bundle is short of.
+  if @jobs.any(job => job.is_out_of_room()) and @retire_all_replaced(edit storage) {
+    @measure_room(storage)
+  }
 }
 
 // Removing an older forecast may have made room for a version that had none.
@@ -269,17 +287,37 @@ fn Courier.measure_room(edit self, storage: any Storage) {
   for edit job in @jobs { job.reopen_what_fits(room) }
 }
 
-// What there's no time to remove now is removed after the note.
-fn Courier.retire_replaced(edit self, edit storage: any Storage, index: Size) {
-  syncs = syncs_to_retire * forecast.outdated(@jobs[index].present).size
+// Returns whether it removed any. It looks again, in case a newer forecast has been taken out.
+fn Courier.retire_all_replaced(edit self, edit storage: any Storage) -> Bool {
+  if not @has_outdated { return false }
+  patience = @reserve.patience(1, Clock.monotonic())
+  var present = tasks.limit_waits(patience, () => storage.list()) catch _ { return false }
+  count = present.size
+  retire_in_time(edit storage, edit @reserve, edit present)
+  @look_at(present)
+  present.size < count
+}
+
+// What there's no time to remove now is removed when its room is wanted, or after the note.
+fn retire_in_time(edit storage: any Storage, edit reserve: Reserve, edit present: List<Edition>) {
+  syncs = syncs_to_retire * count_outdated(present)
   if syncs == 0 { return }
 
   started = Clock.monotonic()
   tasks.limit_waits(
-    @reserve.patience(syncs, started),
-    () => retire_outdated(edit storage, edit @jobs[index].present),
+    reserve.patience(syncs, started),
+    () => retire_outdated(edit storage, edit present),
   )
-  @reserve.record_other(syncs, Clock.monotonic() - started)
+  reserve.record_other(syncs, Clock.monotonic() - started)
+}
+
+fn count_outdated(present: [Edition]) -> Int {
+  by_subject(present).sum(rivals => forecast.outdated(rivals).size)
+}
+
+// Past days pile up, so there are too many editions to compare each with all the others.
+fn by_subject(present: [Edition]) -> List<List<Edition>> {
+  present.group_by(edition => edition.subject).values()
 }
 
 fn Courier.end_attempt(
@@ -296,10 +334,9 @@ fn Courier.end_attempt(
 
 // This is the only place where a forecast is removed from the outgoing folder.
 pub fn retire_outdated(edit storage: any Storage, edit present: List<Edition>) {
-  // Past days pile up, so there are too many editions to compare each with all the others.
-  for _, rivals in present.group_by(edition => edition.subject) {
+  for rivals in by_subject(present) {
     for edition in forecast.outdated(rivals) {
-      storage.retire(edition) catch trouble {
+      retire(edit storage, edition) catch trouble {
         say("couldn't remove the outdated {edition.folder_name()}: {trouble}")
         continue
       }
@@ -307,4 +344,16 @@ pub fn retire_outdated(edit storage: any Storage, edit present: List<Edition>) {
       present.retain(other => other != edition)
     }
   }
+}
+
+fn retire(edit storage: any Storage, edition: Edition) {
+  for _ in 1..tries_to_retire {
+    return storage.retire(edition) catch trouble {
+      if not trouble.is_glitch() { fail trouble }
+      pause()
+      continue
+    }
+  }
+
+  storage.retire(edition)
 }

@@ -128,6 +128,15 @@ test "a draft that was set aside gives up its room" {
   expect summary(after.present) == "b full"
 }
 
+test "an older forecast isn't removed for its room once the newer one has been taken out" {
+  (older, newer) = (edition("z", 2, :full), edition("z", 6, :full))
+  var storage = Link { ..link([(0s, 100)]), capacity: 50_000, present: [older, newer] }
+  var courier = courier_for(1m, [essential("a", 100)], storage)
+  storage.present = [older]
+  courier.copy_bundles(edit storage)
+  expect storage.present == [older]
+}
+
 // The bundle's one piece takes a sync, its publish four more, and the removal three.
 test "a publish, a removal or a failure that's late leaves more time for the note" {
   steady = link([(0s, 100)])

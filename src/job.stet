@@ -21,7 +21,7 @@ pub table Reason | words: Str {
 pub type Attempt =
   | needless  // There's no such version, or the folder has one that's at least as good.
   | open(Draft)
-  | out_of_room(Draft)  // It's abandoned until the storage reports enough.
+  | out_of_room(Draft, needed: i128)  // It's abandoned until the storage reports that much.
   | ruled_out(Reason)
 
 // `present` has the outgoing folder's editions of the bundle's subject.
@@ -67,10 +67,14 @@ pub fn Job.is_there(self) -> Bool { @present.any(edition => edition.issued >= @b
 
 pub fn Job.reopen_what_fits(edit self, room: Int) {
   for version in Version.all {
-    if @attempt(version) is :out_of_room(draft) and draft.size <= room {
+    if @attempt(version) is :out_of_room(draft, needed) and needed <= room {
       @attempt(version) = :open(draft)
     }
   }
+}
+
+pub fn Job.is_out_of_room(self) -> Bool {
+  @full is :out_of_room(_, _) or @reduced is :out_of_room(_, _)
 }
 
 pub fn Job.bytes_in_drafts(self) -> Int { @full.bytes_done() + @reduced.bytes_done() }

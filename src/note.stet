@@ -52,7 +52,7 @@ fn omission(job: Job, cut_off: Reason) -> Text {
 fn reason_for(attempt: Attempt, cut_off: Reason) -> Reason {
   match attempt {
     :open(draft) => if draft.is_failing() { :storage_failed } else { cut_off }
-    :out_of_room(_) => :no_room
+    :out_of_room(_, _) => :no_room
     :ruled_out(reason) => reason
     :needless => :removed
   }

@@ -20,7 +20,7 @@ pub fn run(edit storage: any Storage, bundles: [Bundle], deadline: MonotonicTime
   // A signal only ends the copying. The climbers still get their note.
   var courier = tasks.uncanceled(
     forever,
-    () => until(deadline, is_glitch, () => begin(edit storage, bundles, deadline)),
+    () => until(deadline, Trouble.is_glitch, () => start(edit storage, bundles, deadline)),
   ) catch trouble {
     // `trouble` is what matters.
     tasks.uncanceled(forever, () => until(deadline, _ => false, () => storage.close())) catch _ {}
@@ -116,8 +116,14 @@ fn until<R>(
   )
 }
 
-// A folder that's missing, locked or read-only is something for the adviser to hear of at once.
-fn is_glitch(trouble: Trouble) -> Bool { trouble is :destination(e) and e.reason is :other }
+// Outdated forecasts that a killed run left may hold the room for the first note.
+fn start(edit storage: any Storage, bundles: [Bundle], deadline: MonotonicTime) -> Courier {
+  begin(edit storage, bundles, deadline) catch trouble {
+    if not trouble.is_full() { fail trouble }
+    clear_outdated(edit storage) catch _ { fail trouble }
+    begin(edit storage, bundles, deadline)
+  }
+}
 
 fn begin(edit storage: any Storage, bundles: [Bundle], deadline: MonotonicTime) -> Courier {
   storage.open()
@@ -160,10 +166,11 @@ fn leave_note(edit storage: any Storage, edit courier: Courier, cut_off: Reason)
 
 // Outdated forecasts are still there if a removal failed, or if an earlier run was killed.
 fn tidy(edit storage: any Storage, deadline: MonotonicTime) {
-  until(deadline, is_glitch, () => {
-    var present = storage.list()
-    retire_outdated(edit storage, edit present)
-  })
+  until(deadline, Trouble.is_glitch, () => clear_outdated(edit storage))
+  until(deadline, Trouble.is_glitch, () => storage.close())
+}
 
-  until(deadline, is_glitch, () => storage.close())
+fn clear_outdated(edit storage: any Storage) {
+  var present = storage.list()
+  retire_outdated(edit storage, edit present)
 }

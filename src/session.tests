@@ -105,7 +105,7 @@ test "wherever a stall comes, optional material doesn't take the room that a rem
   (_, after) = run_minute(bundles, nearly_full(stalled(from, from + each(20s, 35s))))
   first_optional = after.worked_on.find(edition("c", 6, :full)) else panic("there's time for it")
   present = after.present_at_start[first_optional]
-  expect present.has(edition("a", 6, :full)) or present.has(edition("b", 2, :full))
+  expect present.has(edition("a", 6, :full))
 }
 
 // A run was killed before it could remove z's older forecast.

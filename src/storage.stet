@@ -25,6 +25,11 @@ Trouble is Shown {
   }
 }
 
+pub fn Trouble.is_full(self) -> Bool { self is :destination(e) and e.reason is :full }
+
+// The storage may get over this by itself, unlike a folder that's missing, locked or read-only.
+pub fn Trouble.is_glitch(self) -> Bool { self is :destination(e) and e.reason is :other }
+
 // Gives storage that has failed a moment before the next try.
 pub fn pause() {
   if tasks.sleep(200ms) is not :woke { fail Trouble.interrupted }
