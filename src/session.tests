@@ -81,6 +81,22 @@ test "where there's room for the full version but not for both, the full one goe
   expect summary(after.present) == "a full"
 }
 
+test "a version that the storage reports no room for doesn't take the time of one that fits" {
+  (bundles, delivered) = each(
+    ([essential("a", 5000), essential("b", 3000)], "b full"),
+    ([essential("a", 5000, 10), optional("b", 3000)], "a reduced, b full"),
+    ([optional("a", 5000), optional("b", 3000)], "b full"),
+  )
+  (_, after) = run_minute(bundles, Link { ..healthy(), capacity: 4_000_000 })
+  expect summary(after.present) == delivered
+}
+
+test "an optional full version doesn't take the room that another optional bundle needs" {
+  bundles = [optional("a", 950, 100), optional("b", 100)]
+  (_, after) = run_minute(bundles, Link { ..healthy(), capacity: 1_000_000 })
+  expect summary(after.present) == "a reduced, b full"
+}
+
 // An older forecast for b takes up all but 100 kB.
 fn nearly_full(take storage: Link) -> Link {
   older = edition("b", 2, :full)
