@@ -98,6 +98,17 @@ pub fn choose(candidates: [Candidate], time_left: Duration, room: Int? = none) -
     }
   }
 
+  // No time goes on a version that the storage reports no room for, while one whose turn it could
+  // be has both the time and the room.
+  claim every other in candidates {
+    if is_deliverable(other, time_left, room)
+        and (is_owed(other)
+          or not (any waiting in candidates { could_be_saved(waiting, time_left) })) {
+      result is :advance(chosen, version)
+        and can_deliver(offer_of(candidates[chosen], version), time_left, room)
+    }
+  }
+
   // No time goes on an essential bundle's full version while a smaller one could be finished and
   // neither is there, unless the storage has room for the full version but not for both.
   claim if result is :advance(chosen, :full)
@@ -158,6 +169,14 @@ spec fn might_finish(offer: Offer?, time_left: Duration) -> Bool {
 
 spec fn can_finish(offer: Offer?, time_left: Duration) -> Bool {
   offer is some(it) and not it.is_resting and it.time <= time_left
+}
+
+spec fn can_deliver(offer: Offer?, time_left: Duration, room: Int?) -> Bool {
+  can_finish(offer, time_left) and if offer is some(it) and room is some(bytes) { it.size <= bytes }
+}
+
+spec fn is_deliverable(candidate: Candidate, time_left: Duration, room: Int?) -> Bool {
+  can_deliver(candidate.full, time_left, room) or can_deliver(candidate.reduced, time_left, room)
 }
 
 spec fn offer_of(candidate: Candidate, version: Version) -> Offer? {

@@ -97,6 +97,23 @@ test "an optional full version doesn't take the room that another optional bundl
   expect summary(after.present) == "a reduced, b full"
 }
 
+type Brief = Int where 1 <= it <= 200  // in kB
+type Extra = Int where 0 <= it <= 800  // in kB
+
+test "where there's time for everything and room for the reduced versions, every bundle arrives" (
+  sizes: [(Brief, Extra); 4],
+  are_essential: Bool,
+  spare: Extra,
+) {
+  bundles = List.filled_by(4, i => {
+    Bundle { ..optional("p{i}", sizes[i].0 + sizes[i].1, sizes[i].0), essential: are_essential }
+  })
+
+  capacity = 1000 * (sizes.sum(size => size.0) + spare + 2)  // The notes take under 2 kB.
+  (_, after) = run_minute(bundles, Link { ..healthy(), capacity })
+  expect after.note.contains("Nothing was omitted.")
+}
+
 // An older forecast for b takes up all but 100 kB.
 fn nearly_full(take storage: Link) -> Link {
   older = edition("b", 2, :full)
