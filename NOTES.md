@@ -50,6 +50,10 @@
 - Where the storage reports room for an essential bundle's full version but not for both, the full
   one goes first if that leaves twice the time that the waiting essential bundles' quickest versions
   need, and room for the others.
+- A version that's larger than the reported room is still tried, in case the report is wrong, but
+  after the others. An essential bundle that's waiting is tried before any optional one even so.
+- An optional bundle goes in full straight away if that leaves the time and the room for the other
+  missing ones that fit.
 - If nothing is predicted to fit, the closest version is copied until time is up, in case the speed
   rises.
 - Copying stops early to leave time for the note: a thirtieth of the time (at least a second), six

@@ -122,7 +122,7 @@ test "the adviser is told of each change of plan, once" {
 }
 
 test "a draft that was set aside gives up its room" {
-  storage = Link { ..link([(0s, 100), (10s, 20)]), capacity: 1_300_000 }
+  storage = Link { ..link([(0s, 100), (10s, 20)]), capacity: 1_300_000, unusable_room: 1 << 40 }
   after = run_for(1m, [optional("a", 4000), optional("b", 500)], storage)
   expect summary(after.worked_on).starts_with("a full, b full")
   expect summary(after.present) == "b full"

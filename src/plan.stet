@@ -52,8 +52,12 @@ fn if_ready(offer: Offer?) -> Offer? {
 
 fn Candidate.has_offer(self) -> Bool { @full is not none or @reduced is not none }
 
-fn Candidate.fits(self, time_left: Duration) -> Bool {
-  @quickest() is some(offer) and offer.time <= time_left
+fn Candidate.fits(self, time_left: Duration, room: Int?) -> Bool {
+  fits(@full, time_left, room) or fits(@reduced, time_left, room)
+}
+
+fn fits(offer: Offer?, time_left: Duration, room: Int?) -> Bool {
+  if_ready(offer) is some(it) and it.time <= time_left and it.size <= (room else it.size)
 }
 
 // A dip in speed doesn't end an essential bundle's wait. Only a hopeless best case does.
@@ -66,7 +70,7 @@ fn is_in_reach(offer: Offer?, time_left: Duration) -> Bool {
 }
 
 // `candidates` are in order of importance. `room` is the storage's free space with no drafts on it,
-// if that's known. It only steers the choice of version, since storage may misreport it.
+// if that's known. What it's too small for is still tried, last, since storage may misreport it.
 pub fn choose(candidates: [Candidate], time_left: Duration, room: Int? = none) -> Choice {
   // Optional material is never worked on while an essential bundle is waiting, and nor is the full
   // version of a bundle that's already there.
@@ -76,24 +80,26 @@ pub fn choose(candidates: [Candidate], time_left: Duration, room: Int? = none) -
   }
 
   // If an essential bundle could be finished in time, the work goes to it or to a more important
-  // one, and to a version that can be finished.
+  // one, and to a version that can be finished. It's only passed over for one that has room, if it
+  // has none itself.
   claim every index, other in candidates {
     if is_owed(other)
         and (can_finish(other.full, time_left) or can_finish(other.reduced, time_left)) {
       result is :advance(chosen, version)
-        and chosen <= index
+        and (chosen <= index or has_better_room(candidates[chosen], other, time_left, room))
         and can_finish(offer_of(candidates[chosen], version), time_left)
     }
   }
 
   // With no essential bundle waiting, work that can be finished goes first to the essential
   // bundles' full versions, then to missing optional bundles, and then to theirs, each in order of
-  // importance.
+  // importance, with the same exception for room.
   claim every index, other in candidates {
     if (can_finish(other.full, time_left) or can_finish(other.reduced, time_left))
         and not (any waiting in candidates { could_be_saved(waiting, time_left) }) {
       result is :advance(chosen, version)
-        and (turn_of(candidates[chosen]), Int(chosen)) <= (turn_of(other), Int(index))
+        and ((turn_of(candidates[chosen]), Int(chosen)) <= (turn_of(other), Int(index))
+          or has_better_room(candidates[chosen], other, time_left, room))
         and can_finish(offer_of(candidates[chosen], version), time_left)
     }
   }
@@ -137,16 +143,16 @@ pub fn choose(candidates: [Candidate], time_left: Duration, room: Int? = none) -
     == every other in candidates { other.full is none and other.reduced is none }
 
   if candidates.any(candidate => candidate.is_waiting(time_left)) {
-    index = find_fitting(candidates, :essential, time_left)
+    index = find_fitting(candidates, :essential, time_left, room)
+      else find_fitting(candidates, :essential, time_left, none)
       else find_long_shot(candidates, time_left)
       else return :pause
     return :advance(index, choose_version(candidates, index, time_left, room))
   }
 
   // If nothing fits, the closest is copied anyway, since only copying can show a rise in speed.
-  index = find_fitting(candidates, :essential_upgrade, time_left)
-    else find_fitting(candidates, :optional, time_left)
-    else find_fitting(candidates, :optional_upgrade, time_left)
+  index = find_fitting_extra(candidates, time_left, room)
+    else find_fitting_extra(candidates, time_left, none)
     else find_closest(candidates)
     else return if candidates.any(candidate => candidate.has_offer()) { :pause } else { :stop }
   :advance(index, choose_version(candidates, index, time_left, room))
@@ -179,12 +185,22 @@ spec fn is_deliverable(candidate: Candidate, time_left: Duration, room: Int?) ->
   can_deliver(candidate.full, time_left, room) or can_deliver(candidate.reduced, time_left, room)
 }
 
+spec fn has_better_room(a: Candidate, b: Candidate, time_left: Duration, room: Int?) -> Bool {
+  is_deliverable(a, time_left, room) and not is_deliverable(b, time_left, room)
+}
+
 spec fn offer_of(candidate: Candidate, version: Version) -> Offer? {
   if version is :full { candidate.full } else { candidate.reduced }
 }
 
-fn find_fitting(candidates: [Candidate], stage: Stage, time_left: Duration) -> Size? {
-  candidates.find_where(candidate => candidate.stage() == stage and candidate.fits(time_left))
+fn find_fitting(candidates: [Candidate], stage: Stage, time_left: Duration, room: Int?) -> Size? {
+  candidates.find_where(candidate => candidate.stage() == stage and candidate.fits(time_left, room))
+}
+
+fn find_fitting_extra(candidates: [Candidate], time_left: Duration, room: Int?) -> Size? {
+  find_fitting(candidates, :essential_upgrade, time_left, room)
+    else find_fitting(candidates, :optional, time_left, room)
+    else find_fitting(candidates, :optional_upgrade, time_left, room)
 }
 
 fn find_long_shot(candidates: [Candidate], time_left: Duration) -> Size? {
@@ -214,8 +230,17 @@ fn choose_version(
   time_left: Duration,
   room: Int?,
 ) -> Version {
-  claim if candidates[index].fits(time_left) {
+  claim if candidates[index].fits(time_left, none) {
     can_finish(offer_of(candidates[index], result), time_left)
+  }
+
+  claim if candidates[index].fits(time_left, room) {
+    can_deliver(offer_of(candidates[index], result), time_left, room)
+  }
+
+  full_fits = fits(candidates[index].full, time_left, room)
+  if full_fits != fits(candidates[index].reduced, time_left, room) {
+    return if full_fits { :full } else { :reduced }
   }
 
   quickest = candidates[index].quickest() else panic("a chosen bundle has an offer")
@@ -229,7 +254,8 @@ fn choose_version(
       if not blocks_upgrade(reduced, full, room) { return :reduced }
     }
 
-    if room is some(bytes) and full.size + room_to_keep(candidates, index, time_left) > bytes {
+    if room is some(bytes)
+        and full.size + room_to_keep(candidates, index, time_left, bytes) > bytes {
       return :reduced
     }
   }
@@ -254,7 +280,7 @@ fn time_to_keep(candidates: [Candidate], chosen: Size, time_left: Duration) -> D
     offer = other.quickest() else continue
     if other.is_waiting(time_left) {
       total += offer.time * essential_margin
-    } else if index != chosen and other.stage() == stage and other.fits(time_left) {
+    } else if index != chosen and other.stage() == stage and other.fits(time_left, none) {
       total += offer.time
     }
   }
@@ -262,13 +288,15 @@ fn time_to_keep(candidates: [Candidate], chosen: Size, time_left: Duration) -> D
   total
 }
 
-// Returns the room that the other waiting essential bundles need at the least.
-fn room_to_keep(candidates: [Candidate], chosen: Size, time_left: Duration) -> i128 {
+// Returns the room that the rest of the chosen bundle's stage needs at the least.
+fn room_to_keep(candidates: [Candidate], chosen: Size, time_left: Duration, room: Int) -> i128 {
+  stage = candidates[chosen].stage()
   var total: i128 = 0
   for index, other in candidates {
-    if index == chosen or not other.is_waiting(time_left) { continue }
+    is_due = other.is_waiting(time_left) or (other.stage() == stage and other.fits(time_left, room))
+    if index == chosen or not is_due { continue }
     total += [other.full, other.reduced].filter_map(offer => offer?.size).min()
-      else panic("a waiting bundle has an offer")
+      else panic("a bundle that's due has an offer")
   }
 
   total

@@ -48,6 +48,14 @@ test "a full version only has to leave room for the other essential bundles' sma
   expect choose(candidates, 1h, 999) == :advance(0, :reduced)
 }
 
+test "what has no room is tried last, but an essential bundle still keeps optional ones waiting" {
+  (large, small) = (sized(essential(1s), 2000, 0), sized(optional(1s), 10, 0))
+  expect choose([large, sized(essential(1s), 1000, 0)], 1m, 1000) == :advance(1, :full)
+  expect choose([large, small], 1m, 1000) == :advance(0, :full)
+  expect choose([upgrade(large), small], 1m, 1000) == :advance(1, :full)
+  expect choose([upgrade(large), small], 1m, 5) == :advance(0, :full)
+}
+
 test "a full version that's nearly done is finished, if the reduced one is no smaller" {
   expect choose([essential(4s, 5s), essential(90s, 10s)], 6s) == :advance(0, :full)
 }

@@ -126,19 +126,23 @@ fn nearly_full(take storage: Link) -> Link {
 }
 
 test "an essential bundle that had no room is waiting again once an older forecast has made some" {
-  bundles = [essential("a", 200), essential("b", 50), optional("c", 20)]
+  bundles = [essential("a", 200), optional("b", 50), optional("c", 20)]
   (outcome, after) = run_minute(bundles, nearly_full(healthy()))
   expect outcome is :essentials_delivered
   expect summary(after.worked_on) == "a full, b full, a full, c full"
 }
 
 test "wherever a stall comes, optional material doesn't take the room that a removal has made" {
-  bundles = [essential("a", 200), essential("b", 50), optional("c", 20)]
+  bundles = [essential("a", 200), each(essential("b", 50), optional("b", 50)), optional("c", 20)]
   from = 100ms * each(0..30)
   (_, after) = run_minute(bundles, nearly_full(stalled(from, from + each(20s, 35s))))
   first_optional = after.worked_on.find(edition("c", 6, :full)) else panic("there's time for it")
   present = after.present_at_start[first_optional]
-  expect present.has(edition("a", 6, :full))
+
+  // Just after a stall, c may fit where an optional b doesn't seem to. No room has been made then.
+  if bundles[1].essential or present.has(edition("b", 6, :full)) {
+    expect present.has(edition("a", 6, :full))
+  }
 }
 
 // A run was killed before it could remove z's older forecast.
@@ -193,7 +197,7 @@ test "no essential bundle is omitted for room that an outdated forecast holds" (
 }
 
 test "no more time goes on a version that still has no room, whatever the storage reports" {
-  bundles = [essential("a", 1200), essential("b", 50), optional("c", 20)]
+  bundles = [essential("a", 1200), optional("b", 50), optional("c", 20)]
   (_, after) =
     run_minute(bundles, Link { ..nearly_full(healthy()), unusable_room: each(0, 1 << 40) })
   expect summary(after.worked_on) == "a full, b full, c full"
