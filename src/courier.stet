@@ -6,7 +6,7 @@ import ./forecast { Edition, Version }
 import ./job { Attempt, Job, Reason, describes, shows }
 import ./manifest { Bundle }
 import ./meter { Meter, block_size }
-import ./plan
+import ./plan { Candidate }
 import ./progress { say }
 import ./reserve { Reserve }
 import ./storage { Storage, Trouble, pause }
@@ -76,10 +76,10 @@ pub fn Courier.has_work(self) -> Bool {
 pub fn Courier.copy_bundles(edit self, edit storage: any Storage) {
   // Each step is the one that the plan has just chosen, from how the jobs stand at that moment.
   claim before Courier.advance(courier, _, index, version, _) {
-    last plan.choose(told, _, _) returned choice
+    last plan.choose(candidates, _, _) returned choice
       and choice == :advance(index, version)
-      and told.size == courier.jobs.size
-      and every at, job in courier.jobs { describes(told[at], job) }
+      and candidates.size == courier.jobs.size
+      and every at, job in courier.jobs { describes(candidates[at], job) }
   }
 
   loop {
@@ -87,8 +87,7 @@ pub fn Courier.copy_bundles(edit self, edit storage: any Storage) {
     if now >= @reserve.safe_cutoff() { return }
 
     time_left = @reserve.cutoff() - now
-    candidates = @jobs.map(job => job.candidate(@meter, now, @last_success))
-    match plan.choose(candidates, time_left, @room) {
+    match plan.choose(@candidates(now), time_left, @room) {
       :advance(index, version) => {
         piece = @jobs[index].draft(version).next_piece(@next_piece_size(now))
         if piece is some(next) and next.size > @reserve.largest_piece(now) { return }
@@ -105,6 +104,12 @@ pub fn Courier.copy_bundles(edit self, edit storage: any Storage) {
       :stop => return
     }
   }
+}
+
+fn Courier.candidates(self, now: MonotonicTime) -> List<Candidate> {
+  claim result.size == @jobs.size and every at, job in @jobs { describes(result[at], job) }
+
+  @jobs.map(job => job.candidate(@meter, now, @last_success))
 }
 
 fn Courier.next_piece_size(self, now: MonotonicTime) -> Int {
