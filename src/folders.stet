@@ -60,6 +60,10 @@ pub Folders is Storage {
 
   fn copy_piece(edit self, draft: Edition, file: SourceFile, at: Size, size: Size) {
     interruptibly(() => {
+      claim if succeeds {
+        any write_piece(_, _, place, _) returned _ { place == at }
+      }
+
       piece = @read_piece(file, at, size) catch e { fail Trouble.source(e) }
       write_piece(@open_outgoing(), "{@draft_path(draft)}/{file.name}", at, piece)
     })

@@ -32,7 +32,11 @@ pub fn final(now: Moment, jobs: [Job], cut_off: Reason) -> Text {
   note
 }
 
-fn omitted(jobs: [Job]) -> List<Job> { jobs.filter(job => not job.is_there()) }
+fn omitted(jobs: [Job]) -> List<Job> {
+  claim every job in jobs { result.has(job) == not job.is_there() }
+
+  jobs.filter(job => not job.is_there())
+}
 
 fn omission(job: Job, cut_off: Reason) -> Text {
   full = reason_for(job.full, cut_off)

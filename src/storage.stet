@@ -74,6 +74,12 @@ pub trait Storage {
 
 // Returns every folder on the way to the files, each of which takes a sync to publish.
 pub fn subfolders_of(files: [SourceFile]) -> Set<Text> {
+  claim every file in files {
+    every at, byte in file.name.bytes {
+      if byte == '/' { result.has(file.name[..at]) }
+    }
+  }
+
   var folders = Set<Text>()
   for file in files {
     for at, byte in file.name.bytes {
