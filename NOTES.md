@@ -8,6 +8,16 @@
 - **Should a bundle that's ready be held back for the note's sake?** At a few kB/s, a rise in speed
   can hide slower syncs until a publish has begun, and that can cost the final note. The bundle goes
   anyway. Assuming the worst of every piece would lose bundles on storage that's merely slow.
+- **Should a folder be checked before it's taken for a bundle?** Only its name is read. If whatever
+  sends the files on leaves the empty folders, the next run sends nothing and its note says that
+  they're there. Checking them would send again what has already gone, and mean replacing a folder.
+- **Should removing an older forecast wait for the other essential bundles?** It's done at once, so
+  that the climbers don't find two. With syncs of 1.5 s that lets four small essential bundles
+  through in a minute, where six could go if the older ones might be left for the next run.
+- **Should `--until` count the time that the computer spends asleep?** It doesn't, so a laptop that
+  sleeps during a run finishes late by that much. Counting it would often leave no final note.
+- **Should pieces be smaller on fast storage?** They reach 16 MiB, so a fall from 30 MB/s to 100 kB/s
+  can spend the rest of the time on one, and lose the final note. Smaller ones would mean more syncs.
 
 ## Rules that must always hold
 1. A bundle appears only when all the files in one of its versions are there, whatever fails.
@@ -39,8 +49,8 @@
 - The outgoing folder is the only memory. A folder with a bundle's name is taken to be that bundle,
   and a bundle that has been taken out is sent again. Files and folders with other names are left
   alone, apart from NOTE.txt and .unfinished-*. Forecasts for past days aren't cleared.
-- Whatever sends the outgoing folder on has to skip hidden names. Unfinished copies are kept in
-  .unfinished-*, which a crash leaves behind and the next run removes without resuming.
+- Whatever sends the outgoing folder on has to skip the hidden names at its top. Unfinished copies
+  are kept in .unfinished-*, which a crash leaves behind and the next run removes without resuming.
 - Waiting essential bundles go in order of priority, each as its reduced version if that has fewer
   bytes and is predicted to finish. Their full versions follow as upgrades, before optional bundles.
 - A reduced version that fails three times running gives way to the full one. It's tried again every
@@ -68,8 +78,8 @@
   note is there, with its own date.
 - A version is abandoned if one of its files can't be read, changes during the run, or is a link that
   leads out of the source folder, or if the storage has no room for it, refuses its name or size, or
-  takes two of its files' names for one.
-  Other storage failures are retried until time is up, from the last piece that was saved.
+  takes two of its files' names for one. Other storage failures are retried until time is up, from
+  the last piece that was saved.
 - Before a version is abandoned for lack of room, outdated forecasts and other unfinished copies are
   removed. A removal that fails gets three tries, and more whenever room is wanted.
 - A version that had no room is taken up again when the storage reports enough. If it had already

@@ -20,7 +20,7 @@ claim before Folders.retire(_, edition) inside courier.retire_outdated {
   last forecast.outdated(_) returned removable and removable.has(edition)
 }
 
-// Nothing comes into view except by the move that's checked first. The other two only hide things.
+// A draft only comes into view by the move that's checked first. The other two only hide things.
 claim never uses io.Folder.rename_new except [folders.move_into_view]
 claim never uses io.Folder.rename except [Folders.retire, Folders.clear_leftovers]
 
