@@ -285,6 +285,18 @@ test "both essential bundles arrive before the speed collapses" {
   expect summary(after.present) == "a reduced, b full"
 }
 
+test "a fall from a high speed doesn't cost the rest of the run" {
+  bundles = [essential("a", 300_000, 4), optional("b", 500)]
+  (outcome, after) = run_minute(bundles, storage_at([(0s, 30_000), (5s, 100)]))
+  expect summary(after.present) == "a reduced, b full"
+  expect outcome is :essentials_delivered and after.has_final_note()
+}
+
+test "at a steady 30 MB/s, 200 MB arrives within twenty seconds" {
+  (outcome, after) = run_minute([essential("a", 200_000)], storage_at([(0s, 30_000)]))
+  expect outcome is :essentials_delivered and after.now() <= 20s
+}
+
 fn three_essentials() -> List<Bundle> {
   [essential("a", 1200, 4), essential("b", 500, 4), essential("c", 1800, 120)]
 }
