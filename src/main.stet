@@ -24,6 +24,9 @@ claim before Folders.retire(_, edition) inside courier.retire_outdated {
 claim never uses io.Folder.rename_new except [folders.move_into_view]
 claim never uses io.Folder.rename except [Folders.retire, Folders.clear_leftovers]
 
+// No piece of a bundle is over 1 MiB, and `write_piece` syncs each one.
+claim before folders.write_piece(_, _, _, piece) { piece.size <= 1 << 20 }
+
 // The final note counts a bundle as there just when the listing that was made for it shows that
 // forecast, or a newer one.
 claim before note.final(_, jobs, _) inside session.leave_note {
