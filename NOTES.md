@@ -16,8 +16,6 @@
   through in a minute, where six could go if the older ones might be left for the next run.
 - **Should `--until` count the time that the computer spends asleep?** It doesn't, so a laptop that
   sleeps during a run finishes late by that much. Counting it would often leave no final note.
-- **Should pieces be smaller on fast storage?** They reach 16 MiB, so a fall from 30 MB/s to 100 kB/s
-  can spend the rest of the time on one, and lose the final note. Smaller ones would mean more syncs.
 
 ## Rules that must always hold
 1. A bundle appears only when all the files in one of its versions are there, whatever fails.
@@ -30,6 +28,7 @@
    its smaller reduced version could still be finished and neither is there.
 8. The time that's kept back for the note follows how the storage is behaving now, whether it has
    got better or worse.
+9. No more than 1 MiB of a bundle is ever written and not yet synced.
 
 ## Other rules
 - An essential bundle stops waiting when one of its versions is in the folder, or when it's
@@ -90,5 +89,5 @@
 - A line that nobody is reading is dropped or cut short, on standard error too, so as to keep the
   deadline. So are the lines of the next second.
 - Time that the computer spends asleep doesn't count toward the deadline.
-- The plan can't change while a piece (16 MiB at most) is being written, so after a collapse in speed
+- The plan can't change while a piece (1 MiB at most) is being written, so after a collapse in speed
   it reacts late. The deadline still cuts the piece off.

@@ -6,7 +6,7 @@
 // Pieces are whole blocks, so that writing one never puts the one before it at risk.
 pub const block_size = 4096
 const min_piece_size = 4 * block_size
-const max_piece_size = 16 << 20
+const max_piece_size = 1 << 20  // After a fall in speed, nothing can be done until the piece ends.
 
 const piece_time = 500ms  // The plan can only change between pieces, so they're kept short.
 const memory = 2s         // A measurement loses half its weight when a piece takes this long.
@@ -51,6 +51,7 @@ pub type Meter {
   piece_size: Int = min_piece_size,
   pieces_until_probe: Int = 0,
 }
+  claim @piece_size <= max_piece_size
 
 // `last_elapsed` is how long the write before the first piece took.
 pub fn Meter.new(last_elapsed: Duration = forever) -> Meter { Meter { last_elapsed } }

@@ -30,8 +30,9 @@ test "the next minute is predicted to within a fifth, whatever the storage was l
   bytes = meter.copy_for(after, 1m)
   expect 48s <= pace.time_for(Work { bytes, syncs: 0 }) <= 72s
 
-  // Measuring doesn't cost much of the speed.
-  expect bytes >= after.speed * 40
+  // Measuring doesn't cost much of the speed, or of what a sync after each MiB leaves of it.
+  most = (1 << 20) * 1m.micros() / after.time_for(1 << 20).micros()
+  expect bytes >= min(after.speed * 40, most * 7 / 8)
 }
 
 test "a fall or a rise in speed shows within seconds" {
@@ -71,11 +72,11 @@ test "small files aren't taken for a fall in speed" {
 }
 
 test "no size is out of reach on the evidence of the first small pieces" {
+  device = Device { speed: 50_000_000, overhead: 1s }
   var meter = Meter.new()
-  _ = meter.copy_for(Device { speed: 50_000_000, overhead: 1s }, 4s)
-  gigabyte = Work { bytes: 1 << 30, syncs: 0 }
-  expect meter.pace.time_for(gigabyte) > 10m
-  expect meter.best_case_for(gigabyte) < 1m
+  _ = meter.copy_for(device, each(3s, 4s))
+  (gigabyte, real_time) = (Work { bytes: 1 << 30, syncs: 0 }, device.time_for(1 << 20) * 1024)
+  expect meter.best_case_for(gigabyte) < real_time < meter.pace.time_for(gigabyte)
 }
 
 // An essential bundle is abandoned by this, so too low a figure lets optional material past it.
@@ -103,5 +104,6 @@ test "any measurements leave a usable piece size" (pieces: List<(u16, u32)>) {
   expect meter.pace.time_for(Work { bytes: 1 << 60, syncs: 1 }) > 0s or meter.pace.speed is none
 }
 
-expect Pace { overhead: 1s, speed: 1024.0 * 1024.0 }.throughput() == 838_860
+expect Pace { overhead: 1s, speed: 1024.0 * 1024.0 }.throughput() == 524_288
+expect Pace { overhead: 1s, speed: 1024.0 }.throughput() == 963
 expect Pace {}.throughput() is none
