@@ -17,6 +17,7 @@ const listing = """
 const k2_full = "2027-03-02_k2_forecast_issued-2027-03-01T060000Z_full"
 const k2_reduced = "2027-03-02_k2_forecast_issued-2027-03-01T060000Z_reduced"
 const k2_older = "2027-03-02_k2_forecast_issued-2027-02-28T060000Z_full"
+const k2_later = "2027-03-02_k2_forecast_issued-2027-03-01T120000Z_full"
 const lhotse = "2027-03-02_lhotse_forecast_issued-2027-03-01T060000Z_full"
 
 const command = "in out --within 1m"
@@ -41,6 +42,17 @@ fn with_tool(scene: fn()) {
 fn outgoing() -> List<Text> {
   paths = main_host().edit_disk(disk => disk.files.keys())
   paths.filter_map(path => path.strip_prefix("out/").map(name => copy name)).sorted()
+}
+
+// Returns the folders at the top of the outgoing folder, with or without files in them.
+fn outgoing_folders() -> List<Text> {
+  paths = main_host().edit_disk(disk => disk.folders.keys())
+  names = paths.filter_map(path => path.strip_prefix("out/").map(name => copy name))
+  names.filter(name => not name.has('/')).sorted()
+}
+
+fn make_folder(name: Str) {
+  main_host().edit_disk(disk => disk.folders["out/{name}"] = true)
 }
 
 fn note() -> Text { read_file("out/NOTE.txt") else "" }
@@ -88,6 +100,66 @@ test "if an essential bundle is omitted, yesterday's stays and the note warns of
     expect run_command(command).exit_code == 1
     expect outgoing() == ["{k2_older}/a", "{k2_older}/b", "{lhotse}/sat.png", "NOTE.txt"]
     expect note().contains("The one here is OLDER, issued 2027-02-28 06:00 UTC.")
+  })
+}
+
+test "bundles are sent again if their files have been deleted and their folders left"
+    with scenarios {
+  with_tool(() => {
+    expect run_command(command).exit_code == 0
+    for path in each(outgoing(), ["{k2_full}/k2.txt"]) { remove_file("out/{path}") }
+    expect outgoing_folders() == [k2_full, lhotse] and has_folder("{k2_full}/wind")
+
+    expect run_command("in out --within 10s").exit_code == 0
+    expect_all_delivered()
+    expect outgoing_folders() == [k2_full, lhotse]
+  })
+}
+
+test "a folder with a later issue time only replaces a forecast if it holds a file" with scenarios {
+  with_tool(() => {
+    expect run_command(command).exit_code == 0
+    before = outgoing()
+    make_folder(k2_later)
+    result = run_command("in out --within 10s")
+    expect result.exit_code == 0 and not result.stdout.contains("copying")
+    expect outgoing() == before and has_folder(k2_later) and note().contains("2 of 2")
+
+    name = each("x", "deep/down/x")
+    write_file("out/{k2_later}/{name}", "")
+    expect run_command(command).exit_code == 0
+    expect outgoing() == ["{k2_later}/{name}", "{lhotse}/sat.png", "NOTE.txt"]
+  })
+}
+
+test "an empty full version goes, and the whole reduced one stays" with scenarios {
+  with_tool(() => {
+    write_file("out/{k2_reduced}/k2.txt", "calm")
+    make_folder(k2_full)
+    remove_file("in/wind/500.grib")
+    expect run_command("in out --within 10s").exit_code == 0
+    expect outgoing() == ["{k2_reduced}/k2.txt", "{lhotse}/sat.png", "NOTE.txt"]
+    expect outgoing_folders() == [k2_reduced, lhotse]
+    expect note()
+      .ends_with("ONLY\n- ESSENTIAL k2 forecast for 2027-03-02: its files couldn't be read.\n")
+  })
+}
+
+test "an incomplete folder that can't be replaced is left, and its bundle is omitted"
+    with scenarios {
+  with_tool(() => {
+    expect run_command(command).exit_code == 0
+    for path in ["out/{k2_full}/k2.txt", "in/k2.txt"] { remove_file(path) }
+    before = outgoing()
+    expect run_command("in out --within 10s").exit_code == 1
+    expect outgoing() == before and read_file("out/{k2_full}/wind/500.grib") == grib()
+    expect note().ends_with("""
+      Bundles here: 1 of 2.
+
+      OMITTED
+      - ESSENTIAL k2 forecast for 2027-03-02: its files couldn't be read.
+
+      """)
   })
 }
 
