@@ -1,6 +1,8 @@
 // These tests run the real main on a simulated machine.
 import tasks
 import unix
+import ./forecast { Version }
+import ./samples { edition }
 import server/scenarios {
   CommandResult, becomes_true, main_host, move_clock, power_loss, read_file, remove_file,
   run_command, set_disk_fault, start_command, write_file,
@@ -160,6 +162,89 @@ test "an incomplete folder that can't be replaced is left, and its bundle is omi
       - ESSENTIAL k2 forecast for 2027-03-02: its files couldn't be read.
 
       """)
+  })
+}
+
+type Hour = Int where 4 <= it <= 7
+
+// What a sender has left of one folder. Its subfolder is always left.
+data Remains { hour: Hour, version: Version, has_text: Bool, has_wind: Bool, has_other: Bool }
+
+fn Remains.files(self) -> List<Text> {
+  names: [(Text, Bool)] = [
+    ("k2.txt", @has_text),
+    ("wind/500.grib", @has_wind),
+    ("wind/other", @has_other),
+  ]
+  names.filter_map(((name, is_there)) => if is_there { name } else { none })
+}
+
+// For k2 the list gives the full version at 5 o'clock, and both at 6. It has nothing for makalu.
+const longer_listing = """
+  \{"bundles": [
+    \{"place": "k2", "day": "2027-03-02", "issued": "2027-03-01T05:00:00Z", "full": ["wind/500.grib"]},
+    \{"place": "k2", "day": "2027-03-02", "issued": "2027-03-01T06:00:00Z", "essential": true,
+     "full": ["k2.txt", "wind/500.grib"], "reduced": ["k2.txt"]}
+  ]}
+  """
+
+fn Remains.is_whole(self, place: Str) -> Bool {
+  match (place, @hour, @version) {
+    ("k2", 5, :full) => @has_wind
+    ("k2", 6, :full) => @has_text and @has_wind
+    ("k2", 6, :reduced) => @has_text
+    else => @has_text or @has_wind or @has_other
+  }
+}
+
+// Returns the folders that should be left of one place, once `sent` has had its chance to go.
+fn due_to_stay(place: Str, before: [Remains], sent: Remains?) -> List<Remains> {
+  whole = before.filter(it => it.is_whole(place))
+  var best = whole.max_by(it => (it.hour, it.version is :full))
+  if sent is some(new)
+      and whole.all(it => (it.hour, it.version is :full) < (new.hour, new.version is :full)) {
+    best = new
+  }
+
+  kept = best else return copy before
+  [kept] + before.filter(it => it.hour > kept.hour)
+}
+
+fn Remains.name(self, place: Str) -> Text { edition(place, @hour, @version).folder_name() }
+
+test "whatever is left in the folders, only whole ones count, and the best whole one stays" (
+  drawn: [[Remains?; 3]; 2],
+  readable: Version?,
+  supports_swaps: Bool,
+) with scenarios {
+  files: [(Str, [u8])] = [("in/bundles.json", longer_listing), ("out/NOTE.txt", "")]
+  scenarios.run(main, autostart: false, files: files, () => {
+    main_host().edit_disk(disk => disk.supports_swaps = supports_swaps)
+    sent = readable.map(version => {
+      Remains { hour: 6, version, has_text: true, has_wind: version is :full, has_other: false }
+    })
+
+    for name in sent?.files() else [] { write_file("in/{name}", "new") }
+
+    var folders = List<Text>(), paths: List<Text> = ["NOTE.txt"], has_todays = false
+    for index, place in ["k2", "makalu"] {
+      before = Map.of(drawn[index].filter_map(it => it), it => (it.name(place), it)).values()
+      for it in before {
+        make_folder("{it.name(place)}/wind")
+        for name in it.files() { write_file("out/{it.name(place)}/{name}", "old") }
+      }
+
+      for it in due_to_stay(place, before, if place == "k2" { sent } else { none }) {
+        folders.push(it.name(place))
+        paths += it.files().map(name => "{it.name(place)}/{name}")
+        if place == "k2" and it.hour >= 6 and it.is_whole(place) { has_todays = true }
+      }
+    }
+
+    expect run_command(command).exit_code == (if has_todays { 0 } else { 1 })
+    expect note().contains("Bundles here: {if has_todays { 1 } else { 0 }} of 1.")
+    power_loss()
+    expect outgoing_folders() == folders.sorted() and outgoing() == paths.sorted()
   })
 }
 
