@@ -6,8 +6,9 @@
 import cores
 import file_details
 import io
+import system { FileKind }
 import ./forecast { Edition }
-import ./manifest { FileName }
+import ./manifest { FileName, Files }
 import ./storage { SourceFile, Storage, Trouble, subfolders_of }
 
 const note_name = "NOTE.txt"
@@ -17,14 +18,15 @@ const retired_mark = "_old-"
 pub type Folders {
   source: Path,
   outgoing: Path,
+  listed: Map<Edition, Files>,
   work_name: Text,
   lock: io.Lock? = none,
   synced: Set<Edition>? = none,  // what the outgoing folder is known to have after a power cut
 }
 
 // Each run has a work folder of its own, since a lock doesn't keep out a run on another machine.
-pub fn Folders.new(source: Path, outgoing: Path) -> Folders {
-  Folders { source, outgoing, work_name: "{work_prefix}{Random.below(1 << 32).hex(8)}" }
+pub fn Folders.new(source: Path, outgoing: Path, listed: Map<Edition, Files> = Map()) -> Folders {
+  Folders { source, outgoing, listed, work_name: "{work_prefix}{Random.below(1 << 32).hex(8)}" }
 }
 
 pub Folders is Storage {
@@ -49,13 +51,24 @@ pub Folders is Storage {
   fn list(edit self) -> List<Edition> {
     editions = interruptibly(() => {
       outgoing = @open_outgoing()
-      found = folder_names(outgoing).filter_map(name => Edition.from_folder_name(name))
+      found = entries_of(outgoing).filter_map(((name, kind)) => {
+        if kind == :folder { Edition.from_folder_name(name) } else { none }
+      })
+
       if @synced != Set.of(found) { outgoing.sync() }
       found
     })
 
     @synced = Set.of(editions)
     editions
+  }
+
+  fn is_whole(self, edition: Edition) -> Bool {
+    interruptibly(() => {
+      (outgoing, folder) = (@open_outgoing(), edition.folder_name())
+      names = @listed.get(edition) else return has_any_file(outgoing, folder)
+      names.all(name => has_file(outgoing, folder, name))
+    })
   }
 
   fn copy_piece(edit self, draft: Edition, file: SourceFile, at: Size, size: Size) {
@@ -157,16 +170,35 @@ fn Folders.open_outgoing(self) -> io.Folder {
 }
 
 // `Folder.list` would look up every entry, and on a network mount each lookup is a round trip.
-fn folder_names(outgoing: io.Folder) -> List<Text> {
-  entries = match FileInfo.read_folder(outgoing.handle) {
+fn entries_of(folder: io.Folder) -> List<(Text, FileKind?)> {
+  entries = match FileInfo.read_folder(folder.handle) {
     :ok(found) => found
-    :failed(reason) => fail outgoing.error("", reason)
+    :failed(reason) => fail folder.error("", reason)
   }
 
-  entries.filter_map(entry => {
-    kind = if entry.kind is :unknown { outgoing.stat(entry.text())?.kind } else { entry.kind }
-    if kind == :folder { entry.text() } else { none }
+  entries.map(entry => {
+    kind = if entry.kind is :unknown { folder.stat(entry.text())?.kind } else { entry.kind }
+    (entry.text(), kind)
   })
+}
+
+// A bundle can't have a file behind a link, or one whose name the storage refuses.
+fn has_file(outgoing: io.Folder, folder: Str, name: FileName) -> Bool {
+  stat = outgoing.stat("{folder}/{name}") catch io.Error { reason: :link | :invalid, .. } { none }
+  stat?.kind == :file
+}
+
+fn has_any_file(outgoing: io.Folder, folder: Str) -> Bool {
+  var unvisited: List<Text> = [folder]
+  while unvisited.pop() is some(path) {
+    below = outgoing.subfolder(path) catch io.Error { reason: :missing, .. } { continue }
+    for (name, kind) in entries_of(below) {
+      if kind == :file { return true }
+      if kind == :folder { unvisited.push("{path}/{name}") }
+    }
+  }
+
+  false
 }
 
 fn Folders.draft_path(self, draft: Edition) -> Text { "{@work_name}/{draft.folder_name()}" }

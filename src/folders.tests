@@ -190,6 +190,54 @@ test "where a listing doesn't say which entries are folders, they're looked up" 
   expect folders.list() == [edition("k2", 0, :full)]
 }
 
+// The list gives two files for the draft's edition, and nothing for any other.
+fn opened_with_list() -> Folders {
+  var folders = Folders.new("in", "out", Map.of_pairs([(draft(), ["a", "maps/b"])]))
+  folders.open()
+  folders
+}
+
+test "a folder is whole if it has each listed name as a file, whatever is in it" {
+  (folders, path) = (opened_with_list(), "out/{draft().folder_name()}")
+  expect not folders.is_whole(draft())
+  for name in ["a", "b"] { Disk.files["{path}/{name}"] = [] }
+  expect not folders.is_whole(draft())
+
+  bundle: Path = "out/{draft().folder_name()}"
+  match each(0..4) {
+    0 => io.make_folders("{bundle}/maps/b")
+    1 => io.save("{bundle}/maps", "a file")
+    2 => file_details.make_symlink(".", "{bundle}/maps")
+    else => {
+      Disk.files["{path}/maps/b"] = []
+      expect folders.is_whole(draft())
+      return
+    }
+  }
+
+  expect not folders.is_whole(draft())
+}
+
+test "a folder that isn't listed is whole if it holds a file at any depth" {
+  (folders, other) = (opened_with_list(), each(edition("k2", 7, :full), edition("k2", 6, :reduced)))
+  expect not folders.is_whole(other)
+
+  bundle: Path = "out/{other.folder_name()}"
+  for name in ["a", "b", "c"] { io.make_folders("{bundle}/{name}/deep") }
+  file_details.make_symlink("../theirs.txt", "{bundle}/link")
+  expect not folders.is_whole(other)
+
+  Disk.files["out/{other.folder_name()}/{each("", "a/", "b/deep/", "c/deep/")}.hidden"] = []
+  expect folders.is_whole(other)
+}
+
+test "a look that fails isn't taken for an answer" {
+  (folders, looked_at) = (opened_with_list(), each(draft(), edition("k2", 7, :full)))
+  for name in ["a", "maps/b"] { Disk.files["out/{looked_at.folder_name()}/{name}"] = [] }
+  Disk.failing_calls = [each(0..16)]
+  expect folders.is_whole(looked_at) catch :destination(_) { true }
+}
+
 test "a listing that fails isn't taken for an empty folder" {
   var (folders, _) = opened()
   FileInfo.read_folder.answer_next(:failed(:other))

@@ -21,6 +21,8 @@ pub data Link {
   start: MonotonicTime,
   calls: List<Call> = [],
   present: List<Edition> = [],
+  incomplete: List<Edition> = [],  // `present` has only the whole ones.
+  looking_time: Duration = 0s,     // for a look into one folder
   synced: List<Edition>? = none,
   drafts: Map<Edition, Int> = Map(),
   outage: (Duration, Duration) = (0s, 0s),
@@ -140,7 +142,13 @@ pub Link is Storage {
     wait(@listing_time)
     if @synced != @present { @sync_folders(1) }
     @synced = @present
-    @present
+    @present + @incomplete
+  }
+
+  fn is_whole(self, edition: Edition) -> Bool {
+    @answer()
+    wait(@looking_time)
+    @present.has(edition)
   }
 
   fn copy_piece(edit self, draft: Edition, _file: SourceFile, at: Size, size: Size) {

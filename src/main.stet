@@ -10,7 +10,7 @@ import ./courier
 import ./folders { Folders }
 import ./forecast
 import ./job { shows }
-import ./manifest { Bundle }
+import ./manifest { Catalog }
 import ./note
 import ./progress { Audience, StandardOutput, close_standard_error, complain }
 import ./session
@@ -82,22 +82,22 @@ fn main() -> u8 {
   // From here on only the steady clock counts, so setting the date can't move the deadline.
   deadline = Clock.monotonic() + window
   listing = read_listing(options.source.path(), window) catch e { return report(2, "{e}") }
-  bundles = manifest.parse(listing) catch e { return report(2, "bundles.json: {e}") }
+  catalog = manifest.parse(listing) catch e { return report(2, "bundles.json: {e}") }
 
   (exit_code, received) = sockets.until_signal(
     [:int, :term, :hup],
     time_to_stop,
-    () => deliver(options, bundles, deadline),
+    () => deliver(options, catalog, deadline),
   )
   close_standard_error()
   if received is some(signal) { Signals.exit_with_signal(signal) }
   exit_code
 }
 
-fn deliver(options: Options, bundles: [Bundle], deadline: MonotonicTime) -> u8 {
-  var folders = Folders.new(options.source.path(), options.outgoing.path())
+fn deliver(options: Options, catalog: Catalog, deadline: MonotonicTime) -> u8 {
+  var folders = Folders.new(options.source.path(), options.outgoing.path(), catalog.files)
   outcome = with Audience = StandardOutput.new(Terminal.is_terminal(:output)) {
-    session.run(edit folders, bundles, deadline)
+    session.run(edit folders, catalog.to_send, deadline)
   }
 
   match outcome {

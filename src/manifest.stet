@@ -52,10 +52,22 @@ ListedTwice is Shown {
   fn text(self) -> Text { "{@subject} is listed twice with the same issue time" }
 }
 
-// Returns the newest bundle of each subject, with the most important first.
-pub fn parse(text: [u8]) -> List<Bundle> {
+pub data Catalog {
+  to_send: List<Bundle>,       // the newest bundle of each subject, with the most important first
+  files: Map<Edition, Files>,  // of every version that's listed, even one that isn't sent
+}
+
+pub fn parse(text: [u8]) -> Catalog {
   // Strict, because a misspelled "essential" would otherwise make a bundle optional.
-  to_send(json.decode_strict<Manifest>(text).bundles)
+  listed = json.decode_strict<Manifest>(text).bundles
+  var files = Map<Edition, Files>()
+  for bundle in listed {
+    for version in Version.all {
+      if bundle.files(version) is some(names) { files[bundle.edition(version)] = names }
+    }
+  }
+
+  Catalog { to_send: to_send(listed), files }
 }
 
 fn to_send(listed: [Bundle]) -> List<Bundle> {

@@ -5,7 +5,7 @@ fn entry(place: Str, hour: Int, rest: Str = `"full": ["a"]`) -> Text {
 }
 
 fn parse_entries(entries: [Text]) -> List<Bundle> {
-  parse("\{\"bundles\": [{entries.join(", ")}]}")
+  parse("\{\"bundles\": [{entries.join(", ")}]}").to_send
 }
 
 test "essential bundles come first, then higher priorities, and ties keep their order" {

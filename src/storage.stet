@@ -42,9 +42,12 @@ pub trait Storage {
   // Takes the outgoing folder for this run, and clears what earlier runs left unfinished.
   open(edit self) fails Trouble
 
-  // Returns the editions in the outgoing folder, once they're safe from a power cut. That only
-  // takes a sync if the run doesn't already know them to be.
+  // Returns the editions that have a folder in the outgoing one, once they're safe from a power
+  // cut. That only takes a sync if the run doesn't already know them to be.
   list(edit self) -> List<Edition> fails Trouble
+
+  // Whether an edition's folder has every file that's listed for it, or any file if none is listed.
+  is_whole(self, edition: Edition) -> Bool fails Trouble
 
   // Adds the next piece of a file to a draft, durably. It can be repeated after a failure.
   copy_piece(edit self, draft: Edition, file: SourceFile, at: Size, size: Size) fails Trouble
