@@ -14,6 +14,7 @@ import ./storage { SourceFile, Storage, Trouble, subfolders_of }
 const note_name = "NOTE.txt"
 const work_prefix = ".unfinished-"
 const retired_mark = "_old-"
+const replaced_mark = "_part-"
 
 pub type Folders {
   source: Path,
@@ -83,6 +84,8 @@ pub Folders is Storage {
   }
 
   fn publish(edit self, draft: Edition, files: [SourceFile]) {
+    // A listing can't tell by the names that an incomplete folder has been replaced.
+    if edit @synced is some(editions) { editions.swap_remove(draft) }
     interruptibly(
       () => move_into_view(@open_outgoing(), @draft_path(draft), draft.folder_name(), files)
     )
@@ -267,29 +270,21 @@ fn write_piece(outgoing: io.Folder, path: Str, at: Size, piece: [u8]) {
 }
 
 fn move_into_view(outgoing: io.Folder, from: Str, to: Str, files: [SourceFile]) {
-  // A draft is only moved once every file has been found in it, at its full size.
-  claim before io.Folder.rename_new(_, moved, _, _, _) {
-    last has_every_file(_, checked, found) returned true and checked == moved and found == files
+  claim before io.Folder.rename_new(_, moved, _, _, _) { moved == from and is_ready(from, files) }
+  claim before io.Folder.swap(_, moved, _, _) { moved == from and is_ready(from, files) }
+
+  // What has the name is only replaced if it has been found to lack one of the files.
+  claim before io.Folder.swap(_, _, replaced, _) { replaced == to and was_incomplete(to, files) }
+  claim before io.Folder.rename(_, replaced, _, _, _) {
+    replaced == to and was_incomplete(to, files)
   }
 
-  // It holds as many files as the version has, whichever names the storage takes to be the same.
-  claim before io.Folder.rename_new(_, moved, _, _, _) {
-    any io.Folder.walk(_, walked, _, _) returned entries {
-      walked == moved and entries.count(entry => entry.stat.kind is :file) >= files.size
-    }
+  if not has_every_file(outgoing, from, files) {
+    // An earlier try may have made the move, and then failed to sync it.
+    if has_every_file(outgoing, to, files) { return outgoing.sync() }
+    fail Trouble.draft_lost
   }
 
-  // The files' names are synced first, so that a power cut can't take one out of the bundle.
-  claim before io.Folder.rename_new(_, _, _, _, _) {
-    io.Folder.sync(path: from) returned _ and every folder in subfolders_of(files) {
-      any io.Folder.sync(_, path) returned _ { path == "{from}/{folder}" }
-    }
-  }
-
-  // An earlier try may have made the move, and then failed to sync it.
-  if not outgoing.exists(from) and has_every_file(outgoing, to, files) { return outgoing.sync() }
-
-  if not has_every_file(outgoing, from, files) { fail Trouble.draft_lost }
   entries = outgoing.walk(from, _ => true)
   if entries.count(entry => entry.stat.kind is :file) < files.size {
     fail outgoing.error(from, :exists)
@@ -297,7 +292,46 @@ fn move_into_view(outgoing: io.Folder, from: Str, to: Str, files: [SourceFile]) 
 
   for folder in subfolders_of(files) { outgoing.sync("{from}/{folder}") }
   outgoing.sync(from)
-  outgoing.rename_new(from, to)
+  if not is_incomplete(outgoing, to, files) { return outgoing.rename_new(from, to) }
+
+  // Not all storage can swap two folders in one step.
+  var replaced: Text = from
+  if not outgoing.swap(from, to) {
+    replaced = from.replace("_issued-", replaced_mark)
+    outgoing.rename(to, replaced, durable: false)
+    outgoing.rename_new(from, to)
+  }
+
+  outgoing.remove_tree(replaced, durable: false) catch _ {}  // Closing removes it in any case.
+}
+
+spec fn is_ready(draft: Str, files: [SourceFile]) -> Bool {
+  // Every file has been found in it, at its full size.
+  is_whole =
+    last has_every_file(_, checked, found) returned true and checked == draft and found == files
+
+  // It holds as many files as the version has, whichever names the storage takes to be the same.
+  is_counted = any io.Folder.walk(_, walked, _, _) returned entries {
+    walked == draft and entries.count(entry => entry.stat.kind is :file) >= files.size
+  }
+
+  // The files' names have been synced, so that a power cut can't take one out of the bundle.
+  is_synced = io.Folder.sync(path: draft) returned _ and every folder in subfolders_of(files) {
+    any io.Folder.sync(_, path) returned _ { path == "{draft}/{folder}" }
+  }
+
+  is_whole and is_counted and is_synced
+}
+
+spec fn was_incomplete(folder: Str, files: [SourceFile]) -> Bool {
+  any has_file(_, looked_in, name) returned false {
+    looked_in == folder and any file in files { file.name == name }
+  }
+}
+
+fn is_incomplete(outgoing: io.Folder, folder: Str, files: [SourceFile]) -> Bool {
+  outgoing.stat(folder)?.kind == :folder
+    and files.any(file => not has_file(outgoing, folder, file.name))
 }
 
 fn has_every_file(outgoing: io.Folder, folder: Str, files: [SourceFile]) -> Bool {

@@ -39,14 +39,59 @@ test "a draft appears only once it's whole, and can be retired" {
   expect io.list_names("out").join(" ") == "theirs.txt"
 }
 
-test "a bundle with the longest name that a folder can have can be retired too" {
+test "a bundle with the longest name that a folder can have can be replaced and retired too" {
   longest = edition("a".repeat(204), 6, :full)
   expect longest.folder_name().size == 255
+  Disk.supports_swaps = false
+  if each(true, false) { io.make_folders("out/{longest.folder_name()}") }
   var (folders, files) = opened()
   for file in files { folders.copy_piece(longest, file, 0, file.stat.size) }
   folders.publish(longest, files)
   folders.retire(longest)
   expect folders.list().is_empty()
+}
+
+// The draft is ready, and its name is taken by a folder that has those files.
+fn ready_to_replace(names: [Str]) -> (Folders, List<SourceFile>) {
+  Disk.supports_swaps = each(true, false)
+  for name in names { Disk.files["out/{draft().folder_name()}/{name}"] = [] }
+  var (folders, files) = opened()
+  _ = folders.list()
+  for file in files { folders.copy_piece(draft(), file, 0, file.stat.size) }
+  (folders, files)
+}
+
+fn expect_replaced() {
+  bundle: Path = "out/{draft().folder_name()}"
+  expect io.list_names(bundle).join(" ") == "a maps" and io.read("{bundle}/a") == io.read("in/a")
+}
+
+test "a draft replaces an incomplete folder, and frees its room" {
+  var (folders, files) = ready_to_replace(["a", "theirs"])
+  folders.publish(draft(), files)
+  expect_replaced()
+  expect io.list_names("out/{folders.work_name}").is_empty()
+}
+
+test "a draft doesn't replace a whole folder" {
+  var (folders, files) = ready_to_replace(["a", "maps/b"])
+  expect folders.publish(draft(), files) fails :destination(e) and e.reason is :exists
+  expect io.read("out/{draft().folder_name()}/a").is_empty()
+}
+
+test "after a replacement has failed, the next try or a listing makes it safe" {
+  var (folders, files) = ready_to_replace(["a", "theirs"])
+  Disk.failing_changes = [each(0..10)]
+  folders.publish(draft(), files) catch _ {
+    if each(true, false) {
+      folders.publish(draft(), files)
+    } else if folders.list().is_empty() or io.exists("out/{draft().folder_name()}/theirs") {
+      return
+    }
+  }
+
+  Disk.restart(each(0..10))
+  expect_replaced()
 }
 
 test "a bundle doesn't appear if the storage has taken two of its names for one" {

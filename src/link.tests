@@ -179,6 +179,7 @@ pub Link is Storage {
     expect @drafts.swap_remove(draft) == files.sum(file => file.stat.size)
     @while_copying.add((@note, @kept_room))
     @sizes[draft] = files.sum(file => file.stat.size)
+    @incomplete.retain(other => other != draft)
     @present.push(draft)
     @published.push(draft)
     @sync_folders(2)

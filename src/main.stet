@@ -22,7 +22,9 @@ claim before Folders.retire(_, edition) inside courier.retire_outdated {
 
 // A draft only comes into view by the move that's checked first. The other two only hide things.
 claim never uses io.Folder.rename_new except [folders.move_into_view]
-claim never uses io.Folder.rename except [Folders.retire, Folders.clear_leftovers]
+claim never uses io.Folder.swap except [folders.move_into_view]
+claim never uses io.Folder.rename
+  except [folders.move_into_view, Folders.retire, Folders.clear_leftovers]
 
 // No piece of a bundle is over 1 MiB, and `write_piece` syncs each one.
 claim before folders.write_piece(_, _, _, piece) { piece.size <= 1 << 20 }
