@@ -8,9 +8,6 @@
 - **Should a bundle that's ready be held back for the note's sake?** At a few kB/s, a rise in speed
   can hide slower syncs until a publish has begun, and that can cost the final note. The bundle goes
   anyway. Assuming the worst of every piece would lose bundles on storage that's merely slow.
-- **Should a folder be checked before it's taken for a bundle?** Only its name is read. If whatever
-  sends the files on leaves the empty folders, the next run sends nothing and its note says that
-  they're there. Checking them would send again what has already gone, and mean replacing a folder.
 - **Should removing an older forecast wait for the other essential bundles?** It's done at once, so
   that the climbers don't find two. With syncs of 1.5 s that lets four small essential bundles
   through in a minute, where six could go if the older ones might be left for the next run.
@@ -29,6 +26,7 @@
 8. The time that's kept back for the note follows how the storage is behaving now, whether it has
    got better or worse.
 9. No more than 1 MiB of a bundle is ever written and not yet synced.
+10. An incomplete folder is never reported as a bundle, and never costs the climbers a whole one.
 
 ## Other rules
 - An essential bundle stops waiting when one of its versions is in the folder, or when it's
@@ -45,9 +43,18 @@
 - If bundles.json has several forecasts of one place, day and topic, only the newest is sent. It's
   essential if any of them is, and has the highest of their priorities. A tie in time is refused.
 - An issue time outside the years 0 to 9999 UTC is refused, since no folder's name can hold it.
-- The outgoing folder is the only memory. A folder with a bundle's name is taken to be that bundle,
-  and a bundle that has been taken out is sent again. Files and folders with other names are left
-  alone, apart from NOTE.txt and .unfinished-*. Forecasts for past days aren't cleared.
+- The outgoing folder is the only memory, so a bundle that has been taken out is sent again. Files
+  and folders with other names are left alone, apart from NOTE.txt and .unfinished-*. The best
+  forecast for each past day stays.
+- Only regular files make a folder whole, and links don't. The files that bundles.json lists count
+  even for an issue that a newer one keeps from being sent.
+- A folder that can't be looked into in three tries counts as incomplete. It still goes for a better
+  one, but isn't replaced, or removed for a reduced version, until it has been seen to lack a file.
+- An incomplete folder isn't removed for its room, so there has to be room for its replacement too.
+- Each folder of a place, day and topic in the list is looked into once, at the start. Before any
+  removal, the folder that makes it needless is looked into again.
+- Other places, days and topics are only looked into if they have several folders, the latest day
+  first. That stops for the run once half a second has gone on folders that couldn't be removed.
 - Whatever sends the outgoing folder on has to skip the hidden names at its top. Unfinished copies
   are kept in .unfinished-*, which a crash leaves behind and the next run removes without resuming.
 - Waiting essential bundles go in order of priority, each as its reduced version if that has fewer

@@ -3,6 +3,7 @@ import printf
 import tasks
 import ./draft { Draft, Piece }
 import ./forecast { Edition, Version }
+import ./inventory { Holdings, Inventory }
 import ./job { Attempt, Job, Reason, describes, shows }
 import ./manifest { Bundle }
 import ./meter { Meter, block_size }
@@ -12,31 +13,32 @@ import ./reserve { Reserve }
 import ./storage { Storage, Trouble, pause }
 
 const syncs_to_retire = 3
-const tries_to_retire = 3
 
 pub type Courier {
   pub readonly jobs: List<Job>,
   pub reserve: Reserve,
+  pub inventory: Inventory,
   meter: Meter,
-  room: Int?,          // the storage's free space, counting what the drafts take up as free
-  has_outdated: Bool,  // The folder was last known to have a forecast that can be removed.
+  room: Int?,  // the storage's free space, counting what the drafts take up as free
   in_hand: Edition? = none,
   cut_short: Edition? = none,  // the last one whose publishing was given up on
   last_success: MonotonicTime = MonotonicTime.distant_past(),
 }
 
-// `bundles` are in order of importance, and `present` is what the outgoing folder has.
+// `bundles` are in order of importance, and `found` is a listing of the outgoing folder.
 pub fn Courier.survey(
   storage: any Storage,
   bundles: [Bundle],
-  present: [Edition],
+  found: [Edition],
   reserve: Reserve,
   meter: Meter,
 ) -> Courier {
+  var inventory = Inventory.new(bundles)
+  holdings = inventory.update(storage, found)
   var jobs = List<Job>()
   for bundle in bundles {
     var job = Job { bundle, present: [] }
-    job.look_at(present)
+    job.look_at(holdings.whole)
     for version in Version.all {
       if job.needs(version) { job.attempt(version) = prepare(storage, bundle, version) }
     }
@@ -44,16 +46,14 @@ pub fn Courier.survey(
     jobs.push(job)
   }
 
-  has_outdated = count_outdated(present) > 0
-  Courier { jobs, reserve, meter, room: storage.free_space(), has_outdated }
+  Courier { jobs, reserve, inventory, meter, room: storage.free_space() }
 }
 
 // Brings the jobs up to date with what the outgoing folder really has.
-pub fn Courier.look_at(edit self, present: [Edition]) {
-  claim every job in @jobs { job.is_there() == shows(present, job.bundle) }
+pub fn Courier.look_at(edit self, holdings: Holdings) {
+  claim every job in @jobs { job.is_there() == shows(holdings.whole, job.bundle) }
 
-  for edit job in @jobs { job.look_at(present) }
-  @has_outdated = count_outdated(present) > 0
+  for edit job in @jobs { job.look_at(holdings.whole) }
 }
 
 fn prepare(storage: any Storage, bundle: Bundle, version: Version) -> Attempt {
@@ -192,6 +192,7 @@ fn Courier.publish(edit self, edit storage: any Storage, index: Size, version: V
     @reserve.patience(syncs, started)
   }
 
+  @inventory.forget(draft.edition)  // A call that fails may still replace an incomplete folder.
   tasks.limit_waits(limit, () => storage.publish(draft.edition, draft.files)) catch :interrupted {
     @cut_short = draft.edition
     fail Trouble.interrupted
@@ -269,13 +270,13 @@ fn reason_to_abandon(trouble: Trouble) -> Reason? {
 fn Courier.finish(edit self, edit storage: any Storage, index: Size, version: Version) {
   edition = @jobs[index].bundle.edition(version)
   @jobs[index].present.push_unique(edition)
+  @inventory.add(edition)
   @jobs[index].attempt(version) = :needless
   @in_hand = none
   say("delivered {edition}")
 
   if version is :full { @end_attempt(edit storage, index, :reduced, :needless) }
-  retire_in_time(edit storage, edit @reserve, edit @jobs[index].present)
-  if count_outdated(@jobs[index].present) > 0 { @has_outdated = true }
+  _ = @retire_in_time(edit storage)
   @measure_room(storage)
 
   // A removal that a stall put off may hold the room that another bundle is short of.
@@ -292,37 +293,26 @@ fn Courier.measure_room(edit self, storage: any Storage) {
   for edit job in @jobs { job.reopen_what_fits(room) }
 }
 
-// Returns whether it removed any. It looks again, in case a newer forecast has been taken out.
+// Returns whether it removed any.
 fn Courier.retire_all_replaced(edit self, edit storage: any Storage) -> Bool {
-  if not @has_outdated { return false }
-  patience = @reserve.patience(1, Clock.monotonic())
-  var present = tasks.limit_waits(patience, () => storage.list()) catch _ { return false }
-  count = present.size
-  retire_in_time(edit storage, edit @reserve, edit present)
-  @look_at(present)
-  present.size < count
+  @inventory.retry_failed_removals()
+  @retire_in_time(edit storage)
 }
 
 // What there's no time to remove now is removed when its room is wanted, or after the note.
-fn retire_in_time(edit storage: any Storage, edit reserve: Reserve, edit present: List<Edition>) {
-  syncs = syncs_to_retire * count_outdated(present)
-  if syncs == 0 { return }
+fn Courier.retire_in_time(edit self, edit storage: any Storage) -> Bool {
+  var has_removed = false
+  loop {
+    started = Clock.monotonic()
+    patience = @reserve.patience(syncs_to_retire, started)
+    elapsed = tasks.limit_waits(patience, () => @inventory.remove_next(edit storage)) catch _ {
+      @reserve.record_other(syncs_to_retire, Clock.monotonic() - started)
+      none
+    }
 
-  started = Clock.monotonic()
-  tasks.limit_waits(
-    reserve.patience(syncs, started),
-    () => retire_outdated(edit storage, edit present),
-  )
-  reserve.record_other(syncs, Clock.monotonic() - started)
-}
-
-fn count_outdated(present: [Edition]) -> Int {
-  by_subject(present).sum(rivals => forecast.outdated(rivals).size)
-}
-
-// Past days pile up, so there are too many editions to compare each with all the others.
-fn by_subject(present: [Edition]) -> List<List<Edition>> {
-  present.group_by(edition => edition.subject).values()
+    @reserve.record_other(syncs_to_retire, elapsed else return has_removed)
+    has_removed = true
+  }
 }
 
 fn Courier.end_attempt(
@@ -335,30 +325,4 @@ fn Courier.end_attempt(
   :open(draft) = replace(edit @jobs[index].attempt(version), ending) else return
   if @in_hand == draft.edition { @in_hand = none }
   storage.discard(draft.edition) catch _ {}  // Closing the storage removes it in any case.
-}
-
-// This is the only place where a forecast is removed from the outgoing folder.
-pub fn retire_outdated(edit storage: any Storage, edit present: List<Edition>) {
-  for rivals in by_subject(present) {
-    for edition in forecast.outdated(rivals) {
-      retire(edit storage, edition) catch trouble {
-        say("couldn't remove the outdated {edition.folder_name()}: {trouble}")
-        continue
-      }
-
-      present.retain(other => other != edition)
-    }
-  }
-}
-
-fn retire(edit storage: any Storage, edition: Edition) {
-  for _ in 1..tries_to_retire {
-    return storage.retire(edition) catch trouble {
-      if not trouble.is_glitch() { fail trouble }
-      pause()
-      continue
-    }
-  }
-
-  storage.retire(edition)
 }

@@ -175,8 +175,9 @@ test "however the speed wanders, essential bundles that fit arrive before any op
   var after = run_for(1m, bundles, link(List.filled_by(6, i => (10s * i, Int(speeds[i])))))
 
   // An upgrade that comes at the very end leaves this for after the note.
-  var present = after.list()
-  retire_outdated(edit after, edit present)
+  var inventory = Inventory.new(bundles)
+  _ = inventory.update(after, after.present)
+  while inventory.remove_next(edit after) is not none {}
 
   first_extra = after.worked_on.find_where(edition => edition.subject.place == "extra")
   for bundle in bundles[..3] {

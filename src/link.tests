@@ -194,7 +194,8 @@ pub Link is Storage {
   fn retire(edit self, edition: Edition) {
     expect @present.any(other => {
       other.subject == edition.subject
-        and (other.issued, other.version is :full) > (edition.issued, edition.version is :full)
+        and ((other.issued, other.version is :full) > (edition.issued, edition.version is :full)
+          or (other.issued == edition.issued and not @present.has(edition)))
     })
 
     if @failing_removals > 0 {
@@ -204,6 +205,7 @@ pub Link is Storage {
 
     @sync_folders(1)
     @present.retain(other => other != edition)
+    @incomplete.retain(other => other != edition)
     _ = @sizes.swap_remove(edition)
     @sync_folders(2)
     @synced = @present

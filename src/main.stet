@@ -6,34 +6,46 @@ import sockets
 import tasks
 import time
 import unix
-import ./courier
 import ./folders { Folders }
-import ./forecast
+import ./forecast { is_better }
+import ./inventory { Inventory }
 import ./job { shows }
 import ./manifest { Catalog }
 import ./note
 import ./progress { Audience, StandardOutput, close_standard_error, complain }
 import ./session
 
-// A forecast is only ever removed if it has just been found to be outdated.
-claim before Folders.retire(_, edition) inside courier.retire_outdated {
-  last forecast.outdated(_) returned removable and removable.has(edition)
+// A folder is only ever removed once a better one has just been found to be whole. The one
+// exception is a folder that has itself just been found incomplete, beside a whole one as new.
+claim before Folders.retire(_, edition) inside Inventory.remove_next {
+  any Folders.is_whole(_, kept) returned true {
+    is_better(kept, edition)
+      or (kept.subject == edition.subject
+        and kept.issued >= edition.issued
+        and Folders.is_whole(edition: edition) returned false)
+  }
 }
 
 // A draft only comes into view by the move that's checked first. The other two only hide things.
 claim never uses io.Folder.rename_new except [folders.move_into_view]
 claim never uses io.Folder.swap except [folders.move_into_view]
-claim never uses io.Folder.rename
-  except [folders.move_into_view, Folders.retire, Folders.clear_leftovers]
+
+claim never uses io.Folder.rename except [
+  folders.move_into_view,
+  Folders.retire,
+  Folders.clear_leftovers,
+]
 
 // No piece of a bundle is over 1 MiB, and `write_piece` syncs each one.
 claim before folders.write_piece(_, _, _, piece) { piece.size <= 1 << 20 }
 
-// The final note counts a bundle as there just when the listing that was made for it shows that
-// forecast, or a newer one.
+// The final note counts a bundle as there just when the listing that was made for it shows a whole
+// folder of that forecast, or of a newer one.
 claim before note.final(_, jobs, _) inside session.leave_note {
-  last Folders.list(_) returned present
-    and every job in jobs { job.is_there() == shows(present, job.bundle) }
+  last Folders.list(_) returned found
+    and last Inventory.update(_, _, given) returned holdings
+    and given == found
+    and every job in jobs { job.is_there() == shows(holdings.whole, job.bundle) }
 }
 
 const time_to_stop = 30s  // After a signal, this is how long the note may take.

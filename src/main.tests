@@ -165,6 +165,16 @@ test "an incomplete folder that can't be replaced is left, and its bundle is omi
   })
 }
 
+test "a folder that can't be looked into counts as no bundle, and doesn't stop the run"
+    with scenarios {
+  with_tool(() => {
+    write_file("out/{k2_later}/x", "")
+    main_host().edit_disk(disk => disk.denied = ["out/{k2_later}"])
+    expect run_command(command).exit_code == 0
+    expect outgoing_folders() == [k2_full, k2_later, lhotse] and note().contains("2 of 2")
+  })
+}
+
 type Hour = Int where 4 <= it <= 7
 
 // What a sender has left of one folder. Its subfolder is always left.

@@ -1,7 +1,8 @@
 // One run from start to finish: the provisional note, the copying, the final note and tidying up.
 import tasks
-import ./courier { Courier, retire_outdated }
+import ./courier { Courier }
 import ./forecast { Edition }
+import ./inventory { Inventory }
 import ./job { Reason }
 import ./manifest { Bundle }
 import ./meter { Meter }
@@ -40,7 +41,7 @@ pub fn run(edit storage: any Storage, bundles: [Bundle], deadline: MonotonicTime
     }
 
     if not has_recovered(edit storage, edit courier) {
-      return tasks.uncanceled(forever, () => finish(edit storage, courier, text, deadline))
+      return tasks.uncanceled(forever, () => finish(edit storage, edit courier, text, deadline))
     }
 
     resume(edit storage, edit courier, bundles)
@@ -82,7 +83,7 @@ fn resume(edit storage: any Storage, edit courier: Courier, bundles: [Bundle]) {
 
 fn finish(
   edit storage: any Storage,
-  courier: Courier,
+  edit courier: Courier,
   text: Str,
   deadline: MonotonicTime,
 ) -> Outcome {
@@ -92,7 +93,9 @@ fn finish(
     () => for line in "\n{text}".lines() { say(line) },
   )
 
-  tidy(edit storage, deadline) catch trouble { say("the next run will have to tidy up: {trouble}") }
+  tidy(edit storage, edit courier.inventory, deadline) catch trouble {
+    say("the next run will have to tidy up: {trouble}")
+  }
 
   is_short = courier.jobs.any(job => job.bundle.essential and not job.is_there())
   if is_short { :essentials_omitted } else { :essentials_delivered }
@@ -120,7 +123,8 @@ fn until<R>(
 fn start(edit storage: any Storage, bundles: [Bundle], deadline: MonotonicTime) -> Courier {
   begin(edit storage, bundles, deadline) catch trouble {
     if not trouble.is_full() { fail trouble }
-    clear_outdated(edit storage) catch _ { fail trouble }
+    var inventory = Inventory.new(bundles)
+    clear_outdated(edit storage, edit inventory) catch _ { fail trouble }
     begin(edit storage, bundles, deadline)
   }
 }
@@ -136,16 +140,16 @@ fn begin(edit storage: any Storage, bundles: [Bundle], deadline: MonotonicTime) 
   meter = Meter.new(Clock.monotonic() - started)
 
   // Only a second listing can tell a stall from a folder that's always slow to list.
-  var present = list(edit storage, edit reserve)
-  if reserve.is_listing_slow() { present = list(edit storage, edit reserve) }
-  Courier.survey(storage, bundles, present, reserve, meter)
+  var found = list(edit storage, edit reserve)
+  if reserve.is_listing_slow() { found = list(edit storage, edit reserve) }
+  Courier.survey(storage, bundles, found, reserve, meter)
 }
 
 fn list(edit storage: any Storage, edit reserve: Reserve) -> List<Edition> {
   started = Clock.monotonic()
-  present = storage.list()
+  found = storage.list()
   reserve.record_listing(Clock.monotonic() - started)
-  present
+  found
 }
 
 fn save_note(edit storage: any Storage, edit reserve: Reserve, text: Str) {
@@ -156,8 +160,8 @@ fn save_note(edit storage: any Storage, edit reserve: Reserve, text: Str) {
 
 // The note goes by a fresh listing, since a move that was cut off may have gone through.
 fn leave_note(edit storage: any Storage, edit courier: Courier, cut_off: Reason) -> Text {
-  present = list(edit storage, edit courier.reserve)
-  courier.look_at(present)
+  found = list(edit storage, edit courier.reserve)
+  courier.look_at(courier.inventory.update(storage, found))
   text = note.final(Clock.now(), courier.jobs, cut_off)
   storage.keep_room(0)
   save_note(edit storage, edit courier.reserve, text)
@@ -165,12 +169,13 @@ fn leave_note(edit storage: any Storage, edit courier: Courier, cut_off: Reason)
 }
 
 // Outdated forecasts are still there if a removal failed, or if an earlier run was killed.
-fn tidy(edit storage: any Storage, deadline: MonotonicTime) {
-  until(deadline, Trouble.is_glitch, () => clear_outdated(edit storage))
+fn tidy(edit storage: any Storage, edit inventory: Inventory, deadline: MonotonicTime) {
+  until(deadline, Trouble.is_glitch, () => clear_outdated(edit storage, edit inventory))
   until(deadline, Trouble.is_glitch, () => storage.close())
 }
 
-fn clear_outdated(edit storage: any Storage) {
-  var present = storage.list()
-  retire_outdated(edit storage, edit present)
+fn clear_outdated(edit storage: any Storage, edit inventory: Inventory) {
+  found = storage.list()
+  _ = inventory.update(storage, found)
+  while inventory.remove_next(edit storage) is not none {}
 }

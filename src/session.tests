@@ -613,6 +613,7 @@ data Errand {
   reduced: Kilobytes?,
   failing: Version?,
   there: [(Hour, Version)?; 2],
+  emptied: (Hour, Version)?,
 }
 
 data Spell { from: Instant, speed: SpeedOrNone, sync: ModestSync }
@@ -638,6 +639,11 @@ test "whatever the folder had and the storage does, no forecast is lost or repla
     for (hour, version) in errand.there.filter_map(it => it) {
       storage.present.push_unique(edition("p{i}", hour, version))
       storage.sizes[edition("p{i}", hour, version)] = 500_000
+    }
+
+    if errand.emptied is some((hour, version))
+        and not storage.present.has(edition("p{i}", hour, version)) {
+      storage.incomplete.push(edition("p{i}", hour, version))
     }
   }
 

@@ -1,0 +1,164 @@
+// Which of the outgoing folder's folders are whole, and which of them can go.
+import tasks
+import ./forecast { Edition, Subject }
+import ./manifest { Bundle }
+import ./progress { say }
+import ./storage { Storage, Trouble, pause }
+
+const tries = 3
+
+// Emptied folders of past days never go, so there may be years of them to look into.
+const longest_search = 500ms
+
+// The folders of the subjects that are in the list.
+pub data Holdings { whole: List<Edition> = [], incomplete: List<Edition> = [] }
+
+pub type Inventory {
+  listed: Set<Subject>,
+  folders: Map<Subject, List<Edition>> = Map(),
+  verdicts: Map<Edition, Bool> = Map(),  // whether each one that has been looked into was whole
+  past: List<Subject> = [],              // other subjects with several folders, the latest last
+  put_off: Set<Edition> = Set(),         // Their removals have failed.
+  time_in_vain: Duration = 0s,           // spent on past subjects' folders that couldn't go
+}
+
+// `edition` can go if `kept` is whole.
+data Removal { edition: Edition, kept: Edition }
+
+pub fn Inventory.new(bundles: [Bundle]) -> Inventory {
+  Inventory { listed: Set.of(bundles.map(bundle => bundle.subject())) }
+}
+
+// `found` is a fresh listing. It only looks into the listed subjects' folders, and into each once.
+pub fn Inventory.update(edit self, storage: any Storage, found: [Edition]) -> Holdings {
+  @folders = found.group_by(edition => edition.subject)
+  @past = @folders.filter_map((subject, rivals) => {
+    if rivals.size > 1 and not @listed.has(subject) { subject } else { none }
+  })
+
+  @past.sort_by(subject => subject.day)
+  @put_off.clear()
+
+  var holdings = Holdings {}
+  for edition in found {
+    if not @listed.has(edition.subject) { continue }
+    is_whole = @verdicts.get_or_insert_by(edition, () => is_known_whole(storage, edition))
+    if is_whole { holdings.whole.push(edition) } else { holdings.incomplete.push(edition) }
+  }
+
+  holdings
+}
+
+// One folder that can't be read mustn't stop today's forecasts.
+fn is_known_whole(storage: any Storage, edition: Edition) -> Bool {
+  with_tries(() => storage.is_whole(edition)) catch trouble {
+    if trouble is :interrupted { fail trouble }
+    say("couldn't look into {edition.folder_name()}: {trouble}")
+    false
+  }
+}
+
+pub fn Inventory.add(edit self, delivered: Edition) {
+  @folders.get_or_insert(delivered.subject, []).push_unique(delivered)
+  @verdicts[delivered] = true
+}
+
+// Nothing more is known of that folder until it's delivered, or a listing shows it.
+pub fn Inventory.forget(edit self, edition: Edition) {
+  if edit @folders.get(edition.subject) is some(rivals) { rivals.retain(it => it != edition) }
+  _ = @verdicts.swap_remove(edition)
+}
+
+pub fn Inventory.retry_failed_removals(edit self) {
+  for edition in @put_off {
+    if not @listed.has(edition.subject) { @past.push(edition.subject) }
+  }
+
+  @put_off.clear()
+}
+
+// Returns how long it took, or none if nothing more can go. `patience` is for the removal itself.
+// This is the only place where a folder is removed, other than to replace it.
+pub fn Inventory.remove_next(
+  edit self,
+  edit storage: any Storage,
+  patience: Duration = forever,
+) -> Duration? {
+  loop {
+    removal = try @next_removal()
+    started = Clock.monotonic()
+    elapsed = @remove(edit storage, removal, patience) catch trouble {
+      if trouble is :interrupted { fail trouble }
+      say("couldn't remove {removal.edition.folder_name()}: {trouble}")
+      @put_off.add(removal.edition)
+      none
+    }
+
+    if elapsed is not none { return elapsed }
+    if not @listed.has(removal.kept.subject) { @time_in_vain += Clock.monotonic() - started }
+  }
+}
+
+fn Inventory.next_removal(edit self) -> Removal? {
+  for subject in @listed {
+    if @removal_of(subject) is some(removal) { return removal }
+  }
+
+  while @time_in_vain < longest_search and @past.last() is some(subject) {
+    if @removal_of(subject) is some(removal) { return removal }
+    _ = @past.pop()
+  }
+
+  none
+}
+
+// A folder that hasn't been looked into may be whole.
+fn Inventory.removal_of(self, subject: Subject) -> Removal? {
+  rivals = try @folders.get(subject)
+  if rivals.size < 2 { return none }
+
+  kept = try rivals
+    .filter(it => @verdicts.get(it) != false)
+    .max_by(it => (it.issued, it.version is :full))
+  edition =
+    try rivals.first_where(it => it != kept and it.issued <= kept.issued and not @put_off.has(it))
+  Removal { edition, kept }
+}
+
+fn Inventory.remove(
+  edit self,
+  edit storage: any Storage,
+  removal: Removal,
+  patience: Duration,
+) -> Duration? {
+  if not @is_still_due(storage, removal) { return none }
+
+  started = Clock.monotonic()
+  tasks.limit_waits(patience, () => with_tries(() => storage.retire(removal.edition)))
+  @forget(removal.edition)
+  Clock.monotonic() - started
+}
+
+// It looks afresh, since the one that's kept may have been emptied or taken out.
+fn Inventory.is_still_due(edit self, storage: any Storage, removal: Removal) -> Bool {
+  @look(storage, removal.kept)
+    and (removal.kept.supersedes(removal.edition) or not @look(storage, removal.edition))
+}
+
+fn Inventory.look(edit self, storage: any Storage, edition: Edition) -> Bool {
+  is_whole = with_tries(() => storage.is_whole(edition))
+  @verdicts[edition] = is_whole
+  is_whole
+}
+
+fn with_tries<R>(work: fn() -> R fails Trouble) -> R fails Trouble {
+  for _ in 1..tries {
+    return work() catch trouble {
+      if not trouble.is_glitch() { fail trouble }
+      pause()
+      continue
+    }
+  }
+
+  work()
+}
