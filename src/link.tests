@@ -38,6 +38,7 @@ pub data Link {
   worked_on: List<Edition> = [],
   present_at_start: List<List<Edition>> = [],  // for each of `worked_on`
   published: List<Edition> = [],
+  present_at_removal: List<List<Edition>> = [],  // for each one that was begun
   copied_until: Duration = 0s,
   note: Text = "",
   notes: List<Text> = [],  // all that were saved
@@ -198,6 +199,7 @@ pub Link is Storage {
           or (other.issued == edition.issued and not @present.has(edition)))
     })
 
+    @present_at_removal.push(@present)
     if @failing_removals > 0 {
       @failing_removals -= 1
       fail Trouble.destination(io.error("out", :other))

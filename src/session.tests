@@ -114,6 +114,32 @@ test "where there's time for everything and room for the reduced versions, every
   expect after.note.contains("Nothing was omitted.")
 }
 
+fn six_camps() -> List<Bundle> { List.filled_by(6, i => essential("camp-{i + 1}", 4)) }
+
+fn issued_at(hour: Int, bundles: [Bundle]) -> List<Edition> {
+  bundles.map(bundle => edition(bundle.place, hour, :full))
+}
+
+test "with slow syncs, older issues cost no essential bundles, and the next run removes them" {
+  slow = Link { ..healthy(), syncs: [(0s, 1.5s)] }
+  (_, plain) = run_minute(six_camps(), slow)
+  older = issued_at(2, six_camps())
+  (_, after) = run_minute(six_camps(), Link { ..slow, start: Clock.monotonic(), present: older })
+  expect after.published == plain.published and after.published.size >= 5
+
+  (_, next) = run_minute(six_camps(), Link { ..healthy(), present: after.present })
+  expect next.present == issued_at(6, six_camps())
+  expect next.note.ends_with("Nothing was omitted.\n")
+}
+
+test "older issues go after the essential bundles have arrived, and before an optional one starts" {
+  storage = Link { ..healthy(), present: issued_at(2, six_camps()) }
+  (outcome, after) = run_minute(six_camps() + [optional("extra", 20_000)], storage)
+  expect after.present_at_removal[0] == storage.present + issued_at(6, six_camps())
+  expect after.worked_on.size == 7 and after.present_at_start[6] == issued_at(6, six_camps())
+  expect outcome is :essentials_delivered and not after.note.contains("IGNORE")
+}
+
 // An older forecast for b takes up all but 100 kB.
 fn nearly_full(take storage: Link) -> Link {
   older = edition("b", 2, :full)
