@@ -140,6 +140,47 @@ test "older issues go after the essential bundles have arrived, and before an op
   expect outcome is :essentials_delivered and not after.note.contains("IGNORE")
 }
 
+// What an earlier day has left for one subject.
+type Leftover = older | emptied | two_older | past_day
+
+fn Link.add_leftover(edit self, place: Str, leftover: Leftover) {
+  match leftover {
+    :older => @present.push(edition(place, 2, :full))
+    :emptied => @incomplete.push(edition(place, 2, :full))
+    :two_older => @present += [edition(place, 1, :full), edition(place, 2, :reduced)]
+    :past_day => @present += [edition("{place}-x", 1, :full), edition("{place}-x", 2, :full)]
+  }
+}
+
+fn has_one_for_each_subject(editions: [Edition]) -> Bool {
+  Set.of(editions.map(edition => edition.subject)).size == editions.size
+}
+
+type SteadySync = Int where 1 <= it <= 2000  // in ms
+
+test "with room to spare, removals come after every essential bundle and before everything else" (
+  camps: [(Brief, Brief?, Leftover); 6],
+  sync: SteadySync,
+) {
+  var storage = Link { ..healthy(), syncs: [(0s, 1ms * sync)] }, bundles = List<Bundle>()
+  for i, (full, reduced, leftover) in camps {
+    bundles.push(essential("camp-{i}", full, reduced))
+    storage.add_leftover("camp-{i}", leftover)
+  }
+
+  (_, after) = run_minute(bundles + [optional("extra", 100)], storage)
+  arrived = bundles.filter(bundle => not after.editions_for(bundle).is_empty())
+  for present in after.present_at_removal {
+    expect arrived.all(bundle => Version.all.any(version => present.has(bundle.edition(version))))
+  }
+
+  for index, begun in after.worked_on {
+    present = after.present_at_start[index]
+    is_upgrade = present.has(Edition { ..begun, version: :reduced })
+    if is_upgrade or begun.subject.place == "extra" { expect has_one_for_each_subject(present) }
+  }
+}
+
 // An older forecast for b takes up all but 100 kB.
 fn nearly_full(take storage: Link) -> Link {
   older = edition("b", 2, :full)
@@ -595,7 +636,7 @@ test "there's time to tidy up when the copying has gone on after slower syncs cu
 fn expect_tidy(load: Load, sync: Duration, change: Duration) {
   (_, after) = run_minute(load.bundles(), Link { ..healthy(), syncs: [(0s, 30ms), (change, sync)] })
   expect after.has_final_note() and not after.is_open
-  expect Set.of(after.present.map(edition => edition.subject)).size == after.present.size
+  expect has_one_for_each_subject(after.present)
 }
 
 // The drawn test found these, where a change in one of the two costs looks like one in the other.
