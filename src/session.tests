@@ -363,13 +363,14 @@ type HighSpeed = Int where 1000 <= it <= 100_000
 type LowSpeed = Int where 100 <= it <= 1000
 type Fall = Int where 100 <= it <= 3000  // in hundredths of a second
 
-// At the lowest speed 1 MiB takes 11 s, and the optional bundle 5 s.
+// The full version can't be finished. At the lowest speed 1 MiB takes 11 s, and the optional
+// bundle 5.
 test "however fast the storage was, a fall in speed leaves time for a small bundle and the note" (
   high: HighSpeed,
   low: LowSpeed,
   fall: Fall,
 ) {
-  bundles = [essential("a", high * 35, 4), optional("b", 500)]
+  bundles = [essential("a", high * fall / 100 + low * 60, 4), optional("b", 500)]
   (outcome, after) = run_minute(bundles, storage_at([(0s, Int(high)), (10ms * fall, Int(low))]))
   expect outcome is :essentials_delivered and after.note.contains("Nothing was omitted.")
   expect after.calls.all(call => call.bytes <= 1 << 20)
