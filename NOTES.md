@@ -8,9 +8,6 @@
 - **Should a bundle that's ready be held back for the note's sake?** At a few kB/s, a rise in speed
   can hide slower syncs until a publish has begun, and that can cost the final note. The bundle goes
   anyway. Assuming the worst of every piece would lose bundles on storage that's merely slow.
-- **Should removing an older forecast wait for the other essential bundles?** It's done at once, so
-  that the climbers don't find two. With syncs of 1.5 s that lets four small essential bundles
-  through in a minute, where six could go if the older ones might be left for the next run.
 - **Should `--until` count the time that the computer spends asleep?** It doesn't, so a laptop that
   sleeps during a run finishes late by that much. Counting it would often leave no final note.
 
@@ -27,6 +24,8 @@
    got better or worse.
 9. No more than 1 MiB of a bundle is ever written and not yet synced.
 10. An incomplete folder is never reported as a bundle, and never costs the climbers a whole one.
+11. While an essential bundle is waiting, no time goes on removing an outdated folder whose room and
+    name aren't wanted.
 
 ## Other rules
 - An essential bundle stops waiting when one of its versions is in the folder, or when it's
@@ -86,8 +85,12 @@
   leads out of the source folder, or if the storage has no room for it, refuses its name or size, or
   takes two of its files' names for one. Other storage failures are retried until time is up, from
   the last piece that was saved.
-- Before a version is abandoned for lack of room, outdated forecasts and other unfinished copies are
-  removed. A removal that fails gets three tries, and more whenever room is wanted.
+- Room is wanted when the storage says that it's full, or reports too little for the waiting
+  essential bundle that would otherwise go next. Folders are then removed one at a time, until
+  there's enough. Before a version is abandoned for lack of room, other unfinished copies go too.
+- A removal that fails gets three tries, and more whenever room is wanted and after the final note.
+  Meanwhile the copying goes on.
+- After the final note, a removal is only begun if there's time for it and to clear .unfinished-*.
 - A version that had no room is taken up again when the storage reports enough. If it had already
   said so, the figure has to rise by what was still to be copied. That's looked at after each
   delivery and after a stall. Where the storage doesn't report its room, it stays abandoned.

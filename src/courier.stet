@@ -9,10 +9,8 @@ import ./manifest { Bundle }
 import ./meter { Meter, block_size }
 import ./plan { Candidate }
 import ./progress { say }
-import ./reserve { Reserve }
+import ./reserve { Reserve, syncs_to_retire }
 import ./storage { Storage, Trouble, pause }
-
-const syncs_to_retire = 3
 
 pub type Courier {
   pub readonly jobs: List<Job>,
@@ -22,6 +20,7 @@ pub type Courier {
   room: Int?,  // the storage's free space, counting what the drafts take up as free
   in_hand: Edition? = none,
   cut_short: Edition? = none,  // the last one whose publishing was given up on
+  is_removal_cut_short: Bool = false,
   last_success: MonotonicTime = MonotonicTime.distant_past(),
 }
 
@@ -82,12 +81,29 @@ pub fn Courier.copy_bundles(edit self, edit storage: any Storage) {
       and every at, job in courier.jobs { describes(candidates[at], job) }
   }
 
+  // A folder is only removed if the plan has just put that first, or a step has found no room.
+  claim before Courier.remove_one(_, _) {
+    last plan.puts_removal_first(_, _, _) returned true or (last Trouble.is_full(_) returned true)
+  }
+
+  // Nothing is copied while there's a removal that the plan puts first.
+  claim before Courier.advance(_, _, _, _, _) {
+    last Inventory.has_removal(_) returned false
+      or last plan.puts_removal_first(_, _, _) returned false
+  }
+
   loop {
     now = Clock.monotonic()
     if now >= @reserve.safe_cutoff() { return }
 
     time_left = @reserve.cutoff() - now
-    match plan.choose(@candidates(now), time_left, @room) {
+    candidates = @candidates(now)
+    if @inventory.has_removal() and plan.puts_removal_first(candidates, time_left, @room) {
+      _ = @remove_one(edit storage)
+      continue
+    }
+
+    match plan.choose(candidates, time_left, @room) {
       :advance(index, version) => {
         piece = @jobs[index].draft(version).next_piece(@next_piece_size(now))
         if piece is some(next) and next.size > @reserve.largest_piece(now) { return }
@@ -120,9 +136,9 @@ fn Courier.next_piece_size(self, now: MonotonicTime) -> Int {
   min(@meter.next_piece_size(), max(limit / block_size, 1) * block_size)
 }
 
-// If removals that were put off piled up, there wouldn't be time for them all at the end.
-pub fn Courier.catch_up(edit self, edit storage: any Storage) {
-  _ = @retire_all_replaced(edit storage)
+// Removals that failed, and the room, may have been affected by the trouble that has just passed.
+pub fn Courier.catch_up(edit self, storage: any Storage) {
+  @inventory.retry_failed_removals()
   tasks.limit_waits(@reserve.patience(0, Clock.monotonic()), () => @measure_room(storage))
 }
 
@@ -211,7 +227,8 @@ fn Courier.recover(
   if trouble is :interrupted { fail trouble }
 
   if trouble.is_full() {
-    if @retire_all_replaced(edit storage) { return @measure_room(storage) }
+    @inventory.retry_failed_removals()
+    if @remove_one(edit storage) { return }
     if @discard_other_drafts(edit storage, @jobs[index].bundle.edition(version)) { return }
   }
 
@@ -276,13 +293,10 @@ fn Courier.finish(edit self, edit storage: any Storage, index: Size, version: Ve
   say("delivered {edition}")
 
   if version is :full { @end_attempt(edit storage, index, :reduced, :needless) }
-  _ = @retire_in_time(edit storage)
   @measure_room(storage)
 
-  // A removal that a stall put off may hold the room that another bundle is short of.
-  if @jobs.any(job => job.is_out_of_room()) and @retire_all_replaced(edit storage) {
-    @measure_room(storage)
-  }
+  // A removal that failed may hold the room that another bundle is short of.
+  if @jobs.any(job => job.is_out_of_room()) { @inventory.retry_failed_removals() }
 }
 
 // Removing an older forecast may have made room for a version that had none.
@@ -293,26 +307,29 @@ fn Courier.measure_room(edit self, storage: any Storage) {
   for edit job in @jobs { job.reopen_what_fits(room) }
 }
 
-// Returns whether it removed any.
-fn Courier.retire_all_replaced(edit self, edit storage: any Storage) -> Bool {
-  @inventory.retry_failed_removals()
-  @retire_in_time(edit storage)
-}
+// Returns whether there was a folder that would go. They go one at a time, since each may make the
+// room that was wanted. As with publishing, a second try gets all the time that there is.
+fn Courier.remove_one(edit self, edit storage: any Storage) -> Bool {
+  started = Clock.monotonic()
+  time_left = max(@reserve.safe_cutoff() - started, 0s)
+  patience = if @is_removal_cut_short {
+    time_left
+  } else {
+    @reserve.patience(syncs_to_retire, started)
+  }
 
-// What there's no time to remove now is removed when its room is wanted, or after the note.
-fn Courier.retire_in_time(edit self, edit storage: any Storage) -> Bool {
-  var has_removed = false
-  loop {
-    started = Clock.monotonic()
-    patience = @reserve.patience(syncs_to_retire, started)
-    elapsed = tasks.limit_waits(patience, () => @inventory.remove_next(edit storage)) catch _ {
+  tasks.limit_waits(time_left, () => {
+    elapsed = @inventory.remove_next(edit storage, patience) catch trouble {
+      @is_removal_cut_short = true
       @reserve.record_other(syncs_to_retire, Clock.monotonic() - started)
-      none
+      fail trouble
     }
 
-    @reserve.record_other(syncs_to_retire, elapsed else return has_removed)
-    has_removed = true
-  }
+    @is_removal_cut_short = false
+    @reserve.record_other(syncs_to_retire, elapsed else Clock.monotonic() - started)
+    if elapsed is not none { @measure_room(storage) }
+    elapsed is not none
+  })
 }
 
 fn Courier.end_attempt(

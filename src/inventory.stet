@@ -77,6 +77,8 @@ pub fn Inventory.retry_failed_removals(edit self) {
   @put_off.clear()
 }
 
+pub fn Inventory.has_removal(edit self) -> Bool { @next_removal() is not none }
+
 // Returns how long it took, or none if nothing more can go. `patience` is for the removal itself.
 // This is the only place where a folder is removed, other than to replace it.
 pub fn Inventory.remove_next(

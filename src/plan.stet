@@ -158,6 +158,30 @@ pub fn choose(candidates: [Candidate], time_left: Duration, room: Int? = none) -
   :advance(index, choose_version(candidates, index, time_left, room))
 }
 
+// Whether any outdated folders should be removed before the next piece is copied.
+pub fn puts_removal_first(candidates: [Candidate], time_left: Duration, room: Int?) -> Bool {
+  // While an essential bundle is waiting, it's only for room that a missing one is short of.
+  claim if result and any other in candidates { could_be_saved(other, time_left) } {
+    any short in candidates {
+      is_owed(short) and (lacks_room(short.full, room) or lacks_room(short.reduced, room))
+    }
+  }
+
+  // With none waiting, it comes before everything else.
+  claim result or any other in candidates { could_be_saved(other, time_left) }
+
+  if not candidates.any(candidate => candidate.is_waiting(time_left)) { return true }
+
+  // This is what would go next if there were room for anything.
+  :advance(index, version) = choose(candidates, time_left) else return false
+  offer = if version is :full { candidates[index].full } else { candidates[index].reduced }
+  offer is some(it) and it.size > (room else it.size)
+}
+
+spec fn lacks_room(offer: Offer?, room: Int?) -> Bool {
+  offer is some(it) and room is some(bytes) and it.size > bytes
+}
+
 spec fn is_owed(candidate: Candidate) -> Bool { candidate.is_essential and not candidate.is_there }
 
 spec fn turn_of(candidate: Candidate) -> Int {

@@ -6,6 +6,7 @@
 import ./meter { Work, block_size }
 
 const syncs_per_note = 2
+pub const syncs_to_retire = 3
 
 // These are for the step that's cut off, the listing and the note.
 const least_syncs_to_close = 2 + syncs_per_note
@@ -132,6 +133,13 @@ pub fn Reserve.patience(self, syncs: Int, now: MonotonicTime) -> Duration {
 
   left = max(@safe_cutoff() - now, 0s)
   min(@sync * syncs + max(left / syncs_to_close, least_patience), left)
+}
+
+// Whether one more folder can be removed after the note, and then the drafts, which takes a sync. A
+// removal that was cut off would leave them, and its sync could hold the program past its deadline.
+pub fn Reserve.has_time_to_remove(self, now: MonotonicTime, last_removal: Duration) -> Bool {
+  sync = max(@believed_sync(), last_removal / syncs_to_retire)
+  now + sync * (syncs_to_retire + 1) < @deadline
 }
 
 // Whether there's time for a probe and then tidying up, and for copying if the probe is quick.

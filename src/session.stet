@@ -78,7 +78,7 @@ fn resume(edit storage: any Storage, edit courier: Courier, bundles: [Bundle]) {
     },
   ) catch _ {}  // Time is up or a signal came, so the final note is next.
 
-  courier.catch_up(edit storage)
+  courier.catch_up(storage)
 }
 
 fn finish(
@@ -93,7 +93,7 @@ fn finish(
     () => for line in "\n{text}".lines() { say(line) },
   )
 
-  tidy(edit storage, edit courier.inventory, deadline) catch trouble {
+  tidy(edit storage, edit courier, deadline) catch trouble {
     say("the next run will have to tidy up: {trouble}")
   }
 
@@ -119,14 +119,22 @@ fn until<R>(
   )
 }
 
-// Outdated forecasts that a killed run left may hold the room for the first note.
+// Outdated forecasts that an earlier run left may hold the room for the notes.
 fn start(edit storage: any Storage, bundles: [Bundle], deadline: MonotonicTime) -> Courier {
-  begin(edit storage, bundles, deadline) catch trouble {
-    if not trouble.is_full() { fail trouble }
-    var inventory = Inventory.new(bundles)
-    clear_outdated(edit storage, edit inventory) catch _ { fail trouble }
-    begin(edit storage, bundles, deadline)
+  loop {
+    return begin(edit storage, bundles, deadline) catch trouble {
+      if trouble.is_full() and (make_room(edit storage, bundles) catch _ { false }) { continue }
+      fail trouble
+    }
   }
+}
+
+// Returns whether there was a folder to remove.
+fn make_room(edit storage: any Storage, bundles: [Bundle]) -> Bool {
+  var inventory = Inventory.new(bundles)
+  found = storage.list()
+  _ = inventory.update(storage, found)
+  inventory.remove_next(edit storage) is not none
 }
 
 fn begin(edit storage: any Storage, bundles: [Bundle], deadline: MonotonicTime) -> Courier {
@@ -168,14 +176,17 @@ fn leave_note(edit storage: any Storage, edit courier: Courier, cut_off: Reason)
   text
 }
 
-// Outdated forecasts are still there if a removal failed, or if an earlier run was killed.
-fn tidy(edit storage: any Storage, edit inventory: Inventory, deadline: MonotonicTime) {
-  until(deadline, Trouble.is_glitch, () => clear_outdated(edit storage, edit inventory))
+// Outdated forecasts are still there if the copying took all its time, or if a removal failed.
+fn tidy(edit storage: any Storage, edit courier: Courier, deadline: MonotonicTime) {
+  until(deadline, Trouble.is_glitch, () => clear_outdated(edit storage, edit courier))
   until(deadline, Trouble.is_glitch, () => storage.close())
 }
 
-fn clear_outdated(edit storage: any Storage, edit inventory: Inventory) {
+fn clear_outdated(edit storage: any Storage, edit courier: Courier) {
   found = storage.list()
-  _ = inventory.update(storage, found)
-  while inventory.remove_next(edit storage) is not none {}
+  _ = courier.inventory.update(storage, found)
+  var last_removal = 0s
+  while courier.reserve.has_time_to_remove(Clock.monotonic(), last_removal) {
+    last_removal = courier.inventory.remove_next(edit storage) else return
+  }
 }

@@ -126,6 +126,7 @@ test "with slow syncs, older issues cost no essential bundles, and the next run 
   older = issued_at(2, six_camps())
   (_, after) = run_minute(six_camps(), Link { ..slow, start: Clock.monotonic(), present: older })
   expect after.published == plain.published and after.published.size >= 5
+  expect not after.is_open
 
   (_, next) = run_minute(six_camps(), Link { ..healthy(), present: after.present })
   expect next.present == issued_at(6, six_camps())
@@ -138,6 +139,50 @@ test "older issues go after the essential bundles have arrived, and before an op
   expect after.present_at_removal[0] == storage.present + issued_at(6, six_camps())
   expect after.worked_on.size == 7 and after.present_at_start[6] == issued_at(6, six_camps())
   expect outcome is :essentials_delivered and not after.note.contains("IGNORE")
+}
+
+// Each older issue holds 1 MB, and 100 kB is free.
+test "an essential bundle that's short of room gets it in its turn, and no more is removed" {
+  var bundles = six_camps()
+  bundles[2] = essential("camp-3", 500)
+  older = issued_at(2, bundles)
+  sizes = Map.of(older, edition => (edition, 1_000_000))
+  unusable_room = each(0, 1 << 40)
+  storage = Link { ..healthy(), present: older, sizes, capacity: 6_100_000, unusable_room }
+  (_, after) = run_minute(bundles, storage)
+  expect after.published == issued_at(6, bundles)
+  expect after.present_at_removal.map(present => present.count(it => not older.has(it)))
+    == [2, 6, 6, 6, 6, 6]
+}
+
+test "only as many outdated folders go as the first note needs, while an essential bundle waits" {
+  older = [edition("y", 2, :full), edition("z", 2, :full)]
+  storage = Link {
+    ..healthy(),
+    present: older + [edition("y", 6, :full), edition("z", 6, :full)],
+    sizes: Map.of(older, edition => (edition, 1_000_000)),
+    capacity: 2_000_000,
+  }
+
+  (_, after) = run_minute([essential("a", 100)], storage)
+  expect after.present_at_start[0].size == 3 and after.present.size == 3
+}
+
+test "wherever a stall comes among the removals, they're done before an optional bundle starts" {
+  from = 1s + 50ms * each(0..24)
+  storage = Link { ..stalled(from, from + each(3s, 12s)), present: issued_at(2, six_camps()) }
+  (_, after) = run_minute(six_camps() + [optional("extra", 100)], storage)
+  expect after.present_at_start.last() == issued_at(6, six_camps())
+}
+
+// There are more older issues than the time that's left after the essential bundles can clear.
+test "removals that there's no time for are left, and the run still ends tidily with 0" {
+  bundles = six_camps().first_items(3)
+  present = List.filled_by(60, i => edition("camp-1", -i, :full))
+  storage = Link { ..healthy(), present, syncs: [(0s, 500ms + 100ms * each(0..=10))] }
+  (outcome, after) = run_minute(bundles, storage)
+  expect outcome is :essentials_delivered and not after.is_open and after.now() > 50s
+  expect after.present.size > 3 and after.calls.all(call => call.end < 1m)
 }
 
 // What an earlier day has left for one subject.
