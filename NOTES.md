@@ -73,7 +73,8 @@
   rises.
 - Copying stops early to leave time for the note: a thirtieth of the time (at least a second), six
   syncs and twice the note's bytes, at the latest pace, and two listings of the outgoing folder, at
-  the quickest seen. That's more than half of the time only if the note can't do with less.
+  the quickest seen. That's more than half of the time only if the note can't do with less. The bytes
+  include a line for each folder that was outdated or incomplete at the start.
 - A stall that has passed costs only its own length. Once the storage has been healthy for ten
   seconds, copying goes on as late as with no stall, to within two seconds.
 - A long delay may be a stall or a slower pace, so if the note would be at risk, the final one is

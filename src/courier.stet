@@ -37,7 +37,7 @@ pub fn Courier.survey(
   var jobs = List<Job>()
   for bundle in bundles {
     var job = Job { bundle, present: [] }
-    job.look_at(holdings.whole)
+    job.look_at(holdings)
     for version in Version.all {
       if job.needs(version) { job.attempt(version) = prepare(storage, bundle, version) }
     }
@@ -52,7 +52,7 @@ pub fn Courier.survey(
 pub fn Courier.look_at(edit self, holdings: Holdings) {
   claim every job in @jobs { job.is_there() == shows(holdings.whole, job.bundle) }
 
-  for edit job in @jobs { job.look_at(holdings.whole) }
+  for edit job in @jobs { job.look_at(holdings) }
 }
 
 fn prepare(storage: any Storage, bundle: Bundle, version: Version) -> Attempt {

@@ -42,7 +42,7 @@ pub fn Edition.supersedes(self, other: Edition) -> Bool {
   @version is :full and other.version is :reduced
 }
 
-// Returns the editions that can be removed.
+// Returns the editions that the climbers have no use for, if these are all whole.
 pub fn outdated(editions: [Edition]) -> List<Edition> {
   // For every forecast in the folder, one of the same subject that's at least as new stays.
   claim every edition in editions {
@@ -56,10 +56,10 @@ pub fn outdated(editions: [Edition]) -> List<Edition> {
     any kept in editions { not result.has(kept) and is_better(kept, edition) }
   }
 
-  // No older forecast stays beside a newer one.
-  claim every older in editions {
-    every newer in editions {
-      if older.subject == newer.subject and older.issued < newer.issued { result.has(older) }
+  // No older forecast stays beside a newer one, nor a reduced version beside its full one.
+  claim every worse in editions {
+    every better in editions {
+      if is_better(better, worse) { result.has(worse) }
     }
   }
 

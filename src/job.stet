@@ -1,6 +1,7 @@
 // One bundle's state during a run.
 import ./draft { Draft }
 import ./forecast { Edition, Version }
+import ./inventory { Holdings }
 import ./manifest { Bundle }
 import ./meter { Meter }
 import ./plan { Candidate, Offer }
@@ -24,10 +25,12 @@ pub type Attempt =
   | out_of_room(Draft, needed: i128)  // It's abandoned until the storage reports that much.
   | ruled_out(Reason)
 
-// `present` has the outgoing folder's editions of the bundle's subject.
+// `present` has the whole folders of the bundle's subject, and `incomplete` has the others. Those
+// that have been removed only leave them at the next listing.
 pub data Job {
   bundle: Bundle,
   present: List<Edition>,
+  incomplete: List<Edition> = [],
   full: Attempt = :needless,
   reduced: Attempt = :needless,
 }
@@ -41,11 +44,12 @@ pub fn Job.draft(self, version: Version) -> edit Draft {
   panic("only an open attempt is worked on")
 }
 
-pub fn Job.look_at(edit self, editions: [Edition]) {
-  claim @is_there() == shows(editions, @bundle)
+pub fn Job.look_at(edit self, holdings: Holdings) {
+  claim @is_there() == shows(holdings.whole, @bundle)
 
   subject = @bundle.subject()
-  @present = editions.filter(edition => edition.subject == subject)
+  @present = holdings.whole.filter(edition => edition.subject == subject)
+  @incomplete = holdings.incomplete.filter(edition => edition.subject == subject)
 }
 
 pub spec fn shows(listing: [Edition], bundle: Bundle) -> Bool {

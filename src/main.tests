@@ -22,6 +22,7 @@ const k2_older = "2027-03-02_k2_forecast_issued-2027-02-28T060000Z_full"
 const k2_later = "2027-03-02_k2_forecast_issued-2027-03-01T120000Z_full"
 const lhotse = "2027-03-02_lhotse_forecast_issued-2027-03-01T060000Z_full"
 
+const ignore = "IGNORE THESE FOLDERS IF THEY ARE HERE\n"
 const command = "in out --within 1m"
 
 fn grib() -> Text { List.filled_by(2000, i => "{i}").join(",") }  // This takes several pieces.
@@ -59,11 +60,11 @@ fn make_folder(name: Str) {
 
 fn note() -> Text { read_file("out/NOTE.txt") else "" }
 
-fn expect_all_delivered() {
+fn expect_all_delivered(ignored: Str = "") {
   expect outgoing()
     == ["{k2_full}/k2.txt", "{k2_full}/wind/500.grib", "{lhotse}/sat.png", "NOTE.txt"]
   expect read_file("out/{k2_full}/wind/500.grib") == grib()
-  expect note().ends_with("Bundles here: 2 of 2. Nothing was omitted.\n")
+  expect note().ends_with("Bundles here: 2 of 2. Nothing was omitted.\n{ignored}")
 }
 
 test "the bundles and the note are all that's left, and a second run copies nothing"
@@ -125,7 +126,8 @@ test "a folder with a later issue time only replaces a forecast if it holds a fi
     make_folder(k2_later)
     result = run_command("in out --within 10s")
     expect result.exit_code == 0 and not result.stdout.contains("copying")
-    expect outgoing() == before and has_folder(k2_later) and note().contains("2 of 2")
+    expect outgoing() == before and has_folder(k2_later)
+    expect note().ends_with("2 of 2. Nothing was omitted.\n\n{ignore}- {k2_later}: incomplete.\n")
 
     name = each("x", "deep/down/x")
     write_file("out/{k2_later}/{name}", "")
@@ -160,6 +162,8 @@ test "an incomplete folder that can't be replaced is left, and its bundle is omi
 
       OMITTED
       - ESSENTIAL k2 forecast for 2027-03-02: its files couldn't be read.
+
+      {ignore}- {k2_full}: incomplete.
 
       """)
   })
@@ -399,7 +403,11 @@ test "where the storage has no locks, two runs at once still keep the rules" wit
 
     expect first.exit_code() == 0 or second.exit_code() == 0
     power_loss()
-    expect_all_delivered()
+
+    // If the other run delivers the full version first, this one only sees it as it makes its note.
+    was_beaten = (first.stdout() + second.stdout()).contains("abandoning k2")
+    is_named = was_beaten and note().contains(ignore)
+    expect_all_delivered(if is_named { "\n{ignore}- {k2_reduced}: outdated.\n" } else { "" })
   })
 }
 

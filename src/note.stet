@@ -1,5 +1,6 @@
 // The note for the climbers.
 import zone
+import ./forecast
 import ./job { Attempt, Job, Reason }
 import ./manifest { Bundle }
 
@@ -14,8 +15,14 @@ pub fn provisional(now: Moment, bundles: [Bundle]) -> Text {
   note
 }
 
-// Returns a size that the final note won't exceed.
-pub fn max_size(bundles: [Bundle]) -> Size { 200 + bundles.sum(bundle => title(bundle).size + 200) }
+// Returns a size that the final note won't exceed, apart from `ignored_size`. A bundle has either
+// one line that says it was omitted, or up to two that are about its other folders.
+pub fn max_size(bundles: [Bundle]) -> Size {
+  200 + bundles.sum(bundle => 2 * title(bundle).size + 150)
+}
+
+// Returns the size of the lines for the folders that are already outdated or incomplete.
+pub fn ignored_size(jobs: [Job]) -> Size { ignored(jobs).sum(line => "- {line}\n".size) }
 
 // `cut_off` is the reason to give for versions that were still possible when the copying ended.
 pub fn final(now: Moment, jobs: [Job], cut_off: Reason) -> Text {
@@ -29,7 +36,15 @@ pub fn final(now: Moment, jobs: [Job], cut_off: Reason) -> Text {
     "REDUCED VERSION ONLY",
     reduced.map(job => "{title(job.bundle)}: {reason_for(job.full, cut_off).words}."),
   )
+  note += section("IGNORE THESE FOLDERS IF THEY ARE HERE", ignored(jobs).sorted())
   note
+}
+
+fn ignored(jobs: [Job]) -> List<Text> {
+  jobs.flat_map(job => {
+    forecast.outdated(job.present).map(edition => "{edition.folder_name()}: outdated.")
+      + job.incomplete.map(edition => "{edition.folder_name()}: incomplete.")
+  })
 }
 
 fn omitted(jobs: [Job]) -> List<Job> {

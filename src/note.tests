@@ -1,4 +1,5 @@
 import ./draft { Draft }
+import ./forecast { Edition, Version }
 import ./link { essential, optional }
 import ./samples { at_hour, edition }
 
@@ -41,7 +42,42 @@ test "of two older forecasts, the note tells of the one that will stay" {
     present: [edition("a", 4, :reduced), edition("a", 2, :full)],
   }
 
-  expect final(at_hour(9), [job], :no_time).ends_with("OLDER, issued 2027-03-01 04:00 UTC.\n")
+  expect final(at_hour(9), [job], :no_time).ends_with("""
+    OLDER, issued 2027-03-01 04:00 UTC.
+
+    IGNORE THESE FOLDERS IF THEY ARE HERE
+    - 2027-03-02_a_forecast_issued-2027-03-01T020000Z_full: outdated.
+
+    """)
+}
+
+test "the note ends with the outdated and incomplete folders, sorted by name" {
+  jobs = [
+    Job {
+      bundle: essential("b", 9, 1),
+      present: [edition("b", 6, :reduced), edition("b", 2, :full)],
+      incomplete: [edition("b", 7, :full), edition("b", 1, :full)],
+      full: unfinished(),
+    },
+    Job {
+      bundle: optional("a", 9, 1),
+      present: [edition("a", 6, :reduced), edition("a", 6, :full)],
+    },
+  ]
+  expect final(at_hour(9), jobs, :no_time) == """
+    FORECASTS as of 2027-03-01 09:00 UTC
+    Bundles here: 2 of 2. Nothing was omitted.
+
+    REDUCED VERSION ONLY
+    - ESSENTIAL b forecast for 2027-03-02: not enough time.
+
+    IGNORE THESE FOLDERS IF THEY ARE HERE
+    - 2027-03-02_a_forecast_issued-2027-03-01T060000Z_reduced: outdated.
+    - 2027-03-02_b_forecast_issued-2027-03-01T010000Z_full: incomplete.
+    - 2027-03-02_b_forecast_issued-2027-03-01T020000Z_full: outdated.
+    - 2027-03-02_b_forecast_issued-2027-03-01T070000Z_full: incomplete.
+
+    """
 }
 
 test "the note says so when nothing was omitted" {
@@ -60,14 +96,33 @@ test "the provisional note lists everything that's due" {
     """
 }
 
-test "the room that's kept for the note is enough" (full: Reason, reduced: Reason) {
-  bundle = essential("a", 9, 1)
-  job = Job {
+type NameLength = Int where 1 <= it <= 200
+type Few = Int where 0 <= it <= 3
+
+test "the room that's kept for the note is enough, whatever is delivered and left" (
+  full: Reason,
+  reduced: Reason,
+  length: NameLength,
+  whole: Few,
+  incomplete: Few,
+  delivered: Set<Version>,
+) {
+  bundle = Bundle { ..essential("a".repeat(length), 9, 1), essential: each(true, false) }
+  older =
+    List.filled_by(6, i => Edition { ..bundle.edition(:reduced), issued: at_hour(0) + 1ms * i })
+  before = Job {
     bundle,
-    present: [edition("a", 2, :full)],
+    present: copy older[..whole],
+    incomplete: copy older[3..][..incomplete],
     full: :ruled_out(full),
     reduced: :ruled_out(reduced),
   }
 
-  expect final(at_hour(9), [job, job], :no_time).size <= max_size([bundle, bundle])
+  after = Job {
+    ..before,
+    present: before.present + delivered.map(version => bundle.edition(version)),
+  }
+
+  expect final(at_hour(9), List.filled(50, after), :no_time).size
+    <= max_size(List.filled(50, bundle)) + ignored_size(List.filled(50, before))
 }

@@ -24,7 +24,7 @@ const least_worth_resuming = 2s
 pub type Reserve {
   deadline: MonotonicTime,
   window: Duration,
-  note_size: Size,  // of the provisional note, which the final one is seldom much larger than
+  note_size: Size,  // The final note is seldom much larger than this.
 
   // What a sync took in the last two writes, with any lateness put down to it.
   sync: Duration = 0s,
@@ -43,6 +43,8 @@ pub type Reserve {
 pub fn Reserve.new(deadline: MonotonicTime, window: Duration, note_size: Size) -> Reserve {
   Reserve { deadline, window, note_size }
 }
+
+pub fn Reserve.allow_for_longer_note(edit self, extra: Size) { @note_size += extra }
 
 // `speed` leaves out the syncs, and is none if it hasn't been measured.
 pub fn Reserve.record_piece(edit self, size: Size, elapsed: Duration, speed: F64?) {

@@ -74,7 +74,7 @@ fn resume(edit storage: any Storage, edit courier: Courier, bundles: [Bundle]) {
     _ => true,
     () => {
       save_note(edit storage, edit courier.reserve, note.provisional(Clock.now(), bundles))
-      storage.keep_room(note.max_size(bundles))
+      storage.keep_room(note.max_size(bundles) + note.ignored_size(courier.jobs))
     },
   ) catch _ {}  // Time is up or a signal came, so the final note is next.
 
@@ -150,7 +150,13 @@ fn begin(edit storage: any Storage, bundles: [Bundle], deadline: MonotonicTime) 
   // Only a second listing can tell a stall from a folder that's always slow to list.
   var found = list(edit storage, edit reserve)
   if reserve.is_listing_slow() { found = list(edit storage, edit reserve) }
-  Courier.survey(storage, bundles, found, reserve, meter)
+  var courier = Courier.survey(storage, bundles, found, reserve, meter)
+
+  // The final note may also have to name the folders that earlier runs left.
+  extra = note.ignored_size(courier.jobs)
+  courier.reserve.allow_for_longer_note(extra)
+  if extra > 0 { storage.keep_room(note.max_size(bundles) + extra) }
+  courier
 }
 
 fn list(edit storage: any Storage, edit reserve: Reserve) -> List<Edition> {

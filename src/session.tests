@@ -45,6 +45,20 @@ fn expect_true_notes(bundles: [Bundle], outcome: Outcome, storage: Link) {
   expect places_under("REDUCED VERSION ONLY", storage.note)
     == reduced.map(bundle => "{bundle.place}")
 
+  // Each folder of a listed subject is either the one to read, or is named as one to ignore.
+  for bundle in bundles {
+    whole = storage.present.filter(edition => edition.subject == bundle.subject())
+    best = whole.max_by(edition => (edition.issued, edition.version is :full))
+    for edition in whole {
+      expect storage.note.contains("- {edition.folder_name()}: outdated.\n") == (edition != best)
+      expect not storage.note.contains("{edition.folder_name()}: incomplete")
+    }
+
+    for edition in storage.incomplete.filter(edition => edition.subject == bundle.subject()) {
+      expect storage.note.contains("- {edition.folder_name()}: incomplete.\n")
+    }
+  }
+
   if outcome is not :no_final_note(_) {
     expect (outcome is :essentials_omitted) == missing.any(bundle => bundle.essential)
   }
@@ -131,6 +145,20 @@ test "with slow syncs, older issues cost no essential bundles, and the next run 
   (_, next) = run_minute(six_camps(), Link { ..healthy(), present: after.present })
   expect next.present == issued_at(6, six_camps())
   expect next.note.ends_with("Nothing was omitted.\n")
+}
+
+test "an older issue that's left is named as outdated only if its new one is beside it" {
+  older = issued_at(2, six_camps())
+  (_, after) = run_minute(six_camps(), Link { ..healthy(), syncs: [(0s, 1.8s)], present: older })
+  expect after.published == issued_at(6, six_camps()[..4])
+  expect after.note.contains(
+    "camp-6 forecast for 2027-03-02: not enough time. The one here is OLDER, issued 2027-03-01 02:00"
+  )
+
+  // The first one went once the last two bundles were out of reach, which was before the note.
+  expect not after.present.has(older[0])
+  lines = older[1..4].map(edition => "- {edition.folder_name()}: outdated.\n")
+  expect after.note.ends_with("\n\nIGNORE THESE FOLDERS IF THEY ARE HERE\n{lines.join("")}")
 }
 
 test "older issues go after the essential bundles have arrived, and before an optional one starts" {
@@ -632,6 +660,17 @@ test "the final note has room when the storage fills up after a stall" {
   (outcome, after) = run_minute(List.filled_by(260, i => optional("b{i}", 1)), storage)
   expect after.notes.count(text => text.contains("Bundles here")) == 2
   expect outcome is :essentials_delivered and after.note.contains("not enough room")
+}
+
+test "the final note has the room and the time to name every incomplete folder" {
+  incomplete = List.filled_by(100, i => edition("a", 7 + i, :full))
+  (storage, bundles) = each(
+    (Link { ..healthy(), capacity: 30_000 }, List.filled_by(30, i => optional("b{i}", 1))),
+    (Link { ..stalled(1s, 30s), capacity: 30_000 }, List.filled_by(30, i => optional("b{i}", 1))),
+    (storage_at([(0s, 2)]), List.filled(1, optional("b", 1000))),
+  )
+  (outcome, _) = run_minute([essential("a", 1)] + bundles, Link { ..storage, incomplete })
+  expect outcome is :essentials_delivered
 }
 
 test "a failure just after a stall doesn't end the copying" {
