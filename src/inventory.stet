@@ -21,9 +21,11 @@ pub type Inventory {
   put_off: Set<Edition> = Set(),         // Their removals have failed.
   time_in_vain: Duration = 0s,           // spent on past subjects' folders that couldn't go
 }
+  claim every subject, rivals in @folders { rivals.all(edition => edition.subject == subject) }
 
 // `edition` can go if `kept` is whole.
-data Removal { edition: Edition, kept: Edition }
+type Removal { edition: Edition, kept: Edition }
+  claim @edition.subject == @kept.subject and @edition.issued <= @kept.issued
 
 pub fn Inventory.new(bundles: [Bundle]) -> Inventory {
   Inventory { listed: Set.of(bundles.map(bundle => bundle.subject())) }
@@ -31,6 +33,23 @@ pub fn Inventory.new(bundles: [Bundle]) -> Inventory {
 
 // `found` is a fresh listing. It only looks into the listed subjects' folders, and into each once.
 pub fn Inventory.update(edit self, storage: any Storage, found: [Edition]) -> Holdings {
+  // A listed subject's folder is held to be whole just when that's the verdict on it.
+  claim if succeeds {
+    every edition in result.whole { found.has(edition) and @verdicts.get(edition) == true }
+  }
+
+  claim if succeeds {
+    every edition in found {
+      if @listed.has(edition.subject) {
+        if @verdicts.get(edition) == true {
+          result.whole.has(edition)
+        } else {
+          result.incomplete.has(edition)
+        }
+      }
+    }
+  }
+
   @folders = found.group_by(edition => edition.subject)
   @past = @folders.filter_map((subject, rivals) => {
     if rivals.size > 1 and not @listed.has(subject) { subject } else { none }
