@@ -99,6 +99,7 @@ pub fn Courier.copy_bundles(edit self, edit storage: any Storage) {
     time_left = @reserve.cutoff() - now
     candidates = @candidates(now)
     if @inventory.has_removal() and plan.puts_removal_first(candidates, time_left, @room) {
+      if not @reserve.can_remove_by_cutoff(now) { return }
       _ = @remove_one(edit storage)
       continue
     }

@@ -18,6 +18,7 @@ pub type Inventory {
   folders: Map<Subject, List<Edition>> = Map(),
   verdicts: Map<Edition, Bool> = Map(),  // whether each one that has been looked into was whole
   past: List<Subject> = [],              // other subjects with several folders, the latest last
+  begun: Set<Edition> = Set(),           // Their removals have been begun, and not finished.
   put_off: Set<Edition> = Set(),         // Their removals have failed.
   time_in_vain: Duration = 0s,           // spent on past subjects' folders that couldn't go
 }
@@ -51,6 +52,13 @@ pub fn Inventory.update(edit self, storage: any Storage, found: [Edition]) -> Ho
   }
 
   @folders = found.group_by(edition => edition.subject)
+
+  // One that has only been moved out of sight still takes up room, and syncs when the run closes.
+  for edition in @begun {
+    edit rivals = @folders.get_or_insert(edition.subject, [])
+    if not rivals.has(edition) { rivals.insert(0, edition) }
+  }
+
   @past = @folders.filter_map((subject, rivals) => {
     if rivals.size > 1 and not @listed.has(subject) { subject } else { none }
   })
@@ -86,6 +94,7 @@ pub fn Inventory.add(edit self, delivered: Edition) {
 pub fn Inventory.forget(edit self, edition: Edition) {
   if edit @folders.get(edition.subject) is some(rivals) { rivals.retain(it => it != edition) }
   _ = @verdicts.swap_remove(edition)
+  @begun.swap_remove(edition)
 }
 
 pub fn Inventory.retry_failed_removals(edit self) {
@@ -155,6 +164,7 @@ fn Inventory.remove(
   if not @is_still_due(storage, removal) { return none }
 
   started = Clock.monotonic()
+  @begun.add(removal.edition)
   tasks.limit_waits(patience, () => with_tries(() => storage.retire(removal.edition)))
   @forget(removal.edition)
   Clock.monotonic() - started

@@ -44,7 +44,8 @@ pub data Link {
   notes: List<Text> = [],  // all that were saved
   // each note and kept room that any copying went on under
   while_copying: Set<(Text, Int)> = Set(),
-  is_open: Bool = false,  // There's a hidden work folder.
+  unsettled: Set<Edition> = Set(),  // They were moved out of sight, by removals that were cut off.
+  is_open: Bool = false,            // There's a hidden work folder.
 }
 
 pub fn link(speeds: [(Duration, Int)]) -> Link {
@@ -209,7 +210,9 @@ pub Link is Storage {
     @present.retain(other => other != edition)
     @incomplete.retain(other => other != edition)
     _ = @sizes.swap_remove(edition)
+    @unsettled.add(edition)
     @sync_folders(2)
+    @unsettled.swap_remove(edition)
     @synced = @present
   }
 
@@ -241,6 +244,7 @@ pub Link is Storage {
 
   fn close(edit self) {
     @answer()
+    if not @unsettled.is_empty() { @sync_folders(2) }
     @drafts.clear()
     @kept_room = 0
     @is_open = false

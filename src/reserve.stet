@@ -137,9 +137,13 @@ pub fn Reserve.patience(self, syncs: Int, now: MonotonicTime) -> Duration {
   min(@sync * syncs + max(left / syncs_to_close, least_patience), left)
 }
 
-// Whether one more folder can be removed after the note, and then the drafts, which takes a sync. A
-// removal that was cut off would leave them, and its sync could hold the program past its deadline.
-pub fn Reserve.has_time_to_remove(self, now: MonotonicTime, last_removal: Duration) -> Bool {
+// A removal that's cut off leaves its syncs to be made again at the very end.
+pub fn Reserve.can_remove_by_cutoff(self, now: MonotonicTime) -> Bool {
+  now + @believed_sync() * syncs_to_retire < @safe_cutoff()
+}
+
+// Whether one more folder can be removed after the note, and then the drafts, which takes a sync.
+pub fn Reserve.can_remove_by_deadline(self, now: MonotonicTime, last_removal: Duration) -> Bool {
   sync = max(@believed_sync(), last_removal / syncs_to_retire)
   now + sync * (syncs_to_retire + 1) < @deadline
 }

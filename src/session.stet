@@ -192,7 +192,7 @@ fn clear_outdated(edit storage: any Storage, edit courier: Courier) {
   found = storage.list()
   _ = courier.inventory.update(storage, found)
   var last_removal = 0s
-  while courier.reserve.has_time_to_remove(Clock.monotonic(), last_removal) {
+  while courier.reserve.can_remove_by_deadline(Clock.monotonic(), last_removal) {
     last_removal = courier.inventory.remove_next(edit storage) else return
   }
 }

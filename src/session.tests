@@ -155,9 +155,7 @@ test "an older issue that's left is named as outdated only if its new one is bes
     "camp-6 forecast for 2027-03-02: not enough time. The one here is OLDER, issued 2027-03-01 02:00"
   )
 
-  // The first one went once the last two bundles were out of reach, which was before the note.
-  expect not after.present.has(older[0])
-  lines = older[1..4].map(edition => "- {edition.folder_name()}: outdated.\n")
+  lines = older[..4].map(edition => "- {edition.folder_name()}: outdated.\n")
   expect after.note.ends_with("\n\nIGNORE THESE FOLDERS IF THEY ARE HERE\n{lines.join("")}")
 }
 
@@ -242,6 +240,7 @@ test "with room to spare, removals come after every essential bundle and before 
   }
 
   (_, after) = run_minute(bundles + [optional("extra", 100)], storage)
+  expect not after.is_open
   arrived = bundles.filter(bundle => not after.editions_for(bundle).is_empty())
   for present in after.present_at_removal {
     expect arrived.all(bundle => Version.all.any(version => present.has(bundle.edition(version))))
@@ -252,6 +251,18 @@ test "with room to spare, removals come after every essential bundle and before 
     is_upgrade = present.has(Edition { ..begun, version: :reduced })
     if is_upgrade or begun.subject.place == "extra" { expect has_one_for_each_subject(present) }
   }
+}
+
+// The drawn test found this one, where the syncs are measured as a little quicker than they are.
+test "there's time to tidy up when the cutoff has come in the middle of a removal" {
+  var storage = Link { ..healthy(), syncs: [(0s, 913ms)] }
+  bundles = List.filled_by(6, i => essential("camp-{i}", [8, 8, 9, 8, 7, 8][i]))
+  for i, leftover in [Leftover.two_older, :two_older, :past_day, :older, :two_older, :older] {
+    storage.add_leftover("camp-{i}", leftover)
+  }
+
+  (_, after) = run_minute(bundles + [optional("extra", 100)], storage)
+  expect not after.is_open
 }
 
 // An older forecast for b takes up all but 100 kB.
@@ -716,6 +727,7 @@ test "with syncs of up to a second, there's time to tidy up too" (
 test "there's time to tidy up when the copying has gone on after slower syncs cut a removal short" {
   expect_tidy(:upgrades, 788ms, 37.54s)
   expect_tidy(:upgrades, 651ms, 43.43s)
+  expect_tidy(:upgrades, 950ms, 30.69s)
 }
 
 fn expect_tidy(load: Load, sync: Duration, change: Duration) {
