@@ -18,6 +18,14 @@ test $(($(date +%s%3N) - started)) -lt 10000
 grep -q 'Bundles here: 1 of 1.' out/NOTE.txt
 test "$(ls -A out | wc -l)" = 60002
 
+echo "Nor is it slowed if half of them have an emptied later issue beside them, which all stay."
+seq -f 'out/2027-04-01_camp-%g_forecast_issued-2027-03-31T120000Z_full' 30000 | xargs mkdir
+started=$(date +%s%3N)
+"$PROGRAM" in out --within 30s
+echo "It took $(($(date +%s%3N) - started)) ms."
+test $(($(date +%s%3N) - started)) -lt 10000
+test "$(ls -A out | wc -l)" = 90002
+
 echo "Slow lookups, as on a network mount, don't add up over them."
 if ! strace -o /dev/null -e inject=fsync:delay_exit=1 true 2> /dev/null; then
   echo "strace can't delay system calls here" > "$SKIP_FILE"

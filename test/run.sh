@@ -37,3 +37,9 @@ done > entries
 echo "{\"bundles\": [$(cat entries)]}" > today/bundles.json
 "$PROGRAM" today many --within 4m > /dev/null
 test "$(ls -A many | wc -l)" = 501
+
+# The next day's issues replace them all.
+sed -i 's/T06:00/T18:00/' today/bundles.json
+"$PROGRAM" today many --within 4m > /dev/null
+test "$(ls -A many | wc -l)" = 501
+test "$(ls many | grep -c T180000Z)" = 500
