@@ -99,7 +99,9 @@ pub fn Inventory.forget(edit self, edition: Edition) {
 
 pub fn Inventory.retry_failed_removals(edit self) {
   for edition in @put_off {
-    if not @listed.has(edition.subject) { @past.push(edition.subject) }
+    if @listed.has(edition.subject) { continue }
+    @past.push(edition.subject)
+    @time_in_vain = 0s  // The failures may have used it all.
   }
 
   @put_off.clear()

@@ -60,6 +60,18 @@ test "a removal that has failed three times lets the others go on, and can be tr
   expect storage.present == [editions[2]]
 }
 
+test "a past day's removal can be tried again however often it has failed" {
+  (older, newer) = (edition("z", 5, :full), edition("z", 6, :full))
+  var storage = Link { ..storage_with([older, newer]), failing_removals: 9 }
+  var inventory = taken_of(storage)
+  for _ in 0..4 {
+    inventory.retry_failed_removals()
+    inventory.remove_all(edit storage)
+  }
+
+  expect storage.present == [newer]
+}
+
 // Both of that day's issues.
 fn pair(days_ago: Int) -> List<Edition> {
   day = edition("z", 0, :full).subject.day.plus_days(-days_ago) else panic("that's a date")
