@@ -77,19 +77,23 @@ pub fn Courier.copy_bundles(edit self, edit storage: any Storage) {
   claim before Courier.advance(courier, _, index, version, _) {
     last plan.choose(candidates, _, _) returned choice
       and choice == :advance(index, version)
-      and candidates.size == courier.jobs.size
-      and every at, job in courier.jobs { describes(candidates[at], job) }
+      and describes_all(candidates, courier.jobs)
   }
 
   // A folder is only removed if the plan has just put that first, or a step has found no room.
-  claim before Courier.remove_one(_, _) {
-    last plan.puts_removal_first(_, _, _) returned true or (last Trouble.is_full(_) returned true)
+  claim never uses Inventory.remove_next except [Courier.remove_one]
+
+  claim before Courier.remove_one(courier, _) {
+    (last plan.puts_removal_first(candidates, _, _) returned true
+        and describes_all(candidates, courier.jobs))
+      or last Trouble.is_full(_) returned true
   }
 
   // Nothing is copied while there's a removal that the plan puts first.
-  claim before Courier.advance(_, _, _, _, _) {
+  claim before Courier.advance(courier, _, _, _, _) {
     last Inventory.has_removal(_) returned false
-      or last plan.puts_removal_first(_, _, _) returned false
+      or (last plan.puts_removal_first(candidates, _, _) returned false
+        and describes_all(candidates, courier.jobs))
   }
 
   loop {
@@ -124,9 +128,13 @@ pub fn Courier.copy_bundles(edit self, edit storage: any Storage) {
 }
 
 fn Courier.candidates(self, now: MonotonicTime) -> List<Candidate> {
-  claim result.size == @jobs.size and every at, job in @jobs { describes(result[at], job) }
+  claim describes_all(result, @jobs)
 
   @jobs.map(job => job.candidate(@meter, now, @last_success))
+}
+
+spec fn describes_all(candidates: [Candidate], jobs: [Job]) -> Bool {
+  candidates.size == jobs.size and every at, job in jobs { describes(candidates[at], job) }
 }
 
 fn Courier.next_piece_size(self, now: MonotonicTime) -> Int {

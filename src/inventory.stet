@@ -1,6 +1,6 @@
 // Which of the outgoing folder's folders are whole, and which of them can go.
 import tasks
-import ./forecast { Edition, Subject }
+import ./forecast { Edition, Subject, is_better }
 import ./manifest { Bundle }
 import ./progress { say }
 import ./storage { Storage, Trouble, pause }
@@ -146,6 +146,17 @@ fn Inventory.next_removal(edit self) -> Removal? {
 
 // A folder that hasn't been looked into may be whole.
 fn Inventory.removal_of(self, subject: Subject) -> Removal? {
+  // There's one to make while any folder has a better one beside it, unless its removal has failed.
+  claim if @folders.get(subject) is some(editions) {
+    every worse in editions {
+      every better in editions {
+        if is_better(better, worse) and @verdicts.get(better) != false and not @put_off.has(worse) {
+          result is not none
+        }
+      }
+    }
+  }
+
   rivals = try @folders.get(subject)
   if rivals.size < 2 { return none }
 

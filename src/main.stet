@@ -26,7 +26,7 @@ claim before Folders.retire(_, edition) inside Inventory.remove_next {
   }
 }
 
-// A draft only comes into view by the move that's checked first. The other two only hide things.
+// A draft only comes into view by the move that's checked first. A plain rename only hides things.
 claim never uses io.Folder.rename_new except [folders.move_into_view]
 claim never uses io.Folder.swap except [folders.move_into_view]
 
