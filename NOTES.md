@@ -1,15 +1,10 @@
 # Notes
 
 ## Open questions about the spec
-- **Which paces "allow a note to be saved" in the last fifteen seconds?** Taken to be those that
-  leave time for it once the change has shown, since a change at the very start of them can't be
-  known of until a call ends. README.md gives the figures. Covering every pace would mean keeping a
-  final note in the folder all through those seconds, and the provisional one is meant to stay there.
-- **Should a bundle that's ready be held back for the note's sake?** At a few kB/s, a rise in speed
-  can hide slower syncs until a publish has begun, and that can cost the final note. The bundle goes
-  anyway. Assuming the worst of every piece would lose bundles on storage that's merely slow.
-- **Should `--until` count the time that the computer spends asleep?** It doesn't, so a laptop that
-  sleeps during a run finishes late by that much. Counting it would often leave no final note.
+- **How long may past days be searched for outdated folders?** Emptied ones stay for good, and only
+  a look inside shows that a past day's folders can't go, yet years of them mustn't slow a run. So
+  the latest days come first, and the search ends after half a second spent in vain. An outdated
+  folder that lies behind that many emptied ones stays, and keeps its room.
 
 ## Rules that must always hold
 1. A bundle appears only when all the files in one of its versions are there, whatever fails.
@@ -36,7 +31,7 @@
   only rank: several small bundles never outvote one above them.
 - One place and day may have several topics, and a bundle only replaces one of its own topic.
 - A newer forecast replaces an older one even if it's reduced and the older one is full. The older
-  one goes only after the newer one is safely there, so for a moment there has to be room for both.
+  one goes only after the newer one is safely there, so there has to be room for both.
 - Only the issue time says which forecast is newer. Corrected files need a later one, and a mistaken
   time in the future holds its place until someone removes that folder.
 - If bundles.json has several forecasts of one place, day and topic, only the newest is sent. It's
@@ -52,10 +47,10 @@
 - An incomplete folder isn't removed for its room, so there has to be room for its replacement too.
 - Each folder of a place, day and topic in the list is looked into once, at the start. Before any
   removal, the folder that makes it needless is looked into again.
-- Other places, days and topics are only looked into if they have several folders, the latest day
-  first. That stops for the run once half a second has gone on folders that couldn't be removed.
-- Whatever sends the outgoing folder on has to skip the hidden names at its top. Unfinished copies
-  are kept in .unfinished-*, which a crash leaves behind and the next run removes without resuming.
+- Other places, days and topics are only looked into if they have several folders, when it's time
+  for removals.
+- Unfinished copies are kept in .unfinished-*, which a crash leaves behind and the next run removes
+  without resuming.
 - Waiting essential bundles go in order of priority, each as its reduced version if that has fewer
   bytes and is predicted to finish. Their full versions follow as upgrades, before optional bundles.
 - A reduced version that fails three times running gives way to the full one. It's tried again every
@@ -75,6 +70,7 @@
   syncs and twice the note's bytes, at the latest pace, and two listings of the outgoing folder, at
   the quickest seen. That's more than half of the time only if the note can't do with less. The bytes
   include a line for each folder that was outdated or incomplete at the start.
+- A bundle that's ready isn't held back for the note's sake.
 - A stall that has passed costs only its own length. Once the storage has been healthy for ten
   seconds, copying goes on as late as with no stall, to within two seconds.
 - A long delay may be a stall or a slower pace, so if the note would be at risk, the final one is
@@ -100,6 +96,5 @@
 - A second run on the same outgoing folder is turned away, if the storage has locks.
 - A line that nobody is reading is dropped or cut short, on standard error too, so as to keep the
   deadline. So are the lines of the next second.
-- Time that the computer spends asleep doesn't count toward the deadline.
 - The plan can't change while a piece (1 MiB at most) is being written, so after a collapse in speed
   it reacts late. The deadline still cuts the piece off.
