@@ -17,6 +17,7 @@ pub type Inventory {
   listed: Set<Subject>,
   folders: Map<Subject, List<Edition>> = Map(),
   verdicts: Map<Edition, Bool> = Map(),  // whether each one that has been looked into was whole
+  due: Deque<Subject> = Deque(),         // listed subjects that may have a folder to remove
   past: List<Subject> = [],              // other subjects with several folders, the latest last
   begun: Set<Edition> = Set(),           // Their removals have been begun, and not finished.
   put_off: Set<Edition> = Set(),         // Their removals have failed.
@@ -59,6 +60,7 @@ pub fn Inventory.update(edit self, storage: any Storage, found: [Edition]) -> Ho
     if not rivals.has(edition) { rivals.insert(0, edition) }
   }
 
+  @due = Deque.of(@listed.keys())
   @past = @folders.filter_map((subject, rivals) => {
     if rivals.size > 1 and not @listed.has(subject) { subject } else { none }
   })
@@ -88,6 +90,7 @@ fn is_known_whole(storage: any Storage, edition: Edition) -> Bool {
 pub fn Inventory.add(edit self, delivered: Edition) {
   @folders.get_or_insert(delivered.subject, []).push_unique(delivered)
   @verdicts[delivered] = true
+  @due.push_back(delivered.subject)
 }
 
 // Nothing more is known of that folder until it's delivered, or a listing shows it.
@@ -99,9 +102,12 @@ pub fn Inventory.forget(edit self, edition: Edition) {
 
 pub fn Inventory.retry_failed_removals(edit self) {
   for edition in @put_off {
-    if @listed.has(edition.subject) { continue }
-    @past.push(edition.subject)
-    @time_in_vain = 0s  // The failures may have used it all.
+    if @listed.has(edition.subject) {
+      @due.push_back(edition.subject)
+    } else {
+      @past.push(edition.subject)
+      @time_in_vain = 0s  // The failures may have used it all.
+    }
   }
 
   @put_off.clear()
@@ -132,8 +138,9 @@ pub fn Inventory.remove_next(
 }
 
 fn Inventory.next_removal(edit self) -> Removal? {
-  for subject in @listed {
+  while @due.first() is some(subject) {
     if @removal_of(subject) is some(removal) { return removal }
+    @due.pop_front()
   }
 
   while @time_in_vain < longest_search and @past.last() is some(subject) {
