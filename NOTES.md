@@ -87,8 +87,9 @@
   there's enough. Before a version is abandoned for lack of room, other unfinished copies go too.
 - A removal that fails gets three tries, and more whenever room is wanted and after the final note.
   Meanwhile the copying goes on.
-- If the next removal isn't predicted to end before the copying has to, the copying ends there. After
-  the final note, one is only begun if there's time for it and to clear .unfinished-*.
+- If the next removal isn't predicted to end before the copying has to, it isn't begun, and nothing
+  more is copied but missing essential bundles. After the final note, one is only begun if there's
+  time for it and to clear .unfinished-*.
 - A version that had no room is taken up again when the storage reports enough. If it had already
   said so, the figure has to rise by what was still to be copied. That's looked at after each
   delivery and after a stall. Where the storage doesn't report its room, it stays abandoned.

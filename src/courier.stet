@@ -89,11 +89,15 @@ pub fn Courier.copy_bundles(edit self, edit storage: any Storage) {
       or last Trouble.is_full(_) returned true
   }
 
-  // Nothing is copied while there's a removal that the plan puts first.
-  claim before Courier.advance(courier, _, _, _, _) {
+  // Nothing is copied while there's a removal that the plan puts first, except a missing essential
+  // bundle once it's too late for that removal.
+  claim before Courier.advance(courier, _, index, _, _) {
     last Inventory.has_removal(_) returned false
       or (last plan.puts_removal_first(candidates, _, _) returned false
         and describes_all(candidates, courier.jobs))
+      or (last Reserve.can_remove_by_cutoff(_, _) returned false
+        and courier.jobs[index].bundle.essential
+        and not courier.jobs[index].is_there())
   }
 
   loop {
@@ -102,14 +106,18 @@ pub fn Courier.copy_bundles(edit self, edit storage: any Storage) {
 
     time_left = @reserve.cutoff() - now
     candidates = @candidates(now)
-    if @inventory.has_removal() and plan.puts_removal_first(candidates, time_left, @room) {
-      if not @reserve.can_remove_by_cutoff(now) { return }
+    is_removal_due =
+      @inventory.has_removal() and plan.puts_removal_first(candidates, time_left, @room)
+    if is_removal_due and @reserve.can_remove_by_cutoff(now) {
       _ = @remove_one(edit storage)
       continue
     }
 
     match plan.choose(candidates, time_left, @room) {
       :advance(index, version) => {
+        // It's too late for the removal, and only a missing essential bundle may go ahead of it.
+        if is_removal_due and not @jobs[index].is_missing_essential() { return }
+
         piece = @jobs[index].draft(version).next_piece(@next_piece_size(now))
         if piece is some(next) and next.size > @reserve.largest_piece(now) { return }
 

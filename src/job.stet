@@ -69,6 +69,8 @@ pub fn Job.needs(self, version: Version) -> Bool {
 // Whether the folder has either version of this forecast, or a newer one.
 pub fn Job.is_there(self) -> Bool { @present.any(edition => edition.issued >= @bundle.issued) }
 
+pub fn Job.is_missing_essential(self) -> Bool { @bundle.essential and not @is_there() }
+
 pub fn Job.reopen_what_fits(edit self, room: Int) {
   for version in Version.all {
     if @attempt(version) is :out_of_room(draft, needed) and needed <= room {

@@ -97,7 +97,7 @@ fn finish(
     say("the next run will have to tidy up: {trouble}")
   }
 
-  is_short = courier.jobs.any(job => job.bundle.essential and not job.is_there())
+  is_short = courier.jobs.any(job => job.is_missing_essential())
   if is_short { :essentials_omitted } else { :essentials_delivered }
 }
 

@@ -253,6 +253,19 @@ test "with room to spare, removals come after every essential bundle and before 
   }
 }
 
+// Where folders take no time to sync, bundles still arrive after they're predicted not to.
+test "however long syncs take, as many small essential bundles arrive as into an empty folder" (
+  sync: SteadySync,
+  syncs_folders: Bool,
+) {
+  bundles = List.filled_by(40, i => essential("camp-{i}", 4))
+  empty = Link { ..healthy(), syncs: [(0s, 1ms * sync)], syncs_folders }
+  (_, plain) = run_minute(bundles, empty)
+  (_, after) =
+    run_minute(bundles, Link { ..empty, start: Clock.monotonic(), present: issued_at(2, bundles) })
+  expect after.published == plain.published
+}
+
 // The drawn test found this one, where the syncs are measured as a little quicker than they are.
 test "there's time to tidy up when the cutoff has come in the middle of a removal" {
   var storage = Link { ..healthy(), syncs: [(0s, 913ms)] }
