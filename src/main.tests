@@ -359,6 +359,41 @@ test "the rules hold through kills, power cuts and disk errors, and the next run
   })
 }
 
+// Only k2's older forecast is whole to begin with, so it has to stay until one of today's is.
+fn expect_no_harm_from_incomplete() {
+  has_reduced = read_file("out/{k2_reduced}/k2.txt") == "calm"
+  has_full = read_file("out/{k2_full}/k2.txt") == "calm"
+  if has_full { expect read_file("out/{k2_full}/wind/500.grib") == grib() }
+  if not has_reduced and not has_full {
+    expect read_file("out/{k2_older}/a") == "storm" and read_file("out/{k2_older}/b") == "snow"
+    if note().contains("Bundles here") { expect note().contains("OMITTED\n- ESSENTIAL k2") }
+  }
+
+  if note().contains("Bundles here") and not note().contains("- lhotse") {
+    expect read_file("out/{lhotse}/sat.png") == "clouds"
+  }
+}
+
+test "incomplete folders do no harm through kills, power cuts and disk errors" with scenarios {
+  set_time_limit(120s)
+  with_tool(() => {
+    supports_swaps = each(true, false)
+    main_host().edit_disk(disk => disk.supports_swaps = supports_swaps)
+    for path in ["{k2_reduced}/x", "{k2_full}/wind/500.grib", "{lhotse}/x"] {
+      write_file("out/{path}", "stale")
+    }
+
+    _ = simulate(() => run_command(command))
+    expect_no_harm_from_incomplete()
+    power_loss()
+    expect_no_harm_from_incomplete()
+
+    expect run_command(command).exit_code == 0
+    power_loss()
+    expect_all_delivered()
+  })
+}
+
 test "one failed call on the storage, wherever it comes, costs nothing" with scenarios {
   with_tool(() => {
     changes = each(0..70)
