@@ -1,10 +1,7 @@
 # Notes
 
 ## Open questions about the spec
-- **How long may past days be searched for outdated folders?** Emptied ones stay for good, and only
-  a look inside shows that a past day's folders can't go, yet years of them mustn't slow a run. So
-  the latest days come first, and the search ends after half a second spent in vain. An outdated
-  folder that lies behind that many emptied ones stays, and keeps its room.
+None.
 
 ## Rules that must always hold
 1. A bundle appears only when all the files in one of its versions are there, whatever fails.
@@ -21,6 +18,11 @@
 10. An incomplete folder is never reported as a bundle, and never costs the climbers a whole one.
 11. While an essential bundle is waiting, no time goes on removing an outdated folder whose room and
     name aren't wanted.
+12. A damaged folder is never called ok, and once found is never reported as a bundle.
+13. Nothing is removed for the sake of a folder with checksums, unless this run has written it, or
+    read it and found it right.
+14. While an essential bundle is waiting, no time goes on reading folders, except for room that's
+    wanted.
 
 ## Other rules
 - An essential bundle stops waiting when one of its versions is in the folder, or when it's
@@ -48,7 +50,18 @@
 - Each folder of a place, day and topic in the list is looked into once, at the start. Before any
   removal, the folder that makes it needless is looked into again.
 - Other places, days and topics are only looked into if they have several folders, when it's time
-  for removals.
+  for removals. The latest days come first, and the search ends after half a second spent in vain.
+  An outdated folder that lies behind that many emptied ones stays. Reading isn't part of the search.
+- Checksums are malformed unless they're exactly as a run writes them: in order, with no name twice,
+  in lower-case hex, and with a line feed after each line. A file named `-` is written as `./-`.
+- SHA256SUMS.txt is refused as the name of a subfolder at a bundle's top too.
+- A file counts as unreadable after three tries, or one if it's forbidden. A reading ends at the
+  first bad file that it meets, so that one decides whether the folder was only unreadable. While
+  the whole storage is away, the reading waits for it.
+- A reading gives way when three pieces in a row have shown that it can't be finished in time, or two
+  haven't returned within a sixth of the time that's left. It goes on from there if there's nothing
+  else to do, in case the speed rises.
+- A long reading stops now and then to time a small hidden write, for the sake of the note.
 - Unfinished copies are kept in .unfinished-*, which a crash leaves behind and the next run removes
   without resuming.
 - Waiting essential bundles go in order of priority, each as its reduced version if that has fewer
@@ -69,7 +82,8 @@
 - Copying stops early to leave time for the note: a thirtieth of the time (at least a second), six
   syncs and twice the note's bytes, at the latest pace, and two listings of the outgoing folder, at
   the quickest seen. That's more than half of the time only if the note can't do with less. The bytes
-  include a line for each folder that was outdated or incomplete at the start.
+  include a line for each folder that was outdated or incomplete at the start, and for each bundle
+  whose folder had yet to be read.
 - A bundle that's ready isn't held back for the note's sake.
 - A stall that has passed costs only its own length. Once the storage has been healthy for ten
   seconds, copying goes on as late as with no stall, to within two seconds.
@@ -85,6 +99,8 @@
 - Room is wanted when the storage says that it's full, or reports too little for the waiting
   essential bundle that would otherwise go next. Folders are then removed one at a time, until
   there's enough. Before a version is abandoned for lack of room, other unfinished copies go too.
+- Once the essential bundles' folders have been read, a reading that a removal waits for also comes
+  at once if the storage reports too little room for whatever would be copied next.
 - A removal that fails gets three tries, and more whenever room is wanted and after the final note.
   Meanwhile the copying goes on.
 - If the next removal isn't predicted to end before the copying has to, it isn't begun, and nothing
