@@ -4,6 +4,8 @@ import time
 import unicode
 import ./forecast { Edition, Name, Subject, Version }
 
+pub const checksums_name = "SHA256SUMS.txt"
+
 // A file's path below the source folder, which is also its path in the bundle's folder.
 pub type FileName = Text where is_file_name(it), "must be a relative path such as wind/500.grib"
 
@@ -12,11 +14,17 @@ fn is_file_name(text: Str) -> Bool {
 }
 
 pub type Files = List<FileName>
-  where is_file_list(it), "must list at least one file, and none twice"
+  where is_file_list(it), "must list at least one file, and none twice",
+    not it.any(name => takes_checksums_name(name)),
+    "can't have SHA256SUMS.txt at its top, which is kept for the checksums"
 
 // Names that differ only in case would be one file on a FAT disk.
 fn is_file_list(names: [FileName]) -> Bool {
   not names.is_empty() and Set.of(names.map(name => unicode.lower(name))).size == names.size
+}
+
+fn takes_checksums_name(name: FileName) -> Bool {
+  unicode.lower(name.cut('/').0) == unicode.lower(checksums_name)
 }
 
 // With an offset, a time can be written that lies outside the years that a folder's name can hold.

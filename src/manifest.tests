@@ -74,6 +74,13 @@ test "mistakes are refused" {
   ]) fails json.Error { .. }
 }
 
+test "the checksums' name is refused at a bundle's top, in any letter case, and only there" {
+  name = each("SHA256SUMS.txt", "sha256sums.TXT", "Sha256sums.txt/a")
+  rest = each(`"full": ["a", "NAME"]`, `"full": ["a"], "reduced": ["NAME"]`)
+  expect parse_entries([entry("k2", 6, rest.replace("NAME", name))]) fails json.Error { .. }
+  expect parse_entries([entry("k2", 6, rest.replace("NAME", "wind/{name}"))]).size == 1
+}
+
 fn issued_at(time: Str) -> Text { entry("k2", 6).replace("{at_hour(6)}", time) }
 
 test "an issue time is refused unless a folder's name can hold it" {
