@@ -209,7 +209,11 @@ fn Courier.advance(
 
   edit draft = @jobs[index].draft(version)
   started = Clock.monotonic()
-  storage.copy_piece(draft.edition, piece.file, piece.at, piece.size)
+  match piece.file {
+    some(file) => storage.copy_piece(draft.edition, file, piece.at, piece.size)
+    none => storage.add_checksums(draft.edition, draft.files, piece.at, piece.size)
+  }
+
   draft.add(piece)
   @last_success = Clock.monotonic()
   @record_piece(piece.size, @last_success - started)

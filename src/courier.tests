@@ -105,7 +105,7 @@ test "the room that drafts take up counts as free" {
   courier.copy_bundles(edit storage) catch :interrupted {}
   courier.measure_room(storage)
   expect summary(storage.present) == "b full" and storage.drafts.size == 2
-  expect courier.room == 9_000_000 - 10_000
+  expect courier.room == 9_000_000 - 10_000 - 80  // That's b's file and its checksums.
 }
 
 test "the adviser is told of each change of plan, once" {

@@ -1,4 +1,5 @@
 // How far the copy of one edition has got.
+import ./checksums
 import ./forecast { Edition }
 import ./meter { Work }
 import ./storage { SourceFile, subfolders_of }
@@ -13,38 +14,43 @@ const rest_time = 2s
 pub type Draft {
   pub readonly edition: Edition,
   pub readonly files: List<SourceFile>,
-  pub readonly size: Int,
+  pub readonly size: Int,  // with its checksums
   pub readonly bytes_done: Int = 0,
-  pub readonly files_done: Size = 0,
+  pub readonly files_done: Size = 0,       // The checksums count as one more, which comes last.
   pub readonly is_at_fault: Bool = false,  // It has gone on failing while other copies worked.
   at: Size = 0,                            // how much of the next file is done
+  checksums_size: Size,
   subfolder_count: Size,
   failures_in_a_row: Int = 0,
   losses: Int = 0,
   last_failure: MonotonicTime = MonotonicTime.distant_past(),
 }
 
-pub data Piece { file: SourceFile, at: Size, size: Size }
+// A piece with no file is of the checksums.
+pub data Piece { file: SourceFile?, at: Size, size: Size }
 
 // Returns none if the sizes are too large to add up, as those of sparse files can be.
 pub fn Draft.of(edition: Edition, take files: List<SourceFile>) -> Draft? {
-  var size = 0
+  checksums_size = checksums.size_for(files.map(file => file.name))
+  var size = Int(checksums_size)
   for file in files { size = try Size.of(try size.checked_add(file.stat.size)) }
   subfolder_count = subfolders_of(files).size
-  Draft { edition, files, size, subfolder_count }
+  Draft { edition, files, size, checksums_size, subfolder_count }
 }
 
 // Returns none when it's all been copied. An empty file has one piece, which creates it.
 pub fn Draft.next_piece(self, max_size: Int) -> Piece? {
-  file = try @files.get(@files_done)
-  Piece { file, at: @at, size: min(max_size, file.stat.size - @at) }
+  if @files_done > @files.size { return none }
+  Piece { file: @files.get(@files_done), at: @at, size: min(max_size, @next_file_size() - @at) }
 }
+
+fn Draft.next_file_size(self) -> Int { @files.get(@files_done)?.stat.size else @checksums_size }
 
 pub fn Draft.add(edit self, piece: Piece) {
   (@failures_in_a_row, @is_at_fault) = (0, false)
   @bytes_done += piece.size
   @at += piece.size
-  if @at == piece.file.stat.size { (@files_done, @at) = (@files_done + 1, 0) }
+  if @at == @next_file_size() { (@files_done, @at) = (@files_done + 1, 0) }
 }
 
 pub fn Draft.is_begun(self) -> Bool { @bytes_done > 0 or @files_done > 0 }
@@ -54,7 +60,7 @@ pub fn Draft.start_over(edit self) { (@bytes_done, @files_done, @at) = (0, 0, 0)
 pub fn Draft.work_left(self) -> Work {
   Work {
     bytes: @size - @bytes_done,
-    syncs: @files.size - @files_done + @subfolder_count + syncs_to_publish,
+    syncs: @files.size + 1 - @files_done + @subfolder_count + syncs_to_publish,
   }
 }
 

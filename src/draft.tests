@@ -3,26 +3,32 @@ import ./samples { edition, source_file }
 type SmallSize = Int where 0 <= it <= 20
 type PieceSize = Int where 1 <= it <= 8
 
-test "the pieces cover every file once, in order" (sizes: List<SmallSize>, max_size: PieceSize) {
+test "the pieces cover every file once, in order, and then the checksums" (
+  sizes: List<SmallSize>,
+  max_size: PieceSize,
+) {
   files = List.filled_by(sizes.size, i => source_file("f{i}", sizes[i]))
   var draft = Draft.of(edition("k2", 6, :full), files) else panic("they're small")
+  all_sizes = sizes.map(size => Int(size)) + [checksums.size_for(files.map(file => file.name))]
   var copied = Map<Text, Int>()
   while draft.next_piece(max_size) is some(piece) {
-    expect piece.at == copied.get_or_insert(piece.file.name, 0) and piece.size <= max_size
-    copied[piece.file.name] += piece.size
+    name: Text = piece.file?.name else "checksums"
+    expect piece.at == copied.get_or_insert(name, 0) and piece.size <= max_size
+    copied[name] += piece.size
     draft.add(piece)
-    expect draft.work_left().bytes == sizes.sum() - copied.values().sum()
+    expect draft.work_left().bytes == all_sizes.sum() - copied.values().sum()
   }
 
-  expect copied.values() == sizes
+  expect copied.values() == all_sizes
 }
 
-test "each file and each folder takes a sync" {
+test "each file and each folder takes a sync, and so do the checksums" {
   files = [source_file("a/b/c", 1), source_file("a/d", 2)]
   var draft = Draft.of(edition("k2", 6, :full), files) else panic("they're small")
-  expect draft.work_left() == Work { bytes: 3, syncs: 8 }
+  checksums_size = 11 + 72 + 70
+  expect draft.work_left() == Work { bytes: 3 + checksums_size, syncs: 9 }
   draft.add(Piece { file: files[0], at: 0, size: 1 })
-  expect draft.work_left() == Work { bytes: 2, syncs: 7 }
+  expect draft.work_left() == Work { bytes: 2 + checksums_size, syncs: 8 }
 }
 
 test "three failures in a row earn a rest of two seconds, and a piece that's saved clears them" {

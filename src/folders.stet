@@ -6,9 +6,11 @@
 import cores
 import file_details
 import io
+import sha256 { Sha256 }
 import system { FileKind }
+import ./checksums { Entry }
 import ./forecast { Edition }
-import ./manifest { FileName, Files }
+import ./manifest { FileName, Files, checksums_name }
 import ./storage { SourceFile, Storage, Trouble, subfolders_of }
 
 const note_name = "NOTE.txt"
@@ -23,6 +25,7 @@ pub type Folders {
   work_name: Text,
   lock: io.Lock? = none,
   synced: Set<Edition>? = none,  // what the outgoing folder is known to have after a power cut
+  hashes: Map<Edition, Map<FileName, Sha256>> = Map(),  // of what's in each draft's files
 }
 
 // Each run has a work folder of its own, since a lock doesn't keep out a run on another machine.
@@ -73,14 +76,28 @@ pub Folders is Storage {
   }
 
   fn copy_piece(edit self, draft: Edition, file: SourceFile, at: Size, size: Size) {
-    interruptibly(() => {
+    var hash = if at == 0 { Sha256.new() } else { @hash_so_far(draft, file.name, at) }
+    copied = interruptibly(() => {
       claim if succeeds {
-        any write_piece(_, _, place, _) returned _ { place == at }
+        any write_piece(_, _, place, written) returned _ { place == at and written == result }
       }
 
       piece = @read_piece(file, at, size) catch e { fail Trouble.source(e) }
       write_piece(@open_outgoing(), "{@draft_path(draft)}/{file.name}", at, piece)
+      piece
     })
+
+    hash.add(copied)
+    @hashes.get_or_insert(draft, Map()).put(file.name, hash)
+  }
+
+  fn add_checksums(edit self, draft: Edition, files: [SourceFile], at: Size, size: Size) {
+    text = checksums.encode(files.map(file => {
+      Entry { name: file.name, digest: @hash_so_far(draft, file.name, file.stat.size).digest() }
+    }))
+
+    path = "{@draft_path(draft)}/{checksums_name}"
+    interruptibly(() => write_piece(@open_outgoing(), path, at, text[at..at + size]))
   }
 
   fn publish(edit self, draft: Edition, files: [SourceFile]) {
@@ -90,6 +107,7 @@ pub Folders is Storage {
       () => move_into_view(@open_outgoing(), @draft_path(draft), draft.folder_name(), files)
     )
     if edit @synced is some(editions) { editions.add(draft) }
+    _ = @hashes.swap_remove(draft)
   }
 
   fn discard(edit self, draft: Edition) {
@@ -191,12 +209,13 @@ fn has_file(outgoing: io.Folder, folder: Str, name: FileName) -> Bool {
   stat?.kind == :file
 }
 
+// Checksums alone don't count.
 fn has_any_file(outgoing: io.Folder, folder: Str) -> Bool {
   var unvisited: List<Text> = [folder]
   while unvisited.pop() is some(path) {
     below = outgoing.subfolder(path) catch io.Error { reason: :missing, .. } { continue }
     for (name, kind) in entries_of(below) {
-      if kind == :file { return true }
+      if kind == :file and (path != folder or name != checksums_name) { return true }
       if kind == :folder { unvisited.push("{path}/{name}") }
     }
   }
@@ -205,6 +224,11 @@ fn has_any_file(outgoing: io.Folder, folder: Str) -> Bool {
 }
 
 fn Folders.draft_path(self, draft: Edition) -> Text { "{@work_name}/{draft.folder_name()}" }
+
+fn Folders.hash_so_far(self, draft: Edition, name: FileName, size: Int) -> Sha256 {
+  if @hashes.get(draft)?.get(name) is some(hash) and hash.size() == size { return hash }
+  fail Trouble.draft_lost
+}
 
 // Each is renamed first, so that a run on another machine can't publish from one that's half gone.
 // One that won't go mustn't stop today's forecasts, and the next run tries again.
@@ -286,7 +310,7 @@ fn move_into_view(outgoing: io.Folder, from: Str, to: Str, files: [SourceFile]) 
   }
 
   entries = outgoing.walk(from, _ => true)
-  if entries.count(entry => entry.stat.kind is :file) < files.size {
+  if entries.count(entry => entry.stat.kind is :file) <= files.size {
     fail outgoing.error(from, :exists)
   }
 
@@ -306,13 +330,14 @@ fn move_into_view(outgoing: io.Folder, from: Str, to: Str, files: [SourceFile]) 
 }
 
 spec fn is_ready(draft: Str, files: [SourceFile]) -> Bool {
-  // Every file has been found in it, at its full size.
+  // Every file has been found in it, at its full size, and so have the checksums.
   is_whole =
     last has_every_file(_, checked, found) returned true and checked == draft and found == files
 
-  // It holds as many files as the version has, whichever names the storage takes to be the same.
+  // It holds as many files as the version has and one more, whichever names the storage takes to be
+  // the same.
   is_counted = any io.Folder.walk(_, walked, _, _) returned entries {
-    walked == draft and entries.count(entry => entry.stat.kind is :file) >= files.size
+    walked == draft and entries.count(entry => entry.stat.kind is :file) > files.size
   }
 
   // The files' names have been synced, so that a power cut can't take one out of the bundle.
@@ -346,9 +371,17 @@ fn has_every_file(outgoing: io.Folder, folder: Str, files: [SourceFile]) -> Bool
     }
   }
 
-  files.all(file => {
-    outgoing.stat("{folder}/{file.name}") is some(stat)
-      and stat.kind is :file
-      and stat.size == file.stat.size
-  })
+  claim if succeeds and result {
+    any io.Folder.stat(_, path) returned found {
+      path == "{folder}/{checksums_name}" and found?.kind == :file
+    }
+  }
+
+  checksums_size = checksums.size_for(files.map(file => file.name))
+  files.all(file => has_size(outgoing, "{folder}/{file.name}", file.stat.size))
+    and has_size(outgoing, "{folder}/{checksums_name}", checksums_size)
+}
+
+fn has_size(outgoing: io.Folder, path: Str, size: Int) -> Bool {
+  outgoing.stat(path) is some(stat) and stat.kind is :file and stat.size == size
 }

@@ -22,12 +22,23 @@ fn opened() -> (Folders, List<SourceFile>) {
   (folders, files)
 }
 
+const checksums_size = 152  // for those two files
+
+fn Folders.copy_all(edit self, draft: Edition, files: [SourceFile]) {
+  for file in files { @copy_piece(draft, file, 0, file.stat.size) }
+  @add_checksums(draft, files, 0, checksums_size)
+}
+
 test "a draft appears only once it's whole, and can be retired" {
   var (folders, files) = opened()
   folders.copy_piece(draft(), files[0], 0, 4096)
   folders.copy_piece(draft(), files[1], 0, 0)
   expect folders.publish(draft(), files) fails :draft_lost
   folders.copy_piece(draft(), files[0], 4096, 1904)
+  expect folders.publish(draft(), files) fails :draft_lost
+  folders.add_checksums(draft(), files, 0, 100)
+  expect folders.publish(draft(), files) fails :draft_lost
+  folders.add_checksums(draft(), files, 100, checksums_size - 100)
   expect folders.list().is_empty()
 
   for _ in 0..2 { folders.publish(draft(), files) }
@@ -45,7 +56,7 @@ test "a bundle with the longest name that a folder can have can be replaced and 
   Disk.supports_swaps = false
   if each(true, false) { io.make_folders("out/{longest.folder_name()}") }
   var (folders, files) = opened()
-  for file in files { folders.copy_piece(longest, file, 0, file.stat.size) }
+  folders.copy_all(longest, files)
   folders.publish(longest, files)
   folders.retire(longest)
   expect folders.list().is_empty()
@@ -57,19 +68,24 @@ fn ready_to_replace(names: [Str]) -> (Folders, List<SourceFile>) {
   for name in names { Disk.files["out/{draft().folder_name()}/{name}"] = [] }
   var (folders, files) = opened()
   _ = folders.list()
-  for file in files { folders.copy_piece(draft(), file, 0, file.stat.size) }
+  folders.copy_all(draft(), files)
   (folders, files)
 }
 
-fn expect_replaced() {
+fn expect_delivered() {
   bundle: Path = "out/{draft().folder_name()}"
-  expect io.list_names(bundle).join(" ") == "a maps" and io.read("{bundle}/a") == io.read("in/a")
+  expect io.list_names(bundle).join(" ") == "SHA256SUMS.txt a maps"
+  expect io.read("{bundle}/a") == io.read("in/a")
+  expect checksums.decode(io.read("{bundle}/SHA256SUMS.txt")) == [
+    Entry { name: "a", digest: sha256.sha256(io.read("in/a")) },
+    Entry { name: "maps/b", digest: sha256.sha256("") },
+  ]
 }
 
 test "a draft replaces an incomplete folder, and frees its room" {
   var (folders, files) = ready_to_replace(["a", "theirs"])
   folders.publish(draft(), files)
-  expect_replaced()
+  expect_delivered()
   expect io.list_names("out/{folders.work_name}").is_empty()
 }
 
@@ -91,7 +107,7 @@ test "after a replacement has failed, the next try or a listing makes it safe" {
   }
 
   Disk.restart(each(0..10))
-  expect_replaced()
+  expect_delivered()
 }
 
 test "a bundle doesn't appear if the storage has taken two of its names for one" {
@@ -106,6 +122,8 @@ test "a bundle doesn't appear if the storage has taken two of its names for one"
     write_piece(folders.open_outgoing(), path, 0, List.filled(6000, u8(index)))
   }
 
+  text = checksums.encode(files.map(file => Entry { name: file.name, digest: [0; 32] }))
+  write_piece(folders.open_outgoing(), "{folders.draft_path(draft())}/SHA256SUMS.txt", 0, text)
   expect folders.publish(draft(), files[..]) fails :destination(e) and e.reason is :exists
   expect folders.list().is_empty()
 }
@@ -117,17 +135,18 @@ test "a piece whose sync failed is saved by the next try" {
   Disk.failing_syncs = 1
   expect folders.copy_piece(draft(), files[0], 4096, 1904) fails :destination(_)
   folders.copy_piece(draft(), files[0], 4096, 1904)
+  folders.add_checksums(draft(), files, 0, checksums_size)
   folders.publish(draft(), files)
 
   Disk.restart(each(0..10))
-  expect io.read("out/{draft().folder_name()}/a") == io.read("in/a")
+  expect_delivered()
   expect io.exists("out/{draft().folder_name()}/maps/b")
 }
 
 test "a listing makes a move safe if it doesn't know it to be, and otherwise takes no sync" {
   var (folders, files) = opened()
   _ = folders.list()
-  for file in files { folders.copy_piece(draft(), file, 0, file.stat.size) }
+  folders.copy_all(draft(), files)
   if each(true, false) {
     folders.publish(draft(), files)
     Disk.failing_syncs = 1
@@ -143,9 +162,9 @@ test "a listing makes a move safe if it doesn't know it to be, and otherwise tak
 test "the room that's reported is the disk's, and retiring a bundle frees its share" {
   var (folders, files) = opened()
   Disk.free_bytes = 10_000
-  for file in files { folders.copy_piece(draft(), file, 0, file.stat.size) }
+  folders.copy_all(draft(), files)
   folders.publish(draft(), files)
-  expect folders.free_space() == 4000
+  expect folders.free_space() == 4000 - checksums_size
   folders.retire(draft())
   expect folders.free_space() == 10_000
 
@@ -164,7 +183,7 @@ type Sequel = retry | close | next_run
 
 test "after a removal has failed, no power cut brings back part of the bundle" {
   var (folders, files) = opened()
-  for file in files { folders.copy_piece(draft(), file, 0, file.stat.size) }
+  folders.copy_all(draft(), files)
   folders.publish(draft(), files)
   Disk.failing_changes = [each(0..4)]
   expect folders.retire(draft()) fails :destination(_)
@@ -217,7 +236,7 @@ test "only a folder is taken for a bundle, and what else has its name is left al
 
   var (folders, files) = opened()
   expect folders.list().is_empty()
-  for file in files { folders.copy_piece(draft(), file, 0, file.stat.size) }
+  folders.copy_all(draft(), files)
   expect folders.publish(draft(), files) fails :destination(e) and e.reason is :exists
   expect io.stat_no_follow(path) == before
 }
@@ -274,6 +293,25 @@ test "a folder that isn't listed is whole if it holds a file at any depth" {
 
   Disk.files["out/{other.folder_name()}/{each("", "a/", "b/deep/", "c/deep/")}.hidden"] = []
   expect folders.is_whole(other)
+}
+
+test "checksums alone don't make a folder whole" {
+  (folders, other) = (opened_with_list(), edition("k2", 7, :full))
+  Disk.files["out/{other.folder_name()}/SHA256SUMS.txt"] = []
+  expect not folders.is_whole(other)
+
+  Disk.files["out/{other.folder_name()}/wind/SHA256SUMS.txt"] = []
+  expect folders.is_whole(other)
+}
+
+test "the checksums are of the source's bytes, whatever the storage has made of them" {
+  var (folders, files) = opened()
+  for file in files { folders.copy_piece(draft(), file, 0, file.stat.size) }
+  path = "out/{folders.draft_path(draft())}"
+  Disk.write_file("{path}/a", List.filled(6000, u8('b')))
+  folders.add_checksums(draft(), files, 0, checksums_size)
+  expect checksums.decode(Disk.files["{path}/SHA256SUMS.txt"])?.first()?.digest
+    == sha256.sha256(io.read("in/a"))
 }
 
 test "a look that fails isn't taken for an answer" {

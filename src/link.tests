@@ -3,6 +3,7 @@
 import io
 import sim
 import tasks
+import ./checksums
 import ./forecast { Edition }
 import ./manifest { Bundle, FileName }
 import ./samples { at_hour, source_file, subject }
@@ -169,6 +170,10 @@ pub Link is Storage {
     @drafts[draft] = at + size
   }
 
+  fn add_checksums(edit self, draft: Edition, files: [SourceFile], at: Size, size: Size) {
+    @copy_piece(draft, files[0], files.sum(file => file.stat.size) + at, size)
+  }
+
   fn publish(edit self, draft: Edition, files: [SourceFile]) {
     if @present.has(draft) {
       @sync_folders(1)
@@ -178,9 +183,10 @@ pub Link is Storage {
 
     wait(@checking_time)
     @sync_folders(2)
-    expect @drafts.swap_remove(draft) == files.sum(file => file.stat.size)
+    size = files.sum(file => file.stat.size) + checksums.size_for(files.map(file => file.name))
+    expect @drafts.swap_remove(draft) == size
     @while_copying.add((@note, @kept_room))
-    @sizes[draft] = files.sum(file => file.stat.size)
+    @sizes[draft] = size
     @incomplete.retain(other => other != draft)
     @present.push(draft)
     @published.push(draft)

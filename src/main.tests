@@ -1,4 +1,6 @@
 // These tests run the real main on a simulated machine.
+import codec
+import sha256
 import tasks
 import unix
 import ./forecast { Version }
@@ -60,9 +62,28 @@ fn make_folder(name: Str) {
 
 fn note() -> Text { read_file("out/NOTE.txt") else "" }
 
+// Returns the paths of the files that a run puts in that folder.
+fn sent(folder: Str) -> List<Text> {
+  ["{folder}/SHA256SUMS.txt"] + names_in(folder).map(name => "{folder}/{name}")
+}
+
+fn names_in(folder: Str) -> List<Text> {
+  if folder == k2_full { return ["k2.txt", "wind/500.grib"] }
+  if folder == k2_reduced { ["k2.txt"] } else { ["sat.png"] }
+}
+
+fn expect_right_checksums(folder: Str) {
+  names = names_in(folder)
+  lines = names.map(name => {
+    "{codec.hex(sha256.sha256(read_file("out/{folder}/{name}") else ""))}  {name}\n"
+  })
+
+  expect read_file("out/{folder}/SHA256SUMS.txt") == "# files: {names.size}\n{lines.join("")}"
+}
+
 fn expect_all_delivered(ignored: Str = "") {
-  expect outgoing()
-    == ["{k2_full}/k2.txt", "{k2_full}/wind/500.grib", "{lhotse}/sat.png", "NOTE.txt"]
+  expect outgoing() == sent(k2_full) + sent(lhotse) + ["NOTE.txt"]
+  for folder in [k2_full, lhotse] { expect_right_checksums(folder) }
   expect read_file("out/{k2_full}/wind/500.grib") == grib()
   expect note().ends_with("Bundles here: 2 of 2. Nothing was omitted.\n{ignored}")
 }
@@ -85,14 +106,14 @@ test "an older forecast doesn't replace a newer one, even a reduced one" with sc
   with_tool(() => {
     remove_file("in/wind/500.grib")
     expect run_command(command).exit_code == 0
-    expect outgoing() == ["{k2_reduced}/k2.txt", "{lhotse}/sat.png", "NOTE.txt"]
+    expect outgoing() == sent(k2_reduced) + sent(lhotse) + ["NOTE.txt"]
     expect note()
       .ends_with("ONLY\n- ESSENTIAL k2 forecast for 2027-03-02: its files couldn't be read.\n")
 
     write_file("in/wind/500.grib", "stale")
     write_file("in/bundles.json", listing.replace("T06:", "T05:"))
     expect run_command(command).exit_code == 0
-    expect outgoing() == ["{k2_reduced}/k2.txt", "{lhotse}/sat.png", "NOTE.txt"]
+    expect outgoing() == sent(k2_reduced) + sent(lhotse) + ["NOTE.txt"]
   })
 }
 
@@ -101,7 +122,7 @@ test "if an essential bundle is omitted, yesterday's stays and the note warns of
   with_tool(() => {
     remove_file("in/k2.txt")
     expect run_command(command).exit_code == 1
-    expect outgoing() == ["{k2_older}/a", "{k2_older}/b", "{lhotse}/sat.png", "NOTE.txt"]
+    expect outgoing() == ["{k2_older}/a", "{k2_older}/b"] + sent(lhotse) + ["NOTE.txt"]
     expect note().contains("The one here is OLDER, issued 2027-02-28 06:00 UTC.")
   })
 }
@@ -132,7 +153,7 @@ test "a folder with a later issue time only replaces a forecast if it holds a fi
     name = each("x", "deep/down/x")
     write_file("out/{k2_later}/{name}", "")
     expect run_command(command).exit_code == 0
-    expect outgoing() == ["{k2_later}/{name}", "{lhotse}/sat.png", "NOTE.txt"]
+    expect outgoing() == ["{k2_later}/{name}"] + sent(lhotse) + ["NOTE.txt"]
   })
 }
 
@@ -142,7 +163,7 @@ test "an empty full version goes, and the whole reduced one stays" with scenario
     make_folder(k2_full)
     remove_file("in/wind/500.grib")
     expect run_command("in out --within 10s").exit_code == 0
-    expect outgoing() == ["{k2_reduced}/k2.txt", "{lhotse}/sat.png", "NOTE.txt"]
+    expect outgoing() == ["{k2_reduced}/k2.txt"] + sent(lhotse) + ["NOTE.txt"]
     expect outgoing_folders() == [k2_reduced, lhotse]
     expect note()
       .ends_with("ONLY\n- ESSENTIAL k2 forecast for 2027-03-02: its files couldn't be read.\n")
@@ -234,11 +255,11 @@ test "whatever is left in the folders, only whole ones count, and the best whole
   files: [(Str, [u8])] = [("in/bundles.json", longer_listing), ("out/NOTE.txt", "")]
   scenarios.run(main, autostart: false, files: files, () => {
     main_host().edit_disk(disk => disk.supports_swaps = supports_swaps)
-    sent = readable.map(version => {
+    to_send = readable.map(version => {
       Remains { hour: 6, version, has_text: true, has_wind: version is :full, has_other: false }
     })
 
-    for name in sent?.files() else [] { write_file("in/{name}", "new") }
+    for name in to_send?.files() else [] { write_file("in/{name}", "new") }
 
     var folders = List<Text>(), paths: List<Text> = ["NOTE.txt"], has_todays = false
     for index, place in ["k2", "makalu"] {
@@ -248,9 +269,10 @@ test "whatever is left in the folders, only whole ones count, and the best whole
         for name in it.files() { write_file("out/{it.name(place)}/{name}", "old") }
       }
 
-      for it in due_to_stay(place, before, if place == "k2" { sent } else { none }) {
+      for it in due_to_stay(place, before, if place == "k2" { to_send } else { none }) {
         folders.push(it.name(place))
         paths += it.files().map(name => "{it.name(place)}/{name}")
+        if not before.has(it) { paths.push("{it.name(place)}/SHA256SUMS.txt") }
         if place == "k2" and it.hour >= 6 and it.is_whole(place) { has_todays = true }
       }
     }
@@ -331,6 +353,7 @@ fn expect_rules_hold() {
   for (folder, files) in contents {
     if not has_folder(folder) { continue }
     for (name, text) in files { expect read_file("out/{folder}/{name}") == text }
+    if folder != k2_older { expect_right_checksums(folder) }
   }
 
   has_todays_k2 = has_folder(k2_full) or has_folder(k2_reduced)
@@ -396,12 +419,12 @@ test "incomplete folders do no harm through kills, power cuts and disk errors" w
 
 test "one failed call on the storage, wherever it comes, costs nothing" with scenarios {
   with_tool(() => {
-    changes = each(0..70)
+    changes = each(0..90)
     main_host().edit_disk(disk => disk.failing_changes = [changes])
     expect run_command(command).exit_code == 0
 
     // The last one is past the end of the run, so no call was left out.
-    if changes == 69 {
+    if changes == 89 {
       expect main_host().edit_disk(disk => disk.failing_changes.size) == 1
     }
 
@@ -469,7 +492,7 @@ test "Ctrl-C ends the copying, and the note says what's missing" with scenarios 
     expect becomes_true(1m, () => process.stdout().contains("copying lhotse"))
     process.signal(:int)
     expect process.wait_for_exit(30s) == 130
-    expect outgoing() == ["{k2_full}/k2.txt", "{k2_full}/wind/500.grib", "NOTE.txt"]
+    expect outgoing() == sent(k2_full) + ["NOTE.txt"]
     expect note().contains("- lhotse forecast for 2027-03-02: the copying was stopped early.")
   })
 }

@@ -52,6 +52,9 @@ pub trait Storage {
   // Adds the next piece of a file to a draft, durably. It can be repeated after a failure.
   copy_piece(edit self, draft: Edition, file: SourceFile, at: Size, size: Size) fails Trouble
 
+  // The same for its checksums, once all of those files have been copied.
+  add_checksums(edit self, draft: Edition, files: [SourceFile], at: Size, size: Size) fails Trouble
+
   // Makes a draft appear, whole and durably, in place of any incomplete folder of the same name. It
   // can be repeated after a failure.
   publish(edit self, draft: Edition, files: [SourceFile]) fails Trouble
