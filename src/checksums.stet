@@ -33,6 +33,8 @@ pub fn size_for(names: [FileName]) -> Size {
   encode(names.map(name => Entry { name, digest: [0; 32] })).size
 }
 
+pub fn could_start_with(text: [u8]) -> Bool { heading.starts_with(text.first_items(heading.size)) }
+
 // Returns none unless a run could have written exactly that.
 pub fn decode(text: [u8]) -> List<Entry>? {
   var entries = List<Entry>()

@@ -11,7 +11,7 @@ import system { FileKind }
 import ./checksums { Entry }
 import ./forecast { Edition }
 import ./manifest { FileName, Files, checksums_name }
-import ./storage { SourceFile, Storage, Trouble, subfolders_of }
+import ./storage { Answer, Request, SourceFile, Storage, Trouble, subfolders_of }
 
 const note_name = "NOTE.txt"
 const work_prefix = ".unfinished-"
@@ -55,10 +55,7 @@ pub Folders is Storage {
   fn list(edit self) -> List<Edition> {
     editions = interruptibly(() => {
       outgoing = @open_outgoing()
-      found = entries_of(outgoing).filter_map(((name, kind)) => {
-        if kind == :folder { Edition.from_folder_name(name) } else { none }
-      })
-
+      found = editions_in(outgoing)
       if @synced != Set.of(found) { outgoing.sync() }
       found
     })
@@ -188,6 +185,27 @@ fn Folders.open_outgoing(self) -> io.Folder {
   outgoing = io.Folder.open_to_edit(@outgoing)
   if not outgoing.exists(@work_name) { fail outgoing.error(@work_name, :missing) }
   outgoing
+}
+
+pub fn editions_in(outgoing: io.Folder) -> List<Edition> {
+  entries_of(outgoing).filter_map(((name, kind)) => {
+    if kind == :folder { Edition.from_folder_name(name) } else { none }
+  })
+}
+
+pub fn answer(outgoing: io.Folder, folder: Str, request: Request) -> Answer {
+  {
+    file = outgoing.open("{folder}/{request.name}")
+    size = file.size()
+    bytes = file.read_exact(request.at, min(request.max_size, max(size - request.at, 0)))
+    Answer.piece(bytes else fail file.error(:changed), size)
+  } catch e {
+    match e.reason {
+      :missing | :not_folder | :invalid => :missing
+      :link | :is_folder | :not_file => :not_file
+      else => :failed(e.reason)
+    }
+  }
 }
 
 // `Folder.list` would look up every entry, and on a network mount each lookup is a round trip.

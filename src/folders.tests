@@ -314,6 +314,22 @@ test "the checksums are of the source's bytes, whatever the storage has made of 
     == sha256.sha256(io.read("in/a"))
 }
 
+test "only a regular file that isn't behind a link is read back" {
+  io.make_folders("out/bundle/folder")
+  io.save("out/bundle/folder/a", "abcde")
+  file_details.make_symlink("folder/a", "out/bundle/link")
+  file_details.make_symlink("folder", "out/bundle/way")
+  (name, at, expected) = each(
+    ("folder/a", 0, Answer.piece(copy "abc".bytes, 5)),
+    ("folder/a", 3, Answer.piece(copy "de".bytes, 5)),
+    ("folder/a", 9, Answer.piece([], 5)),
+    (each("b", "folder/a/b", "b".repeat(300)), 0, Answer.missing),
+    (each("folder", "link", "way/a"), 0, Answer.not_file),
+  )
+  request = Request { name, at, max_size: 3 }
+  expect answer(io.Folder.open_to_read("out"), "bundle", request) == expected
+}
+
 test "a look that fails isn't taken for an answer" {
   (folders, looked_at) = (opened_with_list(), each(draft(), edition("k2", 7, :full)))
   for name in ["a", "maps/b"] { Disk.files["out/{looked_at.folder_name()}/{name}"] = [] }

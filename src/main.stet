@@ -1,4 +1,5 @@
 // copy-before SOURCE OUTGOING (--within DURATION | --until TIME)
+// copy-before --check FOLDER
 import cli
 import cores
 import io
@@ -6,6 +7,7 @@ import sockets
 import tasks
 import time
 import unix
+import ./check { check_all }
 import ./folders { Folders }
 import ./forecast { is_better }
 import ./inventory { Inventory }
@@ -52,17 +54,23 @@ const time_to_stop = 30s  // After a signal, this is how long the note may take.
 
 // Copies the most useful complete bundles that SOURCE/bundles.json lists to OUTGOING, in time.
 data Options {
-  source: cli.File,
-  outgoing: cli.File,
+  source: cli.File?,
+  outgoing: cli.File?,
   within: Duration?,       // how long there is, such as 90s or 4m
   until: time.Timestamp?,  // when to be done, such as 2027-05-13T09:05:00+05:45
-} where (within is none) != (until is none), "give either --within or --until"
+  check: cli.File?,        // only compare the bundles in FOLDER with their checksums
+}
+  where check is none or (source is none and within is none and until is none),
+    "--check takes one folder and nothing else",
+    check is not none or outgoing is not none, "too few arguments for SOURCE OUTGOING: expected 2",
+    check is not none or (within is none) != (until is none), "give either --within or --until"
 
 Options is cli.Cli {
   source as "SOURCE"
   outgoing as "OUTGOING"
   within as "--within DURATION"
   until as "--until TIME"
+  check as "--check FOLDER"
 }
 
 fn Options.window(self, now: Moment) -> Duration {
@@ -90,26 +98,32 @@ fn report(exit_code: u8, message: Str) -> u8 {
 
 fn main() -> u8 {
   options = cli.read<Options>("copy-before") catch e { return cli.report(e) }
+  if options.check is some(folder) {
+    is_ok = check_all(io.Folder.open_to_read(folder.path())) catch e { return report(2, "{e}") }
+    return if is_ok { 0 } else { 1 }
+  }
+
+  (some(source), some(outgoing)) = (options.source, options.outgoing) else panic("a run has both")
   window = options.window(Clock.now())
   if window <= 0s { return report(2, "the deadline has already passed") }
 
   // From here on only the steady clock counts, so setting the date can't move the deadline.
   deadline = Clock.monotonic() + window
-  listing = read_listing(options.source.path(), window) catch e { return report(2, "{e}") }
+  listing = read_listing(source.path(), window) catch e { return report(2, "{e}") }
   catalog = manifest.parse(listing) catch e { return report(2, "bundles.json: {e}") }
 
   (exit_code, received) = sockets.until_signal(
     [:int, :term, :hup],
     time_to_stop,
-    () => deliver(options, catalog, deadline),
+    () => deliver(source, outgoing, catalog, deadline),
   )
   close_standard_error()
   if received is some(signal) { Signals.exit_with_signal(signal) }
   exit_code
 }
 
-fn deliver(options: Options, catalog: Catalog, deadline: MonotonicTime) -> u8 {
-  var folders = Folders.new(options.source.path(), options.outgoing.path(), catalog.files)
+fn deliver(source: cli.File, outgoing: cli.File, catalog: Catalog, deadline: MonotonicTime) -> u8 {
+  var folders = Folders.new(source.path(), outgoing.path(), catalog.files)
   outcome = with Audience = StandardOutput.new(Terminal.is_terminal(:output)) {
     session.run(edit folders, catalog.to_send, deadline)
   }
@@ -118,7 +132,7 @@ fn deliver(options: Options, catalog: Catalog, deadline: MonotonicTime) -> u8 {
     :essentials_delivered => 0
     :essentials_omitted => report(1, "an essential bundle was omitted")
     :not_started(:destination(e)) if e.reason is :busy =>
-      report(2, "another run is using {options.outgoing}")
+      report(2, "another run is using {outgoing}")
     :not_started(trouble) => report(2, "nothing was copied: {trouble}")
     :no_final_note(trouble) => report(3, "the final note couldn't be saved: {trouble}")
   }

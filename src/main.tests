@@ -200,6 +200,84 @@ test "a folder that can't be looked into counts as no bundle, and doesn't stop t
   })
 }
 
+fn check() -> CommandResult {
+  changes = main_host().edit_disk(disk => disk.changes_tried)
+  result = run_command("--check out")
+  expect main_host().edit_disk(disk => disk.changes_tried) == changes
+  result
+}
+
+fn expect_check_says(words: Str) {
+  expect check()
+    == CommandResult { exit_code: 1, stdout: "{k2_full}: {words}.\n{lhotse}: ok.\n1 of 2 ok.\n" }
+}
+
+test "a check passes what a run has delivered, whatever else is there" with scenarios {
+  with_tool(() => {
+    expect run_command(command).exit_code == 0
+    for path in ["{k2_full}/.DS_Store", "theirs/a", ".unfinished-0/{k2_reduced}/a", k2_later] {
+      write_file("out/{path}", "stray")
+    }
+
+    expect check()
+      == CommandResult { exit_code: 0, stdout: "{k2_full}: ok.\n{lhotse}: ok.\n2 of 2 ok.\n" }
+  })
+}
+
+test "a check fails a folder that has no bundles, or one with no checksums" with scenarios {
+  with_tool(() => {
+    expect run_command("--check in") == CommandResult { exit_code: 1, stdout: "0 of 0 ok.\n" }
+    expect run_command(command).exit_code == 0
+    remove_file("out/{k2_full}/SHA256SUMS.txt")
+    expect_check_says("no checksums")
+  })
+}
+
+// Each is done to k2's full version, and leaves all of its files' names.
+table Damage          | file: Str {
+  cut_file            | "k2.txt"
+  changed_file        | "k2.txt"
+  longer_file         | "wind/500.grib"
+  forbidden_file      | "wind/500.grib"
+  cut_checksums       | "SHA256SUMS.txt"
+  empty_checksums     | "SHA256SUMS.txt"
+  outward_name        | "SHA256SUMS.txt"
+  forbidden_checksums | "SHA256SUMS.txt"
+}
+
+fn Damage.inflict(self) {
+  path = "out/{k2_full}/{@file}"
+  had = read_file(path) else panic("it was delivered")
+  match self {
+    :cut_file => write_file(path, "ca")
+    :changed_file => write_file(path, "palm")
+    :longer_file => write_file(path, "{had},")
+    :cut_checksums => write_file(path, "{had.lines()[..2].join("\n")}\n")
+    :empty_checksums => write_file(path, "")
+    :outward_name => write_file(path, had.replace("k2.txt", "../NOTE.txt"))
+    :forbidden_file | :forbidden_checksums => main_host().edit_disk(disk => disk.denied = [path])
+  }
+}
+
+test "a check names the damaged file" with scenarios {
+  with_tool(() => {
+    expect run_command(command).exit_code == 0
+    damage = each(Damage.all)
+    damage.inflict()
+    expect_check_says("damaged: {damage.file}")
+  })
+}
+
+test "a check names the first bad file, even if a later one is missing" with scenarios {
+  with_tool(() => {
+    expect run_command(command).exit_code == 0
+    remove_file("out/{k2_full}/wind/500.grib")
+    expect_check_says("damaged: wind/500.grib")
+    Damage.changed_file.inflict()
+    expect_check_says("damaged: k2.txt")
+  })
+}
+
 type Hour = Int where 4 <= it <= 7
 
 // What a sender has left of one folder. Its subfolder is always left.
@@ -312,12 +390,18 @@ test "the deadline is the one that was given, whichever way, even if the date is
   })
 }
 
-table Mistake   | arguments: Str                        | message: Str {
-  no_deadline   | "in out"                              | "give either --within or --until"
+table Mistake   | arguments: Str                             | message: Str {
+  no_deadline   | "in out"                                   | "give either --within or --until"
   two_deadlines | "in out --within 1m --until 2027-03-01T09:05:00Z" | "give either --within or --until"
-  too_late      | "in out --until 2027-03-01T08:00:00Z" | "the deadline has already passed"
-  no_listing    | "out out --within 1m"                 | "\"out/bundles.json\": no such file or folder"
-  no_outgoing   | "in elsewhere --within 1m"            | "\"elsewhere\": no such file or folder"
+  too_late      | "in out --until 2027-03-01T08:00:00Z"      | "the deadline has already passed"
+  no_listing    | "out out --within 1m"                      | "\"out/bundles.json\": no such file or folder"
+  one_folder    | "in --within 1m"                           | "too few arguments for SOURCE OUTGOING"
+  check_missing | "--check elsewhere"                        | "no such file or folder"
+  check_file    | "--check in/k2.txt"                        | "in/k2.txt"
+  check_within  | "--check out --within 1m"                  | "--check takes one folder and nothing else"
+  check_until   | "--check out --until 2027-03-01T09:05:00Z" | "--check takes one folder and nothing else"
+  check_source  | "--check out in"                           | "--check takes one folder and nothing else"
+  no_outgoing   | "in elsewhere --within 1m"                 | "\"elsewhere\": no such file or folder"
 }
 
 test "a mistake in the command changes nothing" with scenarios {

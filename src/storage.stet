@@ -1,11 +1,21 @@
 // What a run needs of the source and outgoing folders. src/folders does it on real disks.
 import io
+import system { FsError }
 import tasks
 import ./forecast { Edition }
 import ./manifest { FileName }
 
 // `stat` is how the file was when the run began. The copy is of that file or of nothing.
 pub data SourceFile { name: FileName, stat: io.Stat }
+
+// Asks for a piece of a file in a bundle's folder. It's only short at the end of the file.
+pub data Request { name: FileName, at: Size, max_size: Size }
+
+pub type Answer =
+  | piece(List<u8>, file_size: Size)
+  | missing
+  | not_file  // It's something else, or it's behind a link.
+  | failed(FsError)
 
 pub type Trouble =
   | source(io.Error)
