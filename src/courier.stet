@@ -230,7 +230,10 @@ fn Courier.publish(edit self, edit storage: any Storage, index: Size, version: V
   }
 
   @inventory.forget(draft.edition)  // A call that fails may still replace an incomplete folder.
-  tasks.limit_waits(limit, () => storage.publish(draft.edition, draft.files)) catch :interrupted {
+  tasks.limit_waits(
+    limit,
+    () => storage.publish(draft.edition, draft.files, false),
+  ) catch :interrupted {
     @cut_short = draft.edition
     fail Trouble.interrupted
   }

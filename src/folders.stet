@@ -26,6 +26,7 @@ pub type Folders {
   lock: io.Lock? = none,
   synced: Set<Edition>? = none,  // what the outgoing folder is known to have after a power cut
   hashes: Map<Edition, Map<FileName, Sha256>> = Map(),  // of what's in each draft's files
+  stamps: Map<Edition, io.Stat> = Map(),  // of each draft's checksums, once it has been due to move
 }
 
 // Each run has a work folder of its own, since a lock doesn't keep out a run on another machine.
@@ -93,22 +94,30 @@ pub Folders is Storage {
       Entry { name: file.name, digest: @hash_so_far(draft, file.name, file.stat.size).digest() }
     }))
 
+    _ = @stamps.swap_remove(draft)
     path = "{@draft_path(draft)}/{checksums_name}"
     interruptibly(() => write_piece(@open_outgoing(), path, at, text[at..at + size]))
   }
 
-  fn publish(edit self, draft: Edition, files: [SourceFile]) {
-    // A listing can't tell by the names that an incomplete folder has been replaced.
+  fn publish(edit self, draft: Edition, files: [SourceFile], is_damaged: Bool) {
+    // A listing can't tell by the names that a folder has been replaced.
     if edit @synced is some(editions) { editions.swap_remove(draft) }
-    interruptibly(
-      () => move_into_view(@open_outgoing(), @draft_path(draft), draft.folder_name(), files)
-    )
+
+    (from, to) = (@draft_path(draft), draft.folder_name())
+    if @stamps.has(draft) {
+      interruptibly(() => @move_again(@open_outgoing(), draft, files, is_damaged))
+    } else {
+      stamp = interruptibly(() => stamp_of(@open_outgoing(), from))
+      @stamps[draft] = stamp else fail Trouble.draft_lost
+      interruptibly(() => move_into_view(@open_outgoing(), from, to, files, is_damaged))
+    }
+
     if edit @synced is some(editions) { editions.add(draft) }
     _ = @hashes.swap_remove(draft)
   }
 
   fn discard(edit self, draft: Edition) {
-    interruptibly(() => @open_outgoing().remove_tree(@draft_path(draft), durable: false))
+    interruptibly(() => @remove_draft(@open_outgoing(), draft))
   }
 
   fn retire(edit self, edition: Edition) {
@@ -248,6 +257,50 @@ fn Folders.hash_so_far(self, draft: Edition, name: FileName, size: Int) -> Sha25
   fail Trouble.draft_lost
 }
 
+// An earlier try may have swapped the draft with a damaged folder. The two have the same names and
+// may have the same sizes, so it's only by the stamp that they aren't swapped back.
+fn Folders.move_again(
+  self,
+  outgoing: io.Folder,
+  draft: Edition,
+  files: [SourceFile],
+  is_damaged: Bool,
+) {
+  (from, to) = (@draft_path(draft), draft.folder_name())
+  if @locate(outgoing, draft) is :in_view { return outgoing.sync() }
+  if not is_damaged { return move_into_view(outgoing, from, to, files, is_damaged) }
+
+  if @locate(outgoing, draft) is :out_of_sight {
+    move_into_view(outgoing, from, to, files, is_damaged)
+
+    // A swap that was given up on may come late.
+    if @locate(outgoing, draft) is :in_view { return }
+  }
+
+  @remove_draft(outgoing, draft)
+  fail Trouble.draft_lost
+}
+
+// Stamps may change, as when the storage is unplugged and put back.
+type Location = in_view | out_of_sight | unknown
+
+fn Folders.locate(self, outgoing: io.Folder, draft: Edition) -> Location {
+  stamp = @stamps.get(draft) else return :unknown
+  is_in_view = stamp_of(outgoing, draft.folder_name()) == stamp
+  if is_in_view == (stamp_of(outgoing, @draft_path(draft)) == stamp) { return :unknown }
+  if is_in_view { :in_view } else { :out_of_sight }
+}
+
+fn stamp_of(outgoing: io.Folder, folder: Str) -> io.Stat? {
+  outgoing.stat("{folder}/{checksums_name}")
+}
+
+// After a try at moving it, the folder that it replaced may be in its place.
+fn Folders.remove_draft(self, outgoing: io.Folder, draft: Edition) {
+  if @stamps.has(draft) { settle_removals(outgoing, @work_name) }
+  outgoing.remove_tree(@draft_path(draft), durable: false)
+}
+
 // Each is renamed first, so that a run on another machine can't publish from one that's half gone.
 // One that won't go mustn't stop today's forecasts, and the next run tries again.
 fn Folders.clear_leftovers(self, outgoing: io.Folder) {
@@ -311,19 +364,22 @@ fn write_piece(outgoing: io.Folder, path: Str, at: Size, piece: [u8]) {
   file.close()
 }
 
-fn move_into_view(outgoing: io.Folder, from: Str, to: Str, files: [SourceFile]) {
+fn move_into_view(outgoing: io.Folder, from: Str, to: Str, files: [SourceFile], is_damaged: Bool) {
   claim before io.Folder.rename_new(_, moved, _, _, _) { moved == from and is_ready(from, files) }
   claim before io.Folder.swap(_, moved, _, _) { moved == from and is_ready(from, files) }
 
-  // What has the name is only replaced if it has been found to lack one of the files.
-  claim before io.Folder.swap(_, _, replaced, _) { replaced == to and was_incomplete(to, files) }
+  // What has the name is only replaced if it has been found damaged, or to lack one of the files.
+  claim before io.Folder.swap(_, _, replaced, _) {
+    replaced == to and (is_damaged or was_incomplete(to, files))
+  }
+
   claim before io.Folder.rename(_, replaced, _, _, _) {
-    replaced == to and was_incomplete(to, files)
+    replaced == to and (is_damaged or was_incomplete(to, files))
   }
 
   if not has_every_file(outgoing, from, files) {
     // An earlier try may have made the move, and then failed to sync it.
-    if has_every_file(outgoing, to, files) { return outgoing.sync() }
+    if not is_damaged and has_every_file(outgoing, to, files) { return outgoing.sync() }
     fail Trouble.draft_lost
   }
 
@@ -334,7 +390,14 @@ fn move_into_view(outgoing: io.Folder, from: Str, to: Str, files: [SourceFile]) 
 
   for folder in subfolders_of(files) { outgoing.sync("{from}/{folder}") }
   outgoing.sync(from)
-  if not is_incomplete(outgoing, to, files) { return outgoing.rename_new(from, to) }
+  is_replacing =
+    outgoing.stat(to)?.kind == :folder and (is_damaged or lacks_a_file(outgoing, to, files))
+  if not is_replacing { return outgoing.rename_new(from, to) }
+
+  // A damaged folder that came back without its checksums would pass for a whole one. This has
+  // `settle_removals` sync the move, if it's left for later.
+  marker = from.replace("_issued-", retired_mark)
+  if is_damaged { outgoing.make_folders(marker, durable: false) }
 
   // Not all storage can swap two folders in one step.
   var replaced: Text = from
@@ -344,7 +407,11 @@ fn move_into_view(outgoing: io.Folder, from: Str, to: Str, files: [SourceFile]) 
     outgoing.rename_new(from, to)
   }
 
-  outgoing.remove_tree(replaced, durable: false) catch _ {}  // Closing removes it in any case.
+  // Closing removes these in any case.
+  outgoing.remove_tree(replaced, durable: false) catch _ {}
+  if is_damaged {
+    outgoing.remove_tree(marker, durable: false) catch _ {}
+  }
 }
 
 spec fn is_ready(draft: Str, files: [SourceFile]) -> Bool {
@@ -372,9 +439,8 @@ spec fn was_incomplete(folder: Str, files: [SourceFile]) -> Bool {
   }
 }
 
-fn is_incomplete(outgoing: io.Folder, folder: Str, files: [SourceFile]) -> Bool {
-  outgoing.stat(folder)?.kind == :folder
-    and files.any(file => not has_file(outgoing, folder, file.name))
+fn lacks_a_file(outgoing: io.Folder, folder: Str, files: [SourceFile]) -> Bool {
+  files.any(file => not has_file(outgoing, folder, file.name))
 }
 
 fn has_every_file(outgoing: io.Folder, folder: Str, files: [SourceFile]) -> Bool {

@@ -33,15 +33,15 @@ test "a draft appears only once it's whole, and can be retired" {
   var (folders, files) = opened()
   folders.copy_piece(draft(), files[0], 0, 4096)
   folders.copy_piece(draft(), files[1], 0, 0)
-  expect folders.publish(draft(), files) fails :draft_lost
+  expect folders.publish(draft(), files, is_damaged: false) fails :draft_lost
   folders.copy_piece(draft(), files[0], 4096, 1904)
-  expect folders.publish(draft(), files) fails :draft_lost
+  expect folders.publish(draft(), files, is_damaged: false) fails :draft_lost
   folders.add_checksums(draft(), files, 0, 100)
-  expect folders.publish(draft(), files) fails :draft_lost
+  expect folders.publish(draft(), files, is_damaged: false) fails :draft_lost
   folders.add_checksums(draft(), files, 100, checksums_size - 100)
   expect folders.list().is_empty()
 
-  for _ in 0..2 { folders.publish(draft(), files) }
+  for _ in 0..2 { folders.publish(draft(), files, is_damaged: false) }
   expect folders.list() == [draft()]
   expect io.read("out/{draft().folder_name()}/a") == io.read("in/a")
 
@@ -57,7 +57,7 @@ test "a bundle with the longest name that a folder can have can be replaced and 
   if each(true, false) { io.make_folders("out/{longest.folder_name()}") }
   var (folders, files) = opened()
   folders.copy_all(longest, files)
-  folders.publish(longest, files)
+  folders.publish(longest, files, is_damaged: false)
   folders.retire(longest)
   expect folders.list().is_empty()
 }
@@ -84,29 +84,79 @@ fn expect_delivered() {
 
 test "a draft replaces an incomplete folder, and frees its room" {
   var (folders, files) = ready_to_replace(["a", "theirs"])
-  folders.publish(draft(), files)
+  folders.publish(draft(), files, is_damaged: false)
   expect_delivered()
   expect io.list_names("out/{folders.work_name}").is_empty()
 }
 
 test "a draft doesn't replace a whole folder" {
   var (folders, files) = ready_to_replace(["a", "maps/b"])
-  expect folders.publish(draft(), files) fails :destination(e) and e.reason is :exists
+  expect folders.publish(draft(), files, is_damaged: false) fails :destination(e)
+    and e.reason is :exists
   expect io.read("out/{draft().folder_name()}/a").is_empty()
 }
 
 test "after a replacement has failed, the next try or a listing makes it safe" {
   var (folders, files) = ready_to_replace(["a", "theirs"])
   Disk.failing_changes = [each(0..10)]
-  folders.publish(draft(), files) catch _ {
+  folders.publish(draft(), files, is_damaged: false) catch _ {
     if each(true, false) {
-      folders.publish(draft(), files)
+      folders.publish(draft(), files, is_damaged: false)
     } else if folders.list().is_empty() or io.exists("out/{draft().folder_name()}/theirs") {
       return
     }
   }
 
   Disk.restart(each(0..10))
+  expect_delivered()
+}
+
+// The draft is ready, and its name is taken by a copy that only differs in one file's bytes.
+fn ready_to_mend() -> (Folders, List<SourceFile>) {
+  var (folders, files) = ready_to_replace(["maps/b"])
+  bundle = "out/{draft().folder_name()}"
+  Disk.files["{bundle}/a"] = List.filled(6000, u8('b'))
+  Disk.files["{bundle}/SHA256SUMS.txt"] =
+    io.read("out/{folders.work_name}/{draft().folder_name()}/SHA256SUMS.txt")
+  (folders, files)
+}
+
+test "a draft replaces a damaged folder, and frees its room" {
+  var (folders, files) = ready_to_mend()
+  folders.publish(draft(), files, is_damaged: true)
+  expect_delivered()
+  expect io.list_names("out/{folders.work_name}").is_empty()
+}
+
+test "wherever its replacement fails, the next try doesn't bring a damaged folder back" {
+  var (folders, files) = ready_to_mend()
+  failing = each(0..100)
+  Disk.failing_calls = [failing]
+  folders.publish(draft(), files, is_damaged: true) catch _ {}
+  if failing == 99 { expect Disk.failing_calls.size == 1 }  // No call was left out.
+
+  Disk.failing_calls.clear()
+  folders.publish(draft(), files, is_damaged: true)
+  Disk.restart(each(0..3))
+  expect_delivered()
+}
+
+test "a draft that can't be told from the damaged folder, or has gone, is copied again" {
+  var (folders, files) = ready_to_mend()
+  Disk.failing_changes = [each(0..6)]
+  expect folders.publish(draft(), files, is_damaged: true) fails :destination(_)
+  if each(true, false) {
+    folders.stamps[draft()].inode = -1
+  } else {
+    folders.discard(draft())
+
+    // It had moved.
+    if Disk.files.get("out/{draft().folder_name()}/a") == io.read("in/a") { return }
+  }
+
+  expect folders.publish(draft(), files, is_damaged: true) fails :draft_lost
+  folders.copy_all(draft(), files)
+  folders.publish(draft(), files, is_damaged: true)
   expect_delivered()
 }
 
@@ -124,7 +174,8 @@ test "a bundle doesn't appear if the storage has taken two of its names for one"
 
   text = checksums.encode(files.map(file => Entry { name: file.name, digest: [0; 32] }))
   write_piece(folders.open_outgoing(), "{folders.draft_path(draft())}/SHA256SUMS.txt", 0, text)
-  expect folders.publish(draft(), files[..]) fails :destination(e) and e.reason is :exists
+  expect folders.publish(draft(), files[..], is_damaged: false) fails :destination(e)
+    and e.reason is :exists
   expect folders.list().is_empty()
 }
 
@@ -136,7 +187,7 @@ test "a piece whose sync failed is saved by the next try" {
   expect folders.copy_piece(draft(), files[0], 4096, 1904) fails :destination(_)
   folders.copy_piece(draft(), files[0], 4096, 1904)
   folders.add_checksums(draft(), files, 0, checksums_size)
-  folders.publish(draft(), files)
+  folders.publish(draft(), files, is_damaged: false)
 
   Disk.restart(each(0..10))
   expect_delivered()
@@ -148,7 +199,7 @@ test "a listing makes a move safe if it doesn't know it to be, and otherwise tak
   _ = folders.list()
   folders.copy_all(draft(), files)
   if each(true, false) {
-    folders.publish(draft(), files)
+    folders.publish(draft(), files, is_damaged: false)
     Disk.failing_syncs = 1
   } else {
     io.Folder.open_to_edit("out").make_folders(draft().folder_name(), durable: false)
@@ -163,7 +214,7 @@ test "the room that's reported is the disk's, and retiring a bundle frees its sh
   var (folders, files) = opened()
   Disk.free_bytes = 10_000
   folders.copy_all(draft(), files)
-  folders.publish(draft(), files)
+  folders.publish(draft(), files, is_damaged: false)
   expect folders.free_space() == 4000 - checksums_size
   folders.retire(draft())
   expect folders.free_space() == 10_000
@@ -184,7 +235,7 @@ type Sequel = retry | close | next_run
 test "after a removal has failed, no power cut brings back part of the bundle" {
   var (folders, files) = opened()
   folders.copy_all(draft(), files)
-  folders.publish(draft(), files)
+  folders.publish(draft(), files, is_damaged: false)
   Disk.failing_changes = [each(0..4)]
   expect folders.retire(draft()) fails :destination(_)
 
@@ -203,6 +254,29 @@ test "after a removal has failed, no power cut brings back part of the bundle" {
   bundle: Path = "out/{draft().folder_name()}"
   if io.exists(bundle) {
     expect io.read("{bundle}/a") == io.read("in/a") and io.exists("{bundle}/maps/b")
+  }
+}
+
+test "after a replacement has failed, no power cut brings back part of a damaged folder" {
+  var (folders, files) = ready_to_mend()
+  Disk.failing_changes = [each(3..8)]
+  folders.publish(draft(), files, is_damaged: true) catch _ {}
+
+  Disk.power_loss_after = each(0..12)
+  match each(Sequel.all) {
+    :retry => folders.discard(draft()) catch _ {}
+    :close => folders.close() catch _ {}
+    :next_run => {
+      folders.lock = none
+      var next = Folders.new("in", "out")
+      next.open() catch _ {}
+    }
+  }
+
+  Disk.restart(each(0..5))
+  bundle: Path = "out/{draft().folder_name()}"
+  if Disk.supports_swaps or io.exists(bundle) {
+    expect io.list_names(bundle).join(" ") == "SHA256SUMS.txt a maps"
   }
 }
 
@@ -237,7 +311,8 @@ test "only a folder is taken for a bundle, and what else has its name is left al
   var (folders, files) = opened()
   expect folders.list().is_empty()
   folders.copy_all(draft(), files)
-  expect folders.publish(draft(), files) fails :destination(e) and e.reason is :exists
+  expect folders.publish(draft(), files, is_damaged: false) fails :destination(e)
+    and e.reason is :exists
   expect io.stat_no_follow(path) == before
 }
 

@@ -174,7 +174,7 @@ pub Link is Storage {
     @copy_piece(draft, files[0], files.sum(file => file.stat.size) + at, size)
   }
 
-  fn publish(edit self, draft: Edition, files: [SourceFile]) {
+  fn publish(edit self, draft: Edition, files: [SourceFile], _is_damaged: Bool) {
     if @present.has(draft) {
       @sync_folders(1)
       @synced = @present

@@ -65,9 +65,9 @@ pub trait Storage {
   // The same for its checksums, once all of those files have been copied.
   add_checksums(edit self, draft: Edition, files: [SourceFile], at: Size, size: Size) fails Trouble
 
-  // Makes a draft appear, whole and durably, in place of any incomplete folder of the same name. It
-  // can be repeated after a failure.
-  publish(edit self, draft: Edition, files: [SourceFile]) fails Trouble
+  // Makes a draft appear, whole and durably, in place of any folder of the same name that's
+  // incomplete or has been found damaged. It can be repeated after a failure.
+  publish(edit self, draft: Edition, files: [SourceFile], is_damaged: Bool) fails Trouble
 
   discard(edit self, draft: Edition) fails Trouble
 
