@@ -11,7 +11,7 @@ import system { FileKind }
 import ./checksums { Entry }
 import ./forecast { Edition }
 import ./manifest { FileName, Files, checksums_name }
-import ./storage { Answer, Request, SourceFile, Storage, Trouble, subfolders_of }
+import ./storage { Answer, Look, Request, SourceFile, Storage, Trouble, subfolders_of }
 
 const note_name = "NOTE.txt"
 const work_prefix = ".unfinished-"
@@ -65,11 +65,26 @@ pub Folders is Storage {
     editions
   }
 
-  fn is_whole(self, edition: Edition) -> Bool {
+  fn look(self, edition: Edition) -> Look {
     interruptibly(() => {
-      (outgoing, folder) = (@open_outgoing(), edition.folder_name())
-      names = @listed.get(edition) else return has_any_file(outgoing, folder)
-      names.all(name => has_file(outgoing, folder, name))
+      outgoing = @open_outgoing()
+      if not @is_whole(outgoing, edition) { return Look.incomplete }
+      if @locate(outgoing, edition) is :in_view { return :written }
+      if stamp_of(outgoing, edition.folder_name()) is none {
+        :without_checksums
+      } else {
+        :with_checksums
+      }
+    })
+  }
+
+  fn read(edit self, edition: Edition, request: Request) -> Answer {
+    interruptibly(() => {
+      answered = answer(@open_outgoing(), edition.folder_name(), request)
+
+      // If the storage has just gone away, the folder isn't to blame.
+      if answered is not :piece(_, _) { _ = @open_outgoing() }
+      answered
     })
   }
 
@@ -228,6 +243,12 @@ fn entries_of(folder: io.Folder) -> List<(Text, FileKind?)> {
     kind = if entry.kind is :unknown { folder.stat(entry.text())?.kind } else { entry.kind }
     (entry.text(), kind)
   })
+}
+
+fn Folders.is_whole(self, outgoing: io.Folder, edition: Edition) -> Bool {
+  folder = edition.folder_name()
+  names = @listed.get(edition) else return has_any_file(outgoing, folder)
+  names.all(name => has_file(outgoing, folder, name))
 }
 
 // A bundle can't have a file behind a link, or one whose name the storage refuses.

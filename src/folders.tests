@@ -141,6 +141,16 @@ test "wherever its replacement fails, the next try doesn't bring a damaged folde
   expect_delivered()
 }
 
+test "after a replacement has failed, a look tells this run's copy from the damaged one" {
+  var (folders, files) = ready_to_mend()
+  Disk.failing_changes = [each(0..10)]
+  folders.publish(draft(), files, is_damaged: true) catch _ {}
+  expect folders.look(draft()) == match Disk.files.get("out/{draft().folder_name()}/a") {
+    none => Look.incomplete
+    some(bytes) => if bytes[0] == 'a' { :written } else { :with_checksums }
+  }
+}
+
 test "a draft that can't be told from the damaged folder, or has gone, is copied again" {
   var (folders, files) = ready_to_mend()
   Disk.failing_changes = [each(0..6)]
@@ -338,9 +348,9 @@ fn opened_with_list() -> Folders {
 
 test "a folder is whole if it has each listed name as a file, whatever is in it" {
   (folders, path) = (opened_with_list(), "out/{draft().folder_name()}")
-  expect not folders.is_whole(draft())
+  expect folders.look(draft()) is :incomplete
   for name in ["a", "b"] { Disk.files["{path}/{name}"] = [] }
-  expect not folders.is_whole(draft())
+  expect folders.look(draft()) is :incomplete
 
   bundle: Path = "out/{draft().folder_name()}"
   match each(0..4) {
@@ -349,34 +359,34 @@ test "a folder is whole if it has each listed name as a file, whatever is in it"
     2 => file_details.make_symlink(".", "{bundle}/maps")
     else => {
       Disk.files["{path}/maps/b"] = []
-      expect folders.is_whole(draft())
+      expect folders.look(draft()) is :without_checksums
       return
     }
   }
 
-  expect not folders.is_whole(draft())
+  expect folders.look(draft()) is :incomplete
 }
 
 test "a folder that isn't listed is whole if it holds a file at any depth" {
   (folders, other) = (opened_with_list(), each(edition("k2", 7, :full), edition("k2", 6, :reduced)))
-  expect not folders.is_whole(other)
+  expect folders.look(other) is :incomplete
 
   bundle: Path = "out/{other.folder_name()}"
   for name in ["a", "b", "c"] { io.make_folders("{bundle}/{name}/deep") }
   file_details.make_symlink("../theirs.txt", "{bundle}/link")
-  expect not folders.is_whole(other)
+  expect folders.look(other) is :incomplete
 
   Disk.files["out/{other.folder_name()}/{each("", "a/", "b/deep/", "c/deep/")}.hidden"] = []
-  expect folders.is_whole(other)
+  expect folders.look(other) is :without_checksums
 }
 
 test "checksums alone don't make a folder whole" {
   (folders, other) = (opened_with_list(), edition("k2", 7, :full))
   Disk.files["out/{other.folder_name()}/SHA256SUMS.txt"] = []
-  expect not folders.is_whole(other)
+  expect folders.look(other) is :incomplete
 
   Disk.files["out/{other.folder_name()}/wind/SHA256SUMS.txt"] = []
-  expect folders.is_whole(other)
+  expect folders.look(other) is :with_checksums
 }
 
 test "the checksums are of the source's bytes, whatever the storage has made of them" {
@@ -405,11 +415,22 @@ test "only a regular file that isn't behind a link is read back" {
   expect answer(io.Folder.open_to_read("out"), "bundle", request) == expected
 }
 
+test "a file isn't taken to be missing from storage that has been unmounted" {
+  var (folders, _) = opened()
+  request = Request { name: "a", at: 0, max_size: 1 }
+  expect folders.read(draft(), request) is :missing
+  io.rename("out", "unplugged")
+  io.make_folders("out")
+  expect folders.read(draft(), request) fails :destination(_)
+}
+
 test "a look that fails isn't taken for an answer" {
   (folders, looked_at) = (opened_with_list(), each(draft(), edition("k2", 7, :full)))
   for name in ["a", "maps/b"] { Disk.files["out/{looked_at.folder_name()}/{name}"] = [] }
-  Disk.failing_calls = [each(0..16)]
-  expect folders.is_whole(looked_at) catch :destination(_) { true }
+  Disk.files["out/{looked_at.folder_name()}/SHA256SUMS.txt"] = []
+  Disk.failing_calls = [each(0..24)]
+  look = folders.look(looked_at) catch :destination(_) { return }
+  expect look is :with_checksums
 }
 
 test "a listing that fails isn't taken for an empty folder" {

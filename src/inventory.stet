@@ -3,7 +3,7 @@ import tasks
 import ./forecast { Edition, Subject, is_better }
 import ./manifest { Bundle }
 import ./progress { say }
-import ./storage { Storage, Trouble, pause }
+import ./storage { Look, Storage, Trouble, pause }
 
 const tries = 3
 
@@ -16,12 +16,12 @@ pub data Holdings { whole: List<Edition> = [], incomplete: List<Edition> = [] }
 pub type Inventory {
   listed: Set<Subject>,
   folders: Map<Subject, List<Edition>> = Map(),
-  verdicts: Map<Edition, Bool> = Map(),  // whether each one that has been looked into was whole
-  due: Deque<Subject> = Deque(),         // listed subjects that may have a folder to remove
-  past: List<Subject> = [],              // other subjects with several folders, the latest last
-  begun: Set<Edition> = Set(),           // Their removals have been begun, and not finished.
-  put_off: Set<Edition> = Set(),         // Their removals have failed.
-  time_in_vain: Duration = 0s,           // spent on past subjects' folders that couldn't go
+  looks: Map<Edition, Look> = Map(),  // the latest into each one
+  due: Deque<Subject> = Deque(),      // listed subjects that may have a folder to remove
+  past: List<Subject> = [],           // other subjects with several folders, the latest last
+  begun: Set<Edition> = Set(),        // Their removals have been begun, and not finished.
+  put_off: Set<Edition> = Set(),      // Their removals have failed.
+  time_in_vain: Duration = 0s,        // spent on past subjects' folders that couldn't go
 }
   claim every subject, rivals in @folders { rivals.all(edition => edition.subject == subject) }
 
@@ -37,13 +37,13 @@ pub fn Inventory.new(bundles: [Bundle]) -> Inventory {
 pub fn Inventory.update(edit self, storage: any Storage, found: [Edition]) -> Holdings {
   // A listed subject's folder is held to be whole just when that's the verdict on it.
   claim if succeeds {
-    every edition in result.whole { found.has(edition) and @verdicts.get(edition) == true }
+    every edition in result.whole { found.has(edition) and @is_held_whole(edition) }
   }
 
   claim if succeeds {
     every edition in found {
       if @listed.has(edition.subject) {
-        if @verdicts.get(edition) == true {
+        if @is_held_whole(edition) {
           result.whole.has(edition)
         } else {
           result.incomplete.has(edition)
@@ -71,32 +71,40 @@ pub fn Inventory.update(edit self, storage: any Storage, found: [Edition]) -> Ho
   var holdings = Holdings {}
   for edition in found {
     if not @listed.has(edition.subject) { continue }
-    is_whole = @verdicts.get_or_insert_by(edition, () => is_known_whole(storage, edition))
-    if is_whole { holdings.whole.push(edition) } else { holdings.incomplete.push(edition) }
+    look = @looks.get_or_insert_by(edition, () => first_look(storage, edition))
+    if look is not :incomplete {
+      holdings.whole.push(edition)
+    } else {
+      holdings.incomplete.push(edition)
+    }
   }
 
   holdings
 }
 
+spec fn Inventory.is_held_whole(self, edition: Edition) -> Bool {
+  @looks.get(edition) is some(look) and look is not :incomplete
+}
+
 // One folder that can't be read mustn't stop today's forecasts.
-fn is_known_whole(storage: any Storage, edition: Edition) -> Bool {
-  with_tries(() => storage.is_whole(edition)) catch trouble {
+fn first_look(storage: any Storage, edition: Edition) -> Look {
+  with_tries(() => storage.look(edition)) catch trouble {
     if trouble is :interrupted { fail trouble }
     say("couldn't look into {edition.folder_name()}: {trouble}")
-    false
+    :incomplete
   }
 }
 
 pub fn Inventory.add(edit self, delivered: Edition) {
   @folders.get_or_insert(delivered.subject, []).push_unique(delivered)
-  @verdicts[delivered] = true
+  @looks[delivered] = :written
   @due.push_back(delivered.subject)
 }
 
 // Nothing more is known of that folder until it's delivered, or a listing shows it.
 pub fn Inventory.forget(edit self, edition: Edition) {
   if edit @folders.get(edition.subject) is some(rivals) { rivals.retain(it => it != edition) }
-  _ = @verdicts.swap_remove(edition)
+  _ = @looks.swap_remove(edition)
   @begun.swap_remove(edition)
 }
 
@@ -157,7 +165,9 @@ fn Inventory.removal_of(self, subject: Subject) -> Removal? {
   claim if @folders.get(subject) is some(editions) {
     every worse in editions {
       every better in editions {
-        if is_better(better, worse) and @verdicts.get(better) != false and not @put_off.has(worse) {
+        if is_better(better, worse)
+            and @looks.get(better) != :incomplete
+            and not @put_off.has(worse) {
           result is not none
         }
       }
@@ -168,7 +178,7 @@ fn Inventory.removal_of(self, subject: Subject) -> Removal? {
   if rivals.size < 2 { return none }
 
   kept = try rivals
-    .filter(it => @verdicts.get(it) != false)
+    .filter(it => @looks.get(it) != :incomplete)
     .max_by(it => (it.issued, it.version is :full))
   edition =
     try rivals.first_where(it => it != kept and it.issued <= kept.issued and not @put_off.has(it))
@@ -197,9 +207,9 @@ fn Inventory.is_still_due(edit self, storage: any Storage, removal: Removal) -> 
 }
 
 fn Inventory.look(edit self, storage: any Storage, edition: Edition) -> Bool {
-  is_whole = with_tries(() => storage.is_whole(edition))
-  @verdicts[edition] = is_whole
-  is_whole
+  look = with_tries(() => storage.look(edition))
+  @looks[edition] = look
+  look is not :incomplete
 }
 
 fn with_tries<R>(work: fn() -> R fails Trouble) -> R fails Trouble {

@@ -1,15 +1,22 @@
 // Storage that only keeps count, and takes as long as a slow link would. It makes as many syncs as
 // src/folders does, one at a time, so a call that was abandoned still holds up the next.
 import io
+import sha256
 import sim
 import tasks
-import ./checksums
+import ./checksums { Entry }
 import ./forecast { Edition }
-import ./manifest { Bundle, FileName }
+import ./manifest { Bundle, FileName, checksums_name }
 import ./samples { at_hour, source_file, subject }
-import ./storage { SourceFile, Storage, Trouble }
+import ./storage { Answer, Look, Request, SourceFile, Storage, Trouble }
 
 pub data Call { bytes: Int, start: Duration, end: Duration }
+
+pub type Condition = sound | changed | unreadable
+
+// A folder that an earlier run has left with checksums. It has one file, of zeros, unless the last
+// of them has been changed.
+pub data Summed { size: Size, text: List<u8>, condition: Condition, bytes_read: Size = 0 }
 
 // Each speed, in kB/s, lasts from its time until the next one's, and so does each length of a sync.
 // At a speed of 0 nothing answers.
@@ -24,6 +31,8 @@ pub data Link {
   present: List<Edition> = [],
   incomplete: List<Edition> = [],  // `present` has only the whole ones.
   looking_time: Duration = 0s,     // for a look into one folder
+  summed: Map<Edition, Summed> = Map(),
+  found: Map<Edition, Condition> = Map(),  // what the reads have shown
   synced: List<Edition>? = none,
   drafts: Map<Edition, Int> = Map(),
   outage: (Duration, Duration) = (0s, 0s),
@@ -70,6 +79,14 @@ pub fn summary(editions: [Edition]) -> Text {
   editions.map(edition => "{edition.subject.place} {edition.version.name}").join(", ")
 }
 
+pub fn Link.add_summed(edit self, edition: Edition, kilobytes: Int, condition: Condition = :sound) {
+  size = 1000 * kilobytes
+  entry = Entry { name: "data", digest: sha256.sha256(List.filled(size, u8(0))) }
+  @summed[edition] = Summed { size, text: checksums.encode([entry]), condition }
+  @sizes[edition] = size
+  @present.push_unique(edition)
+}
+
 pub fn Link.now(self) -> Duration { Clock.monotonic() - @start }
 
 // Writes that many bytes, and syncs them.
@@ -77,7 +94,11 @@ fn Link.carry(edit self, bytes: Int) {
   @answer()
   sent = @time_when_sent(@now(), bytes)
   (_, sync) = @syncs.last_where(((from, _)) => from <= sent) else panic("the first is at 0s")
-  @calls.push(Call { bytes, start: @now(), end: sent + sync })
+  @occupy(bytes, sent + sync)
+}
+
+fn Link.occupy(edit self, bytes: Int, end: Duration) {
+  @calls.push(Call { bytes, start: @now(), end })
   @answer()
   if @outage.0 <= @now() < @outage.1 { fail Trouble.destination(io.error("out", :other)) }
 }
@@ -148,10 +169,41 @@ pub Link is Storage {
     @present + @incomplete
   }
 
-  fn is_whole(self, edition: Edition) -> Bool {
+  fn look(self, edition: Edition) -> Look {
     @answer()
     wait(@looking_time)
-    @present.has(edition)
+    if not @present.has(edition) { return :incomplete }
+    if @summed.has(edition) { return :with_checksums }
+    if @published.has(edition) { :written } else { :without_checksums }
+  }
+
+  fn read(edit self, edition: Edition, request: Request) -> Answer {
+    summed = copy (@summed.get(edition) else panic("only an earlier run's checksums are read"))
+    expect not @found.has(edition)
+    is_data = request.name != checksums_name
+    file_size = if is_data { summed.size } else { summed.text.size }
+    size = min(request.max_size, file_size - request.at)
+    @answer()
+    wait(@looking_time)
+    @occupy(size, @time_when_sent(@now(), size))
+    if not is_data {
+      return :piece(copy summed.text[request.at..][..size], file_size)
+    }
+
+    if summed.condition is :unreadable {
+      @found[edition] = :unreadable
+      return :failed(:denied)
+    }
+
+    expect request.at == summed.bytes_read
+    @summed[edition].bytes_read += size
+    var bytes = List.filled(size, u8(0))
+    if size > 0 and request.at + size == file_size {
+      @found[edition] = summed.condition
+      if summed.condition is :changed { bytes[size - 1] = 1 }
+    }
+
+    :piece(bytes, file_size)
   }
 
   fn copy_piece(edit self, draft: Edition, _file: SourceFile, at: Size, size: Size) {

@@ -20,11 +20,12 @@ import ./session
 // A folder is only ever removed once a better one has just been found to be whole. The one
 // exception is a folder that has itself just been found incomplete, beside a whole one as new.
 claim before Folders.retire(_, edition) inside Inventory.remove_next {
-  any Folders.is_whole(_, kept) returned true {
-    is_better(kept, edition)
-      or (kept.subject == edition.subject
-        and kept.issued >= edition.issued
-        and Folders.is_whole(edition: edition) returned false)
+  any Folders.look(_, kept) returned look {
+    look is not :incomplete
+      and (is_better(kept, edition)
+        or (kept.subject == edition.subject
+          and kept.issued >= edition.issued
+          and Folders.look(edition: edition) returned :incomplete))
   }
 }
 

@@ -8,6 +8,13 @@ import ./manifest { FileName }
 // `stat` is how the file was when the run began. The copy is of that file or of nothing.
 pub data SourceFile { name: FileName, stat: io.Stat }
 
+// A folder is whole if it has every file that's listed for it, or any file if none is listed.
+pub type Look =
+  | incomplete
+  | without_checksums
+  | with_checksums
+  | written  // It's this run's own copy.
+
 // Asks for a piece of a file in a bundle's folder. It's only short at the end of the file.
 pub data Request { name: FileName, at: Size, max_size: Size }
 
@@ -56,8 +63,11 @@ pub trait Storage {
   // cut. That only takes a sync if the run doesn't already know them to be.
   list(edit self) -> List<Edition> fails Trouble
 
-  // Whether an edition's folder has every file that's listed for it, or any file if none is listed.
-  is_whole(self, edition: Edition) -> Bool fails Trouble
+  // Looks at the names in an edition's folder, and reads nothing.
+  look(self, edition: Edition) -> Look fails Trouble
+
+  // Only fails for trouble with the storage as a whole.
+  read(edit self, edition: Edition, request: Request) -> Answer fails Trouble
 
   // Adds the next piece of a file to a draft, durably. It can be repeated after a failure.
   copy_piece(edit self, draft: Edition, file: SourceFile, at: Size, size: Size) fails Trouble
