@@ -13,7 +13,7 @@ pub fn check_all(outgoing: io.Folder) -> Bool {
   for name in names {
     finding = check(outgoing, name)
     if finding is :right { right += 1 }
-    print("{name}: {words_for(finding)}.")
+    print("{name}: {finding}.")
   }
 
   print("{right} of {names.size} ok.")
@@ -31,14 +31,6 @@ fn check(outgoing: io.Folder, folder: Str) -> Finding {
     }
 
     if finding is some(it) { return it }
-  }
-}
-
-fn words_for(finding: Finding) -> Text {
-  match finding {
-    :right => "ok"
-    :no_checksums => "no checksums"
-    :damaged(name) | :unreadable(name) => "damaged: {name}"
   }
 }
 

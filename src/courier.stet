@@ -1,4 +1,4 @@
-// Copies bundles a piece at a time, and asks for a new plan after each piece.
+// Copies bundles and reads folders a piece at a time, and asks for a new plan after each piece.
 import printf
 import tasks
 import ./draft { Draft, Piece }
@@ -67,6 +67,10 @@ fn prepare(storage: any Storage, bundle: Bundle, version: Version) -> Attempt {
 }
 
 pub fn Courier.has_work(self) -> Bool {
+  @has_copying() or @jobs.any(job => job.unchecked() is not none)
+}
+
+pub fn Courier.has_copying(self) -> Bool {
   @jobs.any(job => job.full is :open(_) or job.reduced is :open(_))
 }
 
@@ -106,10 +110,20 @@ pub fn Courier.copy_bundles(edit self, edit storage: any Storage) {
 
     time_left = @reserve.cutoff() - now
     candidates = @candidates(now)
+    if @essential_reading(candidates, time_left) is some(edition) {
+      tasks.limit_waits(time_left, () => @read(edit storage, edition))
+      continue
+    }
+
     is_removal_due =
       @inventory.has_removal() and plan.puts_removal_first(candidates, time_left, @room)
     if is_removal_due and @reserve.can_remove_by_cutoff(now) {
       _ = @remove_one(edit storage)
+      continue
+    }
+
+    if @other_reading(candidates, time_left) is some(edition) {
+      tasks.limit_waits(time_left, () => @read(edit storage, edition))
       continue
     }
 
@@ -133,6 +147,50 @@ pub fn Courier.copy_bundles(edit self, edit storage: any Storage) {
       :stop => return
     }
   }
+}
+
+// Returns the folder to read before any removal or copying.
+fn Courier.essential_reading(self, candidates: [Candidate], time_left: Duration) -> Edition? {
+  edition = try @first_unchecked(essential: true)
+  if plan.reading_turn(candidates, time_left) is :nothing { none } else { edition }
+}
+
+// Returns the folder to read before any copying.
+fn Courier.other_reading(self, candidates: [Candidate], time_left: Duration) -> Edition? {
+  edition = try @first_unchecked(essential: false)
+  if plan.reading_turn(candidates, time_left) is :anything { edition } else { none }
+}
+
+fn Courier.first_unchecked(self, essential: Bool) -> Edition? {
+  for job in @jobs {
+    if job.bundle.essential == essential and job.unchecked() is some(edition) { return edition }
+  }
+
+  none
+}
+
+// If the piece shows the folder to be damaged, its bundle may have to be sent again.
+fn Courier.read(edit self, edit storage: any Storage, edition: Edition) {
+  outcome = @inventory.read(edit storage, edition) catch trouble {
+    if trouble is :interrupted { fail trouble }
+    return pause()
+  }
+
+  is_right = outcome else return
+  edit job = @jobs.first_where(job => job.bundle.subject() == edition.subject) else return
+  job.record_reading(edition, is_right)
+  if is_right { return }
+
+  for version in Version.all {
+    if job.needs(version) and job.attempt(version) is :needless {
+      job.attempt(version) = prepare(storage, job.bundle, version) catch _ { :ruled_out(cut_off()) }
+    }
+  }
+}
+
+// Says why work that was still possible has ended.
+pub fn cut_off() -> Reason {
+  if tasks.is_canceled() { :stopped } else { :no_time }
 }
 
 fn Courier.candidates(self, now: MonotonicTime) -> List<Candidate> {
@@ -229,10 +287,11 @@ fn Courier.publish(edit self, edit storage: any Storage, index: Size, version: V
     @reserve.patience(syncs, started)
   }
 
-  @inventory.forget(draft.edition)  // A call that fails may still replace an incomplete folder.
+  is_damaged = @inventory.is_damaged(draft.edition)
+  @inventory.forget(draft.edition)  // A call that fails may still replace the folder that's there.
   tasks.limit_waits(
     limit,
-    () => storage.publish(draft.edition, draft.files, false),
+    () => storage.publish(draft.edition, draft.files, is_damaged),
   ) catch :interrupted {
     @cut_short = draft.edition
     fail Trouble.interrupted

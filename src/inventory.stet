@@ -1,8 +1,9 @@
-// Which of the outgoing folder's folders are whole, and which of them can go.
+// Which of the outgoing folder's folders are whole, which are damaged, and which of them can go.
 import tasks
 import ./forecast { Edition, Subject, is_better }
-import ./manifest { Bundle }
+import ./manifest { Bundle, checksums_name }
 import ./progress { say }
+import ./reading { Finding, Reading }
 import ./storage { Look, Storage, Trouble, pause }
 
 const tries = 3
@@ -11,17 +12,24 @@ const tries = 3
 const longest_search = 500ms
 
 // The folders of the subjects that are in the list.
-pub data Holdings { whole: List<Edition> = [], incomplete: List<Edition> = [] }
+pub data Holdings {
+  whole: List<Edition> = [],  // These haven't been found damaged either.
+  incomplete: List<Edition> = [],
+  damaged: List<Edition> = [],
+  unread: List<Edition> = [],  // the whole ones whose checksums are still to be compared
+}
 
 pub type Inventory {
   listed: Set<Subject>,
   folders: Map<Subject, List<Edition>> = Map(),
-  looks: Map<Edition, Look> = Map(),  // the latest into each one
-  due: Deque<Subject> = Deque(),      // listed subjects that may have a folder to remove
-  past: List<Subject> = [],           // other subjects with several folders, the latest last
-  begun: Set<Edition> = Set(),        // Their removals have been begun, and not finished.
-  put_off: Set<Edition> = Set(),      // Their removals have failed.
-  time_in_vain: Duration = 0s,        // spent on past subjects' folders that couldn't go
+  looks: Map<Edition, Look> = Map(),        // the latest into each one
+  readings: Map<Edition, Reading> = Map(),  // those that have been begun, and not finished
+  findings: Map<Edition, Finding> = Map(),  // What this run has written is taken to be right.
+  due: Deque<Subject> = Deque(),            // listed subjects that may have a folder to remove
+  past: List<Subject> = [],                 // other subjects with several folders, the latest last
+  begun: Set<Edition> = Set(),              // Their removals have been begun, and not finished.
+  put_off: Set<Edition> = Set(),            // Their removals have failed.
+  time_in_vain: Duration = 0s,              // spent on past subjects' folders that couldn't go
 }
   claim every subject, rivals in @folders { rivals.all(edition => edition.subject == subject) }
 
@@ -35,7 +43,8 @@ pub fn Inventory.new(bundles: [Bundle]) -> Inventory {
 
 // `found` is a fresh listing. It only looks into the listed subjects' folders, and into each once.
 pub fn Inventory.update(edit self, storage: any Storage, found: [Edition]) -> Holdings {
-  // A listed subject's folder is held to be whole just when that's the verdict on it.
+  // A listed subject's folder is held to be whole just when it looked so, and hasn't been found
+  // damaged.
   claim if succeeds {
     every edition in result.whole { found.has(edition) and @is_held_whole(edition) }
   }
@@ -46,7 +55,7 @@ pub fn Inventory.update(edit self, storage: any Storage, found: [Edition]) -> Ho
         if @is_held_whole(edition) {
           result.whole.has(edition)
         } else {
-          result.incomplete.has(edition)
+          result.incomplete.has(edition) or result.damaged.has(edition)
         }
       }
     }
@@ -71,11 +80,14 @@ pub fn Inventory.update(edit self, storage: any Storage, found: [Edition]) -> Ho
   var holdings = Holdings {}
   for edition in found {
     if not @listed.has(edition.subject) { continue }
-    look = @looks.get_or_insert_by(edition, () => first_look(storage, edition))
-    if look is not :incomplete {
-      holdings.whole.push(edition)
-    } else {
+    if not @looks.has(edition) { @record_look(edition, first_look(storage, edition)) }
+    if @looks.get(edition) == :incomplete {
       holdings.incomplete.push(edition)
+    } else if @is_damaged(edition) {
+      holdings.damaged.push(edition)
+    } else {
+      holdings.whole.push(edition)
+      if @is_unread(edition) { holdings.unread.push(edition) }
     }
   }
 
@@ -83,7 +95,22 @@ pub fn Inventory.update(edit self, storage: any Storage, found: [Edition]) -> Ho
 }
 
 spec fn Inventory.is_held_whole(self, edition: Edition) -> Bool {
-  @looks.get(edition) is some(look) and look is not :incomplete
+  @looks.get(edition) is some(look)
+    and look is not :incomplete
+    and @findings.get(edition) is none | some(:right)
+}
+
+pub fn Inventory.is_damaged(self, edition: Edition) -> Bool {
+  @findings.get(edition) is some(finding) and finding is not :right
+}
+
+fn Inventory.is_unread(self, edition: Edition) -> Bool {
+  @looks.get(edition) == :with_checksums and not @findings.has(edition)
+}
+
+fn Inventory.record_look(edit self, edition: Edition, look: Look) {
+  @looks[edition] = look
+  if look is :written { @findings[edition] = :right }
 }
 
 // One folder that can't be read mustn't stop today's forecasts.
@@ -97,11 +124,29 @@ fn first_look(storage: any Storage, edition: Edition) -> Look {
 
 pub fn Inventory.add(edit self, delivered: Edition) {
   @folders.get_or_insert(delivered.subject, []).push_unique(delivered)
-  @looks[delivered] = :written
+  @record_look(delivered, :written)
   @due.push_back(delivered.subject)
 }
 
-// Nothing more is known of that folder until it's delivered, or a listing shows it.
+// Reads the next piece of a folder. Returns whether the folder is right, once that's known.
+pub fn Inventory.read(edit self, edit storage: any Storage, edition: Edition) -> Bool? {
+  if not @findings.has(edition) {
+    edit reading = @readings.get_or_insert(edition, Reading.new())
+    found = try reading.advance(16384, request => storage.read(edition, request))
+    _ = @readings.swap_remove(edition)
+
+    // The checksums were there when it was looked into.
+    finding: Finding = if found is :no_checksums { :unreadable(checksums_name) } else { found }
+    say("{edition.folder_name()}: {finding}")
+    @findings[edition] = finding
+    @due.push_back(edition.subject)
+  }
+
+  not @is_damaged(edition)
+}
+
+// That folder isn't known to be there until it's delivered, or a listing shows it. If it was
+// damaged, it's still taken to be so unless it's then seen to be this run's own copy.
 pub fn Inventory.forget(edit self, edition: Edition) {
   if edit @folders.get(edition.subject) is some(rivals) { rivals.retain(it => it != edition) }
   _ = @looks.swap_remove(edition)
@@ -167,6 +212,7 @@ fn Inventory.removal_of(self, subject: Subject) -> Removal? {
       every better in editions {
         if is_better(better, worse)
             and @looks.get(better) != :incomplete
+            and @findings.get(better) is none | some(:right)
             and not @put_off.has(worse) {
           result is not none
         }
@@ -178,11 +224,18 @@ fn Inventory.removal_of(self, subject: Subject) -> Removal? {
   if rivals.size < 2 { return none }
 
   kept = try rivals
-    .filter(it => @looks.get(it) != :incomplete)
+    .filter(it => @looks.get(it) != :incomplete and not @is_damaged(it))
     .max_by(it => (it.issued, it.version is :full))
-  edition =
-    try rivals.first_where(it => it != kept and it.issued <= kept.issued and not @put_off.has(it))
+  edition = try rivals.first_where(it => @could_go_for(kept, it) and not @put_off.has(it))
   Removal { edition, kept }
+}
+
+// A folder that was only unreadable may be sound, so its reduced version isn't enough.
+fn Inventory.could_go_for(self, kept: Edition, edition: Edition) -> Bool {
+  kept.supersedes(edition)
+    or (edition != kept
+      and edition.issued == kept.issued
+      and @findings.get(edition) is not some(:unreadable(_)))
 }
 
 fn Inventory.remove(
@@ -197,18 +250,21 @@ fn Inventory.remove(
   @begun.add(removal.edition)
   tasks.limit_waits(patience, () => with_tries(() => storage.retire(removal.edition)))
   @forget(removal.edition)
+  _ = @findings.swap_remove(removal.edition)
   Clock.monotonic() - started
 }
 
 // It looks afresh, since the one that's kept may have been emptied or taken out.
 fn Inventory.is_still_due(edit self, storage: any Storage, removal: Removal) -> Bool {
   @look(storage, removal.kept)
-    and (removal.kept.supersedes(removal.edition) or not @look(storage, removal.edition))
+    and (removal.kept.supersedes(removal.edition)
+      or not @look(storage, removal.edition)
+      or @is_damaged(removal.edition))
 }
 
 fn Inventory.look(edit self, storage: any Storage, edition: Edition) -> Bool {
   look = with_tries(() => storage.look(edition))
-  @looks[edition] = look
+  @record_look(edition, look)
   look is not :incomplete
 }
 

@@ -25,12 +25,14 @@ pub type Attempt =
   | out_of_room(Draft, needed: i128)  // It's abandoned until the storage reports that much.
   | ruled_out(Reason)
 
-// `present` has the whole folders of the bundle's subject, and `incomplete` has the others. Those
-// that have been removed only leave them at the next listing.
+// `present` has the whole folders of the bundle's subject, and `incomplete` and `damaged` have the
+// others. Those that have been removed only leave them at the next listing.
 pub data Job {
   bundle: Bundle,
   present: List<Edition>,
   incomplete: List<Edition> = [],
+  damaged: List<Edition> = [],
+  unread: List<Edition> = [],  // Some of `present` may turn out to be damaged.
   full: Attempt = :needless,
   reduced: Attempt = :needless,
 }
@@ -50,6 +52,24 @@ pub fn Job.look_at(edit self, holdings: Holdings) {
   subject = @bundle.subject()
   @present = holdings.whole.filter(edition => edition.subject == subject)
   @incomplete = holdings.incomplete.filter(edition => edition.subject == subject)
+  @damaged = holdings.damaged.filter(edition => edition.subject == subject)
+  @unread = holdings.unread.filter(edition => edition.subject == subject)
+}
+
+// Returns the folder that counts as the bundle, if it's still to be read.
+pub fn Job.unchecked(self) -> read Edition? {
+  if @unread.is_empty() { return none }
+  best = try @present.max_by(edition => (edition.issued, edition.version is :full))
+  if best.issued >= @bundle.issued and @unread.has(best) { best } else { none }
+}
+
+pub fn Job.record_reading(edit self, edition: Edition, is_right: Bool) {
+  claim is_right or not @present.has(edition)
+
+  @unread.retain(other => other != edition)
+  if is_right { return }
+  @present.retain(other => other != edition)
+  @damaged.push_unique(edition)
 }
 
 pub spec fn shows(listing: [Edition], bundle: Bundle) -> Bool {

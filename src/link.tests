@@ -48,6 +48,7 @@ pub data Link {
   worked_on: List<Edition> = [],
   present_at_start: List<List<Edition>> = [],  // for each of `worked_on`
   published: List<Edition> = [],
+  events: List<(Text, Edition)> = [],  // each change of what's being copied, read or removed
   present_at_removal: List<List<Edition>> = [],  // for each one that was begun
   copied_until: Duration = 0s,
   note: Text = "",
@@ -85,6 +86,25 @@ pub fn Link.add_summed(edit self, edition: Edition, kilobytes: Int, condition: C
   @summed[edition] = Summed { size, text: checksums.encode([entry]), condition }
   @sizes[edition] = size
   @present.push_unique(edition)
+}
+
+pub fn Link.is_found_damaged(self, edition: Edition) -> Bool {
+  @summed.has(edition) and @found.get(edition) is some(:changed | :unreadable)
+}
+
+fn Link.record_event(edit self, action: Str, edition: Edition) {
+  event = (copy action, edition)
+  if @events.last() != event { @events.push(event) }
+}
+
+// Gives the hour of issue too, where it isn't the bundles' own.
+pub fn Link.story(self) -> Text {
+  steps = @events.map(((action, edition)) => {
+    hour = (edition.issued - at_hour(0)).seconds() / 3600
+    "{action} {summary([edition])}{if hour == 6 { "" } else { " {hour}h" }}"
+  })
+
+  steps.join(", ")
 }
 
 pub fn Link.now(self) -> Duration { Clock.monotonic() - @start }
@@ -180,6 +200,7 @@ pub Link is Storage {
   fn read(edit self, edition: Edition, request: Request) -> Answer {
     summed = copy (@summed.get(edition) else panic("only an earlier run's checksums are read"))
     expect not @found.has(edition)
+    @record_event("read", edition)
     is_data = request.name != checksums_name
     file_size = if is_data { summed.size } else { summed.text.size }
     size = min(request.max_size, file_size - request.at)
@@ -207,6 +228,7 @@ pub Link is Storage {
   }
 
   fn copy_piece(edit self, draft: Edition, _file: SourceFile, at: Size, size: Size) {
+    @record_event("copy", draft)
     if @worked_on.last() != draft {
       @worked_on.push(draft)
       @present_at_start.push(@present)
@@ -226,8 +248,9 @@ pub Link is Storage {
     @copy_piece(draft, files[0], files.sum(file => file.stat.size) + at, size)
   }
 
-  fn publish(edit self, draft: Edition, files: [SourceFile], _is_damaged: Bool) {
-    if @present.has(draft) {
+  fn publish(edit self, draft: Edition, files: [SourceFile], is_damaged: Bool) {
+    expect is_damaged == @is_found_damaged(draft) or not @summed.has(draft)
+    if @present.has(draft) and not @is_found_damaged(draft) {
       @sync_folders(1)
       @synced = @present
       return
@@ -240,7 +263,8 @@ pub Link is Storage {
     @while_copying.add((@note, @kept_room))
     @sizes[draft] = size
     @incomplete.retain(other => other != draft)
-    @present.push(draft)
+    _ = @summed.swap_remove(draft)
+    @present.push_unique(draft)
     @published.push(draft)
     @sync_folders(2)
     @synced = @present
@@ -254,11 +278,14 @@ pub Link is Storage {
   fn retire(edit self, edition: Edition) {
     expect @present.any(other => {
       other.subject == edition.subject
+        and not @is_found_damaged(other)
         and ((other.issued, other.version is :full) > (edition.issued, edition.version is :full)
-          or (other.issued == edition.issued and not @present.has(edition)))
+          or (other.issued == edition.issued
+            and (not @present.has(edition) or @found.get(edition) == :changed)))
     })
 
     @present_at_removal.push(@present)
+    @record_event("remove", edition)
     if @failing_removals > 0 {
       @failing_removals -= 1
       fail Trouble.destination(io.error("out", :other))
@@ -268,6 +295,7 @@ pub Link is Storage {
     @present.retain(other => other != edition)
     @incomplete.retain(other => other != edition)
     _ = @sizes.swap_remove(edition)
+    _ = @summed.swap_remove(edition)
     @unsettled.add(edition)
     @sync_folders(2)
     @unsettled.swap_remove(edition)

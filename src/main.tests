@@ -268,6 +268,27 @@ test "a check names the damaged file" with scenarios {
   })
 }
 
+test "a damaged bundle is sent again" with scenarios {
+  with_tool(() => {
+    expect run_command(command).exit_code == 0
+    each(Damage.all.filter(it => it is not :forbidden_file | :forbidden_checksums)).inflict()
+    expect run_command("in out --within 10s").exit_code == 0
+    expect_all_delivered()
+  })
+}
+
+test "a stray file or missing checksums don't make a run send anything" with scenarios {
+  with_tool(() => {
+    expect run_command(command).exit_code == 0
+    write_file("out/{k2_full}/.DS_Store", "stray")
+    if each(true, false) { remove_file("out/{k2_full}/SHA256SUMS.txt") }
+    before = outgoing()
+    result = run_command("in out --within 10s")
+    expect result.exit_code == 0 and not result.stdout.contains("copying") and outgoing() == before
+    expect note().ends_with("Bundles here: 2 of 2. Nothing was omitted.\n")
+  })
+}
+
 test "a check names the first bad file, even if a later one is missing" with scenarios {
   with_tool(() => {
     expect run_command(command).exit_code == 0

@@ -15,19 +15,26 @@ pub fn provisional(now: Moment, bundles: [Bundle]) -> Text {
   note
 }
 
-// Returns a size that the final note won't exceed, apart from `ignored_size`. A bundle has either
+// Returns a size that the final note won't exceed, apart from `extra_size`. A bundle has either
 // one line that says it was omitted, or up to two that are about its other folders.
 pub fn max_size(bundles: [Bundle]) -> Size {
   200 + bundles.sum(bundle => 2 * title(bundle).size + 150)
 }
 
-// Returns the size of the lines for the folders that are already outdated or incomplete.
-pub fn ignored_size(jobs: [Job]) -> Size { ignored(jobs).sum(line => "- {line}\n".size) }
+// Returns the size of the lines for the folders that are already to be ignored, and for those that
+// are still to be read. Each of those may be called damaged, or leave its bundle not checked.
+pub fn extra_size(jobs: [Job]) -> Size {
+  ignored(jobs).sum(line => "- {line}\n".size) + jobs.sum(
+    job => job.unchecked().map(edition => "- {edition.folder_name()}: damaged.\n".size) else 0
+  )
+}
 
-// `cut_off` is the reason to give for versions that were still possible when the copying ended.
+// `cut_off` is the reason to give for versions that were still possible when the copying ended, and
+// for folders that hadn't been read.
 pub fn final(now: Moment, jobs: [Job], cut_off: Reason) -> Text {
   missing = omitted(jobs)
   reduced = jobs.filter(job => job.is_there() and job.needs(:full))
+  unchecked = jobs.filter(job => job.unchecked() is not none)
   var note = heading(now)
   note += "Bundles here: {jobs.size - missing.size} of {jobs.size}."
   note += if missing.is_empty() { " Nothing was omitted.\n" } else { "\n" }
@@ -36,6 +43,7 @@ pub fn final(now: Moment, jobs: [Job], cut_off: Reason) -> Text {
     "REDUCED VERSION ONLY",
     reduced.map(job => "{title(job.bundle)}: {reason_for(job.full, cut_off).words}."),
   )
+  note += section("NOT CHECKED", unchecked.map(job => "{title(job.bundle)}: {cut_off.words}."))
   note += section("IGNORE THESE FOLDERS IF THEY ARE HERE", ignored(jobs).sorted())
   note
 }
@@ -44,6 +52,7 @@ fn ignored(jobs: [Job]) -> List<Text> {
   jobs.flat_map(job => {
     forecast.outdated(job.present).map(edition => "{edition.folder_name()}: outdated.")
       + job.incomplete.map(edition => "{edition.folder_name()}: incomplete.")
+      + job.damaged.map(edition => "{edition.folder_name()}: damaged.")
   })
 }
 

@@ -80,6 +80,35 @@ test "the note ends with the outdated and incomplete folders, sorted by name" {
     """
 }
 
+test "a bundle whose folder is unread is there but not checked, and a damaged folder is named" {
+  (reduced, older) = (edition("a", 6, :reduced), edition("b", 2, :full))
+  jobs = [
+    Job {
+      bundle: essential("a", 9, 1),
+      present: [reduced],
+      damaged: [edition("a", 6, :full)],
+      unread: [reduced],
+      full: unfinished(),
+    },
+    Job { bundle: optional("b", 9), present: [older, edition("b", 6, :full)], unread: [older] },
+  ]
+  expect final(at_hour(9), jobs, :stopped) == """
+    FORECASTS as of 2027-03-01 09:00 UTC
+    Bundles here: 2 of 2. Nothing was omitted.
+
+    REDUCED VERSION ONLY
+    - ESSENTIAL a forecast for 2027-03-02: the copying was stopped early.
+
+    NOT CHECKED
+    - ESSENTIAL a forecast for 2027-03-02: the copying was stopped early.
+
+    IGNORE THESE FOLDERS IF THEY ARE HERE
+    - 2027-03-02_a_forecast_issued-2027-03-01T060000Z_full: damaged.
+    - 2027-03-02_b_forecast_issued-2027-03-01T020000Z_full: outdated.
+
+    """
+}
+
 test "the note says so when nothing was omitted" {
   jobs = [Job { bundle: optional("a", 9), present: [edition("a", 6, :full)] }]
   expect final(at_hour(9), jobs, :no_time)
@@ -124,5 +153,39 @@ test "the room that's kept for the note is enough, whatever is delivered and lef
   }
 
   expect final(at_hour(9), List.filled(50, after), :no_time).size
-    <= max_size(List.filled(50, bundle)) + ignored_size(List.filled(50, before))
+    <= max_size(List.filled(50, bundle)) + extra_size(List.filled(50, before))
+}
+
+type Hour = Int where 5 <= it <= 7
+type Fate = unread | right | damaged
+
+test "the room that's kept for the note is enough, whatever the reading finds" (
+  reason: Reason,
+  length: NameLength,
+  folders: Map<(Hour, Version), Fate>,
+  delivered: Set<Version>,
+) {
+  bundle = Bundle { ..essential("a".repeat(length), 9, 1), essential: each(true, false) }
+  editions = folders.keys().map(((hour, version)) => edition(bundle.place, hour, version))
+  before = Job {
+    bundle,
+    present: editions,
+    unread: editions,
+    full: :ruled_out(reason),
+    reduced: :ruled_out(:removed),
+  }
+
+  var after = copy before
+  for index, fate in folders.values() {
+    if fate is not :unread { after.record_reading(editions[index], fate is :right) }
+  }
+
+  for version in delivered {
+    after.present.push_unique(bundle.edition(version))
+    after.damaged.retain(other => other != bundle.edition(version))
+  }
+
+  jobs = each(1, 50)
+  expect final(at_hour(9), List.filled(jobs, after), :stopped).size
+    <= max_size(List.filled(jobs, bundle)) + extra_size(List.filled(jobs, before))
 }

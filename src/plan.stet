@@ -178,6 +178,24 @@ pub fn puts_removal_first(candidates: [Candidate], time_left: Duration, room: In
   offer is some(it) and it.size > (room else it.size)
 }
 
+// Which folders may be read before the next piece is copied, when no room is wanted.
+pub type ReadingTurn = nothing | essential | anything
+
+pub fn reading_turn(candidates: [Candidate], time_left: Duration) -> ReadingTurn {
+  // None are while an essential bundle is waiting. Otherwise the essential bundles' always are.
+  claim (result is :nothing) == any other in candidates { could_be_saved(other, time_left) }
+
+  // The rest are just when nothing that's predicted to fit is left to copy.
+  claim if result is not :nothing {
+    (result is :anything) == every other in candidates {
+      not can_finish(other.full, time_left) and not can_finish(other.reduced, time_left)
+    }
+  }
+
+  if candidates.any(candidate => candidate.is_waiting(time_left)) { return :nothing }
+  if candidates.any(candidate => candidate.fits(time_left, none)) { :essential } else { :anything }
+}
+
 spec fn lacks_room(offer: Offer?, room: Int?) -> Bool {
   offer is some(it) and room is some(bytes) and it.size > bytes
 }

@@ -9,6 +9,16 @@ const tries = 3
 // The name is that of the first bad file, which may be the checksums themselves.
 pub type Finding = right | no_checksums | damaged(FileName) | unreadable(FileName)
 
+Finding is Shown {
+  fn text(self) -> Text {
+    match self {
+      :right => "ok"
+      :no_checksums => "no checksums"
+      :damaged(name) | :unreadable(name) => "damaged: {name}"
+    }
+  }
+}
+
 pub type Reading {
   text: List<u8> = [],        // the checksums, as far as they've been read
   entries: List<Entry> = [],  // It's empty until they all have.

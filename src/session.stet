@@ -1,6 +1,6 @@
 // One run from start to finish: the provisional note, the copying, the final note and tidying up.
 import tasks
-import ./courier { Courier }
+import ./courier { Courier, cut_off }
 import ./forecast { Edition }
 import ./inventory { Inventory }
 import ./job { Reason }
@@ -30,12 +30,12 @@ pub fn run(edit storage: any Storage, bundles: [Bundle], deadline: MonotonicTime
 
   loop {
     courier.copy_bundles(edit storage) catch _ {}  // It deals with all other trouble itself.
-    if courier.has_work() { say("no more time for copying") }
+    if courier.has_copying() { say("no more time for copying") }
 
-    cut_off: Reason = if tasks.is_canceled() { :stopped } else { :no_time }
+    reason = cut_off()
     text = tasks.uncanceled(
       forever,
-      () => until(deadline, _ => true, () => leave_note(edit storage, edit courier, cut_off)),
+      () => until(deadline, _ => true, () => leave_note(edit storage, edit courier, reason)),
     ) catch trouble {
       return :no_final_note(trouble)
     }
@@ -74,7 +74,7 @@ fn resume(edit storage: any Storage, edit courier: Courier, bundles: [Bundle]) {
     _ => true,
     () => {
       save_note(edit storage, edit courier.reserve, note.provisional(Clock.now(), bundles))
-      storage.keep_room(note.max_size(bundles) + note.ignored_size(courier.jobs))
+      storage.keep_room(note.max_size(bundles) + note.extra_size(courier.jobs))
     },
   ) catch _ {}  // Time is up or a signal came, so the final note is next.
 
@@ -153,7 +153,7 @@ fn begin(edit storage: any Storage, bundles: [Bundle], deadline: MonotonicTime) 
   var courier = Courier.survey(storage, bundles, found, reserve, meter)
 
   // The final note may also have to name the folders that earlier runs left.
-  extra = note.ignored_size(courier.jobs)
+  extra = note.extra_size(courier.jobs)
   courier.reserve.allow_for_longer_note(extra)
   if extra > 0 { storage.keep_room(note.max_size(bundles) + extra) }
   courier
@@ -173,10 +173,10 @@ fn save_note(edit storage: any Storage, edit reserve: Reserve, text: Str) {
 }
 
 // The note goes by a fresh listing, since a move that was cut off may have gone through.
-fn leave_note(edit storage: any Storage, edit courier: Courier, cut_off: Reason) -> Text {
+fn leave_note(edit storage: any Storage, edit courier: Courier, reason: Reason) -> Text {
   found = list(edit storage, edit courier.reserve)
   courier.look_at(courier.inventory.update(storage, found))
-  text = note.final(Clock.now(), courier.jobs, cut_off)
+  text = note.final(Clock.now(), courier.jobs, reason)
   storage.keep_room(0)
   save_note(edit storage, edit courier.reserve, text)
   text

@@ -2,7 +2,7 @@
 import io
 import system { FakeStdout, FsError }
 import ./forecast { Version }
-import ./link { Link, essential, link, optional, summary }
+import ./link { Condition, Link, essential, link, optional, summary }
 import ./progress { Audience, StandardOutput }
 import ./samples { edition }
 
@@ -45,9 +45,23 @@ fn expect_true_notes(bundles: [Bundle], outcome: Outcome, storage: Link) {
   expect places_under("REDUCED VERSION ONLY", storage.note)
     == reduced.map(bundle => "{bundle.place}")
 
+  unchecked = bundles.filter(bundle => {
+    storage.editions_for(bundle).max_by(it => (it.issued, it.version is :full)) is some(best)
+      and storage.summed.has(best)
+      and not storage.found.has(best)
+  })
+
+  expect places_under("NOT CHECKED", storage.note) == unchecked.map(bundle => "{bundle.place}")
+
   // Each folder of a listed subject is either the one to read, or is named as one to ignore.
   for bundle in bundles {
-    whole = storage.present.filter(edition => edition.subject == bundle.subject())
+    folders = storage.present.filter(edition => edition.subject == bundle.subject())
+    whole = folders.filter(edition => not storage.is_found_damaged(edition))
+    for edition in folders {
+      expect storage.note.contains("- {edition.folder_name()}: damaged.\n")
+        == not whole.has(edition)
+    }
+
     best = whole.max_by(edition => (edition.issued, edition.version is :full))
     for edition in whole {
       expect storage.note.contains("- {edition.folder_name()}: outdated.\n") == (edition != best)
@@ -72,7 +86,9 @@ fn expect_provisional(text: Str, bundles: [Bundle]) {
 // Returns the editions in the folder that are of that forecast or of a newer one.
 fn Link.editions_for(self, bundle: Bundle) -> List<Edition> {
   @present.filter(
-    edition => edition.subject.place == bundle.place and edition.issued >= bundle.issued
+    edition => edition.subject.place == bundle.place
+      and edition.issued >= bundle.issued
+      and not @is_found_damaged(edition)
   )
 }
 
@@ -777,6 +793,64 @@ test "no piece holds up the note when the syncs turn out quicker than a slow pro
 
   (outcome, after) = run_minute(Load.one_file.bundles(), storage)
   expect outcome is :essentials_omitted and after.has_final_note()
+}
+
+// Each is a folder with checksums, and its size in kB.
+fn holding(folders: [(Edition, Int, Condition)]) -> Link {
+  var storage = healthy()
+  for (edition, size, condition) in folders { storage.add_summed(edition, size, condition) }
+  storage
+}
+
+fn full(place: Str, hour: Int = 6) -> Edition { edition(place, hour, :full) }
+
+test "a damaged essential bundle is sent again after the missing one, and before the optional one" {
+  bundles = [essential("a", 1000), essential("b", 4), optional("c", 500)]
+  (outcome, after) = run_minute(bundles, holding([(full("a"), 1000, :changed)]))
+  expect after.story() == "copy b full, read a full, copy a full, copy c full"
+  expect outcome is :essentials_delivered
+  expect after.note.ends_with("Bundles here: 3 of 3. Nothing was omitted.\n")
+}
+
+test "essential folders are read before removals and copying, and optional ones after what fits" {
+  bundles = [
+    essential("a", 50, 5),
+    essential("b", 50),
+    optional("c", 50),
+    optional("d", 50),
+    optional("e", 50),
+    optional("f", 50),
+    optional("g", 90_000),
+  ]
+  var storage = holding([
+    (edition("a", 6, :reduced), 5, :sound),
+    (full("b"), 50, :sound),
+    (full("c"), 50, :changed),
+    (full("d"), 50, :sound),
+  ])
+  storage.present += [full("f"), full("f", 2)]
+  (_, after) = run_minute(bundles, storage)
+  expect after.story()
+    == "read a reduced, read b full, remove f full 2h, copy a full, remove a reduced, "
+      + "copy e full, read c full, copy c full, read d full, copy g full"
+}
+
+test "if the folder that counts is damaged, the next one that counts is read" {
+  (second, story) = each(
+    (Condition.sound, "read a full 7h, read a full"),
+    (Condition.changed, "read a full 7h, read a full, copy a full"),
+  )
+  storage = holding([(full("a", 7), 50, :changed), (full("a"), 50, second)])
+  (outcome, after) = run_minute([essential("a", 50)], storage)
+  expect outcome is :essentials_delivered and after.story() == story
+}
+
+test "a damaged full version goes for its reduced one, unless it was only unreadable" {
+  (condition, left) =
+    each((Condition.changed, "a reduced"), (Condition.unreadable, "a full, a reduced"))
+  bundle = Bundle { ..essential("a", 50, 5), full: ["missing"] }
+  (outcome, after) = run_minute([bundle], holding([(full("a"), 50, condition)]))
+  expect outcome is :essentials_delivered and summary(after.present) == left
 }
 
 type Hour = Int where 5 <= it <= 7  // The bundles are issued at 6.
