@@ -19,7 +19,8 @@ pub type Courier {
   meter: Meter,
   room: Int?,  // the storage's free space, counting what the drafts take up as free
   in_hand: Edition? = none,
-  cut_short: Edition? = none,  // the last one whose publishing was given up on
+  cut_short: Edition? = none,   // the last one whose publishing was given up on
+  found_full: Edition? = none,  // Its last step found no room, which a reading may make.
   is_removal_cut_short: Bool = false,
   last_success: MonotonicTime = MonotonicTime.distant_past(),
 }
@@ -27,12 +28,12 @@ pub type Courier {
 // `bundles` are in order of importance, and `found` is a listing of the outgoing folder.
 pub fn Courier.survey(
   storage: any Storage,
+  edit inventory: Inventory,
   bundles: [Bundle],
   found: [Edition],
   reserve: Reserve,
   meter: Meter,
 ) -> Courier {
-  var inventory = Inventory.new(bundles)
   holdings = inventory.update(storage, found)
   var jobs = List<Job>()
   for bundle in bundles {
@@ -67,7 +68,9 @@ fn prepare(storage: any Storage, bundle: Bundle, version: Version) -> Attempt {
 }
 
 pub fn Courier.has_work(self) -> Bool {
-  @has_copying() or @jobs.any(job => job.unchecked() is not none)
+  @has_copying()
+    or @inventory.awaited_reading() is not none
+    or @jobs.any(job => job.unchecked() is not none)
 }
 
 pub fn Courier.has_copying(self) -> Bool {
@@ -157,8 +160,16 @@ fn Courier.essential_reading(self, candidates: [Candidate], time_left: Duration)
 
 // Returns the folder to read before any copying.
 fn Courier.other_reading(self, candidates: [Candidate], time_left: Duration) -> Edition? {
-  edition = try @first_unchecked(essential: false)
-  if plan.reading_turn(candidates, time_left) is :anything { edition } else { none }
+  (optional, awaited) = (@first_unchecked(essential: false), @inventory.awaited_reading())
+  if optional is none and awaited is none { return none }
+  if plan.reading_turn(candidates, time_left) is :anything { return optional else awaited }
+  if awaited is not none and @wants_room(candidates, time_left) { awaited } else { none }
+}
+
+fn Courier.wants_room(self, candidates: [Candidate], time_left: Duration) -> Bool {
+  plan.is_short_of_room(candidates, time_left, @room)
+    or (plan.choose(candidates, time_left, @room) is :advance(index, version)
+      and @found_full == @jobs[index].bundle.edition(version))
 }
 
 fn Courier.first_unchecked(self, essential: Bool) -> Edition? {
@@ -177,6 +188,7 @@ fn Courier.read(edit self, edit storage: any Storage, edition: Edition) {
   }
 
   is_right = outcome else return
+  @found_full = none
   edit job = @jobs.first_where(job => job.bundle.subject() == edition.subject) else return
   job.record_reading(edition, is_right)
   if is_right { return }
@@ -312,7 +324,14 @@ fn Courier.recover(
   if trouble.is_full() {
     @inventory.retry_failed_removals()
     if @remove_one(edit storage) { return }
-    if @discard_other_drafts(edit storage, @jobs[index].bundle.edition(version)) { return }
+
+    edition = @jobs[index].bundle.edition(version)
+    if @inventory.awaited_reading() is not none {
+      @found_full = edition
+      return
+    }
+
+    if @discard_other_drafts(edit storage, edition) { return }
   }
 
   edit draft = @jobs[index].draft(version)

@@ -8,7 +8,8 @@ with Stdout = FakeStdout.new(), Audience = StandardOutput.new(is_terminal: false
 fn courier_for(time: Duration, bundles: [Bundle], storage: Link) -> Courier {
   var reserve = Reserve.new(storage.start + time + 2s, time, 1)
   reserve.record_note(1, 20ms)
-  Courier.survey(storage, bundles, storage.present, reserve, Meter.new())
+  var inventory = Inventory.new(bundles)
+  Courier.survey(storage, edit inventory, bundles, storage.present, reserve, Meter.new())
 }
 
 fn run_for(time: Duration, bundles: [Bundle], take storage: Link) -> Link {

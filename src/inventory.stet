@@ -22,14 +22,17 @@ pub data Holdings {
 pub type Inventory {
   listed: Set<Subject>,
   folders: Map<Subject, List<Edition>> = Map(),
-  looks: Map<Edition, Look> = Map(),        // the latest into each one
+  looks: Map<Edition, Look> = Map(),  // the latest into each one
   readings: Map<Edition, Reading> = Map(),  // those that have been begun, and not finished
   findings: Map<Edition, Finding> = Map(),  // What this run has written is taken to be right.
-  due: Deque<Subject> = Deque(),            // listed subjects that may have a folder to remove
-  past: List<Subject> = [],                 // other subjects with several folders, the latest last
-  begun: Set<Edition> = Set(),              // Their removals have been begun, and not finished.
-  put_off: Set<Edition> = Set(),            // Their removals have failed.
-  time_in_vain: Duration = 0s,              // spent on past subjects' folders that couldn't go
+  due: Deque<Subject> = Deque(),  // listed or newly read subjects that may have a folder to remove
+  past: List<Subject> = [],  // other subjects with several folders, the latest last
+  begun: Set<Edition> = Set(),  // Their removals have been begun, and not finished.
+  put_off: Set<Edition> = Set(),  // Their removals have failed.
+  time_in_vain: Duration = 0s,  // spent on past subjects' folders that couldn't go
+
+  // A removal of each is waiting for a reading, and it took that much of the search to find out.
+  held: Map<Subject, Duration> = Map(),
 }
   claim every subject, rivals in @folders { rivals.all(edition => edition.subject == subject) }
 
@@ -140,9 +143,20 @@ pub fn Inventory.read(edit self, edit storage: any Storage, edition: Edition) ->
     say("{edition.folder_name()}: {finding}")
     @findings[edition] = finding
     @due.push_back(edition.subject)
+    if finding is :right { @time_in_vain -= @held.get(edition.subject) else 0s }
+    @held.retain((subject, _) => subject != edition.subject)
   }
 
   not @is_damaged(edition)
+}
+
+// Returns a folder that has to be read before another can be removed for its sake.
+pub fn Inventory.awaited_reading(self) -> Edition? {
+  for subject, _ in @held {
+    if @removal_of(subject) is some(removal) and @is_unread(removal.kept) { return removal.kept }
+  }
+
+  none
 }
 
 // That folder isn't known to be there until it's delivered, or a listing shows it. If it was
@@ -186,21 +200,32 @@ pub fn Inventory.remove_next(
     }
 
     if elapsed is not none { return elapsed }
-    if not @listed.has(removal.kept.subject) { @time_in_vain += Clock.monotonic() - started }
+    if @listed.has(removal.kept.subject) { continue }
+
+    spent = Clock.monotonic() - started
+    @time_in_vain += spent
+    if @is_unread(removal.kept) { @held[removal.kept.subject] = spent }
   }
 }
 
 fn Inventory.next_removal(edit self) -> Removal? {
   while @due.first() is some(subject) {
-    if @removal_of(subject) is some(removal) { return removal }
+    if @ready_removal(subject) is some(removal) { return removal }
     @due.pop_front()
   }
 
   while @time_in_vain < longest_search and @past.last() is some(subject) {
-    if @removal_of(subject) is some(removal) { return removal }
+    if @ready_removal(subject) is some(removal) { return removal }
     _ = @past.pop()
   }
 
+  none
+}
+
+fn Inventory.ready_removal(edit self, subject: Subject) -> Removal? {
+  removal = try @removal_of(subject)
+  if not @is_unread(removal.kept) { return removal }
+  if not @held.has(subject) { @held[subject] = 0s }
   none
 }
 
@@ -257,6 +282,7 @@ fn Inventory.remove(
 // It looks afresh, since the one that's kept may have been emptied or taken out.
 fn Inventory.is_still_due(edit self, storage: any Storage, removal: Removal) -> Bool {
   @look(storage, removal.kept)
+    and not @is_unread(removal.kept)
     and (removal.kept.supersedes(removal.edition)
       or not @look(storage, removal.edition)
       or @is_damaged(removal.edition))

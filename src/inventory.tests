@@ -92,3 +92,19 @@ test "years of emptied folders cost half a second, and the latest days are still
   expect storage.present == whole.map(it => it[1]) and storage.incomplete == emptied
   expect storage.now() == (10ms + 30ms) * 100 + 500ms  // A removal takes a look and three syncs.
 }
+
+test "past folders that are still to be read end the search too, until they've proved right" {
+  pairs = List.filled_by(200, days_ago => pair(days_ago))
+  var storage = Link { ..storage_with(pairs.flat_map(it => it)), looking_time: 10ms }
+  for it in pairs { storage.add_summed(it[1], 1) }
+  var inventory = taken_of(storage)
+  inventory.remove_all(edit storage)
+  expect storage.present.size == 400 and storage.now() == 500ms
+
+  while inventory.awaited_reading() is some(awaited) {
+    _ = inventory.read(edit storage, awaited)
+    inventory.remove_all(edit storage)
+  }
+
+  expect storage.present == pairs.map(it => it[1])
+}

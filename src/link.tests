@@ -278,7 +278,7 @@ pub Link is Storage {
   fn retire(edit self, edition: Edition) {
     expect @present.any(other => {
       other.subject == edition.subject
-        and not @is_found_damaged(other)
+        and (not @summed.has(other) or @found.get(other) == :sound)
         and ((other.issued, other.version is :full) > (edition.issued, edition.version is :full)
           or (other.issued == edition.issued
             and (not @present.has(edition) or @found.get(edition) == :changed)))

@@ -277,6 +277,34 @@ test "a damaged bundle is sent again" with scenarios {
   })
 }
 
+test "an older forecast stays beside a damaged one that can't be sent again" with scenarios {
+  with_tool(() => {
+    expect run_command(command).exit_code == 0
+    write_file("out/{k2_older}/a", "storm")
+    Damage.cut_file.inflict()
+    remove_file("in/k2.txt")
+    before = outgoing()
+    if each(true, false) {
+      expect run_command("in out --within 10s").exit_code == 1
+      expect note().ends_with("""
+        Bundles here: 1 of 2.
+
+        OMITTED
+        - ESSENTIAL k2 forecast for 2027-03-02: its files couldn't be read. The one here is OLDER, issued 2027-02-28 06:00 UTC.
+
+        {ignore}- {k2_full}: damaged.
+
+        """)
+    } else {
+      write_file("in/bundles.json", "{listing.cut_text(",\n").0}]}")
+      expect run_command("in out --within 10s").exit_code == 0
+      expect note().ends_with("Bundles here: 1 of 1. Nothing was omitted.\n")
+    }
+
+    expect outgoing() == before and read_file("out/{k2_full}/k2.txt") == "ca"
+  })
+}
+
 test "a stray file or missing checksums don't make a run send anything" with scenarios {
   with_tool(() => {
     expect run_command(command).exit_code == 0

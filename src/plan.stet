@@ -170,9 +170,20 @@ pub fn puts_removal_first(candidates: [Candidate], time_left: Duration, room: In
   // With none waiting, it comes before everything else.
   claim result or any other in candidates { could_be_saved(other, time_left) }
 
-  if not candidates.any(candidate => candidate.is_waiting(time_left)) { return true }
+  not candidates.any(candidate => candidate.is_waiting(time_left))
+    or is_short_of_room(candidates, time_left, room)
+}
 
-  // This is what would go next if there were room for anything.
+// Whether the storage reports too little room for what would go next if there were room for
+// anything.
+pub fn is_short_of_room(candidates: [Candidate], time_left: Duration, room: Int?) -> Bool {
+  // While an essential bundle is waiting, only a missing one can be.
+  claim if result and any other in candidates { could_be_saved(other, time_left) } {
+    any short in candidates {
+      is_owed(short) and (lacks_room(short.full, room) or lacks_room(short.reduced, room))
+    }
+  }
+
   :advance(index, version) = choose(candidates, time_left) else return false
   offer = if version is :full { candidates[index].full } else { candidates[index].reduced }
   offer is some(it) and it.size > (room else it.size)

@@ -18,10 +18,17 @@ pub type Outcome =
   | no_final_note(Trouble)
 
 pub fn run(edit storage: any Storage, bundles: [Bundle], deadline: MonotonicTime) -> Outcome {
+  // It outlasts each try at starting, so that no folder is read twice.
+  var inventory = Inventory.new(bundles)
+
   // A signal only ends the copying. The climbers still get their note.
   var courier = tasks.uncanceled(
     forever,
-    () => until(deadline, Trouble.is_glitch, () => start(edit storage, bundles, deadline)),
+    () => until(
+      deadline,
+      Trouble.is_glitch,
+      () => start(edit storage, edit inventory, bundles, deadline),
+    ),
   ) catch trouble {
     // `trouble` is what matters.
     tasks.uncanceled(forever, () => until(deadline, _ => false, () => storage.close())) catch _ {}
@@ -120,24 +127,41 @@ fn until<R>(
 }
 
 // Outdated forecasts that an earlier run left may hold the room for the notes.
-fn start(edit storage: any Storage, bundles: [Bundle], deadline: MonotonicTime) -> Courier {
+fn start(
+  edit storage: any Storage,
+  edit inventory: Inventory,
+  bundles: [Bundle],
+  deadline: MonotonicTime,
+) -> Courier {
   loop {
-    return begin(edit storage, bundles, deadline) catch trouble {
-      if trouble.is_full() and (make_room(edit storage, bundles) catch _ { false }) { continue }
+    return begin(edit storage, edit inventory, bundles, deadline) catch trouble {
+      if trouble.is_full() and (make_room(edit storage, edit inventory) catch _ { false }) {
+        continue
+      }
+
       fail trouble
     }
   }
 }
 
 // Returns whether there was a folder to remove.
-fn make_room(edit storage: any Storage, bundles: [Bundle]) -> Bool {
-  var inventory = Inventory.new(bundles)
+fn make_room(edit storage: any Storage, edit inventory: Inventory) -> Bool {
   found = storage.list()
   _ = inventory.update(storage, found)
-  inventory.remove_next(edit storage) is not none
+  while inventory.remove_next(edit storage) is none {
+    awaited = inventory.awaited_reading() else return false
+    _ = inventory.read(edit storage, awaited)
+  }
+
+  true
 }
 
-fn begin(edit storage: any Storage, bundles: [Bundle], deadline: MonotonicTime) -> Courier {
+fn begin(
+  edit storage: any Storage,
+  edit inventory: Inventory,
+  bundles: [Bundle],
+  deadline: MonotonicTime,
+) -> Courier {
   storage.open()
   storage.keep_room(note.max_size(bundles))
 
@@ -150,7 +174,7 @@ fn begin(edit storage: any Storage, bundles: [Bundle], deadline: MonotonicTime) 
   // Only a second listing can tell a stall from a folder that's always slow to list.
   var found = list(edit storage, edit reserve)
   if reserve.is_listing_slow() { found = list(edit storage, edit reserve) }
-  var courier = Courier.survey(storage, bundles, found, reserve, meter)
+  var courier = Courier.survey(storage, edit inventory, bundles, found, reserve, meter)
 
   // The final note may also have to name the folders that earlier runs left.
   extra = note.extra_size(courier.jobs)

@@ -853,6 +853,50 @@ test "a damaged full version goes for its reduced one, unless it was only unread
   expect outcome is :essentials_delivered and summary(after.present) == left
 }
 
+test "a removal waits for the reading of the folder that's kept, which comes last" {
+  (condition, ending) = each((Condition.sound, ", remove z full 2h"), (Condition.changed, ""))
+  storage = holding([
+    (full("z", 2), 50, :sound),
+    (full("z"), 50, condition),
+    (full("b"), 50, :sound),
+    (full("y"), 50, :sound),
+  ])
+  (_, after) = run_minute([optional("a", 50), optional("b", 50)], storage)
+  expect after.story() == "copy a full, read b full, read z full{ending}"
+}
+
+// z's older forecast takes up all but that many kB.
+fn short_of_room(free: Int, condition: Condition = :sound) -> Link {
+  storage = holding([(full("z", 2), 1000, :sound), (full("z"), 300, condition)])
+  Link { ..storage, capacity: 1_300_000 + 1000 * free }
+}
+
+test "where a removal's room is wanted, the reading comes at once" {
+  bundles = [each(essential("a", 200), optional("a", 200)), optional("b", 20)]
+  (_, after) = run_minute(bundles, short_of_room(each(100, 0)))
+  expect after.story() == "read z full, remove z full 2h, copy a full, copy b full"
+}
+
+test "the reading also comes at once if only a write shows that the room is wanted" {
+  bundles = [each(essential("a", 200), optional("a", 200)), optional("b", 20)]
+  (_, after) = run_minute(bundles, Link { ..short_of_room(100), unusable_room: 1 << 40 })
+  expect after.story().starts_with("copy a full, read z full")
+  expect summary(after.worked_on) == "a full, b full"
+    and summary(after.published) == "a full, b full"
+}
+
+test "however badly its room is wanted, no folder goes for a damaged one, which is read once" {
+  free = each(100, 0)
+  storage = Link {
+    ..short_of_room(free, each(:changed, :unreadable)),
+    unusable_room: each(0, 1 << 40),
+  }
+
+  (outcome, after) = run_minute([essential("a", 200)], storage)
+  expect after.present == storage.present and after.is_found_damaged(full("z"))
+  expect if free == 0 { outcome is :not_started(_) } else { after.note.contains("not enough room") }
+}
+
 type Hour = Int where 5 <= it <= 7  // The bundles are issued at 6.
 type Kilobytes = Int where 0 <= it <= 3000
 type Instant = Int where 0 <= it <= 6000  // in hundredths of a second
