@@ -11,6 +11,7 @@ import ./plan { Candidate }
 import ./progress { say }
 import ./reserve { Reserve, syncs_to_retire }
 import ./storage { Storage, Trouble, pause }
+import ./timed_reading { Allowance }
 
 pub type Courier {
   pub readonly jobs: List<Job>,
@@ -23,6 +24,7 @@ pub type Courier {
   found_full: Edition? = none,  // Its last step found no room, which a reading may make.
   is_removal_cut_short: Bool = false,
   last_success: MonotonicTime = MonotonicTime.distant_past(),
+  last_probe: MonotonicTime,  // or else when the first note was saved
 }
 
 // `bundles` are in order of importance, and `found` is a listing of the outgoing folder.
@@ -34,6 +36,7 @@ pub fn Courier.survey(
   reserve: Reserve,
   meter: Meter,
 ) -> Courier {
+  started = Clock.monotonic()
   holdings = inventory.update(storage, found)
   var jobs = List<Job>()
   for bundle in bundles {
@@ -46,7 +49,7 @@ pub fn Courier.survey(
     jobs.push(job)
   }
 
-  Courier { jobs, reserve, inventory, meter, room: storage.free_space() }
+  Courier { jobs, reserve, inventory, meter, room: storage.free_space(), last_probe: started }
 }
 
 // Brings the jobs up to date with what the outgoing folder really has.
@@ -67,11 +70,7 @@ fn prepare(storage: any Storage, bundle: Bundle, version: Version) -> Attempt {
   :open(Draft.of(edition, files) else return :ruled_out(:too_large))
 }
 
-pub fn Courier.has_work(self) -> Bool {
-  @has_copying()
-    or @inventory.awaited_reading() is not none
-    or @jobs.any(job => job.unchecked() is not none)
-}
+pub fn Courier.has_work(self) -> Bool { @has_copying() or @closest_reading() is not none }
 
 pub fn Courier.has_copying(self) -> Bool {
   @jobs.any(job => job.full is :open(_) or job.reduced is :open(_))
@@ -114,7 +113,7 @@ pub fn Courier.copy_bundles(edit self, edit storage: any Storage) {
     time_left = @reserve.cutoff() - now
     candidates = @candidates(now)
     if @essential_reading(candidates, time_left) is some(edition) {
-      tasks.limit_waits(time_left, () => @read(edit storage, edition))
+      @read(edit storage, edition)
       continue
     }
 
@@ -126,7 +125,7 @@ pub fn Courier.copy_bundles(edit self, edit storage: any Storage) {
     }
 
     if @other_reading(candidates, time_left) is some(edition) {
-      tasks.limit_waits(time_left, () => @read(edit storage, edition))
+      @read(edit storage, edition)
       continue
     }
 
@@ -147,7 +146,8 @@ pub fn Courier.copy_bundles(edit self, edit storage: any Storage) {
         })
       }
       :pause => tasks.limit_waits(time_left, () => pause())
-      :stop => return
+      // A reading that has given way goes on if there's no other work, in case the speed rises.
+      :stop => @read(edit storage, @closest_reading() else return)
     }
   }
 }
@@ -174,20 +174,53 @@ fn Courier.wants_room(self, candidates: [Candidate], time_left: Duration) -> Boo
 
 fn Courier.first_unchecked(self, essential: Bool) -> Edition? {
   for job in @jobs {
-    if job.bundle.essential == essential and job.unchecked() is some(edition) { return edition }
+    if job.bundle.essential == essential
+        and job.unchecked() is some(edition)
+        and not @inventory.gives_way(edition) {
+      return edition
+    }
   }
 
   none
 }
 
-// If the piece shows the folder to be damaged, its bundle may have to be sent again.
+fn Courier.closest_reading(self) -> Edition? {
+  @inventory.closest_reading(@jobs.filter_map(job => job.unchecked().map(edition => edition)))
+}
+
+// Takes one step of a reading.
 fn Courier.read(edit self, edit storage: any Storage, edition: Edition) {
-  outcome = @inventory.read(edit storage, edition) catch trouble {
-    if trouble is :interrupted { fail trouble }
-    return pause()
+  now = Clock.monotonic()
+  time_left = max(@reserve.safe_cutoff() - now, 0s)
+  if @reserve.is_out_of_date(now, max(@last_probe, @last_success)) {
+    _ = tasks.limit_waits(time_left, () => @probe(edit storage)) catch trouble {
+      if trouble is :interrupted { fail trouble }
+      @reserve.record_other(1, Clock.monotonic() - now)
+    }
+
+    @last_probe = Clock.monotonic()
+    return
   }
 
-  is_right = outcome else return
+  allowance = Allowance {
+    time_left: @reserve.cutoff() - now,
+    patience: @reserve.patience(0, now),
+    max_size: @reserve.largest_piece(now),
+  }
+
+  outcome = tasks.limit_waits(time_left, () => {
+    @inventory.read(edit storage, edition, allowance) catch trouble {
+      if trouble is :interrupted { fail trouble }
+      pause()
+      none
+    }
+  })
+
+  if outcome is some(is_right) { @record_reading(storage, edition, is_right) }
+}
+
+// If the folder is damaged, its bundle may have to be sent again.
+fn Courier.record_reading(edit self, storage: any Storage, edition: Edition, is_right: Bool) {
   @found_full = none
   edit job = @jobs.first_where(job => job.bundle.subject() == edition.subject) else return
   job.record_reading(edition, is_right)
@@ -195,7 +228,13 @@ fn Courier.read(edit self, edit storage: any Storage, edition: Edition) {
 
   for version in Version.all {
     if job.needs(version) and job.attempt(version) is :needless {
-      job.attempt(version) = prepare(storage, job.bundle, version) catch _ { :ruled_out(cut_off()) }
+      time_left = max(@reserve.cutoff() - Clock.monotonic(), 0s)
+      job.attempt(version) = tasks.limit_waits(
+        time_left,
+        () => prepare(storage, job.bundle, version),
+      ) catch _ {
+        :ruled_out(cut_off())
+      }
     }
   }
 }

@@ -3,8 +3,9 @@ import tasks
 import ./forecast { Edition, Subject, is_better }
 import ./manifest { Bundle, checksums_name }
 import ./progress { say }
-import ./reading { Finding, Reading }
+import ./reading { Finding }
 import ./storage { Look, Storage, Trouble, pause }
+import ./timed_reading { Allowance, TimedReading }
 
 const tries = 3
 
@@ -23,7 +24,7 @@ pub type Inventory {
   listed: Set<Subject>,
   folders: Map<Subject, List<Edition>> = Map(),
   looks: Map<Edition, Look> = Map(),  // the latest into each one
-  readings: Map<Edition, Reading> = Map(),  // those that have been begun, and not finished
+  readings: Map<Edition, TimedReading> = Map(),  // those that have been begun, and not finished
   findings: Map<Edition, Finding> = Map(),  // What this run has written is taken to be right.
   due: Deque<Subject> = Deque(),  // listed or newly read subjects that may have a folder to remove
   past: List<Subject> = [],  // other subjects with several folders, the latest last
@@ -132,10 +133,15 @@ pub fn Inventory.add(edit self, delivered: Edition) {
 }
 
 // Reads the next piece of a folder. Returns whether the folder is right, once that's known.
-pub fn Inventory.read(edit self, edit storage: any Storage, edition: Edition) -> Bool? {
+pub fn Inventory.read(
+  edit self,
+  edit storage: any Storage,
+  edition: Edition,
+  allowance: Allowance,
+) -> Bool? {
   if not @findings.has(edition) {
-    edit reading = @readings.get_or_insert(edition, Reading.new())
-    found = try reading.advance(16384, request => storage.read(edition, request))
+    edit reading = @readings.get_or_insert(edition, TimedReading.new(edition))
+    found = try reading.advance(edit storage, allowance)
     _ = @readings.swap_remove(edition)
 
     // The checksums were there when it was looked into.
@@ -150,13 +156,31 @@ pub fn Inventory.read(edit self, edit storage: any Storage, edition: Edition) ->
   not @is_damaged(edition)
 }
 
-// Returns a folder that has to be read before another can be removed for its sake.
+pub fn Inventory.gives_way(self, edition: Edition) -> Bool {
+  @readings.get(edition) is some(reading) and reading.gives_way()
+}
+
+// Returns a folder that has to be read before another can be removed for its sake, unless its
+// reading gives way.
 pub fn Inventory.awaited_reading(self) -> Edition? {
   for subject, _ in @held {
-    if @removal_of(subject) is some(removal) and @is_unread(removal.kept) { return removal.kept }
+    if @awaited_for(subject) is some(edition) and not @gives_way(edition) { return edition }
   }
 
   none
+}
+
+// Returns the reading that's closest to finishing, of those folders' and the ones that are awaited.
+pub fn Inventory.closest_reading(self, unchecked: [Edition]) -> Edition? {
+  wanted = unchecked + @held.filter_map((subject, _) => @awaited_for(subject))
+  wanted.min_by(
+    edition => @readings.get(edition).map(it => (it.cuts, it.time_needed())) else (0, 0s)
+  )
+}
+
+fn Inventory.awaited_for(self, subject: Subject) -> Edition? {
+  kept = (try @removal_of(subject)).kept
+  if @is_unread(kept) { kept } else { none }
 }
 
 // That folder isn't known to be there until it's delivered, or a listing shows it. If it was

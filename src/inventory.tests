@@ -102,7 +102,7 @@ test "past folders that are still to be read end the search too, until they've p
   expect storage.present.size == 400 and storage.now() == 500ms
 
   while inventory.awaited_reading() is some(awaited) {
-    _ = inventory.read(edit storage, awaited)
+    _ = inventory.read(edit storage, awaited, Allowance { time_left: 1m, patience: 1m })
     inventory.remove_all(edit storage)
   }
 

@@ -12,7 +12,7 @@ import ./storage { Answer, Look, Request, SourceFile, Storage, Trouble }
 
 pub data Call { bytes: Int, start: Duration, end: Duration }
 
-pub type Condition = sound | changed | unreadable
+pub type Condition = sound | changed | unreadable | hanging
 
 // A folder that an earlier run has left with checksums. It has one file, of zeros, unless the last
 // of them has been changed.
@@ -206,6 +206,7 @@ pub Link is Storage {
     size = min(request.max_size, file_size - request.at)
     @answer()
     wait(@looking_time)
+    if is_data and size > 0 and summed.condition is :hanging { wait(forever) }
     @occupy(size, @time_when_sent(@now(), size))
     if not is_data {
       return :piece(copy summed.text[request.at..][..size], file_size)

@@ -20,9 +20,9 @@ Finding is Shown {
 }
 
 pub type Reading {
-  text: List<u8> = [],        // the checksums, as far as they've been read
-  entries: List<Entry> = [],  // It's empty until they all have.
-  files_done: Size = 0,
+  text: List<u8> = [],                     // the checksums, as far as they've been read
+  pub readonly entries: List<Entry> = [],  // It's empty until they all have.
+  pub readonly files_done: Size = 0,
   at: Size = 0,  // how much of the next file is done
   hash: Sha256 = Sha256.new(),
   failures_in_a_row: Int = 0,

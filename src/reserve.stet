@@ -128,6 +128,11 @@ pub fn Reserve.needs_probe(self, now: MonotonicTime) -> Bool {
   now + @unexplained * (2 + syncs_per_note) >= @last_cutoff()
 }
 
+// A read shows nothing of what a write would take, so in a long reading that's measured again.
+pub fn Reserve.is_out_of_date(self, now: MonotonicTime, last_write: MonotonicTime) -> Bool {
+  now - last_write > max((@deadline - now) / 10, @believed_sync() * 4)
+}
+
 // Returns how long to wait for a call that makes several syncs. If it's later than that, they may
 // have become so slow that the rest of them would take the note's time.
 pub fn Reserve.patience(self, syncs: Int, now: MonotonicTime) -> Duration {

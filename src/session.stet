@@ -10,6 +10,7 @@ import ./note
 import ./progress { say }
 import ./reserve { Reserve }
 import ./storage { Storage, Trouble, pause }
+import ./timed_reading { Allowance }
 
 pub type Outcome =
   | essentials_delivered
@@ -135,7 +136,8 @@ fn start(
 ) -> Courier {
   loop {
     return begin(edit storage, edit inventory, bundles, deadline) catch trouble {
-      if trouble.is_full() and (make_room(edit storage, edit inventory) catch _ { false }) {
+      if trouble.is_full()
+          and (make_room(edit storage, edit inventory, deadline) catch _ { false }) {
         continue
       }
 
@@ -145,12 +147,17 @@ fn start(
 }
 
 // Returns whether there was a folder to remove.
-fn make_room(edit storage: any Storage, edit inventory: Inventory) -> Bool {
+fn make_room(
+  edit storage: any Storage,
+  edit inventory: Inventory,
+  deadline: MonotonicTime,
+) -> Bool {
   found = storage.list()
   _ = inventory.update(storage, found)
   while inventory.remove_next(edit storage) is none {
     awaited = inventory.awaited_reading() else return false
-    _ = inventory.read(edit storage, awaited)
+    time_left = deadline - Clock.monotonic()
+    _ = inventory.read(edit storage, awaited, Allowance { time_left, patience: time_left / 6 })
   }
 
   true

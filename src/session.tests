@@ -796,8 +796,9 @@ test "no piece holds up the note when the syncs turn out quicker than a slow pro
 }
 
 // Each is a folder with checksums, and its size in kB.
-fn holding(folders: [(Edition, Int, Condition)]) -> Link {
-  var storage = healthy()
+fn holding(folders: [(Edition, Int, Condition)]) -> Link { with_folders(healthy(), folders) }
+
+fn with_folders(take storage: Link, folders: [(Edition, Int, Condition)]) -> Link {
   for (edition, size, condition) in folders { storage.add_summed(edition, size, condition) }
   storage
 }
@@ -895,6 +896,83 @@ test "however badly its room is wanted, no folder goes for a damaged one, which 
   (outcome, after) = run_minute([essential("a", 200)], storage)
   expect after.present == storage.present and after.is_found_damaged(full("z"))
   expect if free == 0 { outcome is :not_started(_) } else { after.note.contains("not enough room") }
+}
+
+test "a reading that can't be finished or never returns gives way, and its bundle is not checked" {
+  older = full("a", 2)
+  storage = holding([(older, 50, :sound), (full("a"), 20_000, each(:sound, :hanging))])
+  (outcome, after) = run_minute([essential("a", 20_000), optional("b", 500)], storage)
+  expect outcome is :essentials_delivered and after.present == [older, full("a"), full("b")]
+  expect after.story().starts_with("read a full, copy b full") and not after.is_open
+  expect after.note.ends_with("""
+    Bundles here: 2 of 2. Nothing was omitted.
+
+    NOT CHECKED
+    - ESSENTIAL a forecast for 2027-03-02: not enough time.
+
+    IGNORE THESE FOLDERS IF THEY ARE HERE
+    - {older.folder_name()}: outdated.
+
+    """)
+}
+
+test "a reading that gives way costs the other work two seconds at most" {
+  storage = holding([(full("a"), each(6000, 20_000), :sound), (full("b"), 500, :changed)])
+  (_, after) = run_minute([essential("a", 1), essential("b", 500), optional("c", 4200)], storage)
+  expect summary(after.published) == "b full, c full"
+}
+
+test "a reading that only just fits is finished, even with slow lookups" {
+  (speed, looking_time, size) = each((100, 0s, 5300), (2000, 100ms, 80_000))
+  storage =
+    with_folders(Link { ..storage_at([(0s, speed)]), looking_time }, [(full("a"), size, :sound)])
+  (_, after) = run_minute([essential("a", size), optional("b", 1)], storage)
+  expect after.story() == "read a full, copy b full" and after.found.has(full("a"))
+}
+
+test "a reading that has given way goes on from there when the speed rises" {
+  storage = with_folders(storage_at([(0s, 100), (30s, 5000)]), [(full("a"), 20_000, :changed)])
+  (_, after) = run_minute([essential("a", 20_000), optional("b", 500)], storage)
+  expect after.story() == "read a full, copy b full, read a full, copy a full"
+  expect after.note.ends_with("Nothing was omitted.\n")
+}
+
+test "a stall or an outage in a reading doesn't make it give way, or damage its folder" {
+  (from, length) = (500ms * each(0..20), each(3s, 12s, 30s))
+  link = each(stalled(from, from + length), Link { ..healthy(), outage: (from, from + length) })
+  storage = with_folders(link, [(full("a"), 1000, :sound)])
+  (_, after) = run_minute([essential("a", 1000), optional("b", 90_000)], storage)
+  expect after.story() == "read a full, copy b full" and after.found.has(full("a"))
+}
+
+test "a reading for room that can't be finished leaves the time to a bundle that has room" {
+  free = each(100, 0)
+  storage = holding([(full("z", 2), 1000, :sound), (full("z"), 20_000, each(:sound, :hanging))])
+  bundles = [essential("a", 200), optional("b", 20)]
+  (outcome, after) = run_minute(bundles, Link { ..storage, capacity: 21_000_000 + 1000 * free })
+  expect if free == 0 { outcome is :not_started(_) } else { summary(after.published) == "b full" }
+}
+
+type ReadingSync = Int where 1 <= it <= 4000  // in ms
+
+test "however syncs slow down during a reading, the final note is saved" (
+  sync: ReadingSync,
+  change: Change,
+  speed: Speed,
+) {
+  link = Link {
+    ..storage_at([(0s, min(speed, 300))]),
+    syncs: [(0s, 30ms), (10ms * change, 1ms * sync)],
+  }
+
+  (outcome, _) = run_minute([essential("a", 1)], with_folders(link, [(full("a"), 20_000, :sound)]))
+  expect outcome is :essentials_delivered
+}
+
+test "no piece of a reading holds up the note" {
+  storage = with_folders(storage_at([(0s, each(1, 2, 5, 10))]), [(full("a"), 1000, :sound)])
+  (outcome, after) = run_minute([essential("a", 1000), optional("b", each(1, 30))], storage)
+  expect outcome is :essentials_delivered and not after.is_open
 }
 
 type Hour = Int where 5 <= it <= 7  // The bundles are issued at 6.
