@@ -550,6 +550,84 @@ test "incomplete folders do no harm through kills, power cuts and disk errors" w
   })
 }
 
+// k2's full version is damaged, so its older forecast has to stay until one of today's is right.
+fn expect_no_harm_from_damaged() {
+  if has_folder(k2_full) { expect read_file("out/{k2_full}/SHA256SUMS.txt") is not none }
+  has_full = read_file("out/{k2_full}/k2.txt") == "calm"
+  if has_full { expect_right_checksums(k2_full) }
+  if has_full or read_file("out/{k2_reduced}/k2.txt") == "calm" { return }
+
+  expect read_file("out/{k2_older}/a") == "storm"
+  if note().contains("Bundles here") {
+    expect ["OMITTED", "NOT CHECKED"].any(section => note().contains("{section}\n- ESSENTIAL k2"))
+  }
+}
+
+// With no reduced version, the damaged folder is still there when its replacement is ready.
+fn with_damaged_forecast(scene: fn()) {
+  with_tool(() => {
+    expect run_command(command).exit_code == 0
+    if each(true, false) {
+      write_file("in/bundles.json", listing.replace(`, "reduced": ["k2.txt"]`, ""))
+    }
+
+    write_file("out/{k2_older}/a", "storm")
+    remove_file("out/NOTE.txt")
+    Damage.changed_file.inflict()
+    scene()
+  })
+}
+
+test "a damaged folder does no harm through kills, power cuts and disk errors" with scenarios {
+  set_time_limit(120s)
+  with_damaged_forecast(() => {
+    supports_swaps = each(true, false)
+    main_host().edit_disk(disk => disk.supports_swaps = supports_swaps)
+    _ = simulate(() => run_command(command))
+    expect_no_harm_from_damaged()
+    power_loss()
+    expect_no_harm_from_damaged()
+
+    expect run_command(command).exit_code == 0
+    power_loss()
+    expect_all_delivered()
+  })
+}
+
+test "one failed call, wherever it comes, doesn't keep a damaged folder from being replaced"
+    with scenarios {
+  set_time_limit(120s)
+  with_damaged_forecast(() => {
+    changes = each(0..80)
+    main_host().edit_disk(disk => disk.failing_changes = [changes])
+    expect run_command(command).exit_code == 0
+    if changes == 79 {
+      expect main_host().edit_disk(disk => disk.failing_changes.size) == 1
+    }
+
+    main_host().edit_disk(disk => disk.failing_changes.clear())
+    power_loss()
+    expect_all_delivered()
+  })
+}
+
+test "where the storage has no locks, two runs at once replace a damaged folder" with scenarios {
+  set_time_limit(120s)
+  with_damaged_forecast(() => {
+    main_host().edit_disk(disk => disk.has_flock = false)
+    set_disk_fault(:slow(100ms))
+    first = start_command(command)
+    _ = tasks.sleep(200ms * each(0..15))
+    second = start_command(command)
+    expect becomes_true(61s, () => {
+      expect_no_harm_from_damaged()
+      first.exit_code() is not none and second.exit_code() is not none
+    })
+
+    expect read_file("out/{k2_full}/k2.txt") == "calm"
+  })
+}
+
 test "one failed call on the storage, wherever it comes, costs nothing" with scenarios {
   with_tool(() => {
     changes = each(0..90)

@@ -975,6 +975,51 @@ test "no piece of a reading holds up the note" {
   expect outcome is :essentials_delivered and not after.is_open
 }
 
+type Stored = (Version, Condition)
+
+// There's time to send and read everything.
+test "on healthy storage no damage is left, and nothing is read while an essential bundle waits" (
+  camps: [(Bool, Brief, Brief?, Stored?); 5],
+) {
+  var storage = healthy(), bundles = List<Bundle>(), missing = Set<Text>()
+  for i, (is_essential, size, reduced, stored) in camps {
+    bundles.push(Bundle { ..optional("p{i}", size, reduced), essential: is_essential })
+    if stored is some((version, condition)) {
+      storage.add_summed(
+        edition("p{i}", 6, version),
+        size,
+        if condition is :hanging { :sound } else { condition },
+      )
+    } else if is_essential {
+      missing.add("p{i}")
+    }
+  }
+
+  (_, after) = run_minute(bundles, storage)
+  expect Set.of(after.present) == Set.of(issued_at(6, bundles))
+  expect after.summed.all((edition, _) => after.found.get(edition) == :sound)
+  for (action, edition) in after.events {
+    place: Text = edition.subject.place
+    if action == "copy" { missing.swap_remove(place) }
+    if action != "read" { continue }
+    expect missing.is_empty()
+    is_essential = bundles.any(bundle => bundle.essential and bundle.place == place)
+    if is_essential and after.found.get(edition) != :sound { missing.add(place) }
+  }
+}
+
+// The stall comes at each of the replacement's syncs in turn, and lasts until there's only time for
+// the note. `run_minute` compares the note with what's there.
+test "a damaged folder whose replacement was cut off is only reported if that went through" {
+  folders: [(Edition, Int, Condition)] = [(full("a"), 100, :changed)]
+  (_, plain) = run_minute([essential("a", 100)], holding(folders))
+  step = each(0..4)
+  from = plain.calls.filter(call => call.bytes == 0).last_items(6)[step].start
+  (outcome, after) =
+    run_minute([essential("a", 100)], with_folders(stalled(from + 1ms, 59s), folders))
+  expect after.has_final_note() and (outcome is :essentials_delivered) == (step >= 2)
+}
+
 type Hour = Int where 5 <= it <= 7  // The bundles are issued at 6.
 type Kilobytes = Int where 0 <= it <= 3000
 type Instant = Int where 0 <= it <= 6000  // in hundredths of a second
@@ -987,6 +1032,7 @@ data Errand {
   failing: Version?,
   there: [(Hour, Version)?; 2],
   emptied: (Hour, Version)?,
+  checksums: [Condition?; 2],  // for those that are there
 }
 
 data Spell { from: Instant, speed: SpeedOrNone, sync: ModestSync }
@@ -1009,7 +1055,12 @@ test "whatever the folder had and the storage does, no forecast is lost or repla
     bundle = optional("p{i}", errand.full, errand.reduced)
     bundles.push(Bundle { ..bundle, essential: errand.is_essential })
     if errand.failing is some(version) { storage.failing.push(edition("p{i}", 6, version)) }
-    for (hour, version) in errand.there.filter_map(it => it) {
+    for at, folder in errand.there {
+      (hour, version) = folder else continue
+      if errand.checksums[at] is some(condition) {
+        storage.add_summed(edition("p{i}", hour, version), 500, condition)
+      }
+
       storage.present.push_unique(edition("p{i}", hour, version))
       storage.sizes[edition("p{i}", hour, version)] = 500_000
     }
