@@ -61,6 +61,8 @@ None.
 - A reading gives way when three pieces in a row have shown that it can't be finished in time, or two
   haven't returned within a sixth of the time that's left. It goes on from there if there's nothing
   else to do, in case the speed rises.
+- If it's just after a stall that nothing seems to fit, up to three more pieces are copied, to be
+  sure of the speed, before optional folders are read.
 - A long reading stops now and then to time a small hidden write, for the sake of the note.
 - Unfinished copies are kept in .unfinished-*, which a crash leaves behind and the next run removes
   without resuming.

@@ -6,7 +6,7 @@ import ./forecast { Edition, Version }
 import ./inventory { Holdings, Inventory }
 import ./job { Attempt, Job, Reason, describes, shows }
 import ./manifest { Bundle }
-import ./meter { Meter, block_size }
+import ./meter { Meter, block_size, pieces_to_be_sure }
 import ./plan { Candidate }
 import ./progress { say }
 import ./reserve { Reserve, syncs_to_retire }
@@ -22,6 +22,7 @@ pub type Courier {
   in_hand: Edition? = none,
   cut_short: Edition? = none,   // the last one whose publishing was given up on
   found_full: Edition? = none,  // Its last step found no room, which a reading may make.
+  trial_pieces: Size = 0,       // That many may still be copied, to be sure that nothing fits.
   is_removal_cut_short: Bool = false,
   last_success: MonotonicTime = MonotonicTime.distant_past(),
   last_probe: MonotonicTime,  // or else when the first note was saved
@@ -159,11 +160,22 @@ fn Courier.essential_reading(self, candidates: [Candidate], time_left: Duration)
 }
 
 // Returns the folder to read before any copying.
-fn Courier.other_reading(self, candidates: [Candidate], time_left: Duration) -> Edition? {
+fn Courier.other_reading(edit self, candidates: [Candidate], time_left: Duration) -> Edition? {
   (optional, awaited) = (@first_unchecked(essential: false), @inventory.awaited_reading())
   if optional is none and awaited is none { return none }
-  if plan.reading_turn(candidates, time_left) is :anything { return optional else awaited }
-  if awaited is not none and @wants_room(candidates, time_left) { awaited } else { none }
+  if plan.reading_turn(candidates, time_left) is not :anything {
+    @trial_pieces = pieces_to_be_sure
+    return if awaited is not none and @wants_room(candidates, time_left) { awaited } else { none }
+  }
+
+  // A stall makes it seem that nothing fits, and only more copying can correct that.
+  if @trial_pieces > 0 and @meter.is_in_doubt and @has_copying() {
+    @trial_pieces -= 1
+    return none
+  }
+
+  @trial_pieces = 0
+  optional else awaited
 }
 
 fn Courier.wants_room(self, candidates: [Candidate], time_left: Duration) -> Bool {
@@ -309,6 +321,7 @@ fn Courier.advance(
   version: Version,
   next: Piece?,
 ) {
+  @found_full = none
   piece = next else {
     @publish(edit storage, index, version)
     @finish(edit storage, index, version)

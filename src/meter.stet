@@ -12,6 +12,9 @@ const piece_time = 500ms  // The plan can only change between pieces, so they're
 const memory = 2s         // A measurement loses half its weight when a piece takes this long.
 const pieces_between_probes = 8
 
+// After a late piece, it takes a probe and another piece to see whether that was only a stall.
+pub const pieces_to_be_sure = 3
+
 // `syncs` counts those that are needed however small the files are.
 pub data Work { bytes: Int, syncs: Int }
 
@@ -45,7 +48,7 @@ pub type Meter {
   has_overhead: Bool = false,
   probe_size: Int = 0,
   last_elapsed: Duration,
-  is_in_doubt: Bool = false,  // The speed so far may have had a stall in it.
+  pub readonly is_in_doubt: Bool = false,  // The speed so far may have had a stall in it.
   recent_bytes: F64 = 0.0,
   recent_seconds: F64 = 0.0,
   piece_size: Int = min_piece_size,

@@ -156,7 +156,7 @@ fn make_room(
   _ = inventory.update(storage, found)
   while inventory.remove_next(edit storage) is none {
     awaited = inventory.awaited_reading() else return false
-    time_left = deadline - Clock.monotonic()
+    time_left = max(deadline - Clock.monotonic(), 0s)
     _ = inventory.read(edit storage, awaited, Allowance { time_left, patience: time_left / 6 })
   }
 

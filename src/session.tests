@@ -945,6 +945,13 @@ test "a stall or an outage in a reading doesn't make it give way, or damage its 
   expect after.story() == "read a full, copy b full" and after.found.has(full("a"))
 }
 
+test "a stall in the copying doesn't let an optional folder's reading take a bundle's time" {
+  from = 250ms * each(0..30)
+  storage = with_folders(stalled(from, from + each(4s, 12s)), [(full("a"), 3500, :sound)])
+  (_, after) = run_minute([optional("a", 3500), optional("b", 500), optional("c", 3000)], storage)
+  expect summary(after.published) == "b full, c full"
+}
+
 test "a reading for room that can't be finished leaves the time to a bundle that has room" {
   free = each(100, 0)
   storage = holding([(full("z", 2), 1000, :sound), (full("z"), 20_000, each(:sound, :hanging))])

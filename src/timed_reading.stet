@@ -1,12 +1,10 @@
 // A reading that has a deadline. It measures its own speed, and gives way if that's too low.
 import tasks
 import ./forecast { Edition }
-import ./meter { Meter, Work, block_size }
+import ./meter { Meter, Work, block_size, pieces_to_be_sure }
 import ./reading { Finding, Reading }
 import ./storage { Request, Storage, Trouble }
 
-// After a stall, it takes the meter a probe and another piece to see that the speed is back.
-const late_pieces_to_give_way = 3
 const cuts_to_give_way = 2
 
 // `patience` is how much later than expected a piece may be.
@@ -25,7 +23,7 @@ pub type TimedReading {
 pub fn TimedReading.new(edition: Edition) -> TimedReading { TimedReading { edition } }
 
 pub fn TimedReading.gives_way(self) -> Bool {
-  @late_pieces >= late_pieces_to_give_way or @cuts >= cuts_to_give_way
+  @late_pieces >= pieces_to_be_sure or @cuts >= cuts_to_give_way
 }
 
 pub fn TimedReading.time_needed(self) -> Duration {
