@@ -107,6 +107,22 @@ pub fn Courier.copy_bundles(edit self, edit storage: any Storage) {
         and not courier.jobs[index].is_there())
   }
 
+  // While an essential bundle is waiting, a folder is only read for room that's wanted.
+  claim never uses Inventory.read except [Courier.read]
+
+  claim before Courier.read(courier, _, _) {
+    (last plan.reading_turn(candidates, _) returned turn
+        and turn is not :nothing
+        and describes_all(candidates, courier.jobs))
+      or (last plan.choose(candidates, _, _) returned :stop
+        and describes_all(candidates, courier.jobs))
+      or (last plan.is_short_of_room(candidates, _, _) returned true
+        and describes_all(candidates, courier.jobs))
+      or (last plan.choose(_, _, _) returned choice
+        and choice is :advance(index, version)
+        and courier.found_full == courier.jobs[index].bundle.edition(version))
+  }
+
   loop {
     now = Clock.monotonic()
     if now >= @reserve.safe_cutoff() { return }
@@ -321,6 +337,8 @@ fn Courier.advance(
   version: Version,
   next: Piece?,
 ) {
+  proved require if next is some(it) { it.size <= 1 << 20 }
+
   @found_full = none
   piece = next else {
     @publish(edit storage, index, version)

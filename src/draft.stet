@@ -40,6 +40,8 @@ pub fn Draft.of(edition: Edition, take files: List<SourceFile>) -> Draft? {
 
 // Returns none when it's all been copied. An empty file has one piece, which creates it.
 pub fn Draft.next_piece(self, max_size: Int) -> Piece? {
+  claim if result is some(piece) { piece.size <= max_size }
+
   if @files_done > @files.size { return none }
   Piece { file: @files.get(@files_done), at: @at, size: min(max_size, @next_file_size() - @at) }
 }

@@ -105,13 +105,10 @@ pub Folders is Storage {
   }
 
   fn add_checksums(edit self, draft: Edition, files: [SourceFile], at: Size, size: Size) {
-    text = checksums.encode(files.map(file => {
-      Entry { name: file.name, digest: @hash_so_far(draft, file.name, file.stat.size).digest() }
-    }))
-
+    piece = @piece_of_checksums(draft, files, at, size)
     _ = @stamps.swap_remove(draft)
     path = "{@draft_path(draft)}/{checksums_name}"
-    interruptibly(() => write_piece(@open_outgoing(), path, at, text[at..at + size]))
+    interruptibly(() => write_piece(@open_outgoing(), path, at, piece))
   }
 
   fn publish(edit self, draft: Edition, files: [SourceFile], is_damaged: Bool) {
@@ -272,6 +269,22 @@ fn has_any_file(outgoing: io.Folder, folder: Str) -> Bool {
 }
 
 fn Folders.draft_path(self, draft: Edition) -> Text { "{@work_name}/{draft.folder_name()}" }
+
+fn Folders.piece_of_checksums(
+  self,
+  draft: Edition,
+  files: [SourceFile],
+  at: Size,
+  size: Size,
+) -> List<u8> {
+  claim if succeeds { result.size == size }
+
+  text = checksums.encode(files.map(file => {
+    Entry { name: file.name, digest: @hash_so_far(draft, file.name, file.stat.size).digest() }
+  }))
+
+  copy text[at..][..size]
+}
 
 fn Folders.hash_so_far(self, draft: Edition, name: FileName, size: Int) -> Sha256 {
   if @hashes.get(draft)?.get(name) is some(hash) and hash.size() == size { return hash }

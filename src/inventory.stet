@@ -23,14 +23,15 @@ pub data Holdings {
 pub type Inventory {
   listed: Set<Subject>,
   folders: Map<Subject, List<Edition>> = Map(),
-  looks: Map<Edition, Look> = Map(),  // the latest into each one
+  looks: Map<Edition, Look> = Map(),             // the latest into each one
   readings: Map<Edition, TimedReading> = Map(),  // those that have been begun, and not finished
-  findings: Map<Edition, Finding> = Map(),  // What this run has written is taken to be right.
+  // What this run has written is taken to be right.
+  pub readonly findings: Map<Edition, Finding> = Map(),
   due: Deque<Subject> = Deque(),  // listed or newly read subjects that may have a folder to remove
-  past: List<Subject> = [],  // other subjects with several folders, the latest last
-  begun: Set<Edition> = Set(),  // Their removals have been begun, and not finished.
+  past: List<Subject> = [],       // other subjects with several folders, the latest last
+  begun: Set<Edition> = Set(),    // Their removals have been begun, and not finished.
   put_off: Set<Edition> = Set(),  // Their removals have failed.
-  time_in_vain: Duration = 0s,  // spent on past subjects' folders that couldn't go
+  time_in_vain: Duration = 0s,    // spent on past subjects' folders that couldn't go
 
   // A removal of each is waiting for a reading, and it took that much of the search to find out.
   held: Map<Subject, Duration> = Map(),
@@ -81,21 +82,22 @@ pub fn Inventory.update(edit self, storage: any Storage, found: [Edition]) -> Ho
   @past.sort_by(subject => subject.day)
   @put_off.clear()
 
-  var holdings = Holdings {}
-  for edition in found {
-    if not @listed.has(edition.subject) { continue }
+  ours = found.filter(edition => @listed.has(edition.subject))
+  for edition in ours {
     if not @looks.has(edition) { @record_look(edition, first_look(storage, edition)) }
-    if @looks.get(edition) == :incomplete {
-      holdings.incomplete.push(edition)
-    } else if @is_damaged(edition) {
-      holdings.damaged.push(edition)
-    } else {
-      holdings.whole.push(edition)
-      if @is_unread(edition) { holdings.unread.push(edition) }
-    }
   }
 
-  holdings
+  whole = ours.filter(edition => @has_its_names(edition) and not @is_damaged(edition))
+  Holdings {
+    incomplete: ours.filter(edition => not @has_its_names(edition)),
+    damaged: ours.filter(edition => @has_its_names(edition) and @is_damaged(edition)),
+    unread: whole.filter(edition => @is_unread(edition)),
+    whole,
+  }
+}
+
+fn Inventory.has_its_names(self, edition: Edition) -> Bool {
+  @looks.get(edition) is some(look) and look is not :incomplete
 }
 
 spec fn Inventory.is_held_whole(self, edition: Edition) -> Bool {
@@ -106,6 +108,15 @@ spec fn Inventory.is_held_whole(self, edition: Edition) -> Bool {
 
 pub fn Inventory.is_damaged(self, edition: Edition) -> Bool {
   @findings.get(edition) is some(finding) and finding is not :right
+}
+
+// One that was only unreadable may be sound.
+fn Inventory.is_surely_damaged(self, edition: Edition) -> Bool {
+  @findings.get(edition) is some(:damaged(_))
+}
+
+fn Inventory.is_trusted(self, edition: Edition) -> Bool {
+  @findings.get(edition) == :right or @looks.get(edition) == :without_checksums
 }
 
 fn Inventory.is_unread(self, edition: Edition) -> Bool {
@@ -139,6 +150,16 @@ pub fn Inventory.read(
   edition: Edition,
   allowance: Allowance,
 ) -> Bool? {
+  // A folder is only found right by its own reading, and a finding is never changed by one.
+  claim every other: Edition {
+    @findings.get(other) == (old @findings).get(other)
+      or (other == edition
+        and not (old @findings).has(other)
+        and (@findings.get(other) != :right or TimedReading.advance returned some(:right)))
+  }
+
+  claim if succeeds and result is some(is_right) { is_right == (@findings.get(edition) == :right) }
+
   if not @findings.has(edition) {
     edit reading = @readings.get_or_insert(edition, TimedReading.new(edition))
     found = try reading.advance(edit storage, allowance)
@@ -255,6 +276,13 @@ fn Inventory.ready_removal(edit self, subject: Subject) -> Removal? {
 
 // A folder that hasn't been looked into may be whole.
 fn Inventory.removal_of(self, subject: Subject) -> Removal? {
+  // Nothing goes for a damaged folder, and one that was only unreadable only goes for a better one.
+  claim if result is some(removal) {
+    @findings.get(removal.kept) is none | some(:right)
+      and (is_better(removal.kept, removal.edition)
+        or @findings.get(removal.edition) is none | some(:right | :damaged(_)))
+  }
+
   // There's one to make while any folder has a better one beside it, unless its removal has failed.
   claim if @folders.get(subject) is some(editions) {
     every worse in editions {
@@ -279,12 +307,12 @@ fn Inventory.removal_of(self, subject: Subject) -> Removal? {
   Removal { edition, kept }
 }
 
-// A folder that was only unreadable may be sound, so its reduced version isn't enough.
+// A full version may only go for its reduced one if it turns out incomplete, or is surely damaged.
 fn Inventory.could_go_for(self, kept: Edition, edition: Edition) -> Bool {
   kept.supersedes(edition)
     or (edition != kept
       and edition.issued == kept.issued
-      and @findings.get(edition) is not some(:unreadable(_)))
+      and (not @is_damaged(edition) or @is_surely_damaged(edition)))
 }
 
 fn Inventory.remove(
@@ -306,10 +334,10 @@ fn Inventory.remove(
 // It looks afresh, since the one that's kept may have been emptied or taken out.
 fn Inventory.is_still_due(edit self, storage: any Storage, removal: Removal) -> Bool {
   @look(storage, removal.kept)
-    and not @is_unread(removal.kept)
+    and @is_trusted(removal.kept)
     and (removal.kept.supersedes(removal.edition)
       or not @look(storage, removal.edition)
-      or @is_damaged(removal.edition))
+      or @is_surely_damaged(removal.edition))
 }
 
 fn Inventory.look(edit self, storage: any Storage, edition: Edition) -> Bool {

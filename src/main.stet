@@ -8,8 +8,9 @@ import tasks
 import time
 import unix
 import ./check { check_all }
+import ./courier { Courier }
 import ./folders { Folders }
-import ./forecast { is_better }
+import ./forecast { Edition, is_better }
 import ./inventory { Inventory }
 import ./job { shows }
 import ./manifest { Catalog }
@@ -17,16 +18,34 @@ import ./note
 import ./progress { Audience, StandardOutput, close_standard_error, complain }
 import ./session
 
-// A folder is only ever removed once a better one has just been found to be whole. The one
-// exception is a folder that has itself just been found incomplete, beside a whole one as new.
+// A folder is only ever removed once a better one has just been found to be whole. The exception is
+// a folder that has itself just been found incomplete, or has been found damaged and not merely
+// unreadable, beside a whole one as new. If the one that's kept has checksums, this run has written
+// it or found it right.
 claim before Folders.retire(_, edition) inside Inventory.remove_next {
   any Folders.look(_, kept) returned look {
     look is not :incomplete
+      and (look is not :with_checksums or is_found_right(kept))
       and (is_better(kept, edition)
         or (kept.subject == edition.subject
           and kept.issued >= edition.issued
-          and Folders.look(edition: edition) returned :incomplete))
+          and (Folders.look(edition: edition) returned :incomplete or is_found_damaged(edition))))
   }
+}
+
+spec fn is_found_right(edition: Edition) -> Bool {
+  any Inventory.is_trusted(inventory, _) returned _ { inventory.findings.get(edition) == :right }
+}
+
+spec fn is_found_damaged(edition: Edition) -> Bool {
+  any Inventory.is_surely_damaged(inventory, _) returned _ {
+    inventory.findings.get(edition) is some(:damaged(_))
+  }
+}
+
+// The storage is only told that a folder is damaged if the run has found it so.
+claim before Folders.publish(_, draft, _, is_damaged) inside Courier.publish {
+  not is_damaged or Inventory.is_damaged(edition: draft) returned true
 }
 
 // A draft only comes into view by the move that's checked first. A plain rename only hides things.

@@ -36,6 +36,15 @@ pub fn Reading.advance(
   max_size: Size,
   read: fn(Request) -> Answer fails Trouble,
 ) -> Finding? {
+  // A folder is only right once it has some files, and all of them are done.
+  claim if succeeds and result == :right { @files_done == @entries.size > 0 }
+
+  // They're done one at a time, each when its digest has been found to be the one that's listed.
+  claim @files_done == old @files_done
+    or (@files_done == old @files_done + 1
+      and last is_digest_of(_, entry) returned true
+      and entry == (old @entries)[old @files_done])
+
   name: FileName = if @entries.is_empty() { checksums_name } else { @entries[@files_done].name }
   match read(Request { name, at: @at, max_size }) {
     :piece(bytes, file_size) => {
@@ -72,7 +81,9 @@ fn Reading.add(edit self, bytes: [u8], is_last: Bool) -> Finding? {
   if not is_last { return none }
 
   entry = @entries[@files_done]
-  if @hash.digest() != entry.digest { return :damaged(entry.name) }
+  if not is_digest_of(@hash, entry) { return :damaged(entry.name) }
   (@files_done, @hash) = (@files_done + 1, Sha256.new())
   if @files_done == @entries.size { :right } else { none }
 }
+
+fn is_digest_of(hash: Sha256, entry: Entry) -> Bool { hash.digest() == entry.digest }
