@@ -44,9 +44,12 @@ None.
   forecast for each past day stays.
 - Only regular files make a folder whole, and links don't. The files that bundles.json lists count
   even for an issue that a newer one keeps from being sent.
-- A folder that can't be looked into in three tries counts as incomplete. It still goes for a better
-  one, but isn't replaced, or removed for a reduced version, until it has been seen to lack a file.
-- An incomplete folder isn't removed for its room, so there has to be room for its replacement too.
+- A folder that can't be looked into in three tries counts as incomplete, and so isn't read. It still
+  goes for a better one, but isn't replaced, or removed for a reduced version, until it has been seen
+  to lack a file.
+- An incomplete or damaged folder isn't removed for its room, so there has to be room for its
+  replacement too. Where the storage can't swap two folders, a crash in the replacement may leave
+  neither.
 - Each folder of a place, day and topic in the list is looked into once, at the start. Before any
   removal, the folder that makes it needless is looked into again.
 - Other places, days and topics are only looked into if they have several folders, when it's time
