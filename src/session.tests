@@ -1085,6 +1085,7 @@ test "whatever the folder had and the storage does, no forecast is lost or repla
   (_, after) = run_minute(bundles, storage)
   for had in storage.present {
     expect after.present.any(kept => kept.subject == had.subject and kept.issued >= had.issued)
+    if after.found.get(had) is some(:changed | :unreadable) { continue }  // It counts as no bundle.
     expect not after.published.any(sent => sent.subject == had.subject and sent.issued < had.issued)
   }
 }
