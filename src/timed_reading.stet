@@ -38,6 +38,8 @@ pub fn TimedReading.advance(
   edit storage: any Storage,
   allowance: Allowance,
 ) -> Finding? {
+  claim if succeeds and result == :right { Reading.advance returned some(:right) }
+
   size = @next_piece_size(allowance)
   limit = @time_for(size) * 2 + allowance.patience
   started = Clock.monotonic()
