@@ -1,7 +1,9 @@
 # Notes
 
 ## Open questions about the spec
-None.
+- If a listed folder gains a file after its version was delivered, should the same issue be sent
+  again? For now it is, as if the new name had been typed into the list. The other choice is to wait
+  for a later issue time, as corrected files do.
 
 ## Rules that must always hold
 1. A bundle appears only when all the files in one of its versions are there, whatever fails.
@@ -23,6 +25,7 @@ None.
     read it and found it right.
 14. While an essential bundle is waiting, no time goes on reading folders, except for room that's
     wanted.
+15. Nothing from outside the source folder is ever copied.
 
 ## Other rules
 - An essential bundle stops waiting when one of its versions is in the folder, or when it's
@@ -44,6 +47,17 @@ None.
   forecast for each past day stays.
 - Only regular files make a folder whole, and links don't. The files that bundles.json lists count
   even for an issue that a newer one keeps from being sent.
+- The folders that the list names are listed once, before the first note. One may be a link to a
+  folder inside the source. A link to a folder that's found below one can't be read as a file, so it
+  costs the version, as does a subfolder that can't be listed.
+- If the source has no files to give for such an entry, a delivered folder only needs some file
+  below that name, and its checksums speak for the rest.
+- A delivered folder has been *outgrown* if it only lacks files that the source's folders have gained
+  since. That's told without reading, by its checksums being no longer than its files account for.
+  It counts as incomplete, but only goes for its own replacement or a better one. If the list has a
+  newer issue, whose files those may be, it counts as whole.
+- Names in a source folder that differ only in case are all sent, unless the storage ignores case.
+  Then the version is abandoned before it's begun, as having a name that the storage refuses.
 - A folder that can't be looked into in three tries counts as incomplete, and so isn't read. It still
   goes for a better one, but isn't replaced, or removed for a reduced version, until it has been seen
   to lack a file.
