@@ -62,8 +62,8 @@ pub fn Courier.look_at(edit self, holdings: Holdings) {
 
 fn prepare(storage: any Storage, bundle: Bundle, version: Version) -> Attempt {
   edition = bundle.edition(version)
-  names = bundle.files(version) else return :needless
-  files = storage.inspect(names) catch Trouble.source(e) {
+  entries = bundle.files(version) else return :needless
+  files = storage.inspect(entries) catch Trouble.source(e) {
     say("abandoning {edition}: {e}")
     return :ruled_out(:unreadable)
   }

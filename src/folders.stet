@@ -9,8 +9,9 @@ import io
 import sha256 { Sha256 }
 import system { FileKind }
 import ./checksums { Entry }
+import ./contents { Contents, files_for }
 import ./forecast { Edition }
-import ./manifest { FileName, Files, checksums_name }
+import ./manifest { FileName, Files, SourceName, checksums_name }
 import ./storage { Answer, Look, Request, SourceFile, Storage, Trouble, subfolders_of }
 
 const note_name = "NOTE.txt"
@@ -22,6 +23,7 @@ pub type Folders {
   source: Path,
   outgoing: Path,
   listed: Map<Edition, Files>,
+  contents: Map<SourceName, Contents> = Map(),  // of each folder that's listed
   work_name: Text,
   lock: io.Lock? = none,
   synced: Set<Edition>? = none,  // what the outgoing folder is known to have after a power cut
@@ -35,7 +37,8 @@ pub fn Folders.new(source: Path, outgoing: Path, listed: Map<Edition, Files> = M
 }
 
 pub Folders is Storage {
-  fn inspect(self, names: [FileName]) -> List<SourceFile> {
+  fn inspect(self, entries: [SourceName]) -> List<SourceFile> {
+    names = files_for(entries, @contents) catch e { fail Trouble.source(e) }
     interruptibly(() => {
       names.map(name => SourceFile { name, stat: @open_source(name).stat() }) catch e {
         fail Trouble.source(e)
@@ -46,6 +49,7 @@ pub Folders is Storage {
   fn open(edit self) {
     if interruptibly(() => io.is_within(@source, @outgoing)) { fail Trouble.overlap }
     if @lock is none { @lock = interruptibly(() => lock_if_possible(@outgoing)) }
+    if @contents.is_empty() { @contents = interruptibly(() => @list_source_folders()) }
     interruptibly(() => {
       outgoing = io.Folder.open_to_edit(@outgoing)
       @clear_leftovers(outgoing)  // This comes first, since they may have filled the storage.
@@ -244,19 +248,34 @@ fn entries_of(folder: io.Folder) -> List<(Text, FileKind?)> {
 
 fn Folders.is_whole(self, outgoing: io.Folder, edition: Edition) -> Bool {
   folder = edition.folder_name()
-  names = @listed.get(edition) else return has_any_file(outgoing, folder)
-  names.all(name => has_file(outgoing, folder, name))
+  entries = @listed.get(edition) else return has_any_file(outgoing, folder, folder)
+  entries.all(entry => match @contents.get(entry) {
+    some(:files(names)) => names.all(name => has_file(outgoing, folder, name))
+
+    // What was delivered is still good if the source has been cleared since.
+    else => has_some_of(outgoing, folder, entry)
+  })
+}
+
+fn has_some_of(outgoing: io.Folder, folder: Str, entry: SourceName) -> Bool {
+  if FileName.of(entry) is some(name) { return has_file(outgoing, folder, name) }
+  top = "{folder}/{entry.trim_suffix("/")}"
+  kind_at(outgoing, top) == :folder and has_any_file(outgoing, folder, top)
+}
+
+fn has_file(outgoing: io.Folder, folder: Str, name: FileName) -> Bool {
+  kind_at(outgoing, "{folder}/{name}") == :file
 }
 
 // A bundle can't have a file behind a link, or one whose name the storage refuses.
-fn has_file(outgoing: io.Folder, folder: Str, name: FileName) -> Bool {
-  stat = outgoing.stat("{folder}/{name}") catch io.Error { reason: :link | :invalid, .. } { none }
-  stat?.kind == :file
+fn kind_at(outgoing: io.Folder, path: Str) -> FileKind? {
+  stat = outgoing.stat(path) catch io.Error { reason: :link | :invalid, .. } { none }
+  stat?.kind
 }
 
-// Checksums alone don't count.
-fn has_any_file(outgoing: io.Folder, folder: Str) -> Bool {
-  var unvisited: List<Text> = [folder]
+// Looks at or below `top`, in a bundle's folder. Checksums alone don't count.
+fn has_any_file(outgoing: io.Folder, folder: Str, top: Str) -> Bool {
+  var unvisited: List<Text> = [top]
   while unvisited.pop() is some(path) {
     below = outgoing.subfolder(path) catch io.Error { reason: :missing, .. } { continue }
     for (name, kind) in entries_of(below) {
@@ -361,8 +380,40 @@ fn sync_moves_into(outgoing: io.Folder, work: Str) {
   outgoing.sync()
 }
 
+fn Folders.list_source_folders(self) -> Map<SourceName, Contents> {
+  var contents = Map<SourceName, Contents>()
+  for _, entries in @listed {
+    for entry in entries {
+      if not entry.ends_with("/") or contents.has(entry) { continue }
+      contents[entry] = Contents.files(@files_below(entry)) catch e { :failed(e) }
+    }
+  }
+
+  contents
+}
+
+// Whatever isn't a folder is returned, to be opened like any file that's named. So a link below the
+// entry is never walked into.
+fn Folders.files_below(self, entry: SourceName) -> List<FileName> {
+  var files = List<FileName>(), unvisited: List<Text> = [entry.trim_suffix("/")]
+  while unvisited.pop() is some(path) {
+    for (name, kind) in entries_of(io.Folder.open_to_read(@source_path(path))) {
+      if name.starts_with(".") { continue }
+      if kind == :folder { unvisited.push("{path}/{name}") } else { files.push("{path}/{name}") }
+    }
+  }
+
+  if files.is_empty() { fail io.error(@source_path("{entry}*"), :missing) }
+  files.sorted()
+}
+
+// No link can lead from this path out of the source folder.
+fn Folders.source_path(self, name: Str) -> Path {
+  @source.inside(name) else fail io.error(@source, :invalid)
+}
+
 fn Folders.open_source(self, name: FileName) -> io.File {
-  file_details.open_regular_file(@source.inside(name) else fail io.error(@source, :invalid))
+  file_details.open_regular_file(@source_path(name))
 }
 
 fn Folders.read_piece(self, file: SourceFile, at: Size, size: Size) -> List<u8> {

@@ -380,6 +380,32 @@ test "a folder that isn't listed is whole if it holds a file at any depth" {
   expect folders.look(other) is :without_checksums
 }
 
+// The list gives those entries for the draft's edition.
+fn opened_with(entries: Files) -> Folders {
+  var folders = Folders.new("in", "out", Map.of_pairs([(draft(), entries)]))
+  folders.open()
+  folders
+}
+
+test "if the source has no such folder, a delivered one only needs some file below that name" {
+  (folders, path) = (opened_with(["a", "snow/"]), "out/{draft().folder_name()}")
+  for name in ["a", "other/b"] { Disk.files["{path}/{name}"] = [] }
+  bundle: Path = "out/{draft().folder_name()}"
+  match each(0..5) {
+    0 => {}
+    1 => io.make_folders("{bundle}/snow/deep")
+    2 => io.save("{bundle}/snow", "a file")
+    3 => file_details.make_symlink("other", "{bundle}/snow")
+    else => {
+      Disk.files["{path}/snow/{each("b", "deep/b", "SHA256SUMS.txt")}"] = []
+      expect folders.look(draft()) is :without_checksums
+      io.remove("{bundle}/a")
+    }
+  }
+
+  expect folders.look(draft()) is :incomplete
+}
+
 test "checksums alone don't make a folder whole" {
   (folders, other) = (opened_with_list(), edition("k2", 7, :full))
   Disk.files["out/{other.folder_name()}/SHA256SUMS.txt"] = []

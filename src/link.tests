@@ -6,7 +6,7 @@ import sim
 import tasks
 import ./checksums { Entry }
 import ./forecast { Edition }
-import ./manifest { Bundle, FileName, checksums_name }
+import ./manifest { Bundle, SourceName, checksums_name }
 import ./samples { at_hour, source_file, subject }
 import ./storage { Answer, Look, Request, SourceFile, Storage, Trouble }
 
@@ -173,7 +173,7 @@ fn wait(time: Duration) {
 }
 
 pub Link is Storage {
-  fn inspect(self, names: [FileName]) -> List<SourceFile> {
+  fn inspect(self, names: [SourceName]) -> List<SourceFile> {
     names.map(name => {
       source_file(name, 1000 * (name.to_int() else fail Trouble.source(io.error("in", :missing))))
     })

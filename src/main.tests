@@ -807,3 +807,154 @@ test "a source folder that hangs doesn't hold the program past its deadline" wit
     set_disk_fault(:ok)
   })
 }
+
+const everest_full = "2027-05-14_everest_forecast_issued-2027-05-13T060000Z_full"
+const everest_reduced = "2027-05-14_everest_forecast_issued-2027-05-13T060000Z_reduced"
+const unreadable = "- ESSENTIAL everest forecast for 2027-05-14: its files couldn't be read.\n"
+const summit = "Summit wind 115 km/h\n"
+const wind_files: List<Text> = ["summit.txt", "wind/300hpa.grib", "wind/upper/200hpa.grib"]
+
+const wind_checksums = """
+  # files: 3
+  61f78ef4dd6a9adb773aeb202ecc0b222e3f824a29ad1c6a735acb07482685b3  summit.txt
+  ba7816bf8f01cfea414140de5dae2223b00361a396177a9cb410ff61f20015ad  wind/300hpa.grib
+  e3b0c44298fc1c149afbf4c8996fb92427ae41e4649b934ca495991b7852b855  wind/upper/200hpa.grib
+
+  """
+
+fn everest(full: Str = `["summit.txt", "wind/"]`, reduced: Str = `["summit.txt"]`) -> Text {
+  """
+    \{"place": "everest", "day": "2027-05-14", "issued": "2027-05-13T06:00:00Z",
+     "essential": true, "full": {full}, "reduced": {reduced}}
+    """
+}
+
+fn write_list(bundles: Str) { write_file("in/bundles.json", "\{\"bundles\": [{bundles}]}") }
+
+// The list names the source's wind folder, and the outgoing folder starts empty.
+fn with_wind_folder(scene: fn()) {
+  files: [(Str, [u8])] = [
+    ("in/summit.txt", summit),
+    ("in/wind/300hpa.grib", "abc"),
+    ("in/wind/upper/200hpa.grib", ""),
+    ("in/wind/.DS_Store", "stray"),
+    ("in/wind/.cache/index", "stray"),
+    ("in/windward.txt", "stray"),
+  ]
+  scenarios.run(main, autostart: false, files: files, () => {
+    main_host()
+      .edit_disk(disk => for path in ["in/wind/spare", "out"] { disk.folders[path] = true })
+    write_list(everest())
+    scene()
+  })
+}
+
+fn run_briefly() -> CommandResult { run_command("in out --within 10s") }
+
+// That folder and the note are all there is, and it has just those files.
+fn expect_just(folder: Str, names: [Text]) {
+  expect outgoing_folders() == [folder]
+  paths = names.map(name => "{folder}/{name}") + ["{folder}/SHA256SUMS.txt", "NOTE.txt"]
+  expect outgoing() == paths.sorted()
+  for name in names {
+    expect read_file("out/{folder}/{name}") == read_file("in/{name}")
+  }
+
+  expect check() == CommandResult { exit_code: 0, stdout: "{folder}: ok.\n1 of 1 ok.\n" }
+}
+
+fn expect_wind_delivered(names: [Text] = wind_files) {
+  expect_just(everest_full, names)
+  expect note().ends_with("Bundles here: 1 of 1. Nothing was omitted.\n")
+}
+
+fn expect_nothing_is_copied() {
+  result = run_briefly()
+  expect result.exit_code == 0 and not result.stdout.contains("copying")
+}
+
+test "a listed folder's files are each sent once, and a second run copies nothing" with scenarios {
+  with_wind_folder(() => {
+    if each(false, true) {
+      write_list(everest(`["wind/upper/", "wind/", "wind/300hpa.grib", "summit.txt"]`))
+    }
+
+    expect run_briefly().exit_code == 0
+    expect_wind_delivered()
+    expect read_file("out/{everest_full}/SHA256SUMS.txt") == wind_checksums
+    expect not has_folder("{everest_full}/wind/spare")
+
+    expect_nothing_is_copied()
+    expect_wind_delivered()
+  })
+}
+
+test "what's hidden in a listed folder is sent if it's named" with scenarios {
+  with_wind_folder(() => {
+    (entry, name) =
+      each(("wind/.DS_Store", "wind/.DS_Store"), ("wind/.cache/", "wind/.cache/index"))
+    write_list(everest("[\"summit.txt\", \"wind/\", \"{entry}\"]"))
+    expect run_briefly().exit_code == 0
+    expect_wind_delivered(wind_files + [name])
+    expect read_file("out/{everest_full}/SHA256SUMS.txt")?.starts_with("# files: 4\n") == true
+  })
+}
+
+test "a listed folder that has nothing to send costs its version" with scenarios {
+  with_wind_folder(() => {
+    write_list(everest(`["summit.txt", "snow/"]`, `["wind/upper/"]`))
+    match each(0..4) {
+      0 => {}
+      1 => main_host().edit_disk(disk => disk.folders["in/snow"] = true)
+      2 => write_file("in/snow/.DS_Store", "stray")
+      else => write_file("in/snow", "a file")
+    }
+
+    expect run_briefly().exit_code == 0
+    expect_just(everest_reduced, ["wind/upper/200hpa.grib"])
+    expect note().ends_with("1 of 1. Nothing was omitted.\n\nREDUCED VERSION ONLY\n{unreadable}")
+  })
+}
+
+test "an entry with no slash at its end is a file's name" with scenarios {
+  with_wind_folder(() => {
+    write_list(everest(`["wind"]`, "null"))
+    expect run_briefly().exit_code == 1
+    expect outgoing() == ["NOTE.txt"] and outgoing_folders().is_empty()
+    expect note().ends_with("Bundles here: 0 of 1.\n\nOMITTED\n{unreadable}")
+  })
+}
+
+test "a folder's entry follows the rules for a name" with scenarios {
+  with_wind_folder(() => {
+    (full, message) = each(
+      (each(`["/"]`, `["./"]`, `["../wind/"]`, `["wind//"]`), "must be a relative path"),
+      (`["sha256sums.txt/"]`, "kept for the checksums"),
+      (`["wind/", "wind/"]`, "none twice"),
+    )
+    write_list(everest(full))
+    result = run_briefly()
+    expect result.exit_code == 2 and result.stderr.contains(message)
+    expect outgoing().is_empty() and outgoing_folders().is_empty()
+  })
+}
+
+test "a bundle is sent again if it has lost one of a listed folder's files" with scenarios {
+  with_wind_folder(() => {
+    expect run_briefly().exit_code == 0
+    remove_file("out/{everest_full}/wind/300hpa.grib")
+    if each(false, true) { remove_file("out/{everest_full}/SHA256SUMS.txt") }
+    expect run_briefly().exit_code == 0
+    expect_wind_delivered()
+  })
+}
+
+test "a delivered bundle stays whole when its source folder is cleared" with scenarios {
+  with_wind_folder(() => {
+    expect run_briefly().exit_code == 0
+    before = outgoing()
+    for name in wind_files[1..each(2, 3)] { remove_file("in/{name}") }
+    expect_nothing_is_copied()
+    expect outgoing() == before and note().ends_with("1 of 1. Nothing was omitted.\n")
+  })
+}

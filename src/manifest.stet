@@ -13,17 +13,21 @@ fn is_file_name(text: Str) -> Bool {
   not text.has(0) and text.split('/').all(part => part is not "" | "." | "..")
 }
 
-pub type Files = List<FileName>
+// An entry in the list: a file's name, or a folder's and a slash, which stands for its files.
+pub type SourceName = Text
+  where is_file_name(it.trim_suffix("/")), "must be a relative path such as wind/500.grib"
+
+pub type Files = List<SourceName>
   where is_file_list(it), "must list at least one file, and none twice",
     not it.any(name => takes_checksums_name(name)),
     "can't have SHA256SUMS.txt at its top, which is kept for the checksums"
 
 // Names that differ only in case would be one file on a FAT disk.
-fn is_file_list(names: [FileName]) -> Bool {
+fn is_file_list(names: [SourceName]) -> Bool {
   not names.is_empty() and Set.of(names.map(name => unicode.lower(name))).size == names.size
 }
 
-fn takes_checksums_name(name: FileName) -> Bool {
+fn takes_checksums_name(name: SourceName) -> Bool {
   unicode.lower(name.cut('/').0) == unicode.lower(checksums_name)
 }
 

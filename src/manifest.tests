@@ -65,7 +65,12 @@ test "mistakes are refused" {
         `"full": ["a", "A"]`,
         `"full": ["../a"]`,
         `"full": ["/a"]`,
-        `"full": ["a/"]`,
+        `"full": ["/"]`,
+        `"full": ["./"]`,
+        `"full": ["../a/"]`,
+        `"full": ["a//"]`,
+        `"full": ["a/", "a/"]`,
+        `"full": ["a/", "A/"]`,
         `"full": ["a\u0000"]`,
         `"reduced": ["a"]`,
         `"full": ["a"], "esential": true`,
@@ -74,8 +79,10 @@ test "mistakes are refused" {
   ]) fails json.Error { .. }
 }
 
+expect parse_entries([entry("k2", 6, `"full": ["a/", "a/b/", "a/c", "a", ".d/"]`)]).size == 1
+
 test "the checksums' name is refused at a bundle's top, in any letter case, and only there" {
-  name = each("SHA256SUMS.txt", "sha256sums.TXT", "Sha256sums.txt/a")
+  name = each("SHA256SUMS.txt", "sha256sums.TXT", "Sha256sums.txt/a", "sha256sums.txt/")
   rest = each(`"full": ["a", "NAME"]`, `"full": ["a"], "reduced": ["NAME"]`)
   expect parse_entries([entry("k2", 6, rest.replace("NAME", name))]) fails json.Error { .. }
   expect parse_entries([entry("k2", 6, rest.replace("NAME", "wind/{name}"))]).size == 1

@@ -3,7 +3,7 @@ import io
 import system { FsError }
 import tasks
 import ./forecast { Edition }
-import ./manifest { FileName }
+import ./manifest { FileName, SourceName }
 
 // `stat` is how the file was when the run began. The copy is of that file or of nothing.
 pub data SourceFile { name: FileName, stat: io.Stat }
@@ -54,9 +54,11 @@ pub fn pause() {
 
 // A draft is an edition that's being put together out of sight.
 pub trait Storage {
-  inspect(self, names: [FileName]) -> List<SourceFile> fails Trouble
+  // Returns the files that a version's entries stand for.
+  inspect(self, entries: [SourceName]) -> List<SourceFile> fails Trouble
 
-  // Takes the outgoing folder for this run, and clears what earlier runs left unfinished.
+  // Takes the outgoing folder for this run, and clears what earlier runs left unfinished. It also
+  // settles which files the source's listed folders hold.
   open(edit self) fails Trouble
 
   // Returns the editions that have a folder in the outgoing one, once they're safe from a power
