@@ -473,6 +473,79 @@ test "a source is refused if it's a folder, or a link that leads out of the sour
   expect folders.inspect([each("outside", "maps")]) fails :source(_)
 }
 
+fn names_for(entries: Files) -> Text {
+  opened_with(entries).inspect(entries).map(file => file.name).join(" ")
+}
+
+test "a link in a listed folder is treated as if it had been named" {
+  file_details.make_symlink("../a", "in/maps/latest")
+  file_details.make_symlink("../../out", "in/maps/.hidden")
+  expect opened_with(["maps/"]).inspect(["maps/"]).map(file => (file.name, file.stat.size))
+    == [("maps/b", 0), ("maps/latest", 6000)]
+
+  target: Path = each("../../out/theirs.txt", "../../out", "/here/out/theirs.txt", ".", "nowhere")
+  file_details.make_symlink(target, "in/maps/link")
+  expect names_for(["maps/"]) fails :source(_)
+}
+
+test "a listed folder may be a link, unless that leads out of the source folder" {
+  file_details.make_symlink("maps", "in/inside")
+  file_details.make_symlink("../out", "in/outside")
+  file_details.make_symlink("..", "in/up")
+  expect names_for(["inside/"]) == "inside/b"
+  expect opened_with([each("outside/", "up/", "up/out/")]).contents.values() is [:failed(e)]
+    and e.reason is :denied
+}
+
+test "a subfolder that can't be listed costs the version, unless it's hidden" {
+  for name in [".cache", "deep"] { Disk.files["in/maps/{name}/c"] = [] }
+  Disk.denied = ["in/maps/.cache"]
+  expect names_for(["maps/"]) == "maps/b maps/deep/c"
+  Disk.denied = ["in/maps/deep"]
+  expect names_for(["maps/"]) fails :source(_)
+}
+
+test "a listed folder stands for the files that it had when the run began" {
+  var folders = opened_with(["maps/"])
+  Disk.files["in/maps/late"] = []
+  folders.open()
+  expect folders.inspect(["maps/"]).map(file => file.name).join(" ") == "maps/b"
+
+  io.remove("in/maps/b")
+  expect folders.inspect(["maps/"]) fails :source(_)
+}
+
+table Part | text: Str {
+  plain    | "w"
+  longer   | "w.x"
+  hidden   | ".w"
+}
+
+type Parts = List<Part> where 1 <= it.size <= 3
+
+fn path_of(parts: Parts) -> Text { parts.map(part => copy part.text).join("/") }
+
+test "the entries stand for what the rule says, in any tree" (
+  tree: [(Parts, Bool); 8],
+  listed: [Parts; 2],
+) {
+  paths = tree.map(((parts, is_hidden)) => "{path_of(parts)}/{if is_hidden { ".f" } else { "f" }}")
+  for path in paths { Disk.files["in/{path}"] = [] }
+
+  var entries: List<SourceName> = [paths[0]]
+  for parts in listed { entries.push_unique("{path_of(parts)}/") }
+  covered = entries[1..].map(entry => {
+    paths.filter(path => path.strip_prefix(entry) is some(rest) and not "/{rest}".contains("/."))
+  })
+
+  if covered.any(names => names.is_empty()) {
+    expect names_for(entries) fails :source(_)
+  } else {
+    expected = Set.of(paths[..1] + covered.flat_map(names => names)).keys().sorted()
+    expect names_for(entries).split(' ').list().sorted().join(" ") == expected.join(" ")
+  }
+}
+
 // The move and the removal take three changes. The removal gets over the failure of one by itself.
 test "a leftover that won't go doesn't stop the run, and the next run clears it" {
   Disk.files["out/.unfinished-0/a"] = []

@@ -958,3 +958,29 @@ test "a delivered bundle stays whole when its source folder is cleared" with sce
     expect outgoing() == before and note().ends_with("1 of 1. Nothing was omitted.\n")
   })
 }
+
+test "a listed folder that hangs doesn't hold the program past its deadline" with scenarios {
+  with_wind_folder(() => {
+    set_disk_fault(:stalled("in/wind/upper"))
+    expect start_command(command).wait_for_exit(61s) == 2
+    set_disk_fault(:ok)
+    expect outgoing().is_empty()
+  })
+}
+
+test "a listed folder arrives whole or not at all, through kills, power cuts and disk errors"
+    with scenarios {
+  set_time_limit(120s)
+  with_wind_folder(() => {
+    _ = simulate(() => run_command(command))
+    power_loss()
+    if has_folder(everest_full) {
+      expect read_file("out/{everest_full}/SHA256SUMS.txt") == wind_checksums
+      expect check().exit_code == 0
+    }
+
+    expect run_command(command).exit_code == 0
+    power_loss()
+    expect_wind_delivered()
+  })
+}
