@@ -72,7 +72,13 @@ pub Folders is Storage {
   fn look(self, edition: Edition) -> Look {
     interruptibly(() => {
       outgoing = @open_outgoing()
-      if not @is_whole(outgoing, edition) { return Look.incomplete }
+      if not @is_whole(outgoing, edition) {
+        if not @is_outgrown(outgoing, edition) { return Look.incomplete }
+
+        // The source's files may be a later model run's, which say nothing about this one.
+        if not @lists_later_issue(edition) { return :outgrown }
+      }
+
       if @locate(outgoing, edition) is :in_view { return :written }
       if stamp_of(outgoing, edition.folder_name()) is none {
         :without_checksums
@@ -255,6 +261,30 @@ fn Folders.is_whole(self, outgoing: io.Folder, edition: Edition) -> Bool {
     // What was delivered is still good if the source has been cleared since.
     else => has_some_of(outgoing, folder, entry)
   })
+}
+
+// This is asked of a folder that isn't whole. Its checksums have a line for each file that it was
+// sent with, so their size shows a loss without their being read.
+fn Folders.is_outgrown(self, outgoing: io.Folder, edition: Edition) -> Bool {
+  folder = edition.folder_name()
+  entries = @listed.get(edition) else return false
+  if not entries.any(entry => @contents.has(entry)) { return false }
+  if not entries.all(entry => has_some_of(outgoing, folder, entry)) { return false }
+
+  stamp = stamp_of(outgoing, folder) else return false
+  held = outgoing.walk(folder, _ => true).filter_map(entry => {
+    if entry.stat.kind is :file and entry.name != checksums_name {
+      FileName.of(entry.name)
+    } else {
+      none
+    }
+  })
+
+  stamp.size <= checksums.size_for(held)
+}
+
+fn Folders.lists_later_issue(self, edition: Edition) -> Bool {
+  @listed.any((other, _) => other.subject == edition.subject and other.issued > edition.issued)
 }
 
 fn has_some_of(outgoing: io.Folder, folder: Str, entry: SourceName) -> Bool {

@@ -97,12 +97,12 @@ pub fn Inventory.update(edit self, storage: any Storage, found: [Edition]) -> Ho
 }
 
 fn Inventory.has_its_names(self, edition: Edition) -> Bool {
-  @looks.get(edition) is some(look) and look is not :incomplete
+  @looks.get(edition) is some(look) and look.is_whole()
 }
 
 spec fn Inventory.is_held_whole(self, edition: Edition) -> Bool {
   @looks.get(edition) is some(look)
-    and look is not :incomplete
+    and look is not :incomplete | :outgrown
     and @findings.get(edition) is none | some(:right)
 }
 
@@ -288,7 +288,7 @@ fn Inventory.removal_of(self, subject: Subject) -> Removal? {
     every worse in editions {
       every better in editions {
         if is_better(better, worse)
-            and @looks.get(better) != :incomplete
+            and @looks.get(better) is not some(:incomplete | :outgrown)
             and @findings.get(better) is none | some(:right)
             and not @put_off.has(worse) {
           result is not none
@@ -301,17 +301,19 @@ fn Inventory.removal_of(self, subject: Subject) -> Removal? {
   if rivals.size < 2 { return none }
 
   kept = try rivals
-    .filter(it => @looks.get(it) != :incomplete and not @is_damaged(it))
+    .filter(it => @looks.get(it)?.is_whole() != false and not @is_damaged(it))
     .max_by(it => (it.issued, it.version is :full))
   edition = try rivals.first_where(it => @could_go_for(kept, it) and not @put_off.has(it))
   Removal { edition, kept }
 }
 
 // A full version may only go for its reduced one if it turns out incomplete, or is surely damaged.
+// One that's outgrown still has all that it was sent with, so it waits for its own replacement.
 fn Inventory.could_go_for(self, kept: Edition, edition: Edition) -> Bool {
   kept.supersedes(edition)
     or (edition != kept
       and edition.issued == kept.issued
+      and @looks.get(edition) != :outgrown
       and (not @is_damaged(edition) or @is_surely_damaged(edition)))
 }
 
@@ -333,17 +335,17 @@ fn Inventory.remove(
 
 // It looks afresh, since the one that's kept may have been emptied or taken out.
 fn Inventory.is_still_due(edit self, storage: any Storage, removal: Removal) -> Bool {
-  @look(storage, removal.kept)
+  @look(storage, removal.kept).is_whole()
     and @is_trusted(removal.kept)
     and (removal.kept.supersedes(removal.edition)
-      or not @look(storage, removal.edition)
+      or @look(storage, removal.edition) is :incomplete
       or @is_surely_damaged(removal.edition))
 }
 
-fn Inventory.look(edit self, storage: any Storage, edition: Edition) -> Bool {
+fn Inventory.look(edit self, storage: any Storage, edition: Edition) -> Look {
   look = with_tries(() => storage.look(edition))
   @record_look(edition, look)
-  look is not :incomplete
+  look
 }
 
 fn with_tries<R>(work: fn() -> R fails Trouble) -> R fails Trouble {

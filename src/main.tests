@@ -959,6 +959,58 @@ test "a delivered bundle stays whole when its source folder is cleared" with sce
   })
 }
 
+test "a bundle is sent again if its listed folder has gained a file" with scenarios {
+  with_wind_folder(() => {
+    write_list(everest(reduced: each(`["summit.txt"]`, "null")))
+    expect run_briefly().exit_code == 0
+    write_file("in/wind/late.grib", "late")
+    expect run_briefly().exit_code == 0
+    expect_wind_delivered(wind_files + ["wind/late.grib"])
+  })
+}
+
+test "if it can't be, it only goes for its reduced version if it has lost a file too"
+    with scenarios {
+  with_wind_folder(() => {
+    expect run_briefly().exit_code == 0
+    write_file("in/wind/late.grib", "late")
+    main_host().edit_disk(disk => disk.denied = ["in/wind/late.grib"])
+    lost = each("", "summit.txt", "wind/300hpa.grib")
+    if lost != "" { remove_file("out/{everest_full}/{lost}") }
+
+    for _ in 0..2 {
+      expect run_briefly().exit_code == 0
+      if lost != "" {
+        expect_just(everest_reduced, ["summit.txt"])
+      } else {
+        expect check().stdout == "{everest_full}: ok.\n{everest_reduced}: ok.\n2 of 2 ok.\n"
+        expect note().ends_with("ONLY\n{unreadable}\n{ignore}- {everest_full}: incomplete.\n")
+      }
+    }
+
+    // It still goes for a newer forecast.
+    write_list(everest().replace("T06:", "T12:"))
+    expect run_briefly().exit_code == 0
+    expect_just(everest_reduced.replace("T06", "T12"), ["summit.txt"])
+  })
+}
+
+test "an older issue in the list isn't judged by the next model run's files" with scenarios {
+  with_wind_folder(() => {
+    expect run_briefly().exit_code == 0
+    remove_file("in/wind/300hpa.grib")
+    write_file("in/wind/12z.grib", "newer")
+    newer = everest(`["missing.txt", "wind/"]`, "null").replace("T06:", "T12:")
+    write_list("{everest()}, {newer}")
+    is_whole = each(true, false)
+    if not is_whole { remove_file("out/{everest_full}/wind/300hpa.grib") }
+
+    expect run_briefly().exit_code == 1 and outgoing_folders() == [everest_full]
+    expect note().contains("The one here is OLDER, issued 2027-05-13 06:00 UTC.") == is_whole
+    expect note().contains("{everest_full}: incomplete.") != is_whole
+  })
+}
+
 test "a listed folder that hangs doesn't hold the program past its deadline" with scenarios {
   with_wind_folder(() => {
     set_disk_fault(:stalled("in/wind/upper"))

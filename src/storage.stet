@@ -11,9 +11,12 @@ pub data SourceFile { name: FileName, stat: io.Stat }
 // A folder is whole if it has every file that's listed for it, or any file if none is listed.
 pub type Look =
   | incomplete
+  | outgrown  // It only lacks files that the source's listed folders have gained since it was sent.
   | without_checksums
   | with_checksums
   | written  // It's this run's own copy.
+
+pub fn Look.is_whole(self) -> Bool { self is not :incomplete | :outgrown }
 
 // Asks for a piece of a file in a bundle's folder. It's only short at the end of the file.
 pub data Request { name: FileName, at: Size, max_size: Size }

@@ -101,6 +101,15 @@ test "the sizes of a listed folder's files count in the plan" {
   expect io.list_names("out").join(" ") == "{reduced} NOTE.txt"
 }
 
+test "delivered charts stay if there's no time to send them again with a new one" {
+  fill_source(chart_size: 3)
+  _ = run_minute()
+  Disk.files["in/wind/late.grib"] = List.filled(20_000_000, u8('a'))
+  expect run_minute().contains(too_slow)
+  expect io.list_names("out").join(" ") == "{full} {reduced} NOTE.txt"
+  expect io.read("out/{full}/wind/300hpa.grib") == "aaa".bytes
+}
+
 test "a listed folder that fits in the time is sent" {
   fill_source(chart_size: 2_000_000)
   expect run_minute().ends_with("Nothing was omitted.\n")
