@@ -63,9 +63,15 @@ pub fn Courier.look_at(edit self, holdings: Holdings) {
 fn prepare(storage: any Storage, bundle: Bundle, version: Version) -> Attempt {
   edition = bundle.edition(version)
   entries = bundle.files(version) else return :needless
-  files = storage.inspect(entries) catch Trouble.source(e) {
-    say("abandoning {edition}: {e}")
-    return :ruled_out(:unreadable)
+  files = storage.inspect(entries) catch trouble {
+    reason: Reason = match trouble {
+      :source(_) => :unreadable
+      :destination(e) if e.reason is :exists => :refused
+      else => fail trouble
+    }
+
+    say("abandoning {edition}: {trouble}")
+    return :ruled_out(reason)
   }
 
   :open(Draft.of(edition, files) else return :ruled_out(:too_large))

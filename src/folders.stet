@@ -8,6 +8,7 @@ import file_details
 import io
 import sha256 { Sha256 }
 import system { FileKind }
+import unicode
 import ./checksums { Entry }
 import ./contents { Contents, files_for }
 import ./forecast { Edition }
@@ -40,9 +41,17 @@ pub Folders is Storage {
   fn inspect(self, entries: [SourceName]) -> List<SourceFile> {
     names = files_for(entries, @contents) catch e { fail Trouble.source(e) }
     interruptibly(() => {
-      names.map(name => SourceFile { name, stat: @open_source(name).stat() }) catch e {
+      files = names.map(name => SourceFile { name, stat: @open_source(name).stat() }) catch e {
         fail Trouble.source(e)
       }
+
+      // The list can't have such a name, but a folder can, and its copy would never come out whole.
+      if @has_folder_among(entries) and case_twin_in(files) is some(name) {
+        outgoing = @open_outgoing()
+        if outgoing.exists(@work_name.upper_ascii()) { fail outgoing.error(name, :exists) }
+      }
+
+      files
     })
   }
 
@@ -268,7 +277,7 @@ fn Folders.is_whole(self, outgoing: io.Folder, edition: Edition) -> Bool {
 fn Folders.is_outgrown(self, outgoing: io.Folder, edition: Edition) -> Bool {
   folder = edition.folder_name()
   entries = @listed.get(edition) else return false
-  if not entries.any(entry => @contents.has(entry)) { return false }
+  if not @has_folder_among(entries) { return false }
   if not entries.all(entry => has_some_of(outgoing, folder, entry)) { return false }
 
   stamp = stamp_of(outgoing, folder) else return false
@@ -408,6 +417,22 @@ fn settle_removals(outgoing: io.Folder, work: Str) {
 fn sync_moves_into(outgoing: io.Folder, work: Str) {
   outgoing.sync(work)
   outgoing.sync()
+}
+
+fn Folders.has_folder_among(self, entries: [SourceName]) -> Bool {
+  entries.any(entry => @contents.has(entry))
+}
+
+// Returns a file's name that storage which ignores case would take for another's, or a subfolder's.
+fn case_twin_in(files: [SourceFile]) -> FileName? {
+  var taken = Set.of(subfolders_of(files).map(name => unicode.lower(name)))
+  for file in files {
+    name = unicode.lower(file.name)
+    if taken.has(name) { return file.name }
+    taken.add(name)
+  }
+
+  none
 }
 
 fn Folders.list_source_folders(self) -> Map<SourceName, Contents> {

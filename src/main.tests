@@ -1036,3 +1036,18 @@ test "a listed folder arrives whole or not at all, through kills, power cuts and
     expect_wind_delivered()
   })
 }
+
+test "names that differ only in case are all sent, unless the storage can't tell them apart"
+    with scenarios {
+  with_wind_folder(() => {
+    twin = each("wind/300HPA.grib", "wind/UPPER", "wind/Upper/200hpa.grib")
+    write_file("in/{twin}", "twin")
+    ignores_case = each(false, true)
+    main_host().edit_disk(disk => disk.ignores_case = ignores_case)
+    expect run_briefly().exit_code == 0
+    if not ignores_case { return expect_wind_delivered(wind_files + [twin]) }
+
+    expect_just(everest_reduced, ["summit.txt"])
+    expect note().ends_with("2027-05-14: the storage refused a name.\n")
+  })
+}

@@ -57,7 +57,8 @@ pub fn pause() {
 
 // A draft is an edition that's being put together out of sight.
 pub trait Storage {
-  // Returns the files that a version's entries stand for.
+  // Returns the files that a version's entries stand for. It fails with the destination's `exists`
+  // if the storage would take two of their names for one.
   inspect(self, entries: [SourceName]) -> List<SourceFile> fails Trouble
 
   // Takes the outgoing folder for this run, and clears what earlier runs left unfinished. It also
