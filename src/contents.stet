@@ -7,10 +7,28 @@ pub type Contents = files(List<FileName>) | failed(io.Error)
 
 // `folders` has the contents of each entry that's a folder.
 pub fn files_for(entries: [SourceName], folders: Map<SourceName, Contents>) -> List<FileName> {
+  // No file is left out, none is added, and none is sent twice.
+  claim if succeeds {
+    every name: FileName {
+      result.has(name) == any entry in entries { covers(entry, name, folders) }
+    }
+  }
+
+  claim if succeeds {
+    every later in 0..result.size {
+      every earlier in 0..later { result[earlier] != result[later] }
+    }
+  }
+
+  // A version is never sent without one of its folders, nor given up for any other reason.
+  claim fails == any entry in entries {
+    entry.ends_with("/") and folders.get(entry) is some(:failed(_))
+  }
+
   var names = Set<FileName>()
   for entry in entries {
-    if FileName.of(entry) is some(name) {
-      names.add(name)
+    if not entry.ends_with("/") {
+      names.add(entry)
       continue
     }
 
@@ -21,4 +39,12 @@ pub fn files_for(entries: [SourceName], folders: Map<SourceName, Contents>) -> L
   }
 
   names.keys()
+}
+
+spec fn covers(entry: SourceName, name: FileName, folders: Map<SourceName, Contents>) -> Bool {
+  if entry.ends_with("/") {
+    folders.get(entry) is some(:files(below)) and below.has(name)
+  } else {
+    entry == name
+  }
 }

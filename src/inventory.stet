@@ -283,6 +283,11 @@ fn Inventory.removal_of(self, subject: Subject) -> Removal? {
         or @findings.get(removal.edition) is none | some(:right | :damaged(_)))
   }
 
+  // Nor does one that its source has outgrown go for anything but a better one.
+  claim if result is some(removal) and @looks.get(removal.edition) == :outgrown {
+    is_better(removal.kept, removal.edition)
+  }
+
   // There's one to make while any folder has a better one beside it, unless its removal has failed.
   claim if @folders.get(subject) is some(editions) {
     every worse in editions {
