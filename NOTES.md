@@ -56,6 +56,7 @@
   since. That's told without reading, by its checksums being no longer than its files account for.
   It counts as incomplete, but only goes for its own replacement or a better one. If the list has a
   newer issue, whose files those may be, it counts as whole.
+- An outgoing folder that's inside a listed folder is part of what that entry stands for.
 - Names in a source folder that differ only in case are all sent, unless the storage ignores case.
   Then the version is abandoned before it's begun, as having a name that the storage refuses.
 - A folder that can't be looked into in three tries counts as incomplete, and so isn't read. It still
