@@ -58,3 +58,80 @@ These are as README.md or NOTES.md says, but could hurt.
 - **A folder that has lost its checksums passes without a word,** even under NOT CHECKED. It did with
   summit.txt cut to one byte, and with 22 of its forty charts gone once wind/ had been cleared. Both
   times the note said "Nothing was omitted."
+
+## 2027-01-07, at 11ce97d
+The code is as at the last review, so its findings stand. This one slowed the built program's calls
+on the outgoing folder, one at a time: writes by their size, and syncs and removals by a fixed time.
+It compared what arrived with what would have fitted, by hand and in 160 drawn runs at steady speeds
+of 20 kB/s to 8 MB/s. In all of those the deadline held, the note was saved and `--check` found no
+damage. Also tried, with no fault found: storage without locks, `fchmod`, `renameat2` or `openat2`;
+files, links, pipes and folders under the names that a run uses; a byte-order mark, a repeated key
+and an empty list; and a hangup under `nohup`. Not tried: a real USB stick or network mount.
+
+Each case starts with an empty `out`, and runs `copy-before today out --within 60s`. "Forecast" is
+everest's essential one for 2027-05-14, issued 2027-05-13T06:00:00Z, and "clouds" is an optional
+topic beside it. Neither has a `reduced` unless the case says so. The storage's pace never changes.
+
+### Bugs
+1. **Clearing yesterday's unfinished copy can take all of today's time.**
+   - Input: the forecast is a two-byte summit.txt, and clouds is tiles/, with 6,000 files of 2 kB.
+     Run under `strace -f --seccomp-bpf -o /dev/null -e trace=fsync,unlinkat -e
+     inject=fsync:delay_exit=10000 -e inject=unlinkat:delay_exit=20000`. That ends normally, with
+     clouds omitted and some 5,000 tiles left in .unfinished-*. Then list only a two-byte forecast for
+     05-15, and run in the same way.
+   - Right: the forecast and a new note arrive, which takes about a second. The storage has ample
+     room, and no owner would put hidden leftovers of an optional bundle before an essential one.
+   - Seen: all 60 s go on the leftovers. It says "nothing was copied: the storage didn't answer in
+     time" and exits with 2. Yesterday's note stays, and some of the leftovers do too.
+2. **An essential bundle of tiny files is given up for an optional one, with five times the time that
+   it needs.**
+   - Input: 10 kB/s, with syncs of 10 ms. The forecast is stations/, which has 0-index.txt of 5,000
+     bytes and s0000 to s0399 of 60 bytes each. Clouds is one file of 480 kB.
+   - Right: the forecast arrives first, by NOTES.md's rule 2. Listed alone, it takes 11 s.
+   - Seen: in the first second it's set aside for clouds, and it's only taken up again with 8 s left.
+     It's omitted for "not enough time", with exit 1, in three runs of three. Clouds arrived in two
+     of them. With the index named z-index.txt, the forecast arrives in 10 s.
+3. **A hopeless essential bundle of mid-sized files keeps everything else out.**
+   - Input: 1 MB/s, with syncs of 5 ms. The forecast is wind/, with 1,500 files of 100 kB. Clouds is
+     one file of 15 MB.
+   - Right: clouds arrives. By NOTES.md, an essential bundle stops waiting if it couldn't be finished
+     at twice the best speed measured, and at 2 MB/s this one would take 75 s.
+   - Seen: it measures 1.0 MB/s, but copies the forecast until 5 s are left. The note says "0 of 2".
+     With the same 150 MB in one file, it turns to clouds in the first second, and delivers it.
+4. **Fast storage with slow syncs is taken for slow storage, which costs an essential full version.**
+   - Input: 8 MB/s, with syncs of 100 ms. The forecast's `full` is summit.txt, of 6,000 bytes, and a
+     wind.grib of 100 MB. Its `reduced` is summit.txt. Clouds is a folder of 400 files of 300 bytes.
+   - Right: the full version arrives, since NOTES.md puts it before optional bundles. Listed alone,
+     the forecast's two versions take 26 s.
+   - Seen: it reckons the speed at 488 kB/s, sets the full version aside in its first second, and
+     spends 41 s on clouds. The forecast is REDUCED VERSION ONLY, for "not enough time".
+5. **A file that changes during the run, before its own copy, can go out under the old issue time.**
+   - Input: with syncs of 1 s, `today` is a link to one day's folder. A second into the run, point it
+     at the next day's, which has its own bundles.json and summit.txt. Or, at 1 MB/s, deliver clouds,
+     damage its file in `out`, and add a forecast of 5 MB to the list. Two seconds into the next run,
+     rewrite clouds' file in the source.
+   - Right: the version is abandoned, as NOTES.md says of a file that "changes during the run".
+   - Seen: the new bytes arrive under the old day and issue time. The note says that nothing was
+     omitted, and it exits with 0. The last review's bug 2 is a change after the file's copy.
+
+### For the owner to decide
+README.md or NOTES.md allows these, but they could hurt.
+- **A slip in the list deletes a sound full version.** Deliver `full` as ["summit.txt", "wind/"], with
+  `reduced` as ["summit.txt"]. Add "snow.txt", which the source lacks, to `full`, and run again. The
+  reduced version is sent, the forty delivered charts are removed, and it exits with 0. Likewise one
+  damaged chart costs the other 39, if wind/ has been cleared in the source.
+- **Work on other folders can cost an essential bundle.** With 20 ms for each file that's opened, a
+  delivered optional folder of 1,500 files took all of a 20 s run to look into, and nothing was
+  copied. With 20 ms for each that's removed, an outdated one of that size took all of a 30 s run
+  after the reduced version, and cost a full one that needed 5 s.
+- **The note can send the climbers to a damaged forecast.** If the new issue is omitted, it says "The
+  one here is OLDER" without reading that one, even with time to spare. Its summit.txt was damaged,
+  and the note didn't list it under NOT CHECKED.
+- **The provisional note vouches for an incomplete folder.** It says that whatever "has no folder
+  here was omitted". After a kill during the resending, the only folder there lacked a file, and
+  nothing told the climbers to ignore it.
+- **A good forecast is held back for one that can't be sent.** With two issues in the list, and a file
+  of the newer one missing, the climbers get neither.
+- **One moment's trouble is final.** A source that was away for 0.7 s cost the essential bundle, and
+  the run ended with 28 of its 30 s unused. When .unfinished-* was deleted during a run, nothing more
+  was copied to the healthy storage, and it waited out the deadline and exited with 3.
