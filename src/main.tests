@@ -1051,3 +1051,68 @@ test "names that differ only in case are all sent, unless the storage can't tell
     expect note().ends_with("2027-05-14: the storage refused a name.\n")
   })
 }
+
+const all_here = "Bundles here: 1 of 1. Nothing was omitted.\n"
+
+fn charts(prefix: Str) -> List<Text> {
+  List.filled_by(40, i => "wind/{prefix}{i.zero_pad(2)}.grib")
+}
+
+// The forecast has no reduced version, and its folder has forty charts.
+fn with_forty_charts(scene: fn()) {
+  with_wind_folder(() => {
+    for name in wind_files[1..] { remove_file("in/{name}") }
+    for name in charts("chart") { write_file("in/{name}", name) }
+    write_list(everest(reduced: "null"))
+    scene()
+  })
+}
+
+fn contents_of(folder: Str) -> List<(Text, Text?)> {
+  outgoing().filter(path => path.starts_with(folder)).map(path => (path, read_file("out/{path}")))
+}
+
+test "delivered charts stay when their source folder is cleared but for one file, or refilled"
+    with scenarios {
+  with_forty_charts(() => {
+    expect run_briefly().exit_code == 0
+    delivered = contents_of(everest_full)
+    for name in charts("chart") { remove_file("in/{name}") }
+    write_file("in/wind/Thumbs.db", "")
+    expect_nothing_is_copied()
+    expect contents_of(everest_full) == delivered and note().ends_with(all_here)
+
+    remove_file("in/wind/Thumbs.db")
+    for name in charts("next") { write_file("in/{name}", name) }
+    forecast = everest(reduced: "null")
+    write_list("{forecast}, {forecast.replace("05-14", "05-15")}")
+    expect run_briefly().exit_code == 0 and contents_of(everest_full) == delivered
+    next_day = everest_full.replace("05-14", "05-15")
+    for name in charts("next") { expect read_file("out/{next_day}/{name}") == name }
+  })
+}
+
+test "a new file in a listed folder needs a later issue time, and the screen says so"
+    with scenarios {
+  with_forty_charts(() => {
+    expect not run_briefly().stdout.contains("later issue time")
+    write_file("in/wind/late.grib", "late")
+    result = run_briefly()
+    expect result.exit_code == 0 and not result.stdout.contains("copying")
+    expect result.stdout.lines().any(line => {
+      line.contains("wind/late.grib") and line.contains("a later issue time")
+    })
+
+    names = ["summit.txt"] + charts("chart")
+    expect_wind_delivered(names)
+
+    write_list(everest(reduced: "null").replace("T06:", "T12:"))
+    later = everest_full.replace("T06", "T12")
+    for _ in 0..2 {
+      again = run_briefly()
+      expect again.exit_code == 0 and not again.stdout.contains("later issue time")
+      expect_just(later, names + ["wind/late.grib"])
+      remove_file("out/{later}/wind/chart07.grib")
+    }
+  })
+}

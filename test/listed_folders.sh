@@ -78,6 +78,15 @@ for make in mkfifo 'ln -s ../secret' "ln -s $PWD/secret"; do
   expect_reduced
 done
 
+echo "A file that comes after the delivery needs a later issue time, even if it's a dangling link."
+for make in touch 'ln -s nowhere'; do
+  start
+  run
+  $make today/wind/late.grib
+  expect_full 3
+  grep -q 'wind/late.grib.* a later issue time' log
+done
+
 echo "No name in the folder gets the list refused."
 start
 for name in SHA256SUMS.txt 300HPA.grib 'a\\b' 'a\nb' 'caf\351' ' ' -; do
