@@ -406,6 +406,26 @@ test "if the source has no such folder, a delivered one only needs some file bel
   expect folders.look(draft()) is :incomplete
 }
 
+// A run copies the bundle again if it couldn't look into the folder.
+test "no draft replaces a sound delivery, whatever files the draft has" {
+  var first = opened_with(["a", "maps/"])
+  sent = first.inspect(["a", "maps/"])
+  first.copy_all(draft(), sent)
+  first.publish(draft(), sent, is_damaged: false)
+  first.lock = none
+
+  io.rename("in/maps/b", "in/maps/c")
+  var second = opened_with(["a", "maps/"])
+  files = second.inspect(["a", "maps/"])
+  second.copy_all(draft(), files)
+  for _ in 0..2 {
+    expect second.publish(draft(), files, is_damaged: false) fails :destination(e)
+      and e.reason is :exists
+  }
+
+  expect_delivered()
+}
+
 test "checksums alone don't make a folder whole" {
   (folders, other) = (opened_with_list(), edition("k2", 7, :full))
   Disk.files["out/{other.folder_name()}/SHA256SUMS.txt"] = []

@@ -1116,3 +1116,47 @@ test "a new file in a listed folder needs a later issue time, and the screen say
     }
   })
 }
+
+// What a source folder has under one name.
+type Holding = nothing | chart | other_chart | forbidden | subfolder
+
+fn fill_wind(holdings: [Holding]) {
+  main_host().edit_disk(disk => {
+    disk.files.retain((path, _) => not path.starts_with("in/wind/"))
+    disk.folders.retain((path, _) => not path.starts_with("in/wind/"))
+  })
+
+  for index, holding in holdings {
+    path = "in/wind/{"x".repeat(index + 1)}"
+    match holding {
+      :nothing => {}
+      :subfolder => write_file("{path}/deep", "deep")
+      else => write_file(path, holding.name)
+    }
+
+    if holding is :forbidden { main_host().edit_disk(disk => disk.denied.push(path)) }
+  }
+}
+
+test "whatever its source folder comes to hold, a sound delivery counts and is left as it is" (
+  sent: [Holding; 4],
+  later: [Holding; 4],
+  has_reduced: Bool,
+  is_essential: Bool,
+  has_stray: Bool,
+) with scenarios {
+  with_wind_folder(() => {
+    forecast = everest(reduced: if has_reduced { `["summit.txt"]` } else { "null" })
+    write_list(forecast.replace("true", "{is_essential}"))
+    fill_wind(sent.map(it => if it is :forbidden { Holding.chart } else { it }))
+    write_file("in/wind/first", "first")
+    expect run_briefly().exit_code == 0
+    if has_stray { write_file("out/{everest_full}/wind/.DS_Store", "stray") }
+    delivered = contents_of(everest_full)
+
+    fill_wind(later)
+    expect_nothing_is_copied()
+    expect outgoing_folders() == [everest_full] and contents_of(everest_full) == delivered
+    expect note().ends_with(all_here)
+  })
+}
