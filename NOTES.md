@@ -1,9 +1,9 @@
 # Notes
 
 ## Open questions about the spec
-- If a listed folder gains a file after its version was delivered, should the same issue be sent
-  again? For now it is, as if the new name had been typed into the list. The other choice is to wait
-  for a later issue time, as corrected files do.
+- If only the reduced version of an issue was delivered, should a later run still send the full one
+  when their listed folders have changed since? For now it does, with the files that are there then,
+  and the reduced one goes. The other choice is to wait for a later issue time.
 
 ## Rules that must always hold
 1. A bundle appears only when all the files in one of its versions are there, whatever fails.
@@ -26,6 +26,8 @@
 14. While an essential bundle is waiting, no time goes on reading folders, except for room that's
     wanted.
 15. Nothing from outside the source folder is ever copied.
+16. A sound delivery is never replaced, removed or called incomplete because its source folders have
+    changed.
 
 ## Other rules
 - An essential bundle stops waiting when one of its versions is in the folder, or when it's
@@ -52,10 +54,10 @@
   costs the version, as does a subfolder that can't be listed.
 - If the source has no files to give for such an entry, a delivered folder only needs some file
   below that name, and its checksums speak for the rest.
-- A delivered folder has been *outgrown* if it only lacks files that the source's folders have gained
-  since. That's told without reading, by its checksums being no longer than its files account for.
-  It counts as incomplete, but only goes for its own replacement or a better one. If the list has a
-  newer issue, whose files those may be, it counts as whole.
+- That a folder has lost a listed folder's file is told without reading, by its checksums being
+  longer than its files account for, and its lacking a file that the source has. Otherwise, as when
+  stray files hide the loss, it's the reading that finds it, and the folder is called damaged.
+- The screen names the first new file of each delivered bundle, unless the list has a later issue.
 - An outgoing folder that's inside a listed folder is part of what that entry stands for.
 - Names in a source folder that differ only in case are all sent, unless the storage ignores case.
   Then the version is abandoned before it's begun, as having a name that the storage refuses.

@@ -47,6 +47,7 @@ pub fn Courier.survey(
       if job.needs(version) { job.attempt(version) = prepare(storage, bundle, version) }
     }
 
+    mention_new_files(storage, job)
     jobs.push(job)
   }
 
@@ -58,6 +59,19 @@ pub fn Courier.look_at(edit self, holdings: Holdings) {
   claim every job in @jobs { job.is_there() == shows(holdings.whole, job.bundle) }
 
   for edit job in @jobs { job.look_at(holdings) }
+}
+
+fn mention_new_files(storage: any Storage, job: Job) {
+  edition = job.best_present() else return
+  if edition.issued != job.bundle.issued { return }
+  name = storage.first_new_file(edition) catch trouble {
+    if trouble is :interrupted { fail trouble }
+    none
+  }
+
+  if name is some(new) {
+    say("{edition} was delivered without {new}: new files need a later issue time")
+  }
 }
 
 fn prepare(storage: any Storage, bundle: Bundle, version: Version) -> Attempt {

@@ -46,7 +46,7 @@ pub Folders is Storage {
       }
 
       // The list can't have such a name, but a folder can, and its copy would never come out whole.
-      if @has_folder_among(entries) and case_twin_in(files) is some(name) {
+      if has_folder_among(entries) and case_twin_in(files) is some(name) {
         outgoing = @open_outgoing()
         if outgoing.exists(@work_name.upper_ascii()) { fail outgoing.error(name, :exists) }
       }
@@ -81,11 +81,8 @@ pub Folders is Storage {
   fn look(self, edition: Edition) -> Look {
     interruptibly(() => {
       outgoing = @open_outgoing()
-      if not @is_whole(outgoing, edition) {
-        if not @is_outgrown(outgoing, edition) { return Look.incomplete }
-
-        // The source's files may be a later model run's, which say nothing about this one.
-        if not @lists_later_issue(edition) { return :outgrown }
+      if not @is_as_delivered(outgoing, edition) and not @has_listed_files(outgoing, edition) {
+        return Look.incomplete
       }
 
       if @locate(outgoing, edition) is :in_view { return :written }
@@ -94,6 +91,21 @@ pub Folders is Storage {
       } else {
         :with_checksums
       }
+    })
+  }
+
+  fn first_new_file(self, edition: Edition) -> FileName? {
+    in_source = (try @listed.get(edition)).flat_map(entry => {
+      if @contents.get(entry) is some(:files(names)) { names } else { [] }
+    })
+
+    if in_source.is_empty() { return none }
+    interruptibly(() => {
+      (outgoing, folder) = (@open_outgoing(), edition.folder_name())
+      held = Set.of(files_in(outgoing, folder))
+
+      // Some storage lists a name in another spelling.
+      in_source.first_where(name => not held.has(name) and not has_file(outgoing, folder, name))
     })
   }
 
@@ -134,13 +146,12 @@ pub Folders is Storage {
     // A listing can't tell by the names that a folder has been replaced.
     if edit @synced is some(editions) { editions.swap_remove(draft) }
 
-    (from, to) = (@draft_path(draft), draft.folder_name())
     if @stamps.has(draft) {
       interruptibly(() => @move_again(@open_outgoing(), draft, files, is_damaged))
     } else {
-      stamp = interruptibly(() => stamp_of(@open_outgoing(), from))
+      stamp = interruptibly(() => stamp_of(@open_outgoing(), @draft_path(draft)))
       @stamps[draft] = stamp else fail Trouble.draft_lost
-      interruptibly(() => move_into_view(@open_outgoing(), from, to, files, is_damaged))
+      interruptibly(() => @move_into_view(@open_outgoing(), draft, files, is_damaged))
     }
 
     if edit @synced is some(editions) { editions.add(draft) }
@@ -261,7 +272,7 @@ fn entries_of(folder: io.Folder) -> List<(Text, FileKind?)> {
   })
 }
 
-fn Folders.is_whole(self, outgoing: io.Folder, edition: Edition) -> Bool {
+fn Folders.has_listed_files(self, outgoing: io.Folder, edition: Edition) -> Bool {
   folder = edition.folder_name()
   entries = @listed.get(edition) else return has_any_file(outgoing, folder, folder)
   entries.all(entry => match @contents.get(entry) {
@@ -272,28 +283,34 @@ fn Folders.is_whole(self, outgoing: io.Folder, edition: Edition) -> Bool {
   })
 }
 
-// This is asked of a folder that isn't whole. Its checksums have a line for each file that it was
-// sent with, so their size shows a loss without their being read.
-fn Folders.is_outgrown(self, outgoing: io.Folder, edition: Edition) -> Bool {
+// Whether a version with listed folders still has what it was sent with, whatever the source holds
+// now. Its checksums have a line for each of those files, so their size shows a loss without their
+// being read. If other files have been added and hide that, it's the reading that finds it.
+fn Folders.is_as_delivered(self, outgoing: io.Folder, edition: Edition) -> Bool {
   folder = edition.folder_name()
   entries = @listed.get(edition) else return false
-  if not @has_folder_among(entries) { return false }
-  if not entries.all(entry => has_some_of(outgoing, folder, entry)) { return false }
-
-  stamp = stamp_of(outgoing, folder) else return false
-  held = outgoing.walk(folder, _ => true).filter_map(entry => {
-    if entry.stat.kind is :file and entry.name != checksums_name {
-      FileName.of(entry.name)
-    } else {
-      none
-    }
-  })
-
-  stamp.size <= checksums.size_for(held)
+  has_folder_among(entries)
+    and entries.all(entry => has_some_of(outgoing, folder, entry))
+    and stamp_of(outgoing, folder) is some(stamp)
+    and stamp.size <= checksums.size_for(files_in(outgoing, folder))
 }
 
-fn Folders.lists_later_issue(self, edition: Edition) -> Bool {
-  @listed.any((other, _) => other.subject == edition.subject and other.issued > edition.issued)
+// Leaves out the checksums, and any subfolder that's forbidden, since that may be someone else's.
+fn files_in(outgoing: io.Folder, folder: Str) -> List<FileName> {
+  var files = List<FileName>(), unvisited: List<Text> = [""]
+  while unvisited.pop() is some(prefix) {
+    path = "{folder}/{prefix}"
+    below = outgoing.subfolder(path.trim_suffix("/")) catch io.Error { reason: :denied, .. } {
+      continue
+    }
+
+    for (name, kind) in entries_of(below) {
+      if kind == :file and "{prefix}{name}" != checksums_name { files.push("{prefix}{name}") }
+      if kind == :folder { unvisited.push("{prefix}{name}/") }
+    }
+  }
+
+  files
 }
 
 fn has_some_of(outgoing: io.Folder, folder: Str, entry: SourceName) -> Bool {
@@ -358,12 +375,11 @@ fn Folders.move_again(
   files: [SourceFile],
   is_damaged: Bool,
 ) {
-  (from, to) = (@draft_path(draft), draft.folder_name())
   if @locate(outgoing, draft) is :in_view { return outgoing.sync() }
-  if not is_damaged { return move_into_view(outgoing, from, to, files, is_damaged) }
+  if not is_damaged { return @move_into_view(outgoing, draft, files, is_damaged) }
 
   if @locate(outgoing, draft) is :out_of_sight {
-    move_into_view(outgoing, from, to, files, is_damaged)
+    @move_into_view(outgoing, draft, files, is_damaged)
 
     // A swap that was given up on may come late.
     if @locate(outgoing, draft) is :in_view { return }
@@ -419,9 +435,7 @@ fn sync_moves_into(outgoing: io.Folder, work: Str) {
   outgoing.sync()
 }
 
-fn Folders.has_folder_among(self, entries: [SourceName]) -> Bool {
-  entries.any(entry => @contents.has(entry))
-}
+fn has_folder_among(entries: [SourceName]) -> Bool { entries.any(entry => entry.ends_with("/")) }
 
 // Returns a file's name that storage which ignores case would take for another's, or a subfolder's.
 fn case_twin_in(files: [SourceFile]) -> FileName? {
@@ -504,19 +518,32 @@ fn write_piece(outgoing: io.Folder, path: Str, at: Size, piece: [u8]) {
   file.close()
 }
 
-fn move_into_view(outgoing: io.Folder, from: Str, to: Str, files: [SourceFile], is_damaged: Bool) {
-  claim before io.Folder.rename_new(_, moved, _, _, _) { moved == from and is_ready(from, files) }
-  claim before io.Folder.swap(_, moved, _, _) { moved == from and is_ready(from, files) }
+fn Folders.move_into_view(
+  self,
+  outgoing: io.Folder,
+  draft: Edition,
+  files: [SourceFile],
+  is_damaged: Bool,
+) {
+  claim before io.Folder.rename_new(_, moved, _, _, _) {
+    moved == @draft_path(draft) and is_ready(moved, files)
+  }
 
-  // What has the name is only replaced if it has been found damaged, or to lack one of the files.
+  claim before io.Folder.swap(_, moved, _, _) {
+    moved == @draft_path(draft) and is_ready(moved, files)
+  }
+
+  // What has the name is only replaced if it has been found damaged, or to lack one of the files
+  // for some other reason than that the source's folders have changed.
   claim before io.Folder.swap(_, _, replaced, _) {
-    replaced == to and (is_damaged or was_incomplete(to, files))
+    replaced == draft.folder_name() and (is_damaged or was_incomplete(draft, files))
   }
 
   claim before io.Folder.rename(_, replaced, _, _, _) {
-    replaced == to and (is_damaged or was_incomplete(to, files))
+    replaced == draft.folder_name() and (is_damaged or was_incomplete(draft, files))
   }
 
+  (from, to) = (@draft_path(draft), draft.folder_name())
   if not has_every_file(outgoing, from, files) {
     // An earlier try may have made the move, and then failed to sync it.
     if not is_damaged and has_every_file(outgoing, to, files) { return outgoing.sync() }
@@ -530,8 +557,9 @@ fn move_into_view(outgoing: io.Folder, from: Str, to: Str, files: [SourceFile], 
 
   for folder in subfolders_of(files) { outgoing.sync("{from}/{folder}") }
   outgoing.sync(from)
-  is_replacing =
-    outgoing.stat(to)?.kind == :folder and (is_damaged or lacks_a_file(outgoing, to, files))
+  is_replacing = outgoing.stat(to)?.kind == :folder
+    and (is_damaged
+      or (lacks_a_file(outgoing, to, files) and not @is_as_delivered(outgoing, draft)))
   if not is_replacing { return outgoing.rename_new(from, to) }
 
   // A damaged folder that came back without its checksums would pass for a whole one. This has
@@ -573,10 +601,10 @@ spec fn is_ready(draft: Str, files: [SourceFile]) -> Bool {
   is_whole and is_counted and is_synced
 }
 
-spec fn was_incomplete(folder: Str, files: [SourceFile]) -> Bool {
+spec fn was_incomplete(edition: Edition, files: [SourceFile]) -> Bool {
   any has_file(_, looked_in, name) returned false {
-    looked_in == folder and any file in files { file.name == name }
-  }
+    looked_in == edition.folder_name() and any file in files { file.name == name }
+  } and Folders.is_as_delivered(edition: edition) returned false
 }
 
 fn lacks_a_file(outgoing: io.Folder, folder: Str, files: [SourceFile]) -> Bool {

@@ -102,7 +102,7 @@ fn Inventory.has_its_names(self, edition: Edition) -> Bool {
 
 spec fn Inventory.is_held_whole(self, edition: Edition) -> Bool {
   @looks.get(edition) is some(look)
-    and look is not :incomplete | :outgrown
+    and look is not :incomplete
     and @findings.get(edition) is none | some(:right)
 }
 
@@ -283,17 +283,12 @@ fn Inventory.removal_of(self, subject: Subject) -> Removal? {
         or @findings.get(removal.edition) is none | some(:right | :damaged(_)))
   }
 
-  // Nor does one that its source has outgrown go for anything but a better one.
-  claim if result is some(removal) and @looks.get(removal.edition) == :outgrown {
-    is_better(removal.kept, removal.edition)
-  }
-
   // There's one to make while any folder has a better one beside it, unless its removal has failed.
   claim if @folders.get(subject) is some(editions) {
     every worse in editions {
       every better in editions {
         if is_better(better, worse)
-            and @looks.get(better) is not some(:incomplete | :outgrown)
+            and @looks.get(better) is not some(:incomplete)
             and @findings.get(better) is none | some(:right)
             and not @put_off.has(worse) {
           result is not none
@@ -313,12 +308,10 @@ fn Inventory.removal_of(self, subject: Subject) -> Removal? {
 }
 
 // A full version may only go for its reduced one if it turns out incomplete, or is surely damaged.
-// One that's outgrown still has all that it was sent with, so it waits for its own replacement.
 fn Inventory.could_go_for(self, kept: Edition, edition: Edition) -> Bool {
   kept.supersedes(edition)
     or (edition != kept
       and edition.issued == kept.issued
-      and @looks.get(edition) != :outgrown
       and (not @is_damaged(edition) or @is_surely_damaged(edition)))
 }
 

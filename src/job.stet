@@ -56,10 +56,14 @@ pub fn Job.look_at(edit self, holdings: Holdings) {
   @unread = holdings.unread.filter(edition => edition.subject == subject)
 }
 
+pub fn Job.best_present(self) -> read Edition? {
+  @present.max_by(edition => (edition.issued, edition.version is :full))
+}
+
 // Returns the folder that counts as the bundle, if it's still to be read.
 pub fn Job.unchecked(self) -> read Edition? {
   if @unread.is_empty() { return none }
-  best = try @present.max_by(edition => (edition.issued, edition.version is :full))
+  best = try @best_present()
   if best.issued >= @bundle.issued and @unread.has(best) { best } else { none }
 }
 

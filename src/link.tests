@@ -6,7 +6,7 @@ import sim
 import tasks
 import ./checksums { Entry }
 import ./forecast { Edition }
-import ./manifest { Bundle, SourceName, checksums_name }
+import ./manifest { Bundle, FileName, SourceName, checksums_name }
 import ./samples { at_hour, source_file, subject }
 import ./storage { Answer, Look, Request, SourceFile, Storage, Trouble }
 
@@ -196,6 +196,8 @@ pub Link is Storage {
     if @summed.has(edition) { return :with_checksums }
     if @published.has(edition) { :written } else { :without_checksums }
   }
+
+  fn first_new_file(self, _edition: Edition) -> FileName? { none }
 
   fn read(edit self, edition: Edition, request: Request) -> Answer {
     summed = copy (@summed.get(edition) else panic("only an earlier run's checksums are read"))

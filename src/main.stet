@@ -24,7 +24,7 @@ import ./session
 // it or found it right.
 claim before Folders.retire(_, edition) inside Inventory.remove_next {
   any Folders.look(_, kept) returned look {
-    look is not :incomplete | :outgrown
+    look is not :incomplete
       and (look is not :with_checksums or is_found_right(kept))
       and (is_better(kept, edition)
         or (kept.subject == edition.subject
@@ -49,11 +49,11 @@ claim before Folders.publish(_, draft, _, is_damaged) inside Courier.publish {
 }
 
 // A draft only comes into view by the move that's checked first. A plain rename only hides things.
-claim never uses io.Folder.rename_new except [folders.move_into_view]
-claim never uses io.Folder.swap except [folders.move_into_view]
+claim never uses io.Folder.rename_new except [Folders.move_into_view]
+claim never uses io.Folder.swap except [Folders.move_into_view]
 
 claim never uses io.Folder.rename except [
-  folders.move_into_view,
+  Folders.move_into_view,
   Folders.retire,
   Folders.clear_leftovers,
 ]

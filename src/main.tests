@@ -959,17 +959,19 @@ test "a delivered bundle stays whole when its source folder is cleared" with sce
   })
 }
 
-test "a bundle is sent again if its listed folder has gained a file" with scenarios {
+test "a bundle with no checksums is sent again if its listed folder has gained a file"
+    with scenarios {
   with_wind_folder(() => {
     write_list(everest(reduced: each(`["summit.txt"]`, "null")))
     expect run_briefly().exit_code == 0
+    remove_file("out/{everest_full}/SHA256SUMS.txt")
     write_file("in/wind/late.grib", "late")
     expect run_briefly().exit_code == 0
     expect_wind_delivered(wind_files + ["wind/late.grib"])
   })
 }
 
-test "if it can't be, it only goes for its reduced version if it has lost a file too"
+test "a full version that can't be sent again only goes for its reduced one if it has lost a file"
     with scenarios {
   with_wind_folder(() => {
     expect run_briefly().exit_code == 0
@@ -983,8 +985,7 @@ test "if it can't be, it only goes for its reduced version if it has lost a file
       if lost != "" {
         expect_just(everest_reduced, ["summit.txt"])
       } else {
-        expect check().stdout == "{everest_full}: ok.\n{everest_reduced}: ok.\n2 of 2 ok.\n"
-        expect note().ends_with("ONLY\n{unreadable}\n{ignore}- {everest_full}: incomplete.\n")
+        expect_wind_delivered()
       }
     }
 

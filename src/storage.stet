@@ -9,14 +9,14 @@ import ./manifest { FileName, SourceName }
 pub data SourceFile { name: FileName, stat: io.Stat }
 
 // A folder is whole if it has every file that's listed for it, or any file if none is listed.
+// For a listed folder those are the files that it was sent with, if it has checksums to show that.
 pub type Look =
   | incomplete
-  | outgrown  // It only lacks files that the source's listed folders have gained since it was sent.
   | without_checksums
   | with_checksums
   | written  // It's this run's own copy.
 
-pub fn Look.is_whole(self) -> Bool { self is not :incomplete | :outgrown }
+pub fn Look.is_whole(self) -> Bool { self is not :incomplete }
 
 // Asks for a piece of a file in a bundle's folder. It's only short at the end of the file.
 pub data Request { name: FileName, at: Size, max_size: Size }
@@ -71,6 +71,9 @@ pub trait Storage {
 
   // Looks at the names in an edition's folder, and reads nothing.
   look(self, edition: Edition) -> Look fails Trouble
+
+  // Returns a file that the edition's listed folders have in the source, and its folder lacks.
+  first_new_file(self, edition: Edition) -> FileName? fails Trouble
 
   // Only fails for trouble with the storage as a whole.
   read(edit self, edition: Edition, request: Request) -> Answer fails Trouble

@@ -5,7 +5,7 @@ import tasks
 import unix
 import ./folders { Folders }
 import ./forecast { Edition }
-import ./manifest { SourceName }
+import ./manifest { FileName, SourceName }
 import ./progress { Audience, StandardOutput }
 import ./session
 import ./storage { Answer, Look, Request, SourceFile, Storage, Trouble }
@@ -25,6 +25,7 @@ Throttled is Storage {
   fn open(edit self) { @folders.open() }
   fn list(edit self) -> List<Edition> { @folders.list() }
   fn look(self, edition: Edition) -> Look { @folders.look(edition) }
+  fn first_new_file(self, edition: Edition) -> FileName? { @folders.first_new_file(edition) }
 
   fn read(edit self, edition: Edition, request: Request) -> Answer {
     @folders.read(edition, request)
@@ -101,12 +102,12 @@ test "the sizes of a listed folder's files count in the plan" {
   expect io.list_names("out").join(" ") == "{reduced} NOTE.txt"
 }
 
-test "delivered charts stay if there's no time to send them again with a new one" {
+test "delivered charts still count if there'd be no time to send them again with a new one" {
   fill_source(chart_size: 3)
   _ = run_minute()
   Disk.files["in/wind/late.grib"] = List.filled(20_000_000, u8('a'))
-  expect run_minute().contains(too_slow)
-  expect io.list_names("out").join(" ") == "{full} {reduced} NOTE.txt"
+  expect run_minute().ends_with("Nothing was omitted.\n")
+  expect io.list_names("out").join(" ") == "{full} NOTE.txt"
   expect io.read("out/{full}/wind/300hpa.grib") == "aaa".bytes
 }
 
