@@ -1,0 +1,39 @@
+#!/bin/sh
+# Runs the built program beside many files that don't matter, while strace delays its system calls.
+set -eu
+
+if ! strace -o /dev/null -e inject=fsync:delay_exit=1 true 2> /dev/null; then
+  echo "strace can't delay system calls here" > "$SKIP_FILE"
+  exit 0
+fi
+
+issue='"place": "everest", "day": "2027-05-14", "issued": "2027-05-13T06:00:00Z"'
+forecast=out/2027-05-14_everest_forecast_issued-2027-05-13T060000Z_full
+
+mkdir -p today/wind out
+head -c 6000 /dev/urandom > today/summit.txt
+for chart in $(seq 40); do head -c 100000 /dev/urandom > today/wind/$chart.grib; done
+
+# Runs for $1 seconds with syncs of 10 ms. The other arguments are for strace.
+run() {
+  seconds=$1
+  shift
+  started=$(date +%s%3N)
+  strace -f --seccomp-bpf -o /dev/null -e trace=fsync,unlinkat -e inject=fsync:delay_exit=10000 \
+    "$@" "$PROGRAM" today out --within "${seconds}s"
+  test $(($(date +%s%3N) - started)) -lt $((seconds * 1000 + 500))
+}
+
+echo "Yesterday's unfinished tiles wait for the forecast, and cost neither the note nor the exit code."
+echo "{\"bundles\": [{$issue, \"essential\": true, \"full\": [\"summit.txt\", \"wind/\"]}]}" \
+  > today/bundles.json
+mkdir -p out/.unfinished-0123abcd/clouds/tiles
+seq -f 'out/.unfinished-0123abcd/clouds/tiles/%g' 5000 | xargs touch
+run 10 -e inject=unlinkat:delay_exit=20000
+test $(($(date -r $forecast/SHA256SUMS.txt +%s%3N) - started)) -lt 5000
+test "$(tail -n +2 out/NOTE.txt)" = 'Bundles here: 1 of 1. Nothing was omitted.'
+test "$(find out/.unfinished-* -type f | wc -l)" -lt 5000
+
+echo "A run that has the time clears them."
+"$PROGRAM" today out --within 30s
+test "$(ls -A out | wc -l)" = 2
