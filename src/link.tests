@@ -56,7 +56,10 @@ pub data Link {
   // each note and kept room that any copying went on under
   while_copying: Set<(Text, Int)> = Set(),
   unsettled: Set<Edition> = Set(),  // They were moved out of sight, by removals that were cut off.
-  is_open: Bool = false,            // There's a hidden work folder.
+  leftovers: Int = 0,  // the files of an earlier run's unfinished copies, of 2 kB each
+  removal_time: Duration = 0s,  // for one of those
+  published_at_clearing: List<Edition>? = none,  // when the first one went
+  is_open: Bool = false,  // There's a hidden work folder.
 }
 
 pub fn link(speeds: [(Duration, Int)]) -> Link {
@@ -153,7 +156,15 @@ fn Link.time_when_sent(self, begun: Duration, bytes: Int) -> Duration {
 }
 
 fn Link.free(self) -> Int {
-  @capacity - @sizes.values().sum() - @drafts.values().sum() - @note.size - @kept_room
+  taken = @sizes.values().sum() + @drafts.values().sum() + 2000 * @leftovers
+  @capacity - taken - @note.size - @kept_room
+}
+
+fn Link.remove_leftover(edit self) {
+  if @published_at_clearing is none { @published_at_clearing = @published }
+  @answer()
+  @leftovers -= 1
+  @occupy(0, @now() + @removal_time)
 }
 
 fn Link.require_room(self, size: Int) {
@@ -179,7 +190,10 @@ pub Link is Storage {
     })
   }
 
-  fn open(edit self) { @is_open = true }
+  fn open(edit self) {
+    while @leftovers > 0 { @remove_leftover() }
+    @is_open = true
+  }
 
   fn list(edit self) -> List<Edition> {
     @answer()

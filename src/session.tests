@@ -384,6 +384,46 @@ test "no more time goes on a version that still has no room, whatever the storag
   expect after.note.contains("- ESSENTIAL a forecast for 2027-03-02: not enough room.")
 }
 
+type Tiles = Int where 0 <= it <= 5000
+type RemovalTime = Int where 0 <= it <= 1500  // in ms
+
+test "with room to spare, leftovers cost no version that fits, nor the note or the exit code" (
+  camps: [(Bool, Kilobytes, Brief?); 3],
+  leftovers: Tiles,
+  removal: RemovalTime,
+  sync: QuickSync,
+) {
+  bundles = List.filled_by(3, i => {
+    Bundle { ..optional("p{i}", camps[i].1, camps[i].2), essential: camps[i].0 }
+  })
+
+  clean = Link { ..healthy(), syncs: [(0s, 1ms * sync)], removal_time: 1ms * removal }
+  (plain_outcome, plain) = run_minute(bundles, clean)
+  (outcome, after) = run_minute(bundles, Link { ..clean, start: Clock.monotonic(), leftovers })
+  expect after.published == plain.published and outcome == plain_outcome
+  expect after.has_final_note() and not after.is_open
+  if after.published_at_clearing is some(before) { expect before == after.published }
+}
+
+// They fill all but `free` kB, and would take 100 s to clear.
+test "leftovers give up the room that an essential bundle needs, and little more, while it waits" (
+  size: Modest,
+  free: Slack,
+  is_room_reported: Bool,
+) {
+  storage = Link {
+    ..healthy(),
+    leftovers: 5000,
+    removal_time: 20ms,
+    capacity: 10_000_000 + 1000 * free,
+    unusable_room: if is_room_reported { 0 } else { 1 << 40 },
+  }
+
+  (outcome, after) = run_minute([essential("a", size), optional("b", 1)], storage)
+  expect outcome is :essentials_delivered and summary(after.published) == "a full, b full"
+  expect after.copied_until < 9s
+}
+
 // The trouble comes halfway through a's full version.
 fn with_mishap(trouble: Trouble) -> Link {
   Link { ..healthy(), mishaps: Map.of_pairs([((edition("a", 6, :full), 500_000), trouble)]) }
