@@ -28,6 +28,9 @@
 15. Nothing from outside the source folder is ever copied.
 16. A sound delivery is never replaced, removed or called incomplete because its source folders have
     changed.
+17. While an essential bundle is waiting, no time goes on leftovers whose room isn't wanted, apart
+    from renaming the last run's folder at the start. That's for rule 4: it stops a run that no lock
+    kept out, and two runs could each remove the forecast that the other keeps.
 
 ## Other rules
 - An essential bundle stops waiting when one of its versions is in the folder, or when it's
@@ -84,8 +87,8 @@
 - If it's just after a stall that nothing seems to fit, up to three more pieces are copied, to be
   sure of the speed, before optional folders are read.
 - A long reading stops now and then to time a small hidden write, for the sake of the note.
-- Unfinished copies are kept in .unfinished-*, which a crash leaves behind and the next run removes
-  without resuming.
+- Unfinished copies are kept in .unfinished-*, which a crash or the deadline leaves behind. Later
+  runs remove those leftovers without resuming, half a second's worth at a time. A signal stops that.
 - Waiting essential bundles go in order of priority, each as its reduced version if that has fewer
   bytes and is predicted to finish. Their full versions follow as upgrades, before optional bundles.
 - A reduced version that fails three times running gives way to the full one. It's tried again every
@@ -119,8 +122,9 @@
   takes two of its files' names for one. Other storage failures are retried until time is up, from
   the last piece that was saved.
 - Room is wanted when the storage says that it's full, or reports too little for the waiting
-  essential bundle that would otherwise go next. Folders are then removed one at a time, until
-  there's enough. Before a version is abandoned for lack of room, other unfinished copies go too.
+  essential bundle that would otherwise go next. Leftovers then go first, and then folders one at a
+  time, until there's enough. Leftovers also go for any other version that's next and lacks room.
+  Before a version is abandoned for lack of room, other unfinished copies go too.
 - Once the essential bundles' folders have been read, a reading that a removal waits for also comes
   at once if the storage reports too little room for whatever would be copied next.
 - A removal that fails gets three tries, and more whenever room is wanted and after the final note.

@@ -10,7 +10,7 @@ import ./meter { Meter, block_size, pieces_to_be_sure }
 import ./plan { Candidate }
 import ./progress { say }
 import ./reserve { Reserve, syncs_to_retire }
-import ./storage { Storage, Trouble, pause }
+import ./storage { Storage, Trouble, clearing_time, pause }
 import ./timed_reading { Allowance }
 
 pub type Courier {
@@ -143,6 +143,14 @@ pub fn Courier.copy_bundles(edit self, edit storage: any Storage) {
         and courier.found_full == courier.jobs[index].bundle.edition(version))
   }
 
+  // Leftovers stay while any version might still be finished, unless their room is wanted.
+  claim before Courier.clear_leftovers(courier, _) {
+    (last plan.is_hopeless(candidates, _) returned true and describes_all(candidates, courier.jobs))
+      or (last plan.is_short_of_room(candidates, _, _) returned true
+        and describes_all(candidates, courier.jobs))
+      or last Trouble.is_full(_) returned true
+  }
+
   loop {
     now = Clock.monotonic()
     if now >= @reserve.safe_cutoff() { return }
@@ -151,6 +159,11 @@ pub fn Courier.copy_bundles(edit self, edit storage: any Storage) {
     candidates = @candidates(now)
     if @essential_reading(candidates, time_left) is some(edition) {
       @read(edit storage, edition)
+      continue
+    }
+
+    if storage.has_leftovers() and plan.is_short_of_room(candidates, time_left, @room) {
+      @clear_leftovers(edit storage)
       continue
     }
 
@@ -163,6 +176,12 @@ pub fn Courier.copy_bundles(edit self, edit storage: any Storage) {
 
     if @other_reading(candidates, time_left) is some(edition) {
       @read(edit storage, edition)
+      continue
+    }
+
+    // With no other work, the note is saved first.
+    if storage.has_leftovers() and @has_work() and plan.is_hopeless(candidates, time_left) {
+      @clear_leftovers(edit storage)
       continue
     }
 
@@ -236,20 +255,45 @@ fn Courier.closest_reading(self) -> Edition? {
   @inventory.closest_reading(@jobs.filter_map(job => job.unchecked().map(edition => edition)))
 }
 
-// Takes one step of a reading.
-fn Courier.read(edit self, edit storage: any Storage, edition: Edition) {
+// Other work than copying shows nothing of what the note would take. Returns whether it was time to
+// measure that again.
+fn Courier.probe_if_due(edit self, edit storage: any Storage) -> Bool {
   now = Clock.monotonic()
-  time_left = max(@reserve.safe_cutoff() - now, 0s)
-  if @reserve.is_out_of_date(now, max(@last_probe, @last_success)) {
-    _ = tasks.limit_waits(time_left, () => @probe(edit storage)) catch trouble {
-      if trouble is :interrupted { fail trouble }
-      @reserve.record_other(1, Clock.monotonic() - now)
-    }
+  if not @reserve.is_out_of_date(now, max(@last_probe, @last_success)) { return false }
 
-    @last_probe = Clock.monotonic()
-    return
+  time_left = max(@reserve.safe_cutoff() - now, 0s)
+  _ = tasks.limit_waits(time_left, () => @probe(edit storage)) catch trouble {
+    if trouble is :interrupted { fail trouble }
+    @reserve.record_other(1, Clock.monotonic() - now)
   }
 
+  @last_probe = Clock.monotonic()
+  true
+}
+
+// They go a few at a time, since those may make the room that was wanted.
+fn Courier.clear_leftovers(edit self, edit storage: any Storage) {
+  if @probe_if_due(edit storage) { return }
+
+  started = Clock.monotonic()
+  tasks.limit_waits(max(@reserve.safe_cutoff() - started, 0s), () => {
+    storage.clear_leftovers() catch trouble {
+      if trouble is :interrupted { fail trouble }
+      return pause()
+    }
+
+    // A removal that's cut off would hold up the note by about as much as the last one ran over.
+    @reserve.record_other(1, Clock.monotonic() - started - clearing_time)
+    @measure_room(storage)
+  })
+}
+
+// Takes one step of a reading.
+fn Courier.read(edit self, edit storage: any Storage, edition: Edition) {
+  if @probe_if_due(edit storage) { return }
+
+  now = Clock.monotonic()
+  time_left = max(@reserve.safe_cutoff() - now, 0s)
   allowance = Allowance {
     time_left: @reserve.cutoff() - now,
     patience: @reserve.patience(0, now),
@@ -412,6 +456,8 @@ fn Courier.recover(
   if trouble is :interrupted { fail trouble }
 
   if trouble.is_full() {
+    if storage.has_leftovers() { return @clear_leftovers(edit storage) }
+
     @inventory.retry_failed_removals()
     if @remove_one(edit storage) { return }
 

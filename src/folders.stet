@@ -13,12 +13,17 @@ import ./checksums { Entry }
 import ./contents { Contents, files_for }
 import ./forecast { Edition }
 import ./manifest { FileName, Files, SourceName, checksums_name }
-import ./storage { Answer, Look, Request, SourceFile, Storage, Trouble, subfolders_of }
+import ./storage {
+  Answer, Look, Request, SourceFile, Storage, Trouble, clearing_time, subfolders_of,
+}
 
 const note_name = "NOTE.txt"
 const work_prefix = ".unfinished-"
 const retired_mark = "_old-"
 const replaced_mark = "_part-"
+
+// A folder of an earlier run's that's still to be removed.
+type Leftover = work(Text) | unlisted(Text) | listed(Text, files: List<Text>)
 
 pub type Folders {
   source: Path,
@@ -27,6 +32,7 @@ pub type Folders {
   contents: Map<SourceName, Contents> = Map(),  // of each folder that's listed
   work_name: Text,
   lock: io.Lock? = none,
+  leftovers: List<Leftover>? = none,  // The last goes first.
   synced: Set<Edition>? = none,  // what the outgoing folder is known to have after a power cut
   hashes: Map<Edition, Map<FileName, Sha256>> = Map(),  // of what's in each draft's files
   stamps: Map<Edition, io.Stat> = Map(),  // of each draft's checksums, once it has been due to move
@@ -59,11 +65,17 @@ pub Folders is Storage {
     if interruptibly(() => io.is_within(@source, @outgoing)) { fail Trouble.overlap }
     if @lock is none { @lock = interruptibly(() => lock_if_possible(@outgoing)) }
     if @contents.is_empty() { @contents = interruptibly(() => @list_source_folders()) }
-    interruptibly(() => {
-      outgoing = io.Folder.open_to_edit(@outgoing)
-      @clear_leftovers(outgoing)  // This comes first, since they may have filled the storage.
-      outgoing.make_folders(@work_name)
-    })
+
+    // This comes first, since they may have filled the storage.
+    if @leftovers is none { @leftovers = interruptibly(() => @claim_leftovers()) }
+    interruptibly(() => io.Folder.open_to_edit(@outgoing).make_folders(@work_name))
+  }
+
+  fn has_leftovers(self) -> Bool { @leftovers?.is_empty() == false }
+
+  fn clear_leftovers(edit self) {
+    left = @leftovers else return
+    @leftovers = interruptibly(() => remove_some(io.Folder.open_to_edit(@outgoing), left))
   }
 
   fn list(edit self) -> List<Edition> {
@@ -409,15 +421,66 @@ fn Folders.remove_draft(self, outgoing: io.Folder, draft: Edition) {
   outgoing.remove_tree(@draft_path(draft), durable: false)
 }
 
-// Each is renamed first, so that a run on another machine can't publish from one that's half gone.
-// One that won't go mustn't stop today's forecasts, and the next run tries again.
-fn Folders.clear_leftovers(self, outgoing: io.Folder) {
+// One may be the work folder of a run on another machine. Renaming it stops that run, which could
+// otherwise publish from a folder that's half gone, or remove a forecast that this one relies on.
+// One that has been renamed before has a longer name.
+fn Folders.claim_leftovers(self) -> List<Leftover> {
+  outgoing = io.Folder.open_to_edit(@outgoing)
+  var leftovers = List<Leftover>()
   for index, name in outgoing.list_names() {
     if not name.starts_with(work_prefix) or name == @work_name { continue }
-    settle_removals(outgoing, name) catch _ { continue }
-    claimed = "{@work_name}-{index}"
-    outgoing.rename(name, claimed, durable: false) catch _ { continue }
-    outgoing.remove_tree(claimed, durable: false) catch _ { continue }
+    claimed: Text = if name.size == @work_name.size { "{@work_name}-{index}" } else { name }
+    if claimed != name {
+      outgoing.rename(name, claimed, durable: false) catch _ { continue }
+    }
+
+    leftovers.push(:work(claimed))
+  }
+
+  leftovers
+}
+
+// Returns the rest. One that won't go mustn't stop today's forecasts, and the next run tries again.
+fn remove_some(outgoing: io.Folder, take left: List<Leftover>) -> List<Leftover> {
+  end = Clock.monotonic() + clearing_time
+  while Clock.monotonic() < end and left.pop() is some(next) {
+    left += take_apart(outgoing, next, end) catch _ { [] }
+  }
+
+  left
+}
+
+// Returns what's still to be removed of it.
+fn take_apart(outgoing: io.Folder, take leftover: Leftover, end: MonotonicTime) -> List<Leftover> {
+  match take leftover {
+    :work(name) => {
+      settle_removals(outgoing, name)
+      [:unlisted(name)]
+    }
+    :unlisted(path) => {
+      entries = entries_of(outgoing.subfolder(path)) catch _ { [] }  // It may not be a folder.
+      var files = List<Text>(), below = List<Leftover>()
+      for (name, kind) in entries {
+        if kind == :folder { below.push(:unlisted("{path}/{name}")) } else { files.push(name) }
+      }
+
+      [Leftover.listed(path, files)] + below
+    }
+    :listed(path, files) => {
+      if files.is_empty() {
+        outgoing.remove_tree(path, durable: false)  // This is a second try for any that failed.
+        return []
+      }
+
+      folder = outgoing.subfolder(path)
+      var rest = files
+      while rest.pop() is some(name) {
+        folder.remove(name, durable: false) catch _ {}
+        if Clock.monotonic() >= end { break }
+      }
+
+      [:listed(path, rest)]
+    }
   }
 }
 

@@ -239,6 +239,11 @@ test "a piece isn't saved if closing its file fails, which is where a network mo
   expect folders.copy_piece(draft(), files[0], 0, 4096) fails :destination(_)
 }
 
+fn Folders.open_and_clear(edit self) {
+  @open()
+  while @has_leftovers() { @clear_leftovers() }
+}
+
 // These are the ways in which a retired bundle's files may come to be deleted.
 type Sequel = retry | close | next_run
 
@@ -256,7 +261,7 @@ test "after a removal has failed, no power cut brings back part of the bundle" {
     :next_run => {
       folders.lock = none
       var next = Folders.new("in", "out")
-      next.open() catch _ {}
+      next.open_and_clear() catch _ {}
     }
   }
 
@@ -279,7 +284,7 @@ test "after a replacement has failed, no power cut brings back part of a damaged
     :next_run => {
       folders.lock = none
       var next = Folders.new("in", "out")
-      next.open() catch _ {}
+      next.open_and_clear() catch _ {}
     }
   }
 
@@ -566,17 +571,17 @@ test "the entries stand for what the rule says, in any tree" (
   }
 }
 
-// The move and the removal take three changes. The removal gets over the failure of one by itself.
+// The move, the new work folder's own two and the removal take five changes.
 test "a leftover that won't go doesn't stop the run, and the next run clears it" {
-  Disk.files["out/.unfinished-0/a"] = []
-  Disk.failing_changes = [each(0..3)]
-  var (folders, _) = opened()
-  folders.close()
-  expect Disk.failing_changes.is_empty()
+  Disk.files["out/.unfinished-0123abcd/a"] = []
+  Disk.failing_changes = [each(0, 3, 4)]
+  for _ in 0..2 {
+    var folders = Folders.new("in", "out")
+    folders.open_and_clear()
+    expect Disk.failing_changes.is_empty()
+    folders.close()
+  }
 
-  folders.lock = none
-  (folders, _) = opened()
-  folders.close()
   expect io.list_names("out").join(" ") == "theirs.txt"
 }
 
@@ -609,9 +614,31 @@ test "a second run is kept out, and later clears what the first one left" {
   expect second.open() fails :destination(e) and e.reason is :busy
 
   first.lock = none  // The first run is killed.
-  second.open()
+  second.open_and_clear()
   second.close()
   expect io.list_names("out").join(" ") == "theirs.txt"
+}
+
+test "a run that no lock keeps out stops the earlier one, without removing anything yet" {
+  Disk.has_flock = false
+  var (first, files) = opened()
+  first.copy_all(draft(), files)
+  (second, _) = opened()
+  expect first.publish(draft(), files, is_damaged: false) fails :destination(_)
+  expect second.has_leftovers() and Disk.files.any((path, _) => path.ends_with("_full/maps/b"))
+}
+
+test "leftovers of any shape are cleared, and nothing that a link in them leads to" {
+  for path in ["-file", "-0/a", "-0/deep/er/b", "-0123abcd-4/c"] {
+    Disk.files["out/.unfinished{path}"] = []
+  }
+
+  file_details.make_symlink("../in", "out/.unfinished-link")
+  file_details.make_symlink("../../in", "out/.unfinished-0/link")
+  var folders = Folders.new("in", "out")
+  folders.open_and_clear()
+  folders.close()
+  expect io.list_names("out").join(" ") == "theirs.txt" and io.exists("in/maps/b")
 }
 
 test "storage that has no locks can still be used" {

@@ -8,7 +8,7 @@ import ./checksums { Entry }
 import ./forecast { Edition }
 import ./manifest { Bundle, FileName, SourceName, checksums_name }
 import ./samples { at_hour, source_file, subject }
-import ./storage { Answer, Look, Request, SourceFile, Storage, Trouble }
+import ./storage { Answer, Look, Request, SourceFile, Storage, Trouble, clearing_time }
 
 pub data Call { bytes: Int, start: Duration, end: Duration }
 
@@ -190,9 +190,13 @@ pub Link is Storage {
     })
   }
 
-  fn open(edit self) {
-    while @leftovers > 0 { @remove_leftover() }
-    @is_open = true
+  fn open(edit self) { @is_open = true }
+
+  fn has_leftovers(self) -> Bool { @leftovers > 0 }
+
+  fn clear_leftovers(edit self) {
+    end = @now() + clearing_time
+    while @leftovers > 0 and @now() < end { @remove_leftover() }
   }
 
   fn list(edit self) -> List<Edition> {

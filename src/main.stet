@@ -55,7 +55,7 @@ claim never uses io.Folder.swap except [Folders.move_into_view]
 claim never uses io.Folder.rename except [
   Folders.move_into_view,
   Folders.retire,
-  Folders.clear_leftovers,
+  Folders.claim_leftovers,
 ]
 
 // No piece of a bundle is over 1 MiB, and `write_piece` syncs each one.

@@ -696,6 +696,16 @@ test "however little room there is, a run that starts leaves its final note" wit
   })
 }
 
+test "an essential bundle gets the room of an earlier run's unfinished copy" with scenarios {
+  with_tool(() => {
+    write_file("out/.unfinished-0123abcd/clouds/tile", List.filled(20_000, u8(0)))
+    room = each(0, 500, 5000)
+    main_host().edit_disk(disk => disk.free_bytes = room)
+    expect run_command(command).exit_code == 0
+    expect_all_delivered()
+  })
+}
+
 test "Ctrl-C ends the copying, and the note says what's missing" with scenarios {
   with_tool(() => {
     set_disk_fault(:slow(500ms))

@@ -189,6 +189,15 @@ pub fn is_short_of_room(candidates: [Candidate], time_left: Duration, room: Int?
   offer is some(it) and it.size > (room else it.size)
 }
 
+// Whether nothing that's left to copy could be finished, even in the best case.
+pub fn is_hopeless(candidates: [Candidate], time_left: Duration) -> Bool {
+  claim result == every other in candidates {
+    not might_finish(other.full, time_left) and not might_finish(other.reduced, time_left)
+  }
+
+  not candidates.any(it => is_in_reach(it.full, time_left) or is_in_reach(it.reduced, time_left))
+}
+
 // Which folders may be read before the next piece is copied, when no room is wanted.
 pub type ReadingTurn = nothing | essential | anything
 

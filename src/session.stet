@@ -49,7 +49,7 @@ pub fn run(edit storage: any Storage, bundles: [Bundle], deadline: MonotonicTime
     }
 
     if not has_recovered(edit storage, edit courier) {
-      return tasks.uncanceled(forever, () => finish(edit storage, edit courier, text, deadline))
+      return finish(edit storage, edit courier, text, deadline)
     }
 
     resume(edit storage, edit courier, bundles)
@@ -96,7 +96,7 @@ fn finish(
   deadline: MonotonicTime,
 ) -> Outcome {
   // If nobody is reading, a long note's lines would otherwise add up to more time than is left.
-  tasks.limit_waits(
+  tasks.uncanceled(
     max(deadline - Clock.monotonic(), 0s) / 2,
     () => for line in "\n{text}".lines() { say(line) },
   )
@@ -127,7 +127,7 @@ fn until<R>(
   )
 }
 
-// Outdated forecasts that an earlier run left may hold the room for the notes.
+// What an earlier run left may hold the room for the notes.
 fn start(
   edit storage: any Storage,
   edit inventory: Inventory,
@@ -146,12 +146,17 @@ fn start(
   }
 }
 
-// Returns whether there was a folder to remove.
+// Returns whether there was anything to remove.
 fn make_room(
   edit storage: any Storage,
   edit inventory: Inventory,
   deadline: MonotonicTime,
 ) -> Bool {
+  if storage.has_leftovers() {
+    storage.clear_leftovers()
+    return true
+  }
+
   found = storage.list()
   _ = inventory.update(storage, found)
   while inventory.remove_next(edit storage) is none {
@@ -215,8 +220,19 @@ fn leave_note(edit storage: any Storage, edit courier: Courier, reason: Reason) 
 
 // Outdated forecasts are still there if the copying took all its time, or if a removal failed.
 fn tidy(edit storage: any Storage, edit courier: Courier, deadline: MonotonicTime) {
-  until(deadline, Trouble.is_glitch, () => clear_outdated(edit storage, edit courier))
-  until(deadline, Trouble.is_glitch, () => storage.close())
+  tasks.uncanceled(
+    forever,
+    () => until(deadline, Trouble.is_glitch, () => clear_outdated(edit storage, edit courier)),
+  )
+
+  // Leftovers could take all the time that there is, so a signal stops this as it does the copying.
+  until(courier.reserve.cutoff(), Trouble.is_glitch, () => {
+    while storage.has_leftovers() { storage.clear_leftovers() }
+  }) catch _ {
+    say("some unfinished copies are left for the next run to clear")
+  }
+
+  tasks.uncanceled(forever, () => until(deadline, Trouble.is_glitch, () => storage.close()))
 }
 
 fn clear_outdated(edit storage: any Storage, edit courier: Courier) {

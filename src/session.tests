@@ -405,6 +405,12 @@ test "with room to spare, leftovers cost no version that fits, nor the note or t
   if after.published_at_clearing is some(before) { expect before == after.published }
 }
 
+test "leftovers get the time that a hopeless bundle would have had" {
+  storage = Link { ..healthy(), leftovers: 1000, removal_time: 20ms }
+  (_, after) = run_minute([essential("a", 100), optional("b", 90_000)], storage)
+  expect after.leftovers == 0 and after.copied_until >= 55s
+}
+
 // They fill all but `free` kB, and would take 100 s to clear.
 test "leftovers give up the room that an essential bundle needs, and little more, while it waits" (
   size: Modest,

@@ -5,6 +5,8 @@ import tasks
 import ./forecast { Edition }
 import ./manifest { FileName, SourceName }
 
+pub const clearing_time = 500ms
+
 // `stat` is how the file was when the run began. The copy is of that file or of nothing.
 pub data SourceFile { name: FileName, stat: io.Stat }
 
@@ -61,9 +63,14 @@ pub trait Storage {
   // if the storage would take two of their names for one.
   inspect(self, entries: [SourceName]) -> List<SourceFile> fails Trouble
 
-  // Takes the outgoing folder for this run, and clears what earlier runs left unfinished. It also
+  // Takes the outgoing folder for this run, and finds what earlier runs left unfinished. It also
   // settles which files the source's listed folders hold.
   open(edit self) fails Trouble
+
+  has_leftovers(self) -> Bool
+
+  // Removes some of them, and begins no more after `clearing_time`. Any that won't go are given up.
+  clear_leftovers(edit self) fails Trouble
 
   // Returns the editions that have a folder in the outgoing one, once they're safe from a power
   // cut. That only takes a sync if the run doesn't already know them to be.

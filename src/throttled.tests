@@ -23,6 +23,8 @@ fn wait_for(bytes: Int, syncs: Int) {
 Throttled is Storage {
   fn inspect(self, entries: [SourceName]) -> List<SourceFile> { @folders.inspect(entries) }
   fn open(edit self) { @folders.open() }
+  fn has_leftovers(self) -> Bool { @folders.has_leftovers() }
+  fn clear_leftovers(edit self) { @folders.clear_leftovers() }
   fn list(edit self) -> List<Edition> { @folders.list() }
   fn look(self, edition: Edition) -> Look { @folders.look(edition) }
   fn first_new_file(self, edition: Edition) -> FileName? { @folders.first_new_file(edition) }
