@@ -1171,3 +1171,26 @@ test "whatever its source folder comes to hold, a sound delivery counts and is l
     expect note().ends_with(all_here)
   })
 }
+
+const clouds_full = "2027-05-14_everest_clouds_issued-2027-05-13T060000Z_full"
+
+fn clouds(full: Str) -> Text {
+  """
+    \{"place": "everest", "day": "2027-05-14", "topic": "clouds", "issued": "2027-05-13T06:00:00Z",
+     "full": {full}}
+    """
+}
+
+test "an optional folder that hangs costs neither the forecast nor the note" with scenarios {
+  with_wind_folder(() => {
+    write_file("in/tiles/0", "tile")
+    write_list("{everest(`["summit.txt"]`, "null")}, {clouds(`["tiles/"]`)}")
+    set_disk_fault(:stalled(each("in/tiles", "in/tiles/0")))
+    process = start_command("in out --within 5s")
+    expect becomes_true(1.2s, () => has_folder(everest_full))
+    expect process.wait_for_exit(3.8s) == 0
+    set_disk_fault(:ok)
+    expect note()
+      .ends_with("1 of 2.\n\nOMITTED\n- everest clouds for 2027-05-14: not enough time.\n")
+  })
+}

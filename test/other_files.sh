@@ -37,3 +37,16 @@ test "$(find out/.unfinished-* -type f | wc -l)" -lt 5000
 echo "A run that has the time clears them."
 "$PROGRAM" today out --within 30s
 test "$(ls -A out | wc -l)" = 2
+
+echo "Nor does the forecast wait for a look through a huge optional folder."
+rm -r out/*
+mkdir today/tiles
+seq -f 'today/tiles/%g' 100000 | xargs touch
+echo "{\"bundles\": [{$issue, \"essential\": true, \"full\": [\"summit.txt\"]},
+  {$issue, \"topic\": \"clouds\", \"full\": [\"tiles/\"]}]}" > today/bundles.json
+run 5
+test $(($(date -r $forecast/SHA256SUMS.txt +%s%3N) - started)) -lt 2000
+test "$(tail -n +2 out/NOTE.txt)" = 'Bundles here: 1 of 2.
+
+OMITTED
+- everest clouds for 2027-05-14: not enough time.'
