@@ -29,8 +29,9 @@ pub data Link {
   start: MonotonicTime,
   calls: List<Call> = [],
   present: List<Edition> = [],
-  incomplete: List<Edition> = [],  // `present` has only the whole ones.
-  looking_time: Duration = 0s,     // for a look into one folder
+  incomplete: List<Edition> = [],                   // `present` has only the whole ones.
+  looking_time: Duration = 0s,                      // for a look into one folder
+  slow_sources: Map<SourceName, Duration> = Map(),  // how long each takes to look at
   summed: Map<Edition, Summed> = Map(),
   found: Map<Edition, Condition> = Map(),  // what the reads have shown
   synced: List<Edition>? = none,
@@ -48,6 +49,7 @@ pub data Link {
   worked_on: List<Edition> = [],
   present_at_start: List<List<Edition>> = [],  // for each of `worked_on`
   published: List<Edition> = [],
+  published_at: Map<Edition, Duration> = Map(),
   events: List<(Text, Edition)> = [],  // each change of what's being copied, read or removed
   present_at_removal: List<List<Edition>> = [],  // for each one that was begun
   copied_until: Duration = 0s,
@@ -186,6 +188,7 @@ fn wait(time: Duration) {
 pub Link is Storage {
   fn inspect(self, names: [SourceName]) -> List<SourceFile> {
     names.map(name => {
+      if @slow_sources.get(name) is some(time) { wait(time) }
       source_file(name, 1000 * (name.to_int() else fail Trouble.source(io.error("in", :missing))))
     })
   }
@@ -287,6 +290,7 @@ pub Link is Storage {
     _ = @summed.swap_remove(draft)
     @present.push_unique(draft)
     @published.push(draft)
+    @published_at[draft] = @now()
     @sync_folders(2)
     @synced = @present
   }

@@ -430,6 +430,29 @@ test "leftovers give up the room that an essential bundle needs, and little more
   expect after.copied_until < 9s
 }
 
+type LookingTime = Int where 0 <= it <= 30_000  // in ms
+
+// The optional bundles' lines in the first note take 3 ms.
+test "however long optional bundles' files take to look at, essential versions wait a second at most" (
+  camps: [(Kilobytes, Brief?); 2],
+  looks: [LookingTime?; 4],
+) {
+  essentials = List.filled_by(2, i => essential("e{i}", camps[i].0 / 2, camps[i].1))
+  extras = List.filled_by(4, i => optional("p{i}", 2000 + i))
+  (_, plain) = run_minute(essentials, healthy())
+
+  var storage = healthy()
+  for i, extra in extras {
+    storage.slow_sources[extra.full[0]] = looks[i].map(time => 1ms * time) else forever
+  }
+
+  (outcome, after) = run_minute(essentials + extras, storage)
+  expect outcome is :essentials_delivered and after.has_final_note() and not after.is_open
+  for edition, time in plain.published_at {
+    expect after.published_at.get(edition) is some(later) and later <= time + 1s
+  }
+}
+
 // The trouble comes halfway through a's full version.
 fn with_mishap(trouble: Trouble) -> Link {
   Link { ..healthy(), mishaps: Map.of_pairs([((edition("a", 6, :full), 500_000), trouble)]) }
