@@ -52,8 +52,13 @@
   forecast for each past day stays.
 - Only regular files make a folder whole, and links don't. The files that bundles.json lists count
   even for an issue that a newer one keeps from being sent.
-- The folders that the list names are listed once, before the first note. One may be a link to a
-  folder inside the source. A link to a folder that's found below one can't be read as a file, so it
+- Optional bundles whose source files weren't looked at in time get their turn, in order of priority,
+  once no essential version that fits is left. They share a third of the time that's left, with at
+  least a second each. One that overruns is only looked at again if there's nothing else to do.
+- Until its source has been listed, a folder that has to have the source's files counts as
+  incomplete, but only goes for a better one.
+- The folders that the list names are listed once, the essential ones before the first note. One may
+  be a link to a folder inside the source. A link to a folder that's found below one can't be read as a file, so it
   costs the version, as does a subfolder that can't be listed.
 - If the source has no files to give for such an entry, a delivered folder only needs some file
   below that name, and its checksums speak for the rest.

@@ -2,7 +2,7 @@
 import io
 import ./manifest { FileName, SourceName }
 
-// What a listed folder of the source held when the run began.
+// What a listed folder of the source held when the run first looked.
 pub type Contents = files(List<FileName>) | failed(io.Error)
 
 // `folders` has the contents of each entry that's a folder.

@@ -13,6 +13,10 @@ import ./reserve { Reserve, syncs_to_retire }
 import ./storage { Storage, Trouble, clearing_time, pause }
 import ./timed_reading { Allowance }
 
+// Before the essential bundles are copied. The optional ones that miss it wait for their turn.
+const time_to_take_up_optional = 800ms
+const least_time_to_survey = 1s
+
 pub type Courier {
   pub readonly jobs: List<Job>,
   pub reserve: Reserve,
@@ -30,7 +34,7 @@ pub type Courier {
 
 // `bundles` are in order of importance, and `found` is a listing of the outgoing folder.
 pub fn Courier.survey(
-  storage: any Storage,
+  edit storage: any Storage,
   edit inventory: Inventory,
   bundles: [Bundle],
   found: [Edition],
@@ -39,16 +43,17 @@ pub fn Courier.survey(
 ) -> Courier {
   started = Clock.monotonic()
   holdings = inventory.update(storage, found)
-  var jobs = List<Job>()
-  for bundle in bundles {
-    var job = Job { bundle, present: [] }
+  var jobs = bundles.map(bundle => Job { bundle, present: [], survey: :due })
+  for edit job in jobs {
     job.look_at(holdings)
-    for version in Version.all {
-      if job.needs(version) { job.attempt(version) = prepare(storage, bundle, version) }
-    }
+    if job.bundle.essential { take_up(edit storage, edit inventory, edit job) }
+  }
 
-    mention_new_files(storage, job)
-    jobs.push(job)
+  end = Clock.monotonic() + time_to_take_up_optional
+  for edit job in jobs {
+    time_left = end - Clock.monotonic()
+    if job.bundle.essential or time_left <= 0s { continue }
+    tasks.limit_waits(time_left, () => take_up(edit storage, edit inventory, edit job)) catch _ {}
   }
 
   Courier { jobs, reserve, inventory, meter, room: storage.free_space(), last_probe: started }
@@ -61,9 +66,48 @@ pub fn Courier.look_at(edit self, holdings: Holdings) {
   for edit job in @jobs { job.look_at(holdings) }
 }
 
-fn mention_new_files(storage: any Storage, job: Job) {
+// Looks at a bundle's source files, and opens an attempt for each version that's needed.
+fn take_up(edit storage: any Storage, edit inventory: Inventory, edit job: Job) {
+  if inventory.compare(edit storage, job.bundle.subject()) is some(holdings) {
+    job.look_at(holdings)
+  }
+
+  for version in Version.all {
+    if job.lacks_attempt(version) {
+      job.attempt(version) = prepare(edit storage, job.bundle, version)
+    }
+  }
+
+  mention_new_files(edit storage, job)
+  job.survey = :done
+}
+
+// The optional bundles that are due share a third of the time, so that one whose source hangs
+// doesn't cost the others. One that has given way gets all the time that there is.
+fn Courier.take_up_optional(edit self, edit storage: any Storage, index: Size) {
+  time_left = max(@reserve.safe_cutoff() - Clock.monotonic(), 0s)
+  share = if @jobs[index].survey is :gave_way {
+    time_left
+  } else if @jobs[index].awaits_survey() {
+    time_left / 3 / @jobs.count(job => job.survey is :due)
+  } else {
+    0s
+  }
+
+  limit = min(max(share, least_time_to_survey), time_left)
+  tasks.limit_waits(
+    limit,
+    () => take_up(edit storage, edit @inventory, edit @jobs[index]),
+  ) catch trouble {
+    @jobs[index].survey = :gave_way
+    if trouble is not :interrupted or tasks.is_canceled() { pause() }
+  }
+}
+
+fn mention_new_files(edit storage: any Storage, job: Job) {
   edition = job.best_present() else return
   if edition.issued != job.bundle.issued { return }
+  storage.list_sources(edition)
   name = storage.first_new_file(edition) catch trouble {
     if trouble is :interrupted { fail trouble }
     none
@@ -74,9 +118,10 @@ fn mention_new_files(storage: any Storage, job: Job) {
   }
 }
 
-fn prepare(storage: any Storage, bundle: Bundle, version: Version) -> Attempt {
+fn prepare(edit storage: any Storage, bundle: Bundle, version: Version) -> Attempt {
   edition = bundle.edition(version)
   entries = bundle.files(version) else return :needless
+  storage.list_sources(edition)
   files = storage.inspect(entries) catch trouble {
     reason: Reason = match trouble {
       :source(_) => :unreadable
@@ -91,7 +136,9 @@ fn prepare(storage: any Storage, bundle: Bundle, version: Version) -> Attempt {
   :open(Draft.of(edition, files) else return :ruled_out(:too_large))
 }
 
-pub fn Courier.has_work(self) -> Bool { @has_copying() or @closest_reading() is not none }
+pub fn Courier.has_work(self) -> Bool {
+  @has_copying() or @closest_reading() is not none or @jobs.any(job => job.awaits_survey())
+}
 
 pub fn Courier.has_copying(self) -> Bool {
   @jobs.any(job => job.full is :open(_) or job.reduced is :open(_))
@@ -143,6 +190,14 @@ pub fn Courier.copy_bundles(edit self, edit storage: any Storage) {
         and courier.found_full == courier.jobs[index].bundle.edition(version))
   }
 
+  // Optional bundles' source files wait for every essential version that fits.
+  claim before Courier.take_up_optional(courier, _, _) {
+    (last plan.is_optional_turn(candidates, _, _) returned true
+        and describes_all(candidates, courier.jobs))
+      or (last plan.choose(candidates, _, _) returned :stop
+        and describes_all(candidates, courier.jobs))
+  }
+
   // Leftovers stay while any version might still be finished, unless their room is wanted.
   claim before Courier.clear_leftovers(courier, _) {
     (last plan.is_hopeless(candidates, _) returned true and describes_all(candidates, courier.jobs))
@@ -174,6 +229,12 @@ pub fn Courier.copy_bundles(edit self, edit storage: any Storage) {
       continue
     }
 
+    if @jobs.find_where(job => job.survey is :due) is some(index)
+        and plan.is_optional_turn(candidates, time_left, @room) {
+      @take_up_optional(edit storage, index)
+      continue
+    }
+
     if @other_reading(candidates, time_left) is some(edition) {
       @read(edit storage, edition)
       continue
@@ -202,8 +263,12 @@ pub fn Courier.copy_bundles(edit self, edit storage: any Storage) {
         })
       }
       :pause => tasks.limit_waits(time_left, () => pause())
-      // A reading that has given way goes on if there's no other work, in case the speed rises.
-      :stop => @read(edit storage, @closest_reading() else return)
+      // What has given way goes on if there's no other work, in case the speed rises.
+      :stop => match @closest_reading() {
+        some(edition) => @read(edit storage, edition)
+        none =>
+          @take_up_optional(edit storage, @jobs.find_where(job => job.awaits_survey()) else return)
+      }
     }
   }
 }
@@ -308,22 +373,26 @@ fn Courier.read(edit self, edit storage: any Storage, edition: Edition) {
     }
   })
 
-  if outcome is some(is_right) { @record_reading(storage, edition, is_right) }
+  if outcome is some(is_right) { @record_reading(edit storage, edition, is_right) }
 }
 
 // If the folder is damaged, its bundle may have to be sent again.
-fn Courier.record_reading(edit self, storage: any Storage, edition: Edition, is_right: Bool) {
+fn Courier.record_reading(edit self, edit storage: any Storage, edition: Edition, is_right: Bool) {
   @found_full = none
   edit job = @jobs.first_where(job => job.bundle.subject() == edition.subject) else return
   job.record_reading(edition, is_right)
   if is_right { return }
+  if not job.bundle.essential {
+    job.survey = :due
+    return
+  }
 
   for version in Version.all {
-    if job.needs(version) and job.attempt(version) is :needless {
+    if job.lacks_attempt(version) {
       time_left = max(@reserve.cutoff() - Clock.monotonic(), 0s)
       job.attempt(version) = tasks.limit_waits(
         time_left,
-        () => prepare(storage, job.bundle, version),
+        () => prepare(edit storage, job.bundle, version),
       ) catch _ {
         :ruled_out(cut_off())
       }

@@ -5,15 +5,15 @@ import ./samples { edition }
 
 with Stdout = FakeStdout.new(), Audience = StandardOutput.new(is_terminal: false)
 
-fn courier_for(time: Duration, bundles: [Bundle], storage: Link) -> Courier {
+fn courier_for(time: Duration, bundles: [Bundle], edit storage: Link) -> Courier {
   var reserve = Reserve.new(storage.start + time + 2s, time, 1)
   reserve.record_note(1, 20ms)
   var inventory = Inventory.new(bundles)
-  Courier.survey(storage, edit inventory, bundles, storage.present, reserve, Meter.new())
+  Courier.survey(edit storage, edit inventory, bundles, storage.present, reserve, Meter.new())
 }
 
 fn run_for(time: Duration, bundles: [Bundle], take storage: Link) -> Link {
-  var courier = courier_for(time, bundles, storage)
+  var courier = courier_for(time, bundles, edit storage)
   courier.copy_bundles(edit storage) catch :interrupted {}
   storage
 }
@@ -102,7 +102,7 @@ test "a full version doesn't take the room that another essential bundle needs" 
 
 test "the room that drafts take up counts as free" {
   var storage = Link { ..link([(0s, 100), (10s, 20), (20s, 1)]), capacity: 9_000_000 }
-  var courier = courier_for(1m, [optional("a", 4000, 900), optional("b", 10)], storage)
+  var courier = courier_for(1m, [optional("a", 4000, 900), optional("b", 10)], edit storage)
   courier.copy_bundles(edit storage) catch :interrupted {}
   courier.measure_room(storage)
   expect summary(storage.present) == "b full" and storage.drafts.size == 2
@@ -132,7 +132,7 @@ test "a draft that was set aside gives up its room" {
 test "an older forecast isn't removed for its room once the newer one has been taken out" {
   (older, newer) = (edition("z", 2, :full), edition("z", 6, :full))
   var storage = Link { ..link([(0s, 100)]), capacity: 50_000, present: [older, newer] }
-  var courier = courier_for(1m, [essential("a", 100)], storage)
+  var courier = courier_for(1m, [essential("a", 100)], edit storage)
   storage.present = [older]
   courier.copy_bundles(edit storage)
   expect storage.present == [older]
@@ -146,7 +146,7 @@ test "a publish, a removal or a failure that's late leaves more time for the not
     Link { ..steady, present: [edition("a", 2, :full)], syncs: [(0s, 10ms), (75ms, 3s)] },
     Link { ..steady, outage: (0s, 1h), syncs: [(0s, 3s)] },
   )
-  var courier = courier_for(1m, [essential("a", 1)], storage)
+  var courier = courier_for(1m, [essential("a", 1)], edit storage)
   courier.copy_bundles(edit storage) catch :interrupted {}
   expect courier.reserve.cutoff() - courier.reserve.safe_cutoff() > 15s
 }

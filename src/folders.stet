@@ -29,7 +29,7 @@ pub type Folders {
   source: Path,
   outgoing: Path,
   listed: Map<Edition, Files>,
-  contents: Map<SourceName, Contents> = Map(),  // of each folder that's listed
+  contents: Map<SourceName, Contents> = Map(),  // of each listed folder, once it's known
   work_name: Text,
   lock: io.Lock? = none,
   leftovers: List<Leftover>? = none,  // The last goes first.
@@ -44,6 +44,14 @@ pub fn Folders.new(source: Path, outgoing: Path, listed: Map<Edition, Files> = M
 }
 
 pub Folders is Storage {
+  fn list_sources(edit self, edition: Edition) {
+    for entry in copy (@listed.get(edition) else return) {
+      if not @is_unlisted(entry) { continue }
+      @contents[entry] =
+        interruptibly(() => Contents.files(@files_below(entry)) catch e { :failed(e) })
+    }
+  }
+
   fn inspect(self, entries: [SourceName]) -> List<SourceFile> {
     names = files_for(entries, @contents) catch e { fail Trouble.source(e) }
     interruptibly(() => {
@@ -64,7 +72,6 @@ pub Folders is Storage {
   fn open(edit self) {
     if interruptibly(() => io.is_within(@source, @outgoing)) { fail Trouble.overlap }
     if @lock is none { @lock = interruptibly(() => lock_if_possible(@outgoing)) }
-    if @contents.is_empty() { @contents = interruptibly(() => @list_source_folders()) }
 
     // This comes first, since they may have filled the storage.
     if @leftovers is none { @leftovers = interruptibly(() => @claim_leftovers()) }
@@ -93,8 +100,9 @@ pub Folders is Storage {
   fn look(self, edition: Edition) -> Look {
     interruptibly(() => {
       outgoing = @open_outgoing()
-      if not @is_as_delivered(outgoing, edition) and not @has_listed_files(outgoing, edition) {
-        return Look.incomplete
+      if not @is_as_delivered(outgoing, edition) {
+        if not @has_listed_files(outgoing, edition) { return Look.incomplete }
+        if @listed.get(edition)?.any(entry => @is_unlisted(entry)) == true { return :uncompared }
       }
 
       if @locate(outgoing, edition) is :in_view { return :written }
@@ -512,16 +520,8 @@ fn case_twin_in(files: [SourceFile]) -> FileName? {
   none
 }
 
-fn Folders.list_source_folders(self) -> Map<SourceName, Contents> {
-  var contents = Map<SourceName, Contents>()
-  for _, entries in @listed {
-    for entry in entries {
-      if not entry.ends_with("/") or contents.has(entry) { continue }
-      contents[entry] = Contents.files(@files_below(entry)) catch e { :failed(e) }
-    }
-  }
-
-  contents
+fn Folders.is_unlisted(self, entry: SourceName) -> Bool {
+  entry.ends_with("/") and not @contents.has(entry)
 }
 
 // Whatever isn't a folder is returned, to be opened like any file that's named. So a link below the

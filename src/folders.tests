@@ -388,6 +388,7 @@ test "a folder that isn't listed is whole if it holds a file at any depth" {
 // The list gives those entries for the draft's edition.
 fn opened_with(entries: Files) -> Folders {
   var folders = Folders.new("in", "out", Map.of_pairs([(draft(), entries)]))
+  folders.list_sources(draft())
   folders.open()
   folders
 }
@@ -533,7 +534,7 @@ test "a subfolder that can't be listed costs the version, unless it's hidden" {
 test "a listed folder stands for the files that it had when the run began" {
   var folders = opened_with(["maps/"])
   Disk.files["in/maps/late"] = []
-  folders.open()
+  folders.list_sources(draft())
   expect folders.inspect(["maps/"]).map(file => file.name).join(" ") == "maps/b"
 
   io.remove("in/maps/b")

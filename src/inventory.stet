@@ -87,6 +87,24 @@ pub fn Inventory.update(edit self, storage: any Storage, found: [Edition]) -> Ho
     if not @looks.has(edition) { @record_look(edition, first_look(storage, edition)) }
   }
 
+  @holdings(ours)
+}
+
+// Looks again into the subject's folders that can't be judged without listing their sources.
+// Returns none if there aren't any.
+pub fn Inventory.compare(edit self, edit storage: any Storage, subject: Subject) -> Holdings? {
+  rivals = try @folders.get(subject)
+  uncompared = rivals.filter(edition => @looks.get(edition) == :uncompared)
+  if uncompared.is_empty() { return none }
+
+  for edition in uncompared { storage.list_sources(edition) }
+  looks = uncompared.map(edition => first_look(storage, edition))
+  for index, edition in uncompared { @record_look(edition, looks[index]) }
+  @due.push_back(subject)
+  @holdings(rivals)
+}
+
+fn Inventory.holdings(self, ours: [Edition]) -> Holdings {
   whole = ours.filter(edition => @has_its_names(edition) and not @is_damaged(edition))
   Holdings {
     incomplete: ours.filter(edition => not @has_its_names(edition)),
@@ -102,7 +120,7 @@ fn Inventory.has_its_names(self, edition: Edition) -> Bool {
 
 spec fn Inventory.is_held_whole(self, edition: Edition) -> Bool {
   @looks.get(edition) is some(look)
-    and look is not :incomplete
+    and look is not :incomplete | :uncompared
     and @findings.get(edition) is none | some(:right)
 }
 
@@ -283,12 +301,17 @@ fn Inventory.removal_of(self, subject: Subject) -> Removal? {
         or @findings.get(removal.edition) is none | some(:right | :damaged(_)))
   }
 
+  // Nor does one that's still to be compared with its source go for anything but a better one.
+  claim if result is some(removal) and @looks.get(removal.edition) == :uncompared {
+    is_better(removal.kept, removal.edition)
+  }
+
   // There's one to make while any folder has a better one beside it, unless its removal has failed.
   claim if @folders.get(subject) is some(editions) {
     every worse in editions {
       every better in editions {
         if is_better(better, worse)
-            and @looks.get(better) is not some(:incomplete)
+            and @looks.get(better) is not some(:incomplete | :uncompared)
             and @findings.get(better) is none | some(:right)
             and not @put_off.has(worse) {
           result is not none
@@ -312,6 +335,7 @@ fn Inventory.could_go_for(self, kept: Edition, edition: Edition) -> Bool {
   kept.supersedes(edition)
     or (edition != kept
       and edition.issued == kept.issued
+      and @looks.get(edition) != :uncompared
       and (not @is_damaged(edition) or @is_surely_damaged(edition)))
 }
 

@@ -25,6 +25,10 @@ pub type Attempt =
   | out_of_room(Draft, needed: i128)  // It's abandoned until the storage reports that much.
   | ruled_out(Reason)
 
+// How far the look at a bundle's source files has got. Until it's done, a version that's needed may
+// have no attempt.
+pub type Survey = due | gave_way | done
+
 // `present` has the whole folders of the bundle's subject, and `incomplete` and `damaged` have the
 // others. Those that have been removed only leave them at the next listing.
 pub data Job {
@@ -35,6 +39,7 @@ pub data Job {
   unread: List<Edition> = [],  // Some of `present` may turn out to be damaged.
   full: Attempt = :needless,
   reduced: Attempt = :needless,
+  survey: Survey = :done,
 }
 
 pub fn Job.attempt(self, version: Version) -> edit Attempt {
@@ -88,6 +93,15 @@ pub spec fn shows(listing: [Edition], bundle: Bundle) -> Bool {
 pub fn Job.needs(self, version: Version) -> Bool {
   wanted = @bundle.edition(version)
   not @present.any(edition => edition == wanted or edition.supersedes(wanted))
+}
+
+pub fn Job.lacks_attempt(self, version: Version) -> Bool {
+  @needs(version) and @attempt(version) is :needless and @bundle.files(version) is not none
+}
+
+// Whether there's a version to copy whose files haven't been looked at.
+pub fn Job.awaits_survey(self) -> Bool {
+  @survey is not :done and Version.all.any(version => @lacks_attempt(version))
 }
 
 // Whether the folder has either version of this forecast, or a newer one.

@@ -186,6 +186,8 @@ fn wait(time: Duration) {
 }
 
 pub Link is Storage {
+  fn list_sources(edit self, _edition: Edition) {}
+
   fn inspect(self, names: [SourceName]) -> List<SourceFile> {
     names.map(name => {
       if @slow_sources.get(name) is some(time) { wait(time) }

@@ -24,7 +24,7 @@ import ./session
 // it or found it right.
 claim before Folders.retire(_, edition) inside Inventory.remove_next {
   any Folders.look(_, kept) returned look {
-    look is not :incomplete
+    look is not :incomplete | :uncompared
       and (look is not :with_checksums or is_found_right(kept))
       and (is_better(kept, edition)
         or (kept.subject == edition.subject

@@ -1194,3 +1194,39 @@ test "an optional folder that hangs costs neither the forecast nor the note" wit
       .ends_with("1 of 2.\n\nOMITTED\n- everest clouds for 2027-05-14: not enough time.\n")
   })
 }
+
+test "an optional folder with no checksums is only judged once its source has been listed"
+    with scenarios {
+  with_wind_folder(() => {
+    older = clouds_full.replace("T06", "T00")
+    for path in ["in/tiles/0", "out/{clouds_full}/tiles/0", "out/{older}/a"] {
+      write_file(path, "old")
+    }
+
+    is_whole = each(true, false)
+    if not is_whole { write_file("in/tiles/1", "new") }
+    write_list("{everest()}, {clouds(`["tiles/"]`)}")
+    set_disk_fault(:stalled("in/tiles"))
+    process = start_command(command)
+    _ = tasks.sleep(5s)
+    expect outgoing_folders().filter(name => not name.starts_with("."))
+      == [older, clouds_full, everest_full]
+
+    set_disk_fault(:ok)
+    expect process.wait_for_exit(5s) == 0 and outgoing_folders() == [clouds_full, everest_full]
+    expect process.stdout().contains("copying everest clouds") != is_whole
+    expect note().ends_with("Bundles here: 2 of 2. Nothing was omitted.\n")
+  })
+}
+
+test "a sound optional delivery counts even if its source folder hangs" with scenarios {
+  with_wind_folder(() => {
+    write_file("in/tiles/0", "tile")
+    write_list("{everest()}, {clouds(`["tiles/"]`)}")
+    expect run_briefly().exit_code == 0
+    set_disk_fault(:stalled("in/tiles"))
+    expect start_command(command).wait_for_exit(3s) == 0
+    set_disk_fault(:ok)
+    expect note().ends_with("Bundles here: 2 of 2. Nothing was omitted.\n")
+  })
+}

@@ -1,7 +1,7 @@
 // The note for the climbers.
 import zone
-import ./forecast
-import ./job { Attempt, Job, Reason }
+import ./forecast { Version }
+import ./job { Job, Reason }
 import ./manifest { Bundle }
 
 // This is saved before any copying, and is true however the run ends.
@@ -41,7 +41,7 @@ pub fn final(now: Moment, jobs: [Job], cut_off: Reason) -> Text {
   note += section("OMITTED", missing.map(job => omission(job, cut_off)))
   note += section(
     "REDUCED VERSION ONLY",
-    reduced.map(job => "{title(job.bundle)}: {reason_for(job.full, cut_off).words}."),
+    reduced.map(job => "{title(job.bundle)}: {reason_for(job, :full, cut_off).words}."),
   )
   note += section("NOT CHECKED", unchecked.map(job => "{title(job.bundle)}: {cut_off.words}."))
   note += section("IGNORE THESE FOLDERS IF THEY ARE HERE", ignored(jobs).sorted())
@@ -63,8 +63,8 @@ fn omitted(jobs: [Job]) -> List<Job> {
 }
 
 fn omission(job: Job, cut_off: Reason) -> Text {
-  full = reason_for(job.full, cut_off)
-  reduced = if job.bundle.reduced is none { full } else { reason_for(job.reduced, cut_off) }
+  full = reason_for(job, :full, cut_off)
+  reduced = if job.bundle.reduced is none { full } else { reason_for(job, :reduced, cut_off) }
   var line = "{title(job.bundle)}: "
   line += if full == reduced { "{full.words}." } else { "{full.words} (reduced: {reduced.words})." }
 
@@ -77,12 +77,12 @@ fn omission(job: Job, cut_off: Reason) -> Text {
 }
 
 // Says why a version that isn't in the folder isn't there.
-fn reason_for(attempt: Attempt, cut_off: Reason) -> Reason {
-  match attempt {
+fn reason_for(job: Job, version: Version, cut_off: Reason) -> Reason {
+  match job.attempt(version) {
     :open(draft) => if draft.is_failing() { :storage_failed } else { cut_off }
     :out_of_room(_, _) => :no_room
     :ruled_out(reason) => reason
-    :needless => :removed
+    :needless => if job.survey is :done { :removed } else { cut_off }
   }
 }
 

@@ -1,5 +1,6 @@
 import ./draft { Draft }
-import ./forecast { Edition, Version }
+import ./forecast { Edition }
+import ./job { Attempt }
 import ./link { essential, optional }
 import ./samples { at_hour, edition }
 

@@ -189,6 +189,18 @@ pub fn is_short_of_room(candidates: [Candidate], time_left: Duration, room: Int?
   offer is some(it) and it.size > (room else it.size)
 }
 
+// Whether optional bundles' source files may be looked at before the next piece is copied.
+pub fn is_optional_turn(candidates: [Candidate], time_left: Duration, room: Int?) -> Bool {
+  claim result == every other in candidates {
+    not could_be_saved(other, time_left)
+      and not (other.is_essential and is_deliverable(other, time_left, room))
+  }
+
+  not candidates.any(candidate => {
+    candidate.is_waiting(time_left) or (candidate.is_essential and candidate.fits(time_left, room))
+  })
+}
+
 // Whether nothing that's left to copy could be finished, even in the best case.
 pub fn is_hopeless(candidates: [Candidate], time_left: Duration) -> Bool {
   claim result == every other in candidates {

@@ -1,7 +1,7 @@
 // One run from start to finish: the provisional note, the copying, the final note and tidying up.
 import tasks
 import ./courier { Courier, cut_off }
-import ./forecast { Edition }
+import ./forecast { Edition, Version }
 import ./inventory { Inventory }
 import ./job { Reason }
 import ./manifest { Bundle }
@@ -174,6 +174,10 @@ fn begin(
   bundles: [Bundle],
   deadline: MonotonicTime,
 ) -> Courier {
+  for bundle in bundles.filter(bundle => bundle.essential) {
+    for version in Version.all { storage.list_sources(bundle.edition(version)) }
+  }
+
   storage.open()
   storage.keep_room(note.max_size(bundles))
 
@@ -186,7 +190,7 @@ fn begin(
   // Only a second listing can tell a stall from a folder that's always slow to list.
   var found = list(edit storage, edit reserve)
   if reserve.is_listing_slow() { found = list(edit storage, edit reserve) }
-  var courier = Courier.survey(storage, edit inventory, bundles, found, reserve, meter)
+  var courier = Courier.survey(edit storage, edit inventory, bundles, found, reserve, meter)
 
   // The final note may also have to name the folders that earlier runs left.
   extra = note.extra_size(courier.jobs)

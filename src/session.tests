@@ -1,7 +1,6 @@
 // These tests make whole runs of a minute, on a simulated link.
 import io
 import system { FakeStdout, FsError }
-import ./forecast { Version }
 import ./link { Condition, Link, essential, link, optional, summary }
 import ./progress { Audience, StandardOutput }
 import ./samples { edition }
@@ -451,6 +450,19 @@ test "however long optional bundles' files take to look at, essential versions w
   for edition, time in plain.published_at {
     expect after.published_at.get(edition) is some(later) and later <= time + 1s
   }
+}
+
+test "an optional bundle that's slow to look at goes in its turn, and one that hangs gives way" {
+  (time, delivered) = each((5s, "a full, b full, c full"), (forever, "a full, c full"))
+  storage = Link { ..healthy(), slow_sources: Map.of_pairs([("200", time)]) }
+  (_, after) = run_minute([essential("a", 100), optional("b", 200), optional("c", 3000)], storage)
+  expect summary(after.published) == delivered and after.has_final_note()
+}
+
+test "a look that has given way is made again when there's nothing else to do" {
+  storage = Link { ..healthy(), slow_sources: Map.of_pairs([("200", 25s)]) }
+  (_, after) = run_minute([optional("b", 200), optional("c", 300)], storage)
+  expect summary(after.published) == "c full, b full"
 }
 
 // The trouble comes halfway through a's full version.

@@ -14,11 +14,12 @@ pub data SourceFile { name: FileName, stat: io.Stat }
 // For a listed folder those are the files that it was sent with, if it has checksums to show that.
 pub type Look =
   | incomplete
+  | uncompared  // It has to have its source folders' files, and those haven't been listed yet.
   | without_checksums
   | with_checksums
   | written  // It's this run's own copy.
 
-pub fn Look.is_whole(self) -> Bool { self is not :incomplete }
+pub fn Look.is_whole(self) -> Bool { self is not :incomplete | :uncompared }
 
 // Asks for a piece of a file in a bundle's folder. It's only short at the end of the file.
 pub data Request { name: FileName, at: Size, max_size: Size }
@@ -59,12 +60,14 @@ pub fn pause() {
 
 // A draft is an edition that's being put together out of sight.
 pub trait Storage {
-  // Returns the files that a version's entries stand for. It fails with the destination's `exists`
-  // if the storage would take two of their names for one.
+  // Settles which files the edition's listed folders hold in the source, unless that's been done.
+  list_sources(edit self, edition: Edition) fails Trouble
+
+  // Returns the files that a version's entries stand for, once those have been listed. It fails
+  // with the destination's `exists` if the storage would take two of their names for one.
   inspect(self, entries: [SourceName]) -> List<SourceFile> fails Trouble
 
-  // Takes the outgoing folder for this run, and finds what earlier runs left unfinished. It also
-  // settles which files the source's listed folders hold.
+  // Takes the outgoing folder for this run, and finds what earlier runs left unfinished.
   open(edit self) fails Trouble
 
   has_leftovers(self) -> Bool
