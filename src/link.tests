@@ -31,6 +31,7 @@ pub data Link {
   present: List<Edition> = [],
   incomplete: List<Edition> = [],                   // `present` has only the whole ones.
   looking_time: Duration = 0s,                      // for a look into one folder
+  source_folders: Map<SourceName, List<Int>> = Map(),  // the sizes of each one's files
   slow_sources: Map<SourceName, Duration> = Map(),  // how long each takes to look at
   summed: Map<Edition, Summed> = Map(),
   found: Map<Edition, Condition> = Map(),  // what the reads have shown
@@ -83,6 +84,12 @@ pub fn essential(place: Str, full: Int, reduced: Int? = none) -> Bundle {
 
 pub fn summary(editions: [Edition]) -> Text {
   editions.map(edition => "{edition.subject.place} {edition.version.name}").join(", ")
+}
+
+// Returns the bundle with a folder as its full version, whose files have those sizes in bytes.
+pub fn Link.with_folder(edit self, bundle: Bundle, sizes: [Int]) -> Bundle {
+  @source_folders["{bundle.place}/"] = copy sizes
+  Bundle { ..bundle, full: ["{bundle.place}/"] }
 }
 
 pub fn Link.add_summed(edit self, edition: Edition, kilobytes: Int, condition: Condition = :sound) {
@@ -169,6 +176,11 @@ fn Link.remove_leftover(edit self) {
   @occupy(0, @now() + @removal_time)
 }
 
+fn Link.bytes_before(self, file: SourceFile) -> Int {
+  (folder, some(index)) = file.name.cut('/') else return 0
+  @source_folders["{folder}/"][..index.to_int() else panic("it's named by its place")].sum()
+}
+
 fn Link.require_room(self, size: Int) {
   if size > @free() { fail Trouble.destination(io.error("out", :full)) }
 }
@@ -189,6 +201,10 @@ pub Link is Storage {
   fn list_sources(edit self, _edition: Edition) {}
 
   fn inspect(self, names: [SourceName]) -> List<SourceFile> {
+    if @source_folders.get(names[0]) is some(sizes) {
+      return List.filled_by(sizes.size, i => source_file("{names[0]}{i}", sizes[i]))
+    }
+
     names.map(name => {
       if @slow_sources.get(name) is some(time) { wait(time) }
       source_file(name, 1000 * (name.to_int() else fail Trouble.source(io.error("in", :missing))))
@@ -253,7 +269,8 @@ pub Link is Storage {
     :piece(bytes, file_size)
   }
 
-  fn copy_piece(edit self, draft: Edition, _file: SourceFile, at: Size, size: Size) {
+  fn copy_piece(edit self, draft: Edition, file: SourceFile, at_in_file: Size, size: Size) {
+    at = Size(@bytes_before(file) + at_in_file)
     @record_event("copy", draft)
     if @worked_on.last() != draft {
       @worked_on.push(draft)

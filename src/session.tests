@@ -575,6 +575,34 @@ test "at a steady 30 MB/s, 200 MB arrives within twenty seconds" {
   expect outcome is :essentials_delivered and after.now() <= 20s
 }
 
+fn steady(speed: Int, sync: Duration) -> Link {
+  Link { ..link([(0s, speed)]), syncs: [(0s, sync)] }
+}
+
+test "a forecast of tiny files on slow storage arrives before an optional bundle starts" {
+  var storage = steady(10, 10ms)
+  forecast = storage.with_folder(essential("a", 0), [5000] + List.filled(400, 60))
+  (outcome, after) = run_minute([forecast, optional("b", 480)], storage)
+  expect outcome is :essentials_delivered and summary(after.worked_on) == "a full, b full"
+  expect summary(after.present_at_start[1]) == "a full"
+}
+
+test "fast storage with slow syncs doesn't lose a full version to an optional one's tiny files" {
+  var storage = steady(8000, 100ms)
+  forecast = storage.with_folder(essential("a", 0, 6), [6000, 100_000_000])
+  clouds = storage.with_folder(optional("b", 0), List.filled(400, 300))
+  (outcome, after) = run_minute([forecast, clouds], storage)
+  expect outcome is :essentials_delivered and summary(after.published) == "a reduced, a full"
+  expect not after.note.contains("REDUCED VERSION ONLY")
+}
+
+test "a hopeless forecast of mid-sized files gives way to an optional bundle" {
+  var storage = steady(1000, 5ms)
+  forecast = storage.with_folder(essential("a", 0), List.filled(1500, 100_000))
+  (_, after) = run_minute([forecast, optional("b", 15_000)], storage)
+  expect summary(after.published) == "b full"
+}
+
 fn three_essentials() -> List<Bundle> {
   [essential("a", 1200, 4), essential("b", 500, 4), essential("c", 1800, 120)]
 }
