@@ -31,8 +31,12 @@
 17. While an essential bundle is waiting, no time goes on leftovers whose room isn't wanted, apart
     from renaming the last run's folder at the start. That's for rule 4: it stops a run that no lock
     kept out, and two runs could each remove the forecast that the other keeps.
+18. Where the storage's pace never changes, optional bundles cost no essential version that arrives
+    in under half the time without them, within the limits that README.md gives.
 
 ## Other rules
+- A version is only predicted not to fit as far as pieces like its own have shown that. Until then
+  it's copied in its turn, which measures them.
 - An essential bundle stops waiting when one of its versions is in the folder, or when it's
   abandoned: none of its versions can be read, has room, or could be finished even at twice the best
   speed measured. One that becomes possible again is waiting again.

@@ -160,7 +160,7 @@ fn Attempt.offer(self, meter: Meter, now: MonotonicTime, last_success: Monotonic
   work = draft.work_left()
   Offer {
     version: draft.edition.version,
-    time: meter.pace.time_for(work),
+    time: meter.time_for(work),
     best_case: meter.best_case_for(work),
     size: draft.size,
     is_resting: draft.is_resting(now, last_success),

@@ -29,10 +29,10 @@ pub data Link {
   start: MonotonicTime,
   calls: List<Call> = [],
   present: List<Edition> = [],
-  incomplete: List<Edition> = [],                   // `present` has only the whole ones.
-  looking_time: Duration = 0s,                      // for a look into one folder
+  incomplete: List<Edition> = [],                      // `present` has only the whole ones.
+  looking_time: Duration = 0s,                         // for a look into one folder
   source_folders: Map<SourceName, List<Int>> = Map(),  // the sizes of each one's files
-  slow_sources: Map<SourceName, Duration> = Map(),  // how long each takes to look at
+  slow_sources: Map<SourceName, Duration> = Map(),     // how long each takes to look at
   summed: Map<Edition, Summed> = Map(),
   found: Map<Edition, Condition> = Map(),  // what the reads have shown
   synced: List<Edition>? = none,

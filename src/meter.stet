@@ -41,12 +41,24 @@ fn Pace.best_piece_size(self) -> Int {
   bytes.to_int_clamped(min_piece_size, max_piece_size).round_up(block_size)
 }
 
+type Timing { bytes: Int, time: Duration, is_doubtful: Bool = false }
+
+// Returns the time of a piece whose size lies between those two's.
+fn between(low: Timing, high: Timing, bytes: Int) -> Duration {
+  low.time + max(high.time - low.time, 0s) * (bytes - low.bytes) / max(high.bytes - low.bytes, 1)
+}
+
+fn Work.fewest_pieces(self) -> Int { max(@syncs + @bytes / max_piece_size, 1) }
+
 pub type Meter {
   pub readonly pace: Pace = Pace {},
   pub readonly raw_speed: F64? = none,  // without syncs, by the last piece that was no surprise
   best: Pace = Pace {},
   has_overhead: Bool = false,
   probe_size: Int = 0,
+  least_probe_size: Int = block_size,
+  largest: Timing? = none,  // since the pace last changed
+  fastest: Timing? = none,  // in bytes a second, with its sync
   last_elapsed: Duration,
   pub readonly is_in_doubt: Bool = false,  // The speed so far may have had a stall in it.
   recent_bytes: F64 = 0.0,
@@ -64,8 +76,50 @@ pub fn Meter.next_piece_size(self) -> Int {
   if @pieces_until_probe == 0 { block_size } else { @piece_size }
 }
 
+// The pace can be many times too slow for pieces that are unlike those it was measured on, since a
+// probe's bytes count as overhead and a small piece can't show a high speed. So it's only believed
+// as far as the pieces bear it out, plus a third for the syncs of pieces under the largest size.
+pub fn Meter.time_for(self, work: Work) -> Duration {
+  pieces = work.fewest_pieces()
+  size = work.bytes / pieces
+
+  // With only probes to go by, the pace can't tell a tiny file from one that fills a block.
+  if @pace.speed is none {
+    return @least_time_for_piece(min(size, @largest?.bytes else size)) * pieces
+  }
+
+  min(@pace.time_for(work), @least_time_for_piece(size) * pieces * 4 / 3)
+}
+
+// This goes by the pieces that have been timed on either side of that size.
+fn Meter.least_time_for_piece(self, bytes: Int) -> Duration {
+  smallest = Timing { bytes: @least_probe_size, time: @best.overhead }
+  probe = Timing { bytes: @probe_size, time: @pace.overhead }
+  if bytes < smallest.bytes {
+    return between(Timing { bytes: 0, time: 0s }, smallest, bytes)
+  }
+
+  if bytes < probe.bytes { return between(smallest, probe, bytes) }
+
+  largest = @largest else return probe.time
+  if bytes < largest.bytes { return between(probe, largest, bytes) }
+
+  // A transfer that's brief, or is lost beside its sync, says nothing of a larger one.
+  transfer = largest.time - probe.time
+  if transfer < max(piece_time / 4, probe.time) { return largest.time }
+  probe.time + transfer * bytes / largest.bytes
+}
+
 // Returns the time that the work would take at twice the best pace so far.
-pub fn Meter.best_case_for(self, work: Work) -> Duration { @best.time_for(work) / 2 }
+pub fn Meter.best_case_for(self, work: Work) -> Duration {
+  // Small files never show the best speed, but they do show what more like them would take.
+  if @best.speed is none and @fastest is some(piece) {
+    like_it = piece.time * min(work.fewest_pieces(), work.bytes / piece.bytes)
+    return max(@best.time_for(work), like_it) / 2
+  }
+
+  @best.time_for(work) / 2
+}
 
 // `elapsed` has to include the piece's sync, or this would measure the kernel's cache.
 pub fn Meter.record(edit self, bytes: Int, elapsed: Duration) {
@@ -87,7 +141,8 @@ fn Meter.record_overhead(edit self, bytes: Int, elapsed: Duration) {
   }
 
   if not @has_overhead { (@pace.overhead, @best.overhead) = (elapsed, elapsed) }
-  (@has_overhead, @probe_size) = (true, bytes)
+  (@has_overhead, @probe_size, @least_probe_size) = (true, bytes, min(@least_probe_size, bytes))
+  @record_timing(Timing { bytes, time: elapsed })
 
   // The speed was worked out from the overhead, so after a big change both are measured again.
   has_changed = @is_far_from_overhead(elapsed)
@@ -125,6 +180,14 @@ fn Meter.record_transfer(edit self, bytes: Int, elapsed: Duration) {
   @recent_seconds = @recent_seconds * weight + transfer_time.float_seconds()
   speed = @recent_bytes / @recent_seconds
   @pace.speed = speed
+  piece = Timing { bytes, time: elapsed, is_doubtful: is_surprise or is_first }
+  if piece.is_doubtful {
+    // It may have had a stall in it, so it's only believed if another would be costly to time.
+    @largest = if elapsed > piece_time * 2 { piece } else { none }
+  } else {
+    @record_timing(piece)
+  }
+
   if is_surprise { return @doubt_speed() }
 
   // Pieces grow by steps, so that one lucky measurement can't commit minutes to a single piece.
@@ -138,6 +201,19 @@ fn Meter.record_transfer(edit self, bytes: Int, elapsed: Duration) {
   // too little to go by.
   transferred = max(bytes - @probe_size, bytes / 2)
   @raw_speed = min(speed, F64(transferred) / transfer_time.float_seconds())
+}
+
+fn Meter.record_timing(edit self, piece: Timing) {
+  largest = @largest else piece
+  is_larger =
+    piece.bytes > largest.bytes or (piece.bytes == largest.bytes and piece.time <= largest.time)
+  is_outdated = piece.bytes > block_size and (largest.is_doubtful or piece.time > largest.time)
+  if is_larger or is_outdated { @largest = piece }
+
+  fastest = @fastest else piece
+  if piece.bytes > 0 and piece.time * fastest.bytes <= fastest.time * piece.bytes {
+    @fastest = piece
+  }
 }
 
 // Until the speed is known, all that can be said is that no block takes longer than a probe.

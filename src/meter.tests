@@ -107,3 +107,12 @@ test "any measurements leave a usable piece size" (pieces: List<(u16, u32)>) {
 expect Pace { overhead: 1s, speed: 1024.0 * 1024.0 }.throughput() == 524_288
 expect Pace { overhead: 1s, speed: 1024.0 }.throughput() == 963
 expect Pace {}.throughput() is none
+
+test "small pieces don't make a large file seem slow, even after a stall in a large one" {
+  device = Device { speed: 8_000_000, overhead: 100ms }
+  var meter = Meter.new()
+  _ = meter.copy_for(device, each(1us, 5s))
+  if each(true, false) { meter.record(meter.next_piece_size(), 8s) }
+  for _ in 0..100 { meter.record(5000, device.time_for(5000)) }
+  expect meter.time_for(Work { bytes: 100 << 20, syncs: 1 }) < device.time_for(1 << 20) * 140
+}

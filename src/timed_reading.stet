@@ -29,7 +29,7 @@ pub fn TimedReading.gives_way(self) -> Bool {
 pub fn TimedReading.time_needed(self) -> Duration {
   bytes = Int.of(@bytes_left) else return forever
   files = @reading.entries.size
-  @meter.pace.time_for(Work { bytes, syncs: 2 * files - @files_sized - @reading.files_done })
+  @meter.time_for(Work { bytes, syncs: 2 * files - @files_sized - @reading.files_done })
 }
 
 // Reads one more piece, and returns none if there's more to read.
