@@ -94,7 +94,7 @@
   haven't returned within a sixth of the time that's left. It goes on from there if there's nothing
   else to do, in case the speed rises.
 - If it's just after a stall that nothing seems to fit, up to three more pieces are copied, to be
-  sure of the speed, before optional folders are read.
+  sure of the speed, before optional folders are read or their sources looked at.
 - A long reading stops now and then to time a small hidden write, for the sake of the note.
 - Unfinished copies are kept in .unfinished-*, which a crash or the deadline leaves behind. Later
   runs remove those leftovers without resuming, half a second's worth at a time. A signal stops that.

@@ -27,6 +27,7 @@ pub type Courier {
   cut_short: Edition? = none,   // the last one whose publishing was given up on
   found_full: Edition? = none,  // Its last step found no room, which a reading may make.
   trial_pieces: Size = 0,       // That many may still be copied, to be sure that nothing fits.
+  pieces_before_survey: Size = 0,
   is_removal_cut_short: Bool = false,
   last_success: MonotonicTime = MonotonicTime.distant_past(),
   last_probe: MonotonicTime,  // or else when the first note was saved
@@ -140,9 +141,7 @@ pub fn Courier.has_work(self) -> Bool {
   @has_copying() or @closest_reading() is not none or @jobs.any(job => job.awaits_survey())
 }
 
-pub fn Courier.has_copying(self) -> Bool {
-  @jobs.any(job => job.full is :open(_) or job.reduced is :open(_))
-}
+pub fn Courier.has_copying(self) -> Bool { @jobs.any(job => job.has_copying()) }
 
 // Returns when there's nothing left to copy, or no time. A bundle that drops out of the plan keeps
 // its draft, and goes on from there if the speed brings it back.
@@ -229,8 +228,7 @@ pub fn Courier.copy_bundles(edit self, edit storage: any Storage) {
       continue
     }
 
-    if @jobs.find_where(job => job.survey is :due) is some(index)
-        and plan.is_optional_turn(candidates, time_left, @room) {
+    if @due_survey(candidates, time_left) is some(index) {
       @take_up_optional(edit storage, index)
       continue
     }
@@ -277,6 +275,25 @@ pub fn Courier.copy_bundles(edit self, edit storage: any Storage) {
 fn Courier.essential_reading(self, candidates: [Candidate], time_left: Duration) -> Edition? {
   edition = try @first_unchecked(essential: true)
   if plan.reading_turn(candidates, time_left) is :nothing { none } else { edition }
+}
+
+// Returns the optional bundle whose source files are to be looked at before any copying.
+fn Courier.due_survey(edit self, candidates: [Candidate], time_left: Duration) -> Size? {
+  index = try @jobs.find_where(job => job.survey is :due)
+  if not plan.is_optional_turn(candidates, time_left, @room) {
+    @pieces_before_survey = pieces_to_be_sure
+    return none
+  }
+
+  // As before a reading, it may only be a stall that makes an essential version seem not to fit.
+  if @pieces_before_survey > 0
+      and @meter.is_in_doubt
+      and @jobs.any(job => job.bundle.essential and job.has_copying()) {
+    @pieces_before_survey -= 1
+    return none
+  }
+
+  index
 }
 
 // Returns the folder to read before any copying.

@@ -117,6 +117,8 @@ pub fn Job.reopen_what_fits(edit self, room: Int) {
   }
 }
 
+pub fn Job.has_copying(self) -> Bool { @full is :open(_) or @reduced is :open(_) }
+
 pub fn Job.is_out_of_room(self) -> Bool {
   @full is :out_of_room(_, _) or @reduced is :out_of_room(_, _)
 }

@@ -459,6 +459,13 @@ test "an optional bundle that's slow to look at goes in its turn, and one that h
   expect summary(after.published) == delivered and after.has_final_note()
 }
 
+test "a stall doesn't let a look at optional files take an essential full version's time" {
+  from = 1s + 250ms * each(0..30)
+  storage = Link { ..stalled(from, from + 8s), slow_sources: Map.of_pairs([("200", forever)]) }
+  (_, after) = run_minute([essential("a", 4350, 4), optional("b", 200)], storage)
+  expect summary(after.published) == "a reduced, a full"
+}
+
 test "a look that has given way is made again when there's nothing else to do" {
   storage = Link { ..healthy(), slow_sources: Map.of_pairs([("200", 25s)]) }
   (_, after) = run_minute([optional("b", 200), optional("c", 300)], storage)
