@@ -1230,3 +1230,38 @@ test "a sound optional delivery counts even if its source folder hangs" with sce
     expect note().ends_with("Bundles here: 2 of 2. Nothing was omitted.\n")
   })
 }
+
+const changed = "2027-05-14: its files changed during the copy.\n"
+
+fn has_copied(name: Str) -> Bool {
+  outgoing().any(path => path.starts_with(".unfinished-") and path.ends_with(name))
+}
+
+test "a version is abandoned if a file grows after its copy" with scenarios {
+  with_forty_charts(() => {
+    set_disk_fault(:slow(30ms))
+    process = start_command(command)
+    expect becomes_true(1m, () => has_copied("chart01.grib"))
+    write_file("in/wind/chart00.grib", "wind/chart00.gribdef")
+    expect process.wait_for_exit(1m) == 1 and outgoing() == ["NOTE.txt"]
+    expect note().ends_with("0 of 1.\n\nOMITTED\n- ESSENTIAL everest forecast for {changed}")
+  })
+}
+
+test "a damaged bundle isn't sent again from a file that has changed during the run"
+    with scenarios {
+  with_forty_charts(() => {
+    write_file("in/clouds.png", "today's")
+    write_list(clouds(`["clouds.png"]`))
+    expect run_briefly().exit_code == 0
+    write_file("out/{clouds_full}/clouds.png", "damaged")
+
+    write_list("{clouds(`["clouds.png"]`)}, {everest(reduced: "null")}")
+    set_disk_fault(:slow(100ms))
+    process = start_command(command)
+    _ = tasks.sleep(2s)
+    write_file("in/clouds.png", "the next")
+    expect process.wait_for_exit(1m) == 0 and has_folder(everest_full)
+    expect note().contains("1 of 2.\n\nOMITTED\n- everest clouds for {changed}")
+  })
+}
