@@ -1265,3 +1265,40 @@ test "a damaged bundle isn't sent again from a file that has changed during the 
     expect note().contains("1 of 2.\n\nOMITTED\n- everest clouds for {changed}")
   })
 }
+
+type Change = rewritten | extended | replaced | made_a_folder | vanished
+
+fn Change.make(self, path: Str) {
+  had = read_file(path) else panic("it's in the source")
+  if self is :replaced | :made_a_folder | :vanished { remove_file(path) }
+  match self {
+    :rewritten => write_file(path, had.upper_ascii())
+    :extended => write_file(path, "{had}def")
+    :replaced => write_file(path, had)
+    :made_a_folder => write_file("{path}/a", had)
+    :vanished => {}
+  }
+}
+
+// Each change comes in the middle of each of the run's syncs in turn, until after its last.
+test "whenever a file changes, its bundle only appears if it had done so already" with scenarios {
+  set_time_limit(120s)
+  with_wind_folder(() => {
+    write_list(everest(reduced: "null"))
+    if each(false, true) { write_file("out/{everest_full}/stale", "") }
+    (change, name) = (each(Change.all), each("summit.txt", "wind/300hpa.grib"))
+    had = read_file("in/{name}")
+    set_disk_fault(:slow(100ms))
+    process = start_command(command)
+    step = each(0..18)
+    _ = tasks.sleep(50ms + 100ms * step)
+    has_appeared = read_file("out/{everest_full}/{name}") is not none
+    is_spared = has_appeared or (change is :vanished and has_copied(name))
+    if step == 17 { expect has_appeared }
+    change.make("in/{name}")
+
+    expect process.wait_for_exit(1m) == (if is_spared { 0 } else { 1 })
+    expect read_file("out/{everest_full}/{name}") == (if is_spared { had } else { none })
+    if not is_spared and change is not :vanished { expect note().contains(changed) }
+  })
+}
