@@ -33,6 +33,7 @@
     kept out, and two runs could each remove the forecast that the other keeps.
 18. Where the storage's pace never changes, optional bundles cost no essential version that arrives
     in under half the time without them, within the limits that README.md gives.
+19. A bundle never appears with a file that has changed since the run first looked at it.
 
 ## Other rules
 - A version is only predicted not to fit as far as pieces like its own have shown that. Until then
@@ -56,6 +57,11 @@
   forecast for each past day stays.
 - Only regular files make a folder whole, and links don't. The files that bundles.json lists count
   even for an issue that a newer one keeps from being sent.
+- The first look at the source's files comes before the first note, and covers the bundles that are
+  there already. The essential ones get a sixth of the time then. The rest of those that have to be
+  sent are looked at after that note.
+- If the source is a link that has been pointed at another folder, the files that hadn't been looked
+  at yet count as changed too.
 - Optional bundles whose source files weren't looked at in time get their turn, in order of priority,
   once no essential version that fits is left. They share a third of the time that's left, with at
   least a second each. One that overruns is only looked at again if there's nothing else to do.

@@ -1,4 +1,5 @@
 // Copies bundles and reads folders a piece at a time, and asks for a new plan after each piece.
+import io
 import printf
 import tasks
 import ./draft { Draft, Piece }
@@ -13,8 +14,11 @@ import ./reserve { Reserve, syncs_to_retire }
 import ./storage { Storage, Trouble, clearing_time, pause }
 import ./timed_reading { Allowance }
 
-// Before the essential bundles are copied. The optional ones that miss it wait for their turn.
-const time_to_take_up_optional = 800ms
+// With the first look at their files, optional bundles get under a second before the essential ones
+// are copied. Those that miss it wait for their turn.
+pub const time_for_optional_files = 650ms
+const time_to_take_up_optional = 150ms
+
 const least_time_to_survey = 1s
 
 pub type Courier {
@@ -122,10 +126,10 @@ fn mention_new_files(edit storage: any Storage, job: Job) {
 fn prepare(edit storage: any Storage, bundle: Bundle, version: Version) -> Attempt {
   edition = bundle.edition(version)
   entries = bundle.files(version) else return :needless
-  storage.list_sources(edition)
+  storage.survey(edition)
   files = storage.inspect(entries) catch trouble {
     reason: Reason = match trouble {
-      :source(_) => :unreadable
+      :source(e) => reason_in_source(e)
       :destination(e) if e.reason is :exists => :refused
       else => fail trouble
     }
@@ -597,10 +601,14 @@ fn Courier.discard_other_drafts(edit self, edit storage: any Storage, kept: Edit
   made_room
 }
 
+fn reason_in_source(e: io.Error) -> Reason {
+  if e.reason is :changed { :changed } else { :unreadable }
+}
+
 // Any other trouble may pass, as when the storage is unplugged and put back.
 fn reason_to_abandon(trouble: Trouble) -> Reason? {
   match trouble {
-    :source(e) => if e.reason is :changed { :changed } else { :unreadable }
+    :source(e) => reason_in_source(e)
     :destination(e) if e.reason is :full => :no_room
     :destination(e) if e.reason is :too_large => :too_large
     :destination(e) if e.reason is :invalid | :exists => :refused

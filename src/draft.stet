@@ -4,7 +4,7 @@ import ./forecast { Edition }
 import ./meter { Work }
 import ./storage { SourceFile, subfolders_of }
 
-const syncs_to_publish = 4  // These are for the draft's own folder and for its move.
+const syncs_to_publish = 4  // One is for the draft's own folder, two for its move and one to spare.
 
 // A draft that keeps failing takes rests, so that it can't hold up the others.
 const failures_before_rest = 3

@@ -21,6 +21,7 @@ const note_name = "NOTE.txt"
 const work_prefix = ".unfinished-"
 const retired_mark = "_old-"
 const replaced_mark = "_part-"
+const files_per_look = 256
 
 // A folder of an earlier run's that's still to be removed.
 type Leftover = work(Text) | unlisted(Text) | listed(Text, files: List<Text>)
@@ -30,6 +31,8 @@ pub type Folders {
   outgoing: Path,
   listed: Map<Edition, Files>,
   contents: Map<SourceName, Contents> = Map(),  // of each listed folder, once it's known
+  origin: io.Stat? = none,                      // the source folder, when the run first looked
+  first_looks: Map<FileName, io.Stat> = Map(),  // at the source's files
   work_name: Text,
   lock: io.Lock? = none,
   leftovers: List<Leftover>? = none,  // The last goes first.
@@ -45,6 +48,10 @@ pub fn Folders.new(source: Path, outgoing: Path, listed: Map<Edition, Files> = M
 
 pub Folders is Storage {
   fn list_sources(edit self, edition: Edition) {
+    if @origin is none {
+      @origin = interruptibly(() => io.stat(@source) catch _ { none })
+    }
+
     for entry in copy (@listed.get(edition) else return) {
       if not @is_unlisted(entry) { continue }
       @contents[entry] =
@@ -52,12 +59,22 @@ pub Folders is Storage {
     }
   }
 
+  fn survey(edit self, edition: Edition) {
+    @list_sources(edition)
+
+    // A version that has a bad file can't be sent, and `inspect` says why.
+    names = files_for(@listed.get(edition) else return, @contents) catch _ { return }
+    unseen = names.filter(name => not @first_looks.has(name))
+    for batch in unseen.chunks(files_per_look) {
+      files = interruptibly(() => @source_files(batch)) catch :source(_) { return }
+      for file in files { @first_looks[file.name] = file.stat }
+    }
+  }
+
   fn inspect(self, entries: [SourceName]) -> List<SourceFile> {
     names = files_for(entries, @contents) catch e { fail Trouble.source(e) }
     interruptibly(() => {
-      files = names.map(name => SourceFile { name, stat: @open_source(name).stat() }) catch e {
-        fail Trouble.source(e)
-      }
+      files = @source_files(names)
 
       // The list can't have such a name, but a folder can, and its copy would never come out whole.
       if has_folder_among(entries) and case_twin_in(files) is some(name) {
@@ -423,9 +440,13 @@ fn stamp_of(outgoing: io.Folder, folder: Str) -> io.Stat? {
   outgoing.stat("{folder}/{checksums_name}")
 }
 
-// After a try at moving it, the folder that it replaced may be in its place.
+// After a try at moving it, the folder that it replaced may be in its place, or beside it.
 fn Folders.remove_draft(self, outgoing: io.Folder, draft: Edition) {
-  if @stamps.has(draft) { settle_removals(outgoing, @work_name) }
+  if @stamps.has(draft) {
+    settle_removals(outgoing, @work_name)
+    outgoing.remove_tree(@draft_path(draft).replace("_issued-", replaced_mark), durable: false)
+  }
+
   outgoing.remove_tree(@draft_path(draft), durable: false)
 }
 
@@ -548,8 +569,42 @@ fn Folders.open_source(self, name: FileName) -> io.File {
   file_details.open_regular_file(@source_path(name))
 }
 
+// Returns them as they were at the first look, which may be this one.
+fn Folders.source_files(self, names: [FileName]) -> List<SourceFile> {
+  {
+    files = names.map(name => {
+      SourceFile { name, stat: @first_looks.get(name) else @open_source(name).stat() }
+    })
+
+    // The source may be a link that has been pointed at another day's folder.
+    if names.any(name => not @first_looks.has(name))
+        and @origin is some(origin)
+        and io.stat(@source)?.is_same_file(origin) == false {
+      fail io.error(@source, :changed)
+    }
+
+    files
+  } catch e {
+    fail Trouble.source(e)
+  }
+}
+
+// One that has only vanished hasn't changed.
+fn Folders.require_unchanged(self, file: SourceFile) {
+  claim if succeeds {
+    any io.stat(_) returned found { found is none or found == file.stat }
+  }
+
+  path = @source_path(file.name)
+  if io.stat(path) is some(stat) and stat != file.stat { fail io.error(path, :changed) }
+}
+
 fn Folders.read_piece(self, file: SourceFile, at: Size, size: Size) -> List<u8> {
-  opened = @open_source(file.name)
+  opened = @open_source(file.name) catch e {
+    @require_unchanged(file)  // Something that can't be opened may have been put in its place.
+    fail e
+  }
+
   piece = opened.read_exact(at, size) else fail opened.error(:changed)
   if opened.stat() != file.stat { fail opened.error(:changed) }
   piece
@@ -623,20 +678,30 @@ fn Folders.move_into_view(
   is_replacing = outgoing.stat(to)?.kind == :folder
     and (is_damaged
       or (lacks_a_file(outgoing, to, files) and not @is_as_delivered(outgoing, draft)))
-  if not is_replacing { return outgoing.rename_new(from, to) }
 
   // A damaged folder that came back without its checksums would pass for a whole one. This has
   // `settle_removals` sync the move, if it's left for later.
   marker = from.replace("_issued-", retired_mark)
-  if is_damaged { outgoing.make_folders(marker, durable: false) }
+  if is_replacing and is_damaged { outgoing.make_folders(marker, durable: false) }
 
-  // Not all storage can swap two folders in one step.
+  // This comes last. A durable move would begin with a sync, so its syncs are made afterward.
+  for file in files {
+    @require_unchanged(file) catch e { fail Trouble.source(e) }
+  }
+
   var replaced: Text = from
-  if not outgoing.swap(from, to) {
+  if not is_replacing {
+    outgoing.rename_new(from, to, durable: false)
+  } else if not outgoing.swap(from, to, durable: false) {
+    // Not all storage can swap two folders in one step.
     replaced = from.replace("_issued-", replaced_mark)
     outgoing.rename(to, replaced, durable: false)
-    outgoing.rename_new(from, to)
+    outgoing.rename_new(from, to, durable: false)
   }
+
+  outgoing.sync()
+  outgoing.sync(@work_name)
+  if not is_replacing { return }
 
   // Closing removes these in any case.
   outgoing.remove_tree(replaced, durable: false) catch _ {}
@@ -661,7 +726,10 @@ spec fn is_ready(draft: Str, files: [SourceFile]) -> Bool {
     any io.Folder.sync(_, path) returned _ { path == "{draft}/{folder}" }
   }
 
-  is_whole and is_counted and is_synced
+  // None of them has changed in the source since the run first looked at it.
+  is_unchanged = every file in files { Folders.require_unchanged(file: file) returned _ }
+
+  is_whole and is_counted and is_synced and is_unchanged
 }
 
 spec fn was_incomplete(edition: Edition, files: [SourceFile]) -> Bool {

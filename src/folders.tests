@@ -647,3 +647,23 @@ test "storage that has no locks can still be used" {
   var (folders, _) = opened()
   expect folders.list().is_empty()
 }
+
+test "a file that two versions have is held to the first look at it" {
+  reduced = edition("k2", 6, :reduced)
+  var folders =
+    Folders.new("in", "out", Map.of_pairs([(reduced, ["a"]), (draft(), ["a", "maps/"])]))
+  folders.survey(reduced)
+  io.save("in/a", "later")
+  folders.survey(draft())
+  folders.open()
+  expect folders.copy_piece(draft(), folders.inspect(["a", "maps/"])[0], 0, 5) fails :source(e)
+    and e.reason is :changed
+}
+
+test "a file that's looked at late isn't taken from another day's folder" {
+  var folders = opened_with(["a"])
+  io.rename("in", "yesterday")
+  Disk.files["in/a"] = []
+  folders.survey(draft())
+  expect folders.inspect(["a"]) fails :source(e) and e.reason is :changed
+}

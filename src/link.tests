@@ -1,5 +1,6 @@
 // Storage that only keeps count, and takes as long as a slow link would. It makes as many syncs as
-// src/folders does, one at a time, so a call that was abandoned still holds up the next.
+// src/folders does, and one more for the checks in a publish. They're made one at a time, so a call
+// that was abandoned still holds up the next.
 import io
 import sha256
 import sim
@@ -32,7 +33,7 @@ pub data Link {
   incomplete: List<Edition> = [],                      // `present` has only the whole ones.
   looking_time: Duration = 0s,                         // for a look into one folder
   source_folders: Map<SourceName, List<Int>> = Map(),  // the sizes of each one's files
-  slow_sources: Map<SourceName, Duration> = Map(),     // how long each takes to look at
+  slow_sources: Map<Edition, Duration> = Map(),        // how long each takes to look at
   summed: Map<Edition, Summed> = Map(),
   found: Map<Edition, Condition> = Map(),  // what the reads have shown
   synced: List<Edition>? = none,
@@ -200,13 +201,17 @@ fn wait(time: Duration) {
 pub Link is Storage {
   fn list_sources(edit self, _edition: Edition) {}
 
+  fn survey(edit self, edition: Edition) {
+    wait(@slow_sources.get(edition) else return)
+    _ = @slow_sources.swap_remove(edition)
+  }
+
   fn inspect(self, names: [SourceName]) -> List<SourceFile> {
     if @source_folders.get(names[0]) is some(sizes) {
       return List.filled_by(sizes.size, i => source_file("{names[0]}{i}", sizes[i]))
     }
 
     names.map(name => {
-      if @slow_sources.get(name) is some(time) { wait(time) }
       source_file(name, 1000 * (name.to_int() else fail Trouble.source(io.error("in", :missing))))
     })
   }

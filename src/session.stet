@@ -1,6 +1,6 @@
 // One run from start to finish: the provisional note, the copying, the final note and tidying up.
 import tasks
-import ./courier { Courier, cut_off }
+import ./courier { Courier, cut_off, time_for_optional_files }
 import ./forecast { Edition, Version }
 import ./inventory { Inventory }
 import ./job { Reason }
@@ -23,14 +23,10 @@ pub fn run(edit storage: any Storage, bundles: [Bundle], deadline: MonotonicTime
   var inventory = Inventory.new(bundles)
 
   // A signal only ends the copying. The climbers still get their note.
-  var courier = tasks.uncanceled(
-    forever,
-    () => until(
-      deadline,
-      Trouble.is_glitch,
-      () => start(edit storage, edit inventory, bundles, deadline),
-    ),
-  ) catch trouble {
+  var courier = tasks.uncanceled(forever, () => {
+    until(deadline, Trouble.is_glitch, () => look_at_sources(edit storage, bundles, deadline))
+    until(deadline, Trouble.is_glitch, () => start(edit storage, edit inventory, bundles, deadline))
+  }) catch trouble {
     // `trouble` is what matters.
     tasks.uncanceled(forever, () => until(deadline, _ => false, () => storage.close())) catch _ {}
     return :not_started(trouble)
@@ -127,6 +123,32 @@ fn until<R>(
   )
 }
 
+// A file's copy is of how it was at the first look, so that comes before any wait for a sync. It
+// takes in the bundles that are there already, since one of those may turn out to be damaged.
+fn look_at_sources(edit storage: any Storage, bundles: [Bundle], deadline: MonotonicTime) {
+  essential = bundles.filter(bundle => bundle.essential)
+  for bundle in essential {
+    for version in Version.all { storage.list_sources(bundle.edition(version)) }
+  }
+
+  // A file that hangs mustn't cost the provisional note. The rest are looked at after that.
+  patience = (deadline - Clock.monotonic()) / 6
+  survey(edit storage, essential, patience)
+  optional = bundles.filter(bundle => not bundle.essential)
+  survey(edit storage, optional, min(time_for_optional_files, patience))
+}
+
+fn survey(edit storage: any Storage, bundles: [Bundle], time: Duration) {
+  end = Clock.monotonic() + time
+  for bundle in bundles {
+    for version in Version.all {
+      time_left = end - Clock.monotonic()
+      if time_left <= 0s { return }
+      tasks.limit_waits(time_left, () => storage.survey(bundle.edition(version))) catch _ {}
+    }
+  }
+}
+
 // What an earlier run left may hold the room for the notes.
 fn start(
   edit storage: any Storage,
@@ -174,10 +196,6 @@ fn begin(
   bundles: [Bundle],
   deadline: MonotonicTime,
 ) -> Courier {
-  for bundle in bundles.filter(bundle => bundle.essential) {
-    for version in Version.all { storage.list_sources(bundle.edition(version)) }
-  }
-
   storage.open()
   storage.keep_room(note.max_size(bundles))
 

@@ -442,7 +442,7 @@ test "however long optional bundles' files take to look at, essential versions w
 
   var storage = healthy()
   for i, extra in extras {
-    storage.slow_sources[extra.full[0]] = looks[i].map(time => 1ms * time) else forever
+    storage.slow_sources[extra.edition(:full)] = looks[i].map(time => 1ms * time) else forever
   }
 
   (outcome, after) = run_minute(essentials + extras, storage)
@@ -454,20 +454,20 @@ test "however long optional bundles' files take to look at, essential versions w
 
 test "an optional bundle that's slow to look at goes in its turn, and one that hangs gives way" {
   (time, delivered) = each((5s, "a full, b full, c full"), (forever, "a full, c full"))
-  storage = Link { ..healthy(), slow_sources: Map.of_pairs([("200", time)]) }
+  storage = Link { ..healthy(), slow_sources: Map.of_pairs([(full("b"), time)]) }
   (_, after) = run_minute([essential("a", 100), optional("b", 200), optional("c", 3000)], storage)
   expect summary(after.published) == delivered and after.has_final_note()
 }
 
 test "a stall doesn't let a look at optional files take an essential full version's time" {
   from = 1s + 250ms * each(0..30)
-  storage = Link { ..stalled(from, from + 8s), slow_sources: Map.of_pairs([("200", forever)]) }
+  storage = Link { ..stalled(from, from + 8s), slow_sources: Map.of_pairs([(full("b"), forever)]) }
   (_, after) = run_minute([essential("a", 4350, 4), optional("b", 200)], storage)
   expect summary(after.published) == "a reduced, a full"
 }
 
 test "a look that has given way is made again when there's nothing else to do" {
-  storage = Link { ..healthy(), slow_sources: Map.of_pairs([("200", 25s)]) }
+  storage = Link { ..healthy(), slow_sources: Map.of_pairs([(full("b"), 25s)]) }
   (_, after) = run_minute([optional("b", 200), optional("c", 300)], storage)
   expect summary(after.published) == "c full, b full"
 }

@@ -7,7 +7,8 @@ import ./manifest { FileName, SourceName }
 
 pub const clearing_time = 500ms
 
-// `stat` is how the file was when the run began. The copy is of that file or of nothing.
+// `stat` is how the file was when the run first looked at it. The copy is of that file or of
+// nothing.
 pub data SourceFile { name: FileName, stat: io.Stat }
 
 // A folder is whole if it has every file that's listed for it, or any file if none is listed.
@@ -63,7 +64,11 @@ pub trait Storage {
   // Settles which files the edition's listed folders hold in the source, unless that's been done.
   list_sources(edit self, edition: Edition) fails Trouble
 
-  // Returns the files that a version's entries stand for, once those have been listed. It fails
+  // Does that, and takes the first look at each of the edition's source files that hasn't had one.
+  // If it's cut off, the next call goes on from there.
+  survey(edit self, edition: Edition) fails Trouble
+
+  // Returns the files that a version's entries stand for, once those have been surveyed. It fails
   // with the destination's `exists` if the storage would take two of their names for one.
   inspect(self, entries: [SourceName]) -> List<SourceFile> fails Trouble
 
@@ -95,7 +100,8 @@ pub trait Storage {
   add_checksums(edit self, draft: Edition, files: [SourceFile], at: Size, size: Size) fails Trouble
 
   // Makes a draft appear, whole and durably, in place of any folder of the same name that's
-  // incomplete or has been found damaged. It can be repeated after a failure.
+  // incomplete or has been found damaged. It fails with the source's `changed` if one of the files
+  // has. It can be repeated after a failure.
   publish(edit self, draft: Edition, files: [SourceFile], is_damaged: Bool) fails Trouble
 
   discard(edit self, draft: Edition) fails Trouble
