@@ -87,6 +87,29 @@ for make in touch 'ln -s nowhere'; do
   grep -q 'wind/late.grib.* a later issue time' log
 done
 
+echo "An outgoing folder in a listed one isn't sent into itself."
+start
+mkdir today/wind/out
+run_inside() {
+  sed -i "s/T[0-9]*:00:00Z/T$1:00:00Z/" today/bundles.json
+  "$PROGRAM" today today/wind/out --within 10s > log 2>&1
+}
+
+for hour in 06 12; do
+  run_inside $hour
+  test "$(head -qn 1 today/wind/out/*/SHA256SUMS.txt)" = '# files: 3'
+done
+
+echo "The screen names a link that leads out of the source, and gives no advice about the program."
+sed -i 's/, "reduced": .*]//' today/bundles.json
+ln -s ../../secret/diary today/wind/far
+code=0
+run_inside 18 || code=$?
+test "$code" = 1
+grep -q "2027-05-14: its files couldn't be read" today/wind/out/NOTE.txt
+grep -q 'wind/far' log
+if grep stet log; then exit 1; fi
+
 echo "No name in the folder gets the list refused."
 start
 for name in SHA256SUMS.txt 300HPA.grib 'a\\b' 'a\nb' 'caf\351' ' ' -; do
