@@ -541,6 +541,26 @@ test "a listed folder stands for the files that it had when the run began" {
   expect folders.inspect(["maps/"]) fails :source(_)
 }
 
+test "a listed folder has nothing of the outgoing one, however that's reached" {
+  outgoing: Path = each("in/maps/out", "in/maps/deep/out", "in/out", "out")
+  io.make_folders("{outgoing}/sent")
+  for name in ["NOTE.txt", "sent/a"] { io.Folder.open_to_edit(outgoing).save(name, "sent") }
+  real = system.any_path(io.real_path(outgoing))
+  file_details.make_symlink(real, "way")
+  file_details.make_symlink("{real}/sent", "in/sent")
+  if each(false, true) {
+    file_details.make_symlink(real, "in/maps/to-folder")
+    file_details.make_symlink("{real}/NOTE.txt", "in/maps/to-file")
+  }
+
+  listed: Map<Edition, Files> = Map.of_pairs([(draft(), ["maps/", "sent/"])])
+  var folders = Folders.new("in", if each(false, true) { "way" } else { outgoing }, listed)
+  folders.survey(draft())
+  folders.open()
+  expect folders.inspect(["maps/"]).map(file => file.name).join(" ") == "maps/b"
+  expect folders.inspect(["sent/"]) fails :source(_)
+}
+
 table Part | text: Str {
   plain    | "w"
   longer   | "w.x"

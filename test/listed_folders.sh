@@ -20,7 +20,11 @@ start() {
 JSON
 }
 
-run() { "$PROGRAM" today out --within "${1:-10s}"; }
+# No run that leaves a forecast has anything to say on standard error, whatever links it meets.
+run() {
+  "$PROGRAM" today out --within "${1:-10s}" 2> errors
+  if grep . errors; then exit 1; fi
+}
 
 # The full version is there with that many files, and a second run leaves it alone.
 expect_full() {
@@ -50,12 +54,14 @@ expect_full 3
 test ! -e $full/wind/spare
 
 echo "A link to a file in the source arrives as a regular file."
-start
-ln -s ../summit.txt today/wind/latest.txt
-run
-expect_full 4
-test ! -L $full/wind/latest.txt
-cmp today/summit.txt $full/wind/latest.txt
+for target in ../summit.txt ../../today/summit.txt "$PWD/today/summit.txt"; do
+  start
+  ln -s "$target" today/wind/latest.txt
+  run
+  expect_full 4
+  test ! -L $full/wind/latest.txt
+  cmp today/summit.txt $full/wind/latest.txt
+done
 
 echo "Any other link costs the version, and so does a named pipe."
 for target in ../../secret/diary ../../secret "$PWD/secret/diary" upper . nowhere odd; do
@@ -66,6 +72,12 @@ for target in ../../secret/diary ../../secret "$PWD/secret/diary" upper . nowher
 done
 start
 mkfifo today/wind/upper/pipe
+run
+expect_reduced
+
+start
+ln -s ../secret today/way
+sed -i 's|"wind/"|"way/diary"|' today/bundles.json
 run
 expect_reduced
 
