@@ -76,7 +76,8 @@
   longer than its files account for, and its lacking a file that the source has. Otherwise, as when
   stray files hide the loss, it's the reading that finds it, and the folder is called damaged.
 - The screen names the first new file of each delivered bundle, unless the list has a later issue.
-- An outgoing folder that's inside a listed folder is part of what that entry stands for.
+- A link in a listed folder is left out if it leads to the outgoing folder, or into one that's inside
+  the source.
 - Names in a source folder that differ only in case are all sent, unless the storage ignores case.
   Then the version is abandoned before it's begun, as having a name that the storage refuses.
 - A folder that can't be looked into in three tries counts as incomplete, and so isn't read. It still

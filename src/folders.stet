@@ -54,8 +54,10 @@ pub Folders is Storage {
 
     for entry in copy (@listed.get(edition) else return) {
       if not @is_unlisted(entry) { continue }
-      @contents[entry] =
-        interruptibly(() => Contents.files(@files_below(entry)) catch e { :failed(e) })
+      @contents[entry] = interruptibly(() => {
+        outgoing = Place { path: io.real_path(@outgoing), stat: io.stat(@outgoing) }
+        Contents.files(@files_below(entry, outgoing)) catch e { :failed(e) }
+      })
     }
   }
 
@@ -545,13 +547,36 @@ fn Folders.is_unlisted(self, entry: SourceName) -> Bool {
   entry.ends_with("/") and not @contents.has(entry)
 }
 
+// A folder is known by its stat too, since it may be mounted twice or be on storage that ignores
+// case.
+type Place { path: Text, stat: io.Stat? }
+
+// Any other name that leads out of the source costs its version, as does one that leads nowhere.
+fn Folders.leads_into(self, name: Str, outgoing: Place) -> Bool {
+  {
+    rest = path_below(outgoing.path, real_path(@source_path(name))) else return false
+    rest.is_empty() or @follow(name) is not none
+  } catch _ {
+    false
+  }
+}
+
 // Whatever isn't a folder is returned, to be opened like any file that's named. So a link below the
 // entry is never walked into.
-fn Folders.files_below(self, entry: SourceName) -> List<FileName> {
-  var files = List<FileName>(), unvisited: List<Text> = [entry.trim_suffix("/")]
+fn Folders.files_below(self, entry: SourceName, outgoing: Place) -> List<FileName> {
+  top = entry.trim_suffix("/")
+  var files = List<FileName>(), unvisited = List<Text>()
+  if not @leads_into(top, outgoing) { unvisited.push(top) }
   while unvisited.pop() is some(path) {
-    for (name, kind) in entries_of(io.Folder.open_to_read(@source_path(path))) {
+    folder = io.Folder.open_to_read(@source).subfolder(path) catch _ {
+      io.Folder.open_to_read(@follow_inside(path))
+    }
+
+    if folder.stat() is some(stat) and outgoing.stat?.is_same_file(stat) == true { continue }
+
+    for (name, kind) in entries_of(folder) {
       if name.starts_with(".") { continue }
+      if kind == :link and @leads_into("{path}/{name}", outgoing) { continue }
       if kind == :folder { unvisited.push("{path}/{name}") } else { files.push("{path}/{name}") }
     }
   }
@@ -565,8 +590,39 @@ fn Folders.source_path(self, name: Str) -> Path {
   @source.inside(name) else fail io.error(@source, :invalid)
 }
 
+// Returns a path with no link in it, or none if the name leads out of the source folder. The
+// runtime would refuse that too, but with advice on changing the program.
+fn Folders.follow(self, name: Str) -> Path? {
+  rest = try path_below(io.real_path(@source), real_path(@source_path(name)))
+  if rest.is_empty() { @source } else { @source_path(rest) }
+}
+
+fn Folders.follow_inside(self, name: Str) -> Path {
+  @follow(name) else fail io.Error {
+    path: "{@source_path(name)} (a link that leads out of the source)",
+    reason: :denied,
+  }
+}
+
+// This only finds out where a link leads. Nothing is opened that way.
+fn real_path(path: Path) -> Text { io.real_path(path.any_links()) }
+
+fn path_below(folder: Str, path: Str) -> Text? {
+  copy (try "{path}/".strip_prefix("{folder.trim_suffix("/")}/")).trim_suffix("/")
+}
+
+// Few names have a link in them, and following one takes many more calls.
 fn Folders.open_source(self, name: FileName) -> io.File {
-  file_details.open_regular_file(@source_path(name))
+  io.Folder.open_to_read(@source).open(name) catch _ {
+    path = @follow_inside(name)
+    file_details.open_regular_file(path) catch e { fail io.error(@source_path(name), e.reason) }
+  }
+}
+
+// Returns none if there's a link on the way, or any other doubt.
+fn Folders.stat_without_links(self, name: FileName) -> io.Stat? {
+  stat = try (io.Folder.open_to_read(@source).stat(name) catch _ { none })
+  if stat.kind is :link { none } else { stat }
 }
 
 // Returns them as they were at the first look, which may be this one.
@@ -591,12 +647,13 @@ fn Folders.source_files(self, names: [FileName]) -> List<SourceFile> {
 
 // One that has only vanished hasn't changed.
 fn Folders.require_unchanged(self, file: SourceFile) {
-  claim if succeeds {
-    any io.stat(_) returned found { found is none or found == file.stat }
+  path = @source_path(file.name)
+  found = @stat_without_links(file.name) else {
+    target = @follow(file.name) catch io.Error { reason: :missing | :not_folder, .. } { return }
+    io.stat(target else fail io.error(path, :changed)) else return
   }
 
-  path = @source_path(file.name)
-  if io.stat(path) is some(stat) and stat != file.stat { fail io.error(path, :changed) }
+  if found != file.stat { fail io.error(path, :changed) }
 }
 
 fn Folders.read_piece(self, file: SourceFile, at: Size, size: Size) -> List<u8> {

@@ -509,17 +509,19 @@ test "a link in a listed folder is treated as if it had been named" {
   expect opened_with(["maps/"]).inspect(["maps/"]).map(file => (file.name, file.stat.size))
     == [("maps/b", 0), ("maps/latest", 6000)]
 
-  target: Path = each("../../out/theirs.txt", "../../out", "/here/out/theirs.txt", ".", "nowhere")
+  io.make_folders("other")
+  target: Path = each("../../out/theirs.txt", "../../other", "/here/out/theirs.txt", ".", "nowhere")
   file_details.make_symlink(target, "in/maps/link")
   expect names_for(["maps/"]) fails :source(_)
 }
 
 test "a listed folder may be a link, unless that leads out of the source folder" {
   file_details.make_symlink("maps", "in/inside")
-  file_details.make_symlink("../out", "in/outside")
+  io.make_folders("other")
+  file_details.make_symlink("../other", "in/outside")
   file_details.make_symlink("..", "in/up")
   expect names_for(["inside/"]) == "inside/b"
-  expect opened_with([each("outside/", "up/", "up/out/")]).contents.values() is [:failed(e)]
+  expect opened_with([each("outside/", "up/", "up/other/")]).contents.values() is [:failed(e)]
     and e.reason is :denied
 }
 
@@ -550,7 +552,9 @@ test "a listed folder has nothing of the outgoing one, however that's reached" {
   file_details.make_symlink("{real}/sent", "in/sent")
   if each(false, true) {
     file_details.make_symlink(real, "in/maps/to-folder")
-    file_details.make_symlink("{real}/NOTE.txt", "in/maps/to-file")
+    if io.is_within(outgoing, "in") {
+      file_details.make_symlink("{real}/NOTE.txt", "in/maps/to-file")
+    }
   }
 
   listed: Map<Edition, Files> = Map.of_pairs([(draft(), ["maps/", "sent/"])])
@@ -686,4 +690,21 @@ test "a file that's looked at late isn't taken from another day's folder" {
   Disk.files["in/a"] = []
   folders.survey(draft())
   expect folders.inspect(["a"]) fails :source(e) and e.reason is :changed
+}
+
+test "a file has changed if a link to another has been put in its place, unless that leads nowhere" {
+  var (folders, files) = opened()
+  folders.copy_all(draft(), files)
+  io.rename("in/a", "in/moved")
+  (target, is_changed): (Path, Bool) =
+    each((each<Path>("maps/b", "../out/theirs.txt"), true), (each<Path>("moved", "nowhere"), false))
+  file_details.make_symlink(target, "in/a")
+  if is_changed {
+    expect folders.publish(draft(), files, is_damaged: false) fails :source(e)
+      and e.reason is :changed
+  } else {
+    folders.publish(draft(), files, is_damaged: false)
+  }
+
+  expect folders.list().is_empty() == is_changed
 }
