@@ -645,6 +645,16 @@ fn Folders.source_files(self, names: [FileName]) -> List<SourceFile> {
   }
 }
 
+fn Folders.require_all_unchanged(self, files: [SourceFile]) {
+  claim if succeeds {
+    every file in files { Folders.require_unchanged(file: file) returned _ }
+  }
+
+  for file in files {
+    @require_unchanged(file) catch e { fail Trouble.source(e) }
+  }
+}
+
 // One that has only vanished hasn't changed.
 fn Folders.require_unchanged(self, file: SourceFile) {
   path = @source_path(file.name)
@@ -730,8 +740,7 @@ fn Folders.move_into_view(
     fail outgoing.error(from, :exists)
   }
 
-  for folder in subfolders_of(files) { outgoing.sync("{from}/{folder}") }
-  outgoing.sync(from)
+  sync_names(outgoing, from, files)
   is_replacing = outgoing.stat(to)?.kind == :folder
     and (is_damaged
       or (lacks_a_file(outgoing, to, files) and not @is_as_delivered(outgoing, draft)))
@@ -742,9 +751,7 @@ fn Folders.move_into_view(
   if is_replacing and is_damaged { outgoing.make_folders(marker, durable: false) }
 
   // This comes last. A durable move would begin with a sync, so its syncs are made afterward.
-  for file in files {
-    @require_unchanged(file) catch e { fail Trouble.source(e) }
-  }
+  @require_all_unchanged(files)
 
   var replaced: Text = from
   if not is_replacing {
@@ -767,6 +774,17 @@ fn Folders.move_into_view(
   }
 }
 
+fn sync_names(outgoing: io.Folder, draft: Str, files: [SourceFile]) {
+  claim if succeeds {
+    io.Folder.sync(path: draft) returned _ and every folder in subfolders_of(files) {
+      any io.Folder.sync(_, path) returned _ { path == "{draft}/{folder}" }
+    }
+  }
+
+  for folder in subfolders_of(files) { outgoing.sync("{draft}/{folder}") }
+  outgoing.sync(draft)
+}
+
 spec fn is_ready(draft: Str, files: [SourceFile]) -> Bool {
   // Every file has been found in it, at its full size, and so have the checksums.
   is_whole =
@@ -779,12 +797,10 @@ spec fn is_ready(draft: Str, files: [SourceFile]) -> Bool {
   }
 
   // The files' names have been synced, so that a power cut can't take one out of the bundle.
-  is_synced = io.Folder.sync(path: draft) returned _ and every folder in subfolders_of(files) {
-    any io.Folder.sync(_, path) returned _ { path == "{draft}/{folder}" }
-  }
+  is_synced = sync_names(draft: draft, files: files) returned _
 
-  // None of them has changed in the source since the run first looked at it.
-  is_unchanged = every file in files { Folders.require_unchanged(file: file) returned _ }
+  // Each has been compared, in the source, with the run's first look at it.
+  is_unchanged = Folders.require_all_unchanged(files: files) returned _
 
   is_whole and is_counted and is_synced and is_unchanged
 }
