@@ -611,26 +611,39 @@ fn path_below(folder: Str, path: Str) -> Text? {
   copy (try "{path}/".strip_prefix("{folder.trim_suffix("/")}/")).trim_suffix("/")
 }
 
-// Few names have a link in them, and following one takes many more calls.
-fn Folders.open_source(self, name: FileName) -> io.File {
-  io.Folder.open_to_read(@source).open(name) catch _ {
-    path = @follow_inside(name)
-    file_details.open_regular_file(path) catch e { fail io.error(@source_path(name), e.reason) }
-  }
+// Returns the folder that a source file is in, or none if there's a link on the way or any other
+// trouble. Few names have a link in them, and following one takes many more calls.
+fn Folders.plain_parent(self, name: FileName) -> io.Folder? {
+  io.Folder.open_to_read(@source).subfolder(split_name(name).0) catch _ { none }
 }
 
-// Returns none if there's a link on the way, or any other doubt.
-fn Folders.stat_without_links(self, name: FileName) -> io.Stat? {
-  stat = try (io.Folder.open_to_read(@source).stat(name) catch _ { none })
-  if stat.kind is :link { none } else { stat }
+// Returns the path of its folder, which may be empty, and its own name.
+fn split_name(name: Str) -> (Str, Str) {
+  at = name.find_last('/') else return ("", name)
+  (name[..at], name[at + 1..])
+}
+
+fn Folders.open_source(self, parent: read io.Folder?, name: FileName) -> io.File {
+  if parent is some(folder) and (folder.open(split_name(name).1) catch _ { none }) is some(file) {
+    return file
+  }
+
+  path = @follow_inside(name)
+  file_details.open_regular_file(path) catch e { fail io.error(@source_path(name), e.reason) }
 }
 
 // Returns them as they were at the first look, which may be this one.
 fn Folders.source_files(self, names: [FileName]) -> List<SourceFile> {
   {
-    files = names.map(name => {
-      SourceFile { name, stat: @first_looks.get(name) else @open_source(name).stat() }
-    })
+    var files = List<SourceFile>()
+    for siblings in names.chunks_by(name => copy split_name(name).0) {
+      is_seen = siblings.all(name => @first_looks.has(name))
+      parent = if is_seen { none } else { @plain_parent(siblings[0]) }
+      for name in siblings {
+        stat = @first_looks.get(name) else @open_source(parent, name).stat()
+        files.push(SourceFile { name, stat })
+      }
+    }
 
     // The source may be a link that has been pointed at another day's folder.
     if names.any(name => not @first_looks.has(name))
@@ -650,25 +663,30 @@ fn Folders.require_all_unchanged(self, files: [SourceFile]) {
     every file in files { Folders.require_unchanged(file: file) returned _ }
   }
 
-  for file in files {
-    @require_unchanged(file) catch e { fail Trouble.source(e) }
+  var parent: io.Folder? = none
+  for at, file in files {
+    if at == 0 or split_name(file.name).0 != split_name(files[at - 1].name).0 {
+      parent = @plain_parent(file.name)
+    }
+
+    @require_unchanged(parent, file) catch e { fail Trouble.source(e) }
   }
 }
 
 // One that has only vanished hasn't changed.
-fn Folders.require_unchanged(self, file: SourceFile) {
-  path = @source_path(file.name)
-  found = @stat_without_links(file.name) else {
-    target = @follow(file.name) catch io.Error { reason: :missing | :not_folder, .. } { return }
-    io.stat(target else fail io.error(path, :changed)) else return
-  }
+fn Folders.require_unchanged(self, parent: read io.Folder?, file: SourceFile) {
+  if parent is some(folder) and folder.stat(split_name(file.name).1) == file.stat { return }
 
-  if found != file.stat { fail io.error(path, :changed) }
+  target = @follow(file.name) catch io.Error { reason: :missing | :not_folder, .. } { return }
+  is_changed = target is not some(path) or (io.stat(path) is some(stat) and stat != file.stat)
+  if is_changed { fail io.error(@source_path(file.name), :changed) }
 }
 
 fn Folders.read_piece(self, file: SourceFile, at: Size, size: Size) -> List<u8> {
-  opened = @open_source(file.name) catch e {
-    @require_unchanged(file)  // Something that can't be opened may have been put in its place.
+  parent = @plain_parent(file.name)
+  opened = @open_source(parent, file.name) catch e {
+    // Something that can't be opened may have been put in its place.
+    @require_unchanged(parent, file)
     fail e
   }
 
