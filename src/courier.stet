@@ -126,8 +126,10 @@ fn mention_new_files(edit storage: any Storage, job: Job) {
 fn prepare(edit storage: any Storage, bundle: Bundle, version: Version) -> Attempt {
   edition = bundle.edition(version)
   entries = bundle.files(version) else return :needless
-  storage.survey(edition)
-  files = storage.inspect(entries) catch trouble {
+  files = {
+    storage.survey(edition)
+    storage.inspect(entries)
+  } catch trouble {
     reason: Reason = match trouble {
       :source(e) => reason_in_source(e)
       :destination(e) if e.reason is :exists => :refused

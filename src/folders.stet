@@ -33,6 +33,7 @@ pub type Folders {
   contents: Map<SourceName, Contents> = Map(),  // of each listed folder, once it's known
   origin: io.Stat? = none,                      // the source folder, when the run first looked
   first_looks: Map<FileName, io.Stat> = Map(),  // at the source's files
+  bad_sources: Map<Edition, io.Error> = Map(),  // what that look found, if a file was bad
   work_name: Text,
   lock: io.Lock? = none,
   leftovers: List<Leftover>? = none,  // The last goes first.
@@ -63,12 +64,17 @@ pub Folders is Storage {
 
   fn survey(edit self, edition: Edition) {
     @list_sources(edition)
+    if @bad_sources.get(edition) is some(e) { fail Trouble.source(e) }
 
-    // A version that has a bad file can't be sent, and `inspect` says why.
-    names = files_for(@listed.get(edition) else return, @contents) catch _ { return }
+    entries = @listed.get(edition) else return
+    names = files_for(entries, @contents) catch e { fail Trouble.source(e) }
     unseen = names.filter(name => not @first_looks.has(name))
     for batch in unseen.chunks(files_per_look) {
-      files = interruptibly(() => @source_files(batch)) catch :source(_) { return }
+      files = interruptibly(() => @source_files(batch)) catch :source(e) {
+        @bad_sources[edition] = e
+        fail Trouble.source(e)
+      }
+
       for file in files { @first_looks[file.name] = file.stat }
     }
   }

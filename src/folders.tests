@@ -559,7 +559,7 @@ test "a listed folder has nothing of the outgoing one, however that's reached" {
 
   listed: Map<Edition, Files> = Map.of_pairs([(draft(), ["maps/", "sent/"])])
   var folders = Folders.new("in", if each(false, true) { "way" } else { outgoing }, listed)
-  folders.survey(draft())
+  folders.list_sources(draft())
   folders.open()
   expect folders.inspect(["maps/"]).map(file => file.name).join(" ") == "maps/b"
   expect folders.inspect(["sent/"]) fails :source(_)
@@ -688,8 +688,14 @@ test "a file that's looked at late isn't taken from another day's folder" {
   var folders = opened_with(["a"])
   io.rename("in", "yesterday")
   Disk.files["in/a"] = []
-  folders.survey(draft())
-  expect folders.inspect(["a"]) fails :source(e) and e.reason is :changed
+  expect folders.survey(draft()) fails :source(e) and e.reason is :changed
+}
+
+test "a file that was missing at the first look isn't sent if it comes later" {
+  var folders = opened_with(["a", "late"])
+  expect folders.survey(draft()) fails :source(_)
+  Disk.files["in/late"] = []
+  expect folders.survey(draft()) fails :source(e) and e.reason is :missing
 }
 
 test "a file has changed if a link to another has been put in its place, unless that leads nowhere" {

@@ -65,7 +65,7 @@ pub trait Storage {
   list_sources(edit self, edition: Edition) fails Trouble
 
   // Does that, and takes the first look at each of the edition's source files that hasn't had one.
-  // If it's cut off, the next call goes on from there.
+  // If it's cut off, the next call goes on from there. Once a file has failed, every call does.
   survey(edit self, edition: Edition) fails Trouble
 
   // Returns the files that a version's entries stand for, once those have been surveyed. It fails
