@@ -36,8 +36,6 @@
 19. A bundle never appears with a file that has changed since the run first looked at it.
 
 ## Other rules
-- A version is only predicted not to fit as far as pieces like its own have shown that. Until then
-  it's copied in its turn, which measures them.
 - An essential bundle stops waiting when one of its versions is in the folder, or when it's
   abandoned: none of its versions can be read, has room, or could be finished even at twice the best
   speed measured. One that becomes possible again is waiting again.
@@ -62,22 +60,23 @@
   sent are looked at after that note.
 - If the source is a link that has been pointed at another folder, the files that hadn't been looked
   at yet count as changed too.
-- Optional bundles whose source files weren't looked at in time get their turn, in order of priority,
-  once no essential version that fits is left. They share a third of the time that's left, with at
-  least a second each. One that overruns is only looked at again if there's nothing else to do.
+- Optional bundles whose source files weren't looked at in time get their turn, in order of
+  priority, once no essential version that fits is left. They share a third of the time that's left,
+  with at least a second each. One that overruns is only looked at again if there's nothing else to
+  do.
 - Until its source has been listed, a folder that has to have the source's files counts as
   incomplete, but only goes for a better one.
 - The folders that the list names are listed once, the essential ones before the first note. One may
-  be a link to a folder inside the source. A link to a folder that's found below one can't be read as a file, so it
-  costs the version, as does a subfolder that can't be listed.
+  be a link to a folder inside the source. A link to a folder that's found below one can't be read
+  as a file, so it costs the version, as does a subfolder that can't be listed.
 - If the source has no files to give for such an entry, a delivered folder only needs some file
   below that name, and its checksums speak for the rest.
 - That a folder has lost a listed folder's file is told without reading, by its checksums being
   longer than its files account for, and its lacking a file that the source has. Otherwise, as when
   stray files hide the loss, it's the reading that finds it, and the folder is called damaged.
 - The screen names the first new file of each delivered bundle, unless the list has a later issue.
-- A link in a listed folder is left out if it leads to the outgoing folder, or into one that's inside
-  the source.
+- A link in a listed folder is left out if it leads to the outgoing folder, or into one that's
+  inside the source.
 - Names in a source folder that differ only in case are all sent, unless the storage ignores case.
   Then the version is abandoned before it's begun, as having a name that the storage refuses.
 - A folder that can't be looked into in three tries counts as incomplete, and so isn't read. It still
@@ -104,7 +103,7 @@
   sure of the speed, before optional folders are read or their sources looked at.
 - A long reading stops now and then to time a small hidden write, for the sake of the note.
 - Unfinished copies are kept in .unfinished-*, which a crash or the deadline leaves behind. Later
-  runs remove those leftovers without resuming, half a second's worth at a time. A signal stops that.
+  runs remove those leftovers without resuming, half a second's worth at a time. Ctrl-C stops that.
 - Waiting essential bundles go in order of priority, each as its reduced version if that has fewer
   bytes and is predicted to finish. Their full versions follow as upgrades, before optional bundles.
 - A reduced version that fails three times running gives way to the full one. It's tried again every
@@ -118,6 +117,8 @@
   after the others. An essential bundle that's waiting is tried before any optional one even so.
 - An optional bundle goes in full straight away if that leaves the time and the room for the other
   missing ones that fit.
+- A version is only predicted not to fit as far as pieces like its own have shown that. Until then
+  it's copied in its turn, which measures them.
 - If nothing is predicted to fit, the closest version is copied until time is up, in case the speed
   rises.
 - Copying stops early to leave time for the note: a thirtieth of the time (at least a second), six

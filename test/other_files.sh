@@ -24,7 +24,7 @@ run() {
   test $(($(date +%s%3N) - started)) -lt $((seconds * 1000 + 500))
 }
 
-echo "Yesterday's unfinished tiles wait for the forecast, and cost neither the note nor the exit code."
+echo "Yesterday's unfinished tiles cost neither the forecast, the note nor the exit code."
 echo "{\"bundles\": [{$issue, \"essential\": true, \"full\": [\"summit.txt\", \"wind/\"]}]}" \
   > today/bundles.json
 mkdir -p out/.unfinished-0123abcd/clouds/tiles
