@@ -149,7 +149,8 @@ pub fn Reserve.can_remove_by_cutoff(self, now: MonotonicTime) -> Bool {
 
 // Whether one more folder can be removed after the note, and then the drafts, which takes a sync.
 pub fn Reserve.can_remove_by_deadline(self, now: MonotonicTime, last_removal: Duration) -> Bool {
-  sync = max(@believed_sync(), last_removal / syncs_to_retire)
+  // A piece's sync may be measured up to a tenth too short, unlike the note's.
+  sync = max(min(@sync, @believed_sync() * 10 / 9), last_removal / syncs_to_retire)
   now + sync * (syncs_to_retire + 1) < @deadline
 }
 

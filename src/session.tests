@@ -293,6 +293,18 @@ test "there's time to tidy up when the cutoff has come in the middle of a remova
   expect not after.is_open
 }
 
+// And this one, where that made a removal after the note seem to leave time for the last sync.
+test "there's time to tidy up when a removal after the note would only just fit" {
+  var storage = Link { ..healthy(), syncs: [(0s, 1852ms)] }
+  bundles = List.filled_by(6, i => essential("camp-{i}", [4, 10, 12, 50, 1, 1][i]))
+  for i, leftover in [Leftover.older, :past_day, :two_older, :older, :older, :past_day] {
+    storage.add_leftover("camp-{i}", leftover)
+  }
+
+  (_, after) = run_minute(bundles + [optional("extra", 100)], storage)
+  expect not after.is_open
+}
+
 // An older forecast for b takes up all but 100 kB.
 fn nearly_full(take storage: Link) -> Link {
   older = edition("b", 2, :full)
