@@ -1131,12 +1131,15 @@ test "a new file in a listed folder needs a later issue time, and the screen say
 // What a source folder has under one name.
 type Holding = nothing | chart | other_chart | forbidden | subfolder
 
-fn fill_wind(holdings: [Holding]) {
+fn clear_wind() {
   main_host().edit_disk(disk => {
     disk.files.retain((path, _) => not path.starts_with("in/wind/"))
     disk.folders.retain((path, _) => not path.starts_with("in/wind/"))
   })
+}
 
+fn fill_wind(holdings: [Holding]) {
+  clear_wind()
   for index, holding in holdings {
     path = "in/wind/{"x".repeat(index + 1)}"
     match holding {
@@ -1300,5 +1303,121 @@ test "whenever a file changes, its bundle only appears if it had done so already
     expect process.wait_for_exit(1m) == (if is_spared { 0 } else { 1 })
     expect read_file("out/{everest_full}/{name}") == (if is_spared { had } else { none })
     if not is_spared and change is not :vanished { expect note().contains(changed) }
+  })
+}
+
+const two_charts: List<Text> = ["summit.txt", "wind/a.grib", "wind/b.grib"]
+
+fn with_two_charts(scene: fn()) {
+  with_wind_folder(() => {
+    clear_wind()
+    write_file("in/wind/a.grib", "abc")
+    write_file("in/wind/b.grib", "def")
+    scene()
+  })
+}
+
+// The source has no snow.txt.
+fn later_issue() -> Text {
+  everest(`["snow.txt"]`, `["snow.txt"]`).replace("T06:", "T12:")
+}
+
+test "a version is sent again if the list gives it one more file or folder" with scenarios {
+  with_two_charts(() => {
+    expect run_briefly().exit_code == 0
+    (entry, name) = each(("snow.txt", "snow.txt"), ("snow/", "snow/c.grib"))
+    write_file("in/{name}", "snow")
+    write_list(everest("[\"summit.txt\", \"wind/\", \"{entry}\"]"))
+    result = run_briefly()
+    expect result.exit_code == 0 and not result.stdout.contains("damaged")
+    expect_wind_delivered(two_charts + [name])
+    expect read_file("out/{everest_full}/SHA256SUMS.txt")?.starts_with("# files: 4\n") == true
+  })
+}
+
+test "a full version goes for its reduced one if the list names a file that's nowhere"
+    with scenarios {
+  with_two_charts(() => {
+    expect run_briefly().exit_code == 0
+    write_list(everest(`["summit.txt", "wind/", "snow.txt"]`))
+    expect run_briefly().exit_code == 0
+    expect_just(everest_reduced, ["summit.txt"])
+    expect note().ends_with("REDUCED VERSION ONLY\n{unreadable}")
+  })
+}
+
+test "a later run's upgrade has what the listed folder holds then" with scenarios {
+  with_two_charts(() => {
+    clear_wind()
+    main_host().edit_disk(disk => disk.folders.retain((path, _) => path != "in/wind"))
+    expect run_briefly().exit_code == 0
+    expect_just(everest_reduced, ["summit.txt"])
+
+    write_file("in/wind/c.grib", "ghi")
+    expect run_briefly().exit_code == 0
+    expect_wind_delivered(["summit.txt", "wind/c.grib"])
+  })
+}
+
+test "a damaged version's replacement has what the listed folder holds then" with scenarios {
+  with_two_charts(() => {
+    expect run_briefly().exit_code == 0
+    write_file("out/{everest_full}/wind/a.grib", "abX")
+    clear_wind()
+    write_file("in/wind/c.grib", "ghi")
+    expect run_briefly().exit_code == 0
+    expect_wind_delivered(["summit.txt", "wind/c.grib"])
+  })
+}
+
+test "an older issue in the list isn't sent when the newer one can't be" with scenarios {
+  with_two_charts(() => {
+    write_list("{everest()}, {later_issue()}")
+    expect run_briefly().exit_code == 1
+    expect outgoing() == ["NOTE.txt"] and outgoing_folders().is_empty()
+    expect note().ends_with("Bundles here: 0 of 1.\n\nOMITTED\n{unreadable}")
+  })
+}
+
+test "a folder that the note calls older isn't read, so only a check finds its damage"
+    with scenarios {
+  with_two_charts(() => {
+    expect run_briefly().exit_code == 0
+    write_file("out/{everest_full}/summit.txt", summit.replace("115", "015"))
+    write_list(later_issue())
+    expect run_briefly().exit_code == 1 and outgoing_folders() == [everest_full]
+    expect note().ends_with("The one here is OLDER, issued 2027-05-13 06:00 UTC.\n")
+    expect check() == CommandResult {
+      exit_code: 1,
+      stdout: "{everest_full}: damaged: summit.txt.\n0 of 1 ok.\n",
+    }
+  })
+}
+
+test "the screen names only the first new file, and none once a later issue is listed"
+    with scenarios {
+  with_two_charts(() => {
+    expect run_briefly().exit_code == 0
+    for name in ["z", "c"] { write_file("in/wind/{name}.grib", "late") }
+    result = run_briefly()
+    expect result.exit_code == 0
+    expect result.stdout.lines().filter(line => line.contains(".grib")).join("\n")
+      == "everest forecast for 2027-05-14 (full) was delivered without wind/c.grib: "
+        + "new files need a later issue time"
+
+    write_list("{everest()}, {later_issue()}")
+    again = run_briefly()
+    expect again.exit_code == 1 and not again.stdout.contains("delivered without")
+    expect_just(everest_full, two_charts)
+  })
+}
+
+test "an empty list leaves what was delivered" with scenarios {
+  with_two_charts(() => {
+    expect run_briefly().exit_code == 0
+    write_list("")
+    expect run_briefly().exit_code == 0
+    expect_just(everest_full, two_charts)
+    expect note().ends_with("Bundles here: 0 of 0. Nothing was omitted.\n")
   })
 }
