@@ -5,4 +5,4 @@ stet 55 sha384:26ddffcae810c9e652173bd82c143449b901fbec22662ef3d37be99e9c436ea6b
 // src/folders keeps to those two by paths and handles that can't lead out of them.
 limits src/main.stet
   may edit anything
-  only src/folders, src/main may use files
+  only src/folders, src/folders/, src/main may use files

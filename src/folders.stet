@@ -3,14 +3,13 @@
 // Drafts are kept in a hidden work folder inside the outgoing one, so that one rename makes a
 // bundle appear or disappear. Each call opens what it needs by name, and so carries on if the
 // storage is unplugged and comes back.
-import cores
-import file_details
 import io
 import sha256 { Sha256 }
 import system { FileKind }
 import unicode
 import ./checksums { Entry }
-import ./contents { Contents, files_for }
+import ./folders/disk { entries_of, interruptibly }
+import ./folders/source { Source }
 import ./forecast { Edition }
 import ./manifest { FileName, Files, SourceName, checksums_name }
 import ./storage {
@@ -21,19 +20,13 @@ const note_name = "NOTE.txt"
 const work_prefix = ".unfinished-"
 const retired_mark = "_old-"
 const replaced_mark = "_part-"
-const files_per_look = 256
 
 // A folder of an earlier run's that's still to be removed.
 type Leftover = work(Text) | unlisted(Text) | listed(Text, files: List<Text>)
 
 pub type Folders {
-  source: Path,
+  source: Source,
   outgoing: Path,
-  listed: Map<Edition, Files>,
-  contents: Map<SourceName, Contents> = Map(),  // of each listed folder, once it's known
-  origin: io.Stat? = none,                      // the source folder, when the run first looked
-  first_looks: Map<FileName, io.Stat> = Map(),  // at the source's files
-  bad_sources: Map<Edition, io.Error> = Map(),  // what that look found, if a file was bad
   work_name: Text,
   lock: io.Lock? = none,
   leftovers: List<Leftover>? = none,  // The last goes first.
@@ -44,45 +37,22 @@ pub type Folders {
 
 // Each run has a work folder of its own, since a lock doesn't keep out a run on another machine.
 pub fn Folders.new(source: Path, outgoing: Path, listed: Map<Edition, Files> = Map()) -> Folders {
-  Folders { source, outgoing, listed, work_name: "{work_prefix}{Random.below(1 << 32).hex(8)}" }
+  work_name = "{work_prefix}{Random.below(1 << 32).hex(8)}"
+  Folders { source: Source.new(source, listed), outgoing, work_name }
 }
 
 pub Folders is Storage {
-  fn list_sources(edit self, edition: Edition) {
-    if @origin is none {
-      @origin = interruptibly(() => io.stat(@source) catch _ { none })
-    }
-
-    for entry in copy (@listed.get(edition) else return) {
-      if not @is_unlisted(entry) { continue }
-      @contents[entry] = interruptibly(() => {
-        outgoing = Place { path: io.real_path(@outgoing), stat: io.stat(@outgoing) }
-        Contents.files(@files_below(entry, outgoing)) catch e { :failed(e) }
-      })
-    }
-  }
+  fn list_sources(edit self, edition: Edition) { @source.list_folders(edition, @outgoing) }
 
   fn survey(edit self, edition: Edition) {
     @list_sources(edition)
-    if @bad_sources.get(edition) is some(e) { fail Trouble.source(e) }
-
-    entries = @listed.get(edition) else return
-    names = files_for(entries, @contents) catch e { fail Trouble.source(e) }
-    unseen = names.filter(name => not @first_looks.has(name))
-    for batch in unseen.chunks(files_per_look) {
-      files = interruptibly(() => @source_files(batch)) catch :source(e) {
-        @bad_sources[edition] = e
-        fail Trouble.source(e)
-      }
-
-      for file in files { @first_looks[file.name] = file.stat }
-    }
+    @source.take_first_stats(edition)
   }
 
   fn inspect(self, entries: [SourceName]) -> List<SourceFile> {
-    names = files_for(entries, @contents) catch e { fail Trouble.source(e) }
+    names = @source.names_for(entries)
     interruptibly(() => {
-      files = @source_files(names)
+      files = @source.as_first_seen(names)
 
       // The list can't have such a name, but a folder can, and its copy would never come out whole.
       if has_folder_among(entries) and case_twin_in(files) is some(name) {
@@ -95,7 +65,7 @@ pub Folders is Storage {
   }
 
   fn open(edit self) {
-    if interruptibly(() => io.is_within(@source, @outgoing)) { fail Trouble.overlap }
+    if interruptibly(() => io.is_within(@source.path, @outgoing)) { fail Trouble.overlap }
     if @lock is none { @lock = interruptibly(() => lock_if_possible(@outgoing)) }
 
     // This comes first, since they may have filled the storage.
@@ -127,7 +97,7 @@ pub Folders is Storage {
       outgoing = @open_outgoing()
       if not @is_as_delivered(outgoing, edition) {
         if not @has_listed_files(outgoing, edition) { return Look.incomplete }
-        if @listed.get(edition)?.any(entry => @is_unlisted(entry)) == true { return :uncompared }
+        if @source.has_unlisted_folder(edition) { return :uncompared }
       }
 
       if @locate(outgoing, edition) is :in_view { return :written }
@@ -140,10 +110,7 @@ pub Folders is Storage {
   }
 
   fn first_new_file(self, edition: Edition) -> FileName? {
-    in_source = (try @listed.get(edition)).flat_map(entry => {
-      if @contents.get(entry) is some(:files(names)) { names } else { [] }
-    })
-
+    in_source = @source.found_for(edition)
     if in_source.is_empty() { return none }
     interruptibly(() => {
       (outgoing, folder) = (@open_outgoing(), edition.folder_name())
@@ -171,7 +138,7 @@ pub Folders is Storage {
         any write_piece(_, _, place, written) returned _ { place == at and written == result }
       }
 
-      piece = @read_piece(file, at, size) catch e { fail Trouble.source(e) }
+      piece = @source.read_piece(file, at, size) catch e { fail Trouble.source(e) }
       write_piece(@open_outgoing(), "{@draft_path(draft)}/{file.name}", at, piece)
       piece
     })
@@ -260,17 +227,6 @@ pub Folders is Storage {
   }
 }
 
-// Other threads make the system calls, so storage that hangs can't hold the run past its deadline.
-fn interruptibly<R: Owned>(work: concurrent fn() -> R fails io.Error | Trouble) -> R fails Trouble {
-  cores.without_blocking(work) catch failure {
-    fail match failure {
-      Trouble(trouble) => trouble
-      io.Error(e) => Trouble.destination(e)
-      cores.Interrupted(_) => Trouble.interrupted
-    }
-  }
-}
-
 fn lock_if_possible(folder: Path) -> io.Lock? {
   io.Folder.open_to_edit(folder).lock(0s) catch io.Error { reason: :unsupported, .. } { none }
 }
@@ -304,23 +260,10 @@ pub fn answer(outgoing: io.Folder, folder: Str, request: Request) -> Answer {
   }
 }
 
-// `Folder.list` would look up every entry, and on a network mount each lookup is a round trip.
-fn entries_of(folder: io.Folder) -> List<(Text, FileKind?)> {
-  entries = match FileInfo.read_folder(folder.handle) {
-    :ok(found) => found
-    :failed(reason) => fail folder.error("", reason)
-  }
-
-  entries.map(entry => {
-    kind = if entry.kind is :unknown { folder.stat(entry.text())?.kind } else { entry.kind }
-    (entry.text(), kind)
-  })
-}
-
 fn Folders.has_listed_files(self, outgoing: io.Folder, edition: Edition) -> Bool {
   folder = edition.folder_name()
-  entries = @listed.get(edition) else return has_any_file(outgoing, folder, folder)
-  entries.all(entry => match @contents.get(entry) {
+  entries = @source.listed.get(edition) else return has_any_file(outgoing, folder, folder)
+  entries.all(entry => match @source.contents.get(entry) {
     some(:files(names)) => names.all(name => has_file(outgoing, folder, name))
 
     // What was delivered is still good if the source has been cleared since.
@@ -333,7 +276,7 @@ fn Folders.has_listed_files(self, outgoing: io.Folder, edition: Edition) -> Bool
 // being read. If other files have been added and hide that, it's the reading that finds it.
 fn Folders.is_as_delivered(self, outgoing: io.Folder, edition: Edition) -> Bool {
   folder = edition.folder_name()
-  entries = @listed.get(edition) else return false
+  entries = @source.listed.get(edition) else return false
   has_folder_among(entries)
     and entries.all(entry => has_some_of(outgoing, folder, entry))
     and stamp_of(outgoing, folder) is some(stamp)
@@ -549,158 +492,6 @@ fn case_twin_in(files: [SourceFile]) -> FileName? {
   none
 }
 
-fn Folders.is_unlisted(self, entry: SourceName) -> Bool {
-  entry.ends_with("/") and not @contents.has(entry)
-}
-
-// A folder is known by its stat too, since it may be mounted twice or be on storage that ignores
-// case.
-type Place { path: Text, stat: io.Stat? }
-
-// Any other name that leads out of the source costs its version, as does one that leads nowhere.
-fn Folders.leads_into(self, name: Str, outgoing: Place) -> Bool {
-  {
-    rest = path_below(outgoing.path, real_path(@source_path(name))) else return false
-    rest.is_empty() or @follow(name) is not none
-  } catch _ {
-    false
-  }
-}
-
-// Whatever isn't a folder is returned, to be opened like any file that's named. So a link below the
-// entry is never walked into.
-fn Folders.files_below(self, entry: SourceName, outgoing: Place) -> List<FileName> {
-  top = entry.trim_suffix("/")
-  var files = List<FileName>(), unvisited = List<Text>()
-  if not @leads_into(top, outgoing) { unvisited.push(top) }
-  while unvisited.pop() is some(path) {
-    folder = io.Folder.open_to_read(@source).subfolder(path) catch _ {
-      io.Folder.open_to_read(@follow_inside(path))
-    }
-
-    if folder.stat() is some(stat) and outgoing.stat?.is_same_file(stat) == true { continue }
-
-    for (name, kind) in entries_of(folder) {
-      if name.starts_with(".") { continue }
-      if kind == :link and @leads_into("{path}/{name}", outgoing) { continue }
-      if kind == :folder { unvisited.push("{path}/{name}") } else { files.push("{path}/{name}") }
-    }
-  }
-
-  if files.is_empty() { fail io.error(@source_path("{entry}*"), :missing) }
-  files.sorted()
-}
-
-// No link can lead from this path out of the source folder.
-fn Folders.source_path(self, name: Str) -> Path {
-  @source.inside(name) else fail io.error(@source, :invalid)
-}
-
-// Returns a path with no link in it, or none if the name leads out of the source folder. The
-// runtime would refuse that too, but with advice on changing the program.
-fn Folders.follow(self, name: Str) -> Path? {
-  rest = try path_below(io.real_path(@source), real_path(@source_path(name)))
-  if rest.is_empty() { @source } else { @source_path(rest) }
-}
-
-fn Folders.follow_inside(self, name: Str) -> Path {
-  @follow(name) else fail io.Error {
-    path: "{@source_path(name)} (a link that leads out of the source)",
-    reason: :denied,
-  }
-}
-
-// This only finds out where a link leads. Nothing is opened that way.
-fn real_path(path: Path) -> Text { io.real_path(path.any_links()) }
-
-fn path_below(folder: Str, path: Str) -> Text? {
-  copy (try "{path}/".strip_prefix("{folder.trim_suffix("/")}/")).trim_suffix("/")
-}
-
-// Returns the folder that a source file is in, or none if there's a link on the way or any other
-// trouble. Few names have a link in them, and following one takes many more calls.
-fn Folders.plain_parent(self, name: FileName) -> io.Folder? {
-  io.Folder.open_to_read(@source).subfolder(split_name(name).0) catch _ { none }
-}
-
-// Returns the path of its folder, which may be empty, and its own name.
-fn split_name(name: Str) -> (Str, Str) {
-  at = name.find_last('/') else return ("", name)
-  (name[..at], name[at + 1..])
-}
-
-fn Folders.open_source(self, parent: read io.Folder?, name: FileName) -> io.File {
-  if parent is some(folder) and (folder.open(split_name(name).1) catch _ { none }) is some(file) {
-    return file
-  }
-
-  path = @follow_inside(name)
-  file_details.open_regular_file(path) catch e { fail io.error(@source_path(name), e.reason) }
-}
-
-// Returns them as they were at the first look, which may be this one.
-fn Folders.source_files(self, names: [FileName]) -> List<SourceFile> {
-  {
-    var files = List<SourceFile>()
-    for siblings in names.chunks_by(name => copy split_name(name).0) {
-      is_seen = siblings.all(name => @first_looks.has(name))
-      parent = if is_seen { none } else { @plain_parent(siblings[0]) }
-      for name in siblings {
-        stat = @first_looks.get(name) else @open_source(parent, name).stat()
-        files.push(SourceFile { name, stat })
-      }
-    }
-
-    // The source may be a link that has been pointed at another day's folder.
-    if names.any(name => not @first_looks.has(name))
-        and @origin is some(origin)
-        and io.stat(@source)?.is_same_file(origin) == false {
-      fail io.error(@source, :changed)
-    }
-
-    files
-  } catch e {
-    fail Trouble.source(e)
-  }
-}
-
-fn Folders.require_all_unchanged(self, files: [SourceFile]) {
-  claim if succeeds {
-    every file in files { Folders.require_unchanged(file: file) returned _ }
-  }
-
-  var parent: io.Folder? = none
-  for at, file in files {
-    if at == 0 or split_name(file.name).0 != split_name(files[at - 1].name).0 {
-      parent = @plain_parent(file.name)
-    }
-
-    @require_unchanged(parent, file) catch e { fail Trouble.source(e) }
-  }
-}
-
-// One that has only vanished hasn't changed.
-fn Folders.require_unchanged(self, parent: read io.Folder?, file: SourceFile) {
-  if parent is some(folder) and folder.stat(split_name(file.name).1) == file.stat { return }
-
-  target = @follow(file.name) catch io.Error { reason: :missing | :not_folder, .. } { return }
-  is_changed = target is not some(path) or (io.stat(path) is some(stat) and stat != file.stat)
-  if is_changed { fail io.error(@source_path(file.name), :changed) }
-}
-
-fn Folders.read_piece(self, file: SourceFile, at: Size, size: Size) -> List<u8> {
-  parent = @plain_parent(file.name)
-  opened = @open_source(parent, file.name) catch e {
-    // Something that can't be opened may have been put in its place.
-    @require_unchanged(parent, file)
-    fail e
-  }
-
-  piece = opened.read_exact(at, size) else fail opened.error(:changed)
-  if opened.stat() != file.stat { fail opened.error(:changed) }
-  piece
-}
-
 fn write_piece(outgoing: io.Folder, path: Str, at: Size, piece: [u8]) {
   // A piece only counts as saved once it has been written at its place, and then synced.
   claim if succeeds {
@@ -775,7 +566,7 @@ fn Folders.move_into_view(
   if is_replacing and is_damaged { outgoing.make_folders(marker, durable: false) }
 
   // This comes last. A durable move would begin with a sync, so its syncs are made afterward.
-  @require_all_unchanged(files)
+  @source.require_all_unchanged(files)
 
   var replaced: Text = from
   if not is_replacing {
@@ -824,7 +615,7 @@ spec fn is_ready(draft: Str, files: [SourceFile]) -> Bool {
   is_synced = sync_names(draft: draft, files: files) returned _
 
   // Each has been compared, in the source, with the run's first look at it.
-  is_unchanged = Folders.require_all_unchanged(files: files) returned _
+  is_unchanged = Source.require_all_unchanged(files: files) returned _
 
   is_whole and is_counted and is_synced and is_unchanged
 }

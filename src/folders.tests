@@ -521,7 +521,8 @@ test "a listed folder may be a link, unless that leads out of the source folder"
   file_details.make_symlink("../other", "in/outside")
   file_details.make_symlink("..", "in/up")
   expect names_for(["inside/"]) == "inside/b"
-  expect opened_with([each("outside/", "up/", "up/other/")]).contents.values() is [:failed(e)]
+  expect opened_with([each("outside/", "up/", "up/other/")]).source.contents.values()
+      is [:failed(e)]
     and e.reason is :denied
 }
 
