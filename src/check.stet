@@ -1,14 +1,14 @@
 // copy-before --check FOLDER
 import io
 import printf
-import ./folders
+import ./folders/delivered
 import ./reading { Finding, Reading }
 
 const piece_size = 1 << 20
 
 // Prints a line for each bundle's folder, and returns whether there are some and all are right.
 pub fn check_all(outgoing: io.Folder) -> Bool {
-  names = folders.editions_in(outgoing).map(edition => edition.folder_name()).sorted()
+  names = delivered.editions_in(outgoing).map(edition => edition.folder_name()).sorted()
   var right = 0
   for name in names {
     finding = check(outgoing, name)
@@ -25,7 +25,7 @@ fn check(outgoing: io.Folder, folder: Str) -> Finding {
   loop {
     finding = reading.advance(
       piece_size,
-      request => folders.answer(outgoing, folder, request),
+      request => delivered.answer(outgoing, folder, request),
     ) catch _ {
       panic("nothing interrupts a check")
     }

@@ -1,6 +1,6 @@
 // Which files a version's entries stand for.
 import io
-import ./manifest { FileName, SourceName }
+import ./manifest { FileName, SourceName, is_folder }
 
 // What a listed folder of the source held when the run first looked.
 pub type Contents = files(List<FileName>) | failed(io.Error)
@@ -27,7 +27,7 @@ pub fn files_for(entries: [SourceName], folders: Map<SourceName, Contents>) -> L
 
   var names = Set<FileName>()
   for entry in entries {
-    if not entry.ends_with("/") {
+    if not is_folder(entry) {
       names.add(entry)
       continue
     }

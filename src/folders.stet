@@ -5,13 +5,13 @@
 // storage is unplugged and comes back.
 import io
 import sha256 { Sha256 }
-import system { FileKind }
 import unicode
 import ./checksums { Entry }
+import ./folders/delivered { has_file, is_as_delivered, stamp_of }
 import ./folders/disk { entries_of, interruptibly }
 import ./folders/source { Source }
 import ./forecast { Edition }
-import ./manifest { FileName, Files, SourceName, checksums_name }
+import ./manifest { FileName, Files, SourceName, checksums_name, is_folder }
 import ./storage {
   Answer, Look, Request, SourceFile, Storage, Trouble, clearing_time, subfolders_of,
 }
@@ -55,7 +55,7 @@ pub Folders is Storage {
       files = @source.as_first_seen(names)
 
       // The list can't have such a name, but a folder can, and its copy would never come out whole.
-      if has_folder_among(entries) and case_twin_in(files) is some(name) {
+      if entries.any(entry => is_folder(entry)) and case_twin_in(files) is some(name) {
         outgoing = @open_outgoing()
         if outgoing.exists(@work_name.upper_ascii()) { fail outgoing.error(name, :exists) }
       }
@@ -83,7 +83,7 @@ pub Folders is Storage {
   fn list(edit self) -> List<Edition> {
     editions = interruptibly(() => {
       outgoing = @open_outgoing()
-      found = editions_in(outgoing)
+      found = delivered.editions_in(outgoing)
       if @synced != Set.of(found) { outgoing.sync() }
       found
     })
@@ -95,11 +95,7 @@ pub Folders is Storage {
   fn look(self, edition: Edition) -> Look {
     interruptibly(() => {
       outgoing = @open_outgoing()
-      if not @is_as_delivered(outgoing, edition) {
-        if not @has_listed_files(outgoing, edition) { return Look.incomplete }
-        if @source.has_unlisted_folder(edition) { return :uncompared }
-      }
-
+      if delivered.shortfall(outgoing, edition, @source) is some(look) { return look }
       if @locate(outgoing, edition) is :in_view { return :written }
       if stamp_of(outgoing, edition.folder_name()) is none {
         :without_checksums
@@ -112,18 +108,12 @@ pub Folders is Storage {
   fn first_new_file(self, edition: Edition) -> FileName? {
     in_source = @source.found_for(edition)
     if in_source.is_empty() { return none }
-    interruptibly(() => {
-      (outgoing, folder) = (@open_outgoing(), edition.folder_name())
-      held = Set.of(files_in(outgoing, folder))
-
-      // Some storage lists a name in another spelling.
-      in_source.first_where(name => not held.has(name) and not has_file(outgoing, folder, name))
-    })
+    interruptibly(() => delivered.first_absent(@open_outgoing(), edition.folder_name(), in_source))
   }
 
   fn read(edit self, edition: Edition, request: Request) -> Answer {
     interruptibly(() => {
-      answered = answer(@open_outgoing(), edition.folder_name(), request)
+      answered = delivered.answer(@open_outgoing(), edition.folder_name(), request)
 
       // If the storage has just gone away, the folder isn't to blame.
       if answered is not :piece(_, _) { _ = @open_outgoing() }
@@ -239,98 +229,6 @@ fn Folders.open_outgoing(self) -> io.Folder {
   outgoing
 }
 
-pub fn editions_in(outgoing: io.Folder) -> List<Edition> {
-  entries_of(outgoing).filter_map(((name, kind)) => {
-    if kind == :folder { Edition.from_folder_name(name) } else { none }
-  })
-}
-
-pub fn answer(outgoing: io.Folder, folder: Str, request: Request) -> Answer {
-  {
-    file = outgoing.open("{folder}/{request.name}")
-    size = file.size()
-    bytes = file.read_exact(request.at, min(request.max_size, max(size - request.at, 0)))
-    Answer.piece(bytes else fail file.error(:changed), size)
-  } catch e {
-    match e.reason {
-      :missing | :not_folder | :invalid => :missing
-      :link | :is_folder | :not_file => :not_file
-      else => :failed(e.reason)
-    }
-  }
-}
-
-fn Folders.has_listed_files(self, outgoing: io.Folder, edition: Edition) -> Bool {
-  folder = edition.folder_name()
-  entries = @source.listed.get(edition) else return has_any_file(outgoing, folder, folder)
-  entries.all(entry => match @source.contents.get(entry) {
-    some(:files(names)) => names.all(name => has_file(outgoing, folder, name))
-
-    // What was delivered is still good if the source has been cleared since.
-    else => has_some_of(outgoing, folder, entry)
-  })
-}
-
-// Whether a version with listed folders still has what it was sent with, whatever the source holds
-// now. Its checksums have a line for each of those files, so their size shows a loss without their
-// being read. If other files have been added and hide that, it's the reading that finds it.
-fn Folders.is_as_delivered(self, outgoing: io.Folder, edition: Edition) -> Bool {
-  folder = edition.folder_name()
-  entries = @source.listed.get(edition) else return false
-  has_folder_among(entries)
-    and entries.all(entry => has_some_of(outgoing, folder, entry))
-    and stamp_of(outgoing, folder) is some(stamp)
-    and stamp.size <= checksums.size_for(files_in(outgoing, folder))
-}
-
-// Leaves out the checksums, and any subfolder that's forbidden, since that may be someone else's.
-fn files_in(outgoing: io.Folder, folder: Str) -> List<FileName> {
-  var files = List<FileName>(), unvisited: List<Text> = [""]
-  while unvisited.pop() is some(prefix) {
-    path = "{folder}/{prefix}"
-    below = outgoing.subfolder(path.trim_suffix("/")) catch io.Error { reason: :denied, .. } {
-      continue
-    }
-
-    for (name, kind) in entries_of(below) {
-      if kind == :file and "{prefix}{name}" != checksums_name { files.push("{prefix}{name}") }
-      if kind == :folder { unvisited.push("{prefix}{name}/") }
-    }
-  }
-
-  files
-}
-
-fn has_some_of(outgoing: io.Folder, folder: Str, entry: SourceName) -> Bool {
-  if FileName.of(entry) is some(name) { return has_file(outgoing, folder, name) }
-  top = "{folder}/{entry.trim_suffix("/")}"
-  kind_at(outgoing, top) == :folder and has_any_file(outgoing, folder, top)
-}
-
-fn has_file(outgoing: io.Folder, folder: Str, name: FileName) -> Bool {
-  kind_at(outgoing, "{folder}/{name}") == :file
-}
-
-// A bundle can't have a file behind a link, or one whose name the storage refuses.
-fn kind_at(outgoing: io.Folder, path: Str) -> FileKind? {
-  stat = outgoing.stat(path) catch io.Error { reason: :link | :invalid, .. } { none }
-  stat?.kind
-}
-
-// Looks at or below `top`, in a bundle's folder. Checksums alone don't count.
-fn has_any_file(outgoing: io.Folder, folder: Str, top: Str) -> Bool {
-  var unvisited: List<Text> = [top]
-  while unvisited.pop() is some(path) {
-    below = outgoing.subfolder(path) catch io.Error { reason: :missing, .. } { continue }
-    for (name, kind) in entries_of(below) {
-      if kind == :file and (path != folder or name != checksums_name) { return true }
-      if kind == :folder { unvisited.push("{path}/{name}") }
-    }
-  }
-
-  false
-}
-
 fn Folders.draft_path(self, draft: Edition) -> Text { "{@work_name}/{draft.folder_name()}" }
 
 fn Folders.piece_of_checksums(
@@ -385,10 +283,6 @@ fn Folders.locate(self, outgoing: io.Folder, draft: Edition) -> Location {
   is_in_view = stamp_of(outgoing, draft.folder_name()) == stamp
   if is_in_view == (stamp_of(outgoing, @draft_path(draft)) == stamp) { return :unknown }
   if is_in_view { :in_view } else { :out_of_sight }
-}
-
-fn stamp_of(outgoing: io.Folder, folder: Str) -> io.Stat? {
-  outgoing.stat("{folder}/{checksums_name}")
 }
 
 // After a try at moving it, the folder that it replaced may be in its place, or beside it.
@@ -478,8 +372,6 @@ fn sync_moves_into(outgoing: io.Folder, work: Str) {
   outgoing.sync()
 }
 
-fn has_folder_among(entries: [SourceName]) -> Bool { entries.any(entry => entry.ends_with("/")) }
-
 // Returns a file's name that storage which ignores case would take for another's, or a subfolder's.
 fn case_twin_in(files: [SourceFile]) -> FileName? {
   var taken = Set.of(subfolders_of(files).map(name => unicode.lower(name)))
@@ -558,7 +450,7 @@ fn Folders.move_into_view(
   sync_names(outgoing, from, files)
   is_replacing = outgoing.stat(to)?.kind == :folder
     and (is_damaged
-      or (lacks_a_file(outgoing, to, files) and not @is_as_delivered(outgoing, draft)))
+      or (lacks_a_file(outgoing, to, files) and not is_as_delivered(outgoing, draft, @source)))
 
   // A damaged folder that came back without its checksums would pass for a whole one. This has
   // `settle_removals` sync the move, if it's left for later.
@@ -623,7 +515,7 @@ spec fn is_ready(draft: Str, files: [SourceFile]) -> Bool {
 spec fn was_incomplete(edition: Edition, files: [SourceFile]) -> Bool {
   any has_file(_, looked_in, name) returned false {
     looked_in == edition.folder_name() and any file in files { file.name == name }
-  } and Folders.is_as_delivered(edition: edition) returned false
+  } and is_as_delivered(edition: edition) returned false
 }
 
 fn lacks_a_file(outgoing: io.Folder, folder: Str, files: [SourceFile]) -> Bool {

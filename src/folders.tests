@@ -464,7 +464,7 @@ test "only a regular file that isn't behind a link is read back" {
     (each("folder", "link", "way/a"), 0, Answer.not_file),
   )
   request = Request { name, at, max_size: 3 }
-  expect answer(io.Folder.open_to_read("out"), "bundle", request) == expected
+  expect delivered.answer(io.Folder.open_to_read("out"), "bundle", request) == expected
 }
 
 test "a file isn't taken to be missing from storage that has been unmounted" {

@@ -17,6 +17,8 @@ fn is_file_name(text: Str) -> Bool {
 pub type SourceName = Text
   where is_file_name(it.trim_suffix("/")), "must be a relative path such as wind/500.grib"
 
+pub fn is_folder(entry: SourceName) -> Bool { entry.ends_with("/") }
+
 pub type Files = List<SourceName>
   where is_file_list(it), "must list at least one file, and none twice",
     not it.any(name => takes_checksums_name(name)),

@@ -4,7 +4,7 @@ import file_details
 import io
 import ../contents { Contents, files_for }
 import ../forecast { Edition }
-import ../manifest { FileName, Files, SourceName }
+import ../manifest { FileName, Files, SourceName, is_folder }
 import ../storage { SourceFile, Trouble }
 import ./disk { entries_of, interruptibly }
 
@@ -48,7 +48,7 @@ pub fn Source.found_for(self, edition: Edition) -> List<FileName> {
 }
 
 fn Source.is_unlisted(self, entry: SourceName) -> Bool {
-  entry.ends_with("/") and not @contents.has(entry)
+  is_folder(entry) and not @contents.has(entry)
 }
 
 // A folder is known by its stat too, since it may be mounted twice or be on storage that ignores
