@@ -9,25 +9,18 @@ import unicode
 import ./checksums { Entry }
 import ./folders/delivered { has_file, is_as_delivered, stamp_of }
 import ./folders/disk { entries_of, interruptibly }
+import ./folders/leftovers { Leftover }
 import ./folders/source { Source }
+import ./folders/work_folder { WorkFolder, settle_removals }
 import ./forecast { Edition }
 import ./manifest { FileName, Files, SourceName, checksums_name, is_folder }
-import ./storage {
-  Answer, Look, Request, SourceFile, Storage, Trouble, clearing_time, subfolders_of,
-}
+import ./storage { Answer, Look, Request, SourceFile, Storage, Trouble, subfolders_of }
 
 const note_name = "NOTE.txt"
-const work_prefix = ".unfinished-"
-const retired_mark = "_old-"
-const replaced_mark = "_part-"
-
-// A folder of an earlier run's that's still to be removed.
-type Leftover = work(Text) | unlisted(Text) | listed(Text, files: List<Text>)
 
 pub type Folders {
   source: Source,
-  outgoing: Path,
-  work_name: Text,
+  work: WorkFolder,
   lock: io.Lock? = none,
   leftovers: List<Leftover>? = none,  // The last goes first.
   synced: Set<Edition>? = none,  // what the outgoing folder is known to have after a power cut
@@ -35,14 +28,12 @@ pub type Folders {
   stamps: Map<Edition, io.Stat> = Map(),  // of each draft's checksums, once it has been due to move
 }
 
-// Each run has a work folder of its own, since a lock doesn't keep out a run on another machine.
 pub fn Folders.new(source: Path, outgoing: Path, listed: Map<Edition, Files> = Map()) -> Folders {
-  work_name = "{work_prefix}{Random.below(1 << 32).hex(8)}"
-  Folders { source: Source.new(source, listed), outgoing, work_name }
+  Folders { source: Source.new(source, listed), work: WorkFolder.new(outgoing) }
 }
 
 pub Folders is Storage {
-  fn list_sources(edit self, edition: Edition) { @source.list_folders(edition, @outgoing) }
+  fn list_sources(edit self, edition: Edition) { @source.list_folders(edition, @work.outgoing) }
 
   fn survey(edit self, edition: Edition) {
     @list_sources(edition)
@@ -56,8 +47,8 @@ pub Folders is Storage {
 
       // The list can't have such a name, but a folder can, and its copy would never come out whole.
       if entries.any(entry => is_folder(entry)) and case_twin_in(files) is some(name) {
-        outgoing = @open_outgoing()
-        if outgoing.exists(@work_name.upper_ascii()) { fail outgoing.error(name, :exists) }
+        outgoing = @work.open_outgoing()
+        if outgoing.exists(@work.name.upper_ascii()) { fail outgoing.error(name, :exists) }
       }
 
       files
@@ -65,24 +56,27 @@ pub Folders is Storage {
   }
 
   fn open(edit self) {
-    if interruptibly(() => io.is_within(@source.path, @outgoing)) { fail Trouble.overlap }
-    if @lock is none { @lock = interruptibly(() => lock_if_possible(@outgoing)) }
+    if interruptibly(() => io.is_within(@source.path, @work.outgoing)) { fail Trouble.overlap }
+    if @lock is none {
+      @lock = interruptibly(() => lock_if_possible(@work.outgoing))
+    }
 
     // This comes first, since they may have filled the storage.
-    if @leftovers is none { @leftovers = interruptibly(() => @claim_leftovers()) }
-    interruptibly(() => io.Folder.open_to_edit(@outgoing).make_folders(@work_name))
+    if @leftovers is none { @leftovers = interruptibly(() => leftovers.take_over(@work)) }
+    interruptibly(() => @work.create())
   }
 
   fn has_leftovers(self) -> Bool { @leftovers?.is_empty() == false }
 
   fn clear_leftovers(edit self) {
     left = @leftovers else return
-    @leftovers = interruptibly(() => remove_some(io.Folder.open_to_edit(@outgoing), left))
+    @leftovers =
+      interruptibly(() => leftovers.remove_some(io.Folder.open_to_edit(@work.outgoing), left))
   }
 
   fn list(edit self) -> List<Edition> {
     editions = interruptibly(() => {
-      outgoing = @open_outgoing()
+      outgoing = @work.open_outgoing()
       found = delivered.editions_in(outgoing)
       if @synced != Set.of(found) { outgoing.sync() }
       found
@@ -94,7 +88,7 @@ pub Folders is Storage {
 
   fn look(self, edition: Edition) -> Look {
     interruptibly(() => {
-      outgoing = @open_outgoing()
+      outgoing = @work.open_outgoing()
       if delivered.shortfall(outgoing, edition, @source) is some(look) { return look }
       if @locate(outgoing, edition) is :in_view { return :written }
       if stamp_of(outgoing, edition.folder_name()) is none {
@@ -108,15 +102,17 @@ pub Folders is Storage {
   fn first_new_file(self, edition: Edition) -> FileName? {
     in_source = @source.found_for(edition)
     if in_source.is_empty() { return none }
-    interruptibly(() => delivered.first_absent(@open_outgoing(), edition.folder_name(), in_source))
+    interruptibly(
+      () => delivered.first_absent(@work.open_outgoing(), edition.folder_name(), in_source)
+    )
   }
 
   fn read(edit self, edition: Edition, request: Request) -> Answer {
     interruptibly(() => {
-      answered = delivered.answer(@open_outgoing(), edition.folder_name(), request)
+      answered = delivered.answer(@work.open_outgoing(), edition.folder_name(), request)
 
       // If the storage has just gone away, the folder isn't to blame.
-      if answered is not :piece(_, _) { _ = @open_outgoing() }
+      if answered is not :piece(_, _) { _ = @work.open_outgoing() }
       answered
     })
   }
@@ -129,7 +125,7 @@ pub Folders is Storage {
       }
 
       piece = @source.read_piece(file, at, size) catch e { fail Trouble.source(e) }
-      write_piece(@open_outgoing(), "{@draft_path(draft)}/{file.name}", at, piece)
+      write_piece(@work.open_outgoing(), "{@work.draft_path(draft)}/{file.name}", at, piece)
       piece
     })
 
@@ -140,8 +136,8 @@ pub Folders is Storage {
   fn add_checksums(edit self, draft: Edition, files: [SourceFile], at: Size, size: Size) {
     piece = @piece_of_checksums(draft, files, at, size)
     _ = @stamps.swap_remove(draft)
-    path = "{@draft_path(draft)}/{checksums_name}"
-    interruptibly(() => write_piece(@open_outgoing(), path, at, piece))
+    path = "{@work.draft_path(draft)}/{checksums_name}"
+    interruptibly(() => write_piece(@work.open_outgoing(), path, at, piece))
   }
 
   fn publish(edit self, draft: Edition, files: [SourceFile], is_damaged: Bool) {
@@ -149,11 +145,11 @@ pub Folders is Storage {
     if edit @synced is some(editions) { editions.swap_remove(draft) }
 
     if @stamps.has(draft) {
-      interruptibly(() => @move_again(@open_outgoing(), draft, files, is_damaged))
+      interruptibly(() => @move_again(@work.open_outgoing(), draft, files, is_damaged))
     } else {
-      stamp = interruptibly(() => stamp_of(@open_outgoing(), @draft_path(draft)))
+      stamp = interruptibly(() => stamp_of(@work.open_outgoing(), @work.draft_path(draft)))
       @stamps[draft] = stamp else fail Trouble.draft_lost
-      interruptibly(() => @move_into_view(@open_outgoing(), draft, files, is_damaged))
+      interruptibly(() => @move_into_view(@work.open_outgoing(), draft, files, is_damaged))
     }
 
     if edit @synced is some(editions) { editions.add(draft) }
@@ -161,37 +157,28 @@ pub Folders is Storage {
   }
 
   fn discard(edit self, draft: Edition) {
-    interruptibly(() => @remove_draft(@open_outgoing(), draft))
+    interruptibly(() => @remove_draft(@work.open_outgoing(), draft))
   }
 
   fn retire(edit self, edition: Edition) {
-    interruptibly(() => {
-      outgoing = @open_outgoing()
-
-      // It's moved out of sight first, or a crash could leave part of it on show. The name
-      // differs from a draft's, but is no longer, since it may be at the storage's limit already.
-      hidden = "{@work_name}/{edition.folder_name().replace("_issued-", retired_mark)}"
-      outgoing.rename(edition.folder_name(), hidden) catch io.Error { reason: :missing, .. } {
-        // An earlier try may have made the move, and then failed to sync it.
-        sync_moves_into(outgoing, @work_name)
-      }
-
-      outgoing.remove_tree(hidden, durable: false)
-    })
-
+    interruptibly(() => @work.retire(edition))
     if edit @synced is some(editions) { editions.swap_remove(edition) }
   }
 
   fn free_space(self) -> Int? {
     interruptibly(() => {
       // Some network mounts always say 0.
-      if Disk.free_space(@open_outgoing().handle) is :ok(free) and free > 0 { free } else { none }
+      if Disk.free_space(@work.open_outgoing().handle) is :ok(free) and free > 0 {
+        free
+      } else {
+        none
+      }
     })
   }
 
   fn keep_room(edit self, size: Size) {
     interruptibly(() => {
-      spacer = @open_outgoing().open_to_write("{@work_name}/spacer", durable: false)
+      spacer = @work.open_outgoing().open_to_write("{@work.name}/spacer", durable: false)
       spacer.resize(0)
       spacer.write_at(0, List.filled(size, u8(0)))
       spacer.close()
@@ -200,36 +187,22 @@ pub Folders is Storage {
 
   fn probe(edit self, size: Size) {
     interruptibly(() => {
-      outgoing = @open_outgoing()
-      write_piece(outgoing, "{@work_name}/probe", 0, List.filled(size, u8(0)))
-      outgoing.remove("{@work_name}/probe", durable: false)
+      outgoing = @work.open_outgoing()
+      write_piece(outgoing, "{@work.name}/probe", 0, List.filled(size, u8(0)))
+      outgoing.remove("{@work.name}/probe", durable: false)
     })
   }
 
-  fn save_note(edit self, text: Str) { interruptibly(() => @open_outgoing().save(note_name, text)) }
-
-  fn close(edit self) {
-    interruptibly(() => {
-      outgoing = io.Folder.open_to_edit(@outgoing)
-      settle_removals(outgoing, @work_name)
-      outgoing.remove_tree(@work_name)
-    })
+  fn save_note(edit self, text: Str) {
+    interruptibly(() => @work.open_outgoing().save(note_name, text))
   }
+
+  fn close(edit self) { interruptibly(() => @work.remove()) }
 }
 
 fn lock_if_possible(folder: Path) -> io.Lock? {
   io.Folder.open_to_edit(folder).lock(0s) catch io.Error { reason: :unsupported, .. } { none }
 }
-
-// If the storage is unmounted, its path leads to a bare folder on another disk. That has no work
-// folder, so nothing is written there and then reported as delivered.
-fn Folders.open_outgoing(self) -> io.Folder {
-  outgoing = io.Folder.open_to_edit(@outgoing)
-  if not outgoing.exists(@work_name) { fail outgoing.error(@work_name, :missing) }
-  outgoing
-}
-
-fn Folders.draft_path(self, draft: Edition) -> Text { "{@work_name}/{draft.folder_name()}" }
 
 fn Folders.piece_of_checksums(
   self,
@@ -281,95 +254,18 @@ type Location = in_view | out_of_sight | unknown
 fn Folders.locate(self, outgoing: io.Folder, draft: Edition) -> Location {
   stamp = @stamps.get(draft) else return :unknown
   is_in_view = stamp_of(outgoing, draft.folder_name()) == stamp
-  if is_in_view == (stamp_of(outgoing, @draft_path(draft)) == stamp) { return :unknown }
+  if is_in_view == (stamp_of(outgoing, @work.draft_path(draft)) == stamp) { return :unknown }
   if is_in_view { :in_view } else { :out_of_sight }
 }
 
 // After a try at moving it, the folder that it replaced may be in its place, or beside it.
 fn Folders.remove_draft(self, outgoing: io.Folder, draft: Edition) {
   if @stamps.has(draft) {
-    settle_removals(outgoing, @work_name)
-    outgoing.remove_tree(@draft_path(draft).replace("_issued-", replaced_mark), durable: false)
+    settle_removals(outgoing, @work.name)
+    outgoing.remove_tree(@work.hidden_path(draft, :replaced), durable: false)
   }
 
-  outgoing.remove_tree(@draft_path(draft), durable: false)
-}
-
-// One may be the work folder of a run on another machine. Renaming it stops that run, which could
-// otherwise publish from a folder that's half gone, or remove a forecast that this one relies on.
-// One that has been renamed before has a longer name.
-fn Folders.claim_leftovers(self) -> List<Leftover> {
-  outgoing = io.Folder.open_to_edit(@outgoing)
-  var leftovers = List<Leftover>()
-  for index, name in outgoing.list_names() {
-    if not name.starts_with(work_prefix) or name == @work_name { continue }
-    claimed: Text = if name.size == @work_name.size { "{@work_name}-{index}" } else { name }
-    if claimed != name {
-      outgoing.rename(name, claimed, durable: false) catch _ { continue }
-    }
-
-    leftovers.push(:work(claimed))
-  }
-
-  leftovers
-}
-
-// Returns the rest. One that won't go mustn't stop today's forecasts, and the next run tries again.
-fn remove_some(outgoing: io.Folder, take left: List<Leftover>) -> List<Leftover> {
-  end = Clock.monotonic() + clearing_time
-  while Clock.monotonic() < end and left.pop() is some(next) {
-    left += take_apart(outgoing, next, end) catch _ { [] }
-  }
-
-  left
-}
-
-// Returns what's still to be removed of it.
-fn take_apart(outgoing: io.Folder, take leftover: Leftover, end: MonotonicTime) -> List<Leftover> {
-  match take leftover {
-    :work(name) => {
-      settle_removals(outgoing, name)
-      [:unlisted(name)]
-    }
-    :unlisted(path) => {
-      entries = entries_of(outgoing.subfolder(path)) catch _ { [] }  // It may not be a folder.
-      var files = List<Text>(), below = List<Leftover>()
-      for (name, kind) in entries {
-        if kind == :folder { below.push(:unlisted("{path}/{name}")) } else { files.push(name) }
-      }
-
-      [Leftover.listed(path, files)] + below
-    }
-    :listed(path, files) => {
-      if files.is_empty() {
-        outgoing.remove_tree(path, durable: false)  // This is a second try for any that failed.
-        return []
-      }
-
-      folder = outgoing.subfolder(path)
-      var rest = files
-      while rest.pop() is some(name) {
-        folder.remove(name, durable: false) catch _ {}
-        if Clock.monotonic() >= end { break }
-      }
-
-      [:listed(path, rest)]
-    }
-  }
-}
-
-// A retired bundle that's still in a work folder may not have had its move synced. If its files
-// were deleted now, a power cut could undo the move and put what's left of it back on show.
-fn settle_removals(outgoing: io.Folder, work: Str) {
-  if outgoing.stat(work)?.kind != :folder { return }
-  if outgoing.list_names(work).any(name => name.contains(retired_mark)) {
-    sync_moves_into(outgoing, work)
-  }
-}
-
-fn sync_moves_into(outgoing: io.Folder, work: Str) {
-  outgoing.sync(work)
-  outgoing.sync()
+  outgoing.remove_tree(@work.draft_path(draft), durable: false)
 }
 
 // Returns a file's name that storage which ignores case would take for another's, or a subfolder's.
@@ -418,11 +314,11 @@ fn Folders.move_into_view(
   is_damaged: Bool,
 ) {
   claim before io.Folder.rename_new(_, moved, _, _, _) {
-    moved == @draft_path(draft) and is_ready(moved, files)
+    moved == @work.draft_path(draft) and is_ready(moved, files)
   }
 
   claim before io.Folder.swap(_, moved, _, _) {
-    moved == @draft_path(draft) and is_ready(moved, files)
+    moved == @work.draft_path(draft) and is_ready(moved, files)
   }
 
   // What has the name is only replaced if it has been found damaged, or to lack one of the files
@@ -435,7 +331,7 @@ fn Folders.move_into_view(
     replaced == draft.folder_name() and (is_damaged or was_incomplete(draft, files))
   }
 
-  (from, to) = (@draft_path(draft), draft.folder_name())
+  (from, to) = (@work.draft_path(draft), draft.folder_name())
   if not has_every_file(outgoing, from, files) {
     // An earlier try may have made the move, and then failed to sync it.
     if not is_damaged and has_every_file(outgoing, to, files) { return outgoing.sync() }
@@ -454,7 +350,7 @@ fn Folders.move_into_view(
 
   // A damaged folder that came back without its checksums would pass for a whole one. This has
   // `settle_removals` sync the move, if it's left for later.
-  marker = from.replace("_issued-", retired_mark)
+  marker = @work.hidden_path(draft, :retired)
   if is_replacing and is_damaged { outgoing.make_folders(marker, durable: false) }
 
   // This comes last. A durable move would begin with a sync, so its syncs are made afterward.
@@ -465,13 +361,13 @@ fn Folders.move_into_view(
     outgoing.rename_new(from, to, durable: false)
   } else if not outgoing.swap(from, to, durable: false) {
     // Not all storage can swap two folders in one step.
-    replaced = from.replace("_issued-", replaced_mark)
+    replaced = @work.hidden_path(draft, :replaced)
     outgoing.rename(to, replaced, durable: false)
     outgoing.rename_new(from, to, durable: false)
   }
 
   outgoing.sync()
-  outgoing.sync(@work_name)
+  outgoing.sync(@work.name)
   if not is_replacing { return }
 
   // Closing removes these in any case.

@@ -86,7 +86,7 @@ test "a draft replaces an incomplete folder, and frees its room" {
   var (folders, files) = ready_to_replace(["a", "theirs"])
   folders.publish(draft(), files, is_damaged: false)
   expect_delivered()
-  expect io.list_names("out/{folders.work_name}").is_empty()
+  expect io.list_names("out/{folders.work.name}").is_empty()
 }
 
 test "a draft doesn't replace a whole folder" {
@@ -117,7 +117,7 @@ fn ready_to_mend() -> (Folders, List<SourceFile>) {
   bundle = "out/{draft().folder_name()}"
   Disk.files["{bundle}/a"] = List.filled(6000, u8('b'))
   Disk.files["{bundle}/SHA256SUMS.txt"] =
-    io.read("out/{folders.work_name}/{draft().folder_name()}/SHA256SUMS.txt")
+    io.read("out/{folders.work.name}/{draft().folder_name()}/SHA256SUMS.txt")
   (folders, files)
 }
 
@@ -125,7 +125,7 @@ test "a draft replaces a damaged folder, and frees its room" {
   var (folders, files) = ready_to_mend()
   folders.publish(draft(), files, is_damaged: true)
   expect_delivered()
-  expect io.list_names("out/{folders.work_name}").is_empty()
+  expect io.list_names("out/{folders.work.name}").is_empty()
 }
 
 test "wherever its replacement fails, the next try doesn't bring a damaged folder back" {
@@ -178,12 +178,17 @@ test "a bundle doesn't appear if the storage has taken two of its names for one"
   // The source tells the two spellings of the accent apart, which this disk doesn't.
   files = ["caf\u{e9}", "cafe\u{301}"].map(name => SourceFile { ..composed, name })
   for index, file in files {
-    path = "{folders.draft_path(draft())}/{file.name}"
-    write_piece(folders.open_outgoing(), path, 0, List.filled(6000, u8(index)))
+    path = "{folders.work.draft_path(draft())}/{file.name}"
+    write_piece(folders.work.open_outgoing(), path, 0, List.filled(6000, u8(index)))
   }
 
   text = checksums.encode(files.map(file => Entry { name: file.name, digest: [0; 32] }))
-  write_piece(folders.open_outgoing(), "{folders.draft_path(draft())}/SHA256SUMS.txt", 0, text)
+  write_piece(
+    folders.work.open_outgoing(),
+    "{folders.work.draft_path(draft())}/SHA256SUMS.txt",
+    0,
+    text,
+  )
   expect folders.publish(draft(), files[..], is_damaged: false) fails :destination(e)
     and e.reason is :exists
   expect folders.list().is_empty()
@@ -298,7 +303,7 @@ test "after a replacement has failed, no power cut brings back part of a damaged
 test "a probe takes up no room afterward" {
   var (folders, _) = opened()
   folders.probe(4096)
-  expect io.list_names("out/{folders.work_name}").is_empty()
+  expect io.list_names("out/{folders.work.name}").is_empty()
 }
 
 test "a probe really writes its bytes, and syncs them" {
@@ -444,7 +449,7 @@ test "checksums alone don't make a folder whole" {
 test "the checksums are of the source's bytes, whatever the storage has made of them" {
   var (folders, files) = opened()
   for file in files { folders.copy_piece(draft(), file, 0, file.stat.size) }
-  path = "out/{folders.draft_path(draft())}"
+  path = "out/{folders.work.draft_path(draft())}"
   Disk.write_file("{path}/a", List.filled(6000, u8('b')))
   folders.add_checksums(draft(), files, 0, checksums_size)
   expect checksums.decode(Disk.files["{path}/SHA256SUMS.txt"])?.first()?.digest

@@ -10,6 +10,7 @@ import unix
 import ./check { check_all }
 import ./courier { Courier }
 import ./folders { Folders }
+import ./folders/leftovers
 import ./forecast { Edition, is_better }
 import ./inventory { Inventory }
 import ./job { shows }
@@ -55,7 +56,7 @@ claim never uses io.Folder.swap except [Folders.move_into_view]
 claim never uses io.Folder.rename except [
   Folders.move_into_view,
   Folders.retire,
-  Folders.claim_leftovers,
+  leftovers.take_over,
 ]
 
 // No piece of a bundle is over 1 MiB, and `write_piece` syncs each one.
