@@ -1,6 +1,8 @@
 import file_details
+import sha256
 import system { FakeDisk }
 import unix
+import ./checksums { Entry }
 import ./samples { edition }
 
 fn disk_with_sources() -> FakeDisk {
@@ -156,7 +158,7 @@ test "a draft that can't be told from the damaged folder, or has gone, is copied
   Disk.failing_changes = [each(0..6)]
   expect folders.publish(draft(), files, is_damaged: true) fails :destination(_)
   if each(true, false) {
-    folders.stamps[draft()].inode = -1
+    drafts.change_stamp(edit folders.drafts, draft())
   } else {
     folders.discard(draft())
 

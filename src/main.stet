@@ -10,6 +10,7 @@ import unix
 import ./check { check_all }
 import ./courier { Courier }
 import ./folders { Folders }
+import ./folders/drafts { Drafts }
 import ./folders/leftovers
 import ./forecast { Edition, is_better }
 import ./inventory { Inventory }
@@ -50,17 +51,17 @@ claim before Folders.publish(_, draft, _, is_damaged) inside Courier.publish {
 }
 
 // A draft only comes into view by the move that's checked first. A plain rename only hides things.
-claim never uses io.Folder.rename_new except [Folders.move_into_view]
-claim never uses io.Folder.swap except [Folders.move_into_view]
+claim never uses io.Folder.rename_new except [Drafts.move_into_view]
+claim never uses io.Folder.swap except [Drafts.move_into_view]
 
 claim never uses io.Folder.rename except [
-  Folders.move_into_view,
+  Drafts.move_into_view,
   Folders.retire,
   leftovers.take_over,
 ]
 
 // No piece of a bundle is over 1 MiB, and `write_piece` syncs each one.
-claim before folders.write_piece(_, _, _, piece) { piece.size <= 1 << 20 }
+claim before drafts.write_piece(_, _, _, piece) { piece.size <= 1 << 20 }
 
 // The final note counts a bundle as there just when the listing that was made for it shows a whole
 // folder of that forecast, or of a newer one.
