@@ -14,12 +14,12 @@ import ./reserve { Reserve, syncs_to_retire }
 import ./storage { Storage, Trouble, clearing_time, pause }
 import ./timed_reading { Allowance }
 
-// With the first look at their files, optional bundles get under a second before the essential ones
-// are copied. Those that miss it wait for their turn.
+// With the first stats of their files, optional bundles get under a second before the essential
+// ones are copied. Those that miss it wait for their turn.
 pub const time_for_optional_files = 650ms
-const time_to_take_up_optional = 150ms
+const time_to_prepare_optional = 150ms
 
-const least_time_to_survey = 1s
+const least_time_to_prepare = 1s
 
 pub type Courier {
   pub readonly jobs: List<Job>,
@@ -31,14 +31,14 @@ pub type Courier {
   cut_short: Edition? = none,   // the last one whose publishing was given up on
   found_full: Edition? = none,  // Its last step found no room, which a reading may make.
   trial_pieces: Size = 0,       // That many may still be copied, to be sure that nothing fits.
-  pieces_before_survey: Size = 0,
+  pieces_before_preparing: Size = 0,
   is_removal_cut_short: Bool = false,
   last_success: MonotonicTime = MonotonicTime.distant_past(),
   last_probe: MonotonicTime,  // or else when the first note was saved
 }
 
 // `bundles` are in order of importance, and `found` is a listing of the outgoing folder.
-pub fn Courier.survey(
+pub fn Courier.new(
   edit storage: any Storage,
   edit inventory: Inventory,
   bundles: [Bundle],
@@ -48,63 +48,63 @@ pub fn Courier.survey(
 ) -> Courier {
   started = Clock.monotonic()
   holdings = inventory.update(storage, found)
-  var jobs = bundles.map(bundle => Job { bundle, present: [], survey: :due })
+  var jobs = bundles.map(bundle => Job { bundle, present: [], preparation: :due })
   for edit job in jobs {
-    job.look_at(holdings)
-    if job.bundle.essential { take_up(edit storage, edit inventory, edit job) }
+    job.take_stock(holdings)
+    if job.bundle.essential { prepare(edit storage, edit inventory, edit job) }
   }
 
-  end = Clock.monotonic() + time_to_take_up_optional
+  end = Clock.monotonic() + time_to_prepare_optional
   for edit job in jobs {
     time_left = end - Clock.monotonic()
     if job.bundle.essential or time_left <= 0s { continue }
-    tasks.limit_waits(time_left, () => take_up(edit storage, edit inventory, edit job)) catch _ {}
+    tasks.limit_waits(time_left, () => prepare(edit storage, edit inventory, edit job)) catch _ {}
   }
 
   Courier { jobs, reserve, inventory, meter, room: storage.free_space(), last_probe: started }
 }
 
 // Brings the jobs up to date with what the outgoing folder really has.
-pub fn Courier.look_at(edit self, holdings: Holdings) {
+pub fn Courier.take_stock(edit self, holdings: Holdings) {
   claim every job in @jobs { job.is_there() == shows(holdings.whole, job.bundle) }
 
-  for edit job in @jobs { job.look_at(holdings) }
+  for edit job in @jobs { job.take_stock(holdings) }
 }
 
-// Looks at a bundle's source files, and opens an attempt for each version that's needed.
-fn take_up(edit storage: any Storage, edit inventory: Inventory, edit job: Job) {
+// Finds a bundle's source files, and opens an attempt for each version that's needed.
+fn prepare(edit storage: any Storage, edit inventory: Inventory, edit job: Job) {
   if inventory.compare(edit storage, job.bundle.subject()) is some(holdings) {
-    job.look_at(holdings)
+    job.take_stock(holdings)
   }
 
   for version in Version.all {
     if job.lacks_attempt(version) {
-      job.attempt(version) = prepare(edit storage, job.bundle, version)
+      job.attempt(version) = attempt_at(edit storage, job.bundle, version)
     }
   }
 
   mention_new_files(edit storage, job)
-  job.survey = :done
+  job.preparation = :done
 }
 
 // The optional bundles that are due share a third of the time, so that one whose source hangs
 // doesn't cost the others. One that has given way gets all the time that there is.
-fn Courier.take_up_optional(edit self, edit storage: any Storage, index: Size) {
+fn Courier.prepare_optional(edit self, edit storage: any Storage, index: Size) {
   time_left = max(@reserve.safe_cutoff() - Clock.monotonic(), 0s)
-  share = if @jobs[index].survey is :gave_way {
+  share = if @jobs[index].preparation is :gave_way {
     time_left
-  } else if @jobs[index].awaits_survey() {
-    time_left / 3 / @jobs.count(job => job.survey is :due)
+  } else if @jobs[index].awaits_preparation() {
+    time_left / 3 / @jobs.count(job => job.preparation is :due)
   } else {
     0s
   }
 
-  limit = min(max(share, least_time_to_survey), time_left)
+  limit = min(max(share, least_time_to_prepare), time_left)
   tasks.limit_waits(
     limit,
-    () => take_up(edit storage, edit @inventory, edit @jobs[index]),
+    () => prepare(edit storage, edit @inventory, edit @jobs[index]),
   ) catch trouble {
-    @jobs[index].survey = :gave_way
+    @jobs[index].preparation = :gave_way
     if trouble is not :interrupted or tasks.is_canceled() { pause() }
   }
 }
@@ -123,12 +123,12 @@ fn mention_new_files(edit storage: any Storage, job: Job) {
   }
 }
 
-fn prepare(edit storage: any Storage, bundle: Bundle, version: Version) -> Attempt {
+fn attempt_at(edit storage: any Storage, bundle: Bundle, version: Version) -> Attempt {
   edition = bundle.edition(version)
-  entries = bundle.files(version) else return :needless
+  entries = bundle.files(version) else return :absent
   files = {
-    storage.survey(edition)
-    storage.inspect(entries)
+    storage.stat_sources(edition)
+    storage.source_files(entries)
   } catch trouble {
     reason: Reason = match trouble {
       :source(e) => reason_in_source(e)
@@ -144,7 +144,7 @@ fn prepare(edit storage: any Storage, bundle: Bundle, version: Version) -> Attem
 }
 
 pub fn Courier.has_work(self) -> Bool {
-  @has_copying() or @closest_reading() is not none or @jobs.any(job => job.awaits_survey())
+  @has_copying() or @closest_reading() is not none or @jobs.any(job => job.awaits_preparation())
 }
 
 pub fn Courier.has_copying(self) -> Bool { @jobs.any(job => job.has_copying()) }
@@ -196,7 +196,7 @@ pub fn Courier.copy_bundles(edit self, edit storage: any Storage) {
   }
 
   // Optional bundles' source files wait for every essential version that fits.
-  claim before Courier.take_up_optional(courier, _, _) {
+  claim before Courier.prepare_optional(courier, _, _) {
     (last plan.is_optional_turn(candidates, _, _) returned true
         and describes_all(candidates, courier.jobs))
       or (last plan.choose(candidates, _, _) returned :stop
@@ -234,8 +234,8 @@ pub fn Courier.copy_bundles(edit self, edit storage: any Storage) {
       continue
     }
 
-    if @due_survey(candidates, time_left) is some(index) {
-      @take_up_optional(edit storage, index)
+    if @due_preparation(candidates, time_left) is some(index) {
+      @prepare_optional(edit storage, index)
       continue
     }
 
@@ -270,8 +270,10 @@ pub fn Courier.copy_bundles(edit self, edit storage: any Storage) {
       // What has given way goes on if there's no other work, in case the speed rises.
       :stop => match @closest_reading() {
         some(edition) => @read(edit storage, edition)
-        none =>
-          @take_up_optional(edit storage, @jobs.find_where(job => job.awaits_survey()) else return)
+        none => @prepare_optional(
+          edit storage,
+          @jobs.find_where(job => job.awaits_preparation()) else return,
+        )
       }
     }
   }
@@ -283,19 +285,19 @@ fn Courier.essential_reading(self, candidates: [Candidate], time_left: Duration)
   if plan.reading_turn(candidates, time_left) is :nothing { none } else { edition }
 }
 
-// Returns the optional bundle whose source files are to be looked at before any copying.
-fn Courier.due_survey(edit self, candidates: [Candidate], time_left: Duration) -> Size? {
-  index = try @jobs.find_where(job => job.survey is :due)
+// Returns the optional bundle to prepare before any copying.
+fn Courier.due_preparation(edit self, candidates: [Candidate], time_left: Duration) -> Size? {
+  index = try @jobs.find_where(job => job.preparation is :due)
   if not plan.is_optional_turn(candidates, time_left, @room) {
-    @pieces_before_survey = pieces_to_be_sure
+    @pieces_before_preparing = pieces_to_be_sure
     return none
   }
 
   // As before a reading, it may only be a stall that makes an essential version seem not to fit.
-  if @pieces_before_survey > 0
+  if @pieces_before_preparing > 0
       and @meter.is_in_doubt
       and @jobs.any(job => job.bundle.essential and job.has_copying()) {
-    @pieces_before_survey -= 1
+    @pieces_before_preparing -= 1
     return none
   }
 
@@ -406,7 +408,7 @@ fn Courier.record_reading(edit self, edit storage: any Storage, edition: Edition
   job.record_reading(edition, is_right)
   if is_right { return }
   if not job.bundle.essential {
-    job.survey = :due
+    job.preparation = :due
     return
   }
 
@@ -415,7 +417,7 @@ fn Courier.record_reading(edit self, edit storage: any Storage, edition: Edition
       time_left = max(@reserve.cutoff() - Clock.monotonic(), 0s)
       job.attempt(version) = tasks.limit_waits(
         time_left,
-        () => prepare(edit storage, job.bundle, version),
+        () => attempt_at(edit storage, job.bundle, version),
       ) catch _ {
         :ruled_out(cut_off())
       }
@@ -498,7 +500,7 @@ fn Courier.advance(
   @found_full = none
   piece = next else {
     @publish(edit storage, index, version)
-    @finish(edit storage, index, version)
+    @record_delivery(edit storage, index, version)
     @last_success = Clock.monotonic()
     return
   }
@@ -618,15 +620,15 @@ fn reason_to_abandon(trouble: Trouble) -> Reason? {
   }
 }
 
-fn Courier.finish(edit self, edit storage: any Storage, index: Size, version: Version) {
+fn Courier.record_delivery(edit self, edit storage: any Storage, index: Size, version: Version) {
   edition = @jobs[index].bundle.edition(version)
   @jobs[index].present.push_unique(edition)
   @inventory.add(edition)
-  @jobs[index].attempt(version) = :needless
+  @jobs[index].attempt(version) = :absent
   @in_hand = none
   say("delivered {edition}")
 
-  if version is :full { @end_attempt(edit storage, index, :reduced, :needless) }
+  if version is :full { @end_attempt(edit storage, index, :reduced, :absent) }
   @measure_room(storage)
 
   // A removal that failed may hold the room that another bundle is short of.

@@ -9,7 +9,7 @@ fn courier_for(time: Duration, bundles: [Bundle], edit storage: Link) -> Courier
   var reserve = Reserve.new(storage.start + time + 2s, time, 1)
   reserve.record_note(1, 20ms)
   var inventory = Inventory.new(bundles)
-  Courier.survey(edit storage, edit inventory, bundles, storage.present, reserve, Meter.new())
+  Courier.new(edit storage, edit inventory, bundles, storage.present, reserve, Meter.new())
 }
 
 fn run_for(time: Duration, bundles: [Bundle], take storage: Link) -> Link {

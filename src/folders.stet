@@ -38,12 +38,12 @@ pub fn Folders.new(source: Path, outgoing: Path, listed: Map<Edition, Files> = M
 pub Folders is Storage {
   fn list_sources(edit self, edition: Edition) { @source.list_folders(edition, @work.outgoing) }
 
-  fn survey(edit self, edition: Edition) {
+  fn stat_sources(edit self, edition: Edition) {
     @list_sources(edition)
     @source.take_first_stats(edition)
   }
 
-  fn inspect(self, entries: [SourceName]) -> List<SourceFile> {
+  fn source_files(self, entries: [SourceName]) -> List<SourceFile> {
     names = @source.names_for(entries)
     interruptibly(() => {
       files = @source.as_first_seen(names)

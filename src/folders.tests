@@ -20,7 +20,7 @@ fn draft() -> Edition { edition("k2", 6, :full) }
 fn opened() -> (Folders, List<SourceFile>) {
   var folders = Folders.new("in", "out")
   folders.open()
-  files = folders.inspect(["a", "maps/b"])
+  files = folders.source_files(["a", "maps/b"])
   (folders, files)
 }
 
@@ -175,7 +175,7 @@ test "a draft that can't be told from the damaged folder, or has gone, is copied
 test "a bundle doesn't appear if the storage has taken two of its names for one" {
   Disk.ignores_case = true
   var (folders, _) = opened()
-  composed = folders.inspect(["a"])[0]
+  composed = folders.source_files(["a"])[0]
 
   // The source tells the two spellings of the accent apart, which this disk doesn't.
   files = ["caf\u{e9}", "cafe\u{301}"].map(name => SourceFile { ..composed, name })
@@ -422,14 +422,14 @@ test "if the source has no such folder, a delivered one only needs some file bel
 // A run copies the bundle again if it couldn't look into the folder.
 test "no draft replaces a sound delivery, whatever files the draft has" {
   var first = opened_with(["a", "maps/"])
-  sent = first.inspect(["a", "maps/"])
+  sent = first.source_files(["a", "maps/"])
   first.copy_all(draft(), sent)
   first.publish(draft(), sent, is_damaged: false)
   first.lock = none
 
   io.rename("in/maps/b", "in/maps/c")
   var second = opened_with(["a", "maps/"])
-  files = second.inspect(["a", "maps/"])
+  files = second.source_files(["a", "maps/"])
   second.copy_all(draft(), files)
   for _ in 0..2 {
     expect second.publish(draft(), files, is_damaged: false) fails :destination(e)
@@ -502,18 +502,18 @@ test "a source is refused if it's a folder, or a link that leads out of the sour
   file_details.make_symlink("a", "in/inside")
   file_details.make_symlink("../out/theirs.txt", "in/outside")
   var (folders, _) = opened()
-  expect folders.inspect(["inside"])[0].stat.size == 6000
-  expect folders.inspect([each("outside", "maps")]) fails :source(_)
+  expect folders.source_files(["inside"])[0].stat.size == 6000
+  expect folders.source_files([each("outside", "maps")]) fails :source(_)
 }
 
 fn names_for(entries: Files) -> Text {
-  opened_with(entries).inspect(entries).map(file => file.name).join(" ")
+  opened_with(entries).source_files(entries).map(file => file.name).join(" ")
 }
 
 test "a link in a listed folder is treated as if it had been named" {
   file_details.make_symlink("../a", "in/maps/latest")
   file_details.make_symlink("../../out", "in/maps/.hidden")
-  expect opened_with(["maps/"]).inspect(["maps/"]).map(file => (file.name, file.stat.size))
+  expect opened_with(["maps/"]).source_files(["maps/"]).map(file => (file.name, file.stat.size))
     == [("maps/b", 0), ("maps/latest", 6000)]
 
   io.make_folders("other")
@@ -545,10 +545,10 @@ test "a listed folder stands for the files that it had when the run began" {
   var folders = opened_with(["maps/"])
   Disk.files["in/maps/late"] = []
   folders.list_sources(draft())
-  expect folders.inspect(["maps/"]).map(file => file.name).join(" ") == "maps/b"
+  expect folders.source_files(["maps/"]).map(file => file.name).join(" ") == "maps/b"
 
   io.remove("in/maps/b")
-  expect folders.inspect(["maps/"]) fails :source(_)
+  expect folders.source_files(["maps/"]) fails :source(_)
 }
 
 test "a listed folder has nothing of the outgoing one, however that's reached" {
@@ -569,8 +569,8 @@ test "a listed folder has nothing of the outgoing one, however that's reached" {
   var folders = Folders.new("in", if each(false, true) { "way" } else { outgoing }, listed)
   folders.list_sources(draft())
   folders.open()
-  expect folders.inspect(["maps/"]).map(file => file.name).join(" ") == "maps/b"
-  expect folders.inspect(["sent/"]) fails :source(_)
+  expect folders.source_files(["maps/"]).map(file => file.name).join(" ") == "maps/b"
+  expect folders.source_files(["sent/"]) fails :source(_)
 }
 
 table Part | text: Str {
@@ -684,11 +684,11 @@ test "a file that two versions have is held to the first look at it" {
   reduced = edition("k2", 6, :reduced)
   var folders =
     Folders.new("in", "out", Map.of_pairs([(reduced, ["a"]), (draft(), ["a", "maps/"])]))
-  folders.survey(reduced)
+  folders.stat_sources(reduced)
   io.save("in/a", "later")
-  folders.survey(draft())
+  folders.stat_sources(draft())
   folders.open()
-  expect folders.copy_piece(draft(), folders.inspect(["a", "maps/"])[0], 0, 5) fails :source(e)
+  expect folders.copy_piece(draft(), folders.source_files(["a", "maps/"])[0], 0, 5) fails :source(e)
     and e.reason is :changed
 }
 
@@ -696,14 +696,14 @@ test "a file that's looked at late isn't taken from another day's folder" {
   var folders = opened_with(["a"])
   io.rename("in", "yesterday")
   Disk.files["in/a"] = []
-  expect folders.survey(draft()) fails :source(e) and e.reason is :changed
+  expect folders.stat_sources(draft()) fails :source(e) and e.reason is :changed
 }
 
 test "a file that was missing at the first look isn't sent if it comes later" {
   var folders = opened_with(["a", "late"])
-  expect folders.survey(draft()) fails :source(_)
+  expect folders.stat_sources(draft()) fails :source(_)
   Disk.files["in/late"] = []
-  expect folders.survey(draft()) fails :source(e) and e.reason is :missing
+  expect folders.stat_sources(draft()) fails :source(e) and e.reason is :missing
 }
 
 test "a file has changed if a link to another has been put in its place, unless that leads nowhere" {

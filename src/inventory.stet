@@ -84,7 +84,7 @@ pub fn Inventory.update(edit self, storage: any Storage, found: [Edition]) -> Ho
 
   ours = found.filter(edition => @listed.has(edition.subject))
   for edition in ours {
-    if not @looks.has(edition) { @record_look(edition, first_look(storage, edition)) }
+    if not @looks.has(edition) { @record_look(edition, look_or_give_up(storage, edition)) }
   }
 
   @holdings(ours)
@@ -98,7 +98,7 @@ pub fn Inventory.compare(edit self, edit storage: any Storage, subject: Subject)
   if uncompared.is_empty() { return none }
 
   for edition in uncompared { storage.list_sources(edition) }
-  looks = uncompared.map(edition => first_look(storage, edition))
+  looks = uncompared.map(edition => look_or_give_up(storage, edition))
   for index, edition in uncompared { @record_look(edition, looks[index]) }
   @due.push_back(subject)
   @holdings(rivals)
@@ -147,7 +147,7 @@ fn Inventory.record_look(edit self, edition: Edition, look: Look) {
 }
 
 // One folder that can't be read mustn't stop today's forecasts.
-fn first_look(storage: any Storage, edition: Edition) -> Look {
+fn look_or_give_up(storage: any Storage, edition: Edition) -> Look {
   with_tries(() => storage.look(edition)) catch trouble {
     if trouble is :interrupted { fail trouble }
     say("couldn't look into {edition.folder_name()}: {trouble}")

@@ -20,14 +20,13 @@ pub table Reason | words: Str {
 }
 
 pub type Attempt =
-  | needless  // There's no such version, or the folder has one that's at least as good.
+  | absent  // None has been opened, or it's over. Only `Job.lacks_attempt` says whether one is due.
   | open(Draft)
   | out_of_room(Draft, needed: i128)  // It's abandoned until the storage reports that much.
   | ruled_out(Reason)
 
-// How far the look at a bundle's source files has got. Until it's done, a version that's needed may
-// have no attempt.
-pub type Survey = due | gave_way | done
+// To prepare a job is to find its source files, and open an attempt for each version that's needed.
+pub type Preparation = due | gave_way | done
 
 // `present` has the whole folders of the bundle's subject, and `incomplete` and `damaged` have the
 // others. Those that have been removed only leave them at the next listing.
@@ -37,9 +36,9 @@ pub data Job {
   incomplete: List<Edition> = [],
   damaged: List<Edition> = [],
   unread: List<Edition> = [],  // Some of `present` may turn out to be damaged.
-  full: Attempt = :needless,
-  reduced: Attempt = :needless,
-  survey: Survey = :done,
+  full: Attempt = :absent,
+  reduced: Attempt = :absent,
+  preparation: Preparation = :done,
 }
 
 pub fn Job.attempt(self, version: Version) -> edit Attempt {
@@ -51,7 +50,7 @@ pub fn Job.draft(self, version: Version) -> edit Draft {
   panic("only an open attempt is worked on")
 }
 
-pub fn Job.look_at(edit self, holdings: Holdings) {
+pub fn Job.take_stock(edit self, holdings: Holdings) {
   claim @is_there() == shows(holdings.whole, @bundle)
 
   subject = @bundle.subject()
@@ -96,12 +95,12 @@ pub fn Job.needs(self, version: Version) -> Bool {
 }
 
 pub fn Job.lacks_attempt(self, version: Version) -> Bool {
-  @needs(version) and @attempt(version) is :needless and @bundle.files(version) is not none
+  @needs(version) and @attempt(version) is :absent and @bundle.files(version) is not none
 }
 
-// Whether there's a version to copy whose files haven't been looked at.
-pub fn Job.awaits_survey(self) -> Bool {
-  @survey is not :done and Version.all.any(version => @lacks_attempt(version))
+// Whether there's a version to copy whose files are still to be found.
+pub fn Job.awaits_preparation(self) -> Bool {
+  @preparation is not :done and Version.all.any(version => @lacks_attempt(version))
 }
 
 // Whether the folder has either version of this forecast, or a newer one.

@@ -33,7 +33,7 @@ pub data Link {
   incomplete: List<Edition> = [],                      // `present` has only the whole ones.
   looking_time: Duration = 0s,                         // for a look into one folder
   source_folders: Map<SourceName, List<Int>> = Map(),  // the sizes of each one's files
-  slow_sources: Map<Edition, Duration> = Map(),        // how long each takes to look at
+  slow_sources: Map<Edition, Duration> = Map(),        // how long each takes to stat
   summed: Map<Edition, Summed> = Map(),
   found: Map<Edition, Condition> = Map(),  // what the reads have shown
   synced: List<Edition>? = none,
@@ -201,12 +201,12 @@ fn wait(time: Duration) {
 pub Link is Storage {
   fn list_sources(edit self, _edition: Edition) {}
 
-  fn survey(edit self, edition: Edition) {
+  fn stat_sources(edit self, edition: Edition) {
     wait(@slow_sources.get(edition) else return)
     _ = @slow_sources.swap_remove(edition)
   }
 
-  fn inspect(self, names: [SourceName]) -> List<SourceFile> {
+  fn source_files(self, names: [SourceName]) -> List<SourceFile> {
     if @source_folders.get(names[0]) is some(sizes) {
       return List.filled_by(sizes.size, i => source_file("{names[0]}{i}", sizes[i]))
     }

@@ -82,7 +82,7 @@ fn reason_for(job: Job, version: Version, cut_off: Reason) -> Reason {
     :open(draft) => if draft.is_failing() { :storage_failed } else { cut_off }
     :out_of_room(_, _) => :no_room
     :ruled_out(reason) => reason
-    :needless => if job.survey is :done { :removed } else { cut_off }
+    :absent => if job.preparation is :done { :removed } else { cut_off }
   }
 }
 

@@ -189,7 +189,7 @@ pub fn is_short_of_room(candidates: [Candidate], time_left: Duration, room: Int?
   offer is some(it) and it.size > (room else it.size)
 }
 
-// Whether optional bundles' source files may be looked at before the next piece is copied.
+// Whether optional bundles may be prepared before the next piece is copied.
 pub fn is_optional_turn(candidates: [Candidate], time_left: Duration, room: Int?) -> Bool {
   claim result == every other in candidates {
     not could_be_saved(other, time_left)

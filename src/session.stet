@@ -24,7 +24,7 @@ pub fn run(edit storage: any Storage, bundles: [Bundle], deadline: MonotonicTime
 
   // A signal only ends the copying. The climbers still get their note.
   var courier = tasks.uncanceled(forever, () => {
-    until(deadline, Trouble.is_glitch, () => look_at_sources(edit storage, bundles, deadline))
+    until(deadline, Trouble.is_glitch, () => stat_all_sources(edit storage, bundles, deadline))
     until(deadline, Trouble.is_glitch, () => start(edit storage, edit inventory, bundles, deadline))
   }) catch trouble {
     // `trouble` is what matters.
@@ -123,28 +123,28 @@ fn until<R>(
   )
 }
 
-// A file's copy is of how it was at the first look, so that comes before any wait for a sync. It
+// A file's copy is of how it was at its first stat, so that comes before any wait for a sync. It
 // takes in the bundles that are there already, since one of those may turn out to be damaged.
-fn look_at_sources(edit storage: any Storage, bundles: [Bundle], deadline: MonotonicTime) {
+fn stat_all_sources(edit storage: any Storage, bundles: [Bundle], deadline: MonotonicTime) {
   essential = bundles.filter(bundle => bundle.essential)
   for bundle in essential {
     for version in Version.all { storage.list_sources(bundle.edition(version)) }
   }
 
-  // A file that hangs mustn't cost the provisional note. The rest are looked at after that.
+  // A file that hangs mustn't cost the provisional note. The rest get their turn after that.
   patience = (deadline - Clock.monotonic()) / 6
-  survey(edit storage, essential, patience)
+  stat_sources_for(edit storage, essential, patience)
   optional = bundles.filter(bundle => not bundle.essential)
-  survey(edit storage, optional, min(time_for_optional_files, patience))
+  stat_sources_for(edit storage, optional, min(time_for_optional_files, patience))
 }
 
-fn survey(edit storage: any Storage, bundles: [Bundle], time: Duration) {
+fn stat_sources_for(edit storage: any Storage, bundles: [Bundle], time: Duration) {
   end = Clock.monotonic() + time
   for bundle in bundles {
     for version in Version.all {
       time_left = end - Clock.monotonic()
       if time_left <= 0s { return }
-      tasks.limit_waits(time_left, () => storage.survey(bundle.edition(version))) catch _ {}
+      tasks.limit_waits(time_left, () => storage.stat_sources(bundle.edition(version))) catch _ {}
     }
   }
 }
@@ -157,7 +157,7 @@ fn start(
   deadline: MonotonicTime,
 ) -> Courier {
   loop {
-    return begin(edit storage, edit inventory, bundles, deadline) catch trouble {
+    return try_to_start(edit storage, edit inventory, bundles, deadline) catch trouble {
       if trouble.is_full()
           and (make_room(edit storage, edit inventory, deadline) catch _ { false }) {
         continue
@@ -190,7 +190,7 @@ fn make_room(
   true
 }
 
-fn begin(
+fn try_to_start(
   edit storage: any Storage,
   edit inventory: Inventory,
   bundles: [Bundle],
@@ -208,7 +208,7 @@ fn begin(
   // Only a second listing can tell a stall from a folder that's always slow to list.
   var found = list(edit storage, edit reserve)
   if reserve.is_listing_slow() { found = list(edit storage, edit reserve) }
-  var courier = Courier.survey(edit storage, edit inventory, bundles, found, reserve, meter)
+  var courier = Courier.new(edit storage, edit inventory, bundles, found, reserve, meter)
 
   // The final note may also have to name the folders that earlier runs left.
   extra = note.extra_size(courier.jobs)
@@ -233,7 +233,7 @@ fn save_note(edit storage: any Storage, edit reserve: Reserve, text: Str) {
 // The note goes by a fresh listing, since a move that was cut off may have gone through.
 fn leave_note(edit storage: any Storage, edit courier: Courier, reason: Reason) -> Text {
   found = list(edit storage, edit courier.reserve)
-  courier.look_at(courier.inventory.update(storage, found))
+  courier.take_stock(courier.inventory.update(storage, found))
   text = note.final(Clock.now(), courier.jobs, reason)
   storage.keep_room(0)
   save_note(edit storage, edit courier.reserve, text)

@@ -227,10 +227,10 @@ test "removals that there's no time for are left, and the run still ends tidily 
 }
 
 // What an earlier day has left for one subject.
-type Leftover = older | emptied | two_older | past_day
+type Outdated = older | emptied | two_older | past_day
 
-fn Link.add_leftover(edit self, place: Str, leftover: Leftover) {
-  match leftover {
+fn Link.add_outdated(edit self, place: Str, outdated: Outdated) {
+  match outdated {
     :older => @present.push(edition(place, 2, :full))
     :emptied => @incomplete.push(edition(place, 2, :full))
     :two_older => @present += [edition(place, 1, :full), edition(place, 2, :reduced)]
@@ -245,13 +245,13 @@ fn has_one_for_each_subject(editions: [Edition]) -> Bool {
 type SteadySync = Int where 1 <= it <= 2000  // in ms
 
 test "with room to spare, removals come after every essential bundle and before everything else" (
-  camps: [(Brief, Brief?, Leftover); 6],
+  camps: [(Brief, Brief?, Outdated); 6],
   sync: SteadySync,
 ) {
   var storage = Link { ..healthy(), syncs: [(0s, 1ms * sync)] }, bundles = List<Bundle>()
-  for i, (full, reduced, leftover) in camps {
+  for i, (full, reduced, outdated) in camps {
     bundles.push(essential("camp-{i}", full, reduced))
-    storage.add_leftover("camp-{i}", leftover)
+    storage.add_outdated("camp-{i}", outdated)
   }
 
   (_, after) = run_minute(bundles + [optional("extra", 100)], storage)
@@ -285,8 +285,8 @@ test "however long syncs take, as many small essential bundles arrive as into an
 test "there's time to tidy up when the cutoff has come in the middle of a removal" {
   var storage = Link { ..healthy(), syncs: [(0s, 913ms)] }
   bundles = List.filled_by(6, i => essential("camp-{i}", [8, 8, 9, 8, 7, 8][i]))
-  for i, leftover in [Leftover.two_older, :two_older, :past_day, :older, :two_older, :older] {
-    storage.add_leftover("camp-{i}", leftover)
+  for i, outdated in [Outdated.two_older, :two_older, :past_day, :older, :two_older, :older] {
+    storage.add_outdated("camp-{i}", outdated)
   }
 
   (_, after) = run_minute(bundles + [optional("extra", 100)], storage)
@@ -297,8 +297,8 @@ test "there's time to tidy up when the cutoff has come in the middle of a remova
 test "there's time to tidy up when a removal after the note would only just fit" {
   var storage = Link { ..healthy(), syncs: [(0s, 1852ms)] }
   bundles = List.filled_by(6, i => essential("camp-{i}", [4, 10, 12, 50, 1, 1][i]))
-  for i, leftover in [Leftover.older, :past_day, :two_older, :older, :older, :past_day] {
-    storage.add_leftover("camp-{i}", leftover)
+  for i, outdated in [Outdated.older, :past_day, :two_older, :older, :older, :past_day] {
+    storage.add_outdated("camp-{i}", outdated)
   }
 
   (_, after) = run_minute(bundles + [optional("extra", 100)], storage)

@@ -7,7 +7,7 @@ import ./manifest { FileName, SourceName }
 
 pub const clearing_time = 500ms
 
-// `stat` is how the file was when the run first looked at it. The copy is of that file or of
+// `stat` is how the file was when the run first saw it. The copy is of that file or of
 // nothing.
 pub data SourceFile { name: FileName, stat: io.Stat }
 
@@ -64,13 +64,13 @@ pub trait Storage {
   // Settles which files the edition's listed folders hold in the source, unless that's been done.
   list_sources(edit self, edition: Edition) fails Trouble
 
-  // Does that, and takes the first look at each of the edition's source files that hasn't had one.
+  // Does that, and takes the first stat of each of the edition's source files that hasn't had one.
   // If it's cut off, the next call goes on from there. Once a file has failed, every call does.
-  survey(edit self, edition: Edition) fails Trouble
+  stat_sources(edit self, edition: Edition) fails Trouble
 
-  // Returns the files that a version's entries stand for, once those have been surveyed. It fails
+  // Returns the files that a version's entries stand for, with their first stats. It fails
   // with the destination's `exists` if the storage would take two of their names for one.
-  inspect(self, entries: [SourceName]) -> List<SourceFile> fails Trouble
+  source_files(self, entries: [SourceName]) -> List<SourceFile> fails Trouble
 
   // Takes the outgoing folder for this run, and finds what earlier runs left unfinished.
   open(edit self) fails Trouble

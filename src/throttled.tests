@@ -22,8 +22,12 @@ fn wait_for(bytes: Int, syncs: Int) {
 
 Throttled is Storage {
   fn list_sources(edit self, edition: Edition) { @folders.list_sources(edition) }
-  fn survey(edit self, edition: Edition) { @folders.survey(edition) }
-  fn inspect(self, entries: [SourceName]) -> List<SourceFile> { @folders.inspect(entries) }
+  fn stat_sources(edit self, edition: Edition) { @folders.stat_sources(edition) }
+
+  fn source_files(self, entries: [SourceName]) -> List<SourceFile> {
+    @folders.source_files(entries)
+  }
+
   fn open(edit self) { @folders.open() }
   fn has_leftovers(self) -> Bool { @folders.has_leftovers() }
   fn clear_leftovers(edit self) { @folders.clear_leftovers() }

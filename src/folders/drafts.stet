@@ -200,7 +200,7 @@ spec fn is_ready(draft: Str, files: [SourceFile]) -> Bool {
   // The files' names have been synced, so that a power cut can't take one out of the bundle.
   is_synced = sync_names(draft: draft, files: files) returned _
 
-  // Each has been compared, in the source, with the run's first look at it.
+  // Each has been compared, in the source, with its first stat.
   is_unchanged = Source.require_all_unchanged(files: files) returned _
 
   is_whole and is_counted and is_synced and is_unchanged
