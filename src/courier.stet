@@ -21,6 +21,9 @@ const time_to_prepare_optional = 150ms
 
 const least_time_to_prepare = 1s
 
+// A call that makes several syncs, and is given up on if it's late.
+type LongCall = publish(Edition) | removal
+
 pub type Courier {
   pub readonly jobs: List<Job>,
   pub reserve: Reserve,
@@ -28,11 +31,10 @@ pub type Courier {
   meter: Meter,
   room: Int?,  // the storage's free space, counting what the drafts take up as free
   in_hand: Edition? = none,
-  cut_short: Edition? = none,   // the last one whose publishing was given up on
-  found_full: Edition? = none,  // Its last step found no room, which a reading may make.
-  trial_pieces: Size = 0,       // That many may still be copied, to be sure that nothing fits.
+  cut_short: Set<LongCall> = Set(),  // They've been given up on once.
+  found_full: Edition? = none,       // Its last step found no room, which a reading may make.
+  trial_pieces: Size = 0,            // That many may still be copied, to be sure that nothing fits.
   pieces_before_preparing: Size = 0,
-  is_removal_cut_short: Bool = false,
   last_success: MonotonicTime = MonotonicTime.distant_past(),
   last_probe: MonotonicTime,  // or else when the first note was saved
 }
@@ -77,12 +79,7 @@ fn prepare(edit storage: any Storage, edit inventory: Inventory, edit job: Job) 
     job.take_stock(holdings)
   }
 
-  for version in Version.all {
-    if job.lacks_attempt(version) {
-      job.attempt(version) = attempt_at(edit storage, job.bundle, version)
-    }
-  }
-
+  job.open_attempts((bundle, version) => attempt_at(edit storage, bundle, version))
   mention_new_files(edit storage, job)
   job.preparation = :done
 }
@@ -90,7 +87,7 @@ fn prepare(edit storage: any Storage, edit inventory: Inventory, edit job: Job) 
 // The optional bundles that are due share a third of the time, so that one whose source hangs
 // doesn't cost the others. One that has given way gets all the time that there is.
 fn Courier.prepare_optional(edit self, edit storage: any Storage, index: Size) {
-  time_left = max(@reserve.safe_cutoff() - Clock.monotonic(), 0s)
+  time_left = @reserve.safe_time_left(Clock.monotonic())
   share = if @jobs[index].preparation is :gave_way {
     time_left
   } else if @jobs[index].awaits_preparation() {
@@ -351,7 +348,7 @@ fn Courier.probe_if_due(edit self, edit storage: any Storage) -> Bool {
   now = Clock.monotonic()
   if not @reserve.is_out_of_date(now, max(@last_probe, @last_success)) { return false }
 
-  time_left = max(@reserve.safe_cutoff() - now, 0s)
+  time_left = @reserve.safe_time_left(now)
   _ = tasks.limit_waits(time_left, () => @probe(edit storage)) catch trouble {
     if trouble is :interrupted { fail trouble }
     @reserve.record_other(1, Clock.monotonic() - now)
@@ -366,7 +363,7 @@ fn Courier.clear_leftovers(edit self, edit storage: any Storage) {
   if @probe_if_due(edit storage) { return }
 
   started = Clock.monotonic()
-  tasks.limit_waits(max(@reserve.safe_cutoff() - started, 0s), () => {
+  tasks.limit_waits(@reserve.safe_time_left(started), () => {
     storage.clear_leftovers() catch trouble {
       if trouble is :interrupted { fail trouble }
       return pause()
@@ -383,7 +380,7 @@ fn Courier.read(edit self, edit storage: any Storage, edition: Edition) {
   if @probe_if_due(edit storage) { return }
 
   now = Clock.monotonic()
-  time_left = max(@reserve.safe_cutoff() - now, 0s)
+  time_left = @reserve.safe_time_left(now)
   allowance = Allowance {
     time_left: @reserve.cutoff() - now,
     patience: @reserve.patience(0, now),
@@ -412,17 +409,13 @@ fn Courier.record_reading(edit self, edit storage: any Storage, edition: Edition
     return
   }
 
-  for version in Version.all {
-    if job.lacks_attempt(version) {
-      time_left = max(@reserve.cutoff() - Clock.monotonic(), 0s)
-      job.attempt(version) = tasks.limit_waits(
-        time_left,
-        () => attempt_at(edit storage, job.bundle, version),
-      ) catch _ {
-        :ruled_out(cut_off())
-      }
+  cutoff = @reserve.cutoff()
+  job.open_attempts((bundle, version) => {
+    time_left = max(cutoff - Clock.monotonic(), 0s)
+    tasks.limit_waits(time_left, () => attempt_at(edit storage, bundle, version)) catch _ {
+      :ruled_out(cut_off())
     }
-  }
+  })
 }
 
 // Says why work that was still possible has ended.
@@ -518,22 +511,27 @@ fn Courier.advance(
 }
 
 // A second try gets all the time that there is, in case it wasn't the syncs that were slow.
+fn Courier.patience_for(self, call: LongCall, syncs: Int, now: MonotonicTime) -> Duration {
+  if @cut_short.has(call) { @reserve.safe_time_left(now) } else { @reserve.patience(syncs, now) }
+}
+
+// Only the latest publish is remembered.
+fn Courier.record_cut_short(edit self, call: LongCall) {
+  if call is :publish(_) { @cut_short.retain(other => other is :removal) }
+  @cut_short.add(call)
+}
+
 fn Courier.publish(edit self, edit storage: any Storage, index: Size, version: Version) {
   draft = @jobs[index].draft(version)
   (syncs, started) = (draft.work_left().syncs, Clock.monotonic())
-  limit = if @cut_short == draft.edition {
-    max(@reserve.safe_cutoff() - started, 0s)
-  } else {
-    @reserve.patience(syncs, started)
-  }
-
+  limit = @patience_for(:publish(draft.edition), syncs, started)
   is_damaged = @inventory.is_damaged(draft.edition)
   @inventory.forget(draft.edition)  // A call that fails may still replace the folder that's there.
   tasks.limit_waits(
     limit,
     () => storage.publish(draft.edition, draft.files, is_damaged),
   ) catch :interrupted {
-    @cut_short = draft.edition
+    @record_cut_short(:publish(draft.edition))
     fail Trouble.interrupted
   }
 
@@ -644,24 +642,18 @@ fn Courier.measure_room(edit self, storage: any Storage) {
 }
 
 // Returns whether there was a folder that would go. They go one at a time, since each may make the
-// room that was wanted. As with publishing, a second try gets all the time that there is.
+// room that was wanted.
 fn Courier.remove_one(edit self, edit storage: any Storage) -> Bool {
   started = Clock.monotonic()
-  time_left = max(@reserve.safe_cutoff() - started, 0s)
-  patience = if @is_removal_cut_short {
-    time_left
-  } else {
-    @reserve.patience(syncs_to_retire, started)
-  }
-
-  tasks.limit_waits(time_left, () => {
+  patience = @patience_for(:removal, syncs_to_retire, started)
+  tasks.limit_waits(@reserve.safe_time_left(started), () => {
     elapsed = @inventory.remove_next(edit storage, patience) catch trouble {
-      @is_removal_cut_short = true
+      @record_cut_short(:removal)
       @reserve.record_other(syncs_to_retire, Clock.monotonic() - started)
       fail trouble
     }
 
-    @is_removal_cut_short = false
+    @cut_short.swap_remove(:removal)
     @reserve.record_other(syncs_to_retire, elapsed else Clock.monotonic() - started)
     if elapsed is not none { @measure_room(storage) }
     elapsed is not none

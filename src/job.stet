@@ -98,6 +98,12 @@ pub fn Job.lacks_attempt(self, version: Version) -> Bool {
   @needs(version) and @attempt(version) is :absent and @bundle.files(version) is not none
 }
 
+pub fn Job.open_attempts<E>(edit self, attempt_at: fn(Bundle, Version) -> Attempt fails E) {
+  for version in Version.all {
+    if @lacks_attempt(version) { @attempt(version) = attempt_at(@bundle, version) }
+  }
+}
+
 // Whether there's a version to copy whose files are still to be found.
 pub fn Job.awaits_preparation(self) -> Bool {
   @preparation is not :done and Version.all.any(version => @lacks_attempt(version))

@@ -89,6 +89,10 @@ pub fn Reserve.cutoff(self) -> MonotonicTime { @deadline - @closing_time(@believ
 // When it has to end if the last step's pace lasts.
 pub fn Reserve.safe_cutoff(self) -> MonotonicTime { @deadline - @closing_time(@suspected_sync) }
 
+pub fn Reserve.safe_time_left(self, now: MonotonicTime) -> Duration {
+  max(@safe_cutoff() - now, 0s)
+}
+
 // When it has to end however quick the storage is.
 pub fn Reserve.last_cutoff(self) -> MonotonicTime { @deadline - @margin() }
 
@@ -138,7 +142,7 @@ pub fn Reserve.is_out_of_date(self, now: MonotonicTime, last_write: MonotonicTim
 pub fn Reserve.patience(self, syncs: Int, now: MonotonicTime) -> Duration {
   claim result <= max(@safe_cutoff() - now, 0s)
 
-  left = max(@safe_cutoff() - now, 0s)
+  left = @safe_time_left(now)
   min(@sync * syncs + max(left / syncs_to_close, least_patience), left)
 }
 
