@@ -1,4 +1,7 @@
-// Copies bundles and reads folders a piece at a time, and asks for a new plan after each piece.
+// Does the run's work a step at a time: copying, reading, removing and preparing. Which step comes
+// next is decided in work_order.stet.
+part work_order
+
 import io
 import printf
 import tasks
@@ -7,12 +10,13 @@ import ./forecast { Edition, Version }
 import ./inventory { Holdings, Inventory }
 import ./job { Attempt, Job, Reason, describes, shows }
 import ./manifest { Bundle }
-import ./meter { Meter, block_size, pieces_to_be_sure }
+import ./meter { Meter, block_size }
 import ./plan { Candidate }
 import ./progress { say }
 import ./reserve { Reserve, syncs_to_retire }
 import ./storage { Storage, Trouble, clearing_time, pause }
 import ./timed_reading { Allowance }
+import ./trial { Trial, Turn }
 
 // With the first stats of their files, optional bundles get under a second before the essential
 // ones are copied. Those that miss it wait for their turn.
@@ -33,8 +37,8 @@ pub type Courier {
   in_hand: Edition? = none,
   cut_short: Set<LongCall> = Set(),  // They've been given up on once.
   found_full: Edition? = none,       // Its last step found no room, which a reading may make.
-  trial_pieces: Size = 0,            // That many may still be copied, to be sure that nothing fits.
-  pieces_before_preparing: Size = 0,
+  trial_before_preparing: Trial = Trial.new(),
+  trial_before_reading: Trial = Trial.new(),
   last_success: MonotonicTime = MonotonicTime.distant_past(),
   last_probe: MonotonicTime,  // or else when the first note was saved
 }
@@ -210,51 +214,13 @@ pub fn Courier.copy_bundles(edit self, edit storage: any Storage) {
 
   loop {
     now = Clock.monotonic()
-    if now >= @reserve.safe_cutoff() { return }
-
     time_left = @reserve.cutoff() - now
-    candidates = @candidates(now)
-    if @essential_reading(candidates, time_left) is some(edition) {
-      @read(edit storage, edition)
-      continue
-    }
-
-    if storage.has_leftovers() and plan.is_short_of_room(candidates, time_left, @room) {
-      @clear_leftovers(edit storage)
-      continue
-    }
-
-    is_removal_due =
-      @inventory.has_removal() and plan.puts_removal_first(candidates, time_left, @room)
-    if is_removal_due and @reserve.can_remove_by_cutoff(now) {
-      _ = @remove_one(edit storage)
-      continue
-    }
-
-    if @due_preparation(candidates, time_left) is some(index) {
-      @prepare_optional(edit storage, index)
-      continue
-    }
-
-    if @other_reading(candidates, time_left) is some(edition) {
-      @read(edit storage, edition)
-      continue
-    }
-
-    // With no other work, the note is saved first.
-    if storage.has_leftovers() and @has_work() and plan.is_hopeless(candidates, time_left) {
-      @clear_leftovers(edit storage)
-      continue
-    }
-
-    match plan.choose(candidates, time_left, @room) {
-      :advance(index, version) => {
-        // It's too late for the removal, and only a missing essential bundle may go ahead of it.
-        if is_removal_due and not @jobs[index].is_missing_essential() { return }
-
-        piece = @jobs[index].draft(version).next_piece(@next_piece_size(now))
-        if piece is some(next) and next.size > @reserve.largest_piece(now) { return }
-
+    match @decide_step(storage.has_leftovers(), now) {
+      :read(edition) => @read(edit storage, edition)
+      :clear_leftovers => @clear_leftovers(edit storage)
+      :remove_folder => _ = @remove_one(edit storage)
+      :prepare(index) => @prepare_optional(edit storage, index)
+      :advance(index, version, piece) => {
         @announce(@jobs[index].bundle.edition(version), time_left)
         tasks.limit_waits(time_left, () => {
           @advance(edit storage, index, version, piece) catch trouble {
@@ -264,82 +230,9 @@ pub fn Courier.copy_bundles(edit self, edit storage: any Storage) {
         })
       }
       :pause => tasks.limit_waits(time_left, () => pause())
-      // What has given way goes on if there's no other work, in case the speed rises.
-      :stop => match @closest_reading() {
-        some(edition) => @read(edit storage, edition)
-        none => @prepare_optional(
-          edit storage,
-          @jobs.find_where(job => job.awaits_preparation()) else return,
-        )
-      }
+      :stop => return
     }
   }
-}
-
-// Returns the folder to read before any removal or copying.
-fn Courier.essential_reading(self, candidates: [Candidate], time_left: Duration) -> Edition? {
-  edition = try @first_unchecked(essential: true)
-  if plan.reading_turn(candidates, time_left) is :nothing { none } else { edition }
-}
-
-// Returns the optional bundle to prepare before any copying.
-fn Courier.due_preparation(edit self, candidates: [Candidate], time_left: Duration) -> Size? {
-  index = try @jobs.find_where(job => job.preparation is :due)
-  if not plan.is_optional_turn(candidates, time_left, @room) {
-    @pieces_before_preparing = pieces_to_be_sure
-    return none
-  }
-
-  // As before a reading, it may only be a stall that makes an essential version seem not to fit.
-  if @pieces_before_preparing > 0
-      and @meter.is_in_doubt
-      and @jobs.any(job => job.bundle.essential and job.has_copying()) {
-    @pieces_before_preparing -= 1
-    return none
-  }
-
-  index
-}
-
-// Returns the folder to read before any copying.
-fn Courier.other_reading(edit self, candidates: [Candidate], time_left: Duration) -> Edition? {
-  (optional, awaited) = (@first_unchecked(essential: false), @inventory.awaited_reading())
-  if optional is none and awaited is none { return none }
-  if plan.reading_turn(candidates, time_left) is not :anything {
-    @trial_pieces = pieces_to_be_sure
-    return if awaited is not none and @wants_room(candidates, time_left) { awaited } else { none }
-  }
-
-  // A stall makes it seem that nothing fits, and only more copying can correct that.
-  if @trial_pieces > 0 and @meter.is_in_doubt and @has_copying() {
-    @trial_pieces -= 1
-    return none
-  }
-
-  @trial_pieces = 0
-  optional else awaited
-}
-
-fn Courier.wants_room(self, candidates: [Candidate], time_left: Duration) -> Bool {
-  plan.is_short_of_room(candidates, time_left, @room)
-    or (plan.choose(candidates, time_left, @room) is :advance(index, version)
-      and @found_full == @jobs[index].bundle.edition(version))
-}
-
-fn Courier.first_unchecked(self, essential: Bool) -> Edition? {
-  for job in @jobs {
-    if job.bundle.essential == essential
-        and job.unchecked() is some(edition)
-        and not @inventory.gives_way(edition) {
-      return edition
-    }
-  }
-
-  none
-}
-
-fn Courier.closest_reading(self) -> Edition? {
-  @inventory.closest_reading(@jobs.filter_map(job => job.unchecked().map(edition => edition)))
 }
 
 // Other work than copying shows nothing of what the note would take. Returns whether it was time to
@@ -421,24 +314,6 @@ fn Courier.record_reading(edit self, edit storage: any Storage, edition: Edition
 // Says why work that was still possible has ended.
 pub fn cut_off() -> Reason {
   if tasks.is_canceled() { :stopped } else { :no_time }
-}
-
-fn Courier.candidates(self, now: MonotonicTime) -> List<Candidate> {
-  claim describes_all(result, @jobs)
-
-  @jobs.map(job => job.candidate(@meter, now, @last_success))
-}
-
-spec fn describes_all(candidates: [Candidate], jobs: [Job]) -> Bool {
-  candidates.size == jobs.size and every at, job in jobs { describes(candidates[at], job) }
-}
-
-fn Courier.next_piece_size(self, now: MonotonicTime) -> Int {
-  if @reserve.needs_probe(now) { return block_size }
-
-  // Only a piece that's larger than a probe can show that the last one's speed no longer holds.
-  limit = min(@reserve.largest_piece(now), max(@reserve.surest_piece(now), 2 * block_size))
-  min(@meter.next_piece_size(), max(limit / block_size, 1) * block_size)
 }
 
 // Removals that failed, and the room, may have been affected by the trouble that has just passed.
