@@ -400,7 +400,7 @@ fn Courier.publish(edit self, edit storage: any Storage, index: Size, version: V
   draft = @jobs[index].draft(version)
   (syncs, started) = (draft.work_left().syncs, Clock.monotonic())
   limit = @patience_for(:publish(draft.edition), syncs, started)
-  is_damaged = @inventory.is_damaged(draft.edition)
+  is_damaged = @inventory.facts_of(draft.edition).is_damaged()
   @inventory.forget(draft.edition)  // A call that fails may still replace the folder that's there.
   tasks.limit_waits(
     limit,

@@ -37,10 +37,13 @@ pub fn Edition.supersedes(self, other: Edition) -> Bool {
     result == (@subject == other.subject and @version is :full and other.version is :reduced)
   }
 
-  if @subject != other.subject { return false }
-  if @issued != other.issued { return @issued > other.issued }
-  @version is :full and other.version is :reduced
+  @subject == other.subject and @rank() > other.rank()
 }
+
+fn Edition.rank(self) -> (Moment, Bool) { (@issued, @version is :full) }
+
+// Returns the one that supersedes the others, if they're all of one subject.
+pub fn best_of(editions: [Edition]) -> Edition? { editions.max_by(edition => edition.rank()) }
 
 // Returns the editions that the climbers have no use for, if these are all whole.
 pub fn outdated(editions: [Edition]) -> List<Edition> {

@@ -1,6 +1,7 @@
 // Which of the outgoing folder's folders are whole, which are damaged, and which of them can go.
 import tasks
-import ./forecast { Edition, Subject, is_better }
+import ./facts { Facts }
+import ./forecast { Edition, Subject, best_of, is_better }
 import ./manifest { Bundle, checksums_name }
 import ./progress { say }
 import ./reading { Finding }
@@ -23,15 +24,13 @@ pub data Holdings {
 pub type Inventory {
   listed: Set<Subject>,
   folders: Map<Subject, List<Edition>> = Map(),
-  looks: Map<Edition, Look> = Map(),             // the latest into each one
+  pub readonly facts: Map<Edition, Facts> = Map(),
   readings: Map<Edition, TimedReading> = Map(),  // those that have been begun, and not finished
-  // What this run has written is taken to be right.
-  pub readonly findings: Map<Edition, Finding> = Map(),
   due: Deque<Subject> = Deque(),  // listed or newly read subjects that may have a folder to remove
-  past: List<Subject> = [],       // other subjects with several folders, the latest last
-  begun: Set<Edition> = Set(),    // Their removals have been begun, and not finished.
+  past: List<Subject> = [],  // other subjects with several folders, the latest last
+  begun: Set<Edition> = Set(),  // Their removals have been begun, and not finished.
   put_off: Set<Edition> = Set(),  // Their removals have failed.
-  time_in_vain: Duration = 0s,    // spent on past subjects' folders that couldn't go
+  time_in_vain: Duration = 0s,  // spent on past subjects' folders that couldn't go
 
   // A removal of each is waiting for a reading, and it took that much of the search to find out.
   held: Map<Subject, Duration> = Map(),
@@ -84,7 +83,7 @@ pub fn Inventory.update(edit self, storage: any Storage, found: [Edition]) -> Ho
 
   ours = found.filter(edition => @listed.has(edition.subject))
   for edition in ours {
-    if not @looks.has(edition) { @record_look(edition, look_or_give_up(storage, edition)) }
+    if @facts_of(edition).look is none { @record_look(edition, look_or_give_up(storage, edition)) }
   }
 
   @holdings(ours)
@@ -94,7 +93,7 @@ pub fn Inventory.update(edit self, storage: any Storage, found: [Edition]) -> Ho
 // Returns none if there aren't any.
 pub fn Inventory.compare(edit self, edit storage: any Storage, subject: Subject) -> Holdings? {
   rivals = try @folders.get(subject)
-  uncompared = rivals.filter(edition => @looks.get(edition) == :uncompared)
+  uncompared = rivals.filter(edition => @facts_of(edition).look == :uncompared)
   if uncompared.is_empty() { return none }
 
   for edition in uncompared { storage.list_sources(edition) }
@@ -105,45 +104,30 @@ pub fn Inventory.compare(edit self, edit storage: any Storage, subject: Subject)
 }
 
 fn Inventory.holdings(self, ours: [Edition]) -> Holdings {
-  whole = ours.filter(edition => @has_its_names(edition) and not @is_damaged(edition))
+  whole = ours.filter(edition => @facts_of(edition).is_whole())
   Holdings {
-    incomplete: ours.filter(edition => not @has_its_names(edition)),
-    damaged: ours.filter(edition => @has_its_names(edition) and @is_damaged(edition)),
-    unread: whole.filter(edition => @is_unread(edition)),
+    incomplete: ours.filter(edition => not @facts_of(edition).has_its_files()),
+    damaged: ours.filter(
+      edition => @facts_of(edition).has_its_files() and @facts_of(edition).is_damaged()
+    ),
+    unread: whole.filter(edition => @facts_of(edition).is_unread()),
     whole,
   }
 }
 
-fn Inventory.has_its_names(self, edition: Edition) -> Bool {
-  @looks.get(edition) is some(look) and look.is_whole()
-}
+pub fn Inventory.facts_of(self, edition: Edition) -> Facts { @facts.get(edition) else Facts {} }
 
-spec fn Inventory.is_held_whole(self, edition: Edition) -> Bool {
-  @looks.get(edition) is some(look)
+pub spec fn Inventory.is_held_whole(self, edition: Edition) -> Bool {
+  @facts.get(edition) is some(known)
+    and known.look is some(look)
     and look is not :incomplete | :uncompared
-    and @findings.get(edition) is none | some(:right)
-}
-
-pub fn Inventory.is_damaged(self, edition: Edition) -> Bool {
-  @findings.get(edition) is some(finding) and finding is not :right
-}
-
-// One that was only unreadable may be sound.
-fn Inventory.is_surely_damaged(self, edition: Edition) -> Bool {
-  @findings.get(edition) is some(:damaged(_))
-}
-
-fn Inventory.is_trusted(self, edition: Edition) -> Bool {
-  @findings.get(edition) == :right or @looks.get(edition) == :without_checksums
-}
-
-fn Inventory.is_unread(self, edition: Edition) -> Bool {
-  @looks.get(edition) == :with_checksums and not @findings.has(edition)
+    and known.finding is none | some(:right)
 }
 
 fn Inventory.record_look(edit self, edition: Edition, look: Look) {
-  @looks[edition] = look
-  if look is :written { @findings[edition] = :right }
+  edit facts = @facts.get_or_insert(edition, Facts {})
+  facts.look = look
+  if look is :written { facts.finding = :right }
 }
 
 // One folder that can't be read mustn't stop today's forecasts.
@@ -170,15 +154,17 @@ pub fn Inventory.read(
 ) -> Bool? {
   // A folder is only found right by its own reading, and a finding is never changed by one.
   claim every other: Edition {
-    @findings.get(other) == (old @findings).get(other)
+    @facts_of(other).finding == (old self).facts_of(other).finding
       or (other == edition
-        and not (old @findings).has(other)
-        and (@findings.get(other) != :right or TimedReading.advance returned some(:right)))
+        and (old self).facts_of(other).finding is none
+        and (@facts_of(other).finding != :right or TimedReading.advance returned some(:right)))
   }
 
-  claim if succeeds and result is some(is_right) { is_right == (@findings.get(edition) == :right) }
+  claim if succeeds and result is some(is_right) {
+    is_right == (@facts_of(edition).finding == :right)
+  }
 
-  if not @findings.has(edition) {
+  if @facts_of(edition).finding is none {
     edit reading = @readings.get_or_insert(edition, TimedReading.new(edition))
     found = try reading.advance(edit storage, allowance)
     _ = @readings.swap_remove(edition)
@@ -186,13 +172,13 @@ pub fn Inventory.read(
     // The checksums were there when it was looked into.
     finding: Finding = if found is :no_checksums { :unreadable(checksums_name) } else { found }
     say("{edition.folder_name()}: {finding}")
-    @findings[edition] = finding
+    @facts.get_or_insert(edition, Facts {}).finding = finding
     @due.push_back(edition.subject)
     if finding is :right { @time_in_vain -= @held.get(edition.subject) else 0s }
     @held.retain((subject, _) => subject != edition.subject)
   }
 
-  not @is_damaged(edition)
+  not @facts_of(edition).is_damaged()
 }
 
 pub fn Inventory.gives_way(self, edition: Edition) -> Bool {
@@ -219,14 +205,14 @@ pub fn Inventory.closest_reading(self, unchecked: [Edition]) -> Edition? {
 
 fn Inventory.awaited_for(self, subject: Subject) -> Edition? {
   kept = (try @removal_of(subject)).kept
-  if @is_unread(kept) { kept } else { none }
+  if @facts_of(kept).is_unread() { kept } else { none }
 }
 
 // That folder isn't known to be there until it's delivered, or a listing shows it. If it was
 // damaged, it's still taken to be so unless it's then seen to be this run's own copy.
 pub fn Inventory.forget(edit self, edition: Edition) {
   if edit @folders.get(edition.subject) is some(rivals) { rivals.retain(it => it != edition) }
-  _ = @looks.swap_remove(edition)
+  if edit @facts.get(edition) is some(facts) { facts.look = none }
   @begun.swap_remove(edition)
 }
 
@@ -267,7 +253,7 @@ pub fn Inventory.remove_next(
 
     spent = Clock.monotonic() - started
     @time_in_vain += spent
-    if @is_unread(removal.kept) { @held[removal.kept.subject] = spent }
+    if @facts_of(removal.kept).is_unread() { @held[removal.kept.subject] = spent }
   }
 }
 
@@ -287,7 +273,7 @@ fn Inventory.next_removal(edit self) -> Removal? {
 
 fn Inventory.ready_removal(edit self, subject: Subject) -> Removal? {
   removal = try @removal_of(subject)
-  if not @is_unread(removal.kept) { return removal }
+  if not @facts_of(removal.kept).is_unread() { return removal }
   if not @held.has(subject) { @held[subject] = 0s }
   none
 }
@@ -296,13 +282,13 @@ fn Inventory.ready_removal(edit self, subject: Subject) -> Removal? {
 fn Inventory.removal_of(self, subject: Subject) -> Removal? {
   // Nothing goes for a damaged folder, and one that was only unreadable only goes for a better one.
   claim if result is some(removal) {
-    @findings.get(removal.kept) is none | some(:right)
+    @facts_of(removal.kept).finding is none | some(:right)
       and (is_better(removal.kept, removal.edition)
-        or @findings.get(removal.edition) is none | some(:right | :damaged(_)))
+        or @facts_of(removal.edition).finding is none | some(:right | :damaged(_)))
   }
 
   // Nor does one that's still to be compared with its source go for anything but a better one.
-  claim if result is some(removal) and @looks.get(removal.edition) == :uncompared {
+  claim if result is some(removal) and @facts_of(removal.edition).look == :uncompared {
     is_better(removal.kept, removal.edition)
   }
 
@@ -311,8 +297,8 @@ fn Inventory.removal_of(self, subject: Subject) -> Removal? {
     every worse in editions {
       every better in editions {
         if is_better(better, worse)
-            and @looks.get(better) is not some(:incomplete | :uncompared)
-            and @findings.get(better) is none | some(:right)
+            and @facts_of(better).look is not some(:incomplete | :uncompared)
+            and @facts_of(better).finding is none | some(:right)
             and not @put_off.has(worse) {
           result is not none
         }
@@ -323,20 +309,19 @@ fn Inventory.removal_of(self, subject: Subject) -> Removal? {
   rivals = try @folders.get(subject)
   if rivals.size < 2 { return none }
 
-  kept = try rivals
-    .filter(it => @looks.get(it)?.is_whole() != false and not @is_damaged(it))
-    .max_by(it => (it.issued, it.version is :full))
+  kept = try best_of(rivals.filter(it => @facts_of(it).may_be_whole()))
   edition = try rivals.first_where(it => @could_go_for(kept, it) and not @put_off.has(it))
   Removal { edition, kept }
 }
 
 // A full version may only go for its reduced one if it turns out incomplete, or is surely damaged.
 fn Inventory.could_go_for(self, kept: Edition, edition: Edition) -> Bool {
+  facts = @facts_of(edition)
   kept.supersedes(edition)
     or (edition != kept
       and edition.issued == kept.issued
-      and @looks.get(edition) != :uncompared
-      and (not @is_damaged(edition) or @is_surely_damaged(edition)))
+      and facts.look != :uncompared
+      and (not facts.is_damaged() or facts.is_surely_damaged()))
 }
 
 fn Inventory.remove(
@@ -351,17 +336,17 @@ fn Inventory.remove(
   @begun.add(removal.edition)
   tasks.limit_waits(patience, () => with_tries(() => storage.retire(removal.edition)))
   @forget(removal.edition)
-  _ = @findings.swap_remove(removal.edition)
+  _ = @facts.swap_remove(removal.edition)
   Clock.monotonic() - started
 }
 
 // It looks afresh, since the one that's kept may have been emptied or taken out.
 fn Inventory.is_still_due(edit self, storage: any Storage, removal: Removal) -> Bool {
   @look(storage, removal.kept).is_whole()
-    and @is_trusted(removal.kept)
+    and @facts_of(removal.kept).is_trusted()
     and (removal.kept.supersedes(removal.edition)
       or @look(storage, removal.edition) is :incomplete
-      or @is_surely_damaged(removal.edition))
+      or @facts_of(removal.edition).is_surely_damaged())
 }
 
 fn Inventory.look(edit self, storage: any Storage, edition: Edition) -> Look {

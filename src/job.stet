@@ -1,6 +1,6 @@
 // One bundle's state during a run.
 import ./draft { Draft }
-import ./forecast { Edition, Version }
+import ./forecast { Edition, Version, best_of }
 import ./inventory { Holdings }
 import ./manifest { Bundle }
 import ./meter { Meter }
@@ -60,12 +60,10 @@ pub fn Job.take_stock(edit self, holdings: Holdings) {
   @unread = holdings.unread.filter(edition => edition.subject == subject)
 }
 
-pub fn Job.best_present(self) -> read Edition? {
-  @present.max_by(edition => (edition.issued, edition.version is :full))
-}
+pub fn Job.best_present(self) -> Edition? { best_of(@present) }
 
 // Returns the folder that counts as the bundle, if it's still to be read.
-pub fn Job.unchecked(self) -> read Edition? {
+pub fn Job.unchecked(self) -> Edition? {
   if @unread.is_empty() { return none }
   best = try @best_present()
   if best.issued >= @bundle.issued and @unread.has(best) { best } else { none }

@@ -36,18 +36,23 @@ claim before Folders.retire(_, edition) inside Inventory.remove_next {
 }
 
 spec fn is_found_right(edition: Edition) -> Bool {
-  any Inventory.is_trusted(inventory, _) returned _ { inventory.findings.get(edition) == :right }
+  any Inventory.facts_of(inventory, _) returned _ {
+    inventory.facts.get(edition)?.finding == :right
+  }
 }
 
 spec fn is_found_damaged(edition: Edition) -> Bool {
-  any Inventory.is_surely_damaged(inventory, _) returned _ {
-    inventory.findings.get(edition) is some(:damaged(_))
+  any Inventory.facts_of(inventory, _) returned _ {
+    inventory.facts.get(edition)?.finding is some(:damaged(_))
   }
 }
 
 // The storage is only told that a folder is damaged if the run has found it so.
 claim before Folders.publish(_, draft, _, is_damaged) inside Courier.publish {
-  not is_damaged or Inventory.is_damaged(edition: draft) returned true
+  not is_damaged
+    or any Inventory.facts_of(inventory, _) returned _ {
+      inventory.facts.get(draft)?.finding is some(finding) and finding is not :right
+    }
 }
 
 // A draft only comes into view by the move that's checked first. A plain rename only hides things.

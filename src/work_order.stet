@@ -111,7 +111,7 @@ fn Courier.first_unchecked(self, essential: Bool) -> Edition? {
 }
 
 fn Courier.closest_reading(self) -> Edition? {
-  @inventory.closest_reading(@jobs.filter_map(job => job.unchecked().map(edition => edition)))
+  @inventory.closest_reading(@jobs.filter_map(job => job.unchecked()))
 }
 
 fn Courier.next_piece_size(self, now: MonotonicTime) -> Int {
