@@ -7,7 +7,7 @@ import printf
 import tasks
 import ./draft { Draft, Piece }
 import ./forecast { Edition, Version }
-import ./inventory { Holdings, Inventory }
+import ./inventory { Inventory }
 import ./job { Attempt, Job, Reason, describes, shows }
 import ./manifest { Bundle }
 import ./meter { Meter, block_size }
@@ -53,10 +53,9 @@ pub fn Courier.new(
   meter: Meter,
 ) -> Courier {
   started = Clock.monotonic()
-  holdings = inventory.update(storage, found)
-  var jobs = bundles.map(bundle => Job { bundle, present: [], preparation: :due })
+  inventory.update(storage, found)
+  var jobs = bundles.map(bundle => Job.new(bundle, inventory))
   for edit job in jobs {
-    job.take_stock(holdings)
     if job.bundle.essential { prepare(edit storage, edit inventory, edit job) }
   }
 
@@ -70,18 +69,16 @@ pub fn Courier.new(
   Courier { jobs, reserve, inventory, meter, room: storage.free_space(), last_probe: started }
 }
 
-// Brings the jobs up to date with what the outgoing folder really has.
-pub fn Courier.take_stock(edit self, holdings: Holdings) {
-  claim every job in @jobs { job.is_there() == shows(holdings.whole, job.bundle) }
+// Brings the jobs up to date after a listing.
+pub fn Courier.take_stock(edit self) {
+  claim every job in @jobs { job.is_there() == shows(@inventory, job.bundle) }
 
-  for edit job in @jobs { job.take_stock(holdings) }
+  for edit job in @jobs { job.take_stock(@inventory) }
 }
 
 // Finds a bundle's source files, and opens an attempt for each version that's needed.
 fn prepare(edit storage: any Storage, edit inventory: Inventory, edit job: Job) {
-  if inventory.compare(edit storage, job.bundle.subject()) is some(holdings) {
-    job.take_stock(holdings)
-  }
+  if inventory.compare(edit storage, job.bundle.subject()) { job.take_stock(inventory) }
 
   job.open_attempts((bundle, version) => attempt_at(edit storage, bundle, version))
   mention_new_files(edit storage, job)
@@ -111,7 +108,7 @@ fn Courier.prepare_optional(edit self, edit storage: any Storage, index: Size) {
 }
 
 fn mention_new_files(edit storage: any Storage, job: Job) {
-  edition = job.best_present() else return
+  edition = job.best else return
   if edition.issued != job.bundle.issued { return }
   storage.list_sources(edition)
   name = storage.first_new_file(edition) catch trouble {
@@ -182,19 +179,7 @@ pub fn Courier.copy_bundles(edit self, edit storage: any Storage) {
 
   // While an essential bundle is waiting, a folder is only read for room that's wanted.
   claim never uses Inventory.read except [Courier.read]
-
-  claim before Courier.read(courier, _, _) {
-    (last plan.reading_turn(candidates, _) returned turn
-        and turn is not :nothing
-        and describes_all(candidates, courier.jobs))
-      or (last plan.choose(candidates, _, _) returned :stop
-        and describes_all(candidates, courier.jobs))
-      or (last plan.is_short_of_room(candidates, _, _) returned true
-        and describes_all(candidates, courier.jobs))
-      or (last plan.choose(_, _, _) returned choice
-        and choice is :advance(index, version)
-        and courier.found_full == courier.jobs[index].bundle.edition(version))
-  }
+  claim before Courier.read(courier, _, _) { may_read(courier) }
 
   // Optional bundles' source files wait for every essential version that fits.
   claim before Courier.prepare_optional(courier, _, _) {
@@ -233,6 +218,19 @@ pub fn Courier.copy_bundles(edit self, edit storage: any Storage) {
       :stop => return
     }
   }
+}
+
+spec fn may_read(courier: Courier) -> Bool {
+  (last plan.reading_turn(candidates, _) returned turn
+      and turn is not :nothing
+      and describes_all(candidates, courier.jobs))
+    or (last plan.choose(candidates, _, _) returned :stop
+      and describes_all(candidates, courier.jobs))
+    or (last plan.is_short_of_room(candidates, _, _) returned true
+      and describes_all(candidates, courier.jobs))
+    or (last plan.choose(_, _, _) returned choice
+      and choice is :advance(index, version)
+      and courier.found_full == courier.jobs[index].bundle.edition(version))
 }
 
 // Other work than copying shows nothing of what the note would take. Returns whether it was time to
@@ -295,7 +293,7 @@ fn Courier.read(edit self, edit storage: any Storage, edition: Edition) {
 fn Courier.record_reading(edit self, edit storage: any Storage, edition: Edition, is_right: Bool) {
   @found_full = none
   edit job = @jobs.first_where(job => job.bundle.subject() == edition.subject) else return
-  job.record_reading(edition, is_right)
+  job.record_reading(edition, @inventory)
   if is_right { return }
   if not job.bundle.essential {
     job.preparation = :due
@@ -495,8 +493,8 @@ fn reason_to_abandon(trouble: Trouble) -> Reason? {
 
 fn Courier.record_delivery(edit self, edit storage: any Storage, index: Size, version: Version) {
   edition = @jobs[index].bundle.edition(version)
-  @jobs[index].present.push_unique(edition)
   @inventory.add(edition)
+  @jobs[index].take_stock(@inventory)
   @jobs[index].attempt(version) = :absent
   @in_hand = none
   say("delivered {edition}")

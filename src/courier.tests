@@ -177,7 +177,7 @@ test "however the speed wanders, essential bundles that fit arrive before any op
 
   // An upgrade that comes at the very end leaves this for after the note.
   var inventory = Inventory.new(bundles)
-  _ = inventory.update(after, after.present)
+  inventory.update(after, after.present)
   while inventory.remove_next(edit after) is not none {}
 
   first_extra = after.worked_on.find_where(edition => edition.subject.place == "extra")

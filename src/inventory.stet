@@ -1,4 +1,4 @@
-// Which of the outgoing folder's folders are whole, which are damaged, and which of them can go.
+// All that the run knows of the folders in the outgoing one, and which of them can go.
 import tasks
 import ./facts { Facts }
 import ./forecast { Edition, Subject, best_of, is_better }
@@ -13,14 +13,6 @@ const tries = 3
 // Emptied folders of past days never go, so there may be years of them to look into.
 const longest_search = 500ms
 
-// The folders of the subjects that are in the list.
-pub data Holdings {
-  whole: List<Edition> = [],  // These haven't been found damaged either.
-  incomplete: List<Edition> = [],
-  damaged: List<Edition> = [],
-  unread: List<Edition> = [],  // the whole ones whose checksums are still to be compared
-}
-
 pub type Inventory {
   listed: Set<Subject>,
   folders: Map<Subject, List<Edition>> = Map(),
@@ -29,6 +21,7 @@ pub type Inventory {
   due: Deque<Subject> = Deque(),  // listed or newly read subjects that may have a folder to remove
   past: List<Subject> = [],  // other subjects with several folders, the latest last
   begun: Set<Edition> = Set(),  // Their removals have been begun, and not finished.
+  out_of_sight: Set<Edition> = Set(),  // those of them that the last listing didn't show
   put_off: Set<Edition> = Set(),  // Their removals have failed.
   time_in_vain: Duration = 0s,  // spent on past subjects' folders that couldn't go
 
@@ -46,33 +39,18 @@ pub fn Inventory.new(bundles: [Bundle]) -> Inventory {
 }
 
 // `found` is a fresh listing. It only looks into the listed subjects' folders, and into each once.
-pub fn Inventory.update(edit self, storage: any Storage, found: [Edition]) -> Holdings {
-  // A listed subject's folder is held to be whole just when it looked so, and hasn't been found
-  // damaged.
-  claim if succeeds {
-    every edition in result.whole { found.has(edition) and @is_held_whole(edition) }
-  }
+pub fn Inventory.update(edit self, storage: any Storage, found: [Edition]) {
+  // The folders that are in view are just those of the listing, and the listed subjects' have all
+  // been looked into.
+  claim every edition: Edition { @has_in_view(edition) == found.has(edition) }
 
   claim if succeeds {
     every edition in found {
-      if @listed.has(edition.subject) {
-        if @is_held_whole(edition) {
-          result.whole.has(edition)
-        } else {
-          result.incomplete.has(edition) or result.damaged.has(edition)
-        }
-      }
+      if @listed.has(edition.subject) { @facts_of(edition).look is not none }
     }
   }
 
-  @folders = found.group_by(edition => edition.subject)
-
-  // One that has only been moved out of sight still takes up room, and syncs when the run closes.
-  for edition in @begun {
-    edit rivals = @folders.get_or_insert(edition.subject, [])
-    if not rivals.has(edition) { rivals.insert(0, edition) }
-  }
-
+  @record_listing(found)
   @due = Deque.of(@listed.keys())
   @past = @folders.filter_map((subject, rivals) => {
     if rivals.size > 1 and not @listed.has(subject) { subject } else { none }
@@ -81,38 +59,68 @@ pub fn Inventory.update(edit self, storage: any Storage, found: [Edition]) -> Ho
   @past.sort_by(subject => subject.day)
   @put_off.clear()
 
-  ours = found.filter(edition => @listed.has(edition.subject))
-  for edition in ours {
-    if @facts_of(edition).look is none { @record_look(edition, look_or_give_up(storage, edition)) }
-  }
+  for at, edition in found {
+    invariant every done in found[..at] {
+      if @listed.has(done.subject) { @facts_of(done).look is not none }
+    }
 
-  @holdings(ours)
+    if @listed.has(edition.subject) and @facts_of(edition).look is none {
+      @record_look(edition, look_or_give_up(storage, edition))
+    }
+  }
+}
+
+fn Inventory.record_listing(edit self, found: [Edition]) {
+  claim every edition: Edition { @has_in_view(edition) == found.has(edition) }
+
+  @folders = found.group_by(edition => edition.subject)
+
+  // One that has only been moved out of sight still takes up room, and syncs when the run closes.
+  @out_of_sight.clear()
+  for edition in @begun {
+    invariant every other: Edition { @has_in_view(other) == found.has(other) }
+
+    edit rivals = @folders.get_or_insert(edition.subject, [])
+    if rivals.has(edition) { continue }
+    rivals.insert(0, edition)
+    @out_of_sight.add(edition)
+  }
 }
 
 // Looks again into the subject's folders that can't be judged without listing their sources.
-// Returns none if there aren't any.
-pub fn Inventory.compare(edit self, edit storage: any Storage, subject: Subject) -> Holdings? {
-  rivals = try @folders.get(subject)
+// Returns whether there were any.
+pub fn Inventory.compare(edit self, edit storage: any Storage, subject: Subject) -> Bool {
+  rivals = @folders.get(subject) else return false
   uncompared = rivals.filter(edition => @facts_of(edition).look == :uncompared)
-  if uncompared.is_empty() { return none }
+  if uncompared.is_empty() { return false }
 
   for edition in uncompared { storage.list_sources(edition) }
   looks = uncompared.map(edition => look_or_give_up(storage, edition))
   for index, edition in uncompared { @record_look(edition, looks[index]) }
   @due.push_back(subject)
-  @holdings(rivals)
+  true
 }
 
-fn Inventory.holdings(self, ours: [Edition]) -> Holdings {
-  whole = ours.filter(edition => @facts_of(edition).is_whole())
-  Holdings {
-    incomplete: ours.filter(edition => not @facts_of(edition).has_its_files()),
-    damaged: ours.filter(
-      edition => @facts_of(edition).has_its_files() and @facts_of(edition).is_damaged()
-    ),
-    unread: whole.filter(edition => @facts_of(edition).is_unread()),
-    whole,
+pub fn Inventory.in_view(self, subject: Subject) -> List<Edition> {
+  claim every edition: Edition {
+    result.has(edition) == (edition.subject == subject and @has_in_view(edition))
   }
+
+  (@folders.get(subject) else return []).filter(edition => not @out_of_sight.has(edition))
+}
+
+pub spec fn Inventory.has_in_view(self, edition: Edition) -> Bool {
+  @folders.get(edition.subject)?.has(edition) == true and not @out_of_sight.has(edition)
+}
+
+pub fn Inventory.whole_folders(self, subject: Subject) -> List<Edition> {
+  // A folder is held to be whole just when it looked so, and hasn't been found damaged.
+  claim every edition: Edition {
+    result.has(edition)
+      == (edition.subject == subject and @has_in_view(edition) and @is_held_whole(edition))
+  }
+
+  @in_view(subject).filter(edition => @facts_of(edition).is_whole())
 }
 
 pub fn Inventory.facts_of(self, edition: Edition) -> Facts { @facts.get(edition) else Facts {} }
@@ -214,6 +222,7 @@ pub fn Inventory.forget(edit self, edition: Edition) {
   if edit @folders.get(edition.subject) is some(rivals) { rivals.retain(it => it != edition) }
   if edit @facts.get(edition) is some(facts) { facts.look = none }
   @begun.swap_remove(edition)
+  @out_of_sight.swap_remove(edition)
 }
 
 pub fn Inventory.retry_failed_removals(edit self) {

@@ -12,8 +12,13 @@ fn storage_with(whole: [Edition], incomplete: [Edition] = []) -> Link {
 // Only k2 is in the list.
 fn taken_of(storage: Link) -> Inventory {
   var inventory = Inventory.new([essential("k2", 1)])
-  _ = inventory.update(storage, storage.present + storage.incomplete)
+  inventory.update(storage, storage.present + storage.incomplete)
   inventory
+}
+
+// Returns one that has just those folders, and knows that of each.
+pub fn knowing(facts: Map<Edition, Facts>) -> Inventory {
+  Inventory { listed: Set(), folders: facts.keys().group_by(edition => edition.subject), facts }
 }
 
 fn Inventory.remove_all(edit self, edit storage: Link) {
@@ -24,8 +29,12 @@ test "each of a listed subject's folders is looked into once, and no others are"
   (whole, empty) = (edition("k2", 5, :full), edition("k2", 6, :full))
   storage = storage_with([whole, edition("z", 5, :full)], [empty, edition("z", 6, :full)])
   var inventory = taken_of(storage)
-  expect inventory.update(storage, storage.present + storage.incomplete)
-    == Holdings { whole: [whole], incomplete: [empty] }
+  inventory.update(storage, storage.present + storage.incomplete)
+  expect inventory.in_view(whole.subject) == [whole, empty]
+  expect inventory.facts == Map.of_pairs([
+    (whole, Facts { look: :without_checksums }),
+    (empty, Facts { look: :incomplete }),
+  ])
   expect storage.now() == 2s
 }
 
@@ -86,7 +95,7 @@ test "years of emptied folders cost half a second, and the latest days are still
   var inventory = taken_of(storage)
   for _ in 0..2 {
     inventory.remove_all(edit storage)
-    _ = inventory.update(storage, storage.present + storage.incomplete)
+    inventory.update(storage, storage.present + storage.incomplete)
   }
 
   expect storage.present == whole.map(it => it[1]) and storage.incomplete == emptied

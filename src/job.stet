@@ -1,7 +1,7 @@
 // One bundle's state during a run.
 import ./draft { Draft }
 import ./forecast { Edition, Version, best_of }
-import ./inventory { Holdings }
+import ./inventory { Inventory }
 import ./manifest { Bundle }
 import ./meter { Meter }
 import ./plan { Candidate, Offer }
@@ -28,17 +28,21 @@ pub type Attempt =
 // To prepare a job is to find its source files, and open an attempt for each version that's needed.
 pub type Preparation = due | gave_way | done
 
-// `present` has the whole folders of the bundle's subject, and `incomplete` and `damaged` have the
-// others. Those that have been removed only leave them at the next listing.
-pub data Job {
-  bundle: Bundle,
-  present: List<Edition>,
-  incomplete: List<Edition> = [],
-  damaged: List<Edition> = [],
-  unread: List<Edition> = [],  // Some of `present` may turn out to be damaged.
-  full: Attempt = :absent,
-  reduced: Attempt = :absent,
-  preparation: Preparation = :done,
+// The inventory is what knows the folders. The plan asks about every job before every step, so each
+// holds the inventory's answer to one question, which only `take_stock` writes.
+pub type Job {
+  pub readonly bundle: Bundle,
+  pub readonly best: Edition? = none,  // the best whole folder of the bundle's subject
+  is_best_unread: Bool = false,
+  pub full: Attempt = :absent,
+  pub reduced: Attempt = :absent,
+  pub preparation: Preparation = :due,
+}
+
+pub fn Job.new(bundle: Bundle, inventory: Inventory) -> Job {
+  var job = Job { bundle }
+  job.take_stock(inventory)
+  job
 }
 
 pub fn Job.attempt(self, version: Version) -> edit Attempt {
@@ -50,46 +54,43 @@ pub fn Job.draft(self, version: Version) -> edit Draft {
   panic("only an open attempt is worked on")
 }
 
-pub fn Job.take_stock(edit self, holdings: Holdings) {
-  claim @is_there() == shows(holdings.whole, @bundle)
+// This follows each listing, a comparison or a delivery of the subject, and a reading of `best`.
+pub fn Job.take_stock(edit self, inventory: Inventory) {
+  claim @is_there() == shows(inventory, @bundle)
+  claim if @best is some(edition) { inventory.is_held_whole(edition) }
 
-  subject = @bundle.subject()
-  @present = holdings.whole.filter(edition => edition.subject == subject)
-  @incomplete = holdings.incomplete.filter(edition => edition.subject == subject)
-  @damaged = holdings.damaged.filter(edition => edition.subject == subject)
-  @unread = holdings.unread.filter(edition => edition.subject == subject)
+  @best = best_of(inventory.whole_folders(@bundle.subject()))
+  @is_best_unread = @best is some(edition) and inventory.facts_of(edition).is_unread()
 }
 
-pub fn Job.best_present(self) -> Edition? { best_of(@present) }
+pub fn Job.record_reading(edit self, edition: Edition, inventory: Inventory) {
+  // A folder that has been found damaged no longer counts.
+  claim @best != edition or inventory.is_held_whole(edition)
 
-// Returns the folder that counts as the bundle, if it's still to be read.
-pub fn Job.unchecked(self) -> Edition? {
-  if @unread.is_empty() { return none }
-  best = try @best_present()
-  if best.issued >= @bundle.issued and @unread.has(best) { best } else { none }
+  if @best == edition { @take_stock(inventory) }
 }
 
-pub fn Job.record_reading(edit self, edition: Edition, is_right: Bool) {
-  claim is_right or not @present.has(edition)
-
-  @unread.retain(other => other != edition)
-  if is_right { return }
-  @present.retain(other => other != edition)
-  @damaged.push_unique(edition)
-}
-
-pub spec fn shows(listing: [Edition], bundle: Bundle) -> Bool {
-  any edition in listing {
-    edition.subject.place == bundle.place
-      and edition.subject.day == bundle.day
-      and edition.subject.topic == bundle.topic
-      and edition.issued >= bundle.issued
+pub spec fn shows(inventory: Inventory, bundle: Bundle) -> Bool {
+  any edition: Edition {
+    inventory.has_in_view(edition) and inventory.is_held_whole(edition) and serves(edition, bundle)
   }
 }
 
+spec fn serves(edition: Edition, bundle: Bundle) -> Bool {
+  edition.subject.place == bundle.place
+    and edition.subject.day == bundle.day
+    and edition.subject.topic == bundle.topic
+    and edition.issued >= bundle.issued
+}
+
+// Returns the folder that counts as the bundle, if it's still to be read.
+pub fn Job.unchecked(self) -> Edition? {
+  if @is_best_unread and @is_there() { @best } else { none }
+}
+
 pub fn Job.needs(self, version: Version) -> Bool {
-  wanted = @bundle.edition(version)
-  not @present.any(edition => edition == wanted or edition.supersedes(wanted))
+  best = @best else return true
+  @bundle.edition(version).supersedes(best)
 }
 
 pub fn Job.lacks_attempt(self, version: Version) -> Bool {
@@ -108,7 +109,7 @@ pub fn Job.awaits_preparation(self) -> Bool {
 }
 
 // Whether the folder has either version of this forecast, or a newer one.
-pub fn Job.is_there(self) -> Bool { @present.any(edition => edition.issued >= @bundle.issued) }
+pub fn Job.is_there(self) -> Bool { @best is some(edition) and edition.issued >= @bundle.issued }
 
 pub fn Job.is_missing_essential(self) -> Bool { @bundle.essential and not @is_there() }
 
@@ -151,7 +152,7 @@ pub fn Job.candidate(
 // The plan is told the truth about a bundle, and is offered every version that's still open.
 pub spec fn describes(candidate: Candidate, job: Job) -> Bool {
   candidate.is_essential == job.bundle.essential
-    and candidate.is_there == (any edition in job.present { edition.issued >= job.bundle.issued })
+    and candidate.is_there == (job.best is some(best) and best.issued >= job.bundle.issued)
     and is_offer_of(candidate.full, job.full)
     and is_offer_of(candidate.reduced, job.reduced)
 }

@@ -70,11 +70,10 @@ claim before drafts.write_piece(_, _, _, piece) { piece.size <= 1 << 20 }
 
 // The final note counts a bundle as there just when the listing that was made for it shows a whole
 // folder of that forecast, or of a newer one.
-claim before note.final(_, jobs, _) inside session.leave_note {
+claim before note.final(_, jobs, inventory, _) inside session.leave_note {
   last Folders.list(_) returned found
-    and last Inventory.update(_, _, given) returned holdings
-    and given == found
-    and every job in jobs { job.is_there() == shows(holdings.whole, job.bundle) }
+    and (every edition: Edition { inventory.has_in_view(edition) == found.has(edition) })
+    and every job in jobs { job.is_there() == shows(inventory, job.bundle) }
 }
 
 const time_to_stop = 30s  // After a signal, this is how long the note may take.

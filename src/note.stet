@@ -1,6 +1,8 @@
 // The note for the climbers.
 import zone
+import ./facts { Facts }
 import ./forecast { Version }
+import ./inventory { Inventory }
 import ./job { Job, Reason }
 import ./manifest { Bundle }
 
@@ -23,15 +25,15 @@ pub fn max_size(bundles: [Bundle]) -> Size {
 
 // Returns the size of the lines for the folders that are already to be ignored, and for those that
 // are still to be read. Each of those may be called damaged, or leave its bundle not checked.
-pub fn extra_size(jobs: [Job]) -> Size {
-  ignored(jobs).sum(line => "- {line}\n".size) + jobs.sum(
+pub fn extra_size(jobs: [Job], inventory: Inventory) -> Size {
+  ignored(jobs, inventory).sum(line => "- {line}\n".size) + jobs.sum(
     job => job.unchecked().map(edition => "- {edition.folder_name()}: damaged.\n".size) else 0
   )
 }
 
 // `cut_off` is the reason to give for versions that were still possible when the copying ended, and
 // for folders that hadn't been read.
-pub fn final(now: Moment, jobs: [Job], cut_off: Reason) -> Text {
+pub fn final(now: Moment, jobs: [Job], inventory: Inventory, cut_off: Reason) -> Text {
   missing = omitted(jobs)
   reduced = jobs.filter(job => job.is_there() and job.needs(:full))
   unchecked = jobs.filter(job => job.unchecked() is not none)
@@ -44,16 +46,28 @@ pub fn final(now: Moment, jobs: [Job], cut_off: Reason) -> Text {
     reduced.map(job => "{title(job.bundle)}: {reason_for(job, :full, cut_off).words}."),
   )
   note += section("NOT CHECKED", unchecked.map(job => "{title(job.bundle)}: {cut_off.words}."))
-  note += section("IGNORE THESE FOLDERS IF THEY ARE HERE", ignored(jobs).sorted())
+  note += section("IGNORE THESE FOLDERS IF THEY ARE HERE", ignored(jobs, inventory).sorted())
   note
 }
 
-fn ignored(jobs: [Job]) -> List<Text> {
+fn ignored(jobs: [Job], inventory: Inventory) -> List<Text> {
   jobs.flat_map(job => {
-    forecast.outdated(job.present).map(edition => "{edition.folder_name()}: outdated.")
-      + job.incomplete.map(edition => "{edition.folder_name()}: incomplete.")
-      + job.damaged.map(edition => "{edition.folder_name()}: damaged.")
+    subject = job.bundle.subject()
+    outdated = forecast.outdated(inventory.whole_folders(subject))
+    inventory.in_view(subject).filter_map(edition => {
+      word = try word_against(inventory.facts_of(edition), outdated.has(edition))
+      "{edition.folder_name()}: {word}."
+    })
   })
+}
+
+fn word_against(facts: Facts, is_outdated: Bool) -> Text? {
+  // Every folder that doesn't count as a bundle is named.
+  claim (result is none) == (facts.is_whole() and not is_outdated)
+
+  if not facts.has_its_files() { return "incomplete" }
+  if facts.is_damaged() { return "damaged" }
+  if is_outdated { "outdated" } else { none }
 }
 
 fn omitted(jobs: [Job]) -> List<Job> {
@@ -69,8 +83,8 @@ fn omission(job: Job, cut_off: Reason) -> Text {
   line += if full == reduced { "{full.words}." } else { "{full.words} (reduced: {reduced.words})." }
 
   // A stale forecast is more dangerous than none if it's taken for today's.
-  if job.present.map(edition => edition.issued).max() is some(issued) {
-    line += " The one here is OLDER, issued {minute_of(issued)}."
+  if job.best is some(older) {
+    line += " The one here is OLDER, issued {minute_of(older.issued)}."
   }
 
   line

@@ -1,28 +1,57 @@
 import ./draft { Draft }
 import ./forecast { Edition }
+import ./inventory { knowing }
 import ./job { Attempt }
 import ./link { essential, optional }
 import ./samples { at_hour, edition }
+
+const whole = Facts { look: :with_checksums, finding: :right }
+const incomplete = Facts { look: :incomplete }
+const unread = Facts { look: :with_checksums }
+
+fn damaged() -> Facts {
+  Facts { look: :with_checksums, finding: :damaged("summit.txt") }
+}
 
 fn unfinished() -> Attempt {
   :open(Draft.of(edition("a", 6, :full), []) else panic("it's empty"))
 }
 
+// A bundle, and how the attempts at its versions stand.
+data Tried { bundle: Bundle, full: Attempt = :absent, reduced: Attempt = :absent }
+
+fn Tried.job(self, folders: Inventory) -> Job {
+  var job = Job.new(@bundle, folders)
+  (job.full, job.reduced, job.preparation) = (@full, @reduced, :done)
+  job
+}
+
+fn final_for(tried: [Tried], folders: [(Edition, Facts)], cut_off: Reason = :no_time) -> Text {
+  known = knowing(Map.of_pairs(folders))
+  final(at_hour(9), tried.map(it => it.job(known)), known, cut_off)
+}
+
+fn room_for(tried: [Tried], folders: [(Edition, Facts)]) -> Size {
+  known = knowing(Map.of_pairs(folders))
+  max_size(tried.map(it => it.bundle)) + extra_size(tried.map(it => it.job(known)), known)
+}
+
 test "the note gives each omission and each downgrade, with its reason" {
-  jobs = [
-    Job { bundle: essential("a", 9, 1), present: [edition("a", 6, :reduced)], full: unfinished() },
-    Job { bundle: essential("b", 9), present: [edition("b", 2, :full)], full: unfinished() },
-    Job { bundle: optional("c", 9), present: [edition("c", 6, :full)] },
-    Job { bundle: optional("d", 9), present: [edition("d", 7, :reduced)] },
-    Job {
-      bundle: optional("e", 9, 1),
-      present: [],
-      full: :ruled_out(:unreadable),
-      reduced: unfinished(),
-    },
-    Job { bundle: optional("f", 9), present: [] },
+  tried = [
+    Tried { bundle: essential("a", 9, 1), full: unfinished() },
+    Tried { bundle: essential("b", 9), full: unfinished() },
+    Tried { bundle: optional("c", 9) },
+    Tried { bundle: optional("d", 9) },
+    Tried { bundle: optional("e", 9, 1), full: :ruled_out(:unreadable), reduced: unfinished() },
+    Tried { bundle: optional("f", 9) },
   ]
-  expect final(at_hour(9), jobs, :no_time) == """
+  folders = [
+    (edition("a", 6, :reduced), whole),
+    (edition("b", 2, :full), whole),
+    (edition("c", 6, :full), whole),
+    (edition("d", 7, :reduced), whole),
+  ]
+  expect final_for(tried, folders) == """
     FORECASTS as of 2027-03-01 09:00 UTC
     Bundles here: 3 of 6.
 
@@ -38,12 +67,8 @@ test "the note gives each omission and each downgrade, with its reason" {
 }
 
 test "of two older forecasts, the note tells of the one that will stay" {
-  job = Job {
-    bundle: optional("a", 9),
-    present: [edition("a", 4, :reduced), edition("a", 2, :full)],
-  }
-
-  expect final(at_hour(9), [job], :no_time).ends_with("""
+  folders = [(edition("a", 4, :reduced), whole), (edition("a", 2, :full), whole)]
+  expect final_for([Tried { bundle: optional("a", 9) }], folders).ends_with("""
     OLDER, issued 2027-03-01 04:00 UTC.
 
     IGNORE THESE FOLDERS IF THEY ARE HERE
@@ -53,19 +78,19 @@ test "of two older forecasts, the note tells of the one that will stay" {
 }
 
 test "the note ends with the outdated and incomplete folders, sorted by name" {
-  jobs = [
-    Job {
-      bundle: essential("b", 9, 1),
-      present: [edition("b", 6, :reduced), edition("b", 2, :full)],
-      incomplete: [edition("b", 7, :full), edition("b", 1, :full)],
-      full: unfinished(),
-    },
-    Job {
-      bundle: optional("a", 9, 1),
-      present: [edition("a", 6, :reduced), edition("a", 6, :full)],
-    },
+  tried = [
+    Tried { bundle: essential("b", 9, 1), full: unfinished() },
+    Tried { bundle: optional("a", 9, 1) },
   ]
-  expect final(at_hour(9), jobs, :no_time) == """
+  folders = [
+    (edition("b", 6, :reduced), whole),
+    (edition("b", 2, :full), whole),
+    (edition("b", 7, :full), incomplete),
+    (edition("b", 1, :full), incomplete),
+    (edition("a", 6, :reduced), whole),
+    (edition("a", 6, :full), whole),
+  ]
+  expect final_for(tried, folders) == """
     FORECASTS as of 2027-03-01 09:00 UTC
     Bundles here: 2 of 2. Nothing was omitted.
 
@@ -82,18 +107,17 @@ test "the note ends with the outdated and incomplete folders, sorted by name" {
 }
 
 test "a bundle whose folder is unread is there but not checked, and a damaged folder is named" {
-  (reduced, older) = (edition("a", 6, :reduced), edition("b", 2, :full))
-  jobs = [
-    Job {
-      bundle: essential("a", 9, 1),
-      present: [reduced],
-      damaged: [edition("a", 6, :full)],
-      unread: [reduced],
-      full: unfinished(),
-    },
-    Job { bundle: optional("b", 9), present: [older, edition("b", 6, :full)], unread: [older] },
+  tried = [
+    Tried { bundle: essential("a", 9, 1), full: unfinished() },
+    Tried { bundle: optional("b", 9) },
   ]
-  expect final(at_hour(9), jobs, :stopped) == """
+  folders = [
+    (edition("a", 6, :reduced), unread),
+    (edition("a", 6, :full), damaged()),
+    (edition("b", 2, :full), unread),
+    (edition("b", 6, :full), whole),
+  ]
+  expect final_for(tried, folders, :stopped) == """
     FORECASTS as of 2027-03-01 09:00 UTC
     Bundles here: 2 of 2. Nothing was omitted.
 
@@ -111,8 +135,7 @@ test "a bundle whose folder is unread is there but not checked, and a damaged fo
 }
 
 test "the note says so when nothing was omitted" {
-  jobs = [Job { bundle: optional("a", 9), present: [edition("a", 6, :full)] }]
-  expect final(at_hour(9), jobs, :no_time)
+  expect final_for([Tried { bundle: optional("a", 9) }], [(edition("a", 6, :full), whole)])
     == "FORECASTS as of 2027-03-01 09:00 UTC\nBundles here: 1 of 1. Nothing was omitted.\n"
 }
 
@@ -133,32 +156,30 @@ test "the room that's kept for the note is enough, whatever is delivered and lef
   full: Reason,
   reduced: Reason,
   length: NameLength,
-  whole: Few,
-  incomplete: Few,
+  whole_count: Few,
+  incomplete_count: Few,
   delivered: Set<Version>,
 ) {
   bundle = Bundle { ..essential("a".repeat(length), 9, 1), essential: each(true, false) }
   older =
     List.filled_by(6, i => Edition { ..bundle.edition(:reduced), issued: at_hour(0) + 1ms * i })
-  before = Job {
-    bundle,
-    present: copy older[..whole],
-    incomplete: copy older[3..][..incomplete],
-    full: :ruled_out(full),
-    reduced: :ruled_out(reduced),
-  }
-
-  after = Job {
-    ..before,
-    present: before.present + delivered.map(version => bundle.edition(version)),
-  }
-
-  expect final(at_hour(9), List.filled(50, after), :no_time).size
-    <= max_size(List.filled(50, bundle)) + extra_size(List.filled(50, before))
+  tried = List.filled(50, Tried { bundle, full: :ruled_out(full), reduced: :ruled_out(reduced) })
+  before = older[..whole_count].map(it => (it, whole))
+    + older[3..][..incomplete_count].map(it => (it, incomplete))
+  after = before + delivered.map(version => (bundle.edition(version), whole))
+  expect final_for(tried, after).size <= room_for(tried, before)
 }
 
 type Hour = Int where 5 <= it <= 7
 type Fate = unread | right | damaged
+
+fn Fate.facts(self) -> Facts {
+  match self {
+    :unread => unread
+    :right => whole
+    :damaged => damaged()
+  }
+}
 
 test "the room that's kept for the note is enough, whatever the reading finds" (
   reason: Reason,
@@ -167,26 +188,15 @@ test "the room that's kept for the note is enough, whatever the reading finds" (
   delivered: Set<Version>,
 ) {
   bundle = Bundle { ..essential("a".repeat(length), 9, 1), essential: each(true, false) }
-  editions = folders.keys().map(((hour, version)) => edition(bundle.place, hour, version))
-  before = Job {
-    bundle,
-    present: editions,
-    unread: editions,
-    full: :ruled_out(reason),
-    reduced: :ruled_out(:removed),
-  }
-
-  var after = copy before
-  for index, fate in folders.values() {
-    if fate is not :unread { after.record_reading(editions[index], fate is :right) }
-  }
-
+  before = folders.map(((hour, version), _) => (edition(bundle.place, hour, version), unread))
+  var after =
+    folders.map(((hour, version), fate) => (edition(bundle.place, hour, version), fate.facts()))
   for version in delivered {
-    after.present.push_unique(bundle.edition(version))
-    after.damaged.retain(other => other != bundle.edition(version))
+    after.retain(((other, _)) => other != bundle.edition(version))
+    after.push((bundle.edition(version), whole))
   }
 
-  jobs = each(1, 50)
-  expect final(at_hour(9), List.filled(jobs, after), :stopped).size
-    <= max_size(List.filled(jobs, bundle)) + extra_size(List.filled(jobs, before))
+  one = Tried { bundle, full: :ruled_out(reason), reduced: :ruled_out(:removed) }
+  tried = List.filled(each(1, 50), one)
+  expect final_for(tried, after, :stopped).size <= room_for(tried, before)
 }

@@ -78,7 +78,7 @@ fn resume(edit storage: any Storage, edit courier: Courier, bundles: [Bundle]) {
     _ => true,
     () => {
       save_note(edit storage, edit courier.reserve, note.provisional(Clock.now(), bundles))
-      storage.keep_room(note.max_size(bundles) + note.extra_size(courier.jobs))
+      storage.keep_room(note.max_size(bundles) + note.extra_size(courier.jobs, courier.inventory))
     },
   ) catch _ {}  // Time is up or a signal came, so the final note is next.
 
@@ -180,7 +180,7 @@ fn make_room(
   }
 
   found = storage.list()
-  _ = inventory.update(storage, found)
+  inventory.update(storage, found)
   while inventory.remove_next(edit storage) is none {
     awaited = inventory.awaited_reading() else return false
     time_left = max(deadline - Clock.monotonic(), 0s)
@@ -211,7 +211,7 @@ fn try_to_start(
   var courier = Courier.new(edit storage, edit inventory, bundles, found, reserve, meter)
 
   // The final note may also have to name the folders that earlier runs left.
-  extra = note.extra_size(courier.jobs)
+  extra = note.extra_size(courier.jobs, courier.inventory)
   courier.reserve.allow_for_longer_note(extra)
   if extra > 0 { storage.keep_room(note.max_size(bundles) + extra) }
   courier
@@ -233,8 +233,9 @@ fn save_note(edit storage: any Storage, edit reserve: Reserve, text: Str) {
 // The note goes by a fresh listing, since a move that was cut off may have gone through.
 fn leave_note(edit storage: any Storage, edit courier: Courier, reason: Reason) -> Text {
   found = list(edit storage, edit courier.reserve)
-  courier.take_stock(courier.inventory.update(storage, found))
-  text = note.final(Clock.now(), courier.jobs, reason)
+  courier.inventory.update(storage, found)
+  courier.take_stock()
+  text = note.final(Clock.now(), courier.jobs, courier.inventory, reason)
   storage.keep_room(0)
   save_note(edit storage, edit courier.reserve, text)
   text
@@ -259,7 +260,7 @@ fn tidy(edit storage: any Storage, edit courier: Courier, deadline: MonotonicTim
 
 fn clear_outdated(edit storage: any Storage, edit courier: Courier) {
   found = storage.list()
-  _ = courier.inventory.update(storage, found)
+  courier.inventory.update(storage, found)
   var last_removal = 0s
   while courier.reserve.can_remove_by_deadline(Clock.monotonic(), last_removal) {
     last_removal = courier.inventory.remove_next(edit storage) else return
