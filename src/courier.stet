@@ -10,7 +10,8 @@ import ./forecast { Edition, Version }
 import ./inventory { Inventory }
 import ./job { Attempt, Job, Reason, describes, shows }
 import ./manifest { Bundle }
-import ./meter { Meter, block_size }
+import ./meter { Meter }
+import ./pace { block_size }
 import ./plan { Candidate }
 import ./progress { say }
 import ./reserve { Reserve, syncs_to_retire }

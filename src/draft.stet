@@ -1,7 +1,7 @@
 // How far the copy of one edition has got.
 import ./checksums
 import ./forecast { Edition }
-import ./meter { Work }
+import ./pace { Work }
 import ./storage { SourceFile, subfolders_of }
 
 const syncs_to_publish = 4  // One is for the draft's own folder, two for its move and one to spare.

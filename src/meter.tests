@@ -104,10 +104,6 @@ test "any measurements leave a usable piece size" (pieces: List<(u16, u32)>) {
   expect meter.pace.time_for(Work { bytes: 1 << 60, syncs: 1 }) > 0s or meter.pace.speed is none
 }
 
-expect Pace { overhead: 1s, speed: 1024.0 * 1024.0 }.throughput() == 524_288
-expect Pace { overhead: 1s, speed: 1024.0 }.throughput() == 963
-expect Pace {}.throughput() is none
-
 test "small pieces don't make a large file seem slow, even after a stall in a large one" {
   device = Device { speed: 8_000_000, overhead: 100ms }
   var meter = Meter.new()

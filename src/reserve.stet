@@ -3,7 +3,7 @@
 // One late step may be a stall that has passed, or the start of a slower pace. Taking it for the
 // wrong one would lose either a bundle or the note. So the plan only believes a delay that two
 // writes in a row have shown, but no step starts unless the note could follow at the latest pace.
-import ./meter { Work, block_size }
+import ./pace { Work, block_size, longest_sync }
 
 const syncs_per_note = 2
 pub const syncs_to_retire = 3
@@ -153,8 +153,8 @@ pub fn Reserve.can_remove_by_cutoff(self, now: MonotonicTime) -> Bool {
 
 // Whether one more folder can be removed after the note, and then the drafts, which takes a sync.
 pub fn Reserve.can_remove_by_deadline(self, now: MonotonicTime, last_removal: Duration) -> Bool {
-  // A piece's sync may be measured up to a tenth too short, unlike the note's.
-  sync = max(min(@sync, @believed_sync() * 10 / 9), last_removal / syncs_to_retire)
+  // A piece's sync may be measured too short, unlike the note's.
+  sync = max(min(@sync, longest_sync(@believed_sync())), last_removal / syncs_to_retire)
   now + sync * (syncs_to_retire + 1) < @deadline
 }
 

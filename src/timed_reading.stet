@@ -1,7 +1,8 @@
 // A reading that has a deadline. It measures its own speed, and gives way if that's too low.
 import tasks
 import ./forecast { Edition }
-import ./meter { Meter, Work, block_size, pieces_to_be_sure }
+import ./meter { Meter, pieces_to_be_sure }
+import ./pace { Work, block_size }
 import ./reading { Finding, Reading }
 import ./storage { Request, Storage, Trouble }
 
