@@ -1,11 +1,9 @@
 #!/bin/sh
 # Runs the built program while its source is pointed at the next day's folder.
 set -eu
+. "$(dirname "$0")/strace.inc"
 
-if ! strace -o /dev/null -e inject=fsync:delay_exit=1 true 2> /dev/null; then
-  echo "strace can't delay system calls here" > "$SKIP_FILE"
-  exit 0
-fi
+needs_strace
 
 for day in 14 15; do
   mkdir $day

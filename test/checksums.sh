@@ -2,6 +2,7 @@
 # Runs the built program on the README's example, with damage of each kind, and compares its
 # checksums with sha256sum's.
 set -eu
+. "$(dirname "$0")/strace.inc"
 
 forecast=2027-05-14_everest_forecast_issued-2027-05-13T
 clouds=2027-05-14_everest_clouds_issued-2027-05-13T053000Z_full
@@ -149,10 +150,7 @@ exits_with 2 --check nowhere
 exits_with 2 --check out --within 10s
 
 echo "A file that can't be read is damaged too, and one that never returns leaves time for the note."
-if ! strace -o /dev/null -e inject=fsync:delay_exit=1 true 2> /dev/null; then
-  echo "strace can't delay system calls here" > "$SKIP_FILE"
-  exit 0
-fi
+needs_strace
 
 with_reads() {
   fault=$1

@@ -1,6 +1,7 @@
 #!/bin/sh
 # Runs the built program on an outgoing folder that has years of past forecasts in it.
 set -eu
+. "$(dirname "$0")/strace.inc"
 
 mkdir in out
 echo 'Summit wind 20 kt' > in/summit.txt
@@ -27,10 +28,7 @@ test $(($(date +%s%3N) - started)) -lt 10000
 test "$(ls -A out | wc -l)" = 90002
 
 echo "Slow lookups, as on a network mount, don't add up over them."
-if ! strace -o /dev/null -e inject=fsync:delay_exit=1 true 2> /dev/null; then
-  echo "strace can't delay system calls here" > "$SKIP_FILE"
-  exit 0
-fi
+needs_strace
 
 rm -r out/NOTE.txt out/*_k2_*
 strace -f -o /dev/null -e trace=newfstatat,statx -e inject=newfstatat,statx:delay_enter=1000 \

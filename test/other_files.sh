@@ -1,11 +1,9 @@
 #!/bin/sh
 # Runs the built program beside many files that don't matter, while strace delays its system calls.
 set -eu
+. "$(dirname "$0")/strace.inc"
 
-if ! strace -o /dev/null -e inject=fsync:delay_exit=1 true 2> /dev/null; then
-  echo "strace can't delay system calls here" > "$SKIP_FILE"
-  exit 0
-fi
+needs_strace
 
 issue='"place": "everest", "day": "2027-05-14", "issued": "2027-05-13T06:00:00Z"'
 forecast=out/2027-05-14_everest_forecast_issued-2027-05-13T060000Z_full

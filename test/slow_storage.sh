@@ -1,11 +1,9 @@
 #!/bin/sh
 # Runs the built program on a real disk, while strace delays its system calls.
 set -eu
+. "$(dirname "$0")/strace.inc"
 
-if ! strace -o /dev/null -e inject=fsync:delay_exit=1 true 2> /dev/null; then
-  echo "strace can't delay system calls here" > "$SKIP_FILE"
-  exit 0
-fi
+needs_strace
 
 mkdir in
 truncate -s 100G in/huge

@@ -1,6 +1,7 @@
 #!/bin/sh
 # Runs the built program while nobody reads what it prints, as in a pager or after Ctrl-S.
 set -eu
+. "$(dirname "$0")/strace.inc"
 
 # None of these can be read, so there's a long note to print, and an error to report.
 mkdir in out
@@ -38,10 +39,7 @@ timeout -s KILL 30 "$PROGRAM" in out --within 5s >&3
 grep -q 'Bundles here: 1 of 300.' out/NOTE.txt
 
 echo "Nor does one of the runtime's own warnings, here about the note's permissions, delay the exit."
-if ! strace -o /dev/null -e inject=fchmod:error=EPERM true 2> /dev/null; then
-  echo "strace can't fail system calls here" > "$SKIP_FILE"
-  exit 0
-fi
+needs_strace fchmod:error=EPERM
 
 with_warning() {
   chmod 644 out/NOTE.txt
