@@ -17,12 +17,17 @@ with Fs, Disk, FileInfo, FileControl = disk_with_sources()
 
 fn draft() -> Edition { edition("k2", 6, :full) }
 
-fn opened() -> (Folders, List<SourceFile>) {
-  var folders = Folders.new("in", "out")
+// The list gives those entries for the draft's edition, and nothing for any other.
+fn opened(entries: Files? = none) -> Folders {
+  var listed = Map<Edition, Files>()
+  if entries is some(names) { listed[draft()] = names }
+  var folders = Folders.new("in", "out", listed)
+  folders.list_sources(draft())
   folders.open()
-  files = folders.source_files(["a", "maps/b"])
-  (folders, files)
+  folders
 }
+
+fn two_files() -> List<SourceFile> { Folders.new("in", "out").source_files(["a", "maps/b"]) }
 
 const checksums_size = 152  // for those two files
 
@@ -32,7 +37,7 @@ fn Folders.copy_all(edit self, draft: Edition, files: [SourceFile]) {
 }
 
 test "a draft appears only once it's whole, and can be retired" {
-  var (folders, files) = opened()
+  var (folders, files) = (opened(), two_files())
   folders.copy_piece(draft(), files[0], 0, 4096)
   folders.copy_piece(draft(), files[1], 0, 0)
   expect folders.publish(draft(), files, is_damaged: false) fails :draft_lost
@@ -57,7 +62,7 @@ test "a bundle with the longest name that a folder can have can be replaced and 
   expect longest.folder_name().size == 255
   Disk.supports_swaps = false
   if each(true, false) { io.make_folders("out/{longest.folder_name()}") }
-  var (folders, files) = opened()
+  var (folders, files) = (opened(), two_files())
   folders.copy_all(longest, files)
   folders.publish(longest, files, is_damaged: false)
   folders.retire(longest)
@@ -68,7 +73,7 @@ test "a bundle with the longest name that a folder can have can be replaced and 
 fn ready_to_replace(names: [Str]) -> (Folders, List<SourceFile>) {
   Disk.supports_swaps = each(true, false)
   for name in names { Disk.files["out/{draft().folder_name()}/{name}"] = [] }
-  var (folders, files) = opened()
+  var (folders, files) = (opened(), two_files())
   _ = folders.list()
   folders.copy_all(draft(), files)
   (folders, files)
@@ -174,7 +179,7 @@ test "a draft that can't be told from the damaged folder, or has gone, is copied
 
 test "a bundle doesn't appear if the storage has taken two of its names for one" {
   Disk.ignores_case = true
-  var (folders, _) = opened()
+  var folders = opened()
   composed = folders.source_files(["a"])[0]
 
   // The source tells the two spellings of the accent apart, which this disk doesn't.
@@ -197,7 +202,7 @@ test "a bundle doesn't appear if the storage has taken two of its names for one"
 }
 
 test "a piece whose sync failed is saved by the next try" {
-  var (folders, files) = opened()
+  var (folders, files) = (opened(), two_files())
   folders.copy_piece(draft(), files[1], 0, 0)
   folders.copy_piece(draft(), files[0], 0, 4096)
   Disk.failing_syncs = 1
@@ -212,7 +217,7 @@ test "a piece whose sync failed is saved by the next try" {
 }
 
 test "a listing makes a move safe if it doesn't know it to be, and otherwise takes no sync" {
-  var (folders, files) = opened()
+  var (folders, files) = (opened(), two_files())
   _ = folders.list()
   folders.copy_all(draft(), files)
   if each(true, false) {
@@ -228,7 +233,7 @@ test "a listing makes a move safe if it doesn't know it to be, and otherwise tak
 }
 
 test "the room that's reported is the disk's, and retiring a bundle frees its share" {
-  var (folders, files) = opened()
+  var (folders, files) = (opened(), two_files())
   Disk.free_bytes = 10_000
   folders.copy_all(draft(), files)
   folders.publish(draft(), files, is_damaged: false)
@@ -241,7 +246,7 @@ test "the room that's reported is the disk's, and retiring a bundle frees its sh
 }
 
 test "a piece isn't saved if closing its file fails, which is where a network mount may tell" {
-  var (folders, files) = opened()
+  var (folders, files) = (opened(), two_files())
   Disk.close.answer_next(:failed(:other))
   expect folders.copy_piece(draft(), files[0], 0, 4096) fails :destination(_)
 }
@@ -255,7 +260,7 @@ fn Folders.open_and_clear(edit self) {
 type Sequel = retry | close | next_run
 
 test "after a removal has failed, no power cut brings back part of the bundle" {
-  var (folders, files) = opened()
+  var (folders, files) = (opened(), two_files())
   folders.copy_all(draft(), files)
   folders.publish(draft(), files, is_damaged: false)
   Disk.failing_changes = [each(0..4)]
@@ -303,13 +308,13 @@ test "after a replacement has failed, no power cut brings back part of a damaged
 }
 
 test "a probe takes up no room afterward" {
-  var (folders, _) = opened()
+  var folders = opened()
   folders.probe(4096)
   expect io.list_names("out/{folders.work.name}").is_empty()
 }
 
 test "a probe really writes its bytes, and syncs them" {
-  var (folders, _) = opened()
+  var folders = opened()
   Disk.free_bytes = 4095
   expect folders.probe(4096) fails :destination(e) and e.reason is :full
 
@@ -330,7 +335,7 @@ test "only a folder is taken for a bundle, and what else has its name is left al
 
   before = io.stat_no_follow(path)
 
-  var (folders, files) = opened()
+  var (folders, files) = (opened(), two_files())
   expect folders.list().is_empty()
   folders.copy_all(draft(), files)
   expect folders.publish(draft(), files, is_damaged: false) fails :destination(e)
@@ -342,7 +347,7 @@ test "where a listing doesn't say which entries are folders, they're looked up" 
   names = List.filled_by(3, hour => edition("k2", hour, :full).folder_name())
   io.make_folders("out/{names[0]}")
   io.save("out/{names[1]}", "theirs")
-  var (folders, _) = opened()
+  var folders = opened()
   FileInfo.read_folder.answer_next(:ok(names.map(name => unix.Entry {
     name: copy name.bytes,
     kind: :unknown,
@@ -351,15 +356,8 @@ test "where a listing doesn't say which entries are folders, they're looked up" 
   expect folders.list() == [edition("k2", 0, :full)]
 }
 
-// The list gives two files for the draft's edition, and nothing for any other.
-fn opened_with_list() -> Folders {
-  var folders = Folders.new("in", "out", Map.of_pairs([(draft(), ["a", "maps/b"])]))
-  folders.open()
-  folders
-}
-
 test "a folder is whole if it has each listed name as a file, whatever is in it" {
-  (folders, path) = (opened_with_list(), "out/{draft().folder_name()}")
+  (folders, path) = (opened(["a", "maps/b"]), "out/{draft().folder_name()}")
   expect folders.look(draft()) is :incomplete
   for name in ["a", "b"] { Disk.files["{path}/{name}"] = [] }
   expect folders.look(draft()) is :incomplete
@@ -380,7 +378,8 @@ test "a folder is whole if it has each listed name as a file, whatever is in it"
 }
 
 test "a folder that isn't listed is whole if it holds a file at any depth" {
-  (folders, other) = (opened_with_list(), each(edition("k2", 7, :full), edition("k2", 6, :reduced)))
+  (folders, other) =
+    (opened(["a", "maps/b"]), each(edition("k2", 7, :full), edition("k2", 6, :reduced)))
   expect folders.look(other) is :incomplete
 
   bundle: Path = "out/{other.folder_name()}"
@@ -392,16 +391,8 @@ test "a folder that isn't listed is whole if it holds a file at any depth" {
   expect folders.look(other) is :without_checksums
 }
 
-// The list gives those entries for the draft's edition.
-fn opened_with(entries: Files) -> Folders {
-  var folders = Folders.new("in", "out", Map.of_pairs([(draft(), entries)]))
-  folders.list_sources(draft())
-  folders.open()
-  folders
-}
-
 test "if the source has no such folder, a delivered one only needs some file below that name" {
-  (folders, path) = (opened_with(["a", "snow/"]), "out/{draft().folder_name()}")
+  (folders, path) = (opened(["a", "snow/"]), "out/{draft().folder_name()}")
   for name in ["a", "other/b"] { Disk.files["{path}/{name}"] = [] }
   bundle: Path = "out/{draft().folder_name()}"
   match each(0..5) {
@@ -421,14 +412,14 @@ test "if the source has no such folder, a delivered one only needs some file bel
 
 // A run copies the bundle again if it couldn't look into the folder.
 test "no draft replaces a sound delivery, whatever files the draft has" {
-  var first = opened_with(["a", "maps/"])
+  var first = opened(["a", "maps/"])
   sent = first.source_files(["a", "maps/"])
   first.copy_all(draft(), sent)
   first.publish(draft(), sent, is_damaged: false)
   first.lock = none
 
   io.rename("in/maps/b", "in/maps/c")
-  var second = opened_with(["a", "maps/"])
+  var second = opened(["a", "maps/"])
   files = second.source_files(["a", "maps/"])
   second.copy_all(draft(), files)
   for _ in 0..2 {
@@ -440,7 +431,7 @@ test "no draft replaces a sound delivery, whatever files the draft has" {
 }
 
 test "checksums alone don't make a folder whole" {
-  (folders, other) = (opened_with_list(), edition("k2", 7, :full))
+  (folders, other) = (opened(["a", "maps/b"]), edition("k2", 7, :full))
   Disk.files["out/{other.folder_name()}/SHA256SUMS.txt"] = []
   expect folders.look(other) is :incomplete
 
@@ -449,7 +440,7 @@ test "checksums alone don't make a folder whole" {
 }
 
 test "the checksums are of the source's bytes, whatever the storage has made of them" {
-  var (folders, files) = opened()
+  var (folders, files) = (opened(), two_files())
   for file in files { folders.copy_piece(draft(), file, 0, file.stat.size) }
   path = "out/{folders.work.draft_path(draft())}"
   Disk.write_file("{path}/a", List.filled(6000, u8('b')))
@@ -475,7 +466,7 @@ test "only a regular file that isn't behind a link is read back" {
 }
 
 test "a file isn't taken to be missing from storage that has been unmounted" {
-  var (folders, _) = opened()
+  var folders = opened()
   request = Request { name: "a", at: 0, max_size: 1 }
   expect folders.read(draft(), request) is :missing
   io.rename("out", "unplugged")
@@ -484,7 +475,7 @@ test "a file isn't taken to be missing from storage that has been unmounted" {
 }
 
 test "a look that fails isn't taken for an answer" {
-  (folders, looked_at) = (opened_with_list(), each(draft(), edition("k2", 7, :full)))
+  (folders, looked_at) = (opened(["a", "maps/b"]), each(draft(), edition("k2", 7, :full)))
   for name in ["a", "maps/b"] { Disk.files["out/{looked_at.folder_name()}/{name}"] = [] }
   Disk.files["out/{looked_at.folder_name()}/SHA256SUMS.txt"] = []
   Disk.failing_calls = [each(0..24)]
@@ -493,7 +484,7 @@ test "a look that fails isn't taken for an answer" {
 }
 
 test "a listing that fails isn't taken for an empty folder" {
-  var (folders, _) = opened()
+  var folders = opened()
   FileInfo.read_folder.answer_next(:failed(:other))
   expect folders.list() fails :destination(_)
 }
@@ -501,19 +492,19 @@ test "a listing that fails isn't taken for an empty folder" {
 test "a source is refused if it's a folder, or a link that leads out of the source folder" {
   file_details.make_symlink("a", "in/inside")
   file_details.make_symlink("../out/theirs.txt", "in/outside")
-  var (folders, _) = opened()
+  var folders = opened()
   expect folders.source_files(["inside"])[0].stat.size == 6000
   expect folders.source_files([each("outside", "maps")]) fails :source(_)
 }
 
 fn names_for(entries: Files) -> Text {
-  opened_with(entries).source_files(entries).map(file => file.name).join(" ")
+  opened(entries).source_files(entries).map(file => file.name).join(" ")
 }
 
 test "a link in a listed folder is treated as if it had been named" {
   file_details.make_symlink("../a", "in/maps/latest")
   file_details.make_symlink("../../out", "in/maps/.hidden")
-  expect opened_with(["maps/"]).source_files(["maps/"]).map(file => (file.name, file.stat.size))
+  expect opened(["maps/"]).source_files(["maps/"]).map(file => (file.name, file.stat.size))
     == [("maps/b", 0), ("maps/latest", 6000)]
 
   io.make_folders("other")
@@ -528,8 +519,7 @@ test "a listed folder may be a link, unless that leads out of the source folder"
   file_details.make_symlink("../other", "in/outside")
   file_details.make_symlink("..", "in/up")
   expect names_for(["inside/"]) == "inside/b"
-  expect opened_with([each("outside/", "up/", "up/other/")]).source.contents.values()
-      is [:failed(e)]
+  expect opened([each("outside/", "up/", "up/other/")]).source.contents.values() is [:failed(e)]
     and e.reason is :denied
 }
 
@@ -542,7 +532,7 @@ test "a subfolder that can't be listed costs the version, unless it's hidden" {
 }
 
 test "a listed folder stands for the files that it had when the run began" {
-  var folders = opened_with(["maps/"])
+  var folders = opened(["maps/"])
   Disk.files["in/maps/late"] = []
   folders.list_sources(draft())
   expect folders.source_files(["maps/"]).map(file => file.name).join(" ") == "maps/b"
@@ -619,21 +609,21 @@ test "a leftover that won't go doesn't stop the run, and the next run clears it"
 }
 
 test "a piece is never added after a gap" {
-  var (folders, files) = opened()
+  var (folders, files) = (opened(), two_files())
   folders.copy_piece(draft(), files[0], 0, 4096)
   folders.discard(draft())
   expect folders.copy_piece(draft(), files[0], 4096, 1904) fails :draft_lost
 }
 
 test "a source that's replaced isn't mixed with the old one" {
-  var (folders, files) = opened()
+  var (folders, files) = (opened(), two_files())
   folders.copy_piece(draft(), files[0], 0, 4096)
   io.save("in/a", List.filled(each(6000, 5000, 7000), u8('b')))
   expect folders.copy_piece(draft(), files[0], 4096, 1904) fails :source(e) and e.reason is :changed
 }
 
 test "nothing is written under storage that has been unmounted" {
-  var (folders, files) = opened()
+  var (folders, files) = (opened(), two_files())
   io.rename("out", "unplugged")
   io.make_folders("out")
   expect folders.copy_piece(draft(), files[0], 0, 4096) fails :destination(_)
@@ -642,7 +632,7 @@ test "nothing is written under storage that has been unmounted" {
 
 test "a second run is kept out, and later clears what the first one left" {
   var second = Folders.new("in", "out")
-  var (first, files) = opened()
+  var (first, files) = (opened(), two_files())
   first.copy_piece(draft(), files[0], 0, 4096)
   expect second.open() fails :destination(e) and e.reason is :busy
 
@@ -654,9 +644,9 @@ test "a second run is kept out, and later clears what the first one left" {
 
 test "a run that no lock keeps out stops the earlier one, without removing anything yet" {
   Disk.has_flock = false
-  var (first, files) = opened()
+  var (first, files) = (opened(), two_files())
   first.copy_all(draft(), files)
-  (second, _) = opened()
+  second = opened()
   expect first.publish(draft(), files, is_damaged: false) fails :destination(_)
   expect second.has_leftovers() and Disk.files.any((path, _) => path.ends_with("_full/maps/b"))
 }
@@ -676,7 +666,7 @@ test "leftovers of any shape are cleared, and nothing that a link in them leads 
 
 test "storage that has no locks can still be used" {
   Disk.has_flock = false
-  var (folders, _) = opened()
+  var folders = opened()
   expect folders.list().is_empty()
 }
 
@@ -693,21 +683,21 @@ test "a file that two versions have is held to the first look at it" {
 }
 
 test "a file that's looked at late isn't taken from another day's folder" {
-  var folders = opened_with(["a"])
+  var folders = opened(["a"])
   io.rename("in", "yesterday")
   Disk.files["in/a"] = []
   expect folders.stat_sources(draft()) fails :source(e) and e.reason is :changed
 }
 
 test "a file that was missing at the first look isn't sent if it comes later" {
-  var folders = opened_with(["a", "late"])
+  var folders = opened(["a", "late"])
   expect folders.stat_sources(draft()) fails :source(_)
   Disk.files["in/late"] = []
   expect folders.stat_sources(draft()) fails :source(e) and e.reason is :missing
 }
 
 test "a file has changed if a link to another has been put in its place, unless that leads nowhere" {
-  var (folders, files) = opened()
+  var (folders, files) = (opened(), two_files())
   folders.copy_all(draft(), files)
   io.rename("in/a", "in/moved")
   (target, is_changed): (Path, Bool) =

@@ -30,7 +30,7 @@ const command = "in out --within 1m"
 fn grib() -> Text { List.filled_by(2000, i => "{i}").join(",") }  // This takes several pieces.
 
 // The outgoing folder starts with yesterday's forecast for k2.
-fn with_tool(scene: fn()) {
+fn with_two_bundles(scene: fn()) {
   wind = grib()
   files: [(Str, [u8])] = [
     ("in/bundles.json", listing),
@@ -62,86 +62,112 @@ fn make_folder(name: Str) {
 
 fn note() -> Text { read_file("out/NOTE.txt") else "" }
 
-// Returns the paths of the files that a run puts in that folder.
-fn sent(folder: Str) -> List<Text> {
-  ["{folder}/SHA256SUMS.txt"] + names_in(folder).map(name => "{folder}/{name}")
+// A folder that a run has sent, and the source's files that it should have.
+data Sent { folder: Text, names: List<Text> }
+
+fn Sent.paths(self) -> List<Text> {
+  (@names + ["SHA256SUMS.txt"]).sorted().map(name => "{@folder}/{name}")
 }
 
-fn names_in(folder: Str) -> List<Text> {
-  if folder == k2_full { return ["k2.txt", "wind/500.grib"] }
-  if folder == k2_reduced { ["k2.txt"] } else { ["sat.png"] }
-}
-
-fn expect_right_checksums(folder: Str) {
-  names = names_in(folder)
-  lines = names.map(name => {
-    "{codec.hex(sha256.sha256(read_file("out/{folder}/{name}") else ""))}  {name}\n"
+fn Sent.expect_right_checksums(self) {
+  lines = @names.sorted().map(name => {
+    "{codec.hex(sha256.sha256(read_file("out/{@folder}/{name}") else ""))}  {name}\n"
   })
 
-  expect read_file("out/{folder}/SHA256SUMS.txt") == "# files: {names.size}\n{lines.join("")}"
+  expect read_file("out/{@folder}/SHA256SUMS.txt") == "# files: {@names.size}\n{lines.join("")}"
 }
 
-fn expect_all_delivered(ignored: Str = "") {
-  expect outgoing() == sent(k2_full) + sent(lhotse) + ["NOTE.txt"]
-  for folder in [k2_full, lhotse] { expect_right_checksums(folder) }
-  expect read_file("out/{k2_full}/wind/500.grib") == grib()
-  expect note().ends_with("Bundles here: 2 of 2. Nothing was omitted.\n{ignored}")
+// Those folders and the note are all there is, and each has just its files.
+fn expect_just(expected: [Sent]) {
+  expect outgoing_folders() == expected.map(it => it.folder)
+  expect outgoing() == expected.flat_map(it => it.paths()) + ["NOTE.txt"]
+  for it in expected {
+    it.expect_right_checksums()
+    for name in it.names {
+      expect read_file("out/{it.folder}/{name}") == read_file("in/{name}")
+    }
+  }
+
+  lines = expected.map(it => "{it.folder}: ok.\n") + ["{expected.size} of {expected.size} ok.\n"]
+  expect check() == CommandResult { exit_code: 0, stdout: lines.join("") }
+}
+
+// The note also says that nothing was omitted, and then just `ignored`.
+fn expect_delivered(expected: [Sent], ignored: Str = "") {
+  expect_just(expected)
+  count = expected.size
+  expect note().ends_with("Bundles here: {count} of {count}. Nothing was omitted.\n{ignored}")
+}
+
+fn sent(folder: Str) -> Sent {
+  if folder == k2_full { return Sent { folder, names: ["k2.txt", "wind/500.grib"] } }
+  Sent { folder, names: [if folder == k2_reduced { "k2.txt" } else { "sat.png" }] }
+}
+
+fn both_in_full() -> List<Sent> { [sent(k2_full), sent(lhotse)] }
+
+fn in_full(names: [Text] = wind_files) -> List<Sent> {
+  [Sent { folder: everest_full, names: copy names }]
+}
+
+fn reduced_only(name: Str = "summit.txt") -> List<Sent> {
+  [Sent { folder: everest_reduced, names: [name] }]
 }
 
 test "the bundles and the note are all that's left, and a second run copies nothing"
     with scenarios {
-  with_tool(() => {
+  with_two_bundles(() => {
     expect run_command(
       each("in out --within 1m", "in out --until 2027-03-01T14:50:00+05:45")
     ).exit_code == 0
-    expect_all_delivered()
+    expect_delivered(both_in_full())
 
     again = run_command(command)
     expect again.exit_code == 0 and not again.stdout.contains("copying")
-    expect_all_delivered()
+    expect_delivered(both_in_full())
   })
 }
 
 test "an older forecast doesn't replace a newer one, even a reduced one" with scenarios {
-  with_tool(() => {
+  with_two_bundles(() => {
     remove_file("in/wind/500.grib")
     expect run_command(command).exit_code == 0
-    expect outgoing() == sent(k2_reduced) + sent(lhotse) + ["NOTE.txt"]
+    expect outgoing() == sent(k2_reduced).paths() + sent(lhotse).paths() + ["NOTE.txt"]
     expect note()
       .ends_with("ONLY\n- ESSENTIAL k2 forecast for 2027-03-02: its files couldn't be read.\n")
 
     write_file("in/wind/500.grib", "stale")
     write_file("in/bundles.json", listing.replace("T06:", "T05:"))
     expect run_command(command).exit_code == 0
-    expect outgoing() == sent(k2_reduced) + sent(lhotse) + ["NOTE.txt"]
+    expect outgoing() == sent(k2_reduced).paths() + sent(lhotse).paths() + ["NOTE.txt"]
   })
 }
 
 test "if an essential bundle is omitted, yesterday's stays and the note warns of it"
     with scenarios {
-  with_tool(() => {
+  with_two_bundles(() => {
     remove_file("in/k2.txt")
     expect run_command(command).exit_code == 1
-    expect outgoing() == ["{k2_older}/a", "{k2_older}/b"] + sent(lhotse) + ["NOTE.txt"]
+    expect outgoing() == ["{k2_older}/a", "{k2_older}/b"] + sent(lhotse).paths() + ["NOTE.txt"]
     expect note().contains("The one here is OLDER, issued 2027-02-28 06:00 UTC.")
   })
 }
 
 test "bundles are sent again if their files have been deleted and their folders left"
     with scenarios {
-  with_tool(() => {
+  with_two_bundles(() => {
     expect run_command(command).exit_code == 0
     for path in each(outgoing(), ["{k2_full}/k2.txt"]) { remove_file("out/{path}") }
     expect outgoing_folders() == [k2_full, lhotse] and has_folder("{k2_full}/wind")
 
     expect run_command("in out --within 10s").exit_code == 0
-    expect_all_delivered()
+    expect_delivered(both_in_full())
     expect outgoing_folders() == [k2_full, lhotse]
   })
 }
 
 test "a folder with a later issue time only replaces a forecast if it holds a file" with scenarios {
-  with_tool(() => {
+  with_two_bundles(() => {
     expect run_command(command).exit_code == 0
     before = outgoing()
     make_folder(k2_later)
@@ -153,17 +179,17 @@ test "a folder with a later issue time only replaces a forecast if it holds a fi
     name = each("x", "deep/down/x")
     write_file("out/{k2_later}/{name}", "")
     expect run_command(command).exit_code == 0
-    expect outgoing() == ["{k2_later}/{name}"] + sent(lhotse) + ["NOTE.txt"]
+    expect outgoing() == ["{k2_later}/{name}"] + sent(lhotse).paths() + ["NOTE.txt"]
   })
 }
 
 test "an empty full version goes, and the whole reduced one stays" with scenarios {
-  with_tool(() => {
+  with_two_bundles(() => {
     write_file("out/{k2_reduced}/k2.txt", "calm")
     make_folder(k2_full)
     remove_file("in/wind/500.grib")
     expect run_command("in out --within 10s").exit_code == 0
-    expect outgoing() == ["{k2_reduced}/k2.txt"] + sent(lhotse) + ["NOTE.txt"]
+    expect outgoing() == ["{k2_reduced}/k2.txt"] + sent(lhotse).paths() + ["NOTE.txt"]
     expect outgoing_folders() == [k2_reduced, lhotse]
     expect note()
       .ends_with("ONLY\n- ESSENTIAL k2 forecast for 2027-03-02: its files couldn't be read.\n")
@@ -172,7 +198,7 @@ test "an empty full version goes, and the whole reduced one stays" with scenario
 
 test "an incomplete folder that can't be replaced is left, and its bundle is omitted"
     with scenarios {
-  with_tool(() => {
+  with_two_bundles(() => {
     expect run_command(command).exit_code == 0
     for path in ["out/{k2_full}/k2.txt", "in/k2.txt"] { remove_file(path) }
     before = outgoing()
@@ -192,7 +218,7 @@ test "an incomplete folder that can't be replaced is left, and its bundle is omi
 
 test "a folder that can't be looked into counts as no bundle, and doesn't stop the run"
     with scenarios {
-  with_tool(() => {
+  with_two_bundles(() => {
     write_file("out/{k2_later}/x", "")
     main_host().edit_disk(disk => disk.denied = ["out/{k2_later}"])
     expect run_command(command).exit_code == 0
@@ -213,7 +239,7 @@ fn expect_check_says(words: Str) {
 }
 
 test "a check passes what a run has delivered, whatever else is there" with scenarios {
-  with_tool(() => {
+  with_two_bundles(() => {
     expect run_command(command).exit_code == 0
     for path in ["{k2_full}/.DS_Store", "theirs/a", ".unfinished-0/{k2_reduced}/a", k2_later] {
       write_file("out/{path}", "stray")
@@ -225,7 +251,7 @@ test "a check passes what a run has delivered, whatever else is there" with scen
 }
 
 test "a check fails a folder that has no bundles, or one with no checksums" with scenarios {
-  with_tool(() => {
+  with_two_bundles(() => {
     expect run_command("--check in") == CommandResult { exit_code: 1, stdout: "0 of 0 ok.\n" }
     expect run_command(command).exit_code == 0
     remove_file("out/{k2_full}/SHA256SUMS.txt")
@@ -260,7 +286,7 @@ fn Damage.inflict(self) {
 }
 
 test "a check names the damaged file" with scenarios {
-  with_tool(() => {
+  with_two_bundles(() => {
     expect run_command(command).exit_code == 0
     damage = each(Damage.all)
     damage.inflict()
@@ -269,16 +295,16 @@ test "a check names the damaged file" with scenarios {
 }
 
 test "a damaged bundle is sent again" with scenarios {
-  with_tool(() => {
+  with_two_bundles(() => {
     expect run_command(command).exit_code == 0
     each(Damage.all.filter(it => it is not :forbidden_file | :forbidden_checksums)).inflict()
     expect run_command("in out --within 10s").exit_code == 0
-    expect_all_delivered()
+    expect_delivered(both_in_full())
   })
 }
 
 test "an older forecast stays beside a damaged one that can't be sent again" with scenarios {
-  with_tool(() => {
+  with_two_bundles(() => {
     expect run_command(command).exit_code == 0
     write_file("out/{k2_older}/a", "storm")
     Damage.cut_file.inflict()
@@ -306,7 +332,7 @@ test "an older forecast stays beside a damaged one that can't be sent again" wit
 }
 
 test "a stray file or missing checksums don't make a run send anything" with scenarios {
-  with_tool(() => {
+  with_two_bundles(() => {
     expect run_command(command).exit_code == 0
     write_file("out/{k2_full}/.DS_Store", "stray")
     if each(true, false) { remove_file("out/{k2_full}/SHA256SUMS.txt") }
@@ -318,7 +344,7 @@ test "a stray file or missing checksums don't make a run send anything" with sce
 }
 
 test "a check names the first bad file, even if a later one is missing" with scenarios {
-  with_tool(() => {
+  with_two_bundles(() => {
     expect run_command(command).exit_code == 0
     remove_file("out/{k2_full}/wind/500.grib")
     expect_check_says("damaged: wind/500.grib")
@@ -359,11 +385,11 @@ fn Remains.is_whole(self, place: Str) -> Bool {
   }
 }
 
-// Returns the folders that should be left of one place, once `sent` has had its chance to go.
-fn due_to_stay(place: Str, before: [Remains], sent: Remains?) -> List<Remains> {
+// Returns the folders that should be left of one place, once `to_send` has had its chance to go.
+fn due_to_stay(place: Str, before: [Remains], to_send: Remains?) -> List<Remains> {
   whole = before.filter(it => it.is_whole(place))
   var best = whole.max_by(it => (it.hour, it.version is :full))
-  if sent is some(new)
+  if to_send is some(new)
       and whole.all(it => (it.hour, it.version is :full) < (new.hour, new.version is :full)) {
     best = new
   }
@@ -412,7 +438,7 @@ test "whatever is left in the folders, only whole ones count, and the best whole
 }
 
 test "storage that hangs doesn't hold the program past its deadline" with scenarios {
-  with_tool(() => {
+  with_two_bundles(() => {
     set_disk_fault(:stalled("out"))
     started = Clock.monotonic()
     expect run_command(command) == CommandResult {
@@ -427,7 +453,7 @@ test "storage that hangs doesn't hold the program past its deadline" with scenar
 
 test "the deadline is the one that was given, whichever way, even if the date is then set"
     with scenarios {
-  with_tool(() => {
+  with_two_bundles(() => {
     set_disk_fault(:stalled("out"))
     deadline = each("--within 90s", "--until {Clock.now() + 90s}")
     process = start_command("in out {deadline}")
@@ -454,7 +480,7 @@ table Mistake   | arguments: Str                             | message: Str {
 }
 
 test "a mistake in the command changes nothing" with scenarios {
-  with_tool(() => {
+  with_two_bundles(() => {
     mistake = each(Mistake.all)
     result = run_command(mistake.arguments)
     expect result.exit_code == 2 and result.stderr.contains(mistake.message)
@@ -463,7 +489,7 @@ test "a mistake in the command changes nothing" with scenarios {
 }
 
 test "a source that the run could overwrite or remove is refused" with scenarios {
-  with_tool(() => {
+  with_two_bundles(() => {
     source = each("out", "out/{k2_older}")
     write_file("{source}/bundles.json", listing.replace("k2.txt", "NOTE.txt"))
     write_file("{source}/NOTE.txt", "calm")
@@ -486,7 +512,7 @@ fn expect_rules_hold() {
   for (folder, files) in contents {
     if not has_folder(folder) { continue }
     for (name, text) in files { expect read_file("out/{folder}/{name}") == text }
-    if folder != k2_older { expect_right_checksums(folder) }
+    if folder != k2_older { sent(folder).expect_right_checksums() }
   }
 
   has_todays_k2 = has_folder(k2_full) or has_folder(k2_reduced)
@@ -502,7 +528,7 @@ fn has_folder(name: Str) -> Bool { main_host().edit_disk(disk => disk.is_folder(
 test "the rules hold through kills, power cuts and disk errors, and the next run finishes"
     with scenarios {
   set_time_limit(120s)
-  with_tool(() => {
+  with_two_bundles(() => {
     result = simulate(() => run_command(command))
     expect_rules_hold()
     power_loss()
@@ -511,7 +537,7 @@ test "the rules hold through kills, power cuts and disk errors, and the next run
 
     expect run_command(command).exit_code == 0
     power_loss()
-    expect_all_delivered()
+    expect_delivered(both_in_full())
   })
 }
 
@@ -532,7 +558,7 @@ fn expect_no_harm_from_incomplete() {
 
 test "incomplete folders do no harm through kills, power cuts and disk errors" with scenarios {
   set_time_limit(120s)
-  with_tool(() => {
+  with_two_bundles(() => {
     supports_swaps = each(true, false)
     main_host().edit_disk(disk => disk.supports_swaps = supports_swaps)
     for path in ["{k2_reduced}/x", "{k2_full}/wind/500.grib", "{lhotse}/x"] {
@@ -546,7 +572,7 @@ test "incomplete folders do no harm through kills, power cuts and disk errors" w
 
     expect run_command(command).exit_code == 0
     power_loss()
-    expect_all_delivered()
+    expect_delivered(both_in_full())
   })
 }
 
@@ -554,7 +580,7 @@ test "incomplete folders do no harm through kills, power cuts and disk errors" w
 fn expect_no_harm_from_damaged() {
   if has_folder(k2_full) { expect read_file("out/{k2_full}/SHA256SUMS.txt") is not none }
   has_full = read_file("out/{k2_full}/k2.txt") == "calm"
-  if has_full { expect_right_checksums(k2_full) }
+  if has_full { sent(k2_full).expect_right_checksums() }
   if has_full or read_file("out/{k2_reduced}/k2.txt") == "calm" { return }
 
   expect read_file("out/{k2_older}/a") == "storm"
@@ -565,7 +591,7 @@ fn expect_no_harm_from_damaged() {
 
 // With no reduced version, the damaged folder is still there when its replacement is ready.
 fn with_damaged_forecast(scene: fn()) {
-  with_tool(() => {
+  with_two_bundles(() => {
     expect run_command(command).exit_code == 0
     if each(true, false) {
       write_file("in/bundles.json", listing.replace(`, "reduced": ["k2.txt"]`, ""))
@@ -590,7 +616,7 @@ test "a damaged folder does no harm through kills, power cuts and disk errors" w
 
     expect run_command(command).exit_code == 0
     power_loss()
-    expect_all_delivered()
+    expect_delivered(both_in_full())
   })
 }
 
@@ -607,7 +633,7 @@ test "one failed call, wherever it comes, doesn't keep a damaged folder from bei
 
     main_host().edit_disk(disk => disk.failing_changes.clear())
     power_loss()
-    expect_all_delivered()
+    expect_delivered(both_in_full())
   })
 }
 
@@ -629,7 +655,7 @@ test "where the storage has no locks, two runs at once replace a damaged folder"
 }
 
 test "one failed call on the storage, wherever it comes, costs nothing" with scenarios {
-  with_tool(() => {
+  with_two_bundles(() => {
     changes = each(0..90)
     main_host().edit_disk(disk => disk.failing_changes = [changes])
     expect run_command(command).exit_code == 0
@@ -641,25 +667,25 @@ test "one failed call on the storage, wherever it comes, costs nothing" with sce
 
     main_host().edit_disk(disk => disk.failing_changes.clear())
     power_loss()
-    expect_all_delivered()
+    expect_delivered(both_in_full())
   })
 }
 
 test "of two runs at once, one may be turned away, and the other finishes" with scenarios {
-  with_tool(() => {
+  with_two_bundles(() => {
     results = simulate(only: [], () => tasks.map_index(2, _ => run_command(command)))
     expect results.any(result => result.exit_code == 0)
     for result in results {
       expect result.exit_code == 0 or result.stderr.contains("another run is using")
     }
 
-    expect_all_delivered()
+    expect_delivered(both_in_full())
   })
 }
 
 // The later run takes the earlier one's work folder for a leftover, so the earlier may not finish.
 test "where the storage has no locks, two runs at once still keep the rules" with scenarios {
-  with_tool(() => {
+  with_two_bundles(() => {
     main_host().edit_disk(disk => disk.has_flock = false)
     set_disk_fault(:slow(100ms))
     first = start_command(command)
@@ -676,12 +702,15 @@ test "where the storage has no locks, two runs at once still keep the rules" wit
     // If the other run delivers the full version first, this one only sees it as it makes its note.
     was_beaten = (first.stdout() + second.stdout()).contains("abandoning k2")
     is_named = was_beaten and note().contains(ignore)
-    expect_all_delivered(if is_named { "\n{ignore}- {k2_reduced}: outdated.\n" } else { "" })
+    expect_delivered(
+      both_in_full(),
+      if is_named { "\n{ignore}- {k2_reduced}: outdated.\n" } else { "" },
+    )
   })
 }
 
 test "however little room there is, a run that starts leaves its final note" with scenarios {
-  with_tool(() => {
+  with_two_bundles(() => {
     room = 100 * each(0..12) + each(0, 9000)
     main_host().edit_disk(disk => disk.free_bytes = room)
     result = run_command(command)
@@ -697,29 +726,29 @@ test "however little room there is, a run that starts leaves its final note" wit
 }
 
 test "an essential bundle gets the room of an earlier run's unfinished copy" with scenarios {
-  with_tool(() => {
+  with_two_bundles(() => {
     write_file("out/.unfinished-0123abcd/clouds/tile", List.filled(20_000, u8(0)))
     room = each(0, 500, 5000)
     main_host().edit_disk(disk => disk.free_bytes = room)
     expect run_command(command).exit_code == 0
-    expect_all_delivered()
+    expect_delivered(both_in_full())
   })
 }
 
 test "Ctrl-C ends the copying, and the note says what's missing" with scenarios {
-  with_tool(() => {
+  with_two_bundles(() => {
     set_disk_fault(:slow(500ms))
     process = start_command(command)
     expect becomes_true(1m, () => process.stdout().contains("copying lhotse"))
     process.signal(:int)
     expect process.wait_for_exit(30s) == 130
-    expect outgoing() == sent(k2_full) + ["NOTE.txt"]
+    expect outgoing() == sent(k2_full).paths() + ["NOTE.txt"]
     expect note().contains("- lhotse forecast for 2027-03-02: the copying was stopped early.")
   })
 }
 
 test "Ctrl-C leaves the final note however early in the run it comes" with scenarios {
-  with_tool(() => {
+  with_two_bundles(() => {
     write_file("out/NOTE.txt", "yesterday's")
     set_disk_fault(:slow(500ms))
     process = start_command(command)
@@ -732,7 +761,7 @@ test "Ctrl-C leaves the final note however early in the run it comes" with scena
 }
 
 test "after a signal, storage that hangs gets thirty seconds for the note" with scenarios {
-  with_tool(() => {
+  with_two_bundles(() => {
     set_disk_fault(:slow(100ms))
     process = start_command("in out --within 1h")
     expect becomes_true(1m, () => process.stdout().contains("copying k2"))
@@ -751,17 +780,17 @@ test "after a signal, storage that hangs gets thirty seconds for the note" with 
 }
 
 test "the copying goes on if nobody is reading the progress" with scenarios {
-  with_tool(() => {
+  with_two_bundles(() => {
     process = start_command(command)
     process.close_output()
     expect process.wait_for_exit(1m) == 0
-    expect_all_delivered()
+    expect_delivered(both_in_full())
   })
 }
 
 test "if the storage hangs midway, the run ends on time and the provisional note stays"
     with scenarios {
-  with_tool(() => {
+  with_two_bundles(() => {
     started = Clock.monotonic()
     set_disk_fault(:slow(100ms))
     process = start_command(command)
@@ -777,7 +806,7 @@ test "if the storage hangs midway, the run ends on time and the provisional note
 }
 
 test "after a long stall the copying goes on, and the rules hold throughout" with scenarios {
-  with_tool(() => {
+  with_two_bundles(() => {
     set_disk_fault(:slow(100ms))
     process = start_command(command)
     expect becomes_true(1m, () => process.stdout().contains("copying k2"))
@@ -793,12 +822,12 @@ test "after a long stall the copying goes on, and the rules hold throughout" wit
 
     expect process.wait_for_exit(10s) == 0
     power_loss()
-    expect_all_delivered()
+    expect_delivered(both_in_full())
   })
 }
 
 test "with slow syncs, whatever the deadline, the run keeps it and the rules hold" with scenarios {
-  with_tool(() => {
+  with_two_bundles(() => {
     set_disk_fault(:slow(500ms))
     seconds = 2 * each(1..=12)
     started = Clock.monotonic()
@@ -811,7 +840,7 @@ test "with slow syncs, whatever the deadline, the run keeps it and the rules hol
 }
 
 test "a source folder that hangs doesn't hold the program past its deadline" with scenarios {
-  with_tool(() => {
+  with_two_bundles(() => {
     set_disk_fault(:stalled("in"))
     expect start_command(command).wait_for_exit(61s) == 2
     set_disk_fault(:ok)
@@ -861,23 +890,6 @@ fn with_wind_folder(scene: fn()) {
 
 fn run_briefly() -> CommandResult { run_command("in out --within 10s") }
 
-// That folder and the note are all there is, and it has just those files.
-fn expect_just(folder: Str, names: [Text]) {
-  expect outgoing_folders() == [folder]
-  paths = names.map(name => "{folder}/{name}") + ["{folder}/SHA256SUMS.txt", "NOTE.txt"]
-  expect outgoing() == paths.sorted()
-  for name in names {
-    expect read_file("out/{folder}/{name}") == read_file("in/{name}")
-  }
-
-  expect check() == CommandResult { exit_code: 0, stdout: "{folder}: ok.\n1 of 1 ok.\n" }
-}
-
-fn expect_wind_delivered(names: [Text] = wind_files) {
-  expect_just(everest_full, names)
-  expect note().ends_with("Bundles here: 1 of 1. Nothing was omitted.\n")
-}
-
 fn expect_nothing_is_copied() {
   result = run_briefly()
   expect result.exit_code == 0 and not result.stdout.contains("copying")
@@ -890,12 +902,12 @@ test "a listed folder's files are each sent once, and a second run copies nothin
     }
 
     expect run_briefly().exit_code == 0
-    expect_wind_delivered()
+    expect_delivered(in_full())
     expect read_file("out/{everest_full}/SHA256SUMS.txt") == wind_checksums
     expect not has_folder("{everest_full}/wind/spare")
 
     expect_nothing_is_copied()
-    expect_wind_delivered()
+    expect_delivered(in_full())
   })
 }
 
@@ -905,7 +917,7 @@ test "what's hidden in a listed folder is sent if it's named" with scenarios {
       each(("wind/.DS_Store", "wind/.DS_Store"), ("wind/.cache/", "wind/.cache/index"))
     write_list(everest("[\"summit.txt\", \"wind/\", \"{entry}\"]"))
     expect run_briefly().exit_code == 0
-    expect_wind_delivered(wind_files + [name])
+    expect_delivered(in_full(wind_files + [name]))
     expect read_file("out/{everest_full}/SHA256SUMS.txt")?.starts_with("# files: 4\n") == true
   })
 }
@@ -921,7 +933,7 @@ test "a listed folder that has nothing to send costs its version" with scenarios
     }
 
     expect run_briefly().exit_code == 0
-    expect_just(everest_reduced, ["wind/upper/200hpa.grib"])
+    expect_just(reduced_only("wind/upper/200hpa.grib"))
     expect note().ends_with("1 of 1. Nothing was omitted.\n\nREDUCED VERSION ONLY\n{unreadable}")
   })
 }
@@ -955,7 +967,7 @@ test "a bundle is sent again if it has lost one of a listed folder's files" with
     remove_file("out/{everest_full}/wind/300hpa.grib")
     if each(false, true) { remove_file("out/{everest_full}/SHA256SUMS.txt") }
     expect run_briefly().exit_code == 0
-    expect_wind_delivered()
+    expect_delivered(in_full())
   })
 }
 
@@ -977,7 +989,7 @@ test "a bundle with no checksums is sent again if its listed folder has gained a
     remove_file("out/{everest_full}/SHA256SUMS.txt")
     write_file("in/wind/late.grib", "late")
     expect run_briefly().exit_code == 0
-    expect_wind_delivered(wind_files + ["wind/late.grib"])
+    expect_delivered(in_full(wind_files + ["wind/late.grib"]))
   })
 }
 
@@ -992,17 +1004,13 @@ test "a full version that can't be sent again only goes for its reduced one if i
 
     for _ in 0..2 {
       expect run_briefly().exit_code == 0
-      if lost != "" {
-        expect_just(everest_reduced, ["summit.txt"])
-      } else {
-        expect_wind_delivered()
-      }
+      if lost != "" { expect_just(reduced_only()) } else { expect_delivered(in_full()) }
     }
 
     // It still goes for a newer forecast.
     write_list(everest().replace("T06:", "T12:"))
     expect run_briefly().exit_code == 0
-    expect_just(everest_reduced.replace("T06", "T12"), ["summit.txt"])
+    expect_just([Sent { folder: everest_reduced.replace("T06", "T12"), names: ["summit.txt"] }])
   })
 }
 
@@ -1044,7 +1052,7 @@ test "a listed folder arrives whole or not at all, through kills, power cuts and
 
     expect run_command(command).exit_code == 0
     power_loss()
-    expect_wind_delivered()
+    expect_delivered(in_full())
   })
 }
 
@@ -1056,9 +1064,9 @@ test "names that differ only in case are all sent, unless the storage can't tell
     ignores_case = each(false, true)
     main_host().edit_disk(disk => disk.ignores_case = ignores_case)
     expect run_briefly().exit_code == 0
-    if not ignores_case { return expect_wind_delivered(wind_files + [twin]) }
+    if not ignores_case { return expect_delivered(in_full(wind_files + [twin])) }
 
-    expect_just(everest_reduced, ["summit.txt"])
+    expect_just(reduced_only())
     expect note().ends_with("2027-05-14: the storage refused a name.\n")
   })
 }
@@ -1115,14 +1123,14 @@ test "a new file in a listed folder needs a later issue time, and the screen say
     })
 
     names = ["summit.txt"] + charts("chart")
-    expect_wind_delivered(names)
+    expect_delivered(in_full(names))
 
     write_list(everest(reduced: "null").replace("T06:", "T12:"))
     later = everest_full.replace("T06", "T12")
     for _ in 0..2 {
       again = run_briefly()
       expect again.exit_code == 0 and not again.stdout.contains("later issue time")
-      expect_just(later, names + ["wind/late.grib"])
+      expect_just([Sent { folder: later, names: names + ["wind/late.grib"] }])
       remove_file("out/{later}/wind/chart07.grib")
     }
   })
@@ -1153,7 +1161,7 @@ fn fill_wind(holdings: [Holding]) {
 }
 
 test "whatever its source folder comes to hold, a sound delivery counts and is left as it is" (
-  sent: [Holding; 4],
+  first: [Holding; 4],
   later: [Holding; 4],
   has_reduced: Bool,
   is_essential: Bool,
@@ -1162,7 +1170,7 @@ test "whatever its source folder comes to hold, a sound delivery counts and is l
   with_wind_folder(() => {
     forecast = everest(reduced: if has_reduced { `["summit.txt"]` } else { "null" })
     write_list(forecast.replace("true", "{is_essential}"))
-    fill_wind(sent.map(it => if it is :forbidden { Holding.chart } else { it }))
+    fill_wind(first.map(it => if it is :forbidden { Holding.chart } else { it }))
     write_file("in/wind/first", "first")
     expect run_briefly().exit_code == 0
     if has_stray { write_file("out/{everest_full}/wind/.DS_Store", "stray") }
@@ -1330,7 +1338,7 @@ test "a version is sent again if the list gives it one more file or folder" with
     write_list(everest("[\"summit.txt\", \"wind/\", \"{entry}\"]"))
     result = run_briefly()
     expect result.exit_code == 0 and not result.stdout.contains("damaged")
-    expect_wind_delivered(two_charts + [name])
+    expect_delivered(in_full(two_charts + [name]))
     expect read_file("out/{everest_full}/SHA256SUMS.txt")?.starts_with("# files: 4\n") == true
   })
 }
@@ -1341,7 +1349,7 @@ test "a full version goes for its reduced one if the list names a file that's no
     expect run_briefly().exit_code == 0
     write_list(everest(`["summit.txt", "wind/", "snow.txt"]`))
     expect run_briefly().exit_code == 0
-    expect_just(everest_reduced, ["summit.txt"])
+    expect_just(reduced_only())
     expect note().ends_with("REDUCED VERSION ONLY\n{unreadable}")
   })
 }
@@ -1351,11 +1359,11 @@ test "a later run's upgrade has what the listed folder holds then" with scenario
     clear_wind()
     main_host().edit_disk(disk => disk.folders.retain((path, _) => path != "in/wind"))
     expect run_briefly().exit_code == 0
-    expect_just(everest_reduced, ["summit.txt"])
+    expect_just(reduced_only())
 
     write_file("in/wind/c.grib", "ghi")
     expect run_briefly().exit_code == 0
-    expect_wind_delivered(["summit.txt", "wind/c.grib"])
+    expect_delivered(in_full(["summit.txt", "wind/c.grib"]))
   })
 }
 
@@ -1366,7 +1374,7 @@ test "a damaged version's replacement has what the listed folder holds then" wit
     clear_wind()
     write_file("in/wind/c.grib", "ghi")
     expect run_briefly().exit_code == 0
-    expect_wind_delivered(["summit.txt", "wind/c.grib"])
+    expect_delivered(in_full(["summit.txt", "wind/c.grib"]))
   })
 }
 
@@ -1408,7 +1416,7 @@ test "the screen names only the first new file, and none once a later issue is l
     write_list("{everest()}, {later_issue()}")
     again = run_briefly()
     expect again.exit_code == 1 and not again.stdout.contains("delivered without")
-    expect_just(everest_full, two_charts)
+    expect_just(in_full(two_charts))
   })
 }
 
@@ -1417,7 +1425,7 @@ test "an empty list leaves what was delivered" with scenarios {
     expect run_briefly().exit_code == 0
     write_list("")
     expect run_briefly().exit_code == 0
-    expect_just(everest_full, two_charts)
+    expect_just(in_full(two_charts))
     expect note().ends_with("Bundles here: 0 of 0. Nothing was omitted.\n")
   })
 }

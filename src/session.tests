@@ -7,8 +7,9 @@ import ./samples { edition }
 
 with Stdout = FakeStdout.new(), Audience = StandardOutput.new(is_terminal: false)
 
-// Each sync takes 30 ms.
-fn storage_at(speeds: [(Duration, Int)]) -> Link { Link { ..link(speeds), syncs: [(0s, 30ms)] } }
+fn storage_at(speeds: [(Duration, Int)], sync: Duration = 30ms) -> Link {
+  Link { ..link(speeds), syncs: [(0s, sync)] }
+}
 
 fn healthy() -> Link { storage_at([(0s, 100)]) }
 
@@ -594,12 +595,8 @@ test "at a steady 30 MB/s, 200 MB arrives within twenty seconds" {
   expect outcome is :essentials_delivered and after.now() <= 20s
 }
 
-fn steady(speed: Int, sync: Duration) -> Link {
-  Link { ..link([(0s, speed)]), syncs: [(0s, sync)] }
-}
-
 test "a forecast of tiny files on slow storage arrives before an optional bundle starts" {
-  var storage = steady(10, 10ms)
+  var storage = storage_at([(0s, 10)], sync: 10ms)
   forecast = storage.with_folder(essential("a", 0), [5000] + List.filled(400, 60))
   (outcome, after) = run_minute([forecast, optional("b", 480)], storage)
   expect outcome is :essentials_delivered and summary(after.worked_on) == "a full, b full"
@@ -607,7 +604,7 @@ test "a forecast of tiny files on slow storage arrives before an optional bundle
 }
 
 test "fast storage with slow syncs doesn't lose a full version to an optional one's tiny files" {
-  var storage = steady(8000, 100ms)
+  var storage = storage_at([(0s, 8000)], sync: 100ms)
   forecast = storage.with_folder(essential("a", 0, 6), [6000, 100_000_000])
   clouds = storage.with_folder(optional("b", 0), List.filled(400, 300))
   (outcome, after) = run_minute([forecast, clouds], storage)
@@ -616,7 +613,7 @@ test "fast storage with slow syncs doesn't lose a full version to an optional on
 }
 
 test "a hopeless forecast of mid-sized files gives way to an optional bundle" {
-  var storage = steady(1000, 5ms)
+  var storage = storage_at([(0s, 1000)], sync: 5ms)
   forecast = storage.with_folder(essential("a", 0), List.filled(1500, 100_000))
   (_, after) = run_minute([forecast, optional("b", 15_000)], storage)
   expect summary(after.published) == "b full"
@@ -650,7 +647,7 @@ table Sizes    | bytes: Int {
 
 data Steady { speed: Speeds, sync: Syncs }
 
-fn Steady.link(self) -> Link { steady(@speed.kilobytes, @sync.time) }
+fn Steady.link(self) -> Link { storage_at([(0s, @speed.kilobytes)], sync: @sync.time) }
 
 fn Steady.time_for(self, bytes: Int) -> Duration {
   piece = (@speed.kilobytes * max(@sync.time * 4, 500ms).ms()).clamp(16_000, 1 << 20)
