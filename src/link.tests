@@ -105,6 +105,17 @@ pub fn Link.is_found_damaged(self, edition: Edition) -> Bool {
   @summed.has(edition) and @found.get(edition) is some(:changed | :unreadable)
 }
 
+// Returns the editions in the folder that are of that forecast or of a newer one.
+pub fn Link.editions_for(self, bundle: Bundle) -> List<Edition> {
+  @present.filter(
+    edition => edition.subject.place == bundle.place
+      and edition.issued >= bundle.issued
+      and not @is_found_damaged(edition)
+  )
+}
+
+pub fn Link.has_final_note(self) -> Bool { @note.contains("Bundles here") }
+
 fn Link.record_event(edit self, action: Str, edition: Edition) {
   event = (copy action, edition)
   if @events.last() != event { @events.push(event) }
