@@ -123,7 +123,11 @@ pub fn Inventory.whole_folders(self, subject: Subject) -> List<Edition> {
   @in_view(subject).filter(edition => @facts_of(edition).is_whole())
 }
 
-pub fn Inventory.facts_of(self, edition: Edition) -> Facts { @facts.get(edition) else Facts {} }
+pub fn Inventory.facts_of(self, edition: Edition) -> Facts {
+  claim result.look == @facts.get(edition)?.look and result.finding == @facts.get(edition)?.finding
+
+  @facts.get(edition) else Facts {}
+}
 
 pub spec fn Inventory.is_held_whole(self, edition: Edition) -> Bool {
   @facts.get(edition) is some(known)

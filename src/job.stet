@@ -55,6 +55,7 @@ pub fn Job.draft(self, version: Version) -> edit Draft {
 }
 
 // This follows each listing, a comparison or a delivery of the subject, and a reading of `best`.
+// What a removal's last look finds only reaches the job at the next of those.
 pub fn Job.take_stock(edit self, inventory: Inventory) {
   claim @is_there() == shows(inventory, @bundle)
   claim if @best is some(edition) { inventory.is_held_whole(edition) }
