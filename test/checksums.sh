@@ -1,5 +1,5 @@
 #!/bin/sh
-# Runs the built program on the README's example, with damage of each kind, and compares its
+# Runs the built program on two bundles, with damage of each kind, and compares its
 # checksums with sha256sum's.
 set -eu
 . "$(dirname "$0")/strace.inc"

@@ -1,5 +1,5 @@
 #!/bin/sh
-# Runs the built program on the README's example, after a sender has left folders without files.
+# Runs the built program on two bundles, after a sender has left folders without files.
 set -eu
 
 mkdir -p today/wind out

@@ -1,5 +1,5 @@
 #!/bin/sh
-# Runs the built program on a real disk: the README's example, and then far more than a day's load.
+# Runs the built program on a real disk: a day's bundles, and then far more than a day's load.
 set -eu
 
 mkdir -p today/wind outgoing
