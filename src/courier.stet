@@ -183,12 +183,7 @@ pub fn Courier.copy_bundles(edit self, edit storage: any Storage) {
   claim before Courier.read(courier, _, _) { may_read(courier) }
 
   // Optional bundles' source files wait for every essential version that fits.
-  claim before Courier.prepare_optional(courier, _, _) {
-    (last plan.is_optional_turn(candidates, _, _) returned true
-        and describes_all(candidates, courier.jobs))
-      or (last plan.choose(candidates, _, _) returned :stop
-        and describes_all(candidates, courier.jobs))
-  }
+  claim before Courier.prepare_optional(courier, _, _) { may_prepare(courier) }
 
   // Leftovers stay while any version might still be finished, unless their room is wanted.
   claim before Courier.clear_leftovers(courier, _) {
@@ -232,6 +227,13 @@ spec fn may_read(courier: Courier) -> Bool {
     or (last plan.choose(_, _, _) returned choice
       and choice is :advance(index, version)
       and courier.found_full == courier.jobs[index].bundle.edition(version))
+}
+
+spec fn may_prepare(courier: Courier) -> Bool {
+  (last plan.is_optional_turn(candidates, _, _) returned true
+      and describes_all(candidates, courier.jobs))
+    or (last plan.choose(candidates, _, _) returned :stop
+      and describes_all(candidates, courier.jobs))
 }
 
 // Other work than copying shows nothing of what the note would take. Returns whether it was time to

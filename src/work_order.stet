@@ -13,6 +13,7 @@ type Step =
 // The first of these that applies goes next. Calling this counts as a step of the two trials.
 fn Courier.decide_step(edit self, has_leftovers: Bool, now: MonotonicTime) -> Step {
   claim if result is :read(_) { may_read(self) }
+  claim if result is :prepare(_) { may_prepare(self) }
 
   if now >= @reserve.safe_cutoff() { return :stop }
   (candidates, time_left) = (@candidates(now), @reserve.cutoff() - now)
