@@ -27,6 +27,8 @@ pub fn Drafts.copy_piece(
   at: Size,
   size: Size,
 ) {
+  claim before write_piece(_, _, _, piece) { piece.size == size }
+
   var hash = if at == 0 { Sha256.new() } else { @hash_so_far(draft, file.name, at) }
   copied = interruptibly(() => {
     claim if succeeds {
@@ -43,6 +45,8 @@ pub fn Drafts.copy_piece(
 }
 
 pub fn Drafts.add_checksums(edit self, draft: Edition, files: [SourceFile], at: Size, size: Size) {
+  claim before write_piece(_, _, _, piece) { piece.size == size }
+
   piece = @piece_of_checksums(draft, files, at, size)
   _ = @stamps.swap_remove(draft)
   path = "{@work.draft_path(draft)}/{checksums_name}"

@@ -136,6 +136,8 @@ pub fn Source.as_first_seen(self, names: [FileName]) -> List<SourceFile> {
 }
 
 pub fn Source.read_piece(self, file: SourceFile, at: Size, size: Size) -> List<u8> {
+  claim if succeeds { result.size == size }
+
   parent = @plain_parent(file.name)
   opened = @open_file(parent, file.name) catch e {
     // Something that can't be opened may have been put in its place.
